@@ -1,8 +1,21 @@
 // The messages on the wire. Each is one line of JSON, whose "type" says which it is.
-import json { Json }
+import json { Json, RawJson }
 import ./matching { Name, Offer, Slots }
 
 pub const max_line_size = 1 << 20
+
+// A client's own name for a call. It may use one again once that call has been answered.
+pub type Tag = Text where 1 <= it.size <= 256
+
+// The broker's number for a call, by which a worker knows its job. Later calls have higher ones.
+pub type CallId = distinct Int
+
+pub type ToClient = answer(Answer)
+pub ToClient is Json { tag = :member("type") }
+
+// A call's final answer. `attempts` is the number of workers that it was sent to.
+pub data Answer { id: Tag, status: Status, attempts: Size, value: RawJson? = none }
+pub type Status = done | failed | canceled | expired | uncertain | rejected
 
 pub type FromWorker = register(Registration) | ping
 pub FromWorker is Json { tag = :member("type") }

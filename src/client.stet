@@ -1,0 +1,59 @@
+// One client's open calls, and the messages that it has yet to be sent.
+import ./protocol { Answer, CallId, Tag, ToClient }
+
+pub type Client {
+  pub readonly open: Map<Tag, CallId> = Map(),
+  pub readonly outbox: Deque<ToClient> = Deque(),
+  pub readonly made: ProofOnly<List<Tag>> = proof_only([]),       // every call that it has made
+  pub readonly sent: ProofOnly<List<ToClient>> = proof_only([]),  // all that has left the outbox
+}
+  // Each call has exactly one answer, sent or in the outbox, unless it's still open and has none.
+  claim every tag: Tag {
+    @made.count_of(tag)
+      == answers_to(tag, @sent)
+        + answers_to(tag, @outbox.items())
+        + if @open.has(tag) { 1 } else { 0 }
+  }
+
+pub spec fn answers_to(tag: Tag, messages: [ToClient]) -> Int {
+  messages.count(message => message is :answer(answer) and answer.id == tag)
+}
+
+pub fn Client.new() -> Client { Client {} }
+
+pub fn Client.open_call(edit self, tag: Tag, call: CallId) {
+  proved require not @open.has(tag)
+  claim @made == old @made + [tag]
+
+  @open[tag] = call
+  @made = proof_only(@made + [tag])
+}
+
+pub fn Client.answer(edit self, take answer: Answer) {
+  proved require @open.has(answer.id)
+
+  @open.swap_remove(answer.id)
+  @outbox.push_back(:answer(answer))
+}
+
+pub fn Client.next_message(edit self) -> ToClient? {
+  claim (result is none) == (old @outbox).is_empty()
+  claim @sent == if result is some(message) { old @sent + [message] } else { old @sent }
+
+  message = try @outbox.pop_front()
+  @sent = proof_only(@sent + [message])
+  message
+}
+
+test "answers leave in the order that they came, and free their tags" {
+  var client = Client.new()
+  client.open_call("a", CallId(1))
+  client.open_call("b", CallId(2))
+  client.answer(Answer { id: "b", status: :done, attempts: 1 })
+  expect client.open.keys() == ["a"]
+
+  client.answer(Answer { id: "a", status: :expired, attempts: 0 })
+  expect client.next_message() is some(:answer(Answer { id: "b", .. }))
+  expect client.next_message() is some(:answer(Answer { id: "a", .. }))
+  expect client.next_message() is none
+}
