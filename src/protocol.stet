@@ -1,6 +1,6 @@
 // The messages on the wire. Each is one line of JSON, whose "type" says which it is.
 import json { Json, RawJson }
-import ./matching { Name, Offer, Slots }
+import ./matching { Condition, Name, Need, Offer, Slots }
 
 pub const max_line_size = 1 << 20
 
@@ -9,6 +9,15 @@ pub type Tag = Text where 1 <= it.size <= 256
 
 // The broker's number for a call, by which a worker knows its job. Later calls have higher ones.
 pub type CallId = distinct Int
+
+pub data Request is Json {
+  id: Tag,
+  function: Name,
+  args: RawJson? = none,
+  conditions: List<Condition> where it.size <= 100 = [],
+}
+
+pub fn Request.need(self) -> Need { Need { function: @function, conditions: @conditions } }
 
 pub type ToClient = answer(Answer)
 pub ToClient is Json { tag = :member("type") }
@@ -19,6 +28,11 @@ pub type Status = done | failed | canceled | expired | uncertain | rejected
 
 pub type FromWorker = register(Registration) | ping
 pub FromWorker is Json { tag = :member("type") }
+
+pub type ToWorker = run(Job)
+pub ToWorker is Json { tag = :member("type") }
+
+pub data Job { job: CallId, function: Name, args: RawJson? }
 
 pub data Registration {
   functions: Set<Name> where 1 <= it.size <= 1000,

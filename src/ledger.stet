@@ -1,0 +1,148 @@
+// The record of every open call: who is owed its answer, and how far it has got. The ledger keeps
+// the broker's promises, and leaves the choice of a worker to its caller.
+import json { RawJson }
+import tasks
+import ./client { Client }
+import ./matching { Need, Offer }
+import ./protocol { Answer, CallId, Job, Request, Status, Tag, ToClient, ToWorker }
+
+pub type ClientId = distinct Int
+pub type WorkerId = distinct Int
+
+// Derived by a client's or a worker's id, this wakes the task that writes to it.
+pub const output_added = tasks.Notify.new()
+
+// A call is `reserved` while it has a slot but hasn't left the broker, so it can't have run yet.
+pub type Stage = waiting | reserved(WorkerId) | running(WorkerId)
+
+pub data Call {
+  client: ClientId,
+  tag: Tag,
+  need: Need,
+  args: RawJson?,
+  stage: Stage = :waiting,
+  attempts: Size = 0,
+}
+
+pub data Worker {
+  offer: Offer,
+  reserved: Set<CallId> = Set(),
+  // A job stays here until the worker answers, even if its call ends.
+  running: Set<CallId> = Set(),
+  outbox: Deque<CallId> = Deque(),  // Calls that have ended since they were added are skipped.
+}
+
+pub fn Worker.free_slots(self) -> Int { @offer.slots - @reserved.size - @running.size }
+
+pub type Ledger {
+  pub readonly clients: Map<ClientId, Client> = Map(),
+  pub readonly workers: Map<WorkerId, Worker> = Map(),
+  pub readonly calls: Map<CallId, Call> = Map(),
+  next_id: Int = 1,
+}
+
+pub fn Ledger.new() -> Ledger { Ledger {} }
+
+fn Ledger.new_id(edit self) -> Int {
+  @next_id += 1
+  @next_id - 1
+}
+
+pub fn Ledger.add_client(edit self) -> ClientId {
+  id = ClientId(@new_id())
+  @clients[id] = Client.new()
+  id
+}
+
+pub fn Ledger.remove_client(edit self, id: ClientId) {
+  require @clients[id].open.is_empty()
+
+  @clients.swap_remove(id)
+}
+
+pub fn Ledger.add_worker(edit self, take offer: Offer) -> WorkerId {
+  id = WorkerId(@new_id())
+  @workers[id] = Worker { offer }
+  id
+}
+
+// Returns the calls that the worker held and that are now waiting again.
+pub fn Ledger.remove_worker(edit self, id: WorkerId) -> List<CallId> {
+  worker = @workers[id]
+  var waiting = List<CallId>()
+  for job in (worker.reserved.keys() + worker.running.keys()).sorted() {
+    edit call = @calls.get(job) else continue
+    if call.stage is :reserved(_) {
+      call.stage = :waiting
+      waiting.push(job)
+    } else {
+      @close(job, :uncertain)
+    }
+  }
+
+  @workers.swap_remove(id)
+  waiting
+}
+
+pub fn Ledger.open(edit self, client: ClientId, request: Request) -> CallId {
+  require not @clients[client].open.has(request.id)
+
+  id = CallId(@new_id())
+  @calls[id] = Call { client, tag: request.id, need: request.need(), args: request.args }
+  @clients[client].open_call(request.id, id)
+  id
+}
+
+pub fn Ledger.can_assign(self, id: CallId, worker_id: WorkerId) -> Bool {
+  call = @calls.get(id) else return false
+  worker = @workers.get(worker_id) else return false
+  call.stage is :waiting and worker.free_slots() > 0 and worker.offer.suits(call.need)
+}
+
+pub fn Ledger.assign(edit self, id: CallId, worker_id: WorkerId) {
+  require @can_assign(id, worker_id)
+
+  @calls[id].stage = :reserved(worker_id)
+  edit worker = @workers[worker_id]
+  worker.reserved.add(id)
+  worker.outbox.push_back(id)
+  output_added.derive(Int(worker_id)).wake_all()
+}
+
+// From here on a job counts as having reached the worker, whether or not the write succeeds.
+pub fn Ledger.next_for_worker(edit self, worker_id: WorkerId) -> ToWorker? {
+  edit worker = @workers[worker_id]
+  while worker.outbox.pop_front() is some(id) {
+    if not worker.reserved.swap_remove(id) { continue }
+    worker.running.add(id)
+    edit call = @calls[id]
+    call.stage = :running(worker_id)
+    call.attempts += 1
+    return :run(Job { job: id, function: call.need.function, args: call.args })
+  }
+
+  none
+}
+
+pub fn Ledger.next_for_client(edit self, id: ClientId) -> ToClient? { @clients[id].next_message() }
+
+// Takes a worker's answer to a job, which frees the slot. Does nothing unless it's running the job.
+pub fn Ledger.finish(
+  edit self,
+  worker_id: WorkerId,
+  id: CallId,
+  status: Status,
+  take value: RawJson?,
+) {
+  if not @workers[worker_id].running.has(id) { return }
+  if @calls.has(id) { @close(id, status, value) }
+  @workers[worker_id].running.swap_remove(id)
+}
+
+// Gives a call its final answer.
+pub fn Ledger.close(edit self, id: CallId, status: Status, take value: RawJson? = none) {
+  call = @calls.swap_remove(id) else panic("only an open call is closed")
+  if call.stage is :reserved(worker_id) { @workers[worker_id].reserved.swap_remove(id) }
+  @clients[call.client].answer(Answer { id: call.tag, status, attempts: call.attempts, value })
+  output_added.derive(Int(call.client)).wake_all()
+}

@@ -1,0 +1,67 @@
+// A ledger with one client, and one worker whose only slot is reserved for that client's call.
+data Setup { ledger: Ledger, client: ClientId, worker: WorkerId, call: CallId }
+
+fn adder() -> Offer {
+  Offer { functions: Set.of(["add"]), labels: Map(), slots: 1 }
+}
+
+fn reserved_call() -> Setup {
+  var ledger = Ledger.new()
+  client = ledger.add_client()
+  worker = ledger.add_worker(adder())
+  call = ledger.open(client, Request { id: "a", function: "add" })
+  ledger.assign(call, worker)
+  Setup { ledger, client, worker, call }
+}
+
+fn Setup.answer(edit self) -> (Status, Int)? {
+  :answer(answer) = try @ledger.next_for_client(@client) else panic("that wasn't an answer")
+  (answer.status, answer.attempts)
+}
+
+test "a job's answer counts once, and only from the worker that it was sent to" {
+  var it = reserved_call()
+  other = it.ledger.add_worker(adder())
+  it.ledger.finish(it.worker, it.call, :failed, none)
+  expect it.ledger.next_for_worker(it.worker) is some(:run(_))
+
+  it.ledger.finish(other, it.call, :failed, none)
+  it.ledger.finish(it.worker, it.call, :done, none)
+  it.ledger.finish(it.worker, it.call, :failed, none)
+  expect it.answer() == (:done, 1)
+  expect it.answer() is none
+}
+
+test "a call that ends before it's sent frees its slot, and is never sent" {
+  var it = reserved_call()
+  it.ledger.close(it.call, :canceled)
+  expect it.ledger.workers[it.worker].free_slots() == 1
+  expect it.ledger.next_for_worker(it.worker) is none
+  expect it.answer() == (:canceled, 0)
+}
+
+test "a call that ends after it's sent keeps its slot until the worker answers" {
+  var it = reserved_call()
+  _ = it.ledger.next_for_worker(it.worker)
+  it.ledger.close(it.call, :expired)
+  next = it.ledger.open(it.client, Request { id: "a", function: "add" })
+  expect not it.ledger.can_assign(next, it.worker)
+
+  it.ledger.finish(it.worker, it.call, :done, none)
+  expect it.ledger.can_assign(next, it.worker)
+  expect it.answer() == (:expired, 1)
+  expect it.answer() is none
+}
+
+test "a call that never left the broker waits again when its worker is lost" {
+  var it = reserved_call()
+  expect it.ledger.remove_worker(it.worker) == [it.call]
+  expect it.answer() is none
+}
+
+test "a call that was sent is uncertain when its worker is lost" {
+  var it = reserved_call()
+  _ = it.ledger.next_for_worker(it.worker)
+  expect it.ledger.remove_worker(it.worker) == []
+  expect it.answer() == (:uncertain, 1)
+}
