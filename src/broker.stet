@@ -1,18 +1,93 @@
-// The state that all connections share.
+// The state that all connections share. After each event it moves calls into free slots, so that no
+// call waits while a worker that suits it has room.
+import ./backlog { Backlog }
+import ./ledger { ClientId, Ledger, WorkerId }
 import ./matching { Offer }
+import ./protocol { CallId, Fault, Report, Request, Status, ToClient, ToWorker }
 
-pub shared port Hub = Broker { add_worker, remove_worker }
+pub shared port Hub = Broker {
+  add_client,
+  remove_client,
+  submit,
+  has_for_client,
+  next_for_client,
+  add_worker,
+  remove_worker,
+  finish,
+  has_for_worker,
+  next_for_worker,
+}
 
-pub type WorkerId = distinct Int
-pub type Broker { workers: Map<WorkerId, Offer> = Map(), next_id: Int = 1 }
+pub type Broker { ledger: Ledger = Ledger.new(), backlog: Backlog = Backlog.new() }
 
 pub fn Broker.new() -> Broker { Broker {} }
 
+pub fn Broker.add_client(edit self) -> ClientId { @ledger.add_client() }
+
+pub fn Broker.remove_client(edit self, id: ClientId) {
+  client = @ledger.clients.get(id) else return
+  for call in client.open.values().sorted() { @close(call, :canceled) }
+  @ledger.remove_client(id)
+}
+
+pub fn Broker.submit(edit self, client: ClientId, request: Request) fails Fault {
+  // An answer to the second call would pass for an answer to the first.
+  if @ledger.clients[client].open.has(request.id) {
+    fail Fault { reason: "a call with that id is still open" }
+  }
+
+  @place(@ledger.open(client, request))
+}
+
+pub fn Broker.has_for_client(self, id: ClientId) -> Bool {
+  not @ledger.clients[id].outbox.is_empty()
+}
+
+pub fn Broker.next_for_client(edit self, id: ClientId) -> ToClient? { @ledger.next_for_client(id) }
+
 pub fn Broker.add_worker(edit self, take offer: Offer) -> WorkerId {
-  id = WorkerId(@next_id)
-  @next_id += 1
-  @workers[id] = offer
+  id = @ledger.add_worker(offer)
+  @fill(id)
   id
 }
 
-pub fn Broker.remove_worker(edit self, id: WorkerId) { @workers.swap_remove(id) }
+pub fn Broker.remove_worker(edit self, id: WorkerId) {
+  if not @ledger.workers.has(id) { return }
+  for call in @ledger.remove_worker(id) { @place(call) }
+}
+
+pub fn Broker.finish(edit self, worker: WorkerId, status: Status, take report: Report) {
+  @ledger.finish(worker, report.job, status, report.value)
+  @fill(worker)
+}
+
+pub fn Broker.has_for_worker(self, id: WorkerId) -> Bool {
+  not @ledger.workers[id].outbox.is_empty()
+}
+
+pub fn Broker.next_for_worker(edit self, id: WorkerId) -> ToWorker? { @ledger.next_for_worker(id) }
+
+// Gives a call a slot, or else puts it in the backlog.
+fn Broker.place(edit self, call: CallId) {
+  match @ledger.workers.keys().first_where(worker => @ledger.can_assign(call, worker)) {
+    some(worker) => @ledger.assign(call, worker)
+    none => @backlog.add(@ledger.calls[call].need, call)
+  }
+}
+
+// Fills a worker's free slots from the backlog.
+fn Broker.fill(edit self, worker: WorkerId) {
+  while @ledger.workers[worker].free_slots() > 0 {
+    call = @backlog.next(call => @ledger.can_assign(call, worker)) else return
+    @backlog.remove(@ledger.calls[call].need, call)
+    @ledger.assign(call, worker)
+  }
+}
+
+// Answers a call without waiting for its worker.
+fn Broker.close(edit self, call: CallId, status: Status) {
+  stage = @ledger.calls[call].stage
+  if stage is :waiting { @backlog.remove(@ledger.calls[call].need, call) }
+  @ledger.close(call, status)
+  if stage is :reserved(worker) { @fill(worker) }
+}

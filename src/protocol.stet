@@ -34,6 +34,8 @@ pub ToWorker is Json { tag = :member("type") }
 
 pub data Job { job: CallId, function: Name, args: RawJson? }
 
+pub data Report { job: CallId, value: RawJson? = none }
+
 pub data Registration {
   functions: Set<Name> where 1 <= it.size <= 1000,
   labels: Map<Name, Name> where it.size <= 100 = Map(),

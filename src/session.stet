@@ -2,7 +2,8 @@
 import net
 import tasks
 import server/listener { Connection }
-import ./broker { Hub, WorkerId }
+import ./broker { Hub }
+import ./ledger { WorkerId }
 import ./protocol { Fault, FromWorker, Notice, Registration, max_line_size }
 
 pub const options: listener.Options = listener.Options {
