@@ -1,5 +1,7 @@
 // These tests run the real main on a simulated network and clock.
-import server/scenarios { wait, write_bytes }
+import json
+import tasks
+import server/scenarios { close, wait, write_bytes }
 
 fn with_broker(scenario: fn()) {
   scenarios.run(main, settings: ["--listen", "127.0.0.1:8090"], scenario)
@@ -18,12 +20,32 @@ fn send(connection: Str, line: Str) -> List<Text> { exchange(connection, "{line}
 
 fn receive(connection: Str) -> List<Text> { exchange(connection, "") }
 
-fn register(worker: Str, fields: Str = `"functions":["add"],"slots":1`) {
-  expect send(worker, "\{\"type\":\"register\",{fields}}") == [`{"type":"registered"}`]
+// Writes a message with single quotes, which are easier to read in a test.
+fn message(type_name: Str, fields: Str) -> Text {
+  "\{'type':'{type_name}',{fields}}".replace("'", `"`)
 }
 
-fn goodbye(reason: Str) -> List<Text> {
-  ["\{\"type\":\"error\",\"reason\":\"{reason}\"}", "closed"]
+fn register(worker: Str, fields: Str = "'functions':['add'],'slots':1") {
+  expect send(worker, message("register", fields)) == [`{"type":"registered"}`]
+}
+
+fn call(tag: Str, fields: Str = "") -> Text {
+  message("call", "'id':'{tag}','function':'add'{fields}")
+}
+
+fn answer(tag: Str, status: Str, attempts: Int, fields: Str = "") -> Text {
+  message("answer", "'id':'{tag}','status':'{status}','attempts':{attempts}{fields}")
+}
+
+fn goodbye(reason: Str) -> List<Text> { [message("error", "'reason':'{reason}'"), "closed"] }
+
+// Expects a worker to have been sent just one job, and returns its number.
+fn receive_job(worker: Str) -> Int { only_job(receive(worker)) }
+
+fn only_job(lines: [Text]) -> Int {
+  [line] = lines else panic("expected one job, but got {lines}")
+  expect json.parse(line).at("type").text() == "run"
+  json.parse(line).at("job").int()
 }
 
 test "a worker that pings stays, and a silent one is dropped" with scenarios {
@@ -65,5 +87,69 @@ test "a bad first line closes the connection" with scenarios {
 test "a line that's too long closes the connection" with scenarios {
   with_broker(() => {
     expect send("w", " ".repeat((1 << 20) + 1)) == goodbye("a line is longer than 1048576 bytes")
+  })
+}
+
+test "a call goes to a worker, and its result or failure comes back" with scenarios {
+  with_broker(() => {
+    register("w")
+
+    // Spaces aren't passed on, which matters because some readers would end a line at a \r.
+    expect send("c", call("a", ",'args':[1,\r 2.50]")) == []
+    expect receive("w") == [message("run", "'job':3,'function':'add','args':[1,2.50]")]
+    expect send("w", message("done", "'job':3,'value':3.50")) == []
+    expect receive("c") == [answer("a", "done", 1, ",'value':3.50")]
+
+    expect send("c", call("a")) == []
+    expect send("w", message("failed", "'job':{receive_job("w")},'value':null")) == []
+    expect receive("c") == [answer("a", "failed", 1, ",'value':null")]
+  })
+}
+
+test "a call waits for a worker that meets its conditions" with scenarios {
+  with_broker(() => {
+    register("us", "'functions':['add'],'labels':\{'region':'us'},'slots':1")
+    _ = send("c", call("a", ",'conditions':[\{'test':'one_of','label':'region','values':['eu']}]"))
+    expect receive("us") == []
+
+    lines =
+      send("eu", message("register", "'functions':['add'],'labels':\{'region':'eu'},'slots':1"))
+    _ = only_job(lines[1..])
+  })
+}
+
+test "clients that call at once share a slot, and each gets its own answer" with scenarios {
+  with_broker(() => {
+    register("w")
+    _ = simulate(only: [], () => tasks.map_index(3, i => send("c{i}", call("a", ",'args':{i}"))))
+    var lines = receive("w")
+    for _ in 0..3 {
+      job = only_job(lines)
+      lines =
+        send("w", message("done", "'job':{job},'value':{json.parse(lines[0]).at("args").int()}"))
+    }
+
+    for i in 0..3 {
+      expect receive("c{i}") == [answer("a", "done", 1, ",'value':{i}")]
+    }
+  })
+}
+
+test "a call is uncertain if its worker vanishes, and no other worker gets it" with scenarios {
+  with_broker(() => {
+    register("lost")
+    _ = send("c", call("a"))
+    _ = receive_job("lost")
+    register("spare")
+    close("lost")
+    expect receive("c") == [answer("a", "uncertain", 1)]
+    expect receive("spare") == []
+  })
+}
+
+test "using an open call's id closes the connection" with scenarios {
+  with_broker(() => {
+    expect send("c", call("a")) == []
+    expect send("c", call("a")) == goodbye("a call with that id is still open")
   })
 }

@@ -10,7 +10,10 @@ pub type Tag = Text where 1 <= it.size <= 256
 // The broker's number for a call, by which a worker knows its job. Later calls have higher ones.
 pub type CallId = distinct Int
 
-pub data Request is Json {
+pub type FromClient = call(Request) | ping
+pub FromClient is Json { tag = :member("type") }
+
+pub data Request {
   id: Tag,
   function: Name,
   args: RawJson? = none,
@@ -26,7 +29,7 @@ pub ToClient is Json { tag = :member("type") }
 pub data Answer { id: Tag, status: Status, attempts: Size, value: RawJson? = none }
 pub type Status = done | failed | canceled | expired | uncertain | rejected
 
-pub type FromWorker = register(Registration) | ping
+pub type FromWorker = register(Registration) | done(Report) | failed(Report) | ping
 pub FromWorker is Json { tag = :member("type") }
 
 pub type ToWorker = run(Job)
@@ -52,6 +55,14 @@ pub type Notice = registered | pong | error(Fault)
 pub Notice is Json { tag = :member("type") }
 
 pub data Fault { reason: Text }
+
+data Envelope { kind: Text }
+Envelope is Json { kind as "type" }
+
+// Reads just enough of a line to tell what it was meant to be.
+fn envelope(line: [u8]) -> Envelope? { json.try_decode<Envelope>(try line.utf8()) }
+
+pub fn is_registration(line: [u8]) -> Bool { envelope(line)?.kind == "register" }
 
 // An unknown field is a fault, so that a misspelled one can't go unnoticed.
 pub fn decode<T: Json + Owned>(line: [u8]) -> T fails Fault {

@@ -1,43 +1,111 @@
 // Carries messages between one connection and the broker.
+import json { Json }
 import net
 import tasks
 import server/listener { Connection }
 import ./broker { Hub }
-import ./ledger { WorkerId }
-import ./protocol { Fault, FromWorker, Notice, Registration, max_line_size }
+import ./ledger { ClientId, WorkerId, output_added }
+import ./protocol { Fault, FromClient, FromWorker, Notice, Registration, max_line_size }
+
+const batch_size = 64 << 10
+const max_read_ahead = 16 * max_line_size
 
 pub const options: listener.Options = listener.Options {
+  read_timeout: 60s,
   shutdown_timeout: 4s,
   files_per_connection: 0,
   limits: tasks.Limits { cpu: :per_slice(10s), memory: 128 * max_line_size },
 }
 
 // However a connection ends, even in a panic, dropping its session tells the broker.
+unique type ClientSession { id: ClientId } cleanup Hub.remove_client(id)
 unique type WorkerSession { id: WorkerId } cleanup Hub.remove_worker(id)
 
+// A connection is a worker's if its first line registers, and otherwise it's a client's.
 pub fn handle_connection(edit connection: Connection) {
   connection.mark_idle()
-  first_line = connection.read_line(max_line_size)
+  line = connection.read_line(max_line_size)
   {
-    :register(registration) = protocol.decode<FromWorker>(first_line)
-      else fail Fault { reason: "a worker has to register first" }
-    serve_worker(edit connection, registration)
+    if protocol.is_registration(line) and protocol.decode<FromWorker>(line) is :register(it) {
+      serve_worker(edit connection, it)
+    } else {
+      serve_client(edit connection, line)
+    }
   } catch Fault(fault) {
-    connection.send(protocol.encode(Notice.error(fault)))
+    send(edit connection, protocol.encode(Notice.error(fault)))
+  }
+}
+
+fn serve_client(edit connection: Connection, take first_line: List<u8>) {
+  session = ClientSession { id: Hub.add_client() }
+  connection.idle_timeout = forever  // A call may take any time. TCP keepalive drops a dead client.
+  var line = first_line
+  loop {
+    match protocol.decode<FromClient>(line) {
+      :call(request) => Hub.submit(session.id, request)
+      :ping => send(edit connection, protocol.encode(Notice.pong))
+    }
+
+    line = send_until_next_line(
+      edit connection,
+      output_added.derive(Int(session.id)),
+      () => Hub.has_for_client(session.id),
+      () => Hub.next_for_client(session.id),
+    )
   }
 }
 
 fn serve_worker(edit connection: Connection, registration: Registration) {
-  _session = WorkerSession { id: Hub.add_worker(registration.offer()) }
-  connection.idle_timeout = Duration.from_ms(registration.max_silence_ms)
-  connection.send(protocol.encode(Notice.registered))
+  max_silence = Duration.from_ms(registration.max_silence_ms)
+  connection.idle_timeout = max_silence
+  connection.read_timeout = max_silence
+  connection.write_timeout = max_silence
+  session = WorkerSession { id: Hub.add_worker(registration.offer()) }
+  send(edit connection, protocol.encode(Notice.registered))
   loop {
-    connection.mark_idle()
-    match protocol.decode<FromWorker>(connection.read_line(max_line_size)) {
+    line = send_until_next_line(
+      edit connection,
+      output_added.derive(Int(session.id)),
+      () => Hub.has_for_worker(session.id),
+      () => Hub.next_for_worker(session.id),
+    )
+
+    match protocol.decode<FromWorker>(line) {
+      :done(report) => Hub.finish(session.id, :done, report)
+      :failed(report) => Hub.finish(session.id, :failed, report)
+      :ping => send(edit connection, protocol.encode(Notice.pong))
       :register(_) => fail Fault { reason: "this worker has already registered" }
-      :ping => connection.send(protocol.encode(Notice.pong))
     }
   }
+}
+
+// Sends the peer its messages as they come, until it sends a line, and returns that.
+fn send_until_next_line<T: Json + Owned>(
+  edit connection: Connection,
+  wake: tasks.Notify,
+  has_message: concurrent nonblocking fn() -> Bool,
+  next_message: fn() -> T?,
+) -> List<u8> {
+  loop {
+    // Lines that have arrived go first, so that input doesn't pile up behind a long outbox.
+    if not connection.buffered().has('\n') { send_batch(edit connection, next_message) }
+    connection.mark_idle()
+    if connection.read_line_or(max_line_size, wake, has_message) is some(line) { return line }
+  }
+}
+
+fn send_batch<T: Json + Owned>(edit connection: Connection, next_message: fn() -> T?) {
+  var batch = ""
+  while batch.size < batch_size and next_message() is some(message) {
+    batch.add(protocol.encode(message))
+  }
+
+  if not batch.is_empty() { send(edit connection, batch) }
+}
+
+// A peer may be writing too, and read nothing until it has finished.
+fn send(edit connection: Connection, lines: Str) {
+  connection.send_while_reading(lines, max_read_ahead)
 }
 
 // The listener calls this whenever a connection ends, unless handle_connection returned normally.
