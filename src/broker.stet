@@ -1,7 +1,8 @@
 // The state that all connections share. After each event it moves calls into free slots, so that no
 // call waits while a worker that suits it has room.
+import tasks
 import ./backlog { Backlog }
-import ./ledger { ClientId, Ledger, WorkerId }
+import ./ledger { ClientId, Ledger, WorkerId, first_deadline_changed }
 import ./matching { Offer }
 import ./protocol { CallId, Fault, Report, Request, Status, ToClient, ToWorker }
 
@@ -16,6 +17,8 @@ pub shared port Hub = Broker {
   finish,
   has_for_worker,
   next_for_worker,
+  first_deadline,
+  expire,
 }
 
 pub type Broker { ledger: Ledger = Ledger.new(), backlog: Backlog = Backlog.new() }
@@ -30,13 +33,14 @@ pub fn Broker.remove_client(edit self, id: ClientId) {
   @ledger.remove_client(id)
 }
 
-pub fn Broker.submit(edit self, client: ClientId, request: Request) fails Fault {
+pub fn Broker.submit(edit self, client: ClientId, request: Request, now: MonotonicTime)
+    fails Fault {
   // An answer to the second call would pass for an answer to the first.
   if @ledger.clients[client].open.has(request.id) {
     fail Fault { reason: "a call with that id is still open" }
   }
 
-  @place(@ledger.open(client, request))
+  @place(@ledger.open(client, request, now))
 }
 
 pub fn Broker.has_for_client(self, id: ClientId) -> Bool {
@@ -65,7 +69,16 @@ pub fn Broker.has_for_worker(self, id: WorkerId) -> Bool {
   not @ledger.workers[id].outbox.is_empty()
 }
 
-pub fn Broker.next_for_worker(edit self, id: WorkerId) -> ToWorker? { @ledger.next_for_worker(id) }
+pub fn Broker.next_for_worker(edit self, id: WorkerId, now: MonotonicTime) -> ToWorker? {
+  @expire(now)  // The timer may be late, and an overdue call mustn't start.
+  @ledger.next_for_worker(id, now)
+}
+
+pub fn Broker.first_deadline(self) -> MonotonicTime? { @ledger.first_deadline() }
+
+pub fn Broker.expire(edit self, now: MonotonicTime) {
+  while @ledger.overdue_call(now) is some(call) { @close(call, :expired) }
+}
 
 // Gives a call a slot, or else puts it in the backlog.
 fn Broker.place(edit self, call: CallId) {
@@ -90,4 +103,14 @@ fn Broker.close(edit self, call: CallId, status: Status) {
   if stage is :waiting { @backlog.remove(@ledger.calls[call].need, call) }
   @ledger.close(call, status)
   if stage is :reserved(worker) { @fill(worker) }
+}
+
+// Answers each call that reaches its deadline, until this task is canceled.
+pub fn expire_calls() {
+  while not tasks.is_canceled() {
+    Hub.expire(Clock.monotonic())
+    first = Hub.first_deadline()
+    timeout = if first is some(deadline) { deadline - Clock.monotonic() } else { forever }
+    _ = first_deadline_changed.wait_until(timeout, () => Hub.first_deadline() != first)
+  }
 }

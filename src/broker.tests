@@ -1,4 +1,7 @@
 import json
+import ./protocol { Answer }
+
+const start = MonotonicTime.distant_past()
 
 fn offer(functions: [Str], slots: Int = 1) -> Offer {
   Offer { functions: Set.of(functions.map(name => Text(name))), labels: Map(), slots }
@@ -6,14 +9,18 @@ fn offer(functions: [Str], slots: Int = 1) -> Offer {
 
 // The call's argument is its tag, which shows in its job.
 fn Broker.call(edit self, client: ClientId, tag: Str, function: Str) {
-  @submit(client, Request { id: tag, function, args: json.encode_raw(Text(tag)) })
+  @submit(
+    client,
+    Request { id: tag, function, timeout_ms: 1000, args: json.encode_raw(Text(tag)) },
+    start,
+  )
 }
 
 // Sends a worker its jobs and answers each of them, until it has no more. Returns their calls'
 // tags.
 fn Broker.work(edit self, worker: WorkerId) -> List<Text> {
   var tags = List<Text>()
-  while @next_for_worker(worker) is some(:run(job)) {
+  while @next_for_worker(worker, start) is some(:run(job)) {
     tags.push((job.args else panic("no argument")).decode<Text>())
     @finish(worker, :done, Report { job: job.job })
   }
@@ -52,4 +59,14 @@ test "a call that a lost worker was never sent goes to another" {
   spare = broker.add_worker(offer(["add"]))
   broker.remove_worker(lost)
   expect broker.work(spare) == ["a"]
+}
+
+test "an overdue call doesn't start, even if the timer is late" {
+  var broker = Broker.new()
+  client = broker.add_client()
+  worker = broker.add_worker(offer(["add"]))
+  broker.call(client, "a", "add")
+  expect broker.next_for_worker(worker, start + 1s) is none
+  expect broker.next_for_client(client)
+    is some(:answer(Answer { status: :expired, attempts: 0, .. }))
 }

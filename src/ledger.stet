@@ -1,16 +1,18 @@
 // The record of every open call: who is owed its answer, and how far it has got. The ledger keeps
 // the broker's promises, and leaves the choice of a worker to its caller.
 import json { RawJson }
+import sorted { SortedMap }
 import tasks
 import ./client { Client }
 import ./matching { Need, Offer }
-import ./protocol { Answer, CallId, Job, Request, Status, Tag, ToClient, ToWorker }
+import ./protocol { Answer, CallId, Job, JobRef, Request, Status, Tag, ToClient, ToWorker }
 
 pub type ClientId = distinct Int
 pub type WorkerId = distinct Int
 
 // Derived by a client's or a worker's id, this wakes the task that writes to it.
 pub const output_added = tasks.Notify.new()
+pub const first_deadline_changed = tasks.Notify.new()
 
 // A call is `reserved` while it has a slot but hasn't left the broker, so it can't have run yet.
 pub type Stage = waiting | reserved(WorkerId) | running(WorkerId)
@@ -20,16 +22,20 @@ pub data Call {
   tag: Tag,
   need: Need,
   args: RawJson?,
+  deadline: MonotonicTime,
   stage: Stage = :waiting,
   attempts: Size = 0,
 }
+
+// What a worker has yet to be told. It's skipped if the job has ended by then.
+pub type Order = run(CallId) | cancel(CallId)
 
 pub data Worker {
   offer: Offer,
   reserved: Set<CallId> = Set(),
   // A job stays here until the worker answers, even if its call ends.
   running: Set<CallId> = Set(),
-  outbox: Deque<CallId> = Deque(),  // Calls that have ended since they were added are skipped.
+  outbox: Deque<Order> = Deque(),
 }
 
 pub fn Worker.free_slots(self) -> Int { @offer.slots - @reserved.size - @running.size }
@@ -38,6 +44,7 @@ pub type Ledger {
   pub readonly clients: Map<ClientId, Client> = Map(),
   pub readonly workers: Map<WorkerId, Worker> = Map(),
   pub readonly calls: Map<CallId, Call> = Map(),
+  deadlines: SortedMap<(MonotonicTime, CallId), ()> = SortedMap.new(),
   next_id: Int = 1,
 }
 
@@ -84,13 +91,23 @@ pub fn Ledger.remove_worker(edit self, id: WorkerId) -> List<CallId> {
   waiting
 }
 
-pub fn Ledger.open(edit self, client: ClientId, request: Request) -> CallId {
+pub fn Ledger.open(edit self, client: ClientId, request: Request, now: MonotonicTime) -> CallId {
   require not @clients[client].open.has(request.id)
 
   id = CallId(@new_id())
-  @calls[id] = Call { client, tag: request.id, need: request.need(), args: request.args }
+  deadline = now + Duration.from_ms(request.timeout_ms)
+  @calls[id] = Call { client, tag: request.id, need: request.need(), args: request.args, deadline }
   @clients[client].open_call(request.id, id)
+  _ = @deadlines.put((deadline, id), ())
+  if @deadlines.first()?.key == (deadline, id) { first_deadline_changed.wake_all() }
   id
+}
+
+pub fn Ledger.first_deadline(self) -> MonotonicTime? { (try @deadlines.first()).key.0 }
+
+pub fn Ledger.overdue_call(self, now: MonotonicTime) -> CallId? {
+  (deadline, id) = (try @deadlines.first()).key
+  if deadline <= now { id } else { none }
 }
 
 pub fn Ledger.can_assign(self, id: CallId, worker_id: WorkerId) -> Bool {
@@ -105,20 +122,25 @@ pub fn Ledger.assign(edit self, id: CallId, worker_id: WorkerId) {
   @calls[id].stage = :reserved(worker_id)
   edit worker = @workers[worker_id]
   worker.reserved.add(id)
-  worker.outbox.push_back(id)
+  worker.outbox.push_back(:run(id))
   output_added.derive(Int(worker_id)).wake_all()
 }
 
 // From here on a job counts as having reached the worker, whether or not the write succeeds.
-pub fn Ledger.next_for_worker(edit self, worker_id: WorkerId) -> ToWorker? {
+pub fn Ledger.next_for_worker(edit self, worker_id: WorkerId, now: MonotonicTime) -> ToWorker? {
   edit worker = @workers[worker_id]
-  while worker.outbox.pop_front() is some(id) {
-    if not worker.reserved.swap_remove(id) { continue }
-    worker.running.add(id)
-    edit call = @calls[id]
-    call.stage = :running(worker_id)
-    call.attempts += 1
-    return :run(Job { job: id, function: call.need.function, args: call.args })
+  while worker.outbox.pop_front() is some(order) {
+    match order {
+      :cancel(id) => if worker.running.has(id) { return :cancel(JobRef { job: id }) }
+      :run(id) => if worker.reserved.swap_remove(id) {
+        worker.running.add(id)
+        edit call = @calls[id]
+        call.stage = :running(worker_id)
+        call.attempts += 1
+        timeout_ms = (call.deadline - now).ms()
+        return :run(Job { job: id, function: call.need.function, args: call.args, timeout_ms })
+      }
+    }
   }
 
   none
@@ -139,10 +161,19 @@ pub fn Ledger.finish(
   @workers[worker_id].running.swap_remove(id)
 }
 
-// Gives a call its final answer.
+// Gives a call its final answer. If a worker is still running it, that worker is told to stop.
 pub fn Ledger.close(edit self, id: CallId, status: Status, take value: RawJson? = none) {
   call = @calls.swap_remove(id) else panic("only an open call is closed")
-  if call.stage is :reserved(worker_id) { @workers[worker_id].reserved.swap_remove(id) }
+  _ = @deadlines.remove((call.deadline, id))
+  match call.stage {
+    :waiting => {}
+    :reserved(worker_id) => @workers[worker_id].reserved.swap_remove(id)
+    :running(worker_id) => {
+      @workers[worker_id].outbox.push_back(:cancel(id))
+      output_added.derive(Int(worker_id)).wake_all()
+    }
+  }
+
   @clients[call.client].answer(Answer { id: call.tag, status, attempts: call.attempts, value })
   output_added.derive(Int(call.client)).wake_all()
 }

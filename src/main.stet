@@ -23,6 +23,7 @@ fn main() {
       port => Console.line("listening on {address.line_with_port(port)}"),
       connection => session.handle_connection(edit connection),
       session.send_goodbye,
+      background: broker.expire_calls,
     )
     if not has_listened { tasks.quit(1) }
   }

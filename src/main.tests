@@ -29,8 +29,8 @@ fn register(worker: Str, fields: Str = "'functions':['add'],'slots':1") {
   expect send(worker, message("register", fields)) == [`{"type":"registered"}`]
 }
 
-fn call(tag: Str, fields: Str = "") -> Text {
-  message("call", "'id':'{tag}','function':'add'{fields}")
+fn call(tag: Str, fields: Str = "", timeout_ms: Int = 60_000) -> Text {
+  message("call", "'id':'{tag}','function':'add','timeout_ms':{timeout_ms}{fields}")
 }
 
 fn answer(tag: Str, status: Str, attempts: Int, fields: Str = "") -> Text {
@@ -96,7 +96,8 @@ test "a call goes to a worker, and its result or failure comes back" with scenar
 
     // Spaces aren't passed on, which matters because some readers would end a line at a \r.
     expect send("c", call("a", ",'args':[1,\r 2.50]")) == []
-    expect receive("w") == [message("run", "'job':3,'function':'add','args':[1,2.50]")]
+    expect receive("w")
+      == [message("run", "'job':3,'function':'add','args':[1,2.50],'timeout_ms':60000")]
     expect send("w", message("done", "'job':3,'value':3.50")) == []
     expect receive("c") == [answer("a", "done", 1, ",'value':3.50")]
 
@@ -151,5 +152,35 @@ test "using an open call's id closes the connection" with scenarios {
   with_broker(() => {
     expect send("c", call("a")) == []
     expect send("c", call("a")) == goodbye("a call with that id is still open")
+  })
+}
+
+test "each call expires at its own deadline, however near or far that is" with scenarios {
+  with_broker(() => {
+    expect send("c", call("never", timeout_ms: Int.max_value())) == []
+    expect send("c", call("later", timeout_ms: 120_000)) == []
+    expect send("c", call("soon", timeout_ms: 1000)) == []
+    expect send("c", call("now", timeout_ms: 0)) == [answer("now", "expired", 0)]
+    wait(500ms)
+    expect receive("c") == []
+    wait(300ms)
+    expect receive("c") == [answer("soon", "expired", 0)]
+    wait(2m)
+    expect receive("c") == [answer("later", "expired", 0)]
+  })
+}
+
+test "a job that expires is told to stop, and holds its slot until it does" with scenarios {
+  with_broker(() => {
+    register("w")
+    _ = send("c", call("slow", timeout_ms: 1000))
+    _ = send("c", call("next"))
+    job = receive_job("w")
+    wait(1s)
+    expect receive("c") == [answer("slow", "expired", 1)]
+    expect receive("w") == [message("cancel", "'job':{job}")]
+
+    expect only_job(send("w", message("done", "'job':{job}"))) != job
+    expect receive("c") == []
   })
 }

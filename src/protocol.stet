@@ -16,6 +16,7 @@ pub FromClient is Json { tag = :member("type") }
 pub data Request {
   id: Tag,
   function: Name,
+  timeout_ms: Int where it >= 0,  // The deadline is this long after the broker reads the request.
   args: RawJson? = none,
   conditions: List<Condition> where it.size <= 100 = [],
 }
@@ -29,13 +30,20 @@ pub ToClient is Json { tag = :member("type") }
 pub data Answer { id: Tag, status: Status, attempts: Size, value: RawJson? = none }
 pub type Status = done | failed | canceled | expired | uncertain | rejected
 
-pub type FromWorker = register(Registration) | done(Report) | failed(Report) | ping
+pub type FromWorker =
+  | register(Registration)
+  | done(Report)
+  | failed(Report)
+  | canceled(Report)
+  | ping
+
 pub FromWorker is Json { tag = :member("type") }
 
-pub type ToWorker = run(Job)
+pub type ToWorker = run(Job) | cancel(JobRef)
 pub ToWorker is Json { tag = :member("type") }
 
-pub data Job { job: CallId, function: Name, args: RawJson? }
+pub data Job { job: CallId, function: Name, args: RawJson?, timeout_ms: Int }
+pub data JobRef { job: CallId }
 
 pub data Report { job: CallId, value: RawJson? = none }
 

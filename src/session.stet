@@ -42,7 +42,7 @@ fn serve_client(edit connection: Connection, take first_line: List<u8>) {
   var line = first_line
   loop {
     match protocol.decode<FromClient>(line) {
-      :call(request) => Hub.submit(session.id, request)
+      :call(request) => Hub.submit(session.id, request, Clock.monotonic())
       :ping => send(edit connection, protocol.encode(Notice.pong))
     }
 
@@ -67,12 +67,13 @@ fn serve_worker(edit connection: Connection, registration: Registration) {
       edit connection,
       output_added.derive(Int(session.id)),
       () => Hub.has_for_worker(session.id),
-      () => Hub.next_for_worker(session.id),
+      () => Hub.next_for_worker(session.id, Clock.monotonic()),
     )
 
     match protocol.decode<FromWorker>(line) {
       :done(report) => Hub.finish(session.id, :done, report)
       :failed(report) => Hub.finish(session.id, :failed, report)
+      :canceled(report) => Hub.finish(session.id, :canceled, report)
       :ping => send(edit connection, protocol.encode(Notice.pong))
       :register(_) => fail Fault { reason: "this worker has already registered" }
     }
