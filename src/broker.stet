@@ -4,16 +4,18 @@ import tasks
 import ./backlog { Backlog }
 import ./ledger { ClientId, Ledger, WorkerId, first_deadline_changed }
 import ./matching { Offer }
-import ./protocol { CallId, Fault, Report, Request, Status, ToClient, ToWorker }
+import ./protocol { CallId, Fault, Report, Request, Status, Tag, ToClient, ToWorker }
 
 pub shared port Hub = Broker {
   add_client,
   remove_client,
   submit,
+  cancel,
   has_for_client,
   next_for_client,
   add_worker,
   remove_worker,
+  pass_progress,
   finish,
   has_for_worker,
   next_for_worker,
@@ -43,6 +45,16 @@ pub fn Broker.submit(edit self, client: ClientId, request: Request, now: Monoton
   @place(@ledger.open(client, request, now))
 }
 
+// Does nothing if the call isn't open, since a cancel can cross its answer on the wire.
+pub fn Broker.cancel(edit self, client: ClientId, tag: Tag) {
+  call = @ledger.clients[client].open.get(tag) else return
+  if @ledger.calls[call].stage is :running(_) {
+    @ledger.ask_to_stop(call)
+  } else {
+    @close(call, :canceled)
+  }
+}
+
 pub fn Broker.has_for_client(self, id: ClientId) -> Bool {
   not @ledger.clients[id].outbox.is_empty()
 }
@@ -58,6 +70,10 @@ pub fn Broker.add_worker(edit self, take offer: Offer) -> WorkerId {
 pub fn Broker.remove_worker(edit self, id: WorkerId) {
   if not @ledger.workers.has(id) { return }
   for call in @ledger.remove_worker(id) { @place(call) }
+}
+
+pub fn Broker.pass_progress(edit self, worker: WorkerId, take report: Report) {
+  @ledger.pass_progress(worker, report.job, report.value)
 }
 
 pub fn Broker.finish(edit self, worker: WorkerId, status: Status, take report: Report) {

@@ -1,5 +1,5 @@
 // One client's open calls, and the messages that it has yet to be sent.
-import ./protocol { Answer, CallId, Tag, ToClient }
+import ./protocol { Answer, CallId, Progress, Tag, ToClient }
 
 pub type Client {
   pub readonly open: Map<Tag, CallId> = Map(),
@@ -27,6 +27,12 @@ pub fn Client.open_call(edit self, tag: Tag, call: CallId) {
 
   @open[tag] = call
   @made = proof_only(@made + [tag])
+}
+
+pub fn Client.tell_progress(edit self, take progress: Progress) {
+  proved require @open.has(progress.id)
+
+  @outbox.push_back(:progress(progress))
 }
 
 pub fn Client.answer(edit self, take answer: Answer) {

@@ -5,7 +5,9 @@ import sorted { SortedMap }
 import tasks
 import ./client { Client }
 import ./matching { Need, Offer }
-import ./protocol { Answer, CallId, Job, JobRef, Request, Status, Tag, ToClient, ToWorker }
+import ./protocol {
+  Answer, CallId, Job, JobRef, Progress, Request, Status, Tag, ToClient, ToWorker,
+}
 
 pub type ClientId = distinct Int
 pub type WorkerId = distinct Int
@@ -25,6 +27,7 @@ pub data Call {
   deadline: MonotonicTime,
   stage: Stage = :waiting,
   attempts: Size = 0,
+  is_canceled: Bool = false,  // The client has asked for it to stop, and its worker has been told.
 }
 
 // What a worker has yet to be told. It's skipped if the job has ended by then.
@@ -39,6 +42,11 @@ pub data Worker {
 }
 
 pub fn Worker.free_slots(self) -> Int { @offer.slots - @reserved.size - @running.size }
+
+fn Worker.order(edit self, id: WorkerId, order: Order) {
+  @outbox.push_back(order)
+  output_added.derive(Int(id)).wake_all()
+}
 
 pub type Ledger {
   pub readonly clients: Map<ClientId, Client> = Map(),
@@ -122,8 +130,7 @@ pub fn Ledger.assign(edit self, id: CallId, worker_id: WorkerId) {
   @calls[id].stage = :reserved(worker_id)
   edit worker = @workers[worker_id]
   worker.reserved.add(id)
-  worker.outbox.push_back(:run(id))
-  output_added.derive(Int(worker_id)).wake_all()
+  worker.order(worker_id, :run(id))
 }
 
 // From here on a job counts as having reached the worker, whether or not the write succeeds.
@@ -148,6 +155,24 @@ pub fn Ledger.next_for_worker(edit self, worker_id: WorkerId, now: MonotonicTime
 
 pub fn Ledger.next_for_client(edit self, id: ClientId) -> ToClient? { @clients[id].next_message() }
 
+// Does nothing unless the worker is running the job, and its call is still open.
+pub fn Ledger.pass_progress(edit self, worker_id: WorkerId, id: CallId, take value: RawJson?) {
+  call = @calls.get(id) else return
+  if call.stage != :running(worker_id) { return }
+  @clients[call.client].tell_progress(Progress { id: call.tag, value })
+  output_added.derive(Int(call.client)).wake_all()
+}
+
+// Asks a running call's worker to stop. The call stays open, since only the worker knows whether
+// that's too late.
+pub fn Ledger.ask_to_stop(edit self, id: CallId) {
+  edit call = @calls[id]
+  :running(worker_id) = call.stage else return
+  if call.is_canceled { return }
+  call.is_canceled = true
+  @workers[worker_id].order(worker_id, :cancel(id))
+}
+
 // Takes a worker's answer to a job, which frees the slot. Does nothing unless it's running the job.
 pub fn Ledger.finish(
   edit self,
@@ -168,9 +193,8 @@ pub fn Ledger.close(edit self, id: CallId, status: Status, take value: RawJson? 
   match call.stage {
     :waiting => {}
     :reserved(worker_id) => @workers[worker_id].reserved.swap_remove(id)
-    :running(worker_id) => {
-      @workers[worker_id].outbox.push_back(:cancel(id))
-      output_added.derive(Int(worker_id)).wake_all()
+    :running(worker_id) => if not call.is_canceled {
+      @workers[worker_id].order(worker_id, :cancel(id))
     }
   }
 

@@ -184,3 +184,59 @@ test "a job that expires is told to stop, and holds its slot until it does" with
     expect receive("c") == []
   })
 }
+
+test "progress arrives in order, and only from the job's worker while it runs" with scenarios {
+  with_broker(() => {
+    register("w")
+    _ = send("c", call("a"))
+    job = receive_job("w")
+    register("stranger")
+    expect send("stranger", message("progress", "'job':{job},'value':0")) == []
+    for n in 1..=2 {
+      _ = send("w", message("progress", "'job':{job},'value':{n}"))
+    }
+
+    _ = send("w", message("done", "'job':{job}"))
+    expect send("w", message("progress", "'job':{job},'value':3")) == []
+    expect receive("c") == [
+      message("progress", "'id':'a','value':1"),
+      message("progress", "'id':'a','value':2"),
+      answer("a", "done", 1),
+    ]
+  })
+}
+
+test "a waiting call is canceled at once, and only by its own client" with scenarios {
+  with_broker(() => {
+    _ = send("c", call("a"))
+    expect send("stranger", message("cancel", "'id':'a'")) == []
+    expect receive("c") == []
+    expect send("c", message("cancel", "'id':'a'")) == [answer("a", "canceled", 0)]
+    expect send("c", message("cancel", "'id':'a'")) == []
+    register("w")
+  })
+}
+
+test "a running call's worker hears of a cancel once, and decides the answer" with scenarios {
+  with_broker(() => {
+    register("w")
+    for status in ["canceled", "done"] {
+      _ = send("c", call("a"))
+      job = receive_job("w")
+      for _ in 0..2 { expect send("c", message("cancel", "'id':'a'")) == [] }
+      expect receive("w") == [message("cancel", "'job':{job}")]
+      _ = send("w", message(status, "'job':{job}"))
+      expect receive("c") == [answer("a", status, 1)]
+    }
+  })
+}
+
+test "a client that leaves has its jobs canceled" with scenarios {
+  with_broker(() => {
+    register("w")
+    _ = send("c", call("a"))
+    job = receive_job("w")
+    close("c")
+    expect receive("w") == [message("cancel", "'job':{job}")]
+  })
+}

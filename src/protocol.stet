@@ -10,7 +10,7 @@ pub type Tag = Text where 1 <= it.size <= 256
 // The broker's number for a call, by which a worker knows its job. Later calls have higher ones.
 pub type CallId = distinct Int
 
-pub type FromClient = call(Request) | ping
+pub type FromClient = call(Request) | cancel(CallRef) | ping
 pub FromClient is Json { tag = :member("type") }
 
 pub data Request {
@@ -23,8 +23,12 @@ pub data Request {
 
 pub fn Request.need(self) -> Need { Need { function: @function, conditions: @conditions } }
 
-pub type ToClient = answer(Answer)
+pub data CallRef { id: Tag }
+
+pub type ToClient = progress(Progress) | answer(Answer)
 pub ToClient is Json { tag = :member("type") }
+
+pub data Progress { id: Tag, value: RawJson? }
 
 // A call's final answer. `attempts` is the number of workers that it was sent to.
 pub data Answer { id: Tag, status: Status, attempts: Size, value: RawJson? = none }
@@ -32,6 +36,7 @@ pub type Status = done | failed | canceled | expired | uncertain | rejected
 
 pub type FromWorker =
   | register(Registration)
+  | progress(Report)
   | done(Report)
   | failed(Report)
   | canceled(Report)

@@ -43,6 +43,7 @@ fn serve_client(edit connection: Connection, take first_line: List<u8>) {
   loop {
     match protocol.decode<FromClient>(line) {
       :call(request) => Hub.submit(session.id, request, Clock.monotonic())
+      :cancel(call) => Hub.cancel(session.id, call.id)
       :ping => send(edit connection, protocol.encode(Notice.pong))
     }
 
@@ -71,6 +72,7 @@ fn serve_worker(edit connection: Connection, registration: Registration) {
     )
 
     match protocol.decode<FromWorker>(line) {
+      :progress(report) => Hub.pass_progress(session.id, report)
       :done(report) => Hub.finish(session.id, :done, report)
       :failed(report) => Hub.finish(session.id, :failed, report)
       :canceled(report) => Hub.finish(session.id, :canceled, report)
