@@ -1,5 +1,5 @@
 // One client's open calls, and the messages that it has yet to be sent.
-import ./protocol { Answer, CallId, Progress, Tag, ToClient }
+import ./protocol { Answer, CallId, CallRef, Progress, Tag, ToClient }
 
 pub type Client {
   pub readonly open: Map<Tag, CallId> = Map(),
@@ -33,6 +33,12 @@ pub fn Client.tell_progress(edit self, take progress: Progress) {
   proved require @open.has(progress.id)
 
   @outbox.push_back(:progress(progress))
+}
+
+pub fn Client.tell_retrying(edit self, tag: Tag) {
+  proved require @open.has(tag)
+
+  @outbox.push_back(:retrying(CallRef { id: tag }))
 }
 
 pub fn Client.answer(edit self, take answer: Answer) {

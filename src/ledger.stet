@@ -24,10 +24,18 @@ pub data Call {
   tag: Tag,
   need: Need,
   args: RawJson?,
+  is_safe: Bool,
   deadline: MonotonicTime,
   stage: Stage = :waiting,
   attempts: Size = 0,
   is_canceled: Bool = false,  // The client has asked for it to stop, and its worker has been told.
+}
+
+// Decides what becomes of a call whose worker is lost. With no answer, it's tried elsewhere.
+fn answer_if_lost(call: Call) -> Status? {
+  if call.stage is not :running(_) { return none }
+  if not call.is_safe { return :uncertain }
+  if call.is_canceled { :canceled } else { none }
 }
 
 // What a worker has yet to be told. It's skipped if the job has ended by then.
@@ -86,12 +94,12 @@ pub fn Ledger.remove_worker(edit self, id: WorkerId) -> List<CallId> {
   worker = @workers[id]
   var waiting = List<CallId>()
   for job in (worker.reserved.keys() + worker.running.keys()).sorted() {
-    edit call = @calls.get(job) else continue
-    if call.stage is :reserved(_) {
-      call.stage = :waiting
-      waiting.push(job)
+    call = @calls.get(job) else continue
+    if answer_if_lost(call) is some(status) {
+      @close(job, status)
     } else {
-      @close(job, :uncertain)
+      @take_back(job)
+      waiting.push(job)
     }
   }
 
@@ -99,12 +107,36 @@ pub fn Ledger.remove_worker(edit self, id: WorkerId) -> List<CallId> {
   waiting
 }
 
+// Makes a call wait again. If it was running, its client is told that progress will start over.
+fn Ledger.take_back(edit self, id: CallId) {
+  edit call = @calls[id]
+  match call.stage {
+    :waiting => {}
+    :reserved(worker_id) => @workers[worker_id].reserved.swap_remove(id)
+    :running(worker_id) => {
+      @workers[worker_id].running.swap_remove(id)
+      @clients[call.client].tell_retrying(call.tag)
+      output_added.derive(Int(call.client)).wake_all()
+    }
+  }
+
+  call.stage = :waiting
+}
+
 pub fn Ledger.open(edit self, client: ClientId, request: Request, now: MonotonicTime) -> CallId {
   require not @clients[client].open.has(request.id)
 
   id = CallId(@new_id())
   deadline = now + Duration.from_ms(request.timeout_ms)
-  @calls[id] = Call { client, tag: request.id, need: request.need(), args: request.args, deadline }
+  @calls[id] = Call {
+    client,
+    tag: request.id,
+    need: request.need(),
+    args: request.args,
+    is_safe: request.safe,
+    deadline,
+  }
+
   @clients[client].open_call(request.id, id)
   _ = @deadlines.put((deadline, id), ())
   if @deadlines.first()?.key == (deadline, id) { first_deadline_changed.wake_all() }
@@ -145,7 +177,13 @@ pub fn Ledger.next_for_worker(edit self, worker_id: WorkerId, now: MonotonicTime
         call.stage = :running(worker_id)
         call.attempts += 1
         timeout_ms = (call.deadline - now).ms()
-        return :run(Job { job: id, function: call.need.function, args: call.args, timeout_ms })
+        return :run(Job {
+          job: id,
+          function: call.need.function,
+          args: call.args,
+          timeout_ms,
+          attempt: call.attempts,
+        })
       }
     }
   }

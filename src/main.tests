@@ -97,7 +97,7 @@ test "a call goes to a worker, and its result or failure comes back" with scenar
     // Spaces aren't passed on, which matters because some readers would end a line at a \r.
     expect send("c", call("a", ",'args':[1,\r 2.50]")) == []
     expect receive("w")
-      == [message("run", "'job':3,'function':'add','args':[1,2.50],'timeout_ms':60000")]
+      == [message("run", "'job':3,'function':'add','args':[1,2.50],'timeout_ms':60000,'attempt':1")]
     expect send("w", message("done", "'job':3,'value':3.50")) == []
     expect receive("c") == [answer("a", "done", 1, ",'value':3.50")]
 
@@ -238,5 +238,46 @@ test "a client that leaves has its jobs canceled" with scenarios {
     job = receive_job("w")
     close("c")
     expect receive("w") == [message("cancel", "'job':{job}")]
+  })
+}
+
+test "a safe call moves on from a worker that vanishes or falls silent" with scenarios {
+  with_broker(() => {
+    register("lost")
+    _ = send("c", call("a", ",'safe':true"))
+    job = receive_job("lost")
+    register("silent", "'functions':['add'],'slots':1,'max_silence_ms':2000")
+    close("lost")
+    expect receive("c") == [message("retrying", "'id':'a'")]
+    expect receive_job("silent") == job
+
+    register("good")
+    wait(2s)
+    expect receive("c") == [message("retrying", "'id':'a'")]
+    expect json.parse(receive("good")[0]).at("attempt").int() == 3
+    _ = send("good", message("done", "'job':{job}"))
+    expect receive("c") == [answer("a", "done", 3)]
+  })
+}
+
+test "a call that was canceled isn't retried, and is uncertain unless it's safe" with scenarios {
+  with_broker(() => {
+    register("lost", "'functions':['add'],'slots':2")
+    _ = send("c", call("safe", ",'safe':true"))
+    _ = send("c", call("unsafe"))
+    for tag in ["safe", "unsafe"] { _ = send("c", message("cancel", "'id':'{tag}'")) }
+    register("spare")
+    close("lost")
+    expect receive("c") == [answer("safe", "canceled", 1), answer("unsafe", "uncertain", 1)]
+    expect receive("spare") == []
+  })
+}
+
+test "a worker's last answer counts, though its connection ends straight after" with scenarios {
+  with_broker(() => {
+    register("w")
+    _ = send("c", call("a"))
+    _ = send("w", message("done", "'job':{receive_job("w")}") + "\ngoodbye")
+    expect receive("c") == [answer("a", "done", 1)]
   })
 }

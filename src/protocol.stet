@@ -16,6 +16,7 @@ pub FromClient is Json { tag = :member("type") }
 pub data Request {
   id: Tag,
   function: Name,
+  safe: Bool = false,             // It does no harm to run it more than once.
   timeout_ms: Int where it >= 0,  // The deadline is this long after the broker reads the request.
   args: RawJson? = none,
   conditions: List<Condition> where it.size <= 100 = [],
@@ -25,7 +26,7 @@ pub fn Request.need(self) -> Need { Need { function: @function, conditions: @con
 
 pub data CallRef { id: Tag }
 
-pub type ToClient = progress(Progress) | answer(Answer)
+pub type ToClient = progress(Progress) | retrying(CallRef) | answer(Answer)
 pub ToClient is Json { tag = :member("type") }
 
 pub data Progress { id: Tag, value: RawJson? }
@@ -47,7 +48,7 @@ pub FromWorker is Json { tag = :member("type") }
 pub type ToWorker = run(Job) | cancel(JobRef)
 pub ToWorker is Json { tag = :member("type") }
 
-pub data Job { job: CallId, function: Name, args: RawJson?, timeout_ms: Int }
+pub data Job { job: CallId, function: Name, args: RawJson?, timeout_ms: Int, attempt: Int }
 pub data JobRef { job: CallId }
 
 pub data Report { job: CallId, value: RawJson? = none }
