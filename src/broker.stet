@@ -5,6 +5,7 @@ import ./backlog { Backlog }
 import ./ledger { ClientId, Ledger, WorkerId, first_deadline_changed }
 import ./matching { Offer }
 import ./protocol { CallId, Fault, Report, Request, Status, Tag, ToClient, ToWorker }
+import ./rarity { Ranking }
 
 pub shared port Hub = Broker {
   add_client,
@@ -23,7 +24,11 @@ pub shared port Hub = Broker {
   expire,
 }
 
-pub type Broker { ledger: Ledger = Ledger.new(), backlog: Backlog = Backlog.new() }
+pub type Broker {
+  ledger: Ledger = Ledger.new(),
+  backlog: Backlog = Backlog.new(),
+  ranking: Ranking = Ranking.new(),
+}
 
 pub fn Broker.new() -> Broker { Broker {} }
 
@@ -61,14 +66,16 @@ pub fn Broker.has_for_client(self, id: ClientId) -> Bool {
 
 pub fn Broker.next_for_client(edit self, id: ClientId) -> ToClient? { @ledger.next_for_client(id) }
 
-pub fn Broker.add_worker(edit self, take offer: Offer) -> WorkerId {
+pub fn Broker.add_worker(edit self, offer: Offer) -> WorkerId {
   id = @ledger.add_worker(offer)
+  @ranking.add(id, offer)
   @fill(id)
   id
 }
 
 pub fn Broker.remove_worker(edit self, id: WorkerId) {
   if not @ledger.workers.has(id) { return }
+  @ranking.remove(id)
   for call in @ledger.remove_worker(id) { @place(call) }
 }
 
@@ -98,10 +105,19 @@ pub fn Broker.expire(edit self, now: MonotonicTime) {
 
 // Gives a call a slot, or else puts it in the backlog.
 fn Broker.place(edit self, call: CallId) {
-  match @ledger.workers.keys().first_where(worker => @ledger.can_assign(call, worker)) {
+  match @choose_worker(call) {
     some(worker) => @ledger.assign(call, worker)
     none => @backlog.add(@ledger.calls[call].need, call)
   }
+}
+
+// Of the workers that could take a call now, chooses the one whose abilities are commonest. Between
+// equals, that's the one with the most free slots, and then the one that registered first.
+fn Broker.choose_worker(edit self, call: CallId) -> WorkerId? {
+  @ranking.find_commonest(tier => {
+    able = tier.filter(worker => @ledger.can_assign(call, worker))
+    able.min_by(worker => (-@ledger.workers[worker].free_slots(), worker))
+  })
 }
 
 // Fills a worker's free slots from the backlog.

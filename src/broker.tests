@@ -1,10 +1,15 @@
 import json
+import ./matching { Name }
 import ./protocol { Answer }
 
 const start = MonotonicTime.distant_past()
 
-fn offer(functions: [Str], slots: Int = 1) -> Offer {
-  Offer { functions: Set.of(functions.map(name => Text(name))), labels: Map(), slots }
+fn offer(functions: [Str], slots: Int = 1, labels: List<(Name, Name)> = []) -> Offer {
+  Offer {
+    functions: Set.of(functions.map(name => Text(name))),
+    labels: Map.of_pairs(labels),
+    slots,
+  }
 }
 
 // The call's argument is its tag, which shows in its job.
@@ -69,4 +74,38 @@ test "an overdue call doesn't start, even if the timer is late" {
   expect broker.next_for_worker(worker, start + 1s) is none
   expect broker.next_for_client(client)
     is some(:answer(Answer { status: :expired, attempts: 0, .. }))
+}
+
+test "a worker with a rare function or label is used last" {
+  var broker = Broker.new()
+  client = broker.add_client()
+  renderer = broker.add_worker(offer(["add", "render"], slots: 9))
+  gpus = [0, 1].map(_ => broker.add_worker(offer(["add"], labels: [("gpu", "yes")])))
+  plain = broker.add_worker(offer(["add"]))
+  for tag in ["a", "b", "c", "d"] { broker.call(client, tag, "add") }
+  expect [plain, gpus[0], gpus[1], renderer].map(worker => broker.work(worker))
+    == [["a"], ["b"], ["c"], ["d"]]
+}
+
+test "one rare ability outweighs many common ones, until its rivals leave" {
+  var broker = Broker.new()
+  client = broker.add_client()
+  rare = broker.add_worker(offer(["add", "render"]))
+  broad = broker.add_worker(offer(["add", "sub", "mul", "div"]))
+  rival = broker.add_worker(offer(["sub", "mul", "div"]))
+  broker.call(client, "a", "add")
+  expect broker.work(broad) == ["a"]
+
+  broker.remove_worker(rival)
+  broker.call(client, "b", "add")
+  expect broker.work(rare) == ["b"]
+}
+
+test "workers that differ only in their names share the load" {
+  var broker = Broker.new()
+  client = broker.add_client()
+  workers =
+    ["x", "y"].map(host => broker.add_worker(offer(["add"], slots: 2, labels: [("host", host)])))
+  for tag in ["a", "b", "c"] { broker.call(client, tag, "add") }
+  expect workers.map(worker => broker.work(worker)) == [["a", "c"], ["b"]]
 }
