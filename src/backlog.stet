@@ -1,19 +1,24 @@
 // The calls that are waiting for a slot. Calls with the same need share a lane, so that finding
 // work for a worker takes a step for each distinct need, however many calls are waiting.
 import sorted { SortedSet }
-import ./matching { Need }
+import ./matching { Need, Offer }
 import ./protocol { CallId }
 
 pub type Backlog { lanes: Map<Need, Lane> = Map() }
 
-data Lane { calls: SortedSet<CallId> = SortedSet.new() }
+data Lane {
+  suitable_workers: Int,  // whether they're busy or free
+  calls: SortedSet<CallId> = SortedSet.new(),
+}
 
 fn Lane.oldest(self) -> CallId { @calls.first() else panic("an empty lane is removed") }
 
 pub fn Backlog.new() -> Backlog { Backlog {} }
 
-pub fn Backlog.add(edit self, need: Need, call: CallId) {
-  _ = @lanes.get_or_insert_by(need, () => Lane {}).calls.add(call)
+pub fn Backlog.add(edit self, need: Need, call: CallId, count_suitable_workers: fn() -> Int) {
+  edit lane =
+    @lanes.get_or_insert_by(need, () => Lane { suitable_workers: count_suitable_workers() })
+  _ = lane.calls.add(call)
 }
 
 pub fn Backlog.remove(edit self, need: Need, call: CallId) {
@@ -22,13 +27,28 @@ pub fn Backlog.remove(edit self, need: Need, call: CallId) {
   if lane.calls.is_empty() { @lanes.swap_remove(need) }
 }
 
-// Finds the oldest call that `can_take` accepts. That's only asked about the first in each lane.
+pub fn Backlog.add_worker(edit self, offer: Offer) {
+  for need, edit lane in @lanes {
+    if offer.suits(need) { lane.suitable_workers += 1 }
+  }
+}
+
+pub fn Backlog.remove_worker(edit self, offer: Offer) {
+  for need, edit lane in @lanes {
+    if offer.suits(need) { lane.suitable_workers -= 1 }
+  }
+}
+
+// Of the calls that `can_take` accepts, finds the one that the fewest workers suit, and then the
+// oldest. `can_take` is only asked about the first call in a lane.
 pub fn Backlog.next(self, can_take: fn(CallId) -> Bool) -> CallId? {
-  var best: CallId? = none
+  var best: (Int, CallId)? = none
   for _, lane in @lanes {
-    if best is some(call) and call < lane.oldest() { continue }
-    if can_take(lane.oldest()) { best = lane.oldest() }
+    if lane.suitable_workers == 0 { continue }
+    place = (lane.suitable_workers, lane.oldest())
+    if best is some(better) and better < place { continue }
+    if can_take(place.1) { best = place }
   }
 
-  best
+  (try best).1
 }

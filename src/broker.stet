@@ -69,14 +69,18 @@ pub fn Broker.next_for_client(edit self, id: ClientId) -> ToClient? { @ledger.ne
 pub fn Broker.add_worker(edit self, offer: Offer) -> WorkerId {
   id = @ledger.add_worker(offer)
   @ranking.add(id, offer)
+  @backlog.add_worker(offer)
   @fill(id)
   id
 }
 
 pub fn Broker.remove_worker(edit self, id: WorkerId) {
-  if not @ledger.workers.has(id) { return }
+  worker = @ledger.workers.get(id) else return
+  @backlog.remove_worker(worker.offer)
   @ranking.remove(id)
-  for call in @ledger.remove_worker(id) { @place(call) }
+  var waiting = @ledger.remove_worker(id).map(call => (@ledger.count_suitable_workers(call), call))
+  waiting.sort()
+  for (_, call) in waiting { @place(call) }
 }
 
 pub fn Broker.pass_progress(edit self, worker: WorkerId, take report: Report) {
@@ -107,7 +111,7 @@ pub fn Broker.expire(edit self, now: MonotonicTime) {
 fn Broker.place(edit self, call: CallId) {
   match @choose_worker(call) {
     some(worker) => @ledger.assign(call, worker)
-    none => @backlog.add(@ledger.calls[call].need, call)
+    none => @backlog.add(@ledger.calls[call].need, call, () => @ledger.count_suitable_workers(call))
   }
 }
 

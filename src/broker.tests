@@ -109,3 +109,26 @@ test "workers that differ only in their names share the load" {
   for tag in ["a", "b", "c"] { broker.call(client, tag, "add") }
   expect workers.map(worker => broker.work(worker)) == [["a", "c"], ["b"]]
 }
+
+test "a free slot goes to the call that the fewest workers suit" {
+  var broker = Broker.new()
+  client = broker.add_client()
+  renderer = broker.add_worker(offer(["add", "render"]))
+  _ = broker.add_worker(offer(["add"]))
+  for tag in ["a", "b", "c"] { broker.call(client, tag, "add") }
+  broker.call(client, "rare", "render")
+  expect broker.work(renderer) == ["b", "rare", "c"]
+}
+
+test "when a lost worker's calls compete for a slot, the one with fewer choices gets it" {
+  var broker = Broker.new()
+  client = broker.add_client()
+  lost = broker.add_worker(offer(["add", "render"], slots: 2))
+  broker.call(client, "a", "add")
+  broker.call(client, "rare", "render")
+  _ = broker.add_worker(offer(["add"]))
+  broker.call(client, "b", "add")
+  spare = broker.add_worker(offer(["add", "render"]))
+  broker.remove_worker(lost)
+  expect broker.work(spare) == ["rare", "a"]
+}

@@ -150,6 +150,11 @@ pub fn Ledger.overdue_call(self, now: MonotonicTime) -> CallId? {
   if deadline <= now { id } else { none }
 }
 
+pub fn Ledger.count_suitable_workers(self, id: CallId) -> Int {
+  need = @calls[id].need
+  @workers.count((_, worker) => worker.offer.suits(need))
+}
+
 pub fn Ledger.can_assign(self, id: CallId, worker_id: WorkerId) -> Bool {
   call = @calls.get(id) else return false
   worker = @workers.get(worker_id) else return false
