@@ -1,6 +1,7 @@
 // The state that all connections share. After each event it moves calls into free slots, so that no
 // call waits while a worker that suits it has room.
 import tasks
+import server/config
 import ./backlog { Backlog }
 import ./ledger { ClientId, Ledger, WorkerId, first_deadline_changed }
 import ./matching { Offer }
@@ -11,6 +12,7 @@ pub shared port Hub = Broker {
   add_client,
   remove_client,
   submit,
+  reject,
   cancel,
   has_for_client,
   next_for_client,
@@ -24,13 +26,17 @@ pub shared port Hub = Broker {
   expire,
 }
 
+// The most that one client may have.
+pub data Quotas { open_calls: Size = 100_000, open_bytes: Size = 256 << 20 }
+
 pub type Broker {
+  quotas: Quotas,
   ledger: Ledger = Ledger.new(),
   backlog: Backlog = Backlog.new(),
   ranking: Ranking = Ranking.new(),
 }
 
-pub fn Broker.new() -> Broker { Broker {} }
+pub fn Broker.new(quotas: Quotas = Quotas {}) -> Broker { Broker { quotas } }
 
 pub fn Broker.add_client(edit self) -> ClientId { @ledger.add_client() }
 
@@ -40,14 +46,35 @@ pub fn Broker.remove_client(edit self, id: ClientId) {
   @ledger.remove_client(id)
 }
 
-pub fn Broker.submit(edit self, client: ClientId, request: Request, now: MonotonicTime)
+// `size` is that of the request's line.
+pub fn Broker.submit(edit self, client: ClientId, request: Request, size: Size, now: MonotonicTime)
     fails Fault {
-  // An answer to the second call would pass for an answer to the first.
-  if @ledger.clients[client].open.has(request.id) {
+  @check_unused(client, request.id)
+  if @refusal(client, size) is some(reason) { return @ledger.reject(client, request.id, reason) }
+  @place(@ledger.open(client, request, size, now))
+}
+
+pub fn Broker.reject(edit self, client: ClientId, tag: Tag, reason: Str) fails Fault {
+  @check_unused(client, tag)
+  @ledger.reject(client, tag, reason)
+}
+
+// A second call with an open call's tag can't even be rejected, as that would pass for an answer to
+// the first.
+fn Broker.check_unused(self, client: ClientId, tag: Tag) fails Fault {
+  if @ledger.clients[client].open.has(tag) {
     fail Fault { reason: "a call with that id is still open" }
   }
+}
 
-  @place(@ledger.open(client, request, now))
+fn Broker.refusal(self, id: ClientId, request_size: Size) -> Text? {
+  client = @ledger.clients[id]
+  if client.open.size >= @quotas.open_calls { return "this client has too many open calls" }
+  if client.open_bytes > @quotas.open_bytes - request_size {
+    return "this client's open calls are too large"
+  }
+
+  if config.has_memory_for_growth() { none } else { "the broker is full" }
 }
 
 // Does nothing if the call isn't open, since a cancel can cross its answer on the wire.

@@ -12,13 +12,20 @@ fn offer(functions: [Str], slots: Int = 1, labels: List<(Name, Name)> = []) -> O
   }
 }
 
-// The call's argument is its tag, which shows in its job.
+// The call's argument is its tag, which shows in its job. Its request has 100 bytes.
 fn Broker.call(edit self, client: ClientId, tag: Str, function: Str) {
-  @submit(
-    client,
-    Request { id: tag, function, timeout_ms: 1000, args: json.encode_raw(Text(tag)) },
-    start,
-  )
+  args = json.encode_raw(Text(tag))
+  @submit(client, Request { id: tag, function, timeout_ms: 1000, args }, 100, start)
+}
+
+// Empties a client's outbox, and returns the answers that were in it.
+fn Broker.answers(edit self, client: ClientId) -> List<Text> {
+  var answers = List<Text>()
+  while @next_for_client(client) is some(message) {
+    if message is :answer(answer) { answers.push("{answer.id} {answer.status.name}") }
+  }
+
+  answers
 }
 
 // Sends a worker its jobs and answers each of them, until it has no more. Returns their calls'
@@ -131,4 +138,16 @@ test "when a lost worker's calls compete for a slot, the one with fewer choices 
   spare = broker.add_worker(offer(["add", "render"]))
   broker.remove_worker(lost)
   expect broker.work(spare) == ["rare", "a"]
+}
+
+test "a call past its client's quota is rejected, until an answer makes room" {
+  var broker = Broker.new(each(Quotas { open_calls: 2 }, Quotas { open_bytes: 200 }))
+  greedy = broker.add_client()
+  other = broker.add_client()
+  for tag in ["a", "b", "c"] { broker.call(greedy, tag, "add") }
+  broker.call(other, "d", "add")
+  broker.cancel(greedy, "a")
+  broker.call(greedy, "c", "add")
+  expect broker.answers(greedy) == ["c rejected", "a canceled"]
+  expect broker.work(broker.add_worker(offer(["add"]))) == ["b", "d", "c"]
 }

@@ -3,6 +3,7 @@ import ./protocol { Answer, CallId, CallRef, Progress, Tag, ToClient }
 
 pub type Client {
   pub readonly open: Map<Tag, CallId> = Map(),
+  pub readonly open_bytes: Int = 0,  // the total size of the open calls' requests
   pub readonly outbox: Deque<ToClient> = Deque(),
   pub readonly made: ProofOnly<List<Tag>> = proof_only([]),       // every call that it has made
   pub readonly sent: ProofOnly<List<ToClient>> = proof_only([]),  // all that has left the outbox
@@ -21,12 +22,22 @@ pub spec fn answers_to(tag: Tag, messages: [ToClient]) -> Int {
 
 pub fn Client.new() -> Client { Client {} }
 
-pub fn Client.open_call(edit self, tag: Tag, call: CallId) {
+pub fn Client.open_call(edit self, tag: Tag, call: CallId, request_size: Size) {
   proved require not @open.has(tag)
   claim @made == old @made + [tag]
 
   @open[tag] = call
+  @open_bytes += request_size
   @made = proof_only(@made + [tag])
+}
+
+// Answers a call without opening it.
+pub fn Client.reject(edit self, tag: Tag, take reason: Text) {
+  proved require not @open.has(tag)
+  claim @made == old @made + [tag]
+
+  @made = proof_only(@made + [tag])
+  @outbox.push_back(:answer(Answer { id: tag, status: :rejected, attempts: 0, reason }))
 }
 
 pub fn Client.tell_progress(edit self, take progress: Progress) {
@@ -41,10 +52,11 @@ pub fn Client.tell_retrying(edit self, tag: Tag) {
   @outbox.push_back(:retrying(CallRef { id: tag }))
 }
 
-pub fn Client.answer(edit self, take answer: Answer) {
+pub fn Client.answer(edit self, take answer: Answer, request_size: Size) {
   proved require @open.has(answer.id)
 
   @open.swap_remove(answer.id)
+  @open_bytes -= request_size
   @outbox.push_back(:answer(answer))
 }
 
@@ -59,12 +71,12 @@ pub fn Client.next_message(edit self) -> ToClient? {
 
 test "answers leave in the order that they came, and free their tags" {
   var client = Client.new()
-  client.open_call("a", CallId(1))
-  client.open_call("b", CallId(2))
-  client.answer(Answer { id: "b", status: :done, attempts: 1 })
-  expect client.open.keys() == ["a"]
+  client.open_call("a", CallId(1), 10)
+  client.open_call("b", CallId(2), 20)
+  client.answer(Answer { id: "b", status: :done, attempts: 1 }, 20)
+  expect client.open.keys() == ["a"] and client.open_bytes == 10
 
-  client.answer(Answer { id: "a", status: :expired, attempts: 0 })
+  client.answer(Answer { id: "a", status: :expired, attempts: 0 }, 10)
   expect client.next_message() is some(:answer(Answer { id: "b", .. }))
   expect client.next_message() is some(:answer(Answer { id: "a", .. }))
   expect client.next_message() is none

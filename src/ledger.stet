@@ -24,6 +24,7 @@ pub data Call {
   tag: Tag,
   need: Need,
   args: RawJson?,
+  request_size: Size,
   is_safe: Bool,
   deadline: MonotonicTime,
   stage: Stage = :waiting,
@@ -123,7 +124,13 @@ fn Ledger.take_back(edit self, id: CallId) {
   call.stage = :waiting
 }
 
-pub fn Ledger.open(edit self, client: ClientId, request: Request, now: MonotonicTime) -> CallId {
+pub fn Ledger.open(
+  edit self,
+  client: ClientId,
+  request: Request,
+  size: Size,
+  now: MonotonicTime,
+) -> CallId {
   require not @clients[client].open.has(request.id)
 
   id = CallId(@new_id())
@@ -133,14 +140,22 @@ pub fn Ledger.open(edit self, client: ClientId, request: Request, now: Monotonic
     tag: request.id,
     need: request.need(),
     args: request.args,
+    request_size: size,
     is_safe: request.safe,
     deadline,
   }
 
-  @clients[client].open_call(request.id, id)
+  @clients[client].open_call(request.id, id, size)
   _ = @deadlines.put((deadline, id), ())
   if @deadlines.first()?.key == (deadline, id) { first_deadline_changed.wake_all() }
   id
+}
+
+pub fn Ledger.reject(edit self, client: ClientId, tag: Tag, reason: Str) {
+  require not @clients[client].open.has(tag)
+
+  @clients[client].reject(tag, reason)
+  output_added.derive(Int(client)).wake_all()
 }
 
 pub fn Ledger.first_deadline(self) -> MonotonicTime? { (try @deadlines.first()).key.0 }
@@ -241,6 +256,7 @@ pub fn Ledger.close(edit self, id: CallId, status: Status, take value: RawJson? 
     }
   }
 
-  @clients[call.client].answer(Answer { id: call.tag, status, attempts: call.attempts, value })
+  answer = Answer { id: call.tag, status, attempts: call.attempts, value }
+  @clients[call.client].answer(answer, call.request_size)
   output_added.derive(Int(call.client)).wake_all()
 }

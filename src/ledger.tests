@@ -13,7 +13,7 @@ fn reserved_call() -> Setup {
   var ledger = Ledger.new()
   client = ledger.add_client()
   worker = ledger.add_worker(adder())
-  call = ledger.open(client, request(), start)
+  call = ledger.open(client, request(), 100, start)
   ledger.assign(call, worker)
   Setup { ledger, client, worker, call }
 }
@@ -48,7 +48,7 @@ test "a call that ends after it's sent keeps its slot until the worker answers" 
   var it = reserved_call()
   _ = it.ledger.next_for_worker(it.worker, start)
   it.ledger.close(it.call, :expired)
-  next = it.ledger.open(it.client, request(), start)
+  next = it.ledger.open(it.client, request(), 100, start)
   expect not it.ledger.can_assign(next, it.worker)
 
   it.ledger.finish(it.worker, it.call, :done, none)

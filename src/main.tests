@@ -152,6 +152,8 @@ test "using an open call's id closes the connection" with scenarios {
   with_broker(() => {
     expect send("c", call("a")) == []
     expect send("c", call("a")) == goodbye("a call with that id is still open")
+    expect send("d", call("a")) == []
+    expect send("d", call("a", timeout_ms: -1)) == goodbye("a call with that id is still open")
   })
 }
 
@@ -279,5 +281,23 @@ test "a worker's last answer counts, though its connection ends straight after" 
     _ = send("c", call("a"))
     _ = send("w", message("done", "'job':{receive_job("w")}") + "\ngoodbye")
     expect receive("c") == [answer("a", "done", 1)]
+  })
+}
+
+test "a malformed call is rejected, and its client's other calls carry on" with scenarios {
+  with_broker(() => {
+    _ = send("c", call("good"))
+    for (line, reason) in [
+      (call("bad", timeout_ms: -1), "timeout_ms"),
+      (call("bad", ",'conditons':[]"), "conditons"),
+      (call("bad", ",'safe':'yes'"), "safe"),
+      (message("call", "'id':'bad','function':'add'"), "timeout_ms"),
+    ] {
+      [reply] = send("c", line) else panic("{line} didn't get one reply")
+      expect reply.starts_with(answer("bad", "rejected", 0).trim_suffix("}"))
+      expect json.parse(reply).at("reason").text().contains(reason)
+    }
+
+    expect send("c", message("cancel", "'id':'good'")) == [answer("good", "canceled", 0)]
   })
 }

@@ -32,7 +32,14 @@ pub ToClient is Json { tag = :member("type") }
 pub data Progress { id: Tag, value: RawJson? }
 
 // A call's final answer. `attempts` is the number of workers that it was sent to.
-pub data Answer { id: Tag, status: Status, attempts: Size, value: RawJson? = none }
+pub data Answer {
+  id: Tag,
+  status: Status,
+  attempts: Size,
+  value: RawJson? = none,
+  reason: Text? = none,
+}
+
 pub type Status = done | failed | canceled | expired | uncertain | rejected
 
 pub type FromWorker =
@@ -70,13 +77,19 @@ pub Notice is Json { tag = :member("type") }
 
 pub data Fault { reason: Text }
 
-data Envelope { kind: Text }
+data Envelope { kind: Text, id: Tag? = none }
 Envelope is Json { kind as "type" }
 
 // Reads just enough of a line to tell what it was meant to be.
 fn envelope(line: [u8]) -> Envelope? { json.try_decode<Envelope>(try line.utf8()) }
 
 pub fn is_registration(line: [u8]) -> Bool { envelope(line)?.kind == "register" }
+
+// Finds the id of a line that was meant to be a call, whatever else is wrong with it.
+pub fn tag_of_call(line: [u8]) -> Tag? {
+  Envelope { kind, id } = try envelope(line)
+  if kind == "call" { id } else { none }
+}
 
 // An unknown field is a fault, so that a misspelled one can't go unnoticed.
 pub fn decode<T: Json + Owned>(line: [u8]) -> T fails Fault {

@@ -41,18 +41,26 @@ fn serve_client(edit connection: Connection, take first_line: List<u8>) {
   connection.idle_timeout = forever  // A call may take any time. TCP keepalive drops a dead client.
   var line = first_line
   loop {
-    match protocol.decode<FromClient>(line) {
-      :call(request) => Hub.submit(session.id, request, Clock.monotonic())
-      :cancel(call) => Hub.cancel(session.id, call.id)
-      :ping => send(edit connection, protocol.encode(Notice.pong))
-    }
-
+    handle_client_line(edit connection, session.id, line)
     line = send_until_next_line(
       edit connection,
       output_added.derive(Int(session.id)),
       () => Hub.has_for_client(session.id),
       () => Hub.next_for_client(session.id),
     )
+  }
+}
+
+fn handle_client_line(edit connection: Connection, client: ClientId, line: [u8]) {
+  // One bad call needn't cost a client its other calls, so long as it can be answered.
+  message = protocol.decode<FromClient>(line) catch fault {
+    return Hub.reject(client, protocol.tag_of_call(line) else fail fault, fault.reason)
+  }
+
+  match message {
+    :call(request) => Hub.submit(client, request, line.size, Clock.monotonic())
+    :cancel(call) => Hub.cancel(client, call.id)
+    :ping => send(edit connection, protocol.encode(Notice.pong))
   }
 }
 
