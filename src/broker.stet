@@ -27,7 +27,16 @@ pub shared port Hub = Broker {
 }
 
 // The most that one client may have.
-pub data Quotas { open_calls: Size = 100_000, open_bytes: Size = 256 << 20 }
+pub data Quotas {
+  open_calls: Size = 100_000,
+  open_bytes: Size = 256 << 20,
+  unread_bytes: Size = 256 << 20,  // Past this, the client is disconnected.
+
+  // Past this it misses progress, and it's disconnected if the broker is short of memory.
+  lagging_bytes: Size = 4 << 20,
+}
+
+const fell_behind: Fault = Fault { reason: "this client fell too far behind" }
 
 pub type Broker {
   quotas: Quotas,
@@ -49,21 +58,30 @@ pub fn Broker.remove_client(edit self, id: ClientId) {
 // `size` is that of the request's line.
 pub fn Broker.submit(edit self, client: ClientId, request: Request, size: Size, now: MonotonicTime)
     fails Fault {
-  @check_unused(client, request.id)
+  @check_can_call(client, request.id)
   if @refusal(client, size) is some(reason) { return @ledger.reject(client, request.id, reason) }
   @place(@ledger.open(client, request, size, now))
 }
 
 pub fn Broker.reject(edit self, client: ClientId, tag: Tag, reason: Str) fails Fault {
-  @check_unused(client, tag)
+  @check_can_call(client, tag)
   @ledger.reject(client, tag, reason)
 }
 
-// A second call with an open call's tag can't even be rejected, as that would pass for an answer to
-// the first.
-fn Broker.check_unused(self, client: ClientId, tag: Tag) fails Fault {
-  if @ledger.clients[client].open.has(tag) {
-    fail Fault { reason: "a call with that id is still open" }
+fn Broker.check_can_call(edit self, id: ClientId, tag: Tag) fails Fault {
+  @remove_if_too_far_behind(id)
+  client = @ledger.clients.get(id) else fail fell_behind
+
+  // This call can't even be rejected, as that would pass for an answer to the open one.
+  if client.open.has(tag) { fail Fault { reason: "a call with that id is still open" } }
+}
+
+// Its connection learns of that the next time that it reads or writes a message.
+fn Broker.remove_if_too_far_behind(edit self, id: ClientId) {
+  unread = (@ledger.clients.get(id) else return).outbox.bytes
+  if unread > @quotas.unread_bytes
+      or (unread > @quotas.lagging_bytes and not config.has_memory_for_growth()) {
+    @remove_client(id)
   }
 }
 
@@ -78,8 +96,8 @@ fn Broker.refusal(self, id: ClientId, request_size: Size) -> Text? {
 }
 
 // Does nothing if the call isn't open, since a cancel can cross its answer on the wire.
-pub fn Broker.cancel(edit self, client: ClientId, tag: Tag) {
-  call = @ledger.clients[client].open.get(tag) else return
+pub fn Broker.cancel(edit self, client: ClientId, tag: Tag) fails Fault {
+  call = (@ledger.clients.get(client) else fail fell_behind).open.get(tag) else return
   if @ledger.calls[call].stage is :running(_) {
     @ledger.ask_to_stop(call)
   } else {
@@ -88,10 +106,14 @@ pub fn Broker.cancel(edit self, client: ClientId, tag: Tag) {
 }
 
 pub fn Broker.has_for_client(self, id: ClientId) -> Bool {
-  not @ledger.clients[id].outbox.is_empty()
+  client = @ledger.clients.get(id) else return true  // It has to be told that it fell behind.
+  not client.outbox.messages.is_empty()
 }
 
-pub fn Broker.next_for_client(edit self, id: ClientId) -> ToClient? { @ledger.next_for_client(id) }
+pub fn Broker.next_for_client(edit self, id: ClientId) -> ToClient? fails Fault {
+  if not @ledger.clients.has(id) { fail fell_behind }
+  @ledger.next_for_client(id)
+}
 
 pub fn Broker.add_worker(edit self, offer: Offer) -> WorkerId {
   id = @ledger.add_worker(offer)
@@ -111,11 +133,15 @@ pub fn Broker.remove_worker(edit self, id: WorkerId) {
 }
 
 pub fn Broker.pass_progress(edit self, worker: WorkerId, take report: Report) {
+  call = @ledger.calls.get(report.job) else return
+  if @ledger.clients[call.client].outbox.bytes > @quotas.lagging_bytes { return }
   @ledger.pass_progress(worker, report.job, report.value)
 }
 
 pub fn Broker.finish(edit self, worker: WorkerId, status: Status, take report: Report) {
+  client = @ledger.calls.get(report.job)?.client
   @ledger.finish(worker, report.job, status, report.value)
+  if client is some(id) { @remove_if_too_far_behind(id) }
   @fill(worker)
 }
 

@@ -151,3 +151,38 @@ test "a call past its client's quota is rejected, until an answer makes room" {
   expect broker.answers(greedy) == ["c rejected", "a canceled"]
   expect broker.work(broker.add_worker(offer(["add"]))) == ["b", "d", "c"]
 }
+
+test "a client that lags misses progress, but not its answer" {
+  var broker = Broker.new(Quotas { lagging_bytes: 200 })
+  client = broker.add_client()
+  worker = broker.add_worker(offer(["add"]))
+  broker.call(client, "a", "add")
+  some(:run(job)) = broker.next_for_worker(worker, start) else panic("no job")
+  for _ in 0..100 { broker.pass_progress(worker, Report { job: job.job }) }
+  broker.finish(worker, :done, Report { job: job.job })
+  expect broker.ledger.clients[client].outbox.messages.size == 3
+  expect broker.answers(client) == ["a done"]
+}
+
+test "a client that leaves too many answers unread is dropped, with its calls" {
+  var broker = Broker.new(Quotas { unread_bytes: 200 })
+  slow = broker.add_client()
+  other = broker.add_client()
+  for tag in ["a", "b", "c"] { broker.call(slow, tag, "add") }
+  broker.call(other, "d", "add")
+  expect broker.work(broker.add_worker(offer(["add"]))) == ["a", "b", "d"]
+  expect broker.answers(other) == ["d done"]
+
+  expect broker.has_for_client(slow)
+  expect broker.next_for_client(slow) fails Fault { .. }
+  expect broker.call(slow, "e", "add") fails Fault { .. }
+  expect broker.cancel(slow, "c") fails Fault { .. }
+  broker.remove_client(slow)
+}
+
+test "unread rejections count toward a client's quota too" {
+  var broker = Broker.new(Quotas { unread_bytes: 200 })
+  client = broker.add_client()
+  for _ in 0..2 { broker.reject(client, "a", "bad") }
+  expect broker.reject(client, "a", "bad") fails Fault { .. }
+}

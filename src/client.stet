@@ -1,10 +1,24 @@
 // One client's open calls, and the messages that it has yet to be sent.
 import ./protocol { Answer, CallId, CallRef, Progress, Tag, ToClient }
 
+// Messages in the order that they're to be sent.
+pub type Outbox { pub readonly messages: Deque<ToClient> = Deque(), pub readonly bytes: Int = 0 }
+
+fn Outbox.push(edit self, take message: ToClient) {
+  @bytes += message.size()
+  @messages.push_back(message)
+}
+
+fn Outbox.pop(edit self) -> ToClient? {
+  message = try @messages.pop_front()
+  @bytes -= message.size()
+  message
+}
+
 pub type Client {
   pub readonly open: Map<Tag, CallId> = Map(),
   pub readonly open_bytes: Int = 0,  // the total size of the open calls' requests
-  pub readonly outbox: Deque<ToClient> = Deque(),
+  pub readonly outbox: Outbox = Outbox {},
   pub readonly made: ProofOnly<List<Tag>> = proof_only([]),       // every call that it has made
   pub readonly sent: ProofOnly<List<ToClient>> = proof_only([]),  // all that has left the outbox
 }
@@ -12,7 +26,7 @@ pub type Client {
   claim every tag: Tag {
     @made.count_of(tag)
       == answers_to(tag, @sent)
-        + answers_to(tag, @outbox.items())
+        + answers_to(tag, @outbox.messages.items())
         + if @open.has(tag) { 1 } else { 0 }
   }
 
@@ -37,19 +51,19 @@ pub fn Client.reject(edit self, tag: Tag, take reason: Text) {
   claim @made == old @made + [tag]
 
   @made = proof_only(@made + [tag])
-  @outbox.push_back(:answer(Answer { id: tag, status: :rejected, attempts: 0, reason }))
+  @outbox.push(:answer(Answer { id: tag, status: :rejected, attempts: 0, reason }))
 }
 
 pub fn Client.tell_progress(edit self, take progress: Progress) {
   proved require @open.has(progress.id)
 
-  @outbox.push_back(:progress(progress))
+  @outbox.push(:progress(progress))
 }
 
 pub fn Client.tell_retrying(edit self, tag: Tag) {
   proved require @open.has(tag)
 
-  @outbox.push_back(:retrying(CallRef { id: tag }))
+  @outbox.push(:retrying(CallRef { id: tag }))
 }
 
 pub fn Client.answer(edit self, take answer: Answer, request_size: Size) {
@@ -57,14 +71,14 @@ pub fn Client.answer(edit self, take answer: Answer, request_size: Size) {
 
   @open.swap_remove(answer.id)
   @open_bytes -= request_size
-  @outbox.push_back(:answer(answer))
+  @outbox.push(:answer(answer))
 }
 
 pub fn Client.next_message(edit self) -> ToClient? {
-  claim (result is none) == (old @outbox).is_empty()
+  claim (result is none) == (old @outbox).messages.is_empty()
   claim @sent == if result is some(message) { old @sent + [message] } else { old @sent }
 
-  message = try @outbox.pop_front()
+  message = try @outbox.pop()
   @sent = proof_only(@sent + [message])
   message
 }
@@ -79,5 +93,5 @@ test "answers leave in the order that they came, and free their tags" {
   client.answer(Answer { id: "a", status: :expired, attempts: 0 }, 10)
   expect client.next_message() is some(:answer(Answer { id: "b", .. }))
   expect client.next_message() is some(:answer(Answer { id: "a", .. }))
-  expect client.next_message() is none
+  expect client.next_message() is none and client.outbox.bytes == 0
 }

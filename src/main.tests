@@ -301,3 +301,15 @@ test "a malformed call is rejected, and its client's other calls carry on" with 
     expect send("c", message("cancel", "'id':'good'")) == [answer("good", "canceled", 0)]
   })
 }
+
+test "a client that doesn't read holds up nobody else" with scenarios {
+  with_broker(() => {
+    register("w")
+    _ = send("slow", call("a"))
+    _ = send("w", message("done", "'job':{receive_job("w")},'value':'{"x".repeat(200_000)}'"))
+    _ = send("quick", call("b"))
+    _ = send("w", message("done", "'job':{receive_job("w")}"))
+    expect receive("quick") == [answer("b", "done", 1)]
+    expect receive("slow") == [answer("a", "done", 1, ",'value':'{"x".repeat(200_000)}'")]
+  })
+}

@@ -29,6 +29,19 @@ pub data CallRef { id: Tag }
 pub type ToClient = progress(Progress) | retrying(CallRef) | answer(Answer)
 pub ToClient is Json { tag = :member("type") }
 
+// Roughly the bytes that a message takes while it waits to be sent.
+pub fn ToClient.size(self) -> Int {
+  128 + match self {
+    :progress(it) => it.id.size + value_size(it.value)
+    :retrying(it) => it.id.size
+    :answer(it) => it.id.size + value_size(it.value) + (it.reason?.size else 0)
+  }
+}
+
+fn value_size(value: RawJson?) -> Size {
+  if value is some(it) { it.text().size } else { 0 }
+}
+
 pub data Progress { id: Tag, value: RawJson? }
 
 // A call's final answer. `attempts` is the number of workers that it was sent to.

@@ -95,7 +95,7 @@ fn send_until_next_line<T: Json + Owned>(
   edit connection: Connection,
   wake: tasks.Notify,
   has_message: concurrent nonblocking fn() -> Bool,
-  next_message: fn() -> T?,
+  next_message: fn() -> T? fails Fault,
 ) -> List<u8> {
   loop {
     // Lines that have arrived go first, so that input doesn't pile up behind a long outbox.
@@ -105,7 +105,7 @@ fn send_until_next_line<T: Json + Owned>(
   }
 }
 
-fn send_batch<T: Json + Owned>(edit connection: Connection, next_message: fn() -> T?) {
+fn send_batch<T: Json + Owned>(edit connection: Connection, next_message: fn() -> T? fails Fault) {
   var batch = ""
   while batch.size < batch_size and next_message() is some(message) {
     batch.add(protocol.encode(message))
