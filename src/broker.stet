@@ -10,6 +10,7 @@ import ./rarity { Ranking }
 
 pub shared port Hub = Broker {
   add_client,
+  abandon_calls,
   remove_client,
   submit,
   reject,
@@ -49,9 +50,18 @@ pub fn Broker.new(quotas: Quotas = Quotas {}) -> Broker { Broker { quotas } }
 
 pub fn Broker.add_client(edit self) -> ClientId { @ledger.add_client() }
 
-pub fn Broker.remove_client(edit self, id: ClientId) {
+// Answers all of a client's open calls at once, because its connection is about to end.
+pub fn Broker.abandon_calls(edit self, id: ClientId) {
   client = @ledger.clients.get(id) else return
-  for call in client.open.values().sorted() { @close(call, :canceled) }
+  for call in client.open.values().sorted() {
+    status: Status = if @ledger.calls[call].attempts == 0 { :rejected } else { :uncertain }
+    @close(call, status, "the connection is ending")
+  }
+}
+
+pub fn Broker.remove_client(edit self, id: ClientId) {
+  if not @ledger.clients.has(id) { return }
+  @abandon_calls(id)
   @ledger.remove_client(id)
 }
 
@@ -187,10 +197,10 @@ fn Broker.fill(edit self, worker: WorkerId) {
 }
 
 // Answers a call without waiting for its worker.
-fn Broker.close(edit self, call: CallId, status: Status) {
+fn Broker.close(edit self, call: CallId, status: Status, take reason: Text? = none) {
   stage = @ledger.calls[call].stage
   if stage is :waiting { @backlog.remove(@ledger.calls[call].need, call) }
-  @ledger.close(call, status)
+  @ledger.close(call, status, reason: reason)
   if stage is :reserved(worker) { @fill(worker) }
 }
 

@@ -245,7 +245,13 @@ pub fn Ledger.finish(
 }
 
 // Gives a call its final answer. If a worker is still running it, that worker is told to stop.
-pub fn Ledger.close(edit self, id: CallId, status: Status, take value: RawJson? = none) {
+pub fn Ledger.close(
+  edit self,
+  id: CallId,
+  status: Status,
+  take value: RawJson? = none,
+  take reason: Text? = none,
+) {
   call = @calls.swap_remove(id) else panic("only an open call is closed")
   _ = @deadlines.remove((call.deadline, id))
   match call.stage {
@@ -256,7 +262,7 @@ pub fn Ledger.close(edit self, id: CallId, status: Status, take value: RawJson? 
     }
   }
 
-  answer = Answer { id: call.tag, status, attempts: call.attempts, value }
+  answer = Answer { id: call.tag, status, attempts: call.attempts, value, reason }
   @clients[call.client].answer(answer, call.request_size)
   output_added.derive(Int(call.client)).wake_all()
 }

@@ -1,7 +1,7 @@
 // These tests run the real main on a simulated network and clock.
 import json
 import tasks
-import server/scenarios { close, wait, write_bytes }
+import server/scenarios { checkpoint, close, send_sigterm, wait, write_bytes }
 
 fn with_broker(scenario: fn()) {
   scenarios.run(main, settings: ["--listen", "127.0.0.1:8090"], scenario)
@@ -35,6 +35,10 @@ fn call(tag: Str, fields: Str = "", timeout_ms: Int = 60_000) -> Text {
 
 fn answer(tag: Str, status: Str, attempts: Int, fields: Str = "") -> Text {
   message("answer", "'id':'{tag}','status':'{status}','attempts':{attempts}{fields}")
+}
+
+fn abandoned(tag: Str, status: Str, attempts: Int) -> Text {
+  answer(tag, status, attempts, ",'reason':'the connection is ending'")
 }
 
 fn goodbye(reason: Str) -> List<Text> { [message("error", "'reason':'{reason}'"), "closed"] }
@@ -148,12 +152,13 @@ test "a call is uncertain if its worker vanishes, and no other worker gets it" w
   })
 }
 
-test "using an open call's id closes the connection" with scenarios {
+test "using an open call's id closes the connection, with one answer for that id" with scenarios {
   with_broker(() => {
-    expect send("c", call("a")) == []
-    expect send("c", call("a")) == goodbye("a call with that id is still open")
-    expect send("d", call("a")) == []
-    expect send("d", call("a", timeout_ms: -1)) == goodbye("a call with that id is still open")
+    for second in [call("a"), call("a", timeout_ms: -1)] {
+      expect send("c", call("a")) == []
+      expect send("c", second)
+        == [abandoned("a", "rejected", 0)] + goodbye("a call with that id is still open")
+    }
   })
 }
 
@@ -311,5 +316,23 @@ test "a client that doesn't read holds up nobody else" with scenarios {
     _ = send("w", message("done", "'job':{receive_job("w")}"))
     expect receive("quick") == [answer("b", "done", 1)]
     expect receive("slow") == [answer("a", "done", 1, ",'value':'{"x".repeat(200_000)}'")]
+  })
+}
+
+test "a shutdown answers every open call, and says which may have run" with scenarios {
+  with_broker(() => {
+    register("w")
+    _ = send("c", call("running"))
+    _ = send("c", call("waiting"))
+    since = checkpoint()
+    simulate(only: [], send_sigterm)
+    expect since.exit_codes() == [0]
+    expect checkpoint().at - since.at < 3000
+
+    // The first answer has no reason if the worker's connection was the first to end.
+    lines = receive("c")
+    expect [answer("running", "uncertain", 1), abandoned("running", "uncertain", 1)].has(lines[0])
+    expect lines[1..]
+      == [abandoned("waiting", "rejected", 0)] + goodbye("the broker is shutting down")
   })
 }

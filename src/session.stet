@@ -39,14 +39,30 @@ pub fn handle_connection(edit connection: Connection) {
 fn serve_client(edit connection: Connection, take first_line: List<u8>) {
   session = ClientSession { id: Hub.add_client() }
   connection.idle_timeout = forever  // A call may take any time. TCP keepalive drops a dead client.
+  talk_to_client(edit connection, session.id, first_line) catch end {
+    // If it's the broker that ends the connection, the client can still be given its answers.
+    if end is Fault(_) | listener.EndReason(:draining | :too_long | :idle) {
+      Hub.abandon_calls(session.id)
+      while Hub.has_for_client(session.id) {
+        send_batch(edit connection, () => Hub.next_for_client(session.id))
+      }
+
+      connection.mark_idle()
+    }
+
+    fail end
+  }
+}
+
+fn talk_to_client(edit connection: Connection, client: ClientId, take first_line: List<u8>) {
   var line = first_line
   loop {
-    handle_client_line(edit connection, session.id, line)
+    handle_client_line(edit connection, client, line)
     line = send_until_next_line(
       edit connection,
-      output_added.derive(Int(session.id)),
-      () => Hub.has_for_client(session.id),
-      () => Hub.next_for_client(session.id),
+      output_added.derive(Int(client)),
+      () => Hub.has_for_client(client),
+      () => Hub.next_for_client(client),
     )
   }
 }
