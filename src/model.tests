@@ -1,0 +1,335 @@
+// Compares the broker with a plain model, which keeps no indexes and works everything out afresh.
+// After each step, both have to send the same messages to the same peers.
+import json
+import ./broker { Broker }
+import ./ledger { ClientId, WorkerId }
+import ./matching { Choice, Condition, Label, Name, Offer }
+import ./protocol { CallId, Report, Request, Status, ToClient, ToWorker }
+
+type Few = Int where 0 <= it <= 3
+type Word = x | y
+type Wish = any_worker | zone_is(Word) | zone_is_not(Word) | some_zone | no_zone
+
+data Ask { function: Word, wish: Wish, is_safe: Bool, seconds: Int where 0 <= it <= 20 }
+data Skills { function: Word, other_function: Word, zone: Word?, slots: Int where 1 <= it <= 3 }
+
+// A worker, a job or an open call is picked by its position, counting around.
+type Step =
+  | call(is_ann: Bool, ask: Ask)
+  | call_twice(is_ann: Bool, ask: Ask)
+  | cancel(call: Few)
+  | reconnect_bob
+  | join(Skills)
+  | vanish(worker: Few)
+  | write_to(worker: Few)
+  | write_to_all
+  | progress(worker: Few, job: Few)
+  | answer(worker: Few, job: Few, status: Status)
+  | tick
+
+data PlainCall {
+  number: Int,
+  is_ann: Bool,
+  ask: Ask,
+  deadline: Int,
+  holder: WorkerId? = none,
+  attempts: Int = 0,
+  is_canceled: Bool = false,
+}
+
+data PlainWorker {
+  id: WorkerId,
+  skills: Skills,
+  jobs: List<Int> = [],             // the calls that it has been sent and hasn't answered
+  to_send: List<(Text, Int)> = [],  // "run" or "cancel", and a call's number
+}
+
+data Model {
+  now: Int = 0,
+  calls: List<PlainCall> = [],
+  workers: List<PlainWorker> = [],
+  told_ann: List<Text> = [],
+  told_bob: List<Text> = [],
+}
+
+fn suits(skills: Skills, ask: Ask) -> Bool {
+  [skills.function, skills.other_function].has(ask.function) and match ask.wish {
+    :any_worker => true
+    :zone_is(zone) => skills.zone == zone
+    :zone_is_not(zone) => skills.zone != zone
+    :some_zone => skills.zone is not none
+    :no_zone => skills.zone is none
+  }
+}
+
+fn Model.free_slots(self, worker: PlainWorker) -> Int {
+  worker.skills.slots - worker.jobs.size - worker.to_send.count(order => order.0 == "run")
+}
+
+// How many workers share each of a worker's abilities, fewest first. More is easier to spare.
+fn Model.commonness(self, skills: Skills) -> List<Int> {
+  counts = [Word.x, Word.y].map(word => {
+    if not [skills.function, skills.other_function].has(word) { return 1000 }
+    @workers.count(other => other.skills.function == word or other.skills.other_function == word)
+  })
+
+  in_zone = if skills.zone is none {
+    1000
+  } else {
+    @workers.count(other => other.skills.zone == skills.zone)
+  }
+
+  (counts + [in_zone]).sorted()
+}
+
+fn Model.takers(self, ask: Ask) -> List<PlainWorker> {
+  @workers.filter(worker => suits(worker.skills, ask) and @free_slots(worker) > 0)
+}
+
+// Hands out waiting calls for as long as any has a taker.
+fn Model.settle(edit self) {
+  loop {
+    ready = @calls.filter(call => call.holder is none and not @takers(call.ask).is_empty())
+    call = ready.min_by(call => (@workers.count(it => suits(it.skills, call.ask)), call.number))
+      else return
+    worker = @takers(call.ask).max_by(it => (@commonness(it.skills), @free_slots(it), -Int(it.id)))
+      else panic("no taker")
+    @call(call.number).holder = worker.id
+    @worker(worker.id).to_send.push(("run", call.number))
+  }
+}
+
+fn Model.call(self, number: Int) -> edit PlainCall {
+  @calls.first_where(call => call.number == number) else panic("no such call")
+}
+
+fn Model.worker(self, id: WorkerId) -> edit PlainWorker {
+  @workers.first_where(worker => worker.id == id) else panic("no such worker")
+}
+
+fn Model.is_open(self, number: Int) -> Bool { @calls.any(call => call.number == number) }
+
+fn Model.tell(edit self, call: PlainCall, news: Str) {
+  edit told = if call.is_ann { @told_ann } else { @told_bob }
+  told.push("{call.number} {news}")
+}
+
+fn Model.end(edit self, call: PlainCall, status: Status) {
+  @calls.retain(other => other.number != call.number)
+  @tell(call, "{status.name} after {call.attempts}")
+  edit worker = @worker(call.holder else return)
+  worker.to_send.retain(order => order != ("run", call.number))
+  if worker.jobs.has(call.number) and not call.is_canceled {
+    worker.to_send.push(("cancel", call.number))
+  }
+}
+
+fn Model.expire(edit self) {
+  for call in @calls.filter(call => call.deadline <= @now).sorted_by(call => call.deadline) {
+    @end(copy @call(call.number), :expired)
+    @settle()
+  }
+}
+
+fn Model.cancel(edit self, call: PlainCall) {
+  if call.holder is some(id) and @worker(id).jobs.has(call.number) {
+    if not call.is_canceled { @worker(id).to_send.push(("cancel", call.number)) }
+    @call(call.number).is_canceled = true
+  } else {
+    @end(call, :canceled)
+  }
+}
+
+fn Model.vanish(edit self, worker: PlainWorker) {
+  for call in @calls.filter(call => call.holder == worker.id) {
+    has_arrived = worker.jobs.has(call.number)
+    if has_arrived and not call.ask.is_safe {
+      @end(call, :uncertain)
+    } else if call.is_canceled {
+      @end(call, :canceled)
+    } else {
+      if has_arrived { @tell(call, "retrying") }
+      @call(call.number).holder = none
+    }
+  }
+
+  @workers.retain(other => other.id != worker.id)
+}
+
+fn Model.write_to(edit self, id: WorkerId) -> List<Text> {
+  var lines = List<Text>()
+  for (order, number) in replace(edit @worker(id).to_send, []) {
+    lines.push("{order} {number}")
+    if order == "run" {
+      @worker(id).jobs.push(number)
+      @call(number).attempts += 1
+    }
+  }
+
+  lines
+}
+
+fn Model.answer(edit self, id: WorkerId, job: Int, status: Status) {
+  @worker(id).jobs.retain(other => other != job)
+  @worker(id).to_send.retain(order => order.1 != job)
+  if @is_open(job) { @end(copy @call(job), status) }
+}
+
+// The real broker beside the model. A call's tag and argument are both its number in the model.
+data Pair {
+  real: Broker,
+  ann: ClientId,
+  bob: ClientId,
+  model: Model = Model {},
+  call_count: Int = 0,
+  job_ids: Map<Int, CallId> = Map(),
+}
+
+fn Pair.now(self) -> MonotonicTime { MonotonicTime.distant_past() + 1s * @model.now }
+
+fn conditions(wish: Wish) -> List<Condition> {
+  match wish {
+    :any_worker => []
+    :zone_is(zone) => [:one_of(Choice { label: "zone", values: [zone.name] })]
+    :zone_is_not(zone) => [:none_of(Choice { label: "zone", values: [zone.name] })]
+    :some_zone => [:present(Label { label: "zone" })]
+    :no_zone => [:absent(Label { label: "zone" })]
+  }
+}
+
+fn Pair.call(edit self, is_ann: Bool, ask: Ask) {
+  @call_count += 1
+  request = Request {
+    id: "{@call_count}",
+    function: ask.function.name,
+    safe: ask.is_safe,
+    timeout_ms: ask.seconds * 1000,
+    args: json.encode_raw(@call_count),
+    conditions: conditions(ask.wish),
+  }
+
+  @real.submit(if is_ann { @ann } else { @bob }, request, 100, @now())
+  @model.calls.push(PlainCall {
+    number: @call_count,
+    is_ann,
+    ask,
+    deadline: @model.now + ask.seconds,
+  })
+
+  @model.settle()
+}
+
+fn Pair.join(edit self, skills: Skills) {
+  var offer = Offer { functions: Set(), labels: Map(), slots: skills.slots }
+  for word in [skills.function, skills.other_function] { offer.functions.add(word.name) }
+  if skills.zone is some(zone) { offer.labels["zone"] = zone.name }
+  @model.workers.push(PlainWorker { id: @real.add_worker(offer), skills })
+}
+
+fn Pair.write_to(edit self, worker: WorkerId) {
+  var lines = List<Text>()
+  while @real.next_for_worker(worker, @now()) is some(message) {
+    match message {
+      :run(job) => {
+        number = (job.args else panic("no argument")).decode<Int>()
+        @job_ids[number] = job.job
+        lines.push("run {number}")
+      }
+      :cancel(job) => {
+        for number, id in @job_ids {
+          if id == job.job { lines.push("cancel {number}") }
+        }
+      }
+    }
+  }
+
+  expect lines == @model.write_to(worker)
+}
+
+fn Pair.read(edit self, client: ClientId) -> List<Text> {
+  var lines = List<Text>()
+  while @real.next_for_client(client) is some(message) {
+    lines.push(match message {
+      :progress(it) => "{it.id} progress"
+      :retrying(it) => "{it.id} retrying"
+      :answer(it) => "{it.id} {it.status.name} after {it.attempts}"
+    })
+  }
+
+  lines
+}
+
+fn pick<T: Copy>(items: [T], position: Int) -> T? {
+  if items.is_empty() { none } else { items[position % items.size] }
+}
+
+fn Pair.take_step(edit self, step: Step) {
+  match step {
+    :call(is_ann, ask) => @call(is_ann, ask)
+    :call_twice(is_ann, ask) => for _ in 0..2 { @call(is_ann, ask) }
+    :cancel(position) => {
+      call = pick(@model.calls, position) else return
+      @real.cancel(if call.is_ann { @ann } else { @bob }, "{call.number}")
+      @model.cancel(call)
+    }
+    :reconnect_bob => {
+      @real.remove_client(@bob)
+      @bob = @real.add_client()
+      for call in @model.calls.filter(call => not call.is_ann) {
+        @model.end(copy @model.call(call.number), :canceled)
+        @model.settle()
+      }
+
+      @model.told_bob.clear()
+    }
+    :join(skills) => @join(skills)
+    :vanish(position) => {
+      worker = pick(@model.workers, position) else return
+      @real.remove_worker(worker.id)
+      @model.vanish(worker)
+    }
+    :write_to(position) => @write_to((pick(@model.workers, position) else return).id)
+    :write_to_all => for id in @model.workers.map(worker => worker.id) { @write_to(id) }
+    :progress(position, job_position) => {
+      worker = pick(@model.workers, position) else return
+      job = pick(worker.jobs, job_position) else return
+      @real.pass_progress(worker.id, Report { job: @job_ids[job] })
+      if @model.is_open(job) { @model.tell(copy @model.call(job), "progress") }
+    }
+    :answer(position, job_position, status) => {
+      worker = pick(@model.workers, position) else return
+      job = pick(worker.jobs, job_position) else return
+      @real.finish(worker.id, status, Report { job: @job_ids[job] })
+      @model.answer(worker.id, job, status)
+    }
+    :tick => @model.now += 1
+  }
+}
+
+fn Pair.compare(edit self) {
+  @model.settle()
+  @real.expire(@now())
+  @model.expire()
+  expect @read(@ann) == replace(edit @model.told_ann, [])
+  expect @read(@bob) == replace(edit @model.told_bob, [])
+}
+
+fn agree(steps: [Step]) {
+  var real = Broker.new()
+  ann = real.add_client()
+  bob = real.add_client()
+  var pair = Pair { real, ann, bob }
+  for step in steps {
+    pair.take_step(step)
+    pair.compare()
+  }
+
+  // Once every deadline has passed, every call has had its answer.
+  pair.model.now += 20
+  pair.compare()
+  expect pair.model.calls.is_empty() and pair.real.first_deadline() is none
+}
+
+test "the broker agrees with the model" (steps: List<Step>) { agree(steps) }
+
+test "the broker agrees with the model over a long run" (steps: [Step; 200]) { agree(steps) }
