@@ -336,3 +336,25 @@ test "a shutdown answers every open call, and says which may have run" with scen
       == [abandoned("waiting", "rejected", 0)] + goodbye("the broker is shutting down")
   })
 }
+
+test "a shutdown waits for a client to read answers that don't fit in its socket" with scenarios {
+  with_broker(() => {
+    register("w")
+    tags = List.filled_by(500, n => "{n}".pad_start(200))
+    _ = send("c", (["big"] + tags).map(tag => call(tag)).join("\n"))
+
+    // The shutdown comes either partway through a write, or with nothing to write yet.
+    is_writing = each(true, false)
+    if is_writing {
+      _ = send("w", message("done", "'job':{receive_job("w")},'value':'{"x".repeat(200_000)}'"))
+    }
+
+    (_, lines) = tasks.all(send_sigterm, () => {
+      _ = tasks.sleep(500ms)
+      receive("c")
+    })
+
+    expect lines[..501].map(line => json.parse(line).at("id").text()) == ["big"] + tags
+    expect lines[501..] == goodbye("the broker is shutting down")
+  })
+}

@@ -130,9 +130,10 @@ fn send_batch<T: Json + Owned>(edit connection: Connection, next_message: fn() -
   if not batch.is_empty() { send(edit connection, batch) }
 }
 
-// A peer may be writing too, and read nothing until it has finished.
+// A peer may be writing too, and read nothing until it has finished. A shutdown cancels this task
+// if it's between requests, and that mustn't cut off an answer.
 fn send(edit connection: Connection, lines: Str) {
-  connection.send_while_reading(lines, max_read_ahead)
+  as_cleanup(() => connection.send_while_reading(lines, max_read_ahead))
 }
 
 // The listener calls this whenever a connection ends, unless handle_connection returned normally.
