@@ -128,16 +128,16 @@ pub fn Broker.next_for_client(edit self, id: ClientId) -> ToClient? fails Fault 
 pub fn Broker.add_worker(edit self, offer: Offer) -> WorkerId {
   id = @ledger.add_worker(offer)
   @ranking.add(id, offer)
-  @backlog.add_worker(offer)
+  @backlog.add_worker(id, offer)
   @fill(id)
   id
 }
 
 pub fn Broker.remove_worker(edit self, id: WorkerId) {
   worker = @ledger.workers.get(id) else return
-  @backlog.remove_worker(worker.offer)
+  @backlog.remove_worker(id, worker.offer)
   @ranking.remove(id)
-  var waiting = @ledger.remove_worker(id).map(call => (@ledger.count_suitable_workers(call), call))
+  var waiting = @ledger.remove_worker(id).map(call => (@ledger.suitable_workers(call).size, call))
   waiting.sort()
   for (_, call) in waiting { @place(call) }
 }
@@ -174,7 +174,7 @@ pub fn Broker.expire(edit self, now: MonotonicTime) {
 fn Broker.place(edit self, call: CallId) {
   match @choose_worker(call) {
     some(worker) => @ledger.assign(call, worker)
-    none => @backlog.add(@ledger.calls[call].need, call, () => @ledger.count_suitable_workers(call))
+    none => @backlog.add(@ledger.calls[call].need, call, () => @ledger.suitable_workers(call))
   }
 }
 

@@ -165,9 +165,13 @@ pub fn Ledger.overdue_call(self, now: MonotonicTime) -> CallId? {
   if deadline <= now { id } else { none }
 }
 
-pub fn Ledger.count_suitable_workers(self, id: CallId) -> Int {
+pub fn Ledger.suitable_workers(self, id: CallId) -> List<WorkerId> {
   need = @calls[id].need
-  @workers.count((_, worker) => worker.offer.suits(need))
+  @workers.filter_map((worker_id, worker) => if worker.offer.suits(need) {
+    worker_id
+  } else {
+    none
+  })
 }
 
 pub fn Ledger.can_assign(self, id: CallId, worker_id: WorkerId) -> Bool {
