@@ -12,7 +12,7 @@ const max_read_ahead = 16 * max_line_size
 
 pub const options: listener.Options = listener.Options {
   read_timeout: 60s,
-  shutdown_timeout: 4s,
+  shutdown_timeout: 5s,
   files_per_connection: 0,
   limits: tasks.Limits { cpu: :per_slice(10s), memory: 128 * max_line_size },
 }

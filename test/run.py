@@ -1,0 +1,245 @@
+#!/usr/bin/env python3
+"""Runs the built broker on real sockets, with its largest messages, a crowd, and workers that die.
+
+PROGRAM is the broker's path, and PORT is a free port.
+"""
+import collections
+import contextlib
+import json
+import os
+import random
+import socket
+import subprocess
+import threading
+import time
+
+PORT = int(os.environ["PORT"])
+MAX_LINE = 1 << 20
+MAX_OPEN_CALLS = 100_000
+
+
+class Peer:
+    def __init__(self):
+        self.socket = socket.create_connection(("127.0.0.1", PORT), timeout=60)
+        self.socket.setsockopt(socket.IPPROTO_TCP, socket.TCP_NODELAY, 1)
+        self.lines = self.socket.makefile("rb")
+
+    def send(self, *messages):
+        self.socket.sendall("".join(json.dumps(each) + "\n" for each in messages).encode())
+
+    def receive(self):
+        line = self.lines.readline()
+        return json.loads(line) if line else None
+
+    def sync(self):
+        """Returns once the broker has handled all that this peer has sent."""
+        self.send({"type": "ping"})
+        assert self.receive() == {"type": "pong"}
+
+    def close(self):
+        self.lines.close()
+        self.socket.close()
+
+
+def worker(functions, slots, labels={}):
+    peer = Peer()
+    peer.send({"type": "register", "functions": functions, "slots": slots, "labels": labels})
+    assert peer.receive() == {"type": "registered"}
+    return peer
+
+
+def call(tag, function, **fields):
+    return {"type": "call", "id": str(tag), "function": function, "timeout_ms": 120_000, **fields}
+
+
+def echo(peer, count):
+    for _ in range(count):
+        job = peer.receive()
+        peer.send({"type": "done", "job": job["job"], "value": job.get("args")})
+
+
+def in_background(work, *args):
+    threading.Thread(target=work, args=args, daemon=True).start()
+
+
+@contextlib.contextmanager
+def broker(memory="2G"):
+    command = [os.environ["PROGRAM"], "--listen", f"127.0.0.1:{PORT}"]
+    process = subprocess.Popen(
+        command, stdout=subprocess.PIPE, env={**os.environ, "STET_MEMORY": memory}
+    )
+    try:
+        assert process.stdout.readline().startswith(b"listening")
+        yield process
+        process.terminate()
+        assert process.wait(10) == 0
+    finally:
+        process.kill()
+
+
+def longest_lines():
+    """The client writes everything before it reads, and the worker does one thing at a time."""
+    with broker():
+        in_background(echo, worker(["echo"], slots=12), 12)
+        client = Peer()
+        padding = "x" * (MAX_LINE - len(json.dumps(call(10, "echo", args=""))))
+        client.send(*(call(n, "echo", args=padding) for n in range(10, 22)))
+        for _ in range(12):
+            assert client.receive()["value"] == padding
+
+
+def fullest_backlog():
+    with broker():
+        client = Peer()
+        client.send(*(call(n, "echo", args=n) for n in range(MAX_OPEN_CALLS + 1)))
+        last = client.receive()
+        assert (last["id"], last["status"]) == (str(MAX_OPEN_CALLS), "rejected"), last
+
+        in_background(echo, worker(["echo"], slots=100), MAX_OPEN_CALLS)
+        for n in range(MAX_OPEN_CALLS):
+            answer = client.receive()
+            assert (answer["id"], answer["value"]) == (str(n), n), answer
+
+
+def many_needs():
+    """No two calls have the same conditions."""
+    with broker():
+        client = Peer()
+        client.send(*(
+            call(n, "echo", conditions=[{"test": "absent", "label": str(n)}])
+            for n in range(MAX_OPEN_CALLS)
+        ))
+        client.sync()
+        in_background(echo, worker(["echo"], slots=100), MAX_OPEN_CALLS)
+        for n in range(MAX_OPEN_CALLS):
+            assert client.receive()["id"] == str(n)
+
+
+def many_workers():
+    with broker():
+        functions = [f"f{n}" for n in range(1000)]
+        workers = [worker(functions, 1, {"host": str(n)}) for n in range(500)]
+        client = Peer()
+        client.send(*(call(n, "f0") for n in range(500)))
+        for each in workers:
+            assert each.receive()["type"] == "run"
+        for each in workers:
+            each.close()
+        for _ in workers:
+            assert client.receive()["status"] == "uncertain"
+
+
+def dying_workers():
+    """Checks the rules from outside, while workers keep vanishing with jobs in hand."""
+    count, slots = 1500, 3
+    received, broken_rules = [], []
+
+    def live_and_die(zone, rng):
+        with contextlib.suppress(OSError):  # The broker stops when the test is over.
+            while True:
+                peer = Peer()
+                peer.send({
+                    "type": "register", "functions": ["f"], "slots": slots, "labels": {"zone": zone},
+                })
+                held = []
+                while rng.random() > 0.05:
+                    # Whatever comes before the pong was sent while these jobs were held.
+                    peer.send({"type": "ping"})
+                    for message in iter(peer.receive, {"type": "pong"}):
+                        if message is None:
+                            return
+                        if message["type"] == "run":
+                            held.append(message["job"])
+                            received.append(message["args"]["tag"])
+                            if len(held) > slots or message["args"]["zone"] != zone:
+                                broken_rules.append(message)
+                    if held:
+                        peer.send({"type": "done", "job": held.pop(rng.randrange(len(held)))})
+                peer.close()
+
+    with broker() as process:
+        clients = [Peer() for _ in range(3)]
+        for c, client in enumerate(clients):
+            for n in range(count):
+                tag, zone = f"{c}-{n}", "ab"[n // 2 % 2]
+                condition = {"test": "one_of", "label": "zone", "values": [zone]}
+                args = {"tag": tag, "zone": zone}
+                client.send(call(tag, "f", args=args, safe=n % 2 == 0, conditions=[condition]))
+        for seed, zone in enumerate("aabb"):
+            in_background(live_and_die, zone, random.Random(seed))
+
+        answers = {}
+        for c, client in enumerate(clients):
+            while len(answers) < count * (c + 1):
+                message = client.receive()
+                assert message["id"] not in answers, message
+                if message["type"] == "answer":
+                    answers[message["id"]] = message
+            client.sync()
+
+    assert not broken_rules, broken_rules
+    times = collections.Counter(received)
+    for tag, answer in answers.items():
+        assert times[tag] <= answer["attempts"], answer
+        if int(tag.split("-")[1]) % 2 == 0:
+            assert answer["status"] == "done", answer
+        else:
+            assert answer["status"] in ("done", "uncertain") and answer["attempts"] == 1, answer
+    assert any(answer["attempts"] > 1 for answer in answers.values())
+    assert any(answer["status"] == "uncertain" for answer in answers.values())
+
+
+def calls_fill_memory():
+    with broker(memory="200M"):
+        client = Peer()
+        for n in range(200):
+            client.send(call(n, "nobody", args="x" * 1_000_000))
+        assert client.receive()["reason"] == "the broker is full"
+        client.close()
+
+
+def answers_fill_memory():
+    """A client that never reads is dropped, and the others are served."""
+    with broker(memory="200M"):
+        padding = "x" * 1_000_000
+        busy = worker(["f"], slots=300)
+        deaf = Peer()
+        deaf.send(*(call(n, "f") for n in range(300)))
+        for job in [busy.receive() for _ in range(300)]:
+            busy.send({"type": "done", "job": job["job"], "value": padding})
+        busy.send({"type": "ping"})
+        assert any(each["type"] == "cancel" for each in list(iter(busy.receive, {"type": "pong"})))
+
+        in_background(echo, worker(["echo"], slots=1), 1)
+        client = Peer()
+        client.send(call(0, "echo"))
+        assert client.receive()["status"] == "done"
+        deaf.close()
+
+
+def shutdown():
+    with broker() as process:
+        client = Peer()
+        client.send(*(call(n, "nobody") for n in range(10_000)))
+        client.sync()
+        process.terminate()
+        *answers, last = iter(client.receive, None)
+        assert [each["id"] for each in answers] == [str(n) for n in range(10_000)]
+        assert last == {"type": "error", "reason": "the broker is shutting down"}
+        client.close()
+        process.wait(10)
+
+
+for check in [
+    longest_lines,
+    fullest_backlog,
+    many_needs,
+    many_workers,
+    dying_workers,
+    calls_fill_memory,
+    answers_fill_memory,
+    shutdown,
+]:
+    start = time.monotonic()
+    check()
+    print(f"{check.__name__}: {time.monotonic() - start:.1f} s", flush=True)
