@@ -78,6 +78,8 @@ fn Backlog.change_audiences(edit self, worker: WorkerId, offer: Offer, by: Int) 
 // Of the calls that a worker can take, finds the one that the fewest workers suit, and then the
 // oldest. `can_take` is only asked about the oldest call of each audience.
 pub fn Backlog.next(self, can_take: fn(CallId) -> Bool) -> CallId? {
+  claim if result is some(call) { can_take(call) }
+
   var best: (Int, CallId)? = none
   for audience, calls in @fronts.calls {
     call = calls.first() else panic("an audience with no calls is removed")

@@ -4,7 +4,7 @@ import json { RawJson }
 import sorted { SortedMap }
 import tasks
 import ./client { Client }
-import ./matching { Need, Offer }
+import ./matching { Need, Offer, satisfies }
 import ./protocol {
   Answer, CallId, Job, JobRef, Progress, Request, Status, Tag, ToClient, ToWorker,
 }
@@ -64,6 +64,44 @@ pub type Ledger {
   deadlines: SortedMap<(MonotonicTime, CallId), ()> = SortedMap.new(),
   next_id: Int = 1,
 }
+  // A client's open calls are exactly the ledger's calls from it, so none is forgotten.
+  claim every id, call in @calls {
+    @clients.get(call.client) is some(client) and client.open.get(call.tag) == id
+  }
+  claim every client_id, client in @clients {
+    every tag, id in client.open {
+      @calls.get(id) is some(call) and call.client == client_id and call.tag == tag
+    }
+  }
+
+  // No worker's slots are overbooked, and a call only holds a slot of a worker that suits it.
+  claim every _, worker in @workers {
+    worker.reserved.size + worker.running.size <= worker.offer.slots
+  }
+  claim every id, call in @calls { holds_its_slot(@workers, id, call) }
+  claim every worker_id, worker in @workers {
+    every id in worker.reserved { @calls.get(id)?.stage == :reserved(worker_id) }
+  }
+  claim every worker_id, worker in @workers {
+    every id in worker.running {
+      Int(id) < @next_id and (not @calls.has(id) or @calls[id].stage == :running(worker_id))
+    }
+  }
+
+  // No id is used twice.
+  claim every id, _ in @calls { Int(id) < @next_id }
+  claim every id, _ in @clients { Int(id) < @next_id }
+  claim every id, _ in @workers { Int(id) < @next_id }
+
+spec fn holds_its_slot(workers: Map<WorkerId, Worker>, id: CallId, call: Call) -> Bool {
+  match call.stage {
+    :waiting => true
+    :reserved(holder) => workers.get(holder) is some(worker)
+      and worker.reserved.has(id)
+      and satisfies(worker.offer, call.need)
+    :running(holder) => workers.get(holder) is some(worker) and worker.running.has(id)
+  }
+}
 
 pub fn Ledger.new() -> Ledger { Ledger {} }
 
@@ -93,8 +131,13 @@ pub fn Ledger.add_worker(edit self, take offer: Offer) -> WorkerId {
 // Returns the calls that the worker held and that are now waiting again.
 pub fn Ledger.remove_worker(edit self, id: WorkerId) -> List<CallId> {
   worker = @workers[id]
+  jobs = (worker.reserved.keys() + worker.running.keys()).sorted()
   var waiting = List<CallId>()
-  for job in (worker.reserved.keys() + worker.running.keys()).sorted() {
+  for at, job in jobs {
+    invariant every other, call in @calls {
+      if call.stage == :reserved(id) or call.stage == :running(id) { jobs[at..].has(other) }
+    }
+
     call = @calls.get(job) else continue
     if answer_if_lost(call) is some(status) {
       @close(job, status)
@@ -181,7 +224,7 @@ pub fn Ledger.can_assign(self, id: CallId, worker_id: WorkerId) -> Bool {
 }
 
 pub fn Ledger.assign(edit self, id: CallId, worker_id: WorkerId) {
-  require @can_assign(id, worker_id)
+  proved require @can_assign(id, worker_id)
 
   @calls[id].stage = :reserved(worker_id)
   edit worker = @workers[worker_id]

@@ -15,7 +15,7 @@ pub Condition is Json { tag = :member("test") }
 pub data Choice { label: Name, values: List<Name> where 1 <= it.size <= 100 }
 pub data Label { label: Name }
 
-pub spec fn meets(labels: Map<Name, Name>, condition: Condition) -> Bool {
+spec fn meets(labels: Map<Name, Name>, condition: Condition) -> Bool {
   match condition {
     :one_of(choice) => any value in choice.values { labels.get(choice.label) == value }
     :none_of(choice) => every value in choice.values { labels.get(choice.label) != value }
@@ -24,10 +24,13 @@ pub spec fn meets(labels: Map<Name, Name>, condition: Condition) -> Bool {
   }
 }
 
+pub spec fn satisfies(offer: Offer, need: Need) -> Bool {
+  offer.functions.has(need.function)
+    and every condition in need.conditions { meets(offer.labels, condition) }
+}
+
 pub fn Offer.suits(self, need: Need) -> Bool {
-  claim result
-    == (@functions.has(need.function)
-      and every condition in need.conditions { meets(@labels, condition) })
+  claim result == satisfies(self, need)
 
   @functions.has(need.function) and need.conditions.all(condition => @passes(condition))
 }
