@@ -63,6 +63,9 @@ pub type Ledger {
   pub readonly calls: Map<CallId, Call> = Map(),
   deadlines: SortedMap<(MonotonicTime, CallId), ()> = SortedMap.new(),
   next_id: Int = 1,
+
+  // A call's id is added here each time that it's sent to a worker.
+  pub readonly dispatched: ProofOnly<List<CallId>> = proof_only([]),
 }
   // A client's open calls are exactly the ledger's calls from it, so none is forgotten.
   claim every id, call in @calls {
@@ -88,10 +91,33 @@ pub type Ledger {
     }
   }
 
+  // Once it has been sent, a call that isn't safe to repeat stays with that worker until it ends.
+  claim every id, call in @calls { call.attempts == @dispatched.count_of(id) }
+  claim every _, call in @calls {
+    call.is_safe or call.attempts == 0 or call.stage is :running(_)
+  }
+
   // No id is used twice.
+  claim every id in @dispatched { Int(id) < @next_id }
   claim every id, _ in @calls { Int(id) < @next_id }
   claim every id, _ in @clients { Int(id) < @next_id }
   claim every id, _ in @workers { Int(id) < @next_id }
+
+  // What a client asked for never changes.
+  claim every pub method {
+    every id, was in old @calls {
+      if @calls.get(id) is some(call) { call.need == was.need and call.is_safe == was.is_safe }
+    }
+  }
+
+  // A job that was sent holds its slot until the worker answers it or is lost.
+  claim every pub method except [finish, remove_worker] {
+    every id, was in old @workers {
+      @workers.get(id) is some(worker)
+        and worker.offer == was.offer
+        and every job in was.running { worker.running.has(job) }
+    }
+  }
 
 spec fn holds_its_slot(workers: Map<WorkerId, Worker>, id: CallId, call: Call) -> Bool {
   match call.stage {
@@ -153,6 +179,8 @@ pub fn Ledger.remove_worker(edit self, id: WorkerId) -> List<CallId> {
 
 // Makes a call wait again. If it was running, its client is told that progress will start over.
 fn Ledger.take_back(edit self, id: CallId) {
+  proved require @calls.get(id) is some(lost) and (lost.is_safe or lost.attempts == 0)
+
   edit call = @calls[id]
   match call.stage {
     :waiting => {}
@@ -175,6 +203,12 @@ pub fn Ledger.open(
   now: MonotonicTime,
 ) -> CallId {
   require not @clients[client].open.has(request.id)
+  claim @calls.get(result) is some(call)
+    and call.client == client
+    and call.tag == request.id
+    and call.is_safe == request.safe
+    and call.need.function == request.function
+    and call.need.conditions == request.conditions
 
   id = CallId(@new_id())
   deadline = now + Duration.from_ms(request.timeout_ms)
@@ -234,6 +268,27 @@ pub fn Ledger.assign(edit self, id: CallId, worker_id: WorkerId) {
 
 // From here on a job counts as having reached the worker, whether or not the write succeeds.
 pub fn Ledger.next_for_worker(edit self, worker_id: WorkerId, now: MonotonicTime) -> ToWorker? {
+  claim @dispatched
+    == if result is some(:run(job)) { old @dispatched + [job.job] } else { old @dispatched }
+
+  // A call that isn't safe to repeat has never been sent before.
+  claim if result is some(:run(job)) {
+    (old @calls)[job.job].is_safe or not (old @dispatched).has(job.job)
+  }
+
+  // The worker offers the job's function, and meets its call's conditions.
+  claim if result is some(:run(job)) {
+    job.function == (old @calls)[job.job].need.function
+      and satisfies(@workers[worker_id].offer, (old @calls)[job.job].need)
+  }
+
+  // The job takes up a slot that no unanswered job has.
+  claim if result is some(:run(job)) {
+    @workers[worker_id].running.has(job.job)
+      and not (old @workers)[worker_id].running.has(job.job)
+      and (old @workers)[worker_id].running.size < @workers[worker_id].offer.slots
+  }
+
   edit worker = @workers[worker_id]
   while worker.outbox.pop_front() is some(order) {
     match order {
@@ -243,6 +298,7 @@ pub fn Ledger.next_for_worker(edit self, worker_id: WorkerId, now: MonotonicTime
         edit call = @calls[id]
         call.stage = :running(worker_id)
         call.attempts += 1
+        @dispatched = proof_only(@dispatched + [id])
         timeout_ms = (call.deadline - now).ms()
         return :run(Job {
           job: id,
@@ -286,6 +342,13 @@ pub fn Ledger.finish(
   status: Status,
   take value: RawJson?,
 ) {
+  // No other job gives up its slot.
+  claim every holder, was in old @workers {
+    every job in was.running {
+      (holder == worker_id and job == id) or @workers[holder].running.has(job)
+    }
+  }
+
   if not @workers[worker_id].running.has(id) { return }
   if @calls.has(id) { @close(id, status, value) }
   @workers[worker_id].running.swap_remove(id)
@@ -299,6 +362,13 @@ pub fn Ledger.close(
   take value: RawJson? = none,
   take reason: Text? = none,
 ) {
+  // The answer goes to the call's client, and says how many workers the call was sent to.
+  spec was = (old @calls)[id]
+  claim @clients[was.client].outbox.messages.items().last() is some(:answer(sent))
+    and sent.id == was.tag
+    and sent.status == status
+    and sent.attempts == @dispatched.count_of(id)
+
   call = @calls.swap_remove(id) else panic("only an open call is closed")
   _ = @deadlines.remove((call.deadline, id))
   match call.stage {
