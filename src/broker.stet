@@ -167,6 +167,8 @@ pub fn Broker.next_for_worker(edit self, id: WorkerId, now: MonotonicTime) -> To
 pub fn Broker.first_deadline(self) -> MonotonicTime? { @ledger.first_deadline() }
 
 pub fn Broker.expire(edit self, now: MonotonicTime) {
+  claim every _, call in @ledger.calls { now < call.deadline }
+
   while @ledger.overdue_call(now) is some(call) { @close(call, :expired) }
 }
 

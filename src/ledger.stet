@@ -97,6 +97,11 @@ pub type Ledger {
     call.is_safe or call.attempts == 0 or call.stage is :running(_)
   }
 
+  // Every open call's deadline is watched.
+  claim @deadlines.is_valid()
+  claim every id, call in @calls { @deadlines.has((call.deadline, id)) }
+  claim every entry in @deadlines.entries() { @calls.get(entry.key.1)?.deadline == entry.key.0 }
+
   // No id is used twice.
   claim every id in @dispatched { Int(id) < @next_id }
   claim every id, _ in @calls { Int(id) < @next_id }
@@ -156,10 +161,23 @@ pub fn Ledger.add_worker(edit self, take offer: Offer) -> WorkerId {
 
 // Returns the calls that the worker held and that are now waiting again.
 pub fn Ledger.remove_worker(edit self, id: WorkerId) -> List<CallId> {
+  // A call only ends here if this worker was sent it, and it's unsafe to repeat or isn't wanted.
+  claim every other, was in old @calls {
+    @calls.has(other) or (was.stage == :running(id) and (not was.is_safe or was.is_canceled))
+  }
+
   worker = @workers[id]
   jobs = (worker.reserved.keys() + worker.running.keys()).sorted()
   var waiting = List<CallId>()
   for at, job in jobs {
+    invariant every other, was in old @calls {
+      if @calls.get(other) is some(call) {
+        identical(call, was) or identical(call, Call { ..was, stage: :waiting })
+      } else {
+        was.stage == :running(id) and (not was.is_safe or was.is_canceled)
+      }
+    }
+
     invariant every other, call in @calls {
       if call.stage == :reserved(id) or call.stage == :running(id) { jobs[at..].has(other) }
     }
@@ -180,6 +198,10 @@ pub fn Ledger.remove_worker(edit self, id: WorkerId) -> List<CallId> {
 // Makes a call wait again. If it was running, its client is told that progress will start over.
 fn Ledger.take_back(edit self, id: CallId) {
   proved require @calls.get(id) is some(lost) and (lost.is_safe or lost.attempts == 0)
+  claim @calls.has(id) and identical(@calls[id], Call { ..(old @calls)[id], stage: :waiting })
+  claim every other: CallId {
+    other == id or identical(@calls.get(other), (old @calls).get(other))
+  }
 
   edit call = @calls[id]
   match call.stage {
@@ -238,6 +260,11 @@ pub fn Ledger.reject(edit self, client: ClientId, tag: Tag, reason: Str) {
 pub fn Ledger.first_deadline(self) -> MonotonicTime? { (try @deadlines.first()).key.0 }
 
 pub fn Ledger.overdue_call(self, now: MonotonicTime) -> CallId? {
+  claim if result is some(id) { @calls.get(id) is some(call) and call.deadline <= now }
+  claim if result is none {
+    every _, call in @calls { now < call.deadline }
+  }
+
   (deadline, id) = (try @deadlines.first()).key
   if deadline <= now { id } else { none }
 }
@@ -362,6 +389,11 @@ pub fn Ledger.close(
   take value: RawJson? = none,
   take reason: Text? = none,
 ) {
+  claim not @calls.has(id)
+  claim every other: CallId {
+    other == id or identical(@calls.get(other), (old @calls).get(other))
+  }
+
   // The answer goes to the call's client, and says how many workers the call was sent to.
   spec was = (old @calls)[id]
   claim @clients[was.client].outbox.messages.items().last() is some(:answer(sent))
