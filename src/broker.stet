@@ -68,6 +68,11 @@ pub fn Broker.remove_client(edit self, id: ClientId) {
 // `size` is that of the request's line.
 pub fn Broker.submit(edit self, client: ClientId, request: Request, size: Size, now: MonotonicTime)
     fails Fault {
+  // A request is never ignored. It's either owed an answer, or its connection ends.
+  claim if succeeds {
+    @ledger.clients[client].made == (old @ledger).clients[client].made + [request.id]
+  }
+
   @check_can_call(client, request.id)
   if @refusal(client, size) is some(reason) { return @ledger.reject(client, request.id, reason) }
   @place(@ledger.open(client, request, size, now))

@@ -225,6 +225,7 @@ pub fn Ledger.open(
   now: MonotonicTime,
 ) -> CallId {
   require not @clients[client].open.has(request.id)
+  claim @clients.has(client) and @clients[client].made == (old @clients)[client].made + [request.id]
   claim @calls.get(result) is some(call)
     and call.client == client
     and call.tag == request.id
@@ -252,6 +253,7 @@ pub fn Ledger.open(
 
 pub fn Ledger.reject(edit self, client: ClientId, tag: Tag, reason: Str) {
   require not @clients[client].open.has(tag)
+  claim @clients.has(client) and @clients[client].made == (old @clients)[client].made + [tag]
 
   @clients[client].reject(tag, reason)
   output_added.derive(Int(client)).wake_all()
