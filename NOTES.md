@@ -8,6 +8,8 @@
   can cancel.
 - **May a rare worker be kept idle?** We decided not. It gets a common call when no commoner worker
   is free, so a rare call may then wait for a slot.
+- **Should a worker be able to retire?** The spec has no way to stop new jobs while finishing old
+  ones, so a worker that's restarted under load makes the unsafe calls that it was just sent uncertain.
 
 ## Rules that must always hold
 1. Every call from a connected client gets exactly one final answer, and nothing after it.
@@ -16,3 +18,24 @@
 4. A worker never gets a call for a function that it doesn't offer, or whose conditions it fails.
 5. I'm never told that my call didn't run when it may have.
 6. No call waits while a worker that suits it has a free slot, or stays open past its deadline.
+
+## Other rules
+- A client that leaves has its waiting calls dropped, and its running jobs canceled.
+- An unknown field is an error. A malformed call whose id can be read is `rejected`. Any other bad
+  line, or a call with an open call's id, ends the connection.
+- Before the broker ends a client's connection for a bad line or a shutdown, it answers the open
+  calls: `rejected` if they were never sent, and otherwise `uncertain`.
+- SIGTERM doesn't wait for running jobs. Clients get about 5 s to read their answers.
+- A cancel for a call that isn't open is ignored, as is a report on a job that the worker doesn't hold.
+- A retried call keeps its job number, its deadline and its place in line.
+- Calls that few workers suit go first, so a steady stream of them can hold others up until they expire.
+- A worker that reconnects is a new worker, and can't answer its old jobs.
+- An id, a function, a label or a label's value has 1 to 256 bytes. A call has up to 100 conditions,
+  of up to 100 values. A worker has 1 to 1,000 functions, up to 100 labels, and 1 to 100,000 slots.
+- A client may have 100,000 open calls, of 256 MiB in all. Calls past that are `rejected`, as they are
+  when the broker is short of memory.
+- A client with over 4 MiB unread misses progress. It's disconnected, and loses its unread answers, at
+  256 MiB, or at 4 MiB if the broker is short of memory.
+- A connection is closed if it takes 60 s to begin its first line. A client is also closed if it stalls
+  for 60 s partway through a line, or reads nothing that it's sent for 60 s. For a worker, both of
+  those are its `max_silence_ms`.

@@ -1,3 +1,114 @@
 # Calls to registered workers
 
-A TCP broker that passes live calls to workers by the functions they offer.
+A TCP broker that passes live calls to workers by the functions they offer. Workers dial in and list
+their functions, labels and slots, and clients send calls with deadlines and label conditions. The
+broker picks a worker, and carries progress, cancellations and answers between the two. It keeps
+everything in memory, and has no sign-in, so listen on a private network.
+
+## Running it
+
+    stet build
+    tmp/main --listen 127.0.0.1:7400
+
+In two more terminals, start the demo's worker and call it:
+
+    demo/worker.py 7400 region=eu
+    demo/call.py 7400 '{"function": "count", "args": 2, "timeout_ms": 5000}'
+
+The call prints:
+
+    {"type":"progress","id":"1","value":1}
+    {"type":"progress","id":"1","value":2}
+    {"type":"answer","id":"1","status":"done","attempts":1,"value":2}
+
+## The protocol
+
+Each message is one line of JSON, of up to 1 MiB. A connection is a worker's if its first line is
+`register`, and otherwise it's a client's. Either may then send `{"type":"ping"}`, and gets
+`{"type":"pong"}`. When the broker ends a connection, it sends `{"type":"error","reason":"…"}` if it
+can. Keep reading while you write, and don't close your sending side, which counts as leaving.
+
+### Clients
+
+    {"type":"call","id":"a","function":"count","args":2,"timeout_ms":5000,"safe":true,"conditions":[{"test":"one_of","label":"region","values":["eu"]}]}
+    {"type":"cancel","id":"a"}
+
+- `id` is a string of your choosing, which none of this connection's open calls may have.
+- `timeout_ms` sets the deadline, and covers waiting, running and any retries.
+- `args` is optional, and may be any JSON.
+- `safe` means that it does no harm to run the call more than once. It's false unless you say so.
+- A worker has to meet all of the `conditions`. The tests `one_of` and `none_of` take a `label` and
+  `values`, and `present` and `absent` take just a `label`. A missing label passes `none_of`.
+
+A call may get `progress` messages, and `{"type":"retrying","id":"a"}` if its worker is lost and its
+progress will start over. Then it gets one `answer`, whose `attempts` is the number of workers that
+it was sent to. **If that's 0, the call didn't run. Otherwise it may have, whatever the status.**
+
+| `status` | Meaning |
+|-|-|
+| `done`, `failed` | The worker said so, with its `value` |
+| `canceled` | You canceled it, or the worker gave up. Once a job has been sent, its worker decides, so a cancel may still end in `done` |
+| `expired` | The deadline passed. If a worker had it, that worker has been told to stop |
+| `uncertain` | It was sent to a worker, and nobody knows how it ended |
+| `rejected` | The broker didn't run it, for the `reason` given: it's malformed or over a quota, or the connection is ending |
+
+### Workers
+
+    {"type":"register","functions":["count"],"labels":{"region":"eu"},"slots":2,"max_silence_ms":30000}
+
+`labels` and `max_silence_ms` are optional. A worker that sends nothing for that long (30 s by
+default) is taken to be lost, so ping more often than that. After `{"type":"registered"}` it's sent:
+
+    {"type":"run","job":7,"function":"count","args":2,"timeout_ms":4999,"attempt":1}
+    {"type":"cancel","job":7}
+
+It may report progress, and ends each job with `done`, `failed` or `canceled`. `value` is optional.
+**A job holds its slot until the worker ends it,** even after a cancel or its deadline.
+
+    {"type":"progress","job":7,"value":1}
+    {"type":"done","job":7,"value":2}
+
+### Which worker gets a call
+
+A call goes to the free, suitable worker that's easiest to spare: the one whose rarest function or
+label value is shared by the most workers, and then its next rarest. Between equals, it goes to the
+one with the most free slots. If none is free or connected, the call waits until its deadline. A
+slot that comes free goes to the waiting call that the fewest workers suit, and then to the oldest.
+
+### When a worker is lost
+
+| How far the call had got | Safe | Not safe |
+|-|-|-|
+| It had a slot, but hadn't left the broker | goes to another worker | goes to another worker |
+| It had been sent | `retrying`, on another worker | `uncertain` |
+| It had been sent, and its client had canceled | `canceled` | `uncertain` |
+
+## What's proved, and what's tested
+
+These are proved of the broker's state and the messages that it hands to each connection, for every
+order of events:
+
+- A call that a client has made is either open with no answer, or has exactly one. Progress is only
+  added for an open call, and a check of the deadlines leaves no overdue call open.
+- A call that isn't marked safe is handed to a worker at most once, and a lost worker never ends a
+  safe call that's still wanted.
+- A worker is only handed a job if it offers the function, meets the conditions, and has fewer
+  unanswered jobs than slots.
+- When an open call is answered, `attempts` is the number of times that it was handed to a worker.
+
+These are only tested: reading and writing the messages, noticing a lost peer, the timer that checks
+the deadlines, shutdown, the quotas, which status an answer has, which worker is chosen, and that no
+call waits while a suitable slot is free. The tests compare the broker with a plain model, run it on
+a simulated network, and run the built program with 100,000 open calls and with workers that keep
+dying. That the broker's indexes agree with its record of calls is partly checked as it runs. A
+mismatch would stop the process, and so close every connection.
+
+## The code
+
+| In src/ | |
+|-|-|
+| protocol, matching | The messages, and whether a worker suits a call |
+| ledger, client | Every open call and how far it has got, with the proved rules |
+| rarity, backlog | Which worker a call should get, and which call a slot should get |
+| broker | The shared state, which ties those together, and the quotas |
+| session, main | Connections and startup |
