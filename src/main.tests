@@ -358,3 +358,115 @@ test "a shutdown waits for a client to read answers that don't fit in its socket
     expect lines[501..] == goodbye("the broker is shutting down")
   })
 }
+
+test "a client gets its answers, whichever way the broker ends its connection" with scenarios {
+  with_broker(() => {
+    register("w", "'functions':['add'],'slots':1,'max_silence_ms':600000")
+    _ = send("c", call("running", timeout_ms: 600_000))
+    _ = send("c", call("waiting", timeout_ms: 600_000))
+    job = receive_job("w")
+
+    (lines, reason) = match each(Misstep.all) {
+      :long_line => (send("c", " ".repeat((1 << 20) + 1)), "a line is longer than 1048576 bytes")
+      :bad_line => (send("c", `{"type":"cancel"}`), `\"id\": is needed`)
+      :stall => {
+        expect exchange("c", `{"type":`) == []
+        wait(59s)
+        expect receive("c") == []
+        wait(1s)
+        (receive("c"), "the connection was silent for too long")
+      }
+    }
+
+    expect lines
+      == [abandoned("running", "uncertain", 1), abandoned("waiting", "rejected", 0)]
+        + goodbye(reason)
+    expect receive("w") == [message("cancel", "'job':{job}")]
+  })
+}
+
+type Misstep = long_line | bad_line | stall
+
+test "a call that's waiting to be retried is uncertain when its connection ends" with scenarios {
+  with_broker(() => {
+    register("lost")
+    _ = send("c", call("a", ",'safe':true"))
+    _ = receive_job("lost")
+    close("lost")
+    expect receive("c") == [message("retrying", "'id':'a'")]
+    expect send("c", call("a"))
+      == [abandoned("a", "uncertain", 1)] + goodbye("a call with that id is still open")
+  })
+}
+
+test "a worker that stalls partway through a line is lost after its own silence" with scenarios {
+  with_broker(() => {
+    max_silence = each(2s, 90s)
+    register("w", "'functions':['add'],'slots':1,'max_silence_ms':{max_silence.ms()}")
+    _ = send("c", call("a", timeout_ms: 600_000))
+    expect exchange("w", `{"type":"done","job":` + "{receive_job("w")}") == []
+    wait(max_silence - 500ms)
+    expect receive("c") == []
+    wait(500ms)
+    expect receive("c") == [answer("a", "uncertain", 1)]
+    expect receive("w") == goodbye("the connection was silent for too long")
+  })
+}
+
+test "a worker that stops reading is lost after its own silence" with scenarios {
+  with_broker(() => {
+    max_silence = each(2s, 90s)
+    register("w", "'functions':['add'],'slots':2,'max_silence_ms':{max_silence.ms()}")
+
+    // The first job doesn't fit in the socket, so the second never leaves the broker.
+    _ = send("c", call("big", ",'args':'{"x".repeat(200_000)}'", timeout_ms: 600_000))
+    _ = send("c", call("behind", timeout_ms: 600_000))
+    register("spare", "'functions':['add'],'slots':1,'max_silence_ms':600000")
+    wait(max_silence - 800ms)
+    expect receive("c") == []
+    wait(1s)
+    expect receive("c") == [answer("big", "uncertain", 1)]
+    _ = send("spare", message("done", "'job':{receive_job("spare")}"))
+    expect receive("c") == [answer("behind", "done", 1)]
+  })
+}
+
+test "a silent worker is lost after 30 s by default, however many jobs it's sent" with scenarios {
+  with_broker(() => {
+    register("w", "'functions':['add'],'slots':9")
+    for tag in ["a", "b", "c"] {
+      expect send("c", call(tag)) == []
+      wait(9700ms)
+    }
+
+    expect receive("c") == []
+    wait(1s)
+    expect receive("c") == ["a", "b", "c"].map(tag => answer(tag, "uncertain", 1))
+  })
+}
+
+test "a client may be silent between lines, but has 60 s to begin its first" with scenarios {
+  with_broker(() => {
+    expect receive("mute") == []
+    expect send("c", `{"type":"ping"}`) == [`{"type":"pong"}`]
+    wait(59s)
+    expect receive("mute") == []
+    wait(1s)
+    expect receive("mute") == goodbye("the connection was silent for too long")
+    wait(1h)
+    expect send("c", `{"type":"ping"}`) == [`{"type":"pong"}`]
+  })
+}
+
+test "a client that reads nothing for 60 s is dropped, and its jobs are canceled" with scenarios {
+  with_broker(() => {
+    register("w", "'functions':['add'],'slots':1,'max_silence_ms':600000")
+    _ = send("c", call("a", timeout_ms: 600_000))
+    job = receive_job("w")
+    _ = send("w", message("progress", "'job':{job},'value':'{"x".repeat(200_000)}'"))
+    wait(59s)
+    expect receive("w") == []
+    wait(2s)
+    expect receive("w") == [message("cancel", "'job':{job}")]
+  })
+}
