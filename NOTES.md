@@ -23,8 +23,10 @@
 - A client that leaves has its waiting calls dropped, and its running jobs canceled.
 - An unknown field is an error. A malformed call whose id can be read is `rejected`. Any other bad
   line, or a call with an open call's id, ends the connection.
-- Before the broker ends a client's connection for a bad line or a shutdown, it answers the open
-  calls: `rejected` if they were never sent, and otherwise `uncertain`.
+- Before the broker ends a client's connection for a bad line, a stall partway through a line or a
+  shutdown, it answers the open calls: `rejected` if they were never sent, and otherwise `uncertain`.
+- When memory is short, a client that's partway through a line may be ended in the same way. At the
+  memory limit itself, a connection may be reset with no answers, so its calls may have run.
 - SIGTERM doesn't wait for running jobs. Clients get about 5 s to read their answers.
 - A cancel for a call that isn't open is ignored, as is a report on a job that the worker doesn't hold.
 - A retried call keeps its job number, its deadline and its place in line.

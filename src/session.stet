@@ -41,7 +41,7 @@ fn serve_client(edit connection: Connection, take first_line: List<u8>) {
   connection.idle_timeout = forever  // A call may take any time. TCP keepalive drops a dead client.
   talk_to_client(edit connection, session.id, first_line) catch end {
     // If it's the broker that ends the connection, the client can still be given its answers.
-    if end is Fault(_) | listener.EndReason(:draining | :too_long | :idle) {
+    if end is Fault(_) | listener.EndReason(:draining | :too_long | :idle | :full) {
       Hub.abandon_calls(session.id)
       while Hub.has_for_client(session.id) {
         send_batch(edit connection, () => Hub.next_for_client(session.id))

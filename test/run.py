@@ -8,6 +8,7 @@ import contextlib
 import json
 import os
 import random
+import select
 import socket
 import subprocess
 import threading
@@ -217,6 +218,33 @@ def answers_fill_memory():
         deaf.close()
 
 
+def unfinished_lines_fill_memory():
+    """A client that's ended for want of memory, partway through a line, still gets its answers.
+
+    This fills just over half of the memory. Near the limit, the runtime resets connections instead.
+    """
+    with broker(memory="200M"):
+        hog = Peer()
+        hog.send(*(call(n, "nobody", args="x" * 1_000_000) for n in range(85)))
+        hog.sync()
+        clients = [Peer() for _ in range(30)]
+        for client in clients:
+            client.send(call("a", "nobody"))
+            client.sync()
+        for client in clients:
+            client.socket.sendall(b" " * 1_000_000)
+
+        ended, _, _ = select.select([client.socket for client in clients], [], [], 30)
+        assert ended
+        for client in clients:
+            if client.socket in ended:
+                answer = client.receive()
+                assert (answer.get("id"), answer.get("status")) == ("a", "rejected"), answer
+                assert client.receive() == {"type": "error", "reason": "the broker is full"}
+        for client in [hog, *clients]:
+            client.close()
+
+
 def shutdown():
     with broker() as process:
         client = Peer()
@@ -238,6 +266,7 @@ for check in [
     dying_workers,
     calls_fill_memory,
     answers_fill_memory,
+    unfinished_lines_fill_memory,
     shutdown,
 ]:
     start = time.monotonic()
