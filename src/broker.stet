@@ -5,7 +5,7 @@ import server/config
 import ./backlog { Backlog }
 import ./ledger { ClientId, Ledger, WorkerId, first_deadline_changed }
 import ./matching { Offer }
-import ./protocol { CallId, Fault, Report, Request, Status, Tag, ToClient, ToWorker }
+import ./protocol { CallId, Fault, Outcome, Report, Request, Status, Tag, ToClient, ToWorker }
 import ./rarity { Ranking }
 
 pub shared port Hub = Broker {
@@ -153,7 +153,7 @@ pub fn Broker.pass_progress(edit self, worker: WorkerId, take report: Report) {
   @ledger.pass_progress(worker, report.job, report.value)
 }
 
-pub fn Broker.finish(edit self, worker: WorkerId, status: Status, take report: Report) {
+pub fn Broker.finish(edit self, worker: WorkerId, status: Outcome, take report: Report) {
   client = @ledger.calls.get(report.job)?.client
   @ledger.finish(worker, report.job, status, report.value)
   if client is some(id) { @remove_if_too_far_behind(id) }
@@ -205,6 +205,8 @@ fn Broker.fill(edit self, worker: WorkerId) {
 
 // Answers a call without waiting for its worker.
 fn Broker.close(edit self, call: CallId, status: Status, take reason: Text? = none) {
+  proved require status is not :rejected or not @ledger.dispatched.has(call)
+
   stage = @ledger.calls[call].stage
   if stage is :waiting { @backlog.remove(@ledger.calls[call].need, call) }
   @ledger.close(call, status, reason: reason)

@@ -30,6 +30,11 @@ pub type Client {
         + if @open.has(tag) { 1 } else { 0 }
   }
 
+  // A call is only said to be rejected if it was sent to no worker.
+  claim every message in @outbox.messages.items() {
+    if message is :answer(answer) and answer.status is :rejected { answer.attempts == 0 }
+  }
+
 pub spec fn answers_to(tag: Tag, messages: [ToClient]) -> Int {
   messages.count(message => message is :answer(answer) and answer.id == tag)
 }
@@ -68,6 +73,7 @@ pub fn Client.tell_retrying(edit self, tag: Tag) {
 
 pub fn Client.answer(edit self, take answer: Answer, request_size: Size) {
   proved require @open.has(answer.id)
+  proved require answer.status is not :rejected or answer.attempts == 0
 
   @open.swap_remove(answer.id)
   @open_bytes -= request_size

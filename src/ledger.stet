@@ -6,7 +6,7 @@ import tasks
 import ./client { Client }
 import ./matching { Need, Offer, satisfies }
 import ./protocol {
-  Answer, CallId, Job, JobRef, Progress, Request, Status, Tag, ToClient, ToWorker,
+  Answer, CallId, Job, JobRef, Outcome, Progress, Request, Status, Tag, ToClient, ToWorker,
 }
 
 pub type ClientId = distinct Int
@@ -368,7 +368,7 @@ pub fn Ledger.finish(
   edit self,
   worker_id: WorkerId,
   id: CallId,
-  status: Status,
+  status: Outcome,
   take value: RawJson?,
 ) {
   // No other job gives up its slot.
@@ -391,6 +391,8 @@ pub fn Ledger.close(
   take value: RawJson? = none,
   take reason: Text? = none,
 ) {
+  // Nobody is told that a call didn't run once it has been sent, even if it's waiting again.
+  proved require status is not :rejected or not @dispatched.has(id)
   claim not @calls.has(id)
   claim every other: CallId {
     other == id or identical(@calls.get(other), (old @calls).get(other))

@@ -4,7 +4,7 @@ import json
 import ./broker { Broker }
 import ./ledger { ClientId, WorkerId }
 import ./matching { Choice, Condition, Label, Name, Offer }
-import ./protocol { CallId, Report, Request, Status, ToClient, ToWorker }
+import ./protocol { CallId, Outcome, Report, Request, Status, ToClient, ToWorker }
 
 type Few = Int where 0 <= it <= 3
 type Word = x | y
@@ -24,7 +24,7 @@ type Step =
   | write_to(worker: Few)
   | write_to_all
   | progress(worker: Few, job: Few)
-  | answer(worker: Few, job: Few, status: Status)
+  | answer(worker: Few, job: Few, status: Outcome)
   | tick
 
 data PlainCall {

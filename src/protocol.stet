@@ -55,6 +55,9 @@ pub data Answer {
 
 pub type Status = done | failed | canceled | expired | uncertain | rejected
 
+// How a worker may end a job.
+pub type Outcome = Status where it is :done | :failed | :canceled
+
 pub type FromWorker =
   | register(Registration)
   | progress(Report)
