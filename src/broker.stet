@@ -3,7 +3,9 @@
 import tasks
 import server/config
 import ./backlog { Backlog }
-import ./ledger { ClientId, Ledger, WorkerId, first_deadline_changed }
+import ./ledger {
+  ClientId, Ledger, WorkerId, asks_the_same, first_deadline_changed, is_as_requested,
+}
 import ./matching { Offer }
 import ./protocol { CallId, Fault, Outcome, Report, Request, Status, Tag, ToClient, ToWorker }
 import ./rarity { Ranking }
@@ -52,6 +54,8 @@ pub fn Broker.add_client(edit self) -> ClientId { @ledger.add_client() }
 
 // Answers all of a client's open calls at once, because its connection is about to end.
 pub fn Broker.abandon_calls(edit self, id: ClientId) {
+  claim every call, _ in @ledger.calls { (old @ledger).calls.has(call) }
+
   client = @ledger.clients.get(id) else return
   for call in client.open.values().sorted() {
     status: Status = if @ledger.calls[call].attempts == 0 { :rejected } else { :uncertain }
@@ -71,6 +75,11 @@ pub fn Broker.submit(edit self, client: ClientId, request: Request, size: Size, 
   // A request is never ignored. It's either owed an answer, or its connection ends.
   claim if succeeds {
     @ledger.clients[client].made == (old @ledger).clients[client].made + [request.id]
+  }
+
+  // The only call that it opens is the one that was asked for.
+  claim every id, call in @ledger.calls {
+    (old @ledger).calls.has(id) or (call.client == client and is_as_requested(call, request, now))
   }
 
   @check_can_call(client, request.id)
@@ -174,11 +183,24 @@ pub fn Broker.first_deadline(self) -> MonotonicTime? { @ledger.first_deadline() 
 pub fn Broker.expire(edit self, now: MonotonicTime) {
   claim every _, call in @ledger.calls { now < call.deadline }
 
-  while @ledger.overdue_call(now) is some(call) { @close(call, :expired) }
+  // No call expires early.
+  claim every id, was in (old @ledger).calls { was.deadline <= now or @ledger.calls.has(id) }
+
+  while @ledger.overdue_call(now) is some(call) {
+    invariant every id, was in (old @ledger).calls {
+      was.deadline <= now or @ledger.calls.get(id)?.deadline == was.deadline
+    }
+
+    @close(call, :expired)
+  }
 }
 
 // Gives a call a slot, or else puts it in the backlog.
 fn Broker.place(edit self, call: CallId) {
+  claim every id, it in @ledger.calls {
+    (old @ledger).calls.get(id) is some(was) and asks_the_same(it, was)
+  }
+
   match @choose_worker(call) {
     some(worker) => @ledger.assign(call, worker)
     none => @backlog.add(@ledger.calls[call].need, call, () => @ledger.suitable_workers(call))
@@ -196,6 +218,9 @@ fn Broker.choose_worker(edit self, call: CallId) -> WorkerId? {
 
 // Fills a worker's free slots from the backlog.
 fn Broker.fill(edit self, worker: WorkerId) {
+  claim every id: CallId { @ledger.calls.has(id) == (old @ledger).calls.has(id) }
+  claim every id, it in @ledger.calls { it.deadline == (old @ledger).calls[id].deadline }
+
   while @ledger.workers[worker].free_slots() > 0 {
     call = @backlog.next(call => @ledger.can_assign(call, worker)) else return
     @backlog.remove(@ledger.calls[call].need, call)
@@ -206,6 +231,11 @@ fn Broker.fill(edit self, worker: WorkerId) {
 // Answers a call without waiting for its worker.
 fn Broker.close(edit self, call: CallId, status: Status, take reason: Text? = none) {
   proved require status is not :rejected or not @ledger.dispatched.has(call)
+  claim every id: CallId {
+    @ledger.calls.has(id) == (id != call and (old @ledger).calls.has(id))
+  }
+
+  claim every id, it in @ledger.calls { it.deadline == (old @ledger).calls[id].deadline }
 
   stage = @ledger.calls[call].stage
   if stage is :waiting { @backlog.remove(@ledger.calls[call].need, call) }

@@ -1,6 +1,6 @@
 import json
 import ./matching { Name }
-import ./protocol { Answer }
+import ./protocol { Answer, Job }
 
 const start = MonotonicTime.distant_past()
 
@@ -81,6 +81,14 @@ test "an overdue call doesn't start, even if the timer is late" {
   expect broker.next_for_worker(worker, start + 1s) is none
   expect broker.next_for_client(client)
     is some(:answer(Answer { status: :expired, attempts: 0, .. }))
+}
+
+test "a job with under a millisecond left is given one, and not none" {
+  var broker = Broker.new()
+  client = broker.add_client()
+  worker = broker.add_worker(offer(["add"]))
+  broker.call(client, "a", "add")
+  expect broker.next_for_worker(worker, start + 999_500us) is some(:run(Job { timeout_ms: 1, .. }))
 }
 
 test "a worker with a rare function or label is used last" {

@@ -111,7 +111,7 @@ pub type Ledger {
   // What a client asked for never changes.
   claim every pub method {
     every id, was in old @calls {
-      if @calls.get(id) is some(call) { call.need == was.need and call.is_safe == was.is_safe }
+      if @calls.get(id) is some(call) { asks_the_same(call, was) }
     }
   }
 
@@ -123,6 +123,25 @@ pub type Ledger {
         and every job in was.running { worker.running.has(job) }
     }
   }
+
+pub spec fn asks_the_same(call: Call, was: Call) -> Bool {
+  call.client == was.client
+    and call.tag == was.tag
+    and call.need == was.need
+    and identical(call.args, was.args)
+    and call.is_safe == was.is_safe
+    and call.deadline == was.deadline
+}
+
+// The call is the one that a request asked for, at the time `now`.
+pub spec fn is_as_requested(call: Call, request: Request, now: MonotonicTime) -> Bool {
+  call.tag == request.id
+    and call.need.function == request.function
+    and call.need.conditions == request.conditions
+    and identical(call.args, request.args)
+    and call.is_safe == request.safe
+    and call.deadline == now + Duration.from_ms(request.timeout_ms)
+}
 
 spec fn holds_its_slot(workers: Map<WorkerId, Worker>, id: CallId, call: Call) -> Bool {
   match call.stage {
@@ -228,10 +247,10 @@ pub fn Ledger.open(
   claim @clients.has(client) and @clients[client].made == (old @clients)[client].made + [request.id]
   claim @calls.get(result) is some(call)
     and call.client == client
-    and call.tag == request.id
-    and call.is_safe == request.safe
-    and call.need.function == request.function
-    and call.need.conditions == request.conditions
+    and is_as_requested(call, request, now)
+  claim every other: CallId {
+    other == result or identical(@calls.get(other), (old @calls).get(other))
+  }
 
   id = CallId(@new_id())
   deadline = now + Duration.from_ms(request.timeout_ms)
@@ -288,6 +307,9 @@ pub fn Ledger.can_assign(self, id: CallId, worker_id: WorkerId) -> Bool {
 
 pub fn Ledger.assign(edit self, id: CallId, worker_id: WorkerId) {
   proved require @can_assign(id, worker_id)
+  claim every other: CallId {
+    other == id or identical(@calls.get(other), (old @calls).get(other))
+  }
 
   @calls[id].stage = :reserved(worker_id)
   edit worker = @workers[worker_id]
@@ -297,6 +319,7 @@ pub fn Ledger.assign(edit self, id: CallId, worker_id: WorkerId) {
 
 // From here on a job counts as having reached the worker, whether or not the write succeeds.
 pub fn Ledger.next_for_worker(edit self, worker_id: WorkerId, now: MonotonicTime) -> ToWorker? {
+  proved require every _, call in @calls { now < call.deadline }
   claim @dispatched
     == if result is some(:run(job)) { old @dispatched + [job.job] } else { old @dispatched }
 
@@ -309,6 +332,17 @@ pub fn Ledger.next_for_worker(edit self, worker_id: WorkerId, now: MonotonicTime
   claim if result is some(:run(job)) {
     job.function == (old @calls)[job.job].need.function
       and satisfies(@workers[worker_id].offer, (old @calls)[job.job].need)
+  }
+
+  // The job has its own call's arguments, and counts the times that it has been sent.
+  claim if result is some(:run(job)) {
+    identical(job.args, (old @calls)[job.job].args) and job.attempt == @dispatched.count_of(job.job)
+  }
+
+  // On every attempt there's time left, and the job says how much, to within a millisecond.
+  claim if result is some(:run(job)) {
+    left = (old @calls)[job.job].deadline - now
+    left > 0s and job.timeout_ms >= 1 and left.ms() <= job.timeout_ms <= left.ms() + 1
   }
 
   // The job takes up a slot that no unanswered job has.
@@ -328,7 +362,7 @@ pub fn Ledger.next_for_worker(edit self, worker_id: WorkerId, now: MonotonicTime
         call.stage = :running(worker_id)
         call.attempts += 1
         @dispatched = proof_only(@dispatched + [id])
-        timeout_ms = (call.deadline - now).ms()
+        timeout_ms = max((call.deadline - now).ms(), 1)  // A worker might take 0 for no limit.
         return :run(Job {
           job: id,
           function: call.need.function,

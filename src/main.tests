@@ -267,6 +267,27 @@ test "a safe call moves on from a worker that vanishes or falls silent" with sce
   })
 }
 
+test "a retried job keeps its arguments, and has only the time that's left" with scenarios {
+  with_broker(() => {
+    register("lost")
+    _ = send("c", call("a", ",'safe':true,'args':[7]", timeout_ms: 10_000))
+    job = receive_job("lost")
+    register("spare")
+    wait(3s)
+    close("lost")
+    [line] = receive("spare") else panic("expected one job")
+    left = json.parse(line).at("timeout_ms").int()
+    expect 6500 <= left <= 7000
+    expect line
+      == message("run", "'job':{job},'function':'add','args':[7],'timeout_ms':{left},'attempt':2")
+
+    wait(Duration.from_ms(left - 400))
+    expect receive("c") == [message("retrying", "'id':'a'")]
+    wait(400ms)
+    expect receive("c") == [answer("a", "expired", 2)]
+  })
+}
+
 test "a call that was canceled isn't retried, and is uncertain unless it's safe" with scenarios {
   with_broker(() => {
     register("lost", "'functions':['add'],'slots':2")
