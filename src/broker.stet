@@ -4,7 +4,7 @@ import tasks
 import server/config
 import ./backlog { Backlog }
 import ./ledger {
-  ClientId, Ledger, WorkerId, asks_the_same, first_deadline_changed, is_as_requested,
+  ClientId, Ledger, WorkerId, asks_the_same, first_deadline_changed, is_answered, is_as_requested,
 }
 import ./matching { Offer }
 import ./protocol { CallId, Fault, Outcome, Report, Request, Status, Tag, ToClient, ToWorker }
@@ -102,6 +102,8 @@ fn Broker.check_can_call(edit self, id: ClientId, tag: Tag) fails Fault {
 
 // Its connection learns of that the next time that it reads or writes a message.
 fn Broker.remove_if_too_far_behind(edit self, id: ClientId) {
+  claim identical(self, old self) or not @ledger.clients.has(id)
+
   unread = (@ledger.clients.get(id) else return).outbox.bytes
   if unread > @quotas.unread_bytes
       or (unread > @quotas.lagging_bytes and not config.has_memory_for_growth()) {
@@ -163,6 +165,13 @@ pub fn Broker.pass_progress(edit self, worker: WorkerId, take report: Report) {
 }
 
 pub fn Broker.finish(edit self, worker: WorkerId, status: Outcome, take report: Report) {
+  // The call's client gets the worker's status and value, unless it's dropped for not reading.
+  claim if (old @ledger).calls.get(old report.job) is some(call)
+      and call.stage == :running(worker)
+      and @ledger.clients.get(call.client) is some(caller) {
+    is_answered(caller, call, status, old report.value)
+  }
+
   client = @ledger.calls.get(report.job)?.client
   @ledger.finish(worker, report.job, status, report.value)
   if client is some(id) { @remove_if_too_far_behind(id) }
@@ -220,6 +229,7 @@ fn Broker.choose_worker(edit self, call: CallId) -> WorkerId? {
 fn Broker.fill(edit self, worker: WorkerId) {
   claim every id: CallId { @ledger.calls.has(id) == (old @ledger).calls.has(id) }
   claim every id, it in @ledger.calls { it.deadline == (old @ledger).calls[id].deadline }
+  claim identical(@ledger.clients, (old @ledger).clients)
 
   while @ledger.workers[worker].free_slots() > 0 {
     call = @backlog.next(call => @ledger.can_assign(call, worker)) else return
@@ -230,6 +240,7 @@ fn Broker.fill(edit self, worker: WorkerId) {
 
 // Answers a call without waiting for its worker.
 fn Broker.close(edit self, call: CallId, status: Status, take reason: Text? = none) {
+  proved require status is not :done | :failed  // Only a worker can say so.
   proved require status is not :rejected or not @ledger.dispatched.has(call)
   claim every id: CallId {
     @ledger.calls.has(id) == (id != call and (old @ledger).calls.has(id))

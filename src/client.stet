@@ -35,6 +35,15 @@ pub type Client {
     if message is :answer(answer) and answer.status is :rejected { answer.attempts == 0 }
   }
 
+  // No message is lost, changed or overtaken while it waits in the outbox.
+  claim every method { (old self).told().is_prefix_of(@told()) }
+
+// Every message that it has been given, whether or not that has left the outbox.
+pub spec fn Client.told(self) -> [ToClient] { @sent + @outbox.messages.items() }
+
+// The latest message in its outbox.
+pub spec fn Client.latest(self) -> ToClient? { @outbox.messages.items().last() }
+
 pub spec fn answers_to(tag: Tag, messages: [ToClient]) -> Int {
   messages.count(message => message is :answer(answer) and answer.id == tag)
 }

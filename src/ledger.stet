@@ -143,6 +143,15 @@ pub spec fn is_as_requested(call: Call, request: Request, now: MonotonicTime) ->
     and call.deadline == now + Duration.from_ms(request.timeout_ms)
 }
 
+// The client's latest message is this answer to the call.
+pub spec fn is_answered(client: Client, call: Call, status: Status, value: RawJson?) -> Bool {
+  client.latest() is some(:answer(answer))
+    and answer.id == call.tag
+    and answer.status == status
+    and answer.attempts == call.attempts
+    and identical(answer.value, value)
+}
+
 spec fn holds_its_slot(workers: Map<WorkerId, Worker>, id: CallId, call: Call) -> Bool {
   match call.stage {
     :waiting => true
@@ -381,6 +390,14 @@ pub fn Ledger.next_for_client(edit self, id: ClientId) -> ToClient? { @clients[i
 
 // Does nothing unless the worker is running the job, and its call is still open.
 pub fn Ledger.pass_progress(edit self, worker_id: WorkerId, id: CallId, take value: RawJson?) {
+  claim if (old @calls).get(id) is some(open) and open.stage == :running(worker_id) {
+    @clients[open.client].latest() is some(:progress(sent))
+      and sent.id == open.tag
+      and identical(sent.value, old value)
+  } else {
+    identical(@clients, old @clients)
+  }
+
   call = @calls.get(id) else return
   if call.stage != :running(worker_id) { return }
   @clients[call.client].tell_progress(Progress { id: call.tag, value })
@@ -412,6 +429,14 @@ pub fn Ledger.finish(
     }
   }
 
+  // If the call is open and this worker has it, its client gets just what the worker said.
+  // Otherwise no client hears of it.
+  claim if (old @calls).get(id) is some(call) and call.stage == :running(worker_id) {
+    is_answered(@clients[call.client], call, status, old value)
+  } else {
+    identical(@clients, old @clients)
+  }
+
   if not @workers[worker_id].running.has(id) { return }
   if @calls.has(id) { @close(id, status, value) }
   @workers[worker_id].running.swap_remove(id)
@@ -434,10 +459,8 @@ pub fn Ledger.close(
 
   // The answer goes to the call's client, and says how many workers the call was sent to.
   spec was = (old @calls)[id]
-  claim @clients[was.client].outbox.messages.items().last() is some(:answer(sent))
-    and sent.id == was.tag
-    and sent.status == status
-    and sent.attempts == @dispatched.count_of(id)
+  claim is_answered(@clients[was.client], was, status, old value)
+  claim was.attempts == @dispatched.count_of(id)
 
   call = @calls.swap_remove(id) else panic("only an open call is closed")
   _ = @deadlines.remove((call.deadline, id))
