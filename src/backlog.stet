@@ -1,22 +1,19 @@
 // The calls that are waiting for a slot. Calls with the same need share a lane, and lanes that suit
 // the same workers share an audience. So finding work for a worker takes a step for each audience,
 // however many calls are waiting and however their conditions differ.
-import random
 import sorted { SortedSet }
-import ./ledger { WorkerId }
+import ./audience { Audience }
+import ./ledger { Worker, WorkerId }
 import ./matching { Need, Offer }
 import ./protocol { CallId }
 
-pub type Backlog { lanes: Map<Need, Lane> = Map(), fronts: Fronts = Fronts {} }
+pub type Backlog {
+  lanes: Map<Need, Lane> = Map(),
+  fronts: Fronts = Fronts {},
 
-// Stands for the set of workers that suit a need, whether they're busy or free. The fingerprint is
-// the XOR of a hash of each one. If two sets ever had the same, a call might wait when it needn't,
-// but couldn't go to the wrong worker, since the ledger decides that.
-data Audience { size: Int = 0, fingerprint: u64 = 0 }
-
-fn Audience.changed(self, worker: WorkerId, by: Int) -> Audience {
-  var hasher = random.new(Int(worker))
-  Audience { size: @size + by, fingerprint: @fingerprint ^ hasher.next() }
+  // Each worker has a seat, which is its number in an audience. Seats are used again, to stay low.
+  seats: Map<WorkerId, Size> = Map(),
+  seated: List<WorkerId?> = [],
 }
 
 data Lane { audience: Audience, calls: SortedSet<CallId> = SortedSet.new() }
@@ -38,10 +35,13 @@ fn Fronts.remove(edit self, lane: Lane) {
 
 pub fn Backlog.new() -> Backlog { Backlog {} }
 
-pub fn Backlog.add(edit self, need: Need, call: CallId, suitable_workers: fn() -> List<WorkerId>) {
+pub fn Backlog.add(edit self, need: Need, call: CallId, workers: Map<WorkerId, Worker>) {
   edit lane = @lanes.get_or_insert_by(need, () => {
     var audience = Audience {}
-    for worker in suitable_workers() { audience = audience.changed(worker, 1) }
+    for id, worker in workers {
+      if worker.offer.suits(need) { audience.add(@seats[id]) }
+    }
+
     Lane { audience }
   })
 
@@ -59,32 +59,39 @@ pub fn Backlog.remove(edit self, need: Need, call: CallId) {
 }
 
 pub fn Backlog.add_worker(edit self, worker: WorkerId, offer: Offer) {
-  @change_audiences(worker, offer, 1)
-}
-
-pub fn Backlog.remove_worker(edit self, worker: WorkerId, offer: Offer) {
-  @change_audiences(worker, offer, -1)
-}
-
-fn Backlog.change_audiences(edit self, worker: WorkerId, offer: Offer, by: Int) {
+  seat = @seated.find(none) else @seated.size
+  @seated.grow_to(seat + 1, none)
+  @seated[seat] = worker
+  @seats[worker] = seat
   for need, edit lane in @lanes {
     if not offer.suits(need) { continue }
     @fronts.remove(lane)
-    lane.audience = lane.audience.changed(worker, by)
+    lane.audience.add(seat)
     @fronts.add(lane)
   }
 }
 
-// Of the calls that a worker can take, finds the one that the fewest workers suit, and then the
-// oldest. `can_take` is only asked about the oldest call of each audience.
-pub fn Backlog.next(self, can_take: fn(CallId) -> Bool) -> CallId? {
-  claim if result is some(call) { can_take(call) }
+pub fn Backlog.remove_worker(edit self, worker: WorkerId) {
+  seat = @seats.swap_remove(worker) else panic("every worker has a seat")
+  @seated[seat] = none
+  for _, edit lane in @lanes {
+    if not lane.audience.has(seat) { continue }
+    @fronts.remove(lane)
+    lane.audience.remove(seat)
+    @fronts.add(lane)
+  }
+}
 
+// Of the calls that a worker suits, finds the one that the fewest workers suit, and then the
+// oldest.
+pub fn Backlog.next(self, worker: WorkerId) -> CallId? {
+  seat = @seats[worker]
   var best: (Int, CallId)? = none
   for audience, calls in @fronts.calls {
+    if not audience.has(seat) { continue }
     call = calls.first() else panic("an audience with no calls is removed")
     if best is some(better) and better < (audience.size, call) { continue }
-    if can_take(call) { best = (audience.size, call) }
+    best = (audience.size, call)
   }
 
   (try best).1

@@ -150,8 +150,8 @@ pub fn Broker.add_worker(edit self, offer: Offer) -> WorkerId {
 }
 
 pub fn Broker.remove_worker(edit self, id: WorkerId) {
-  worker = @ledger.workers.get(id) else return
-  @backlog.remove_worker(id, worker.offer)
+  if not @ledger.workers.has(id) { return }
+  @backlog.remove_worker(id)
   @ranking.remove(id)
   var waiting = @ledger.remove_worker(id).map(call => (@ledger.suitable_workers(call).size, call))
   waiting.sort()
@@ -212,7 +212,7 @@ fn Broker.place(edit self, call: CallId) {
 
   match @choose_worker(call) {
     some(worker) => @ledger.assign(call, worker)
-    none => @backlog.add(@ledger.calls[call].need, call, () => @ledger.suitable_workers(call))
+    none => @backlog.add(@ledger.calls[call].need, call, @ledger.workers)
   }
 }
 
@@ -232,7 +232,8 @@ fn Broker.fill(edit self, worker: WorkerId) {
   claim identical(@ledger.clients, (old @ledger).clients)
 
   while @ledger.workers[worker].free_slots() > 0 {
-    call = @backlog.next(call => @ledger.can_assign(call, worker)) else return
+    call = @backlog.next(worker) else return
+    if not @ledger.can_assign(call, worker) { panic("the backlog agrees with the ledger") }
     @backlog.remove(@ledger.calls[call].need, call)
     @ledger.assign(call, worker)
   }

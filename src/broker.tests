@@ -1,5 +1,5 @@
 import json
-import ./matching { Name }
+import ./matching { Choice, Condition, Name }
 import ./protocol { Answer, Job }
 
 const start = MonotonicTime.distant_past()
@@ -146,6 +146,27 @@ test "when a lost worker's calls compete for a slot, the one with fewer choices 
   spare = broker.add_worker(offer(["add", "render"]))
   broker.remove_worker(lost)
   expect broker.work(spare) == ["rare", "a"]
+}
+
+// These two sets of workers have the same size, and the same XOR of their ids' hashes.
+test "a call doesn't wait behind one that's for other workers" {
+  var broker = Broker.new()
+  workers =
+    List.filled_by(72, n => broker.add_worker(offer(["add"], labels: [("host", "{n + 1}")])))
+  client = broker.add_client()
+  for n in 1..=72 { broker.call(client, "busy {n}", "add") }
+  for (id, hosts) in [
+    ("a", [3, 5, 7, 11, 12, 15, 16, 17, 18, 22, 25, 27]),
+    ("b", [30, 34, 39, 48, 49, 56, 62, 64, 66, 67, 68, 72]),
+  ] {
+    condition = Condition.one_of(Choice { label: "host", values: hosts.map(host => "{host}") })
+    args = json.encode_raw(Text(id))
+    request = Request { id, function: "add", timeout_ms: 1000, args, conditions: [condition] }
+    broker.submit(client, request, 100, start)
+  }
+
+  expect broker.work(workers[71]) == ["busy 72", "b"]
+  expect broker.work(workers[2]) == ["busy 3", "a"]
 }
 
 test "a call past its client's quota is rejected, until an answer makes room" {
