@@ -11,6 +11,8 @@ pub fn Audience.has(self, seat: Size) -> Bool {
 }
 
 pub fn Audience.add(edit self, seat: Size) {
+  claim every other: Size { @has(other) == (other == seat or (old self).has(other)) }
+
   if @has(seat) { return }
   @words.grow_to(seat / 64 + 1, 0)
   @words[seat / 64] |= bit(seat)
@@ -18,6 +20,8 @@ pub fn Audience.add(edit self, seat: Size) {
 }
 
 pub fn Audience.remove(edit self, seat: Size) {
+  claim every other: Size { @has(other) == (other != seat and (old self).has(other)) }
+
   if not @has(seat) { return }
   @words[seat / 64] &= ~bit(seat)
   while @words.last() == 0 { _ = @words.pop() }

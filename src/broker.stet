@@ -3,10 +3,9 @@
 import tasks
 import server/config
 import ./backlog { Backlog }
-import ./ledger {
-  ClientId, Ledger, WorkerId, asks_the_same, first_deadline_changed, is_answered, is_as_requested,
-}
+import ./ledger { ClientId, Ledger, WorkerId, first_deadline_changed, is_answered, is_as_requested }
 import ./matching { Offer }
+import ./placement { agree, fewest_choices_first, fill, place }
 import ./protocol { CallId, Fault, Outcome, Report, Request, Status, Tag, ToClient, ToWorker }
 import ./rarity { Ranking }
 
@@ -47,6 +46,7 @@ pub type Broker {
   backlog: Backlog = Backlog.new(),
   ranking: Ranking = Ranking.new(),
 }
+  claim agree(@ledger, @backlog, [])
 
 pub fn Broker.new(quotas: Quotas = Quotas {}) -> Broker { Broker { quotas } }
 
@@ -84,7 +84,8 @@ pub fn Broker.submit(edit self, client: ClientId, request: Request, size: Size, 
 
   @check_can_call(client, request.id)
   if @refusal(client, size) is some(reason) { return @ledger.reject(client, request.id, reason) }
-  @place(@ledger.open(client, request, size, now))
+  call = @ledger.open(client, request, size, now)
+  place(edit @ledger, edit @backlog, edit @ranking, call)
 }
 
 pub fn Broker.reject(edit self, client: ClientId, tag: Tag, reason: Str) fails Fault {
@@ -145,7 +146,7 @@ pub fn Broker.add_worker(edit self, offer: Offer) -> WorkerId {
   id = @ledger.add_worker(offer)
   @ranking.add(id, offer)
   @backlog.add_worker(id, offer)
-  @fill(id)
+  fill(edit @ledger, edit @backlog, id)
   id
 }
 
@@ -153,9 +154,14 @@ pub fn Broker.remove_worker(edit self, id: WorkerId) {
   if not @ledger.workers.has(id) { return }
   @backlog.remove_worker(id)
   @ranking.remove(id)
-  var waiting = @ledger.remove_worker(id).map(call => (@ledger.suitable_workers(call).size, call))
-  waiting.sort()
-  for (_, call) in waiting { @place(call) }
+  lost = @ledger.remove_worker(id)
+  waiting = fewest_choices_first(@ledger, lost)
+  for at, call in waiting {
+    invariant agree(@ledger, @backlog, waiting[at..])
+    invariant every later in waiting[at..] { @ledger.waiting_need(later) is not none }
+
+    place(edit @ledger, edit @backlog, edit @ranking, call)
+  }
 }
 
 pub fn Broker.pass_progress(edit self, worker: WorkerId, take report: Report) {
@@ -174,8 +180,8 @@ pub fn Broker.finish(edit self, worker: WorkerId, status: Outcome, take report: 
 
   client = @ledger.calls.get(report.job)?.client
   @ledger.finish(worker, report.job, status, report.value)
+  fill(edit @ledger, edit @backlog, worker)
   if client is some(id) { @remove_if_too_far_behind(id) }
-  @fill(worker)
 }
 
 pub fn Broker.has_for_worker(self, id: WorkerId) -> Bool {
@@ -204,41 +210,6 @@ pub fn Broker.expire(edit self, now: MonotonicTime) {
   }
 }
 
-// Gives a call a slot, or else puts it in the backlog.
-fn Broker.place(edit self, call: CallId) {
-  claim every id, it in @ledger.calls {
-    (old @ledger).calls.get(id) is some(was) and asks_the_same(it, was)
-  }
-
-  match @choose_worker(call) {
-    some(worker) => @ledger.assign(call, worker)
-    none => @backlog.add(@ledger.calls[call].need, call, @ledger.workers)
-  }
-}
-
-// Of the workers that could take a call now, chooses the one whose abilities are commonest. Between
-// equals, that's the one with the most free slots, and then the one that registered first.
-fn Broker.choose_worker(edit self, call: CallId) -> WorkerId? {
-  @ranking.find_commonest(tier => {
-    able = tier.filter(worker => @ledger.can_assign(call, worker))
-    able.min_by(worker => (-@ledger.workers[worker].free_slots(), worker))
-  })
-}
-
-// Fills a worker's free slots from the backlog.
-fn Broker.fill(edit self, worker: WorkerId) {
-  claim every id: CallId { @ledger.calls.has(id) == (old @ledger).calls.has(id) }
-  claim every id, it in @ledger.calls { it.deadline == (old @ledger).calls[id].deadline }
-  claim identical(@ledger.clients, (old @ledger).clients)
-
-  while @ledger.workers[worker].free_slots() > 0 {
-    call = @backlog.next(worker) else return
-    if not @ledger.can_assign(call, worker) { panic("the backlog agrees with the ledger") }
-    @backlog.remove(@ledger.calls[call].need, call)
-    @ledger.assign(call, worker)
-  }
-}
-
 // Answers a call without waiting for its worker.
 fn Broker.close(edit self, call: CallId, status: Status, take reason: Text? = none) {
   proved require status is not :done | :failed  // Only a worker can say so.
@@ -252,7 +223,7 @@ fn Broker.close(edit self, call: CallId, status: Status, take reason: Text? = no
   stage = @ledger.calls[call].stage
   if stage is :waiting { @backlog.remove(@ledger.calls[call].need, call) }
   @ledger.close(call, status, reason: reason)
-  if stage is :reserved(worker) { @fill(worker) }
+  if stage is :reserved(worker) { fill(edit @ledger, edit @backlog, worker) }
 }
 
 // Answers each call that reaches its deadline, until this task is canceled.

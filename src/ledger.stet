@@ -118,13 +118,33 @@ pub type Ledger {
   // A job that was sent holds its slot until the worker answers it or is lost.
   claim every pub method except [finish, remove_worker] {
     every id, was in old @workers {
-      @workers.get(id) is some(worker)
-        and worker.offer == was.offer
-        and every job in was.running { worker.running.has(job) }
+      @workers.get(id) is some(worker) and every job in was.running { worker.running.has(job) }
     }
   }
 
-pub spec fn asks_the_same(call: Call, was: Call) -> Bool {
+  // No other method changes the workers' offers, or which calls are waiting.
+  claim every pub method except [add_worker, remove_worker] { has_same_offers(self, old self) }
+  claim every pub method except [open, assign, close, remove_worker] {
+    every id: CallId { @waiting_need(id) == (old self).waiting_need(id) }
+  }
+
+// What a call needs, if it's waiting for a slot.
+pub spec fn Ledger.waiting_need(self, id: CallId) -> Need? {
+  if @calls.get(id) is some(call) and call.stage is :waiting { call.need } else { none }
+}
+
+pub spec fn Ledger.offer_of(self, id: WorkerId) -> Offer? { @workers.get(id)?.offer }
+
+pub spec fn has_same_offers(ledger: Ledger, was: Ledger) -> Bool {
+  every id: WorkerId { identical(ledger.offer_of(id), was.offer_of(id)) }
+}
+
+pub spec fn has_same_calls(ledger: Ledger, was: Ledger) -> Bool {
+  (every id, _ in was.calls { ledger.calls.has(id) })
+    and every id, call in ledger.calls { was.calls.has(id) and asks_the_same(call, was.calls[id]) }
+}
+
+spec fn asks_the_same(call: Call, was: Call) -> Bool {
   call.client == was.client
     and call.tag == was.tag
     and call.need == was.need
@@ -182,6 +202,11 @@ pub fn Ledger.remove_client(edit self, id: ClientId) {
 }
 
 pub fn Ledger.add_worker(edit self, take offer: Offer) -> WorkerId {
+  claim not (old @workers).has(result) and identical(@offer_of(result), some(old offer))
+  claim every other: WorkerId {
+    other == result or identical(@workers.get(other), (old @workers).get(other))
+  }
+
   id = WorkerId(@new_id())
   @workers[id] = Worker { offer }
   id
@@ -192,6 +217,24 @@ pub fn Ledger.remove_worker(edit self, id: WorkerId) -> List<CallId> {
   // A call only ends here if this worker was sent it, and it's unsafe to repeat or isn't wanted.
   claim every other, was in old @calls {
     @calls.has(other) or (was.stage == :running(id) and (not was.is_safe or was.is_canceled))
+  }
+
+  // The result has each call that has begun to wait, once and oldest first.
+  claim every j in 0..result.size {
+    every i in 0..j { result[i] < result[j] }
+  }
+
+  claim every job: CallId {
+    if result.has(job) {
+      @waiting_need(job) is not none and (old self).waiting_need(job) is none
+    } else {
+      @waiting_need(job) == (old self).waiting_need(job)
+    }
+  }
+
+  claim not @workers.has(id)
+  claim every other: WorkerId {
+    other == id or identical(@offer_of(other), (old self).offer_of(other))
   }
 
   worker = @workers[id]
@@ -210,6 +253,23 @@ pub fn Ledger.remove_worker(edit self, id: WorkerId) -> List<CallId> {
       if call.stage == :reserved(id) or call.stage == :running(id) { jobs[at..].has(other) }
     }
 
+    invariant has_same_offers(self, old self)
+    invariant every j in 0..waiting.size {
+      every i in 0..j { waiting[i] < waiting[j] }
+    }
+
+    invariant every done in waiting {
+      every later in jobs[at..] { done < later }
+    }
+
+    invariant every other: CallId {
+      if waiting.has(other) {
+        @waiting_need(other) is not none and (old self).waiting_need(other) is none
+      } else {
+        @waiting_need(other) == (old self).waiting_need(other)
+      }
+    }
+
     call = @calls.get(job) else continue
     if answer_if_lost(call) is some(status) {
       @close(job, status)
@@ -226,6 +286,7 @@ pub fn Ledger.remove_worker(edit self, id: WorkerId) -> List<CallId> {
 // Makes a call wait again. If it was running, its client is told that progress will start over.
 fn Ledger.take_back(edit self, id: CallId) {
   proved require @calls.get(id) is some(lost) and (lost.is_safe or lost.attempts == 0)
+  claim has_same_offers(self, old self)
   claim @calls.has(id) and identical(@calls[id], Call { ..(old @calls)[id], stage: :waiting })
   claim every other: CallId {
     other == id or identical(@calls.get(other), (old @calls).get(other))
@@ -257,6 +318,8 @@ pub fn Ledger.open(
   claim @calls.get(result) is some(call)
     and call.client == client
     and is_as_requested(call, request, now)
+    and call.stage is :waiting
+  claim not (old @calls).has(result)
   claim every other: CallId {
     other == result or identical(@calls.get(other), (old @calls).get(other))
   }
@@ -316,6 +379,7 @@ pub fn Ledger.can_assign(self, id: CallId, worker_id: WorkerId) -> Bool {
 
 pub fn Ledger.assign(edit self, id: CallId, worker_id: WorkerId) {
   proved require @can_assign(id, worker_id)
+  claim @calls.get(id)?.stage == :reserved(worker_id)
   claim every other: CallId {
     other == id or identical(@calls.get(other), (old @calls).get(other))
   }

@@ -1,0 +1,67 @@
+// Moves calls into free slots. These are steps of a broker's change, so they take its parts.
+import ./backlog { Backlog }
+import ./ledger { Ledger, WorkerId, has_same_calls, has_same_offers }
+import ./protocol { CallId }
+import ./rarity { Ranking }
+
+// The backlog has the ledger's workers, and its waiting calls apart from those yet to be placed.
+pub spec fn agree(ledger: Ledger, backlog: Backlog, unplaced: [CallId]) -> Bool {
+  backlog.knows(ledger.workers) and every id: CallId {
+    backlog.waiting.get(id) == if unplaced.has(id) { none } else { ledger.waiting_need(id) }
+  }
+}
+
+// Gives a waiting call a slot, or else puts it in the backlog.
+pub fn place(edit ledger: Ledger, edit backlog: Backlog, edit ranking: Ranking, call: CallId) {
+  proved require backlog.knows(ledger.workers)
+  proved require ledger.waiting_need(call) is not none and not backlog.waiting.has(call)
+  claim backlog.knows(ledger.workers) and backlog.waiting.get(call) == ledger.waiting_need(call)
+  claim every other: CallId {
+    other == call
+      or (backlog.waiting.get(other) == (old backlog).waiting.get(other)
+        and ledger.waiting_need(other) == (old ledger).waiting_need(other))
+  }
+
+  claim has_same_calls(ledger, old ledger) and has_same_offers(ledger, old ledger)
+  claim identical(ledger.clients, (old ledger).clients)
+
+  match choose_worker(ledger, edit ranking, call) {
+    some(worker) => ledger.assign(call, worker)
+    none => backlog.add(ledger.calls[call].need, call, ledger.workers)
+  }
+}
+
+// Of the workers that could take a call now, chooses the one whose abilities are commonest. Between
+// equals, that's the one with the most free slots, and then the one that registered first.
+fn choose_worker(ledger: Ledger, edit ranking: Ranking, call: CallId) -> WorkerId? {
+  claim if result is some(worker) { ledger.can_assign(call, worker) }
+
+  ranking.find_commonest(tier => {
+    able = tier.filter(worker => ledger.can_assign(call, worker))
+    able.min_by(worker => (-ledger.workers[worker].free_slots(), worker))
+  })
+}
+
+// Fills a worker's free slots from the backlog.
+pub fn fill(edit ledger: Ledger, edit backlog: Backlog, worker: WorkerId) {
+  proved require agree(ledger, backlog, []) and ledger.workers.has(worker)
+  claim agree(ledger, backlog, [])
+  claim has_same_calls(ledger, old ledger) and has_same_offers(ledger, old ledger)
+  claim identical(ledger.clients, (old ledger).clients)
+
+  while ledger.workers[worker].free_slots() > 0 {
+    invariant agree(ledger, backlog, [])
+    invariant has_same_calls(ledger, old ledger) and has_same_offers(ledger, old ledger)
+
+    call = backlog.next(worker) else return
+    backlog.remove(ledger.calls[call].need, call)
+    ledger.assign(call, worker)
+  }
+}
+
+// Orders calls by the number of workers that suit each, and then by age.
+pub fn fewest_choices_first(ledger: Ledger, calls: [CallId]) -> List<CallId> {
+  claim is_permutation(result, calls)
+
+  calls.map(call => (ledger.suitable_workers(call).size, call)).sorted().map(((_, call)) => call)
+}
