@@ -5,7 +5,7 @@ import server/config
 import ./backlog { Backlog }
 import ./ledger { ClientId, Ledger, WorkerId, first_deadline_changed, is_answered, is_as_requested }
 import ./matching { Offer }
-import ./placement { agree, fewest_choices_first, fill, place }
+import ./placement { agree, fewest_choices_first, fill, is_ranked, place }
 import ./protocol { CallId, Fault, Outcome, Report, Request, Status, Tag, ToClient, ToWorker }
 import ./rarity { Ranking }
 
@@ -46,7 +46,7 @@ pub type Broker {
   backlog: Backlog = Backlog.new(),
   ranking: Ranking = Ranking.new(),
 }
-  claim agree(@ledger, @backlog, [])
+  claim agree(@ledger, @backlog, []) and is_ranked(@ledger, @ranking)
 
 pub fn Broker.new(quotas: Quotas = Quotas {}) -> Broker { Broker { quotas } }
 
@@ -157,7 +157,7 @@ pub fn Broker.remove_worker(edit self, id: WorkerId) {
   lost = @ledger.remove_worker(id)
   waiting = fewest_choices_first(@ledger, lost)
   for at, call in waiting {
-    invariant agree(@ledger, @backlog, waiting[at..])
+    invariant agree(@ledger, @backlog, waiting[at..]) and is_ranked(@ledger, @ranking)
     invariant every later in waiting[at..] { @ledger.waiting_need(later) is not none }
 
     place(edit @ledger, edit @backlog, edit @ranking, call)

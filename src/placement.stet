@@ -11,10 +11,16 @@ pub spec fn agree(ledger: Ledger, backlog: Backlog, unplaced: [CallId]) -> Bool 
   }
 }
 
+// The ranking has exactly the ledger's workers.
+pub spec fn is_ranked(ledger: Ledger, ranking: Ranking) -> Bool {
+  every worker: WorkerId { ranking.has(worker) == ledger.workers.has(worker) }
+}
+
 // Gives a waiting call a slot, or else puts it in the backlog.
 pub fn place(edit ledger: Ledger, edit backlog: Backlog, edit ranking: Ranking, call: CallId) {
-  proved require backlog.knows(ledger.workers)
+  proved require backlog.knows(ledger.workers) and is_ranked(ledger, ranking)
   proved require ledger.waiting_need(call) is not none and not backlog.waiting.has(call)
+  claim is_ranked(ledger, ranking)
   claim backlog.knows(ledger.workers) and backlog.waiting.get(call) == ledger.waiting_need(call)
   claim every other: CallId {
     other == call
@@ -34,7 +40,12 @@ pub fn place(edit ledger: Ledger, edit backlog: Backlog, edit ranking: Ranking, 
 // Of the workers that could take a call now, chooses the one whose abilities are commonest. Between
 // equals, that's the one with the most free slots, and then the one that registered first.
 fn choose_worker(ledger: Ledger, edit ranking: Ranking, call: CallId) -> WorkerId? {
+  proved require is_ranked(ledger, ranking)
+  claim is_ranked(ledger, ranking)
   claim if result is some(worker) { ledger.can_assign(call, worker) }
+  claim if result is none {
+    every worker, _ in ledger.workers { not ledger.can_assign(call, worker) }
+  }
 
   ranking.find_commonest(tier => {
     able = tier.filter(worker => ledger.can_assign(call, worker))

@@ -12,20 +12,59 @@ pub type Ranking {
   // This is none after a worker joins or leaves, so that a burst of those costs one ranking.
   cached_tiers: List<List<WorkerId>>? = none,
 }
+  // The counts and the cache are never out of date.
+  claim every ability: Ability {
+    (@holders.get(ability) else 0) == times_listed(ability, @abilities)
+  }
+  claim if @cached_tiers is some(tiers) { lists_each(tiers, @abilities) }
 
-pub fn Ranking.new() -> Ranking { Ranking {} }
+spec fn times_listed(ability: Ability, abilities: Map<WorkerId, List<Ability>>) -> Int {
+  abilities.values().sum(list => list.count_of(ability))
+}
+
+spec fn lists_each(tiers: [List<WorkerId>], abilities: Map<WorkerId, List<Ability>>) -> Bool {
+  every worker, _ in abilities {
+    any tier in tiers { tier.has(worker) }
+  }
+}
+
+pub spec fn Ranking.has(self, worker: WorkerId) -> Bool { @abilities.has(worker) }
+
+pub fn Ranking.new() -> Ranking {
+  claim every worker: WorkerId { not result.has(worker) }
+
+  Ranking {}
+}
 
 pub fn Ranking.add(edit self, worker: WorkerId, offer: Offer) {
+  proved require not @has(worker)
+  claim every other: WorkerId { @has(other) == (other == worker or (old self).has(other)) }
+
   abilities = offer.functions.map(name => Ability.function(name))
     + offer.labels.map((name, value) => Ability.label(name, value))
-  for ability in abilities { @holders.increment(ability) }
+  for at, ability in abilities {
+    invariant every it: Ability {
+      (@holders.get(it) else 0) == times_listed(it, @abilities) + abilities[..at].count_of(it)
+    }
+
+    @holders.get_or_insert(ability, 0) += 1
+  }
+
   @abilities[worker] = abilities
   @cached_tiers = none
 }
 
 pub fn Ranking.remove(edit self, worker: WorkerId) {
-  for ability in @abilities.swap_remove(worker) else panic("every worker is ranked") {
-    edit count = @holders.get(ability) else panic("every ability is counted")
+  proved require @has(worker)
+  claim every other: WorkerId { @has(other) == (other != worker and (old self).has(other)) }
+
+  abilities = @abilities.swap_remove(worker) else never
+  for at, ability in abilities {
+    invariant every it: Ability {
+      (@holders.get(it) else 0) == times_listed(it, @abilities) + abilities[at..].count_of(it)
+    }
+
+    edit count = @holders[ability]
     count -= 1
     if count == 0 { @holders.swap_remove(ability) }
   }
@@ -36,7 +75,7 @@ pub fn Ranking.remove(edit self, worker: WorkerId) {
 // Offers `choose` each group of equally rare workers, commonest first, until it picks one.
 pub fn Ranking.find_commonest(edit self, choose: fn([WorkerId]) -> WorkerId?) -> WorkerId? {
   if @cached_tiers is none { @cached_tiers = @rank() }
-  for tier in @cached_tiers else panic("the workers have just been ranked") {
+  for tier in @cached_tiers else never {
     if choose(tier) is some(worker) { return worker }
   }
 
@@ -44,8 +83,16 @@ pub fn Ranking.find_commonest(edit self, choose: fn([WorkerId]) -> WorkerId?) ->
 }
 
 fn Ranking.rank(self) -> List<List<WorkerId>> {
+  claim lists_each(result, @abilities)
+
   var tiers = Map<List<Int>, List<WorkerId>>()
-  for worker, abilities in @abilities { tiers.get_or_insert(@rarity(abilities), []).push(worker) }
+  for worker, abilities in @abilities {
+    invariant every done, its in @abilities {
+      _rest.has(done) or (tiers.get(@rarity(its)) is some(tier) and tier.has(done))
+    }
+
+    tiers.get_or_insert(@rarity(abilities), []).push(worker)
+  }
 
   tiers.into_list().sorted_by(tier => tier.0).map(tier => tier.1)
 }
@@ -53,8 +100,5 @@ fn Ranking.rank(self) -> List<List<WorkerId>> {
 // Lists how rare each ability is, rarest first, where a higher number is rarer. So workers compare
 // by their rarest abilities, then by their next rarest, and one that has no more is the commoner.
 fn Ranking.rarity(self, abilities: [Ability]) -> List<Int> {
-  abilities
-    .map(ability => -(@holders.get(ability) else panic("every ability is counted")))
-    .sorted()
-    .reversed()
+  abilities.map(ability => -@holders[ability]).sorted().reversed()
 }
