@@ -4,8 +4,8 @@ import tasks
 import server/config
 import ./backlog { Backlog }
 import ./ledger { ClientId, Ledger, WorkerId, first_deadline_changed, is_answered, is_as_requested }
-import ./matching { Offer }
-import ./placement { agree, fewest_choices_first, fill, is_ranked, place }
+import ./matching { Offer, satisfies }
+import ./placement { agree, fewest_choices_first, fill, is_ranked, is_settled, place }
 import ./protocol { CallId, Fault, Outcome, Report, Request, Status, Tag, ToClient, ToWorker }
 import ./rarity { Ranking }
 
@@ -47,6 +47,19 @@ pub type Broker {
   ranking: Ranking = Ranking.new(),
 }
   claim agree(@ledger, @backlog, []) and is_ranked(@ledger, @ranking)
+  claim is_settled(@ledger, @backlog, none)
+
+// In any state of the broker, no call waits while a worker that suits it has a free slot.
+pub proof fn no_call_waits_needlessly(broker: Broker, call_id: CallId, worker_id: WorkerId) {
+  claim if broker.ledger.calls.get(call_id) is some(call)
+      and broker.ledger.workers.get(worker_id) is some(worker)
+      and call.stage is :waiting
+      and satisfies(worker.offer, call.need) {
+    worker.reserved.size + worker.running.size == worker.offer.slots
+  }
+
+  prove broker.backlog.waiting.get(call_id) == broker.ledger.waiting_need(call_id)
+}
 
 pub fn Broker.new(quotas: Quotas = Quotas {}) -> Broker { Broker { quotas } }
 
@@ -94,6 +107,12 @@ pub fn Broker.reject(edit self, client: ClientId, tag: Tag, reason: Str) fails F
 }
 
 fn Broker.check_can_call(edit self, id: ClientId, tag: Tag) fails Fault {
+  claim if succeeds {
+    identical(self, old self) and @ledger.clients.has(id) and not @ledger.clients[id].open.has(tag)
+  }
+
+  claim every call, _ in @ledger.calls { (old @ledger).calls.has(call) }
+
   @remove_if_too_far_behind(id)
   client = @ledger.clients.get(id) else fail fell_behind
 
@@ -104,6 +123,7 @@ fn Broker.check_can_call(edit self, id: ClientId, tag: Tag) fails Fault {
 // Its connection learns of that the next time that it reads or writes a message.
 fn Broker.remove_if_too_far_behind(edit self, id: ClientId) {
   claim identical(self, old self) or not @ledger.clients.has(id)
+  claim every call, _ in @ledger.calls { (old @ledger).calls.has(call) }
 
   unread = (@ledger.clients.get(id) else return).outbox.bytes
   if unread > @quotas.unread_bytes
@@ -158,6 +178,7 @@ pub fn Broker.remove_worker(edit self, id: WorkerId) {
   waiting = fewest_choices_first(@ledger, lost)
   for at, call in waiting {
     invariant agree(@ledger, @backlog, waiting[at..]) and is_ranked(@ledger, @ranking)
+    invariant is_settled(@ledger, @backlog, none)
     invariant every later in waiting[at..] { @ledger.waiting_need(later) is not none }
 
     place(edit @ledger, edit @backlog, edit @ranking, call)
@@ -171,6 +192,8 @@ pub fn Broker.pass_progress(edit self, worker: WorkerId, take report: Report) {
 }
 
 pub fn Broker.finish(edit self, worker: WorkerId, status: Outcome, take report: Report) {
+  require @ledger.workers.has(worker)
+
   // The call's client gets the worker's status and value, unless it's dropped for not reading.
   claim if (old @ledger).calls.get(old report.job) is some(call)
       and call.stage == :running(worker)

@@ -32,6 +32,11 @@ pub data Call {
   is_canceled: Bool = false,  // The client has asked for it to stop, and its worker has been told.
 }
 
+// The worker whose slot a call has.
+spec fn worker_of(call: Call) -> WorkerId? {
+  if call.stage is :reserved(worker) | :running(worker) { worker } else { none }
+}
+
 // Decides what becomes of a call whose worker is lost. With no answer, it's tried elsewhere.
 fn answer_if_lost(call: Call) -> Status? {
   if call.stage is not :running(_) { return none }
@@ -127,6 +132,20 @@ pub type Ledger {
   claim every pub method except [open, assign, close, remove_worker] {
     every id: CallId { @waiting_need(id) == (old self).waiting_need(id) }
   }
+
+  // Only a new worker or the end of a job makes room.
+  claim every pub method except [add_worker, finish, close] { gains_no_room(self, old self, none) }
+
+pub spec fn Ledger.has_room(self, id: WorkerId) -> Bool {
+  @workers.get(id) is some(worker)
+    and worker.reserved.size + worker.running.size < worker.offer.slots
+}
+
+pub spec fn gains_no_room(ledger: Ledger, was: Ledger, apart_from: WorkerId?) -> Bool {
+  every id: WorkerId {
+    id == apart_from or was.has_room(id) or not ledger.has_room(id)
+  }
+}
 
 // What a call needs, if it's waiting for a slot.
 pub spec fn Ledger.waiting_need(self, id: CallId) -> Need? {
@@ -239,6 +258,10 @@ pub fn Ledger.remove_worker(edit self, id: WorkerId) -> List<CallId> {
 
   worker = @workers[id]
   jobs = (worker.reserved.keys() + worker.running.keys()).sorted()
+  prove every j in 0..jobs.size {
+    every i in 0..j { jobs[i] < jobs[j] }
+  }
+
   var waiting = List<CallId>()
   for at, job in jobs {
     invariant every other, was in old @calls {
@@ -249,11 +272,8 @@ pub fn Ledger.remove_worker(edit self, id: WorkerId) -> List<CallId> {
       }
     }
 
-    invariant every other, call in @calls {
-      if call.stage == :reserved(id) or call.stage == :running(id) { jobs[at..].has(other) }
-    }
-
-    invariant has_same_offers(self, old self)
+    invariant every other, call in @calls { (worker_of(call) == id) == jobs[at..].has(other) }
+    invariant has_same_offers(self, old self) and gains_no_room(self, old self, id)
     invariant every j in 0..waiting.size {
       every i in 0..j { waiting[i] < waiting[j] }
     }
@@ -270,23 +290,46 @@ pub fn Ledger.remove_worker(edit self, id: WorkerId) -> List<CallId> {
       }
     }
 
-    call = @calls.get(job) else continue
-    if answer_if_lost(call) is some(status) {
-      @close(job, status)
-    } else {
-      @take_back(job)
-      waiting.push(job)
+    prove every other: CallId {
+      jobs[at + 1..].has(other) == (other != job and jobs[at..].has(other))
     }
+
+    if @calls.has(job) and @recover(job) { waiting.push(job) }
   }
 
   @workers.swap_remove(id)
+  prove every other: WorkerId {
+    other == id or (old self).has_room(other) or not @has_room(other)
+  }
+
   waiting
+}
+
+// Answers a lost worker's call, or else makes it wait again and returns true.
+fn Ledger.recover(edit self, id: CallId) -> Bool {
+  proved require @calls.has(id)
+  spec was = (old @calls)[id]
+  claim has_same_offers(self, old self) and gains_no_room(self, old self, worker_of(was))
+  claim if result {
+    identical(@calls.get(id), some(Call { ..was, stage: :waiting }))
+  } else {
+    not @calls.has(id) and was.stage is :running(_) and (not was.is_safe or was.is_canceled)
+  }
+
+  claim every other: CallId {
+    other == id or identical(@calls.get(other), (old @calls).get(other))
+  }
+
+  status = answer_if_lost(@calls[id])
+  if status is some(it) { @close(id, it) } else { @take_back(id) }
+  status is none
 }
 
 // Makes a call wait again. If it was running, its client is told that progress will start over.
 fn Ledger.take_back(edit self, id: CallId) {
   proved require @calls.get(id) is some(lost) and (lost.is_safe or lost.attempts == 0)
   claim has_same_offers(self, old self)
+    and gains_no_room(self, old self, worker_of((old @calls)[id]))
   claim @calls.has(id) and identical(@calls[id], Call { ..(old @calls)[id], stage: :waiting })
   claim every other: CallId {
     other == id or identical(@calls.get(other), (old @calls).get(other))
@@ -487,6 +530,7 @@ pub fn Ledger.finish(
   take value: RawJson?,
 ) {
   // No other job gives up its slot.
+  claim gains_no_room(self, old self, worker_id)
   claim every holder, was in old @workers {
     every job in was.running {
       (holder == worker_id and job == id) or @workers[holder].running.has(job)
@@ -517,6 +561,11 @@ pub fn Ledger.close(
   // Nobody is told that a call didn't run once it has been sent, even if it's waiting again.
   proved require status is not :rejected or not @dispatched.has(id)
   claim not @calls.has(id)
+  claim gains_no_room(
+    self,
+    old self,
+    if (old @calls)[id].stage is :reserved(worker) { worker } else { none },
+  )
   claim every other: CallId {
     other == id or identical(@calls.get(other), (old @calls).get(other))
   }

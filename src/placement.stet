@@ -1,6 +1,7 @@
 // Moves calls into free slots. These are steps of a broker's change, so they take its parts.
 import ./backlog { Backlog }
 import ./ledger { Ledger, WorkerId, has_same_calls, has_same_offers }
+import ./matching { satisfies }
 import ./protocol { CallId }
 import ./rarity { Ranking }
 
@@ -16,11 +17,21 @@ pub spec fn is_ranked(ledger: Ledger, ranking: Ranking) -> Bool {
   every worker: WorkerId { ranking.has(worker) == ledger.workers.has(worker) }
 }
 
+// No worker that has room, apart from one that's about to be filled, suits a call in the backlog.
+pub spec fn is_settled(ledger: Ledger, backlog: Backlog, apart_from: WorkerId?) -> Bool {
+  every id, worker in ledger.workers {
+    every _, need in backlog.waiting {
+      id == apart_from or not ledger.has_room(id) or not satisfies(worker.offer, need)
+    }
+  }
+}
+
 // Gives a waiting call a slot, or else puts it in the backlog.
 pub fn place(edit ledger: Ledger, edit backlog: Backlog, edit ranking: Ranking, call: CallId) {
   proved require backlog.knows(ledger.workers) and is_ranked(ledger, ranking)
   proved require ledger.waiting_need(call) is not none and not backlog.waiting.has(call)
-  claim is_ranked(ledger, ranking)
+  proved require is_settled(ledger, backlog, none)
+  claim is_ranked(ledger, ranking) and is_settled(ledger, backlog, none)
   claim backlog.knows(ledger.workers) and backlog.waiting.get(call) == ledger.waiting_need(call)
   claim every other: CallId {
     other == call
@@ -56,12 +67,13 @@ fn choose_worker(ledger: Ledger, edit ranking: Ranking, call: CallId) -> WorkerI
 // Fills a worker's free slots from the backlog.
 pub fn fill(edit ledger: Ledger, edit backlog: Backlog, worker: WorkerId) {
   proved require agree(ledger, backlog, []) and ledger.workers.has(worker)
-  claim agree(ledger, backlog, [])
+  proved require is_settled(ledger, backlog, worker)
+  claim agree(ledger, backlog, []) and is_settled(ledger, backlog, none)
   claim has_same_calls(ledger, old ledger) and has_same_offers(ledger, old ledger)
   claim identical(ledger.clients, (old ledger).clients)
 
   while ledger.workers[worker].free_slots() > 0 {
-    invariant agree(ledger, backlog, [])
+    invariant agree(ledger, backlog, []) and is_settled(ledger, backlog, worker)
     invariant has_same_calls(ledger, old ledger) and has_same_offers(ledger, old ledger)
 
     call = backlog.next(worker) else return
