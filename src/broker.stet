@@ -208,6 +208,8 @@ pub fn Broker.finish(edit self, worker: WorkerId, status: Outcome, take report: 
 }
 
 pub fn Broker.has_for_worker(self, id: WorkerId) -> Bool {
+  claim result or every _, call in @ledger.calls { call.stage != :reserved(id) }
+
   not @ledger.workers[id].outbox.is_empty()
 }
 

@@ -96,6 +96,11 @@ pub type Ledger {
     }
   }
 
+  // A call that has a slot is on its way to the worker.
+  claim every _, worker in @workers {
+    every id in worker.reserved { worker.outbox.items().has(:run(id)) }
+  }
+
   // Once it has been sent, a call that isn't safe to repeat stays with that worker until it ends.
   claim every id, call in @calls { call.attempts == @dispatched.count_of(id) }
   claim every _, call in @calls {
@@ -459,6 +464,11 @@ pub fn Ledger.next_for_worker(edit self, worker_id: WorkerId, now: MonotonicTime
   claim if result is some(:run(job)) {
     left = (old @calls)[job.job].deadline - now
     left > 0s and job.timeout_ms >= 1 and left.ms() <= job.timeout_ms <= left.ms() + 1
+  }
+
+  // It only runs out once every call that has one of this worker's slots has been sent.
+  claim if result is none {
+    every _, call in @calls { call.stage != :reserved(worker_id) }
   }
 
   // The job takes up a slot that no unanswered job has.
