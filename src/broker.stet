@@ -3,7 +3,9 @@
 import tasks
 import server/config
 import ./backlog { Backlog }
-import ./ledger { ClientId, Ledger, WorkerId, first_deadline_changed, is_answered, is_as_requested }
+import ./ledger {
+  ClientId, Ledger, WorkerId, asks_the_same, first_deadline_changed, is_answered, is_as_requested,
+}
 import ./matching { Offer, satisfies }
 import ./placement { agree, fewest_choices_first, fill, is_ranked, is_settled, place }
 import ./protocol { CallId, Fault, Outcome, Report, Request, Status, Tag, ToClient, ToWorker }
@@ -67,10 +69,22 @@ pub fn Broker.add_client(edit self) -> ClientId { @ledger.add_client() }
 
 // Answers all of a client's open calls at once, because its connection is about to end.
 pub fn Broker.abandon_calls(edit self, id: ClientId) {
-  claim every call, _ in @ledger.calls { (old @ledger).calls.has(call) }
+  claim @ledger.clients.has(id) == (old @ledger).clients.has(id)
+  claim every call, it in @ledger.calls { it.client != id and (old @ledger).calls.has(call) }
 
   client = @ledger.clients.get(id) else return
-  for call in client.open.values().sorted() {
+  calls = client.open.values().sorted()
+  prove every j in 0..calls.size {
+    every i in 0..j { calls[i] != calls[j] }
+  }
+
+  for at, call in calls {
+    invariant @ledger.clients.has(id)
+    invariant every later in calls[at..] { @ledger.calls.has(later) }
+    invariant every other, it in @ledger.calls {
+      (old @ledger).calls.has(other) and (it.client != id or calls[at..].has(other))
+    }
+
     status: Status = if @ledger.calls[call].attempts == 0 { :rejected } else { :uncertain }
     @close(call, status, "the connection is ending")
   }
@@ -133,6 +147,8 @@ fn Broker.remove_if_too_far_behind(edit self, id: ClientId) {
 }
 
 fn Broker.refusal(self, id: ClientId, request_size: Size) -> Text? {
+  proved require @ledger.clients.has(id)
+
   client = @ledger.clients[id]
   if client.open.size >= @quotas.open_calls { return "this client has too many open calls" }
   if client.open_bytes > @quotas.open_bytes - request_size {
@@ -192,8 +208,6 @@ pub fn Broker.pass_progress(edit self, worker: WorkerId, take report: Report) {
 }
 
 pub fn Broker.finish(edit self, worker: WorkerId, status: Outcome, take report: Report) {
-  require @ledger.workers.has(worker)
-
   // The call's client gets the worker's status and value, unless it's dropped for not reading.
   claim if (old @ledger).calls.get(old report.job) is some(call)
       and call.stage == :running(worker)
@@ -201,6 +215,7 @@ pub fn Broker.finish(edit self, worker: WorkerId, status: Outcome, take report: 
     is_answered(caller, call, status, old report.value)
   }
 
+  @check_is_registered(worker)
   client = @ledger.calls.get(report.job)?.client
   @ledger.finish(worker, report.job, status, report.value)
   fill(edit @ledger, edit @backlog, worker)
@@ -210,12 +225,21 @@ pub fn Broker.finish(edit self, worker: WorkerId, status: Outcome, take report: 
 pub fn Broker.has_for_worker(self, id: WorkerId) -> Bool {
   claim result or every _, call in @ledger.calls { call.stage != :reserved(id) }
 
+  @check_is_registered(id)
   not @ledger.workers[id].outbox.is_empty()
 }
 
 pub fn Broker.next_for_worker(edit self, id: WorkerId, now: MonotonicTime) -> ToWorker? {
   @expire(now)  // The timer may be late, and an overdue call mustn't start.
+  @check_is_registered(id)
   @ledger.next_for_worker(id, now)
+}
+
+// Only a worker's own session has its id, and it's only removed when that session ends.
+fn Broker.check_is_registered(self, id: WorkerId) {
+  claim @ledger.workers.has(id)
+
+  if not @ledger.workers.has(id) { panic("a worker's id is only used while it's registered") }
 }
 
 pub fn Broker.first_deadline(self) -> MonotonicTime? { @ledger.first_deadline() }
@@ -237,13 +261,15 @@ pub fn Broker.expire(edit self, now: MonotonicTime) {
 
 // Answers a call without waiting for its worker.
 fn Broker.close(edit self, call: CallId, status: Status, take reason: Text? = none) {
+  proved require @ledger.calls.has(call)
   proved require status is not :done | :failed  // Only a worker can say so.
   proved require status is not :rejected or not @ledger.dispatched.has(call)
   claim every id: CallId {
     @ledger.calls.has(id) == (id != call and (old @ledger).calls.has(id))
   }
 
-  claim every id, it in @ledger.calls { it.deadline == (old @ledger).calls[id].deadline }
+  claim every id, it in @ledger.calls { asks_the_same(it, (old @ledger).calls[id]) }
+  claim every id: ClientId { @ledger.clients.has(id) == (old @ledger).clients.has(id) }
 
   stage = @ledger.calls[call].stage
   if stage is :waiting { @backlog.remove(@ledger.calls[call].need, call) }

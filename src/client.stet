@@ -2,7 +2,7 @@
 import ./protocol { Answer, CallId, CallRef, Progress, Tag, ToClient }
 
 // Messages in the order that they're to be sent.
-pub type Outbox { pub readonly messages: Deque<ToClient> = Deque(), pub readonly bytes: Int = 0 }
+pub type Outbox { pub readonly messages: Deque<ToClient> = Deque(), pub readonly bytes: i128 = 0 }
 
 fn Outbox.push(edit self, take message: ToClient) {
   @bytes += message.size()
@@ -17,7 +17,7 @@ fn Outbox.pop(edit self) -> ToClient? {
 
 pub type Client {
   pub readonly open: Map<Tag, CallId> = Map(),
-  pub readonly open_bytes: Int = 0,  // the total size of the open calls' requests
+  pub readonly open_bytes: i128 = 0,  // the total size of the open calls' requests
   pub readonly outbox: Outbox = Outbox {},
   pub readonly made: ProofOnly<List<Tag>> = proof_only([]),       // every call that it has made
   pub readonly sent: ProofOnly<List<ToClient>> = proof_only([]),  // all that has left the outbox

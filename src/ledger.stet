@@ -47,13 +47,15 @@ fn answer_if_lost(call: Call) -> Status? {
 // What a worker has yet to be told. It's skipped if the job has ended by then.
 pub type Order = run(CallId) | cancel(CallId)
 
-pub data Worker {
-  offer: Offer,
-  reserved: Set<CallId> = Set(),
+pub type Worker {
+  pub readonly offer: Offer,
+  pub readonly reserved: Set<CallId> = Set(),
   // A job stays here until the worker answers, even if its call ends.
-  running: Set<CallId> = Set(),
-  outbox: Deque<Order> = Deque(),
+  pub readonly running: Set<CallId> = Set(),
+  pub readonly outbox: Deque<Order> = Deque(),
 }
+  // A call that has a slot is on its way to the worker.
+  claim every id in @reserved { @outbox.items().has(:run(id)) }
 
 pub fn Worker.free_slots(self) -> Int { @offer.slots - @reserved.size - @running.size }
 
@@ -94,11 +96,6 @@ pub type Ledger {
     every id in worker.running {
       Int(id) < @next_id and (not @calls.has(id) or @calls[id].stage == :running(worker_id))
     }
-  }
-
-  // A call that has a slot is on its way to the worker.
-  claim every _, worker in @workers {
-    every id in worker.reserved { worker.outbox.items().has(:run(id)) }
   }
 
   // Once it has been sent, a call that isn't safe to repeat stays with that worker until it ends.
@@ -168,7 +165,7 @@ pub spec fn has_same_calls(ledger: Ledger, was: Ledger) -> Bool {
     and every id, call in ledger.calls { was.calls.has(id) and asks_the_same(call, was.calls[id]) }
 }
 
-spec fn asks_the_same(call: Call, was: Call) -> Bool {
+pub spec fn asks_the_same(call: Call, was: Call) -> Bool {
   call.client == was.client
     and call.tag == was.tag
     and call.need == was.need
@@ -220,7 +217,7 @@ pub fn Ledger.add_client(edit self) -> ClientId {
 }
 
 pub fn Ledger.remove_client(edit self, id: ClientId) {
-  require @clients[id].open.is_empty()
+  proved require every _, call in @calls { call.client != id }
 
   @clients.swap_remove(id)
 }
@@ -238,6 +235,8 @@ pub fn Ledger.add_worker(edit self, take offer: Offer) -> WorkerId {
 
 // Returns the calls that the worker held and that are now waiting again.
 pub fn Ledger.remove_worker(edit self, id: WorkerId) -> List<CallId> {
+  proved require @workers.has(id)
+
   // A call only ends here if this worker was sent it, and it's unsafe to repeat or isn't wanted.
   claim every other, was in old @calls {
     @calls.has(other) or (was.stage == :running(id) and (not was.is_safe or was.is_canceled))
@@ -411,6 +410,8 @@ pub fn Ledger.overdue_call(self, now: MonotonicTime) -> CallId? {
 }
 
 pub fn Ledger.suitable_workers(self, id: CallId) -> List<WorkerId> {
+  proved require @calls.has(id)
+
   need = @calls[id].need
   @workers.filter_map((worker_id, worker) => if worker.offer.suits(need) {
     worker_id
@@ -434,12 +435,13 @@ pub fn Ledger.assign(edit self, id: CallId, worker_id: WorkerId) {
 
   @calls[id].stage = :reserved(worker_id)
   edit worker = @workers[worker_id]
-  worker.reserved.add(id)
   worker.order(worker_id, :run(id))
+  worker.reserved.add(id)
 }
 
 // From here on a job counts as having reached the worker, whether or not the write succeeds.
 pub fn Ledger.next_for_worker(edit self, worker_id: WorkerId, now: MonotonicTime) -> ToWorker? {
+  proved require @workers.has(worker_id)
   proved require every _, call in @calls { now < call.deadline }
   claim @dispatched
     == if result is some(:run(job)) { old @dispatched + [job.job] } else { old @dispatched }
@@ -503,7 +505,11 @@ pub fn Ledger.next_for_worker(edit self, worker_id: WorkerId, now: MonotonicTime
   none
 }
 
-pub fn Ledger.next_for_client(edit self, id: ClientId) -> ToClient? { @clients[id].next_message() }
+pub fn Ledger.next_for_client(edit self, id: ClientId) -> ToClient? {
+  proved require @clients.has(id)
+
+  @clients[id].next_message()
+}
 
 // Does nothing unless the worker is running the job, and its call is still open.
 pub fn Ledger.pass_progress(edit self, worker_id: WorkerId, id: CallId, take value: RawJson?) {
@@ -524,6 +530,8 @@ pub fn Ledger.pass_progress(edit self, worker_id: WorkerId, id: CallId, take val
 // Asks a running call's worker to stop. The call stays open, since only the worker knows whether
 // that's too late.
 pub fn Ledger.ask_to_stop(edit self, id: CallId) {
+  proved require @calls.has(id)
+
   edit call = @calls[id]
   :running(worker_id) = call.stage else return
   if call.is_canceled { return }
@@ -539,8 +547,10 @@ pub fn Ledger.finish(
   status: Outcome,
   take value: RawJson?,
 ) {
-  // No other job gives up its slot.
+  proved require @workers.has(worker_id)
   claim gains_no_room(self, old self, worker_id)
+
+  // No other job gives up its slot.
   claim every holder, was in old @workers {
     every job in was.running {
       (holder == worker_id and job == id) or @workers[holder].running.has(job)
@@ -568,6 +578,8 @@ pub fn Ledger.close(
   take value: RawJson? = none,
   take reason: Text? = none,
 ) {
+  proved require @calls.has(id)
+
   // Nobody is told that a call didn't run once it has been sent, even if it's waiting again.
   proved require status is not :rejected or not @dispatched.has(id)
   claim not @calls.has(id)
@@ -585,7 +597,7 @@ pub fn Ledger.close(
   claim is_answered(@clients[was.client], was, status, old value)
   claim was.attempts == @dispatched.count_of(id)
 
-  call = @calls.swap_remove(id) else panic("only an open call is closed")
+  call = @calls.swap_remove(id) else never
   _ = @deadlines.remove((call.deadline, id))
   match call.stage {
     :waiting => {}

@@ -1,6 +1,8 @@
 // broker --listen HOST:PORT
 //
 // Passes clients' calls to the workers that have registered for them. README.md has the protocol.
+must only panic explicitly
+
 import cli
 import net
 import tasks

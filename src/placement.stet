@@ -84,6 +84,7 @@ pub fn fill(edit ledger: Ledger, edit backlog: Backlog, worker: WorkerId) {
 
 // Orders calls by the number of workers that suit each, and then by age.
 pub fn fewest_choices_first(ledger: Ledger, calls: [CallId]) -> List<CallId> {
+  proved require every call in calls { ledger.calls.has(call) }
   claim is_permutation(result, calls)
 
   calls.map(call => (ledger.suitable_workers(call).size, call)).sorted().map(((_, call)) => call)

@@ -100,5 +100,7 @@ fn Ranking.rank(self) -> List<List<WorkerId>> {
 // Lists how rare each ability is, rarest first, where a higher number is rarer. So workers compare
 // by their rarest abilities, then by their next rarest, and one that has no more is the commoner.
 fn Ranking.rarity(self, abilities: [Ability]) -> List<Int> {
+  proved require every ability in abilities { (@holders.get(ability) else 0) > 0 }
+
   abilities.map(ability => -@holders[ability]).sorted().reversed()
 }
