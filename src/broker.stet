@@ -5,6 +5,7 @@ import server/config
 import ./backlog { Backlog }
 import ./ledger {
   ClientId, Ledger, WorkerId, asks_the_same, first_deadline_changed, is_answered, is_as_requested,
+  is_job_for,
 }
 import ./matching { Offer, satisfies }
 import ./placement { agree, fewest_choices_first, fill, is_ranked, is_settled, place }
@@ -116,6 +117,10 @@ pub fn Broker.submit(edit self, client: ClientId, request: Request, size: Size, 
 }
 
 pub fn Broker.reject(edit self, client: ClientId, tag: Tag, reason: Str) fails Fault {
+  claim if succeeds {
+    @ledger.clients[client].made == (old @ledger).clients[client].made + [tag]
+  }
+
   @check_can_call(client, tag)
   @ledger.reject(client, tag, reason)
 }
@@ -230,6 +235,11 @@ pub fn Broker.has_for_worker(self, id: WorkerId) -> Bool {
 }
 
 pub fn Broker.next_for_worker(edit self, id: WorkerId, now: MonotonicTime) -> ToWorker? {
+  // A job has its own call's function and arguments, and the time until that call's deadline.
+  claim if result is some(:run(job)) {
+    (old @ledger).calls.get(job.job) is some(call) and is_job_for(job, call, now)
+  }
+
   @expire(now)  // The timer may be late, and an overdue call mustn't start.
   @check_is_registered(id)
   @ledger.next_for_worker(id, now)
@@ -246,13 +256,17 @@ pub fn Broker.first_deadline(self) -> MonotonicTime? { @ledger.first_deadline() 
 
 pub fn Broker.expire(edit self, now: MonotonicTime) {
   claim every _, call in @ledger.calls { now < call.deadline }
+  claim every id, call in @ledger.calls {
+    (old @ledger).calls.get(id) is some(was) and asks_the_same(call, was)
+  }
 
   // No call expires early.
   claim every id, was in (old @ledger).calls { was.deadline <= now or @ledger.calls.has(id) }
 
   while @ledger.overdue_call(now) is some(call) {
-    invariant every id, was in (old @ledger).calls {
-      was.deadline <= now or @ledger.calls.get(id)?.deadline == was.deadline
+    invariant every id, was in (old @ledger).calls { was.deadline <= now or @ledger.calls.has(id) }
+    invariant every id, it in @ledger.calls {
+      (old @ledger).calls.get(id) is some(was) and asks_the_same(it, was)
     }
 
     @close(call, :expired)

@@ -184,6 +184,17 @@ pub spec fn is_as_requested(call: Call, request: Request, now: MonotonicTime) ->
     and call.deadline == now + Duration.from_ms(request.timeout_ms)
 }
 
+// The job has the call's function and arguments. There's time left, and the job says how much, to
+// within a millisecond.
+pub spec fn is_job_for(job: Job, call: Call, now: MonotonicTime) -> Bool {
+  left = call.deadline - now
+  job.function == call.need.function
+    and identical(job.args, call.args)
+    and left > 0s
+    and job.timeout_ms >= 1
+    and left.ms() <= job.timeout_ms <= left.ms() + 1
+}
+
 // The client's latest message is this answer to the call.
 pub spec fn is_answered(client: Client, call: Call, status: Status, value: RawJson?) -> Bool {
   client.latest() is some(:answer(answer))
@@ -457,15 +468,9 @@ pub fn Ledger.next_for_worker(edit self, worker_id: WorkerId, now: MonotonicTime
       and satisfies(@workers[worker_id].offer, (old @calls)[job.job].need)
   }
 
-  // The job has its own call's arguments, and counts the times that it has been sent.
+  // The job is what its call asked for, and counts the times that it has been sent.
   claim if result is some(:run(job)) {
-    identical(job.args, (old @calls)[job.job].args) and job.attempt == @dispatched.count_of(job.job)
-  }
-
-  // On every attempt there's time left, and the job says how much, to within a millisecond.
-  claim if result is some(:run(job)) {
-    left = (old @calls)[job.job].deadline - now
-    left > 0s and job.timeout_ms >= 1 and left.ms() <= job.timeout_ms <= left.ms() + 1
+    is_job_for(job, (old @calls)[job.job], now) and job.attempt == @dispatched.count_of(job.job)
   }
 
   // It only runs out once every call that has one of this worker's slots has been sent.
