@@ -1,0 +1,50 @@
+// Single quotes stand for double ones.
+fn accepts_call(fields: Str) -> Bool {
+  line = "\{'type':'call','timeout_ms':1,{fields}}".replace("'", `"`)
+  _ = decode<FromClient>(line) catch _ { return false }
+  true
+}
+
+fn accepts_conditions(conditions: Str) -> Bool {
+  accepts_call("'id':'a','function':'add','conditions':[{conditions}]")
+}
+
+fn accepts_worker(fields: Str) -> Bool {
+  line = "\{'type':'register',{fields}}".replace("'", `"`)
+  _ = decode<FromWorker>(line) catch _ { return false }
+  true
+}
+
+// It has fewer characters than bytes, and the limits are in bytes.
+fn name(bytes: Int) -> Text { "'{"é".repeat(bytes / 2)}{"x".repeat(bytes % 2)}'" }
+
+fn items(count: Int, item: fn(Int) -> Text) -> Text { List.filled_by(count, item).join(",") }
+
+fn one_of(label: Str, values: Str) -> Text {
+  "\{'test':'one_of','label':{label},'values':[{values}]}"
+}
+
+fn expect_range(least: Int, most: Int, accepts: fn(Int) -> Bool) {
+  expect accepts(least) and accepts(most)
+  expect not accepts(most + 1)
+  expect least == 0 or not accepts(least - 1)
+}
+
+test "a call is accepted up to each of its limits, and not past it" {
+  expect_range(1, 256, n => accepts_call("'id':{name(n)},'function':'add'"))
+  expect_range(1, 256, n => accepts_call("'id':'a','function':{name(n)}"))
+  expect_range(1, 256, n => accepts_conditions(one_of(name(n), "'eu'")))
+  expect_range(1, 256, n => accepts_conditions(one_of("'region'", name(n))))
+  expect_range(0, 100, n => accepts_conditions(items(n, _ => one_of("'region'", "'eu'"))))
+  expect_range(1, 100, n => accepts_conditions(one_of("'region'", items(n, i => "'{i}'"))))
+}
+
+test "a worker is accepted up to each of its limits, and not past it" {
+  plain = "'functions':['add'],'slots':1"
+  expect_range(1, 256, n => accepts_worker("'functions':[{name(n)}],'slots':1"))
+  expect_range(1, 1000, n => accepts_worker("'functions':[{items(n, i => "'{i}'")}],'slots':1"))
+  expect_range(1, 100_000, n => accepts_worker("'functions':['add'],'slots':{n}"))
+  expect_range(1, 256, n => accepts_worker("{plain},'labels':\{{name(n)}:'eu'}"))
+  expect_range(1, 256, n => accepts_worker("{plain},'labels':\{'region':{name(n)}}"))
+  expect_range(0, 100, n => accepts_worker("{plain},'labels':\{{items(n, i => "'{i}':'x'")}}"))
+}
