@@ -3,9 +3,10 @@
 import tasks
 import server/config
 import ./backlog { Backlog }
+import ./client { is_next_message }
 import ./ledger {
-  ClientId, Ledger, WorkerId, asks_the_same, first_deadline_changed, is_answered, is_as_requested,
-  is_job_for,
+  ClientId, Ledger, WorkerId, asks_the_same, first_deadline_changed, has_progress, is_answered,
+  is_as_requested, is_job_for,
 }
 import ./matching { Offer, satisfies }
 import ./placement { agree, fewest_choices_first, fill, is_ranked, is_settled, place }
@@ -174,11 +175,18 @@ pub fn Broker.cancel(edit self, client: ClientId, tag: Tag) fails Fault {
 }
 
 pub fn Broker.has_for_client(self, id: ClientId) -> Bool {
+  claim result or @ledger.clients[id].told() == @ledger.clients[id].sent
+
   client = @ledger.clients.get(id) else return true  // It has to be told that it fell behind.
   not client.outbox.messages.is_empty()
 }
 
 pub fn Broker.next_for_client(edit self, id: ClientId) -> ToClient? fails Fault {
+  claim succeeds == (old @ledger).clients.has(id)
+  claim if succeeds {
+    is_next_message(result, @ledger.clients[id], (old @ledger).clients[id])
+  }
+
   if not @ledger.clients.has(id) { fail fell_behind }
   @ledger.next_for_client(id)
 }
@@ -207,6 +215,13 @@ pub fn Broker.remove_worker(edit self, id: WorkerId) {
 }
 
 pub fn Broker.pass_progress(edit self, worker: WorkerId, take report: Report) {
+  // The call's client gets the worker's value, unless it's lagging.
+  claim if (old @ledger).calls.get(old report.job) is some(open)
+      and open.stage == :running(worker)
+      and (old @ledger).clients[open.client].outbox.bytes <= @quotas.lagging_bytes {
+    has_progress(@ledger.clients[open.client], open, old report.value)
+  }
+
   call = @ledger.calls.get(report.job) else return
   if @ledger.clients[call.client].outbox.bytes > @quotas.lagging_bytes { return }
   @ledger.pass_progress(worker, report.job, report.value)

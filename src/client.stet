@@ -44,6 +44,12 @@ pub spec fn Client.told(self) -> [ToClient] { @sent + @outbox.messages.items() }
 // The latest message in its outbox.
 pub spec fn Client.latest(self) -> ToClient? { @outbox.messages.items().last() }
 
+// `next` was at the front of the outbox, and is all that has left it.
+pub spec fn is_next_message(next: ToClient?, client: Client, was: Client) -> Bool {
+  next == was.outbox.messages.items().first()
+    and client.sent == if next is some(message) { was.sent + [message] } else { was.sent }
+}
+
 pub spec fn answers_to(tag: Tag, messages: [ToClient]) -> Int {
   messages.count(message => message is :answer(answer) and answer.id == tag)
 }
@@ -90,8 +96,7 @@ pub fn Client.answer(edit self, take answer: Answer, request_size: Size) {
 }
 
 pub fn Client.next_message(edit self) -> ToClient? {
-  claim (result is none) == (old @outbox).messages.is_empty()
-  claim @sent == if result is some(message) { old @sent + [message] } else { old @sent }
+  claim is_next_message(result, self, old self)
 
   message = try @outbox.pop()
   @sent = proof_only(@sent + [message])

@@ -3,7 +3,7 @@
 import json { RawJson }
 import sorted { SortedMap }
 import tasks
-import ./client { Client }
+import ./client { Client, is_next_message }
 import ./matching { Need, Offer, satisfies }
 import ./protocol {
   Answer, CallId, Job, JobRef, Outcome, Progress, Request, Status, Tag, ToClient, ToWorker,
@@ -202,6 +202,11 @@ pub spec fn is_answered(client: Client, call: Call, status: Status, value: RawJs
     and answer.status == status
     and answer.attempts == call.attempts
     and identical(answer.value, value)
+}
+
+// The client's latest message is this progress on the call.
+pub spec fn has_progress(client: Client, call: Call, value: RawJson?) -> Bool {
+  client.latest() is some(:progress(sent)) and sent.id == call.tag and identical(sent.value, value)
 }
 
 spec fn holds_its_slot(workers: Map<WorkerId, Worker>, id: CallId, call: Call) -> Bool {
@@ -512,6 +517,7 @@ pub fn Ledger.next_for_worker(edit self, worker_id: WorkerId, now: MonotonicTime
 
 pub fn Ledger.next_for_client(edit self, id: ClientId) -> ToClient? {
   proved require @clients.has(id)
+  claim @clients.has(id) and is_next_message(result, @clients[id], (old @clients)[id])
 
   @clients[id].next_message()
 }
@@ -519,9 +525,7 @@ pub fn Ledger.next_for_client(edit self, id: ClientId) -> ToClient? {
 // Does nothing unless the worker is running the job, and its call is still open.
 pub fn Ledger.pass_progress(edit self, worker_id: WorkerId, id: CallId, take value: RawJson?) {
   claim if (old @calls).get(id) is some(open) and open.stage == :running(worker_id) {
-    @clients[open.client].latest() is some(:progress(sent))
-      and sent.id == open.tag
-      and identical(sent.value, old value)
+    has_progress(@clients[open.client], open, old value)
   } else {
     identical(@clients, old @clients)
   }
