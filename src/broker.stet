@@ -5,8 +5,8 @@ import server/config
 import ./backlog { Backlog }
 import ./client { is_next_message }
 import ./ledger {
-  ClientId, Ledger, WorkerId, asks_the_same, first_deadline_changed, has_progress, is_answered,
-  is_as_requested, is_job_for,
+  ClientId, Ledger, WorkerId, asks_the_same, first_deadline_changed, has_progress, has_same_calls,
+  has_same_offers, is_answered, is_as_requested, is_job_for,
 }
 import ./matching { Offer, satisfies }
 import ./placement { agree, fewest_choices_first, fill, is_ranked, is_settled, place }
@@ -200,12 +200,22 @@ pub fn Broker.add_worker(edit self, offer: Offer) -> WorkerId {
 }
 
 pub fn Broker.remove_worker(edit self, id: WorkerId) {
+  // A call that's still wanted survives, unless this worker was sent it and it's unsafe to repeat.
+  claim every call, was in (old @ledger).calls {
+    @ledger.calls.has(call) or (was.stage == :running(id) and (not was.is_safe or was.is_canceled))
+  }
+
+  // No call is left with a worker that has gone.
+  claim not @ledger.workers.has(id)
+
   if not @ledger.workers.has(id) { return }
   @backlog.remove_worker(id)
   @ranking.remove(id)
   lost = @ledger.remove_worker(id)
   waiting = fewest_choices_first(@ledger, lost)
+  spec recovered = @ledger
   for at, call in waiting {
+    invariant has_same_calls(@ledger, recovered) and has_same_offers(@ledger, recovered)
     invariant agree(@ledger, @backlog, waiting[at..]) and is_ranked(@ledger, @ranking)
     invariant is_settled(@ledger, @backlog, none)
     invariant every later in waiting[at..] { @ledger.waiting_need(later) is not none }

@@ -336,6 +336,11 @@ fn Ledger.recover(edit self, id: CallId) -> Bool {
     not @calls.has(id) and was.stage is :running(_) and (not was.is_safe or was.is_canceled)
   }
 
+  // Nobody knows how an unsafe call ended, even if its client had canceled it.
+  claim if not result and not was.is_safe {
+    is_answered(@clients[was.client], was, :uncertain, none)
+  }
+
   claim every other: CallId {
     other == id or identical(@calls.get(other), (old @calls).get(other))
   }
