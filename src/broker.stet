@@ -106,6 +106,16 @@ pub fn Broker.submit(edit self, client: ClientId, request: Request, size: Size, 
     @ledger.clients[client].made == (old @ledger).clients[client].made + [request.id]
   }
 
+  // A client that's within its quotas has its call opened, unless memory is short.
+  claim if (old @ledger).clients.get(client) is some(was)
+      and not was.open.has(request.id)
+      and was.open.size < @quotas.open_calls
+      and was.open_bytes + size <= @quotas.open_bytes
+      and was.outbox.bytes <= @quotas.unread_bytes
+      and not (config.has_memory_for_growth returned false) {
+    succeeds and @ledger.clients[client].open.has(request.id)
+  }
+
   // The only call that it opens is the one that was asked for.
   claim every id, call in @ledger.calls {
     (old @ledger).calls.has(id) or (call.client == client and is_as_requested(call, request, now))
@@ -264,6 +274,10 @@ pub fn Broker.next_for_worker(edit self, id: WorkerId, now: MonotonicTime) -> To
   claim if result is some(:run(job)) {
     (old @ledger).calls.get(job.job) is some(call) and is_job_for(job, call, now)
   }
+
+  // The jobs that are counted as sent are exactly those that a session is handed.
+  claim @ledger.dispatched
+    == (old @ledger).dispatched + if result is some(:run(job)) { [job.job] } else { [] }
 
   @expire(now)  // The timer may be late, and an overdue call mustn't start.
   @check_is_registered(id)
