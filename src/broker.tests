@@ -215,3 +215,24 @@ test "unread rejections count toward a client's quota too" {
   for _ in 0..2 { broker.reject(client, "a", "bad") }
   expect broker.reject(client, "a", "bad") fails Fault { .. }
 }
+
+test "a client's open calls may come to 256 MiB" {
+  var broker = Broker.new()
+  client = broker.add_client()
+  for (id, size) in [("most", (256 << 20) - 1), ("last", 1), ("over", 1)] {
+    broker.submit(client, Request { id, function: "add", timeout_ms: 1000 }, size, start)
+  }
+
+  expect broker.answers(client) == ["over rejected"]
+}
+
+test "a client begins to miss progress at 4 MiB unread" {
+  var broker = Broker.new()
+  client = broker.add_client()
+  worker = broker.add_worker(offer(["add"]))
+  broker.call(client, "a", "add")
+  some(:run(job)) = broker.next_for_worker(worker, start) else panic("no job")
+  value = json.encode_raw("x".repeat(1 << 20))
+  for _ in 0..6 { broker.pass_progress(worker, Report { job: job.job, value }) }
+  expect broker.ledger.clients[client].outbox.messages.size == 4
+}

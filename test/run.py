@@ -190,6 +190,25 @@ def dying_workers():
     assert any(answer["status"] == "uncertain" for answer in answers.values())
 
 
+def most_unread_answers():
+    """With memory to spare, a client may leave 256 MiB unread, and is dropped past that."""
+    with broker():
+        padding = "x" * 1_000_000
+        busy = worker(["f"], slots=321)
+        deaf = Peer()
+        deaf.send(*(call(n, "f") for n in range(321)))
+        jobs = [busy.receive()["job"] for _ in range(321)]
+        for job in jobs[:268]:
+            busy.send({"type": "done", "job": job, "value": padding})
+        busy.sync()
+
+        # The sockets hold some answers too. The last job is still running when the client is dropped.
+        for job in jobs[268:-1]:
+            busy.send({"type": "done", "job": job, "value": padding})
+        assert {"type": "cancel", "job": jobs[-1]} in iter(busy.receive, None)
+        deaf.close()
+
+
 def calls_fill_memory():
     with broker(memory="200M"):
         client = Peer()
@@ -264,6 +283,7 @@ for check in [
     many_needs,
     many_workers,
     dying_workers,
+    most_unread_answers,
     calls_fill_memory,
     answers_fill_memory,
     unfinished_lines_fill_memory,
