@@ -85,23 +85,49 @@ slot that comes free goes to the waiting call that the fewest workers suit, and 
 
 ## What's proved, and what's tested
 
-These are proved of the broker's state and the messages that it hands to each connection, for every
-order of events:
+These are **proved** of the broker's state and the messages that it hands to each connection, for
+every order of events:
 
 - A call that a client has made is either open with no answer, or has exactly one. Progress is only
-  added for an open call, and a check of the deadlines leaves no overdue call open.
-- A call that isn't marked safe is handed to a worker at most once, and a lost worker never ends a
-  safe call that's still wanted.
+  added for an open call. While a client is connected, its messages are handed over in order, and
+  none is lost or changed.
+- A call is opened if its id is free, its client is within its quotas, and memory isn't short.
+- A call that isn't marked safe is handed to a worker at most once. If it's ended because that worker
+  is lost, it's `uncertain`. A lost worker never ends a safe call that's still wanted, or one that it
+  wasn't handed.
 - A worker is only handed a job if it offers the function, meets the conditions, and has fewer
   unanswered jobs than slots.
-- When an open call is answered, `attempts` is the number of times that it was handed to a worker.
+- When an open call is answered, `attempts` is the number of times that it was handed to a worker,
+  and it's only `rejected` if that's 0.
+- A job has its own call's function and arguments. Its `timeout_ms` is the time that's left, to
+  within a millisecond, and is never 0.
+- When a worker ends an open call's job, the client is given that status and value, unless it's
+  dropped for not reading. It's given the values of progress too, unless it's lagging.
+- A call's deadline is the one that was asked for, and never moves. A check of the deadlines ends
+  every overdue call, and no other.
+- No call waits while a worker that suits it has a free slot, and a call that has a slot has been
+  handed to that worker or is queued for it.
+- The backlog has exactly the ledger's waiting calls, and it and the ranking have exactly the
+  registered workers. No lookup or sum in src/ can panic, apart from a 64-bit counter overflowing.
 
-These are only tested: reading and writing the messages, noticing a lost peer, the timer that checks
-the deadlines, shutdown, the quotas, which status an answer has, which worker is chosen, and that no
-call waits while a suitable slot is free. The tests compare the broker with a plain model, run it on
-a simulated network, and run the built program with 100,000 open calls and with workers that keep
-dying. That the broker's indexes agree with its record of calls is partly checked as it runs. A
-mismatch would stop the process, and so close every connection.
+**The proofs stop** at the methods of `Broker`. They don't show that a session calls the right one
+with the right time, is woken when it has something to send, or writes what it's handed. Nor do they
+show that a loop ends, that memory lasts, or that a library never panics.
+
+These are **only tested**:
+
+- Reading and writing the messages, and their size limits.
+- Noticing a lost or stalled peer, answering a client's calls before its connection is ended, the
+  timer that checks the deadlines, and shutdown.
+- Counting the bytes for the quotas, and refusing or dropping a client that's past one.
+- Cancellation, the `retrying` message, and an answer's status where the list above doesn't give it.
+- Which worker a call gets, and which call a free slot gets.
+
+The tests compare the broker with a plain model, run it on a simulated network, and run the built
+program with 100,000 open calls, with little memory, and with workers that keep dying.
+
+One thing is **checked as it runs**: that a worker's id isn't used after its session has ended. If it
+were, the process would stop, and so close every connection.
 
 ## The code
 
@@ -110,5 +136,7 @@ mismatch would stop the process, and so close every connection.
 | protocol, matching | The messages, and whether a worker suits a call |
 | ledger, client | Every open call and how far it has got, with the proved rules |
 | rarity, backlog | Which worker a call should get, and which call a slot should get |
+| audience, line | The backlog's sets of workers and of calls |
+| placement | Moving calls into free slots |
 | broker | The shared state, which ties those together, and the quotas |
 | session, main | Connections and startup |
