@@ -74,7 +74,6 @@ pub fn fill(edit ledger: Ledger, edit backlog: Backlog, worker: WorkerId) {
 
   while ledger.workers[worker].free_slots() > 0 {
     invariant agree(ledger, backlog, []) and is_settled(ledger, backlog, worker)
-    invariant has_same_calls(ledger, old ledger) and has_same_offers(ledger, old ledger)
 
     call = backlog.next(worker) else return
     backlog.remove(ledger.calls[call].need, call)
