@@ -89,8 +89,8 @@ These are **proved** of the broker's state and the messages that it hands to eac
 every order of events:
 
 - A call that a client has made is either open with no answer, or has exactly one. Progress is only
-  added for an open call. While a client is connected, its messages are handed over in order, and
-  none is lost or changed.
+  added for an open call. Until a client leaves or is dropped, the messages that are queued for it
+  are handed over in order, and none is lost or changed.
 - A call is opened if its id is free, its client is within its quotas, and memory isn't short.
 - A call that isn't marked safe is handed to a worker at most once. If it's ended because that worker
   is lost, it's `uncertain`. A lost worker never ends a safe call that's still wanted, or one that it
@@ -108,7 +108,8 @@ every order of events:
 - No call waits while a worker that suits it has a free slot, and a call that has a slot has been
   handed to that worker or is queued for it.
 - The backlog has exactly the ledger's waiting calls, and it and the ranking have exactly the
-  registered workers. No lookup or sum in src/ can panic, apart from a 64-bit counter overflowing.
+  registered workers. No lookup or sum in src/ can panic, unless a running count overflows 64 bits,
+  or a total of bytes overflows 128.
 
 **The proofs stop** at the methods of `Broker`. They don't show that a session calls the right one
 with the right time, is woken when it has something to send, or writes what it's handed. Nor do they
