@@ -190,6 +190,25 @@ def dying_workers():
     assert any(answer["status"] == "uncertain" for answer in answers.values())
 
 
+def answers_during_a_burst():
+    """A client that reads all that it's sent isn't dropped, however many calls it sends at once."""
+    with broker():
+        busy = worker(["f"], slots=400)
+        client = Peer()
+        client.send(*(call(n, "f") for n in range(400)))
+        jobs = [busy.receive()["job"] for _ in range(400)]
+        client.send(*(call(n, "nobody") for n in range(400, 10_000)))
+        answers = 0
+        while answers < 400:
+            if jobs and not select.select([client.socket], [], [], 0)[0]:
+                line = b'{"type":"done","job":%d,"value":"%b"}\n' % (jobs.pop(), b"x" * 1_000_000)
+                busy.socket.sendall(line)
+            else:
+                piece = client.socket.recv(MAX_LINE)
+                assert piece, f"dropped after {answers} lines"
+                answers += piece.count(b"\n")
+
+
 def most_unread_answers():
     """With memory to spare, a client may leave 256 MiB unread, and is dropped past that."""
     with broker():
@@ -283,6 +302,7 @@ for check in [
     many_needs,
     many_workers,
     dying_workers,
+    answers_during_a_burst,
     most_unread_answers,
     calls_fill_memory,
     answers_fill_memory,
