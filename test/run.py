@@ -209,6 +209,26 @@ def answers_during_a_burst():
                 answers += piece.count(b"\n")
 
 
+def worker_with_full_socket(client):
+    """Returns a worker with more jobs than its socket holds, and the job of the client's call a."""
+    busy = worker(["f"], slots=17)
+    client.send(call("a", "f"))
+    job = busy.receive()["job"]
+    client.send(*(call(n, "f", args="x" * 1_000_000) for n in range(16)))
+    client.sync()
+    return busy, job
+
+
+def answer_behind_large_jobs():
+    with broker():
+        client = Peer()
+        busy, job = worker_with_full_socket(client)
+        busy.send({"type": "done", "job": job})
+        answer = client.receive()
+        assert (answer["id"], answer["status"]) == ("a", "done"), answer
+        busy.close()
+
+
 def most_unread_answers():
     """With memory to spare, a client may leave 256 MiB unread, and is dropped past that."""
     with broker():
@@ -303,6 +323,7 @@ for check in [
     many_workers,
     dying_workers,
     answers_during_a_burst,
+    answer_behind_large_jobs,
     most_unread_answers,
     calls_fill_memory,
     answers_fill_memory,
