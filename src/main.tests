@@ -491,3 +491,20 @@ test "a client that reads nothing for 60 s is dropped, and its jobs are canceled
     expect receive("w") == [message("cancel", "'job':{job}")]
   })
 }
+
+type Errand = malformed_call | canceled_call | ping
+
+test "a burst of lines gets the replies that its lines get one at a time" (errands: [Errand; 6])
+    with scenarios {
+  lines = errands.map(errand => match errand {
+    :malformed_call => call("a", timeout_ms: -1)
+    :canceled_call => call("b") + "\n" + message("cancel", "'id':'b'")
+    :ping => Text(`{"type":"ping"}`)
+  })
+
+  with_broker(() => {
+    one_at_a_time = lines.flat_map(line => send("patient", line))
+    expect one_at_a_time.size == lines.size
+    expect send("hasty", lines.join("\n")) == one_at_a_time
+  })
+}

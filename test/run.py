@@ -9,6 +9,7 @@ import json
 import os
 import random
 import select
+import signal
 import socket
 import subprocess
 import threading
@@ -229,6 +230,35 @@ def answer_behind_large_jobs():
         busy.close()
 
 
+def lines_from_full_sockets():
+    """Each line has its effect though its sender's socket is full, even if a worker then goes."""
+    for leaves in (False, True):
+        for kind in ("progress", "done", "failed", "canceled"):
+            with broker() as process:
+                client = Peer()
+                busy, job = worker_with_full_socket(client)
+                process.send_signal(signal.SIGSTOP)  # It's to find the line and the reset together.
+                busy.send({"type": kind, "job": job, "value": 7})
+                if leaves:
+                    busy.close()
+                process.send_signal(signal.SIGCONT)
+                news = client.receive()
+                assert (news.get("status", news["type"]), news.get("value")) == (kind, 7), news
+                busy.close()
+
+    for line, order in ((call("b", "f"), "run"), ({"type": "cancel", "id": "a"}, "cancel")):
+        with broker():
+            busy = worker(["f"], slots=17)
+            deaf = Peer()
+            deaf.send(*(call(tag, "f") for tag in [*range(16), "a"]))
+            for job in [busy.receive() for _ in range(17)][:16]:
+                busy.send({"type": "done", "job": job["job"], "value": "x" * 1_000_000})
+            busy.sync()
+            deaf.send(line)
+            assert busy.receive()["type"] == order
+            deaf.close()
+
+
 def most_unread_answers():
     """With memory to spare, a client may leave 256 MiB unread, and is dropped past that."""
     with broker():
@@ -324,6 +354,7 @@ for check in [
     dying_workers,
     answers_during_a_burst,
     answer_behind_large_jobs,
+    lines_from_full_sockets,
     most_unread_answers,
     calls_fill_memory,
     answers_fill_memory,
