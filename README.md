@@ -140,4 +140,5 @@ were, the process would stop, and so close every connection.
 | audience, line | The backlog's sets of workers and of calls |
 | placement | Moving calls into free slots |
 | broker | The shared state, which ties those together, and the quotas |
+| link | Reading and writing at once on a connection |
 | session, main | Connections and startup |

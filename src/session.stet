@@ -1,14 +1,11 @@
 // Carries messages between one connection and the broker.
-import json { Json }
 import net
 import tasks
 import server/listener { Connection }
 import ./broker { Hub }
 import ./ledger { ClientId, WorkerId, output_added }
+import ./link { Link }
 import ./protocol { Fault, FromClient, FromWorker, Notice, Registration, max_line_size }
-
-const batch_size = 64 << 10
-const max_read_ahead = 16 * max_line_size
 
 pub const options: listener.Options = listener.Options {
   read_timeout: 60s,
@@ -32,33 +29,41 @@ pub fn handle_connection(edit connection: Connection) {
       serve_client(edit connection, line)
     }
   } catch Fault(fault) {
-    send(edit connection, protocol.encode(Notice.error(fault)))
+    send_notice(edit connection, :error(fault))
   }
 }
 
 fn serve_client(edit connection: Connection, take first_line: List<u8>) {
   session = ClientSession { id: Hub.add_client() }
   connection.idle_timeout = forever  // A call may take any time. TCP keepalive drops a dead client.
-  talk_to_client(edit connection, session.id, first_line) catch end {
+  var link = Link.new(options.write_timeout)
+  talk_to_client(edit connection, edit link, session.id, first_line) catch end {
     // If it's the broker that ends the connection, the client can still be given its answers.
     if end is Fault(_) | listener.EndReason(:draining | :too_long | :idle | :full) {
-      Hub.abandon_calls(session.id)
-      while Hub.has_for_client(session.id) {
-        send_batch(edit connection, () => Hub.next_for_client(session.id))
-      }
-
-      connection.mark_idle()
+      send_last_answers(edit connection, edit link, session.id)
     }
 
     fail end
   }
 }
 
-fn talk_to_client(edit connection: Connection, client: ClientId, take first_line: List<u8>) {
+// A shutdown cancels this task if it's between requests, and that mustn't cut off an answer.
+fn send_last_answers(edit connection: Connection, edit link: Link, client: ClientId) {
+  Hub.abandon_calls(client)
+  as_cleanup(() => link.send_the_rest(edit connection, () => Hub.next_for_client(client)))
+  connection.mark_idle()
+}
+
+fn talk_to_client(
+  edit connection: Connection,
+  edit link: Link,
+  client: ClientId,
+  take first_line: List<u8>,
+) {
   var line = first_line
   loop {
-    handle_client_line(edit connection, client, line)
-    line = send_until_next_line(
+    handle_client_line(edit link, client, line)
+    line = link.send_until_next_line(
       edit connection,
       output_added.derive(Int(client)),
       () => Hub.has_for_client(client),
@@ -67,7 +72,7 @@ fn talk_to_client(edit connection: Connection, client: ClientId, take first_line
   }
 }
 
-fn handle_client_line(edit connection: Connection, client: ClientId, line: [u8]) {
+fn handle_client_line(edit link: Link, client: ClientId, line: [u8]) {
   // One bad call needn't cost a client its other calls, so long as it can be answered.
   message = protocol.decode<FromClient>(line) catch fault {
     return Hub.reject(client, protocol.tag_of_call(line) else fail fault, fault.reason)
@@ -76,7 +81,7 @@ fn handle_client_line(edit connection: Connection, client: ClientId, line: [u8])
   match message {
     :call(request) => Hub.submit(client, request, line.size, Clock.monotonic())
     :cancel(call) => Hub.cancel(client, call.id)
-    :ping => send(edit connection, protocol.encode(Notice.pong))
+    :ping => link.owe_pong()
   }
 }
 
@@ -86,54 +91,41 @@ fn serve_worker(edit connection: Connection, registration: Registration) {
   connection.read_timeout = max_silence
   connection.write_timeout = max_silence
   session = WorkerSession { id: Hub.add_worker(registration.offer()) }
-  send(edit connection, protocol.encode(Notice.registered))
+  send_notice(edit connection, :registered)
+  var link = Link.new(max_silence)
+  talk_to_worker(edit connection, edit link, session.id) catch end {
+    // An error can't follow part of a line, and the rest of that job is no longer wanted.
+    if link.has_unsent() { fail listener.EndReason.aborted }
+    fail end
+  }
+}
+
+fn talk_to_worker(edit connection: Connection, edit link: Link, worker: WorkerId) {
   loop {
-    line = send_until_next_line(
+    line = link.send_until_next_line(
       edit connection,
-      output_added.derive(Int(session.id)),
-      () => Hub.has_for_worker(session.id),
-      () => Hub.next_for_worker(session.id, Clock.monotonic()),
+      output_added.derive(Int(worker)),
+      () => Hub.has_for_worker(worker),
+      () => Hub.next_for_worker(worker, Clock.monotonic()),
     )
 
     match protocol.decode<FromWorker>(line) {
-      :progress(report) => Hub.pass_progress(session.id, report)
-      :done(report) => Hub.finish(session.id, :done, report)
-      :failed(report) => Hub.finish(session.id, :failed, report)
-      :canceled(report) => Hub.finish(session.id, :canceled, report)
-      :ping => send(edit connection, protocol.encode(Notice.pong))
+      :progress(report) => Hub.pass_progress(worker, report)
+      :done(report) => Hub.finish(worker, :done, report)
+      :failed(report) => Hub.finish(worker, :failed, report)
+      :canceled(report) => Hub.finish(worker, :canceled, report)
+      :ping => link.owe_pong()
       :register(_) => fail Fault { reason: "this worker has already registered" }
     }
   }
 }
 
-// Sends the peer its messages as they come, until it sends a line, and returns that.
-fn send_until_next_line<T: Json + Owned>(
-  edit connection: Connection,
-  wake: tasks.Notify,
-  has_message: concurrent nonblocking fn() -> Bool,
-  next_message: fn() -> T? fails Fault,
-) -> List<u8> {
-  loop {
-    // Lines that have arrived go first, so that input doesn't pile up behind a long outbox.
-    if not connection.buffered().has('\n') { send_batch(edit connection, next_message) }
-    connection.mark_idle()
-    if connection.read_line_or(max_line_size, wake, has_message) is some(line) { return line }
-  }
-}
-
-fn send_batch<T: Json + Owned>(edit connection: Connection, next_message: fn() -> T? fails Fault) {
-  var batch = ""
-  while batch.size < batch_size and next_message() is some(message) {
-    batch.add(protocol.encode(message))
-  }
-
-  if not batch.is_empty() { send(edit connection, batch) }
-}
-
-// A peer may be writing too, and read nothing until it has finished. A shutdown cancels this task
-// if it's between requests, and that mustn't cut off an answer.
-fn send(edit connection: Connection, lines: Str) {
-  as_cleanup(() => connection.send_while_reading(lines, max_read_ahead))
+// This is for before a link begins or after it has ended, even in a shutdown.
+fn send_notice(edit connection: Connection, notice: Notice) {
+  as_cleanup(() => {
+    connection.send(protocol.encode(notice))
+    connection.flush()
+  })
 }
 
 // The listener calls this whenever a connection ends, unless handle_connection returned normally.
