@@ -117,6 +117,21 @@ def many_needs():
             assert client.receive()["id"] == str(n)
 
 
+def many_audiences():
+    """Each call avoids three of a hundred busy hosts, and then a worker joins with room for all."""
+    with broker():
+        hosts = [str(n) for n in range(100)]
+        workers = [worker(["f"], 1, {"host": host}) for host in hosts]
+        client, rng = Peer(), random.Random(1)
+        for n in range(MAX_OPEN_CALLS):
+            condition = {"test": "none_of", "label": "host", "values": rng.sample(hosts, 3)}
+            client.send(call(n, "f", conditions=[condition]))
+        client.sync()
+        large = worker(["f"], slots=MAX_OPEN_CALLS)
+        for _ in range(MAX_OPEN_CALLS - len(workers)):
+            assert large.receive()["type"] == "run"
+
+
 def many_workers():
     with broker():
         functions = [f"f{n}" for n in range(1000)]
@@ -350,6 +365,7 @@ for check in [
     longest_lines,
     fullest_backlog,
     many_needs,
+    many_audiences,
     many_workers,
     dying_workers,
     answers_during_a_burst,
