@@ -1,4 +1,5 @@
 import json
+import random
 import ./matching { Choice, Condition, Name }
 import ./protocol { Answer, Job }
 
@@ -235,4 +236,56 @@ test "a client begins to miss progress at 4 MiB unread" {
   value = json.encode_raw("x".repeat(1 << 20))
   for _ in 0..6 { broker.pass_progress(worker, Report { job: job.job, value }) }
   expect broker.ledger.clients[client].outbox.messages.size == 4
+}
+
+type Ending = workers_answer | large_worker_joins | other_calls_pass | client_leaves | calls_expire
+
+// Each run of a test has 30 s. That's plenty for a few looks at each call, and far too little to
+// look through the backlog for each.
+test "the work for each call doesn't grow with the backlog, whichever workers its calls suit" {
+  count = 100_000
+  var broker = Broker.new(), rng = random.new(1)
+  workers = List.filled_by(32, n => broker.add_worker(offer(["add"], labels: [("host", "{n}")])))
+  client = broker.add_client()
+  is_one_of = each(true, false)
+  for n in 0..count {
+    hosts = Choice { label: "host", values: List.filled_by(5, _ => "{rng.below(32)}") }
+    condition: Condition = if is_one_of { :one_of(hosts) } else { :none_of(hosts) }
+    args = json.encode_raw("{n}")
+    request = Request {
+      id: "{n}",
+      function: "add",
+      timeout_ms: 1000,
+      args,
+      conditions: [condition],
+    }
+
+    broker.submit(client, request, 100, start)
+  }
+
+  match each(Ending.all) {
+    :workers_answer => {
+      expect workers.sum(worker => broker.work(worker).size) == count
+    }
+    :large_worker_joins => {
+      large = broker.add_worker(offer(["add"], slots: count, labels: [("host", "0")]))
+      expect ([large] + workers).sum(worker => broker.work(worker).size) == count
+    }
+    :other_calls_pass => {
+      other = broker.add_worker(offer(["sub"]))
+      caller = broker.add_client()
+      for _ in 0..count {
+        broker.call(caller, "a", "sub")
+        expect broker.work(other) == ["a"]
+      }
+    }
+    :client_leaves => {
+      broker.remove_client(client)
+      expect broker.first_deadline() is none
+    }
+    :calls_expire => {
+      broker.expire(start + 1s)
+      expect broker.answers(client).size == count
+    }
+  }
 }
