@@ -1,7 +1,7 @@
-// The calls that are waiting for a slot. Calls with the same need share a lane, and lanes that suit
-// the same workers share an audience. So finding work for a worker takes a step for each audience,
-// however many calls are waiting and however their conditions differ.
+// The calls that are waiting for a slot. Calls with the same need share a lane, whose audience is
+// the workers that suit it. A free slot only has to choose among the lanes' oldest calls.
 import ./audience { Audience }
+import ./fronts { Fronts }
 import ./ledger { Worker, WorkerId }
 import ./line { Line }
 import ./matching { Need, Offer, satisfies }
@@ -9,7 +9,7 @@ import ./protocol { CallId }
 
 pub type Backlog {
   lanes: Map<Need, Lane> = Map(),
-  fronts: Fronts = Fronts {},
+  fronts: Fronts = Fronts.new(),
 
   // Each worker has a seat, which is its number in an audience. Seats are used again, to stay low.
   seats: Map<WorkerId, Size> = Map(),
@@ -28,7 +28,7 @@ pub type Backlog {
   }
 
   // The fronts are exactly the lanes' oldest calls.
-  claim @fronts.lists_all(@lanes) and @fronts.lists_only(@lanes, @waiting)
+  claim lists_all(@fronts, @lanes) and lists_only(@fronts, @lanes, @waiting)
 
   // Each worker has a seat of its own, and a lane's audience is exactly the workers that suit it.
   claim every worker: WorkerId { @seats.has(worker) == @offers.has(worker) }
@@ -60,24 +60,16 @@ pub spec fn Backlog.knows(self, workers: Map<WorkerId, Worker>) -> Bool {
 
 data Lane { audience: Audience, calls: Line = Line.new() }
 
-// The oldest call of each lane that has any, by the lane's audience.
-type Fronts { lines: Map<Audience, Line> = Map() }
-  claim every _, line in @lines { line.front() is not none }
-
-spec fn Fronts.has(self, audience: Audience, call: CallId) -> Bool {
-  @lines.get(audience) is some(line) and line.has(call)
-}
-
-spec fn Fronts.lists_all(self, lanes: Map<Need, Lane>) -> Bool {
+spec fn lists_all(fronts: Fronts, lanes: Map<Need, Lane>) -> Bool {
   every _, lane in lanes {
-    lane.calls.front() is some(call) and @has(lane.audience, call)
+    lane.calls.front() is some(call) and fronts.has(lane.audience, call)
   }
 }
 
-spec fn Fronts.lists_only(self, lanes: Map<Need, Lane>, waiting: SpecMap<CallId, Need>) -> Bool {
+spec fn lists_only(fronts: Fronts, lanes: Map<Need, Lane>, waiting: SpecMap<CallId, Need>) -> Bool {
   every audience: Audience {
     every call: CallId {
-      if @has(audience, call) {
+      if fronts.has(audience, call) {
         waiting.get(call) is some(need)
           and lanes.get(need) is some(lane)
           and lane.is_led_by(audience, call)
@@ -90,30 +82,31 @@ spec fn Lane.is_led_by(self, audience: Audience, call: CallId) -> Bool {
   @audience == audience and @calls.front() == call
 }
 
-fn Fronts.add(edit self, lane: Lane) {
+fn add_front(edit fronts: Fronts, lane: Lane) {
+  proved require if lane.calls.front() is some(call) {
+    every audience: Audience { not fronts.has(audience, call) }
+  }
+
   claim every audience: Audience {
     every call: CallId {
-      @has(audience, call) == (lane.is_led_by(audience, call) or (old self).has(audience, call))
+      fronts.has(audience, call)
+        == (lane.is_led_by(audience, call) or (old fronts).has(audience, call))
     }
   }
 
-  front = lane.calls.front() else return
-  @lines.get_or_insert(lane.audience, Line.new()).add(front)
+  if lane.calls.front() is some(front) { fronts.add(lane.audience, front) }
 }
 
-fn Fronts.remove(edit self, lane: Lane) {
-  proved require if lane.calls.front() is some(call) { @has(lane.audience, call) }
+fn remove_front(edit fronts: Fronts, lane: Lane) {
+  proved require if lane.calls.front() is some(call) { fronts.has(lane.audience, call) }
   claim every audience: Audience {
     every call: CallId {
-      @has(audience, call)
-        == (not lane.is_led_by(audience, call) and (old self).has(audience, call))
+      fronts.has(audience, call)
+        == (not lane.is_led_by(audience, call) and (old fronts).has(audience, call))
     }
   }
 
-  front = lane.calls.front() else return
-  edit line = @lines[lane.audience]
-  line.remove(front)
-  if line.front() is none { @lines.swap_remove(lane.audience) }
+  if lane.calls.front() is some(front) { fronts.remove(lane.audience, front) }
 }
 
 pub fn Backlog.new() -> Backlog {
@@ -128,9 +121,9 @@ pub fn Backlog.add(edit self, need: Need, call: CallId, workers: Map<WorkerId, W
 
   edit lane =
     @lanes.get_or_insert_by(need, () => Lane { audience: audience_of(need, workers, @seats) })
-  @fronts.remove(lane)
+  remove_front(edit @fronts, lane)
   lane.calls.add(call)
-  @fronts.add(lane)
+  add_front(edit @fronts, lane)
   @waiting = proof_only(@waiting.with_entry(call, need))
 }
 
@@ -159,9 +152,9 @@ pub fn Backlog.remove(edit self, need: Need, call: CallId) {
   claim identical(@waiting, (old @waiting).without(call))
 
   edit lane = @lanes[need]
-  @fronts.remove(lane)
+  remove_front(edit @fronts, lane)
   lane.calls.remove(call)
-  @fronts.add(lane)
+  add_front(edit @fronts, lane)
   if lane.calls.front() is none { @lanes.swap_remove(need) }
   @waiting = proof_only(@waiting.without(call))
 }
@@ -176,7 +169,7 @@ pub fn Backlog.add_worker(edit self, worker: WorkerId, offer: Offer) {
   @seats[worker] = seat
   @offers = proof_only(@offers.with_entry(worker, offer))
   for need, edit lane in @lanes {
-    invariant @fronts.lists_all(@lanes) and @fronts.lists_only(@lanes, @waiting)
+    invariant lists_all(@fronts, @lanes) and lists_only(@fronts, @lanes, @waiting)
     invariant every key: Need {
       identical(@lanes.get(key)?.calls, (old @lanes).get(key)?.calls)
     }
@@ -190,9 +183,9 @@ pub fn Backlog.add_worker(edit self, worker: WorkerId, offer: Offer) {
     }
 
     if not offer.suits(need) { continue }
-    @fronts.remove(lane)
+    remove_front(edit @fronts, lane)
     lane.audience.add(seat)
-    @fronts.add(lane)
+    add_front(edit @fronts, lane)
   }
 }
 
@@ -204,7 +197,7 @@ pub fn Backlog.remove_worker(edit self, worker: WorkerId) {
   @seated[seat] = none
   @offers = proof_only(@offers.without(worker))
   for _, edit lane in @lanes {
-    invariant @fronts.lists_all(@lanes) and @fronts.lists_only(@lanes, @waiting)
+    invariant lists_all(@fronts, @lanes) and lists_only(@fronts, @lanes, @waiting)
     invariant every key: Need {
       identical(@lanes.get(key)?.calls, (old @lanes).get(key)?.calls)
     }
@@ -218,34 +211,21 @@ pub fn Backlog.remove_worker(edit self, worker: WorkerId) {
     }
 
     if not lane.audience.has(seat) { continue }
-    @fronts.remove(lane)
+    remove_front(edit @fronts, lane)
     lane.audience.remove(seat)
-    @fronts.add(lane)
+    add_front(edit @fronts, lane)
   }
 }
 
 // Of the calls that a worker suits, finds the one that the fewest workers suit, and then the
 // oldest.
-pub fn Backlog.next(self, worker: WorkerId) -> CallId? {
+pub fn Backlog.next(edit self, worker: WorkerId) -> CallId? {
   proved require @offers.has(worker)
-  spec offer = @offers.get(worker) else never
+  spec offer = (old @offers).get(worker) else never
   claim if result is some(call) { @waiting.get(call) is some(need) and satisfies(offer, need) }
   claim if result is none {
     every _, need in @waiting { not satisfies(offer, need) }
   }
 
-  seat = @seats[worker]
-  var best: (Int, CallId)? = none
-  for audience, line in @fronts.lines {
-    invariant if best is none {
-      every other, _ in @fronts.lines { _rest.has(other) or not other.has(seat) }
-    }
-
-    if not audience.has(seat) { continue }
-    call = line.front() else never
-    if best is some(better) and better < (audience.size, call) { continue }
-    best = (audience.size, call)
-  }
-
-  (try best).1
+  @fronts.first_for(@seats[worker])
 }

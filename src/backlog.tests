@@ -12,8 +12,9 @@ test "workers that come and go leave no seats or audiences behind" {
 
   for n in 0..100 {
     backlog.add_worker(WorkerId(n), offer)
-    expect backlog.next(WorkerId(n)) == CallId(0) and backlog.fronts.lines.size == 2
+    expect backlog.next(WorkerId(n)) == CallId(0)
     backlog.remove_worker(WorkerId(n))
-    expect backlog.seated.size == 1 and backlog.fronts.lines.size == 1
+    expect backlog.seated.size == 1
+    expect backlog.lanes.all((_, lane) => lane.audience == Audience {})
   }
 }
