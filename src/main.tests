@@ -508,3 +508,17 @@ test "a burst of lines gets the replies that its lines get one at a time" (erran
     expect send("hasty", lines.join("\n")) == one_at_a_time
   })
 }
+
+test "a call whose id isn't valid text isn't answered under another id" with scenarios {
+  with_broker(() => {
+    expect send("c", call(`a\ud83d`)) == goodbye(`\"id\": has half of a surrogate pair`)
+  })
+}
+
+test "a worker may begin with a byte-order mark, as a client may" with scenarios {
+  with_broker(() => {
+    expect send("c", "\u{feff}" + `{"type":"ping"}`) == [`{"type":"pong"}`]
+    expect send("w", "\u{feff}" + message("register", "'functions':['add'],'slots':1"))
+      == [`{"type":"registered"}`]
+  })
+}
