@@ -48,3 +48,20 @@ test "a worker is accepted up to each of its limits, and not past it" {
   expect_range(1, 256, n => accepts_worker("{plain},'labels':\{'region':{name(n)}}"))
   expect_range(0, 100, n => accepts_worker("{plain},'labels':\{{items(n, i => "'{i}':'x'")}}"))
 }
+
+type Piece = Int where 0 <= it <= 5
+
+test "the first look at a line agrees with the decoder" (pieces: [Piece; 2], has_mark: Bool) {
+  spellings: List<Text> = ["", "a", "é", `\ud83d`, `\ude00`, `\u0000`]
+  text = pieces.map(piece => spellings[piece]).join("")
+  start = if has_mark { "\u{feff}\{" } else { "\{" }
+
+  call = "{start}'type':'call','id':'{text}','function':'add','timeout_ms':1}".replace("'", `"`)
+  message = decode<FromClient>(call) catch _ { FromClient.ping }
+  expect tag_of_call(call) == if message is :call(request) { some(request.id) } else { none }
+
+  // A registration is known for one whatever else it has, so that its own fault is reported.
+  for field in ["functions", "id"] {
+    expect is_registration("{start}'type':'register','{field}':['{text}']}".replace("'", `"`))
+  }
+}
