@@ -93,18 +93,21 @@ pub Notice is Json { tag = :member("type") }
 
 pub data Fault { reason: Text }
 
-data Envelope { kind: Text, id: Tag? = none }
+data Envelope { kind: Text, id: RawJson? = none }
 Envelope is Json { kind as "type" }
 
 // Reads just enough of a line to tell what it was meant to be.
-fn envelope(line: [u8]) -> Envelope? { json.try_decode<Envelope>(try line.utf8()) }
+fn envelope(line: [u8]) -> Envelope? {
+  json.decode<Envelope>(line) catch _ { none }
+}
 
 pub fn is_registration(line: [u8]) -> Bool { envelope(line)?.kind == "register" }
 
 // Finds the id of a line that was meant to be a call, whatever else is wrong with it.
 pub fn tag_of_call(line: [u8]) -> Tag? {
   Envelope { kind, id } = try envelope(line)
-  if kind == "call" { id } else { none }
+  if kind != "call" { return none }
+  json.decode_strict<Tag>((try id).text()) catch _ { none }  // A lenient read could change it.
 }
 
 // An unknown field is a fault, so that a misspelled one can't go unnoticed.
