@@ -23,10 +23,11 @@ The call prints:
 
 ## The protocol
 
-Each message is one line of JSON, of up to 1 MiB. A connection is a worker's if its first line is
-`register`, and otherwise it's a client's. Either may then send `{"type":"ping"}`, and gets
-`{"type":"pong"}`. When the broker ends a connection, it sends `{"type":"error","reason":"…"}` if it
-can. Keep reading while you write, and don't close your sending side, which counts as leaving.
+Each message is one line of JSON. Yours may have up to 1 MiB, and the broker's may be 2 KiB longer.
+A connection is a worker's if its first line is `register`, and otherwise it's a client's. Either
+may then send `{"type":"ping"}`, and gets `{"type":"pong"}`. When the broker ends a connection, it
+sends `{"type":"error","reason":"…"}` if it can. Keep reading while you write, and don't close your
+sending side, which counts as leaving.
 
 ### Clients
 
@@ -35,7 +36,7 @@ can. Keep reading while you write, and don't close your sending side, which coun
 
 - `id` is a string of your choosing, which none of this connection's open calls may have.
 - `timeout_ms` sets the deadline, and covers waiting, running and any retries.
-- `args` is optional, and may be any JSON.
+- `args` is optional, and may be any JSON in which no object repeats a name. So may a `value`.
 - `safe` means that it does no harm to run the call more than once. It's false unless you say so.
 - A worker has to meet all of the `conditions`. The tests `one_of` and `none_of` take a `label` and
   `values`, and `present` and `absent` take just a `label`. A missing label passes `none_of`.

@@ -65,3 +65,17 @@ test "the first look at a line agrees with the decoder" (pieces: [Piece; 2], has
     expect is_registration("{start}'type':'register','{field}':['{text}']}".replace("'", `"`))
   }
 }
+
+test "a line from the broker is at most 2 KiB longer than the longest that it accepts" {
+  escaped = "\u{1}".repeat(256)  // Each of these bytes is written as six.
+  value = json.encode_raw("x".repeat(1 << 20))
+  most = Int.max_value()
+  job = Job { job: CallId(most), function: escaped, args: value, timeout_ms: most, attempt: most }
+  for line in [
+    encode(ToWorker.run(job)),
+    encode(ToClient.progress(Progress { id: escaped, value })),
+    encode(ToClient.answer(Answer { id: escaped, status: :canceled, attempts: 1 << 56, value })),
+  ] {
+    expect line.size <= (1 << 20) + 2048
+  }
+}
