@@ -202,6 +202,8 @@ pub fn Broker.next_for_client(edit self, id: ClientId) -> ToClient? fails Fault 
 }
 
 pub fn Broker.add_worker(edit self, offer: Offer) -> WorkerId {
+  claim identical(@ledger.offer_of(result), some(offer))
+
   id = @ledger.add_worker(offer)
   @ranking.add(id, offer)
   @backlog.add_worker(id, offer)
@@ -273,6 +275,13 @@ pub fn Broker.next_for_worker(edit self, id: WorkerId, now: MonotonicTime) -> To
   // A job has its own call's function and arguments, and the time until that call's deadline.
   claim if result is some(:run(job)) {
     (old @ledger).calls.get(job.job) is some(call) and is_job_for(job, call, now)
+  }
+
+  // It's this worker that suits the job's call, and whose slot the job takes.
+  claim if result is some(:run(job)) {
+    @ledger.workers.get(id) is some(worker)
+      and satisfies(worker.offer, (old @ledger).calls[job.job].need)
+      and worker.running.has(job.job)
   }
 
   // The jobs that are counted as sent are exactly those that a session is handed.
