@@ -10,6 +10,13 @@
   is free, so a rare call may then wait for a slot.
 - **Should a worker be able to retire?** The spec has no way to stop new jobs while finishing old
   ones, so a worker that's restarted under load makes the unsafe calls that it was just sent uncertain.
+- **Should one bad result cost a worker its connection?** A result that's over 1 MiB, or has `NaN` or
+  a repeated name, is a bad line. So the worker's other unsafe calls become uncertain, and a safe call
+  does the same to each worker in turn. We could fail just that job, where its number can be read.
+- **Should a slow client's calls be held back?** They aren't, because of rule 6. So a client that reads
+  steadily, but slower than its answers come, is dropped at 256 MiB and loses them, despite rule 1.
+- **Should every label count as an ability?** Each does, even one that no call asks for. So a plain
+  worker with a `host` label of its own is saved ahead of two GPU workers that have no such label.
 
 ## Rules that must always hold
 1. Every call from a connected client gets exactly one final answer, and nothing after it.
@@ -25,12 +32,16 @@
   line, or a call with an open call's id, ends the connection.
 - Before the broker ends a client's connection for a bad line, a stall partway through a line or a
   shutdown, it answers the open calls: `rejected` if they were never sent, and otherwise `uncertain`.
-- When memory is short, a client that's partway through a line may be ended in the same way. At the
-  memory limit itself, a connection may be reset with no answers, so its calls may have run.
-- SIGTERM doesn't wait for running jobs. Clients get about 5 s to read their answers.
+- When memory is short, a client that's partway through a line may be ended in the same way, and such
+  a worker may be lost. At the memory limit itself, a connection may be reset with no answers, so its
+  calls may have run.
+- SIGTERM doesn't wait for running jobs. Clients get 5 to 10 s to read their answers.
 - A cancel for a call that isn't open is ignored, as is a report on a job that the worker doesn't hold.
 - A retried call keeps its job number, its deadline and its place in line.
 - Calls that few workers suit go first, so a steady stream of them can hold others up until they expire.
+- Every answer that reaches the broker before its worker's connection closes counts. But closing with
+  input unread can discard a worker's last lines, so it should close its sending side and read to the end.
+- JSON may be nested 10,000 deep. A line that's far deeper is malformed.
 - A worker that reconnects is a new worker, and can't answer its old jobs.
 - An id, a function, a label or a label's value has 1 to 256 bytes. A call has up to 100 conditions,
   of up to 100 values. A worker has 1 to 1,000 functions, up to 100 labels, and 1 to 100,000 slots.

@@ -118,12 +118,12 @@ show that a loop ends, that memory lasts, or that a library never panics.
 
 These are **only tested**:
 
-- Reading and writing the messages, and their size limits.
+- Reading and writing the messages, their size limits, and that neither direction holds up the other.
 - Noticing a lost or stalled peer, answering a client's calls before its connection is ended, the
   timer that checks the deadlines, and shutdown.
 - Counting the bytes for the quotas, and refusing or dropping a client that's past one.
 - Cancellation, the `retrying` message, and an answer's status where the list above doesn't give it.
-- Which worker a call gets, and which call a free slot gets.
+- Which worker a call gets, which call a free slot gets, and that a long backlog doesn't slow that.
 
 The tests compare the broker with a plain model, run it on a simulated network, and run the built
 program with 100,000 open calls, with little memory, and with workers that keep dying.
