@@ -9,8 +9,8 @@ fn with_broker(scenario: fn()) {
 
 // Returns the lines that arrive on the named connection, and then "closed" if it has ended. This
 // takes about 100 ms.
-fn exchange(connection: Str, text: Str) -> List<Text> {
-  reply = write_bytes(connection, text, 100ms)
+fn exchange(connection: Str, bytes: [u8]) -> List<Text> {
+  reply = write_bytes(connection, bytes, 100ms)
   var lines: List<Text> = reply.bytes().utf8_lossy().lines().map(line => Text(line))
   if reply.is_closed() { lines.push("closed") }
   lines
@@ -520,5 +520,120 @@ test "a worker may begin with a byte-order mark, as a client may" with scenarios
     expect send("c", "\u{feff}" + `{"type":"ping"}`) == [`{"type":"pong"}`]
     expect send("w", "\u{feff}" + message("register", "'functions':['add'],'slots':1"))
       == [`{"type":"registered"}`]
+  })
+}
+
+fn job_numbers(lines: [Text]) -> List<Int> { lines.map(line => only_job([line])) }
+
+// Worker w has the safe call a and the unsafe call b, whose jobs this returns. Call c is waiting.
+fn fill_two_slots(timeout_of_a: Int = 60_000) -> (Int, Int) {
+  register("w", "'functions':['add'],'slots':2")
+  calls = [call("a", ",'safe':true", timeout_of_a), call("b"), call("c", ",'args':'c'")]
+  expect write_bytes("c", calls.join("\n") + "\n", 10ms).bytes().is_empty()
+  [a, b] = job_numbers(receive("w")) else panic("expected two jobs")
+  (a, b)
+}
+
+fn is_job_for_c(lines: [Text]) -> Bool {
+  lines is [line] and json.parse(line).at("args").as_text() == "c"
+}
+
+// Expects call a, and no other, to have been answered for a spoiled report. Returns the reason.
+fn receive_spoiled_answer() -> Text {
+  lines = receive("c")
+  reason = json.parse(lines.first() else panic("no answer")).at("reason").text()
+  expect lines
+    == [answer("a", "uncertain", 1).trim_suffix("}") + `,"reason":` + json.quote(reason) + "}"]
+  reason
+}
+
+fn expect_worker_was_lost() {
+  expect receive("c") == [message("retrying", "'id':'a'"), answer("b", "uncertain", 1)]
+}
+
+test "a spoiled ending costs only its own job" with scenarios {
+  with_broker(() => {
+    (a, b) = fill_two_slots()
+    (line, fault) = match each(0..4) {
+      0 => (concat([`{"type": "done", "job": `, "{a}", `, "value": NaN}`]), "JSON")
+      1 => (concat([`{"job":`, "{a}", `,"type":"failed","value":{"x":1,"x":2}}`]), "twice")
+      2 => (concat([message("done", "'job':{a},'vlaue':1")]), "vlaue")
+      else => (concat([`{"type":"done","job":`, "{a}", `,"value":"`, [0xff], `"}`]), "UTF-8")
+    }
+
+    expect is_job_for_c(exchange("w", concat([line, "\n"])))
+    expect receive_spoiled_answer().contains(fault)
+    expect send("w", message("done", "'job':{b},'value':5")) == []
+    expect receive("c") == [answer("b", "done", 1, ",'value':5")]
+  })
+}
+
+type Sequel = newline | leaves | stalls
+
+test "a report that's too long only takes effect at its newline" with scenarios {
+  with_broker(() => {
+    (a, b) = fill_two_slots()
+    start = message("done", "'job':{a},'value':").trim_suffix("}")
+    expect exchange("w", start + " ".repeat(3 << 20) + message("done", "'job':{b}")) == []
+    expect receive("c") == []
+    match each(Sequel.all) {
+      :newline => {
+        expect is_job_for_c(send("w", ""))
+        expect receive_spoiled_answer().contains("1048576 bytes")
+      }
+      :leaves => {
+        close("w")
+        expect_worker_was_lost()
+      }
+      :stalls => {
+        wait(29s)
+        expect receive("c") == []
+        wait(1s)
+        expect_worker_was_lost()
+      }
+    }
+  })
+}
+
+test "spoiled progress is dropped, as is a spoiled report on a job that isn't held" with scenarios {
+  with_broker(() => {
+    (a, b) = fill_two_slots()
+    expect send("w", message("progress", "'job':{a},'value':Infinity")) == []
+    for job in [b + 1, 999] {
+      expect send("w", message("done", "'job':{job},'value':NaN")) == []
+    }
+
+    register("stranger", "'functions':['sub'],'slots':1")
+    expect send("stranger", message("done", "'job':{a},'value':NaN")) == []
+    expect receive("c") == []
+    expect send("w", `{"type":"ping"}`) == [`{"type":"pong"}`]
+
+    expect is_job_for_c(send("w", message("done", "'job':{a},'value':1")))
+    expect receive("c") == [answer("a", "done", 1, ",'value':1")]
+  })
+}
+
+test "a spoiled ending frees the slot of a call that has expired" with scenarios {
+  with_broker(() => {
+    (a, _) = fill_two_slots(timeout_of_a: 200)
+    wait(200ms)
+    expect receive("c") == [answer("a", "expired", 1)]
+    expect receive("w") == [message("cancel", "'job':{a}")]
+    expect is_job_for_c(send("w", message("done", "'job':{a},'value':NaN")))
+    expect receive("c") == []
+  })
+}
+
+test "a bad report that doesn't begin with its type and job ends the connection" with scenarios {
+  with_broker(() => {
+    (a, _) = fill_two_slots()
+    value = each("NaN", "1")
+    lines = send("w", "\{'value':{value},'type':'done','job':{a}}".replace("'", `"`))
+    if value == "1" {
+      expect receive("c") == [answer("a", "done", 1, ",'value':1")]
+    } else {
+      expect lines is [error, "closed"] and error.starts_with(`{"type":"error"`)
+      expect_worker_was_lost()
+    }
   })
 }
