@@ -637,3 +637,91 @@ test "a bad report that doesn't begin with its type and job ends the connection"
     }
   })
 }
+
+table Kind | spelling: Str {
+  progress | `"progress"`
+  done     | `"done"`
+  failed   | `"f\u0061iled"`
+  canceled | `"canceled"`
+}
+
+data Opening { kind: Kind, is_job_first: Bool, has_spaces: Bool, has_mark: Bool }
+
+fn Opening.text(self, job: Int) -> Text {
+  members: List<Text> = [`"type" : ` + @kind.spelling, `"job" : ` + "{job}"]
+  text = " \{ {(if @is_job_first { members.reversed() } else { members }).join(" , ")} , "
+  mark = if @has_mark { "\u{feff}" } else { "" }
+  mark + text.replace(" ", if @has_spaces { " \t\r" } else { "" })
+}
+
+type Flaw = not_json | unknown_name | other_job | other_type | second_message | too_deep | too_long
+
+// No report is good once it has this, whatever comes next.
+fn Flaw.text(self, other_job: Int) -> Text {
+  match self {
+    :not_json => `"value":-Infinity`
+    :unknown_name => `"result":`
+    :other_job => `"job":` + "{other_job}}"
+    :other_type => `"type":"ping"}`
+    :second_message => `"value":1}` + "\r" + message("done", "'job':{other_job}")
+    :too_deep => `"value":` + "[".repeat(100_000) + "]".repeat(100_000) + "}"
+    :too_long => `"value":"` + "x".repeat(1 << 20) + `"}`
+  }
+}
+
+test "however a report is spoiled, its worker and the other calls carry on" (
+  opening: Opening,
+  flaw: Flaw,
+  rest: List<u8>,
+) with scenarios {
+  with_broker(() => {
+    (a, b) = fill_two_slots()
+    line = concat([opening.text(a), flaw.text(b), rest.filter(byte => byte != '\n'), "\n"])
+    if opening.kind is :progress {
+      expect exchange("w", line) == []
+    } else {
+      expect is_job_for_c(exchange("w", line))
+      expect not receive_spoiled_answer().is_empty()
+    }
+
+    _ = send("w", message("done", "'job':{b},'value':5"))
+    expect receive("c") == [answer("b", "done", 1, ",'value':5")]
+  })
+}
+
+test "no part of a long report is taken for a message, and the next line is" with scenarios {
+  with_broker(() => {
+    (a, b) = fill_two_slots()
+    start = message("progress", "'job':{a}")
+    inner = each(Text(""), message("done", "'job':{b}"))
+    line = start.pad_end(each(1 << 20, (2 << 20) - 3) + each(1..=5)) + inner + each("\n", "\r\n")
+    expect is_job_for_c(send("w", line + message("failed", "'job':{b}")))
+    expect receive("c") == [answer("b", "failed", 1)]
+  })
+}
+
+test "a report may have exactly 1 MiB" with scenarios {
+  with_broker(() => {
+    (a, _) = fill_two_slots()
+    _ = exchange("w", message("done", "'job':{a}").pad_end(1 << 20) + each("\n", "\r\n"))
+    expect receive("c") == [answer("a", "done", 1)]
+  })
+}
+
+test "a job number that the size limit cuts short isn't taken for another job's" with scenarios {
+  with_broker(() => {
+    (a, _) = fill_two_slots()
+    line = (`{"type":"done","job":` + "{a}").pad_start(1 << 20) + "0}"
+    expect send("w", line) == goodbye("a line is longer than 1048576 bytes")
+    expect_worker_was_lost()
+  })
+}
+
+test "a worker is still sent its messages partway through a long report" with scenarios {
+  with_broker(() => {
+    (a, b) = fill_two_slots()
+    expect exchange("w", message("done", "'job':{a}").pad_end(3 << 20)) == []
+    _ = send("c", message("cancel", "'id':'b'"))
+    expect receive("w") == [message("cancel", "'job':{b}")]
+  })
+}

@@ -274,6 +274,40 @@ def lines_from_full_sockets():
             deaf.close()
 
 
+def peak_memory(process):
+    with open(f"/proc/{process.pid}/status") as status:
+        return next(int(line.split()[1]) << 10 for line in status if line.startswith("VmHWM"))
+
+
+def endless_report():
+    """A report of 200 MiB costs only its job and a few MiB, even if its worker's socket is full."""
+    for is_full in (False, True):
+        with broker() as process:
+            client = Peer()
+            if is_full:
+                busy, job = worker_with_full_socket(client)
+            else:
+                busy = worker(["f"], slots=2)
+                client.send(call("a", "f", safe=True), call("b", "f"), call("c", "f", args="c"))
+                job, _ = (busy.receive()["job"] for _ in range(2))
+            before = peak_memory(process)
+            busy.socket.sendall(b'{"type":"done","job":%d,"value":' % job)
+            for _ in range(200):
+                busy.socket.sendall(b" " * MAX_LINE)
+            busy.socket.sendall(b'{"type":"done","job":%d}' % (job + 1))
+            client.sync()
+
+            busy.socket.sendall(b"\n")
+            answer = client.receive()
+            assert (answer["id"], answer["status"]) == ("a", "uncertain"), answer
+            assert str(MAX_LINE) in answer["reason"], answer
+            client.sync()
+            assert is_full or busy.receive()["args"] == "c"
+            growth = peak_memory(process) - before
+            assert growth < 8 << 20, growth
+            busy.close()
+
+
 def most_unread_answers():
     """With memory to spare, a client may leave 256 MiB unread, and is dropped past that."""
     with broker():
@@ -371,6 +405,7 @@ for check in [
     answers_during_a_burst,
     answer_behind_large_jobs,
     lines_from_full_sockets,
+    endless_report,
     most_unread_answers,
     calls_fill_memory,
     answers_fill_memory,
