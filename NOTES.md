@@ -10,9 +10,6 @@
   is free, so a rare call may then wait for a slot.
 - **Should a worker be able to retire?** The spec has no way to stop new jobs while finishing old
   ones, so a worker that's restarted under load makes the unsafe calls that it was just sent uncertain.
-- **Should one bad result cost a worker its connection?** A result that's over 1 MiB, or has `NaN` or
-  a repeated name, is a bad line. So the worker's other unsafe calls become uncertain, and a safe call
-  does the same to each worker in turn. We could fail just that job, where its number can be read.
 - **Should a slow client's calls be held back?** They aren't, because of rule 6. So a client that reads
   steadily, but slower than its answers come, is dropped at 256 MiB and loses them, despite rule 1.
 - **Should every label count as an ability?** Each does, even one that no call asks for. So a plain
@@ -25,11 +22,15 @@
 4. A worker never gets a call for a function that it doesn't offer, or whose conditions it fails.
 5. I'm never told that my call didn't run when it may have.
 6. No call waits while a worker that suits it has a free slot, or stays open past its deadline.
+7. A spoiled report ends no call but its own, and no part of it is ever taken for another message.
+8. My call is only `done` or `failed` if I get the value that its worker sent.
 
 ## Other rules
 - A client that leaves has its waiting calls dropped, and its running jobs canceled.
-- An unknown field is an error. A malformed call whose id can be read is `rejected`. Any other bad
-  line, or a call with an open call's id, ends the connection.
+- An unknown field is an error. A malformed call whose id can be read is `rejected`, and a spoiled
+  report costs only its job. Any other bad line, or a call with an open call's id, ends the connection.
+- A report's `type` and `job` are only readable within its first 1 MiB. A blank, a comma or a closing
+  brace has to follow the job's number, since one that was cut short could be another job's.
 - Before the broker ends a client's connection for a bad line, a stall partway through a line or a
   shutdown, it answers the open calls: `rejected` if they were never sent, and otherwise `uncertain`.
 - When memory is short, a client that's partway through a line may be ended in the same way, and such

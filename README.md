@@ -50,7 +50,7 @@ it was sent to. **If that's 0, the call didn't run. Otherwise it may have, whate
 | `done`, `failed` | The worker said so, with its `value` |
 | `canceled` | You canceled it, or the worker gave up. Once a job has been sent, its worker decides, so a cancel may still end in `done` |
 | `expired` | The deadline passed. If a worker had it, that worker has been told to stop |
-| `uncertain` | It was sent to a worker, and nobody knows how it ended |
+| `uncertain` | It was sent to a worker, and how it ended isn't known: the worker was lost, or see the `reason` |
 | `rejected` | The broker didn't run it, for the `reason` given: it's malformed or over a quota, or the connection is ending |
 
 ### Workers
@@ -68,6 +68,15 @@ It may report progress, and ends each job with `done`, `failed` or `canceled`. `
 
     {"type":"progress","job":7,"value":1}
     {"type":"done","job":7,"value":2}
+
+**Put `type` and `job` first,** in either order. Then if the rest is refused, as it is for `NaN`, a
+repeated or unknown name, or a line of over 1 MiB, the report is only *spoiled*. Any other bad line
+ends the connection.
+
+- Spoiled progress is dropped, and the job goes on.
+- A spoiled ending frees the slot. Its call is `uncertain`, with a `reason` and no `value`, and isn't
+  retried even if it's safe.
+- Like any line, it only takes effect at its newline.
 
 ### Which worker gets a call
 

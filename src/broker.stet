@@ -6,11 +6,11 @@ import ./backlog { Backlog }
 import ./client { is_next_message }
 import ./ledger {
   ClientId, Ledger, WorkerId, asks_the_same, first_deadline_changed, has_progress, has_same_calls,
-  has_same_offers, is_answered, is_as_requested, is_job_for,
+  has_same_offers, is_as_requested, is_job_for, is_told_ending,
 }
 import ./matching { Offer, satisfies }
 import ./placement { agree, fewest_choices_first, fill, is_ranked, is_settled, place }
-import ./protocol { CallId, Fault, Outcome, Report, Request, Status, Tag, ToClient, ToWorker }
+import ./protocol { CallId, Ending, Fault, Report, Request, Status, Tag, ToClient, ToWorker }
 import ./rarity { Ranking }
 
 pub shared port Hub = Broker {
@@ -249,17 +249,18 @@ pub fn Broker.pass_progress(edit self, worker: WorkerId, take report: Report) {
   @ledger.pass_progress(worker, report.job, report.value)
 }
 
-pub fn Broker.finish(edit self, worker: WorkerId, status: Outcome, take report: Report) {
-  // The call's client gets the worker's status and value, unless it's dropped for not reading.
-  claim if (old @ledger).calls.get(old report.job) is some(call)
+pub fn Broker.finish(edit self, worker: WorkerId, job: CallId, take ending: Ending) {
+  // The call's client is told how the job ended, unless it's dropped for not reading.
+  claim if (old @ledger).calls.get(job) is some(call)
       and call.stage == :running(worker)
       and @ledger.clients.get(call.client) is some(caller) {
-    is_answered(caller, call, status, old report.value)
+    is_told_ending(caller, call, old ending)
   }
 
   @check_is_registered(worker)
-  client = @ledger.calls.get(report.job)?.client
-  @ledger.finish(worker, report.job, status, report.value)
+  if not @ledger.workers[worker].running.has(job) { return }
+  client = @ledger.calls.get(job)?.client
+  @ledger.finish(worker, job, ending)
   fill(edit @ledger, edit @backlog, worker)
   if client is some(id) { @remove_if_too_far_behind(id) }
 }

@@ -35,7 +35,7 @@ fn Broker.work(edit self, worker: WorkerId) -> List<Text> {
   var tags = List<Text>()
   while @next_for_worker(worker, start) is some(:run(job)) {
     tags.push((job.args else panic("no argument")).decode<Text>())
-    @finish(worker, :done, Report { job: job.job })
+    @finish(worker, job.job, :reported(:done, none))
   }
 
   tags
@@ -189,7 +189,7 @@ test "a client that lags misses progress, but not its answer" {
   broker.call(client, "a", "add")
   some(:run(job)) = broker.next_for_worker(worker, start) else panic("no job")
   for _ in 0..100 { broker.pass_progress(worker, Report { job: job.job }) }
-  broker.finish(worker, :done, Report { job: job.job })
+  broker.finish(worker, job.job, :reported(:done, none))
   expect broker.ledger.clients[client].outbox.messages.size == 3
   expect broker.answers(client) == ["a done"]
 }
@@ -238,7 +238,7 @@ test "a client begins to miss progress at 4 MiB unread" {
   expect broker.ledger.clients[client].outbox.messages.size == 4
 }
 
-type Ending = workers_answer | large_worker_joins | other_calls_pass | client_leaves | calls_expire
+type Sequel = workers_answer | large_worker_joins | other_calls_pass | client_leaves | calls_expire
 
 // Each run of a test has 30 s. That's plenty for a few looks at each call, and far too little to
 // look through the backlog for each.
@@ -263,7 +263,7 @@ test "the work for each call doesn't grow with the backlog, whichever workers it
     broker.submit(client, request, 100, start)
   }
 
-  match each(Ending.all) {
+  match each(Sequel.all) {
     :workers_answer => {
       expect workers.sum(worker => broker.work(worker).size) == count
     }

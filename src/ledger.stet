@@ -6,7 +6,7 @@ import tasks
 import ./client { Client, is_next_message }
 import ./matching { Need, Offer, satisfies }
 import ./protocol {
-  Answer, CallId, Job, JobRef, Outcome, Progress, Request, Status, Tag, ToClient, ToWorker,
+  Answer, CallId, Ending, Job, JobRef, Progress, Request, Status, Tag, ToClient, ToWorker,
 }
 
 pub type ClientId = distinct Int
@@ -196,12 +196,27 @@ pub spec fn is_job_for(job: Job, call: Call, now: MonotonicTime) -> Bool {
 }
 
 // The client's latest message is this answer to the call.
-pub spec fn is_answered(client: Client, call: Call, status: Status, value: RawJson?) -> Bool {
+spec fn is_answered(
+  client: Client,
+  call: Call,
+  status: Status,
+  value: RawJson?,
+  reason: Text?,
+) -> Bool {
   client.latest() is some(:answer(answer))
     and answer.id == call.tag
     and answer.status == status
     and answer.attempts == call.attempts
     and identical(answer.value, value)
+    and answer.reason == reason
+}
+
+// The client's latest message has just what the call's worker said, or else why that's not known.
+pub spec fn is_told_ending(client: Client, call: Call, ending: Ending) -> Bool {
+  match ending {
+    :reported(status, value) => is_answered(client, call, status, value, none)
+    :spoiled(reason) => is_answered(client, call, :uncertain, none, reason)
+  }
 }
 
 // The client's latest message is this progress on the call.
@@ -338,7 +353,7 @@ fn Ledger.recover(edit self, id: CallId) -> Bool {
 
   // Nobody knows how an unsafe call ended, even if its client had canceled it.
   claim if not result and not was.is_safe {
-    is_answered(@clients[was.client], was, :uncertain, none)
+    is_answered(@clients[was.client], was, :uncertain, none, none)
   }
 
   claim every other: CallId {
@@ -554,13 +569,7 @@ pub fn Ledger.ask_to_stop(edit self, id: CallId) {
 }
 
 // Takes a worker's answer to a job, which frees the slot. Does nothing unless it's running the job.
-pub fn Ledger.finish(
-  edit self,
-  worker_id: WorkerId,
-  id: CallId,
-  status: Outcome,
-  take value: RawJson?,
-) {
+pub fn Ledger.finish(edit self, worker_id: WorkerId, id: CallId, take ending: Ending) {
   proved require @workers.has(worker_id)
   claim gains_no_room(self, old self, worker_id)
 
@@ -571,16 +580,22 @@ pub fn Ledger.finish(
     }
   }
 
-  // If the call is open and this worker has it, its client gets just what the worker said.
+  // If the call is open and this worker has it, its client is told how it ended.
   // Otherwise no client hears of it.
   claim if (old @calls).get(id) is some(call) and call.stage == :running(worker_id) {
-    is_answered(@clients[call.client], call, status, old value)
+    is_told_ending(@clients[call.client], call, old ending)
   } else {
     identical(@clients, old @clients)
   }
 
   if not @workers[worker_id].running.has(id) { return }
-  if @calls.has(id) { @close(id, status, value) }
+  if @calls.has(id) {
+    match take ending {
+      :reported(status, value) => @close(id, status, value)
+      :spoiled(reason) => @close(id, :uncertain, reason: reason)
+    }
+  }
+
   @workers[worker_id].running.swap_remove(id)
 }
 
@@ -608,7 +623,7 @@ pub fn Ledger.close(
 
   // The answer goes to the call's client, and says how many workers the call was sent to.
   spec was = (old @calls)[id]
-  claim is_answered(@clients[was.client], was, status, old value)
+  claim is_answered(@clients[was.client], was, status, old value, old reason)
   claim was.attempts == @dispatched.count_of(id)
 
   call = @calls.swap_remove(id) else never

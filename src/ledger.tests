@@ -26,12 +26,12 @@ fn Setup.answer(edit self) -> (Status, Int)? {
 test "a job's answer counts once, and only from the worker that it was sent to" {
   var it = reserved_call()
   other = it.ledger.add_worker(adder())
-  it.ledger.finish(it.worker, it.call, :failed, none)
+  it.ledger.finish(it.worker, it.call, :reported(:failed, none))
   expect it.ledger.next_for_worker(it.worker, start) is some(:run(_))
 
-  it.ledger.finish(other, it.call, :failed, none)
-  it.ledger.finish(it.worker, it.call, :done, none)
-  it.ledger.finish(it.worker, it.call, :failed, none)
+  it.ledger.finish(other, it.call, :reported(:failed, none))
+  it.ledger.finish(it.worker, it.call, :reported(:done, none))
+  it.ledger.finish(it.worker, it.call, :reported(:failed, none))
   expect it.answer() == (:done, 1)
   expect it.answer() is none
 }
@@ -51,7 +51,7 @@ test "a call that ends after it's sent keeps its slot until the worker answers" 
   next = it.ledger.open(it.client, request(), 100, start)
   expect not it.ledger.can_assign(next, it.worker)
 
-  it.ledger.finish(it.worker, it.call, :done, none)
+  it.ledger.finish(it.worker, it.call, :reported(:done, none))
   expect it.ledger.can_assign(next, it.worker)
   expect it.answer() == (:expired, 1)
   expect it.answer() is none
@@ -77,7 +77,7 @@ test "a worker is told to stop a job whose call has ended, unless it has answere
   it.ledger.close(it.call, :expired)
   expect it.ledger.next_for_worker(it.worker, start) == :cancel(JobRef { job: it.call })
 
-  answered.finish(it.worker, it.call, :done, none)
+  answered.finish(it.worker, it.call, :reported(:done, none))
   expect answered.next_for_worker(it.worker, start) is none
 }
 

@@ -556,7 +556,7 @@ test "a spoiled ending costs only its own job" with scenarios {
     (a, b) = fill_two_slots()
     (line, fault) = match each(0..4) {
       0 => (concat([`{"type": "done", "job": `, "{a}", `, "value": NaN}`]), "JSON")
-      1 => (concat([`{"job":`, "{a}", `,"type":"failed","value":{"x":1,"x":2}}`]), "twice")
+      1 => (concat([`{"job":`, "{a}", `,"type":"failed","value":{"x":1,"x":2}}`]), "duplicate")
       2 => (concat([message("done", "'job':{a},'vlaue':1")]), "vlaue")
       else => (concat([`{"type":"done","job":`, "{a}", `,"value":"`, [0xff], `"}`]), "UTF-8")
     }

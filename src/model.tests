@@ -25,6 +25,7 @@ type Step =
   | write_to_all
   | progress(worker: Few, job: Few)
   | answer(worker: Few, job: Few, status: Outcome)
+  | spoil(worker: Few, job: Few)  // The job needn't be one that the worker holds.
   | tick
 
 data PlainCall {
@@ -299,8 +300,14 @@ fn Pair.take_step(edit self, step: Step) {
     :answer(position, job_position, status) => {
       worker = pick(@model.workers, position) else return
       job = pick(worker.jobs, job_position) else return
-      @real.finish(worker.id, status, Report { job: @job_ids[job] })
+      @real.finish(worker.id, @job_ids[job], :reported(status, none))
       @model.answer(worker.id, job, status)
+    }
+    :spoil(position, job_position) => {
+      worker = pick(@model.workers, position) else return
+      job = pick(worker.jobs + @job_ids.keys().reversed(), job_position) else return
+      @real.finish(worker.id, @job_ids[job], :spoiled("it has NaN"))
+      if worker.jobs.has(job) { @model.answer(worker.id, job, :uncertain) }
     }
     :tick => @model.now += 1
   }

@@ -3,6 +3,7 @@ import json { Json, RawJson }
 import ./matching { Condition, Name, Need, Offer, Slots }
 
 pub const max_line_size = 1 << 20
+pub const too_long_reason: Text = "a line is longer than {max_line_size} bytes"
 
 // A client's own name for a call. It may use one again once that call has been answered.
 pub type Tag = Text where 1 <= it.size <= 256
@@ -58,6 +59,10 @@ pub type Status = done | failed | canceled | expired | uncertain | rejected
 // How a worker may end a job.
 pub type Outcome = Status where it is :done | :failed | :canceled
 
+// What became of a worker's last report on a job. A report is `spoiled` if it begins with its type
+// and its job, but the rest is refused.
+pub type Ending = reported(status: Outcome, value: RawJson?) | spoiled(reason: Text)
+
 pub type FromWorker =
   | register(Registration)
   | progress(Report)
@@ -108,6 +113,32 @@ pub fn tag_of_call(line: [u8]) -> Tag? {
   Envelope { kind, id } = try envelope(line)
   if kind != "call" { return none }
   json.decode_strict<Tag>((try id).text()) catch _ { none }  // A lenient read could change it.
+}
+
+pub type ReportStart = progress(CallId) | ending(CallId)
+
+// Reads the type and the job that a report begins with, whatever follows them.
+pub fn report_start(line: [u8]) -> ReportStart? {
+  members = line[..try end_of_second_member(line)]
+  message = decode<FromWorker>(concat([members, "}"])) catch _ { return none }
+  match message {
+    :progress(report) => :progress(report.job)
+    :done(report) | :failed(report) | :canceled(report) => :ending(report.job)
+    :register(_) | :ping => none
+  }
+}
+
+const blanks = ascii_set(" \t\r")
+const number_ends = ascii_set(" \t\r,}")
+
+// This only has to be right for a type and a job, in which no text has a colon or a quote. A number
+// with nothing after it doesn't count, since it may be the start of another job's.
+fn end_of_second_member(line: [u8]) -> Size? {
+  var at = 0
+  for _ in 0..2 { at += (try line[at..].find(':')) + 1 }
+  at = line.skip(at, blanks)
+  if line.get(at) == '"' { return at + (try line[at + 1..].find('"')) + 2 }
+  at + (try line[at..].find_in(number_ends))
 }
 
 // An unknown field is a fault, so that a misspelled one can't go unnoticed.

@@ -79,3 +79,37 @@ test "a line from the broker is at most 2 KiB longer than the longest that it ac
     expect line.size <= (1 << 20) + 2048
   }
 }
+
+test report_start {
+  `{"type":"progress","job":12,"value":NaN}` => some(:progress(CallId(12)))
+  `{"type":"done","job":12}}`                => some(:ending(CallId(12)))
+  `{"type":"done","job":12 "value":1}`       => some(:ending(CallId(12)))
+  `{"type":"done","job":12,"job":13}`        => some(:ending(CallId(12)))
+  `{"j\u006fb":12,"type":"canceled"`         => some(:ending(CallId(12)))
+  `{"type":"done","job":12`                  => none
+  `{"type":"done","job":12.5,"value":1}`     => none
+  `{"type":"done","job":12e1,"value":1}`     => none
+  `{"type":"done","job":"12","value":1}`     => none
+  `{"type":"done","job":18446744073709551628}` => none
+  `{"type":"done","job":1{"type":"done","job":2}` => none
+  `{"type":"done","value":{"job":12}}`       => none
+  `{"type":"done","value":NaN,"job":12}`     => none
+  `{"value":{"type":"done","job":12}}`       => none
+  `{"type":"ping","job":12}`                 => none
+  `{"job":12,"type":"done\"x"}`              => none
+  `{"job":12,"type":"done`                   => none
+  `x{"type":"done","job":12}`                => none
+  ""                                         => none
+}
+
+test "the reason that a report is refused is short, however long its names are" {
+  long = "\u{7f}".repeat(400_000)
+  rest = each("'{long}':1", "'value':\{'{long}':1,'{long}':2}")
+  line = "\{'type':'done','job':1,{rest}}".replace("'", `"`)
+  _ = decode<FromWorker>(line) catch fault {
+    expect fault.reason.size <= 1024
+    return
+  }
+
+  panic("it was accepted")
+}

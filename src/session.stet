@@ -5,7 +5,9 @@ import server/listener { Connection }
 import ./broker { Hub }
 import ./ledger { ClientId, WorkerId, output_added }
 import ./link { Link }
-import ./protocol { Fault, FromClient, FromWorker, Notice, Registration, max_line_size }
+import ./protocol {
+  Fault, FromClient, FromWorker, Notice, Registration, ReportStart, max_line_size, too_long_reason,
+}
 
 pub const options: listener.Options = listener.Options {
   read_timeout: 60s,
@@ -102,22 +104,62 @@ fn serve_worker(edit connection: Connection, registration: Registration) {
 
 fn talk_to_worker(edit connection: Connection, edit link: Link, worker: WorkerId) {
   loop {
-    line = link.send_until_next_line(
+    line = next_worker_line(
       edit connection,
-      output_added.derive(Int(worker)),
-      () => Hub.has_for_worker(worker),
-      () => Hub.next_for_worker(worker, Clock.monotonic()),
-    )
-
-    match protocol.decode<FromWorker>(line) {
-      :progress(report) => Hub.pass_progress(worker, report)
-      :done(report) => Hub.finish(worker, :done, report)
-      :failed(report) => Hub.finish(worker, :failed, report)
-      :canceled(report) => Hub.finish(worker, :canceled, report)
-      :ping => link.owe_pong()
-      :register(_) => fail Fault { reason: "this worker has already registered" }
+      edit link,
+      worker,
+    ) catch listener.EndReason(:too_long) {
+      start = protocol.report_start(connection.buffered().first_items(max_line_size))
+        else fail listener.EndReason.too_long
+      skip_long_line(edit connection, edit link, worker)
+      handle_spoiled_report(worker, start, too_long_reason)
+      continue
     }
+
+    handle_worker_line(edit link, worker, line)
   }
+}
+
+fn next_worker_line(edit connection: Connection, edit link: Link, worker: WorkerId) -> List<u8> {
+  link.send_until_next_line(
+    edit connection,
+    output_added.derive(Int(worker)),
+    () => Hub.has_for_worker(worker),
+    () => Hub.next_for_worker(worker, Clock.monotonic()),
+  )
+}
+
+// Drops a line that's too long, a piece at a time. Connection.skip_line would hold up the worker's
+// messages until the newline.
+fn skip_long_line(edit connection: Connection, edit link: Link, worker: WorkerId) {
+  loop {
+    connection.skip(max_line_size)
+    _ = next_worker_line(edit connection, edit link, worker) catch listener.EndReason(:too_long) {
+      continue
+    }
+
+    return
+  }
+}
+
+fn handle_worker_line(edit link: Link, worker: WorkerId, line: [u8]) {
+  // One bad report needn't cost a worker its other jobs, so long as it says which job it's about.
+  message = protocol.decode<FromWorker>(line) catch fault {
+    return handle_spoiled_report(worker, protocol.report_start(line) else fail fault, fault.reason)
+  }
+
+  match take message {
+    :progress(report) => Hub.pass_progress(worker, report)
+    :done(report) => Hub.finish(worker, report.job, :reported(:done, report.value))
+    :failed(report) => Hub.finish(worker, report.job, :reported(:failed, report.value))
+    :canceled(report) => Hub.finish(worker, report.job, :reported(:canceled, report.value))
+    :ping => link.owe_pong()
+    :register(_) => fail Fault { reason: "this worker has already registered" }
+  }
+}
+
+fn handle_spoiled_report(worker: WorkerId, start: ReportStart, reason: Str) {
+  if start is :ending(job) { Hub.finish(worker, job, :spoiled(reason)) }
 }
 
 // This is for before a link begins or after it has ended, even in a shutdown.
@@ -134,7 +176,7 @@ pub fn send_goodbye(socket: net.Conn, end: listener.EndReason) {
     :full => "the broker is full"
     :draining => "the broker is shutting down"
     :idle => "the connection was silent for too long"
-    :too_long => "a line is longer than {max_line_size} bytes"
+    :too_long => too_long_reason
     :stopped(_) | :closed | :aborted => return
   }
 
