@@ -8,6 +8,7 @@ import contextlib
 import json
 import os
 import random
+import resource
 import select
 import signal
 import socket
@@ -18,6 +19,9 @@ import time
 PORT = int(os.environ["PORT"])
 MAX_LINE = 1 << 20
 MAX_OPEN_CALLS = 100_000
+
+_, most_files = resource.getrlimit(resource.RLIMIT_NOFILE)
+resource.setrlimit(resource.RLIMIT_NOFILE, (most_files, most_files))
 
 
 class Peer:
@@ -144,6 +148,36 @@ def many_workers():
             each.close()
         for _ in workers:
             assert client.receive()["status"] == "uncertain"
+
+
+def big_worker_lost():
+    """A deadline is kept to about a second while a worker with the most jobs is lost in a crowd."""
+    with broker():
+        big = worker(["f"], slots=MAX_OPEN_CALLS)
+        owner = Peer()
+        owner.send(*(call(n, "f", safe=True) for n in range(MAX_OPEN_CALLS)))
+        for _ in range(MAX_OPEN_CALLS):
+            assert big.receive()["type"] == "run"
+        crowd = [worker(["g"], slots=1) for _ in range(6000)]
+
+        client = Peer()
+        deadline = time.monotonic() + 0.5
+        client.send(call("a", "nobody", timeout_ms=500))
+        client.sync()
+        big.close()
+        answer = client.receive()
+        lateness = time.monotonic() - deadline
+        assert answer == {"type": "answer", "id": "a", "status": "expired", "attempts": 0}, answer
+        assert lateness < 1, lateness
+
+        for n in range(MAX_OPEN_CALLS):
+            assert owner.receive() == {"type": "retrying", "id": str(n)}
+        owner.sync()
+        client.send(call("b", "g"))
+        echo(crowd[0], 1)
+        assert client.receive()["status"] == "done"
+        for each in [owner, *crowd]:
+            each.close()
 
 
 def dying_workers():
@@ -401,6 +435,7 @@ for check in [
     many_needs,
     many_audiences,
     many_workers,
+    big_worker_lost,
     dying_workers,
     answers_during_a_burst,
     answer_behind_large_jobs,
