@@ -1,6 +1,6 @@
 import json
 import random
-import ./matching { Choice, Condition, Name }
+import ./matching { Choice, Condition, Label, Name }
 import ./protocol { Answer, Job }
 
 const start = MonotonicTime.distant_past()
@@ -288,4 +288,53 @@ test "the work for each call doesn't grow with the backlog, whichever workers it
       expect broker.answers(client).size == count
     }
   }
+}
+
+// What each of a lost worker's calls asks for.
+type Wish = nothing | label_of_its_own | one_host | all_but_one_host
+
+// The workers that are left, and how many of the calls they'd have room for.
+table Crowd      | function: Str | zone: Str | slots: Int | room: Int {
+  other_function | "sub"         | "eu"      | 1          | 0
+  other_zone     | "add"         | "us"      | 1          | 0
+  little_room    | "add"         | "eu"      | 1          | 10_000
+  room_for_all   | "add"         | "eu"      | 10         | 100_000
+}
+
+fn Wish.conditions(self, n: Int) -> List<Condition> {
+  hosts = Choice { label: "host", values: ["{n % 10_000}"] }
+  in_zone: List<Condition> = [:one_of(Choice { label: "zone", values: ["eu"] })]
+  in_zone + match self {
+    :nothing => []
+    :label_of_its_own => [:absent(Label { label: "{n}" })]
+    :one_host => [:one_of(Choice { ..hosts, values: hosts.values + ["big"] })]
+    :all_but_one_host => [:none_of(hosts)]
+  }
+}
+
+// As above, there's far too little time to ask each worker about each call.
+test "a big worker is soon replaced, whatever its calls need and whichever workers are left" {
+  count = 100_000
+  wish = each(Wish.all)
+  crowd = each(Crowd.all)
+  var broker = Broker.new()
+  big = broker.add_worker(offer(["add"], slots: count, labels: [("zone", "eu"), ("host", "big")]))
+  client = broker.add_client()
+  for n in 0..count {
+    conditions = wish.conditions(n)
+    request = Request { id: "{n}", function: "add", safe: true, timeout_ms: 1000, conditions }
+    broker.submit(client, request, 100, start)
+    expect broker.next_for_worker(big, start) is some(:run(_))
+  }
+
+  // Each of the others looks at this call in vain.
+  broker.call(broker.add_client(), "a", "nobody")
+  others = List.filled_by(10_000, n => {
+    labels: List<(Name, Name)> = [("zone", crowd.zone), ("host", "{n}")]
+    broker.add_worker(offer([crowd.function], crowd.slots, labels))
+  })
+
+  broker.remove_worker(big)
+  expect broker.answers(client) == []
+  expect others.sum(worker => broker.ledger.workers[worker].reserved.size) == crowd.room
 }
