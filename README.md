@@ -147,7 +147,8 @@ were, the process would stop, and so close every connection.
 | protocol, matching | The messages, and whether a worker suits a call |
 | ledger, client | Every open call and how far it has got, with the proved rules |
 | rarity, backlog | Which worker a call should get, and which call a slot should get |
-| audience, line, fronts | The backlog's sets of workers and of calls, and its search for a slot's next call |
+| roster, audience | Which workers suit a need, as a set of bits |
+| line, fronts | The backlog's sets of calls, and its search for a slot's next call |
 | placement | Moving calls into free slots |
 | broker | The shared state, which ties those together, and the quotas |
 | link | Reading and writing at once on a connection |

@@ -1,31 +1,23 @@
 // The set of workers that suit a need, whether they're busy or free.
+import bitset { BitSet }
 
-// It has a bit for each worker's seat, so it's small enough to be a key. The last word is never 0,
-// which makes equal sets equal keys.
-pub data Audience { size: Int = 0, words: List<u64> = [] }
+// It has a bit for each worker's seat, and keeps count of them.
+pub data Audience { size: Int = 0, seats: BitSet = BitSet.new() }
 
-fn bit(seat: Size) -> u64 { u64(1) << (seat % 64) }
+pub fn Audience.of(take seats: BitSet) -> Audience { Audience { size: seats.count(), seats } }
 
-pub fn Audience.has(self, seat: Size) -> Bool {
-  @words.get(seat / 64) is some(word) and (word & bit(seat)) != 0
-}
+pub fn Audience.has(self, seat: Size) -> Bool { @seats.has(seat) }
 
 pub fn Audience.add(edit self, seat: Size) {
   claim every other: Size { @has(other) == (other == seat or (old self).has(other)) }
 
-  if @has(seat) { return }
-  @words.grow_to(seat / 64 + 1, 0)
-  @words[seat / 64] |= bit(seat)
-  @size += 1
+  if @seats.add(seat) { @size += 1 }
 }
 
 pub fn Audience.remove(edit self, seat: Size) {
   claim every other: Size { @has(other) == (other != seat and (old self).has(other)) }
 
-  if not @has(seat) { return }
-  @words[seat / 64] &= ~bit(seat)
-  while @words.last() == 0 { _ = @words.pop() }
-  @size -= 1
+  if @seats.remove(seat) { @size -= 1 }
 }
 
 type Edge = Int where 0 <= it <= 5
@@ -39,8 +31,7 @@ test "an audience depends only on who is in it" (changes: List<(Bool, Edge)>) {
     if joins { model.add(seat) } else { model.swap_remove(seat) }
   }
 
-  var afresh = Audience {}
-  for seat in model { afresh.add(seat) }
+  afresh = Audience.of(BitSet.of(model.keys()))
   expect audience == afresh and audience.size == model.size
   for seat in 0..400 { expect audience.has(seat) == model.has(seat) }
 }

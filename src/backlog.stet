@@ -6,18 +6,15 @@ import ./ledger { Worker, WorkerId }
 import ./line { Line }
 import ./matching { Need, Offer, satisfies }
 import ./protocol { CallId }
+import ./roster { Roster }
 
 pub type Backlog {
   lanes: Map<Need, Lane> = Map(),
   fronts: Fronts = Fronts.new(),
+  pub readonly roster: Roster = Roster.new(),
 
-  // Each worker has a seat, which is its number in an audience. Seats are used again, to stay low.
-  seats: Map<WorkerId, Size> = Map(),
-  seated: List<WorkerId?> = [],
-
-  // The calls and the workers that it has been told of.
+  // The calls that it has been told of.
   pub readonly waiting: ProofOnly<SpecMap<CallId, Need>> = proof_only(SpecMap()),
-  pub readonly offers: ProofOnly<SpecMap<WorkerId, Offer>> = proof_only(SpecMap()),
 }
   // The lanes hold exactly the waiting calls.
   claim every call, need in @waiting { @lanes.get(need) is some(lane) and lane.calls.has(call) }
@@ -30,32 +27,12 @@ pub type Backlog {
   // The fronts are exactly the lanes' oldest calls.
   claim lists_all(@fronts, @lanes) and lists_only(@fronts, @lanes, @waiting)
 
-  // Each worker has a seat of its own, and a lane's audience is exactly the workers that suit it.
-  claim every worker: WorkerId { @seats.has(worker) == @offers.has(worker) }
-  claim every worker, seat in @seats { seat < @seated.size and @seated[seat] == worker }
-  claim every seat, holder in @seated {
-    if holder is some(worker) { @seats.get(worker) == seat }
-  }
-  claim every need, lane in @lanes { is_audience(lane.audience, need, @seated, @offers) }
-
-spec fn is_audience(
-  audience: Audience,
-  need: Need,
-  seated: [WorkerId?],
-  offers: SpecMap<WorkerId, Offer>,
-) -> Bool {
-  every seat: Size {
-    audience.has(seat)
-      == (seat < seated.size
-        and seated[seat] is some(worker)
-        and offers.get(worker) is some(offer)
-        and satisfies(offer, need))
-  }
-}
+  // A lane's audience is exactly the workers that suit it.
+  claim every need, lane in @lanes { @roster.is_audience(lane.audience, need) }
 
 // It knows of just these workers, and what each offers.
 pub spec fn Backlog.knows(self, workers: Map<WorkerId, Worker>) -> Bool {
-  every id: WorkerId { identical(@offers.get(id), workers.get(id)?.offer) }
+  every id: WorkerId { identical(@roster.offers.get(id), workers.get(id)?.offer) }
 }
 
 data Lane { audience: Audience, calls: Line = Line.new() }
@@ -110,41 +87,20 @@ fn remove_front(edit fronts: Fronts, lane: Lane) {
 }
 
 pub fn Backlog.new() -> Backlog {
-  claim result.waiting.is_empty() and result.offers.is_empty()
+  claim result.waiting.is_empty() and result.roster.offers.is_empty()
 
   Backlog {}
 }
 
-pub fn Backlog.add(edit self, need: Need, call: CallId, workers: Map<WorkerId, Worker>) {
-  proved require @knows(workers) and not @waiting.has(call)
+pub fn Backlog.add(edit self, need: Need, call: CallId) {
+  proved require not @waiting.has(call)
   claim identical(@waiting, (old @waiting).with_entry(call, need))
 
-  edit lane =
-    @lanes.get_or_insert_by(need, () => Lane { audience: audience_of(need, workers, @seats) })
+  edit lane = @lanes.get_or_insert_by(need, () => Lane { audience: @roster.audience_of(need) })
   remove_front(edit @fronts, lane)
   lane.calls.add(call)
   add_front(edit @fronts, lane)
   @waiting = proof_only(@waiting.with_entry(call, need))
-}
-
-fn audience_of(need: Need, workers: Map<WorkerId, Worker>, seats: Map<WorkerId, Size>) -> Audience {
-  proved require every id, _ in workers { seats.has(id) }
-  claim every id, worker in workers {
-    if satisfies(worker.offer, need) { result.has(seats[id]) }
-  }
-
-  claim every seat: Size {
-    if result.has(seat) {
-      any id, worker in workers { seats[id] == seat and satisfies(worker.offer, need) }
-    }
-  }
-
-  var audience = Audience {}
-  for id, worker in workers {
-    if worker.offer.suits(need) { audience.add(seats[id]) }
-  }
-
-  audience
 }
 
 pub fn Backlog.remove(edit self, need: Need, call: CallId) {
@@ -160,14 +116,10 @@ pub fn Backlog.remove(edit self, need: Need, call: CallId) {
 }
 
 pub fn Backlog.add_worker(edit self, worker: WorkerId, offer: Offer) {
-  proved require not @offers.has(worker)
-  claim identical(@offers, (old @offers).with_entry(worker, offer))
+  proved require not @roster.offers.has(worker)
+  claim identical(@roster.offers, (old @roster.offers).with_entry(worker, offer))
 
-  seat = @seated.find(none) else @seated.size
-  @seated.grow_to(seat + 1, none)
-  @seated[seat] = worker
-  @seats[worker] = seat
-  @offers = proof_only(@offers.with_entry(worker, offer))
+  seat = @roster.add(worker, offer)
   for need, edit lane in @lanes {
     invariant lists_all(@fronts, @lanes) and lists_only(@fronts, @lanes, @waiting)
     invariant every key: Need {
@@ -178,7 +130,7 @@ pub fn Backlog.add_worker(edit self, worker: WorkerId, offer: Offer) {
       if _rest.has(key) {
         it.audience == (old @lanes)[key].audience
       } else {
-        is_audience(it.audience, key, @seated, @offers)
+        @roster.is_audience(it.audience, key)
       }
     }
 
@@ -189,13 +141,11 @@ pub fn Backlog.add_worker(edit self, worker: WorkerId, offer: Offer) {
   }
 }
 
-pub fn Backlog.remove_worker(edit self, worker: WorkerId) {
-  proved require @offers.has(worker)
-  claim identical(@offers, (old @offers).without(worker))
+pub fn Backlog.remove_worker(edit self, worker: WorkerId, offer: Offer) {
+  proved require identical(@roster.offers.get(worker), some(offer))
+  claim identical(@roster.offers, (old @roster.offers).without(worker))
 
-  seat = @seats.swap_remove(worker) else never
-  @seated[seat] = none
-  @offers = proof_only(@offers.without(worker))
+  seat = @roster.remove(worker, offer)
   for _, edit lane in @lanes {
     invariant lists_all(@fronts, @lanes) and lists_only(@fronts, @lanes, @waiting)
     invariant every key: Need {
@@ -206,7 +156,7 @@ pub fn Backlog.remove_worker(edit self, worker: WorkerId) {
       if _rest.has(key) {
         it.audience == (old @lanes)[key].audience
       } else {
-        is_audience(it.audience, key, @seated, @offers)
+        @roster.is_audience(it.audience, key)
       }
     }
 
@@ -220,12 +170,12 @@ pub fn Backlog.remove_worker(edit self, worker: WorkerId) {
 // Of the calls that a worker suits, finds the one that the fewest workers suit, and then the
 // oldest.
 pub fn Backlog.next(edit self, worker: WorkerId) -> CallId? {
-  proved require @offers.has(worker)
-  spec offer = (old @offers).get(worker) else never
+  proved require @roster.offers.has(worker)
+  spec offer = (old @roster.offers).get(worker) else never
   claim if result is some(call) { @waiting.get(call) is some(need) and satisfies(offer, need) }
   claim if result is none {
     every _, need in @waiting { not satisfies(offer, need) }
   }
 
-  @fronts.first_for(@seats[worker])
+  @fronts.first_for(@roster.seats[worker])
 }

@@ -221,10 +221,10 @@ pub fn Broker.remove_worker(edit self, id: WorkerId) {
   claim not @ledger.workers.has(id)
 
   if not @ledger.workers.has(id) { return }
-  @backlog.remove_worker(id)
+  @backlog.remove_worker(id, @ledger.workers[id].offer)
   @ranking.remove(id)
   lost = @ledger.remove_worker(id)
-  waiting = fewest_choices_first(@ledger, lost)
+  waiting = fewest_choices_first(@ledger, @backlog.roster, lost)
   spec recovered = @ledger
   for at, call in waiting {
     invariant has_same_calls(@ledger, recovered) and has_same_offers(@ledger, recovered)

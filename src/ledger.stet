@@ -445,17 +445,6 @@ pub fn Ledger.overdue_call(self, now: MonotonicTime) -> CallId? {
   if deadline <= now { id } else { none }
 }
 
-pub fn Ledger.suitable_workers(self, id: CallId) -> List<WorkerId> {
-  proved require @calls.has(id)
-
-  need = @calls[id].need
-  @workers.filter_map((worker_id, worker) => if worker.offer.suits(need) {
-    worker_id
-  } else {
-    none
-  })
-}
-
 pub fn Ledger.can_assign(self, id: CallId, worker_id: WorkerId) -> Bool {
   call = @calls.get(id) else return false
   worker = @workers.get(worker_id) else return false

@@ -4,6 +4,7 @@ import ./ledger { Ledger, WorkerId, has_same_calls, has_same_offers }
 import ./matching { satisfies }
 import ./protocol { CallId }
 import ./rarity { Ranking }
+import ./roster { Roster }
 
 // The backlog has the ledger's workers, and its waiting calls apart from those yet to be placed.
 pub spec fn agree(ledger: Ledger, backlog: Backlog, unplaced: [CallId]) -> Bool {
@@ -44,7 +45,7 @@ pub fn place(edit ledger: Ledger, edit backlog: Backlog, edit ranking: Ranking, 
 
   match choose_worker(ledger, edit ranking, call) {
     some(worker) => ledger.assign(call, worker)
-    none => backlog.add(ledger.calls[call].need, call, ledger.workers)
+    none => backlog.add(ledger.calls[call].need, call)
   }
 }
 
@@ -82,9 +83,12 @@ pub fn fill(edit ledger: Ledger, edit backlog: Backlog, worker: WorkerId) {
 }
 
 // Orders calls by the number of workers that suit each, and then by age.
-pub fn fewest_choices_first(ledger: Ledger, calls: [CallId]) -> List<CallId> {
+pub fn fewest_choices_first(ledger: Ledger, roster: Roster, calls: [CallId]) -> List<CallId> {
   proved require every call in calls { ledger.calls.has(call) }
   claim is_permutation(result, calls)
 
-  calls.map(call => (ledger.suitable_workers(call).size, call)).sorted().map(((_, call)) => call)
+  calls
+    .map(call => (roster.audience_of(ledger.calls[call].need).size, call))
+    .sorted()
+    .map(((_, call)) => call)
 }
