@@ -92,11 +92,11 @@ pub fn Backlog.new() -> Backlog {
   Backlog {}
 }
 
-pub fn Backlog.add(edit self, need: Need, call: CallId) {
-  proved require not @waiting.has(call)
+pub fn Backlog.add(edit self, need: Need, call: CallId, take audience: Audience) {
+  proved require not @waiting.has(call) and @roster.is_audience(audience, need)
   claim identical(@waiting, (old @waiting).with_entry(call, need))
 
-  edit lane = @lanes.get_or_insert_by(need, () => Lane { audience: @roster.audience_of(need) })
+  edit lane = @lanes.get_or_insert(need, Lane { audience })
   remove_front(edit @fronts, lane)
   lane.calls.add(call)
   add_front(edit @fronts, lane)

@@ -6,7 +6,7 @@ test "workers that come and go leave no seats or audiences behind" {
   var backlog = Backlog.new()
   for n, label in ["gpu", "disk"] {
     need = Need { function: "add", conditions: [Condition.present(Label { label })] }
-    backlog.add(need, CallId(n))
+    backlog.add(need, CallId(n), Audience {})
   }
 
   for n in 0..100 {

@@ -9,7 +9,7 @@ import ./ledger {
   has_same_offers, is_as_requested, is_job_for, is_told_ending,
 }
 import ./matching { Offer, satisfies }
-import ./placement { agree, fewest_choices_first, fill, is_ranked, is_settled, place }
+import ./placement { agree, fill, is_ranked, is_settled, place }
 import ./protocol { CallId, Ending, Fault, Report, Request, Status, Tag, ToClient, ToWorker }
 import ./rarity { Ranking }
 
@@ -124,7 +124,7 @@ pub fn Broker.submit(edit self, client: ClientId, request: Request, size: Size, 
   @check_can_call(client, request.id)
   if @refusal(client, size) is some(reason) { return @ledger.reject(client, request.id, reason) }
   call = @ledger.open(client, request, size, now)
-  place(edit @ledger, edit @backlog, edit @ranking, call)
+  place(edit @ledger, edit @backlog, edit @ranking, [call])
 }
 
 pub fn Broker.reject(edit self, client: ClientId, tag: Tag, reason: Str) fails Fault {
@@ -224,16 +224,7 @@ pub fn Broker.remove_worker(edit self, id: WorkerId) {
   @backlog.remove_worker(id, @ledger.workers[id].offer)
   @ranking.remove(id)
   lost = @ledger.remove_worker(id)
-  waiting = fewest_choices_first(@ledger, @backlog.roster, lost)
-  spec recovered = @ledger
-  for at, call in waiting {
-    invariant has_same_calls(@ledger, recovered) and has_same_offers(@ledger, recovered)
-    invariant agree(@ledger, @backlog, waiting[at..]) and is_ranked(@ledger, @ranking)
-    invariant is_settled(@ledger, @backlog, none)
-    invariant every later in waiting[at..] { @ledger.waiting_need(later) is not none }
-
-    place(edit @ledger, edit @backlog, edit @ranking, call)
-  }
+  place(edit @ledger, edit @backlog, edit @ranking, lost)
 }
 
 pub fn Broker.pass_progress(edit self, worker: WorkerId, take report: Report) {

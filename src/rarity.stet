@@ -5,12 +5,14 @@ import ./matching { Name, Offer }
 
 type Ability = function(Name) | label(Name, Name)
 
+pub type Tiers = Frozen<List<List<WorkerId>>>
+
 pub type Ranking {
   abilities: Map<WorkerId, List<Ability>> = Map(),
   holders: Map<Ability, Int> = Map(),
 
   // This is none after a worker joins or leaves, so that a burst of those costs one ranking.
-  cached_tiers: List<List<WorkerId>>? = none,
+  cached_tiers: Tiers? = none,
 }
   // The counts and the cache are never out of date.
   claim every ability: Ability {
@@ -72,14 +74,10 @@ pub fn Ranking.remove(edit self, worker: WorkerId) {
   @cached_tiers = none
 }
 
-// Offers `choose` each group of equally rare workers, commonest first, until it picks one.
-pub fn Ranking.find_commonest(edit self, choose: fn([WorkerId]) -> WorkerId?) -> WorkerId? {
-  if @cached_tiers is none { @cached_tiers = @rank() }
-  for tier in @cached_tiers else never {
-    if choose(tier) is some(worker) { return worker }
-  }
-
-  none
+// Groups the workers that are equally rare, commonest first.
+pub fn Ranking.tiers(edit self) -> Tiers {
+  if @cached_tiers is none { @cached_tiers = Frozen.of(@rank()) }
+  @cached_tiers else never
 }
 
 fn Ranking.rank(self) -> List<List<WorkerId>> {
