@@ -1,5 +1,6 @@
 // The calls that are next in line, each with its audience. There may be as many audiences as calls,
 // so each seat remembers how far it has looked, and doesn't look at the same call again.
+import bitset { BitSet }
 import ./audience { Audience }
 import ./line { Line }
 import ./protocol { CallId }
@@ -83,6 +84,7 @@ type Group {
   calls: Line = Line.new(),
   audiences: Map<CallId, Audience> = Map(),
   passed: Map<Size, CallId> = Map(),  // the last call that each seat looked at in vain
+  passers: BitSet = BitSet.new(),     // the seats that have ever passed a call
 }
   claim every call: CallId { @calls.has(call) == @audiences.has(call) }
 
@@ -90,6 +92,7 @@ type Group {
   claim every seat, last in @passed {
     every call, audience in @audiences { last < call or not audience.has(seat) }
   }
+  claim every seat, _ in @passed { @passers.has(seat) }
 
 fn Group.add(edit self, audience: Audience, call: CallId) {
   claim every id: CallId {
@@ -97,7 +100,10 @@ fn Group.add(edit self, audience: Audience, call: CallId) {
   }
 
   // A seat only has to start over when workers come or go, since other calls join at the back.
-  @passed.retain((seat, last) => last < call or not audience.has(seat))
+  if @passers.has_any(audience.seats) {
+    @passed.retain((seat, last) => last < call or not audience.has(seat))
+  }
+
   @calls.add(call)
   @audiences[call] = audience
 }
@@ -121,6 +127,7 @@ fn Group.oldest_for(edit self, seat: Size) -> CallId? {
   while @calls.first_after(@passed.get(seat)) is some(call) {
     if @audiences[call].has(seat) { return call }
     @passed[seat] = call
+    @passers.add(seat)
   }
 
   none
