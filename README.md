@@ -149,7 +149,8 @@ were, the process would stop, and so close every connection.
 | rarity, backlog | Which worker a call should get, and which call a slot should get |
 | roster, audience | Which workers suit a need, as a set of bits |
 | line, fronts | The backlog's sets of calls, and its search for a slot's next call |
-| placement, vacancies | Moving calls into free slots |
+| search, vacancies | Finding the best free worker for each of many calls |
+| placement | Moving calls into free slots |
 | broker | The shared state, which ties those together, and the quotas |
 | link | Reading and writing at once on a connection |
 | session, main | Connections and startup |

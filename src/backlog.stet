@@ -2,7 +2,7 @@
 // the workers that suit it. A free slot only has to choose among the lanes' oldest calls.
 import ./audience { Audience }
 import ./fronts { Fronts }
-import ./ledger { Worker, WorkerId }
+import ./ledger { WorkerId }
 import ./line { Line }
 import ./matching { Need, Offer, satisfies }
 import ./protocol { CallId }
@@ -29,11 +29,6 @@ pub type Backlog {
 
   // A lane's audience is exactly the workers that suit it.
   claim every need, lane in @lanes { @roster.is_audience(lane.audience, need) }
-
-// It knows of just these workers, and what each offers.
-pub spec fn Backlog.knows(self, workers: Map<WorkerId, Worker>) -> Bool {
-  every id: WorkerId { identical(@roster.offers.get(id), workers.get(id)?.offer) }
-}
 
 data Lane { audience: Audience, calls: Line = Line.new() }
 
@@ -128,12 +123,13 @@ pub fn Backlog.add_worker(edit self, worker: WorkerId, offer: Offer) {
 
     invariant every key, it in @lanes {
       if _rest.has(key) {
-        it.audience == (old @lanes)[key].audience
+        identical(it.audience, (old @lanes)[key].audience)
       } else {
         @roster.is_audience(it.audience, key)
       }
     }
 
+    prove (old @roster).is_audience(lane.audience, need)
     if not offer.suits(need) { continue }
     remove_front(edit @fronts, lane)
     lane.audience.add(seat)
@@ -154,7 +150,7 @@ pub fn Backlog.remove_worker(edit self, worker: WorkerId, offer: Offer) {
 
     invariant every key, it in @lanes {
       if _rest.has(key) {
-        it.audience == (old @lanes)[key].audience
+        identical(it.audience, (old @lanes)[key].audience)
       } else {
         @roster.is_audience(it.audience, key)
       }

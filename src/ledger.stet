@@ -454,6 +454,10 @@ pub fn Ledger.can_assign(self, id: CallId, worker_id: WorkerId) -> Bool {
 pub fn Ledger.assign(edit self, id: CallId, worker_id: WorkerId) {
   proved require @can_assign(id, worker_id)
   claim @calls.get(id)?.stage == :reserved(worker_id)
+  claim every other: WorkerId {
+    other == worker_id or @has_room(other) == (old self).has_room(other)
+  }
+
   claim every other: CallId {
     other == id or identical(@calls.get(other), (old @calls).get(other))
   }

@@ -15,7 +15,7 @@ pub Condition is Json { tag = :member("test") }
 pub data Choice { label: Name, values: List<Name> where 1 <= it.size <= 100 }
 pub data Label { label: Name }
 
-spec fn meets(labels: Map<Name, Name>, condition: Condition) -> Bool {
+pub spec fn meets(labels: Map<Name, Name>, condition: Condition) -> Bool {
   match condition {
     :one_of(choice) => any value in choice.values { labels.get(choice.label) == value }
     :none_of(choice) => every value in choice.values { labels.get(choice.label) != value }

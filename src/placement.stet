@@ -2,15 +2,15 @@
 import bitset { BitSet }
 import ./backlog { Backlog }
 import ./ledger { Ledger, WorkerId, has_same_calls, has_same_offers }
-import ./matching { satisfies }
+import ./matching { Need, satisfies }
 import ./protocol { CallId }
 import ./rarity { Ranking }
 import ./roster { Roster }
-import ./vacancies { Vacancies, Vacancy }
+import ./search { Search }
 
 // The backlog has the ledger's workers, and its waiting calls apart from those yet to be placed.
 pub spec fn agree(ledger: Ledger, backlog: Backlog, unplaced: [CallId]) -> Bool {
-  backlog.knows(ledger.workers) and every id: CallId {
+  backlog.roster.knows(ledger.workers) and every id: CallId {
     backlog.waiting.get(id) == if unplaced.has(id) { none } else { ledger.waiting_need(id) }
   }
 }
@@ -34,8 +34,9 @@ pub spec fn is_settled(ledger: Ledger, backlog: Backlog, apart_from: WorkerId?) 
 pub fn place(edit ledger: Ledger, edit backlog: Backlog, edit ranking: Ranking, calls: [CallId]) {
   proved require agree(ledger, backlog, calls) and is_ranked(ledger, ranking)
   proved require is_settled(ledger, backlog, none)
-  proved require every at, call in calls {
-    ledger.waiting_need(call) is not none and not calls[at + 1..].has(call)
+  proved require every call in calls { ledger.waiting_need(call) is not none }
+  proved require every j in 0..calls.size {
+    every i in 0..j { calls[i] < calls[j] }
   }
 
   claim agree(ledger, backlog, []) and is_ranked(ledger, ranking)
@@ -45,29 +46,68 @@ pub fn place(edit ledger: Ledger, edit backlog: Backlog, edit ranking: Ranking, 
 
   if calls.is_empty() { return }
   (ordered, wanted) = survey(ledger, backlog.roster, calls)
-  tiers = ranking.tiers()
+  prove every j in 0..ordered.size {
+    every i in 0..j { ordered[i] != ordered[j] }
+  }
 
-  // A tier is looked at once at most, when a call has no vacancy among the commoner workers.
-  var vacancies = Vacancies.new(), tier: Size = 0
-  for call in ordered {
-    audience = backlog.roster.audience_of(ledger.calls[call].need)
-    while tier < tiers.size and not vacancies.seats.has_any(audience.seats) {
-      for worker in tiers[tier] {
-        seat = backlog.roster.seats[worker]
-        if wanted.has(seat) { vacancies.set(seat, vacancy_of(ledger, worker, tier)) }
-      }
-
-      tier += 1
+  var search = Search { tiers: ranking.tiers(), wanted }
+  for at, call in ordered {
+    invariant has_same_calls(ledger, old ledger) and has_same_offers(ledger, old ledger)
+    invariant identical(ledger.clients, (old ledger).clients)
+    invariant identical(backlog.roster, (old backlog).roster)
+    invariant agree(ledger, backlog, ordered[at..]) and is_settled(ledger, backlog, none)
+    invariant every later in ordered[at..] { ledger.waiting_need(later) is not none }
+    invariant search.is_current(ledger, backlog.roster)
+    invariant every it in calls {
+      covers(search.wanted, backlog.roster, (old ledger).calls[it].need)
     }
 
-    if vacancies.best_for(audience) is some(seat) {
-      worker = backlog.roster.seated[seat] else never
+    prove not ordered[at + 1..].has(call)
+    prove ledger.calls[call].need == (old ledger).calls[call].need
+    place_one(edit ledger, edit backlog, edit search, call)
+  }
+}
+
+fn place_one(edit ledger: Ledger, edit backlog: Backlog, edit search: Search, call: CallId) {
+  proved require backlog.roster.knows(ledger.workers) and is_settled(ledger, backlog, none)
+  proved require ledger.waiting_need(call) is not none and not backlog.waiting.has(call)
+  proved require search.is_current(ledger, backlog.roster)
+  proved require covers(search.wanted, backlog.roster, ledger.calls[call].need)
+  claim search.is_current(ledger, backlog.roster) and identical(search.wanted, (old search).wanted)
+  claim identical(backlog.roster, (old backlog).roster) and is_settled(ledger, backlog, none)
+  claim backlog.roster.knows(ledger.workers)
+    and backlog.waiting.get(call) == ledger.waiting_need(call)
+  claim every other: CallId {
+    other == call
+      or (backlog.waiting.get(other) == (old backlog).waiting.get(other)
+        and ledger.waiting_need(other) == (old ledger).waiting_need(other))
+  }
+
+  claim has_same_calls(ledger, old ledger) and has_same_offers(ledger, old ledger)
+  claim identical(ledger.clients, (old ledger).clients)
+
+  audience = backlog.roster.audience_of(ledger.calls[call].need)
+  match search.choose(ledger, backlog.roster, audience) {
+    some(worker) => {
+      prove backlog.roster.suits(backlog.roster.seats[worker], ledger.calls[call].need)
       ledger.assign(call, worker)
-      vacancies.set(seat, vacancy_of(ledger, worker, vacancies.at(seat).tier))
-    } else {
+      search.update(ledger, backlog.roster, worker)
+    }
+    none => {
+      prove every id, worker in ledger.workers {
+        if satisfies(worker.offer, ledger.calls[call].need) {
+          backlog.roster.suits(backlog.roster.seats[id], ledger.calls[call].need)
+            and not ledger.has_room(id)
+        }
+      }
+
       backlog.add(ledger.calls[call].need, call, audience)
     }
   }
+}
+
+spec fn covers(seats: BitSet, roster: Roster, need: Need) -> Bool {
+  every seat: Size { seats.has(seat) or not roster.suits(seat, need) }
 }
 
 // Orders calls by the number of workers that suit each, and then by age. It also returns the seats
@@ -75,21 +115,19 @@ pub fn place(edit ledger: Ledger, edit backlog: Backlog, edit ranking: Ranking, 
 fn survey(ledger: Ledger, roster: Roster, calls: [CallId]) -> (List<CallId>, BitSet) {
   proved require every call in calls { ledger.calls.has(call) }
   claim is_permutation(result.0, calls)
+  claim every call in calls { covers(result.1, roster, ledger.calls[call].need) }
 
   var choices = List<(Int, CallId)>(), wanted = BitSet.new()
-  for call in calls {
+  for at, call in calls {
+    invariant choices.map(((_, it)) => it) == calls[..at]
+    invariant every done in calls[..at] { covers(wanted, roster, ledger.calls[done].need) }
+
     audience = roster.audience_of(ledger.calls[call].need)
     choices.push((audience.size, call))
     wanted.add_all(audience.seats)
   }
 
   (choices.sorted().map(((_, call)) => call), wanted)
-}
-
-fn vacancy_of(ledger: Ledger, worker: WorkerId, tier: Int) -> Vacancy {
-  proved require ledger.workers.has(worker)
-
-  Vacancy { worker, tier, free_slots: ledger.workers[worker].free_slots() }
 }
 
 // Fills a worker's free slots from the backlog.

@@ -25,8 +25,8 @@ spec fn times_listed(ability: Ability, abilities: Map<WorkerId, List<Ability>>) 
 }
 
 spec fn lists_each(tiers: [List<WorkerId>], abilities: Map<WorkerId, List<Ability>>) -> Bool {
-  every worker, _ in abilities {
-    any tier in tiers { tier.has(worker) }
+  every worker: WorkerId {
+    abilities.has(worker) == any tier in tiers { tier.has(worker) }
   }
 }
 
@@ -76,6 +76,11 @@ pub fn Ranking.remove(edit self, worker: WorkerId) {
 
 // Groups the workers that are equally rare, commonest first.
 pub fn Ranking.tiers(edit self) -> Tiers {
+  claim every worker: WorkerId {
+    @has(worker) == (old self).has(worker)
+      and @has(worker) == any tier in result { tier.has(worker) }
+  }
+
   if @cached_tiers is none { @cached_tiers = Frozen.of(@rank()) }
   @cached_tiers else never
 }
@@ -87,6 +92,10 @@ fn Ranking.rank(self) -> List<List<WorkerId>> {
   for worker, abilities in @abilities {
     invariant every done, its in @abilities {
       _rest.has(done) or (tiers.get(@rarity(its)) is some(tier) and tier.has(done))
+    }
+
+    invariant every _, tier in tiers {
+      every it in tier { @abilities.has(it) }
     }
 
     tiers.get_or_insert(@rarity(abilities), []).push(worker)

@@ -2,8 +2,8 @@
 // takes a few operations on sets of bits, and not a question to each worker.
 import bitset { BitSet }
 import ./audience { Audience }
-import ./ledger { WorkerId }
-import ./matching { Choice, Name, Need, Offer, satisfies }
+import ./ledger { Worker, WorkerId }
+import ./matching { Choice, Condition, Name, Need, Offer, meets, satisfies }
 
 // Something about a worker that a need can ask for, or rule out.
 type Feature = function(Name) | label(Name) | value(label: Name, value: Name)
@@ -24,11 +24,82 @@ fn features_of(offer: Offer) -> List<Feature> {
     + offer.labels.map((label, value) => Feature.value(label, value))
 }
 
+// The seats that have each feature.
+type Holders { seats: Map<Feature, BitSet> = Map() }
+
+spec fn Holders.has(self, feature: Feature, seat: Size) -> Bool {
+  @seats.get(feature) is some(seats) and seats.has(seat)
+}
+
+fn Holders.add(edit self, features: [Feature], seat: Size) {
+  claim every feature: Feature {
+    every it: Size {
+      @has(feature, it) == ((it == seat and features.has(feature)) or (old self).has(feature, it))
+    }
+  }
+
+  for at, added in features {
+    invariant every feature: Feature {
+      every it: Size {
+        @has(feature, it)
+          == ((it == seat and features[..at].has(feature)) or (old self).has(feature, it))
+      }
+    }
+
+    @seats.get_or_insert(added, BitSet.new()).add(seat)
+  }
+}
+
+fn Holders.remove(edit self, features: [Feature], seat: Size) {
+  claim every feature: Feature {
+    every it: Size {
+      @has(feature, it)
+        == (not (it == seat and features.has(feature)) and (old self).has(feature, it))
+    }
+  }
+
+  for at, removed in features {
+    invariant every feature: Feature {
+      every it: Size {
+        @has(feature, it)
+          == (not (it == seat and features[..at].has(feature)) and (old self).has(feature, it))
+      }
+    }
+
+    edit seats = @seats.get(removed) else continue
+    seats.remove(seat)
+    if seats.is_empty() { @seats.swap_remove(removed) }
+  }
+}
+
+fn Holders.of_feature(self, feature: Feature) -> BitSet {
+  claim every seat: Size { result.has(seat) == @has(feature, seat) }
+
+  @seats.get(feature) else BitSet.new()
+}
+
+fn Holders.of_any(self, choice: Choice) -> BitSet {
+  claim every seat: Size {
+    result.has(seat) == any value in choice.values { @has(:value(choice.label, value), seat) }
+  }
+
+  var seats = BitSet.new()
+  for at, value in choice.values {
+    invariant every seat: Size {
+      seats.has(seat) == any it in choice.values[..at] { @has(:value(choice.label, it), seat) }
+    }
+
+    if @seats.get(:value(choice.label, value)) is some(it) { seats.add_all(it) }
+  }
+
+  seats
+}
+
 pub type Roster {
   // A worker's seat is its number in an audience. Seats are used again, to stay low.
   pub readonly seats: Map<WorkerId, Size> = Map(),
   pub readonly seated: List<WorkerId?> = [],
-  holders: Map<Feature, BitSet> = Map(),
+  holders: Holders = Holders {},
   pub readonly offers: ProofOnly<SpecMap<WorkerId, Offer>> = proof_only(SpecMap()),
 }
   // Each worker has a seat of its own.
@@ -41,23 +112,34 @@ pub type Roster {
   // A feature's holders are exactly the workers that have it.
   claim every feature: Feature {
     every seat: Size {
-      holds(@holders, feature, seat) == (@offer_at(seat) is some(it) and has_feature(it, feature))
+      @holders.has(feature, seat)
+        == (seat < @seated.size
+          and @seated[seat] is some(worker)
+          and @offers.get(worker) is some(offer)
+          and has_feature(offer, feature))
     }
   }
 
-spec fn holds(holders: Map<Feature, BitSet>, feature: Feature, seat: Size) -> Bool {
-  holders.get(feature) is some(seats) and seats.has(seat)
+spec fn Roster.offer_at(self, seat: Size) -> Offer? {
+  if @seated.get(seat) is some(some(worker)) { @offers.get(worker) } else { none }
 }
 
-pub spec fn Roster.offer_at(self, seat: Size) -> Offer? {
-  if @seated.get(seat) is some(some(worker)) { @offers.get(worker) } else { none }
+pub spec fn Roster.suits(self, seat: Size, need: Need) -> Bool {
+  opaque
+  seat < @seated.size
+    and @seated[seat] is some(worker)
+    and @offers.get(worker) is some(offer)
+    and satisfies(offer, need)
 }
 
 // The audience is exactly the workers that suit the need.
 pub spec fn Roster.is_audience(self, audience: Audience, need: Need) -> Bool {
-  every seat: Size {
-    audience.has(seat) == (@offer_at(seat) is some(offer) and satisfies(offer, need))
-  }
+  every seat: Size { audience.has(seat) == @suits(seat, need) }
+}
+
+// It knows of just these workers, and what each offers.
+pub spec fn Roster.knows(self, workers: Map<WorkerId, Worker>) -> Bool {
+  every id: WorkerId { identical(@offers.get(id), workers.get(id)?.offer) }
 }
 
 pub fn Roster.new() -> Roster {
@@ -70,9 +152,10 @@ pub fn Roster.new() -> Roster {
 pub fn Roster.add(edit self, worker: WorkerId, offer: Offer) -> Size {
   proved require not @offers.has(worker)
   claim identical(@offers, (old @offers).with_entry(worker, offer))
-  claim (old self).offer_at(result) is none and identical(@offer_at(result), some(offer))
-  claim every other: Size {
-    other == result or identical(@offer_at(other), (old self).offer_at(other))
+  claim every need: Need {
+    every it: Size {
+      @suits(it, need) == ((it == result and satisfies(offer, need)) or (old self).suits(it, need))
+    }
   }
 
   seat = @seated.find(none) else @seated.size
@@ -80,7 +163,7 @@ pub fn Roster.add(edit self, worker: WorkerId, offer: Offer) -> Size {
   @seated[seat] = worker
   @seats[worker] = seat
   @offers = proof_only(@offers.with_entry(worker, offer))
-  for feature in take features_of(offer) { @holders.get_or_insert(feature, BitSet.new()).add(seat) }
+  @holders.add(features_of(offer), seat)
   seat
 }
 
@@ -88,48 +171,53 @@ pub fn Roster.add(edit self, worker: WorkerId, offer: Offer) -> Size {
 pub fn Roster.remove(edit self, worker: WorkerId, offer: Offer) -> Size {
   proved require identical(@offers.get(worker), some(offer))
   claim identical(@offers, (old @offers).without(worker))
-  claim @offer_at(result) is none
-  claim every other: Size {
-    other == result or identical(@offer_at(other), (old self).offer_at(other))
+  claim every need: Need {
+    every it: Size {
+      @suits(it, need) == (it != result and (old self).suits(it, need))
+    }
   }
 
   seat = @seats.swap_remove(worker) else never
   @seated[seat] = none
   @offers = proof_only(@offers.without(worker))
-  for feature in features_of(offer) {
-    edit seats = @holders[feature]
-    seats.remove(seat)
-    if seats.is_empty() { @holders.swap_remove(feature) }
-  }
-
+  @holders.remove(features_of(offer), seat)
   seat
 }
 
 pub fn Roster.audience_of(self, need: Need) -> Audience {
   claim @is_audience(result, need)
 
-  var seats = @holders_of(:function(need.function))
-  for condition in need.conditions {
-    match condition {
-      :one_of(choice) => seats.retain_all(@holders_of_any(choice))
-      :none_of(choice) => seats.remove_all(@holders_of_any(choice))
-      :present(it) => seats.retain_all(@holders_of(:label(it.label)))
-      :absent(it) => seats.remove_all(@holders_of(:label(it.label)))
+  var seats = @holders.of_feature(:function(need.function))
+  for at, condition in need.conditions {
+    invariant every seat: Size {
+      seats.has(seat)
+        == (@offer_at(seat) is some(offer)
+          and offer.functions.has(need.function)
+          and every it in need.conditions[..at] { meets(offer.labels, it) })
     }
+
+    @narrow(edit seats, condition)
   }
 
   Audience.of(seats)
 }
 
-fn Roster.holders_of(self, feature: Feature) -> BitSet { @holders.get(feature) else BitSet.new() }
-
-fn Roster.holders_of_any(self, choice: Choice) -> BitSet {
-  var seats = BitSet.new()
-  for value in choice.values {
-    if @holders.get(:value(choice.label, value)) is some(it) { seats.add_all(it) }
+// Keeps the seats whose workers meet a condition.
+fn Roster.narrow(self, edit seats: BitSet, condition: Condition) {
+  claim every seat: Size {
+    if @offer_at(seat) is some(offer) {
+      seats.has(seat) == ((old seats).has(seat) and meets(offer.labels, condition))
+    } else {
+      (old seats).has(seat) or not seats.has(seat)
+    }
   }
 
-  seats
+  match condition {
+    :one_of(choice) => seats.retain_all(@holders.of_any(choice))
+    :none_of(choice) => seats.remove_all(@holders.of_any(choice))
+    :present(it) => seats.retain_all(@holders.of_feature(:label(it.label)))
+    :absent(it) => seats.remove_all(@holders.of_feature(:label(it.label)))
+  }
 }
 
 test "a worker that leaves takes its features with it" {
@@ -137,5 +225,5 @@ test "a worker that leaves takes its features with it" {
   var roster = Roster.new()
   for n in 0..2 { _ = roster.add(WorkerId(n), offer) }
   for n in 0..2 { _ = roster.remove(WorkerId(n), offer) }
-  expect roster.holders.is_empty()
+  expect roster.holders.seats.is_empty()
 }
