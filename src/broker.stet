@@ -5,8 +5,8 @@ import server/config
 import ./backlog { Backlog }
 import ./client { is_next_message }
 import ./ledger {
-  ClientId, Ledger, WorkerId, asks_the_same, first_deadline_changed, has_progress, has_same_calls,
-  has_same_offers, is_as_requested, is_job_for, is_told_ending,
+  ClientId, Ledger, WorkerId, answer_size, asks_the_same, first_deadline_changed, has_progress,
+  has_same_calls, has_same_offers, is_as_requested, is_job_for, is_told_ending,
 }
 import ./matching { Offer, satisfies }
 import ./placement { agree, fill, is_ranked, is_settled, place }
@@ -53,6 +53,17 @@ pub type Broker {
   claim agree(@ledger, @backlog, []) and is_ranked(@ledger, @ranking)
   claim is_settled(@ledger, @backlog, none)
 
+  // A client is only dropped when a reply or an answer finds it too far behind.
+  claim every pub method except [remove_client, submit, reject, finish] {
+    every id, _ in (old @ledger).clients { @ledger.clients.has(id) }
+  }
+
+// Every other client is still there, with all of its calls.
+spec fn spares_all_but(ledger: Ledger, was: Ledger, client: ClientId) -> Bool {
+  (every id, _ in was.clients { id == client or ledger.clients.has(id) })
+    and every id, call in was.calls { call.client == client or ledger.calls.has(id) }
+}
+
 // In any state of the broker, no call waits while a worker that suits it has a free slot.
 pub proof fn no_call_waits_needlessly(broker: Broker, call_id: CallId, worker_id: WorkerId) {
   claim if broker.ledger.calls.get(call_id) is some(call)
@@ -73,6 +84,7 @@ pub fn Broker.add_client(edit self) -> ClientId { @ledger.add_client() }
 pub fn Broker.abandon_calls(edit self, id: ClientId) {
   claim @ledger.clients.has(id) == (old @ledger).clients.has(id)
   claim every call, it in @ledger.calls { it.client != id and (old @ledger).calls.has(call) }
+  claim spares_all_but(@ledger, old @ledger, id)
 
   client = @ledger.clients.get(id) else return
   calls = client.open.values().sorted()
@@ -81,7 +93,7 @@ pub fn Broker.abandon_calls(edit self, id: ClientId) {
   }
 
   for at, call in calls {
-    invariant @ledger.clients.has(id)
+    invariant @ledger.clients.has(id) and spares_all_but(@ledger, old @ledger, id)
     invariant every later in calls[at..] { @ledger.calls.has(later) }
     invariant every other, it in @ledger.calls {
       (old @ledger).calls.has(other) and (it.client != id or calls[at..].has(other))
@@ -93,6 +105,8 @@ pub fn Broker.abandon_calls(edit self, id: ClientId) {
 }
 
 pub fn Broker.remove_client(edit self, id: ClientId) {
+  claim spares_all_but(@ledger, old @ledger, id)
+
   if not @ledger.clients.has(id) { return }
   @abandon_calls(id)
   @ledger.remove_client(id)
@@ -153,6 +167,12 @@ fn Broker.check_can_call(edit self, id: ClientId, tag: Tag) fails Fault {
 // Its connection learns of that the next time that it reads or writes a message.
 fn Broker.remove_if_too_far_behind(edit self, id: ClientId) {
   claim identical(self, old self) or not @ledger.clients.has(id)
+  claim spares_all_but(@ledger, old @ledger, id)
+  claim identical(self, old self)
+    or ((old @ledger).clients.get(id) is some(was)
+      and (was.outbox.bytes > @quotas.unread_bytes
+        or (was.outbox.bytes > @quotas.lagging_bytes
+          and config.has_memory_for_growth returned false)))
   claim every call, _ in @ledger.calls { (old @ledger).calls.has(call) }
 
   unread = (@ledger.clients.get(id) else return).outbox.bytes
@@ -241,11 +261,27 @@ pub fn Broker.pass_progress(edit self, worker: WorkerId, take report: Report) {
 }
 
 pub fn Broker.finish(edit self, worker: WorkerId, job: CallId, take ending: Ending) {
-  // The call's client is told how the job ended, unless it's dropped for not reading.
-  claim if (old @ledger).calls.get(job) is some(call)
-      and call.stage == :running(worker)
-      and @ledger.clients.get(call.client) is some(caller) {
-    is_told_ending(caller, call, old ending)
+  // The call's client is told how the job ended, unless that would leave it too much unread.
+  claim if (old @ledger).calls.get(job) is some(call) and call.stage == :running(worker) {
+    unread = (old @ledger).clients[call.client].outbox.bytes + answer_size(call, old ending)
+    if @ledger.clients.get(call.client) is some(caller) {
+      is_told_ending(caller, call, old ending)
+    } else {
+      unread > @quotas.unread_bytes
+        or (unread > @quotas.lagging_bytes and config.has_memory_for_growth returned false)
+    }
+  }
+
+  // No other call ends, unless it goes with that client.
+  spec own = (old @ledger).calls.get(job)
+  claim every id, was in (old @ledger).calls {
+    @ledger.calls.has(id)
+      or (own?.stage == :running(worker)
+        and (id == job or (own?.client == was.client and not @ledger.clients.has(was.client))))
+  }
+
+  claim every id, _ in (old @ledger).clients {
+    @ledger.clients.has(id) or (own?.stage == :running(worker) and own?.client == id)
   }
 
   @check_is_registered(worker)
@@ -253,6 +289,13 @@ pub fn Broker.finish(edit self, worker: WorkerId, job: CallId, take ending: Endi
   client = @ledger.calls.get(job)?.client
   @ledger.finish(worker, job, ending)
   fill(edit @ledger, edit @backlog, worker)
+
+  // So far, only the job's own call has ended.
+  prove own is none or own?.stage == :running(worker)
+  prove every id, was in (old @ledger).calls {
+    id == job or @ledger.calls.get(id)?.client == was.client
+  }
+
   if client is some(id) { @remove_if_too_far_behind(id) }
 }
 

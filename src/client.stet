@@ -3,6 +3,7 @@ import ./protocol { Answer, CallId, CallRef, Progress, Tag, ToClient }
 
 // Messages in the order that they're to be sent.
 pub type Outbox { pub readonly messages: Deque<ToClient> = Deque(), pub readonly bytes: i128 = 0 }
+  claim @bytes == @messages.items().sum(message => message.size())
 
 fn Outbox.push(edit self, take message: ToClient) {
   @bytes += message.size()

@@ -219,6 +219,14 @@ pub spec fn is_told_ending(client: Client, call: Call, ending: Ending) -> Bool {
   }
 }
 
+// The bytes that the answer to a call counts for, until its client reads it.
+pub spec fn answer_size(call: Call, ending: Ending) -> Int {
+  128 + call.tag.size + match ending {
+    :reported(_, value) => if value is some(it) { it.text().size } else { 0 }
+    :spoiled(reason) => reason.size
+  }
+}
+
 // The client's latest message is this progress on the call.
 pub spec fn has_progress(client: Client, call: Call, value: RawJson?) -> Bool {
   client.latest() is some(:progress(sent)) and sent.id == call.tag and identical(sent.value, value)
@@ -566,6 +574,13 @@ pub fn Ledger.finish(edit self, worker_id: WorkerId, id: CallId, take ending: En
   proved require @workers.has(worker_id)
   claim gains_no_room(self, old self, worker_id)
 
+  // No other call changes, and no client is dropped.
+  claim every other: CallId {
+    other == id or identical(@calls.get(other), (old @calls).get(other))
+  }
+
+  claim every client, _ in old @clients { @clients.has(client) }
+
   // No other job gives up its slot.
   claim every holder, was in old @workers {
     every job in was.running {
@@ -577,6 +592,8 @@ pub fn Ledger.finish(edit self, worker_id: WorkerId, id: CallId, take ending: En
   // Otherwise no client hears of it.
   claim if (old @calls).get(id) is some(call) and call.stage == :running(worker_id) {
     is_told_ending(@clients[call.client], call, old ending)
+      and @clients[call.client].outbox.bytes
+        == (old @clients)[call.client].outbox.bytes + answer_size(call, old ending)
   } else {
     identical(@clients, old @clients)
   }
@@ -618,6 +635,9 @@ pub fn Ledger.close(
   spec was = (old @calls)[id]
   claim is_answered(@clients[was.client], was, status, old value, old reason)
   claim was.attempts == @dispatched.count_of(id)
+  claim @clients[was.client].latest() is some(message)
+    and @clients[was.client].outbox.bytes
+      == (old @clients)[was.client].outbox.bytes + message.size()
 
   call = @calls.swap_remove(id) else never
   _ = @deadlines.remove((call.deadline, id))

@@ -301,6 +301,19 @@ test "a call that was canceled isn't retried, and is uncertain unless it's safe"
   })
 }
 
+test "a client that reads everything gets each answer, and stays connected" with scenarios {
+  with_broker(() => {
+    register("w", "'functions':['add'],'slots':2")
+    for tag in ["a", "b"] { expect send("c", call(tag)) == [] }
+    [a, b] = job_numbers(receive("w")) else panic("expected two jobs")
+    expect send("w", message("done", "'job':{a},'value':1")) == []
+    expect receive("c") == [answer("a", "done", 1, ",'value':1")]
+    expect send("w", message("failed", "'job':{b},'value':2")) == []
+    expect receive("c") == [answer("b", "failed", 1, ",'value':2")]
+    expect send("c", `{"type":"ping"}`) == [`{"type":"pong"}`]
+  })
+}
+
 test "a worker's last answer counts, though its connection ends straight after" with scenarios {
   with_broker(() => {
     register("w")
