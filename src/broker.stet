@@ -6,7 +6,7 @@ import ./backlog { Backlog }
 import ./client { is_next_message }
 import ./ledger {
   ClientId, Ledger, WorkerId, answer_size, asks_the_same, first_deadline_changed, has_progress,
-  has_same_calls, has_same_offers, is_as_requested, is_job_for, is_told_ending,
+  has_same_calls, has_same_offers, is_as_requested, is_job_for, is_told_ending, is_told_uncertain,
 }
 import ./matching { Offer, satisfies }
 import ./placement { agree, fill, is_ranked, is_settled, place }
@@ -235,6 +235,13 @@ pub fn Broker.remove_worker(edit self, id: WorkerId) {
   // A call that's still wanted survives, unless this worker was sent it and it's unsafe to repeat.
   claim every call, was in (old @ledger).calls {
     @ledger.calls.has(call) or (was.stage == :running(id) and (not was.is_safe or was.is_canceled))
+  }
+
+  // If it's unsafe and this worker was sent it, it's uncertain, even if it had been canceled.
+  claim every _, was in (old @ledger).calls {
+    if was.stage == :running(id) and not was.is_safe {
+      is_told_uncertain(@ledger, old @ledger, was)
+    }
   }
 
   // No call is left with a worker that has gone.

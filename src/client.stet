@@ -55,6 +55,14 @@ pub spec fn answers_to(tag: Tag, messages: [ToClient]) -> Int {
   messages.count(message => message is :answer(answer) and answer.id == tag)
 }
 
+// How many `uncertain` answers to a tag are in its outbox.
+pub spec fn Client.times_uncertain(self, tag: Tag) -> Int {
+  opaque
+  @outbox.messages.items().count(message => {
+    message is :answer(answer) and answer.id == tag and answer.status is :uncertain
+  })
+}
+
 pub fn Client.new() -> Client { Client {} }
 
 pub fn Client.open_call(edit self, tag: Tag, call: CallId, request_size: Size) {
@@ -83,6 +91,7 @@ pub fn Client.tell_progress(edit self, take progress: Progress) {
 
 pub fn Client.tell_retrying(edit self, tag: Tag) {
   proved require @open.has(tag)
+  claim every it: Tag { @times_uncertain(it) == (old self).times_uncertain(it) }
 
   @outbox.push(:retrying(CallRef { id: tag }))
 }
@@ -90,6 +99,11 @@ pub fn Client.tell_retrying(edit self, tag: Tag) {
 pub fn Client.answer(edit self, take answer: Answer, request_size: Size) {
   proved require @open.has(answer.id)
   proved require answer.status is not :rejected or answer.attempts == 0
+  claim every tag: Tag {
+    @times_uncertain(tag)
+      == (old self).times_uncertain(tag)
+        + if old answer.id == tag and old answer.status is :uncertain { 1 } else { 0 }
+  }
 
   @open.swap_remove(answer.id)
   @open_bytes -= request_size

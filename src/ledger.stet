@@ -219,6 +219,24 @@ pub spec fn is_told_ending(client: Client, call: Call, ending: Ending) -> Bool {
   }
 }
 
+spec fn Ledger.times_uncertain(self, client: ClientId, tag: Tag) -> Int {
+  if @clients.get(client) is some(it) { it.times_uncertain(tag) } else { 0 }
+}
+
+// Since the ledger was `was`, the call's client has been told that it's uncertain. An earlier call
+// may have had the same tag, so this counts such answers.
+pub spec fn is_told_uncertain(ledger: Ledger, was: Ledger, call: Call) -> Bool {
+  ledger.times_uncertain(call.client, call.tag) > was.times_uncertain(call.client, call.tag)
+}
+
+spec fn keeps_uncertain_answers(ledger: Ledger, was: Ledger) -> Bool {
+  every id: ClientId {
+    every tag: Tag {
+      ledger.times_uncertain(id, tag) >= was.times_uncertain(id, tag)
+    }
+  }
+}
+
 // The bytes that the answer to a call counts for, until its client reads it.
 pub spec fn answer_size(call: Call, ending: Ending) -> Int {
   128 + call.tag.size + match ending {
@@ -281,6 +299,11 @@ pub fn Ledger.remove_worker(edit self, id: WorkerId) -> List<CallId> {
     @calls.has(other) or (was.stage == :running(id) and (not was.is_safe or was.is_canceled))
   }
 
+  // Nobody knows how an unsafe call ended, even if its client had canceled it.
+  claim every _, was in old @calls {
+    if was.stage == :running(id) and not was.is_safe { is_told_uncertain(self, old self, was) }
+  }
+
   // The result has each call that has begun to wait, once and oldest first.
   claim every j in 0..result.size {
     every i in 0..j { result[i] < result[j] }
@@ -316,6 +339,13 @@ pub fn Ledger.remove_worker(edit self, id: WorkerId) -> List<CallId> {
     }
 
     invariant every other, call in @calls { (worker_of(call) == id) == jobs[at..].has(other) }
+    invariant keeps_uncertain_answers(self, old self)
+    invariant every other, was in old @calls {
+      if was.stage == :running(id) and not was.is_safe {
+        identical(@calls.get(other), some(was)) or is_told_uncertain(self, old self, was)
+      }
+    }
+
     invariant has_same_offers(self, old self) and gains_no_room(self, old self, id)
     invariant every j in 0..waiting.size {
       every i in 0..j { waiting[i] < waiting[j] }
@@ -359,9 +389,10 @@ fn Ledger.recover(edit self, id: CallId) -> Bool {
     not @calls.has(id) and was.stage is :running(_) and (not was.is_safe or was.is_canceled)
   }
 
-  // Nobody knows how an unsafe call ended, even if its client had canceled it.
-  claim if not result and not was.is_safe {
+  claim keeps_uncertain_answers(self, old self)
+  claim if was.stage is :running(_) and not was.is_safe {
     is_answered(@clients[was.client], was, :uncertain, none, none)
+      and is_told_uncertain(self, old self, was)
   }
 
   claim every other: CallId {
@@ -378,6 +409,7 @@ fn Ledger.take_back(edit self, id: CallId) {
   proved require @calls.get(id) is some(lost) and (lost.is_safe or lost.attempts == 0)
   claim has_same_offers(self, old self)
     and gains_no_room(self, old self, worker_of((old @calls)[id]))
+  claim keeps_uncertain_answers(self, old self)
   claim @calls.has(id) and identical(@calls[id], Call { ..(old @calls)[id], stage: :waiting })
   claim every other: CallId {
     other == id or identical(@calls.get(other), (old @calls).get(other))
@@ -635,6 +667,8 @@ pub fn Ledger.close(
   spec was = (old @calls)[id]
   claim is_answered(@clients[was.client], was, status, old value, old reason)
   claim was.attempts == @dispatched.count_of(id)
+  claim keeps_uncertain_answers(self, old self)
+  claim if status is :uncertain { is_told_uncertain(self, old self, was) }
   claim @clients[was.client].latest() is some(message)
     and @clients[was.client].outbox.bytes
       == (old @clients)[was.client].outbox.bytes + message.size()

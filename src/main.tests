@@ -301,6 +301,18 @@ test "a call that was canceled isn't retried, and is uncertain unless it's safe"
   })
 }
 
+test "a canceled unsafe call is uncertain if its worker leaves without ending it" with scenarios {
+  with_broker(() => {
+    register("w")
+    _ = send("c", call("a"))
+    job = receive_job("w")
+    expect send("c", message("cancel", "'id':'a'")) == []
+    expect receive("w") == [message("cancel", "'job':{job}")]
+    close("w")
+    expect receive("c") == [answer("a", "uncertain", 1)]
+  })
+}
+
 test "a client that reads everything gets each answer, and stays connected" with scenarios {
   with_broker(() => {
     register("w", "'functions':['add'],'slots':2")
