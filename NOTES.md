@@ -1,22 +1,12 @@
 # Notes
 
 ## Open questions
-- **Who may connect?** The spec names no sign-in, so anyone who reaches the port may call any
-  function, or register as a worker and so see others' arguments. Listen on a private network.
-- **Should retries stop before the deadline?** The spec gives no limit, so a safe call is retried
-  until its deadline, even if it's what crashes each worker. Its client is told of every retry, and
-  can cancel.
-- **May a rare worker be kept idle?** We decided not. It gets a common call when no commoner worker
-  is free, so a rare call may then wait for a slot.
-- **Should a worker be able to retire?** The spec has no way to stop new jobs while finishing old
-  ones, so a worker that's restarted under load makes the unsafe calls that it was just sent uncertain.
-- **Should a slow client's calls be held back?** They aren't, because of rule 6. So a client that reads
-  steadily, but slower than its answers come, is dropped at 256 MiB and loses them, despite rule 1.
-- **Should every label count as an ability?** Each does, even one that no call asks for. So a plain
-  worker with a `host` label of its own is saved ahead of two GPU workers that have no such label.
+None.
 
 ## Rules that must always hold
-1. Every call from a connected client gets exactly one final answer, and nothing after it.
+1. Every call from a connected client gets exactly one final answer, and nothing after it. There's no
+   exception: a client that can't be answered, even at the memory limit, is disconnected, and never
+   left connected and waiting.
 2. A call that isn't marked safe to repeat never reaches a second worker.
 3. A worker never holds more unanswered jobs than it has slots.
 4. A worker never gets a call for a function that it doesn't offer, or whose conditions it fails.
@@ -26,6 +16,19 @@
 8. My call is only `done` or `failed` if I get the value that its worker sent.
 
 ## Other rules
+- There's no sign-in. Anyone who reaches the port may call any function, or register as a worker and
+  so see others' arguments.
+- A rare worker isn't kept idle. It gets a common call when no commoner worker is free, so a rare call
+  may then wait for a slot.
+- Every label counts as an ability, even one that no call asks for.
+- A worker that ignores a cancel keeps that slot taken, for as long as it stays connected.
+- For now, retries have no limit. A safe call is retried until its deadline, even if it's what crashes
+  each worker.
+- For now, a worker can't retire. One that's restarted under load makes the unsafe calls that it was
+  just sent uncertain.
+- Losing a worker makes deadlines about a second late at most, even if it held 100,000 jobs. Very long
+  conditions add to that, by about 2 s if each of those jobs lists 100 values.
+- The broker's lines may be 2 KiB over 1 MiB. JSON that repeats a name is refused.
 - A client that leaves has its waiting calls dropped, and its running jobs canceled.
 - An unknown field is an error. A malformed call whose id can be read is `rejected`, and a spoiled
   report costs only its job. Any other bad line, or a call with an open call's id, ends the connection.
@@ -48,8 +51,8 @@
   of up to 100 values. A worker has 1 to 1,000 functions, up to 100 labels, and 1 to 100,000 slots.
 - A client may have 100,000 open calls, of 256 MiB in all. Calls past that are `rejected`, as they are
   when the broker is short of memory.
-- A client with over 4 MiB unread misses progress. It's disconnected, and loses its unread answers, at
-  256 MiB, or at 4 MiB if the broker is short of memory.
+- A slow client's calls aren't held back. With over 4 MiB unread it misses progress. It's disconnected,
+  and loses its unread answers, at 256 MiB, or at 4 MiB if the broker is short of memory.
 - A connection is closed if it takes 60 s to begin its first line. A client is also closed if it stalls
   for 60 s partway through a line, or reads nothing that it's sent for 60 s. For a worker, both of
   those are its `max_silence_ms`.

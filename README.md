@@ -53,6 +53,9 @@ it was sent to. **If that's 0, the call didn't run. Otherwise it may have, whate
 | `uncertain` | It was sent to a worker, and how it ended isn't known: the worker was lost, or see the `reason` |
 | `rejected` | The broker didn't run it, for the `reason` given: it's malformed or over a quota, or the connection is ending |
 
+The broker doesn't hold calls back for a client that reads slowly, and disconnects one that has
+256 MiB unread. If your answers may come faster than you read them, keep fewer calls open.
+
 ### Workers
 
     {"type":"register","functions":["count"],"labels":{"region":"eu"},"slots":2,"max_silence_ms":30000}
@@ -84,6 +87,9 @@ A call goes to the free, suitable worker that's easiest to spare: the one whose 
 label value is shared by the most workers, and then its next rarest. Between equals, it goes to the
 one with the most free slots. If none is free or connected, the call waits until its deadline. A
 slot that comes free goes to the waiting call that the fewest workers suit, and then to the oldest.
+
+Every label counts, even one that no call asks for. A worker that alone has a `host` label looks
+rarer than two that share a GPU label, so give a label such as `host` to every worker or to none.
 
 ### When a worker is lost
 

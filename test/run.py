@@ -416,6 +416,31 @@ def unfinished_lines_fill_memory():
             client.close()
 
 
+def at_the_memory_limit():
+    """Each client is answered or disconnected. One that's left waiting times this out."""
+    with broker(memory="200M"):
+        hog = Peer()
+        hog.send(*(call(n, "nobody", args="x" * 1_000_000) for n in range(85)))
+        hog.sync()
+        clients = [Peer() for _ in range(400)]
+        for client in clients:
+            client.send(call("a", "nobody", timeout_ms=2000))
+
+        def send_part_of_a_line(client):
+            with contextlib.suppress(ConnectionError):
+                client.socket.sendall(b" " * 1_000_000)
+
+        for client in clients[100:]:
+            in_background(send_part_of_a_line, client)
+        for client in clients:
+            with contextlib.suppress(ConnectionError):
+                for message in iter(client.receive, None):
+                    if message["type"] == "answer":
+                        break
+        for client in [hog, *clients]:
+            client.close()
+
+
 def shutdown():
     with broker() as process:
         client = Peer()
@@ -445,6 +470,7 @@ for check in [
     calls_fill_memory,
     answers_fill_memory,
     unfinished_lines_fill_memory,
+    at_the_memory_limit,
     shutdown,
 ]:
     start = time.monotonic()
