@@ -107,18 +107,22 @@ every order of events:
 - A call that a client has made is either open with no answer, or has exactly one. Progress is only
   added for an open call. Until a client leaves or is dropped, the messages that are queued for it
   are handed over in order, and none is lost or changed.
+- Until its session ends, a client is kept if it's within both of the limits on unread bytes.
 - A call is opened if its id is free, its client is within its quotas, and memory isn't short.
-- A call that isn't marked safe is handed to a worker at most once. If it's ended because that worker
-  is lost, it's `uncertain`. A lost worker never ends a safe call that's still wanted, or one that it
-  wasn't handed.
+- A call that isn't marked safe is handed to a worker at most once. If that worker is lost while the
+  call is open, it's `uncertain`, even if it had been canceled. A lost worker never ends a safe call
+  that's still wanted, or one that it wasn't handed.
 - A worker is only handed a job if it offers the function, meets the conditions, and has fewer
   unanswered jobs than slots.
 - When an open call is answered, `attempts` is the number of times that it was handed to a worker,
   and it's only `rejected` if that's 0.
 - A job has its own call's function and arguments. Its `timeout_ms` is the time that's left, to
   within a millisecond, and is never 0.
-- When a worker ends an open call's job, the client is given that status and value, unless it's
-  dropped for not reading. It's given the values of progress too, unless it's lagging.
+- When a worker ends an open call's job, the client is given that status and value, or for a spoiled
+  ending, `uncertain` with the reason and no value. It's given the values of progress too, unless it's
+  lagging. It's only dropped instead if the answer would take it past a limit on unread bytes.
+- A worker's ending, spoiled or not, ends no other call, unless that client is dropped with its calls.
+  If the worker doesn't hold the job, it ends none.
 - A call's deadline is the one that was asked for, and never moves. A check of the deadlines ends
   every overdue call, and no other.
 - No call waits while a worker that suits it has a free slot, and a call that has a slot has been
@@ -134,14 +138,16 @@ show that a loop ends, that memory lasts, or that a library never panics.
 These are **only tested**:
 
 - Reading and writing the messages, their size limits, and that neither direction holds up the other.
+- Recognizing a spoiled report, and that no part of a long one is kept or taken for a message.
 - Noticing a lost or stalled peer, answering a client's calls before its connection is ended, the
   timer that checks the deadlines, and shutdown.
-- Counting the bytes for the quotas, and refusing or dropping a client that's past one.
+- Counting the bytes of open calls, and refusing or dropping a client that's past a quota.
 - Cancellation, the `retrying` message, and an answer's status where the list above doesn't give it.
-- Which worker a call gets, which call a free slot gets, and that a long backlog doesn't slow that.
+- Which worker a call gets, which call a free slot gets, and that neither a long backlog nor the
+  loss of a big worker slows that.
 
 The tests compare the broker with a plain model, run it on a simulated network, and run the built
-program with 100,000 open calls, with little memory, and with workers that keep dying.
+program with 100,000 open calls, with 6,000 workers, with little memory, and with workers that keep dying.
 
 One thing is **checked as it runs**: that a worker's id isn't used after its session has ended. If it
 were, the process would stop, and so close every connection.

@@ -57,6 +57,16 @@ pub type Broker {
   claim every pub method except [remove_client, submit, reject, finish] {
     every id, _ in (old @ledger).clients { @ledger.clients.has(id) }
   }
+  claim every pub method except [remove_client, finish] {
+    keeps_readers(@ledger, old @ledger, @quotas)
+  }
+
+// Every client that was within both limits on unread bytes is still there.
+spec fn keeps_readers(ledger: Ledger, was: Ledger, quotas: Quotas) -> Bool {
+  every id, client in was.clients {
+    ledger.clients.has(id) or client.outbox.bytes > min(quotas.lagging_bytes, quotas.unread_bytes)
+  }
+}
 
 // Every other client is still there, with all of its calls.
 spec fn spares_all_but(ledger: Ledger, was: Ledger, client: ClientId) -> Bool {
@@ -138,6 +148,7 @@ pub fn Broker.submit(edit self, client: ClientId, request: Request, size: Size, 
   @check_can_call(client, request.id)
   if @refusal(client, size) is some(reason) { return @ledger.reject(client, request.id, reason) }
   call = @ledger.open(client, request, size, now)
+  prove @ledger.clients[client].open.has(request.id)
   place(edit @ledger, edit @backlog, edit @ranking, [call])
 }
 
@@ -156,6 +167,7 @@ fn Broker.check_can_call(edit self, id: ClientId, tag: Tag) fails Fault {
   }
 
   claim every call, _ in @ledger.calls { (old @ledger).calls.has(call) }
+  claim keeps_readers(@ledger, old @ledger, @quotas)
 
   @remove_if_too_far_behind(id)
   client = @ledger.clients.get(id) else fail fell_behind
