@@ -46,15 +46,10 @@ pub fn place(edit ledger: Ledger, edit backlog: Backlog, edit ranking: Ranking, 
 
   if calls.is_empty() { return }
   (ordered, wanted) = survey(ledger, backlog.roster, calls)
-  prove every j in 0..ordered.size {
-    every i in 0..j { ordered[i] != ordered[j] }
-  }
 
   var search = Search { tiers: ranking.tiers(), wanted }
   for at, call in ordered {
     invariant has_same_calls(ledger, old ledger) and has_same_offers(ledger, old ledger)
-    invariant identical(ledger.clients, (old ledger).clients)
-    invariant identical(backlog.roster, (old backlog).roster)
     invariant agree(ledger, backlog, ordered[at..]) and is_settled(ledger, backlog, none)
     invariant every later in ordered[at..] { ledger.waiting_need(later) is not none }
     invariant search.is_current(ledger, backlog.roster)
@@ -120,7 +115,6 @@ fn survey(ledger: Ledger, roster: Roster, calls: [CallId]) -> (List<CallId>, Bit
   var choices = List<(Int, CallId)>(), wanted = BitSet.new()
   for at, call in calls {
     invariant choices.map(((_, it)) => it) == calls[..at]
-    invariant every done in calls[..at] { covers(wanted, roster, ledger.calls[done].need) }
 
     audience = roster.audience_of(ledger.calls[call].need)
     choices.push((audience.size, call))

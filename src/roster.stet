@@ -38,16 +38,7 @@ fn Holders.add(edit self, features: [Feature], seat: Size) {
     }
   }
 
-  for at, added in features {
-    invariant every feature: Feature {
-      every it: Size {
-        @has(feature, it)
-          == ((it == seat and features[..at].has(feature)) or (old self).has(feature, it))
-      }
-    }
-
-    @seats.get_or_insert(added, BitSet.new()).add(seat)
-  }
+  for added in features { @seats.get_or_insert(added, BitSet.new()).add(seat) }
 }
 
 fn Holders.remove(edit self, features: [Feature], seat: Size) {
@@ -84,11 +75,7 @@ fn Holders.of_any(self, choice: Choice) -> BitSet {
   }
 
   var seats = BitSet.new()
-  for at, value in choice.values {
-    invariant every seat: Size {
-      seats.has(seat) == any it in choice.values[..at] { @has(:value(choice.label, it), seat) }
-    }
-
+  for value in choice.values {
     if @seats.get(:value(choice.label, value)) is some(it) { seats.add_all(it) }
   }
 

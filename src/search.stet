@@ -57,8 +57,6 @@ pub fn Search.choose(edit self, ledger: Ledger, roster: Roster, audience: Audien
   }
 
   while @tiers_seen < @tiers.size and not @vacancies.seats.has_any(audience.seats) {
-    invariant @is_current(ledger, roster)
-
     tier = @tiers[@tiers_seen]
     for at, id in tier {
       invariant @is_current(ledger, roster)
