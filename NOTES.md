@@ -11,9 +11,14 @@ None.
 3. A worker never holds more unanswered jobs than it has slots.
 4. A worker never gets a call for a function that it doesn't offer, or whose conditions it fails.
 5. I'm never told that my call didn't run when it may have.
-6. No call waits while a worker that suits it has a free slot, or stays open past its deadline.
+6. No call waits while a worker that suits it has a free slot, or stays open past its deadline. A
+   retiring worker suits no call.
 7. A spoiled report ends no call but its own, and no part of it is ever taken for another message.
 8. My call is only `done` or `failed` if I get the value that its worker sent.
+9. A worker is sent no job after `retiring`. It's then sent `retired` once, as soon as it holds no job,
+   and never sooner.
+10. A worker's retiring never by itself makes my call `uncertain`, or ends a safe call that I still want.
+11. A worker is never sent two cancels for one job, whatever their causes.
 
 ## Other rules
 - There's no sign-in. Anyone who reaches the port may call any function, or register as a worker and
@@ -24,8 +29,17 @@ None.
 - A worker that ignores a cancel keeps that slot taken, for as long as it stays connected.
 - For now, retries have no limit. A safe call is retried until its deadline, even if it's what crashes
   each worker.
-- For now, a worker can't retire. One that's restarted under load makes the unsafe calls that it was
-  just sent uncertain.
+- A retiring worker doesn't count toward how rare an ability is, or how many workers suit a call.
+- A call that had a retiring worker's slot, but hadn't left the broker, keeps its place in line. It
+  gets no `retrying`, and isn't charged an attempt.
+- The end of a grace only sends cancels, and ends no call. A further `retire` can bring it sooner, but
+  never later.
+- A retiring worker's `canceled` hands a safe call back to be retried, unless its client has canceled
+  it. A spoiled ending never does.
+- A `grace_ms` of `null`, or of 2^63 or more, is malformed, as such a `max_silence_ms` is.
+- A worker that has retired still has to ping, or it's disconnected for its silence.
+- Retiring a worker that holds 100,000 jobs, ending its grace and taking them all back make other
+  deadlines about a second late at most.
 - Losing a worker makes deadlines about a second late at most, even if it held 100,000 jobs. Very long
   conditions add to that, by about 2 s if each of those jobs lists 100 values.
 - The broker's lines may be 2 KiB over 1 MiB. JSON that repeats a name is refused.
