@@ -9,7 +9,7 @@ import ./ledger {
   has_same_calls, has_same_offers, is_as_requested, is_job_for, is_told_ending, is_told_uncertain,
 }
 import ./matching { Offer, satisfies }
-import ./placement { agree, fill, is_ranked, is_settled, place }
+import ./placement { agree, fill, is_ranked, is_settled, place, withdraw }
 import ./protocol { CallId, Ending, Fault, Report, Request, Status, Tag, ToClient, ToWorker }
 import ./rarity { Ranking }
 
@@ -23,6 +23,7 @@ pub shared port Hub = Broker {
   has_for_client,
   next_for_client,
   add_worker,
+  retire,
   remove_worker,
   pass_progress,
   finish,
@@ -79,6 +80,7 @@ pub proof fn no_call_waits_needlessly(broker: Broker, call_id: CallId, worker_id
   claim if broker.ledger.calls.get(call_id) is some(call)
       and broker.ledger.workers.get(worker_id) is some(worker)
       and call.stage is :waiting
+      and worker.phase is :serving
       and satisfies(worker.offer, call.need) {
     worker.reserved.size + worker.running.size == worker.offer.slots
   }
@@ -243,6 +245,15 @@ pub fn Broker.add_worker(edit self, offer: Offer) -> WorkerId {
   id
 }
 
+// Gives a worker no more calls, and finds others for those that it hasn't been sent.
+pub fn Broker.retire(edit self, id: WorkerId) {
+  @check_is_registered(id)
+  if not @ledger.workers[id].is_serving() { return }
+  withdraw(@ledger, edit @backlog, edit @ranking, id)
+  unsent = @ledger.retire(id)
+  place(edit @ledger, edit @backlog, edit @ranking, unsent)
+}
+
 pub fn Broker.remove_worker(edit self, id: WorkerId) {
   // A call that's still wanted survives, unless this worker was sent it and it's unsafe to repeat.
   claim every call, was in (old @ledger).calls {
@@ -260,8 +271,7 @@ pub fn Broker.remove_worker(edit self, id: WorkerId) {
   claim not @ledger.workers.has(id)
 
   if not @ledger.workers.has(id) { return }
-  @backlog.remove_worker(id, @ledger.workers[id].offer)
-  @ranking.remove(id)
+  if @ledger.workers[id].is_serving() { withdraw(@ledger, edit @backlog, edit @ranking, id) }
   lost = @ledger.remove_worker(id)
   place(edit @ledger, edit @backlog, edit @ranking, lost)
 }
@@ -322,7 +332,8 @@ pub fn Broker.has_for_worker(self, id: WorkerId) -> Bool {
   claim result or every _, call in @ledger.calls { call.stage != :reserved(id) }
 
   @check_is_registered(id)
-  not @ledger.workers[id].outbox.is_empty()
+  worker = @ledger.workers[id]
+  not worker.outbox.is_empty() or worker.is_owed_notice()
 }
 
 pub fn Broker.next_for_worker(edit self, id: WorkerId, now: MonotonicTime) -> ToWorker? {

@@ -149,6 +149,42 @@ test "when a lost worker's calls compete for a slot, the one with fewer choices 
   expect broker.work(spare) == ["rare", "a"]
 }
 
+test "a retiring worker doesn't count toward how rare an ability is" {
+  var broker = Broker.new()
+  client = broker.add_client()
+  p = broker.add_worker(offer(["f", "g"]))
+  q = broker.add_worker(offer(["g"]))
+  r = broker.add_worker(offer(["g"]))
+  s = broker.add_worker(offer(["f", "h"]))
+  _ = broker.add_worker(offer(["h"]))
+  for (tag, worker) in [("q", q), ("r", r)] {
+    broker.call(client, tag, "g")
+    expect broker.next_for_worker(worker, start) is some(:run(_))
+  }
+
+  broker.call(client, "a", "f")
+  expect broker.work(p) == ["a"]
+
+  for worker in [q, r] { broker.retire(worker) }
+  broker.call(client, "b", "f")
+  expect broker.work(s) == ["b"]
+}
+
+test "a retiring worker doesn't count toward how many workers suit a waiting call" {
+  var broker = Broker.new()
+  client = broker.add_client()
+  x = broker.add_worker(offer(["f", "g"]))
+  y = broker.add_worker(offer(["g"]))
+  for (tag, function) in [("x", "f"), ("y", "g"), ("p", "g"), ("q", "f")] {
+    broker.call(client, tag, function)
+  }
+
+  expect broker.next_for_worker(y, start) is some(:run(_))
+  retires = each(true, false)
+  if retires { broker.retire(y) }
+  expect broker.work(x) == if retires { ["x", "p", "q"] } else { ["x", "q", "p"] }
+}
+
 // These two sets of workers have the same size, and the same XOR of their ids' hashes.
 test "a call doesn't wait behind one that's for other workers" {
   var broker = Broker.new()

@@ -47,8 +47,12 @@ fn answer_if_lost(call: Call) -> Status? {
 // What a worker has yet to be told. It's skipped if the job has ended by then.
 pub type Order = run(CallId) | cancel(CallId)
 
+// A worker is `serving` until it has `asked` to retire. The last two are what it has been told.
+pub type Phase = serving | asked | retiring | retired
+
 pub type Worker {
   pub readonly offer: Offer,
+  pub readonly phase: Phase = :serving,
   pub readonly reserved: Set<CallId> = Set(),
   // A job stays here until the worker answers, even if its call ends.
   pub readonly running: Set<CallId> = Set(),
@@ -57,7 +61,32 @@ pub type Worker {
   // A call that has a slot is on its way to the worker.
   claim every id in @reserved { @outbox.items().has(:run(id)) }
 
-pub fn Worker.free_slots(self) -> Int { @offer.slots - @reserved.size - @running.size }
+  // A worker that's retiring has no call on its way.
+  claim @phase is :serving or @reserved.is_empty()
+
+pub fn Worker.is_serving(self) -> Bool { @phase is :serving }
+
+pub fn Worker.free_slots(self) -> Int {
+  if @is_serving() { @offer.slots - @reserved.size - @running.size } else { 0 }
+}
+
+// Whether it's time to tell the worker that it's `retiring`, or that it's `retired`. Only its own
+// lines bring that about, so its session is already awake.
+pub fn Worker.is_owed_notice(self) -> Bool {
+  @phase is :asked or (@phase is :retiring and @running.is_empty())
+}
+
+fn Worker.next_notice(edit self) -> ToWorker {
+  proved require @is_owed_notice()
+
+  if @phase is :asked {
+    @phase = :retiring
+    :retiring
+  } else {
+    @phase = :retired
+    :retired
+  }
+}
 
 fn Worker.order(edit self, id: WorkerId, order: Order) {
   @outbox.push_back(order)
@@ -130,8 +159,10 @@ pub type Ledger {
   }
 
   // No other method changes the workers' offers, or which calls are waiting.
-  claim every pub method except [add_worker, remove_worker] { has_same_offers(self, old self) }
-  claim every pub method except [open, assign, close, remove_worker] {
+  claim every pub method except [add_worker, retire, remove_worker] {
+    has_same_offers(self, old self)
+  }
+  claim every pub method except [open, assign, close, retire, remove_worker] {
     every id: CallId { @waiting_need(id) == (old self).waiting_need(id) }
   }
 
@@ -140,6 +171,7 @@ pub type Ledger {
 
 pub spec fn Ledger.has_room(self, id: WorkerId) -> Bool {
   @workers.get(id) is some(worker)
+    and worker.phase is :serving
     and worker.reserved.size + worker.running.size < worker.offer.slots
 }
 
@@ -154,7 +186,10 @@ pub spec fn Ledger.waiting_need(self, id: CallId) -> Need? {
   if @calls.get(id) is some(call) and call.stage is :waiting { call.need } else { none }
 }
 
-pub spec fn Ledger.offer_of(self, id: WorkerId) -> Offer? { @workers.get(id)?.offer }
+// A worker that's retiring offers nothing.
+pub spec fn Ledger.offer_of(self, id: WorkerId) -> Offer? {
+  if @workers.get(id) is some(worker) and worker.phase is :serving { worker.offer } else { none }
+}
 
 pub spec fn has_same_offers(ledger: Ledger, was: Ledger) -> Bool {
   every id: WorkerId { identical(ledger.offer_of(id), was.offer_of(id)) }
@@ -288,6 +323,17 @@ pub fn Ledger.add_worker(edit self, take offer: Offer) -> WorkerId {
   id = WorkerId(@new_id())
   @workers[id] = Worker { offer }
   id
+}
+
+// Gives a worker no more calls. Returns those that had its slots but hadn't been sent, which are
+// now waiting again.
+pub fn Ledger.retire(edit self, id: WorkerId) -> List<CallId> {
+  proved require @offer_of(id) is not none
+
+  unsent = @workers[id].reserved.keys().sorted()
+  for call in unsent { @take_back(call) }
+  @workers[id].phase = :asked
+  unsent
 }
 
 // Returns the calls that the worker held and that are now waiting again.
@@ -544,6 +590,7 @@ pub fn Ledger.next_for_worker(edit self, worker_id: WorkerId, now: MonotonicTime
   }
 
   edit worker = @workers[worker_id]
+  if worker.is_owed_notice() { return worker.next_notice() }
   while worker.outbox.pop_front() is some(order) {
     match order {
       :cancel(id) => if worker.running.has(id) { return :cancel(JobRef { job: id }) }

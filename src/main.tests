@@ -750,3 +750,93 @@ test "a worker is still sent its messages partway through a long report" with sc
     expect receive("w") == [message("cancel", "'job':{b}")]
   })
 }
+
+const retiring: Text = `{"type":"retiring"}`
+const retired: Text = `{"type":"retired"}`
+
+fn retire(worker: Str) -> List<Text> { send(worker, `{"type":"retire"}`) }
+
+// Worker w has the safe call a and the unsafe call b, whose jobs this returns, and a slot to spare.
+fn hold_two_jobs() -> (Int, Int) {
+  register("w", "'functions':['add'],'slots':3")
+  expect send("c", call("a", ",'safe':true") + "\n" + call("b")) == []
+  [a, b] = job_numbers(receive("w")) else panic("expected two jobs")
+  (a, b)
+}
+
+// Registers a worker with one slot, and returns the job that it's sent at once.
+fn register_for_job(worker: Str, attempt: Int, fields: Str = "") -> Int {
+  lines = send(worker, message("register", "'functions':['add'],'slots':1{fields}"))
+  job = only_job(lines[1..])
+  expect json.parse(lines[1]).at("attempt").int() == attempt
+  job
+}
+
+test "a retiring worker gets no new call, and is retired when its jobs have ended" with scenarios {
+  with_broker(() => {
+    (a, b) = hold_two_jobs()
+    expect retire("w") == [retiring]
+    expect send("c", call("c")) == []
+    expect send("w", message("progress", "'job':{a}")) == []
+    expect receive("c") == [message("progress", "'id':'a'")]
+    expect send("w", message("done", "'job':{a},'value':1")) == []
+    expect send("w", message("failed", "'job':{b},'value':2")) == [retired]
+    expect receive("c")
+      == [answer("a", "done", 1, ",'value':1"), answer("b", "failed", 1, ",'value':2")]
+    expect send("w", `{"type":"ping"}`) == [`{"type":"pong"}`]
+    expect retire("w") == []
+
+    expect send("v", message("done", "'job':{register_for_job("v", attempt: 1)}")) == []
+    expect receive("c") == [answer("c", "done", 1)]
+    expect retire("v") == [retiring, retired]
+  })
+}
+
+test "a retiring worker that vanishes or falls silent is lost like any other" with scenarios {
+  with_broker(() => {
+    _ = hold_two_jobs()
+    expect retire("w") == [retiring]
+    if each(true, false) { close("w") } else { wait(30s) }
+    expect_worker_was_lost()
+  })
+}
+
+test "a retiring worker holds the job of a client that has left, until it ends it" with scenarios {
+  with_broker(() => {
+    (a, b) = hold_two_jobs()
+    expect retire("w") == [retiring]
+    close("c")
+    expect receive("w") == [a, b].map(job => message("cancel", "'job':{job}"))
+    expect send("w", message("canceled", "'job':{a}")) == []
+    expect send("w", message("done", "'job':{b},'value':NaN")) == [retired]
+  })
+}
+
+test "a client can't retire" with scenarios {
+  with_broker(() => {
+    expect retire("new") is [error, "closed"] and error.starts_with(`{"type":"error"`)
+    expect send("c", call("a")) == []
+    [last_answer, _, "closed"] = retire("c") else panic("it was accepted")
+    expect last_answer == abandoned("a", "rejected", 0)
+  })
+}
+
+test "a call that hadn't left the broker moves on when its worker retires" with scenarios {
+  with_broker(() => {
+    register("w", "'functions':['add'],'slots':3")
+
+    // The first job doesn't fit in the socket, so the next two never leave the broker.
+    _ = send("c", call("big", ",'args':'{"x".repeat(200_000)}'"))
+    for line in [call("unsafe"), call("safe", ",'safe':true"), call("newer")] {
+      _ = send("c", line)
+    }
+
+    lines = retire("w")
+    expect lines[1..] == [retiring]
+    expect send("w", message("done", "'job':{only_job(lines[..1])}")) == [retired]
+
+    var job = register_for_job("v", attempt: 1)
+    for _ in 0..2 { job = only_job(send("v", message("done", "'job':{job}"))) }
+    expect receive("c") == ["big", "unsafe", "safe"].map(tag => answer(tag, "done", 1))
+  })
+}

@@ -21,6 +21,7 @@ type Step =
   | reconnect_bob
   | join(Skills)
   | vanish(worker: Few)
+  | retire(worker: Few)
   | write_to(worker: Few)
   | write_to_all
   | progress(worker: Few, job: Few)
@@ -43,6 +44,8 @@ data PlainWorker {
   skills: Skills,
   jobs: List<Int> = [],             // the calls that it has been sent and hasn't answered
   to_send: List<(Text, Int)> = [],  // "run" or "cancel", and a call's number
+  is_retiring: Bool = false,
+  notices: Set<Text> = Set(),  // what it has been told about its retiring
 }
 
 data Model {
@@ -63,6 +66,9 @@ fn suits(skills: Skills, ask: Ask) -> Bool {
   }
 }
 
+// The workers that count when a call is placed.
+fn Model.serving(self) -> List<PlainWorker> { @workers.filter(worker => not worker.is_retiring) }
+
 fn Model.free_slots(self, worker: PlainWorker) -> Int {
   worker.skills.slots - worker.jobs.size - worker.to_send.count(order => order.0 == "run")
 }
@@ -71,27 +77,27 @@ fn Model.free_slots(self, worker: PlainWorker) -> Int {
 fn Model.commonness(self, skills: Skills) -> List<Int> {
   counts = [Word.x, Word.y].map(word => {
     if not [skills.function, skills.other_function].has(word) { return 1000 }
-    @workers.count(other => other.skills.function == word or other.skills.other_function == word)
+    @serving().count(other => other.skills.function == word or other.skills.other_function == word)
   })
 
   in_zone = if skills.zone is none {
     1000
   } else {
-    @workers.count(other => other.skills.zone == skills.zone)
+    @serving().count(other => other.skills.zone == skills.zone)
   }
 
   (counts + [in_zone]).sorted()
 }
 
 fn Model.takers(self, ask: Ask) -> List<PlainWorker> {
-  @workers.filter(worker => suits(worker.skills, ask) and @free_slots(worker) > 0)
+  @serving().filter(worker => suits(worker.skills, ask) and @free_slots(worker) > 0)
 }
 
 // Hands out waiting calls for as long as any has a taker.
 fn Model.settle(edit self) {
   loop {
     ready = @calls.filter(call => call.holder is none and not @takers(call.ask).is_empty())
-    call = ready.min_by(call => (@workers.count(it => suits(it.skills, call.ask)), call.number))
+    call = ready.min_by(call => (@serving().count(it => suits(it.skills, call.ask)), call.number))
       else return
     worker = @takers(call.ask).max_by(it => (@commonness(it.skills), @free_slots(it), -Int(it.id)))
       else panic("no taker")
@@ -157,8 +163,22 @@ fn Model.vanish(edit self, worker: PlainWorker) {
   @workers.retain(other => other.id != worker.id)
 }
 
+fn Model.retire(edit self, worker: PlainWorker) {
+  @worker(worker.id).is_retiring = true
+  @worker(worker.id).to_send.retain(order => order.0 != "run")
+  for edit call in @calls {
+    if call.holder == worker.id and not worker.jobs.has(call.number) { call.holder = none }
+  }
+}
+
 fn Model.write_to(edit self, id: WorkerId) -> List<Text> {
   var lines = List<Text>()
+  edit worker = @worker(id)
+  if worker.is_retiring {
+    if worker.notices.add("retiring") { lines.push("retiring") }
+    if worker.jobs.is_empty() and worker.notices.add("retired") { lines.push("retired") }
+  }
+
   for (order, number) in replace(edit @worker(id).to_send, []) {
     lines.push("{order} {number}")
     if order == "run" {
@@ -229,6 +249,7 @@ fn Pair.join(edit self, skills: Skills) {
 
 fn Pair.write_to(edit self, worker: WorkerId) {
   var lines = List<Text>()
+  has_message = @real.has_for_worker(worker)
   while @real.next_for_worker(worker, @now()) is some(message) {
     match message {
       :run(job) => {
@@ -241,10 +262,13 @@ fn Pair.write_to(edit self, worker: WorkerId) {
           if id == job.job { lines.push("cancel {number}") }
         }
       }
+      :retiring => lines.push("retiring")
+      :retired => lines.push("retired")
     }
   }
 
   expect lines == @model.write_to(worker)
+  expect has_message or lines.is_empty()
 }
 
 fn Pair.read(edit self, client: ClientId) -> List<Text> {
@@ -288,6 +312,11 @@ fn Pair.take_step(edit self, step: Step) {
       worker = pick(@model.workers, position) else return
       @real.remove_worker(worker.id)
       @model.vanish(worker)
+    }
+    :retire(position) => {
+      worker = pick(@model.workers, position) else return
+      @real.retire(worker.id)
+      @model.retire(worker)
     }
     :write_to(position) => @write_to((pick(@model.workers, position) else return).id)
     :write_to_all => for id in @model.workers.map(worker => worker.id) { @write_to(id) }

@@ -8,16 +8,17 @@ import ./rarity { Ranking }
 import ./roster { Roster }
 import ./search { Search }
 
-// The backlog has the ledger's workers, and its waiting calls apart from those yet to be placed.
+// The backlog has the workers that are serving, and the waiting calls apart from those yet to be
+// placed.
 pub spec fn agree(ledger: Ledger, backlog: Backlog, unplaced: [CallId]) -> Bool {
-  backlog.roster.knows(ledger.workers) and every id: CallId {
+  backlog.roster.knows(ledger) and every id: CallId {
     backlog.waiting.get(id) == if unplaced.has(id) { none } else { ledger.waiting_need(id) }
   }
 }
 
-// The ranking has exactly the ledger's workers.
+// The ranking has exactly the workers that are serving.
 pub spec fn is_ranked(ledger: Ledger, ranking: Ranking) -> Bool {
-  every worker: WorkerId { ranking.has(worker) == ledger.workers.has(worker) }
+  every worker: WorkerId { ranking.has(worker) == (ledger.offer_of(worker) is not none) }
 }
 
 // No worker that has room, apart from one that's about to be filled, suits a call in the backlog.
@@ -64,14 +65,13 @@ pub fn place(edit ledger: Ledger, edit backlog: Backlog, edit ranking: Ranking, 
 }
 
 fn place_one(edit ledger: Ledger, edit backlog: Backlog, edit search: Search, call: CallId) {
-  proved require backlog.roster.knows(ledger.workers) and is_settled(ledger, backlog, none)
+  proved require backlog.roster.knows(ledger) and is_settled(ledger, backlog, none)
   proved require ledger.waiting_need(call) is not none and not backlog.waiting.has(call)
   proved require search.is_current(ledger, backlog.roster)
   proved require covers(search.wanted, backlog.roster, ledger.calls[call].need)
   claim search.is_current(ledger, backlog.roster) and identical(search.wanted, (old search).wanted)
   claim identical(backlog.roster, (old backlog).roster) and is_settled(ledger, backlog, none)
-  claim backlog.roster.knows(ledger.workers)
-    and backlog.waiting.get(call) == ledger.waiting_need(call)
+  claim backlog.roster.knows(ledger) and backlog.waiting.get(call) == ledger.waiting_need(call)
   claim every other: CallId {
     other == call
       or (backlog.waiting.get(other) == (old backlog).waiting.get(other)
@@ -90,7 +90,7 @@ fn place_one(edit ledger: Ledger, edit backlog: Backlog, edit search: Search, ca
     }
     none => {
       prove every id, worker in ledger.workers {
-        if satisfies(worker.offer, ledger.calls[call].need) {
+        if worker.phase is :serving and satisfies(worker.offer, ledger.calls[call].need) {
           backlog.roster.suits(backlog.roster.seats[id], ledger.calls[call].need)
             and not ledger.has_room(id)
         }
@@ -122,6 +122,15 @@ fn survey(ledger: Ledger, roster: Roster, calls: [CallId]) -> (List<CallId>, Bit
   }
 
   (choices.sorted().map(((_, call)) => call), wanted)
+}
+
+// Stops counting a worker among those that calls may go to.
+pub fn withdraw(ledger: Ledger, edit backlog: Backlog, edit ranking: Ranking, worker: WorkerId) {
+  proved require agree(ledger, backlog, []) and is_ranked(ledger, ranking)
+  proved require ledger.offer_of(worker) is not none
+
+  backlog.remove_worker(worker, ledger.workers[worker].offer)
+  ranking.remove(worker)
 }
 
 // Fills a worker's free slots from the backlog.

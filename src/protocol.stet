@@ -69,11 +69,12 @@ pub type FromWorker =
   | done(Report)
   | failed(Report)
   | canceled(Report)
+  | retire
   | ping
 
 pub FromWorker is Json { tag = :member("type") }
 
-pub type ToWorker = run(Job) | cancel(JobRef)
+pub type ToWorker = run(Job) | cancel(JobRef) | retiring | retired
 pub ToWorker is Json { tag = :member("type") }
 
 pub data Job { job: CallId, function: Name, args: RawJson?, timeout_ms: Int, attempt: Int }
@@ -124,7 +125,7 @@ pub fn report_start(line: [u8]) -> ReportStart? {
   match message {
     :progress(report) => :progress(report.job)
     :done(report) | :failed(report) | :canceled(report) => :ending(report.job)
-    :register(_) | :ping => none
+    :register(_) | :retire | :ping => none
   }
 }
 

@@ -2,7 +2,7 @@
 // takes a few operations on sets of bits, and not a question to each worker.
 import bitset { BitSet }
 import ./audience { Audience }
-import ./ledger { Worker, WorkerId }
+import ./ledger { Ledger, WorkerId }
 import ./matching { Choice, Condition, Name, Need, Offer, meets, satisfies }
 
 // Something about a worker that a need can ask for, or rule out.
@@ -124,9 +124,9 @@ pub spec fn Roster.is_audience(self, audience: Audience, need: Need) -> Bool {
   every seat: Size { audience.has(seat) == @suits(seat, need) }
 }
 
-// It knows of just these workers, and what each offers.
-pub spec fn Roster.knows(self, workers: Map<WorkerId, Worker>) -> Bool {
-  every id: WorkerId { identical(@offers.get(id), workers.get(id)?.offer) }
+// It knows of just the workers that are serving, and what each offers.
+pub spec fn Roster.knows(self, ledger: Ledger) -> Bool {
+  every id: WorkerId { identical(@offers.get(id), ledger.offer_of(id)) }
 }
 
 pub fn Roster.new() -> Roster {

@@ -25,9 +25,9 @@ spec fn Search.is_current_apart_from(
   roster: Roster,
   stale: WorkerId?,
 ) -> Bool {
-  (every id: WorkerId { ledger.workers.has(id) == roster.seats.has(id) })
+  (every id: WorkerId { (ledger.offer_of(id) is not none) == roster.seats.has(id) })
     and (every id: WorkerId {
-      ledger.workers.has(id) == any tier in @tiers { tier.has(id) }
+      roster.seats.has(id) == any tier in @tiers { tier.has(id) }
     })
     and (every seat: Size {
       if @vacancies.seats.has(seat) {
@@ -74,7 +74,7 @@ pub fn Search.choose(edit self, ledger: Ledger, roster: Roster, audience: Audien
 
 // Takes note that a worker has been given a call.
 pub fn Search.update(edit self, ledger: Ledger, roster: Roster, id: WorkerId) {
-  proved require ledger.workers.has(id) and @is_current_apart_from(ledger, roster, id)
+  proved require roster.seats.has(id) and @is_current_apart_from(ledger, roster, id)
   claim @is_current(ledger, roster) and identical(@wanted, old @wanted)
 
   seat = roster.seats[id]

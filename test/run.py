@@ -308,6 +308,30 @@ def lines_from_full_sockets():
             deaf.close()
 
 
+def retiring_with_full_socket():
+    """The calls that hadn't left the broker go to another worker, though none is safe."""
+    with broker():
+        old = worker(["f"], slots=200)
+        client = Peer()
+        client.send(*(call(n, "f", args="x" * 500_000) for n in range(200)))
+        client.sync()
+        new = worker(["f"], slots=200)
+        old.send({"type": "retire"})
+        moved = [new.receive()]
+        kept = list(iter(old.receive, {"type": "retiring"}))
+        moved += [new.receive() for _ in range(199 - len(kept))]
+        assert len({job["job"] for job in kept + moved}) == 200
+
+        for peer, jobs in ((old, kept), (new, moved)):
+            peer.send(*({"type": "done", "job": job["job"]} for job in jobs))
+        assert old.receive() == {"type": "retired"}
+        for _ in range(200):
+            answer = client.receive()
+            assert (answer.get("status"), answer.get("attempts")) == ("done", 1), answer
+        for each in (old, new, client):
+            each.sync()
+
+
 def peak_memory(process):
     with open(f"/proc/{process.pid}/status") as status:
         return next(int(line.split()[1]) << 10 for line in status if line.startswith("VmHWM"))
@@ -465,6 +489,7 @@ for check in [
     answers_during_a_burst,
     answer_behind_large_jobs,
     lines_from_full_sockets,
+    retiring_with_full_socket,
     endless_report,
     most_unread_answers,
     calls_fill_memory,
