@@ -245,9 +245,11 @@ pub fn Broker.add_worker(edit self, offer: Offer) -> WorkerId {
   id
 }
 
-// Gives a worker no more calls, and finds others for those that it hasn't been sent.
-pub fn Broker.retire(edit self, id: WorkerId) {
+// Gives a worker no more calls, and finds others for those that it hasn't been sent. If it's
+// already retiring, this can only bring the end of its grace sooner.
+pub fn Broker.retire(edit self, id: WorkerId, grace_end: MonotonicTime) {
   @check_is_registered(id)
+  @ledger.shorten_grace(id, grace_end)
   if not @ledger.workers[id].is_serving() { return }
   withdraw(@ledger, edit @backlog, edit @ranking, id)
   unsent = @ledger.retire(id)
@@ -384,6 +386,8 @@ pub fn Broker.expire(edit self, now: MonotonicTime) {
 
     @close(call, :expired)
   }
+
+  @ledger.end_graces(now)
 }
 
 // Answers a call without waiting for its worker.
@@ -404,7 +408,7 @@ fn Broker.close(edit self, call: CallId, status: Status, take reason: Text? = no
   if stage is :reserved(worker) { fill(edit @ledger, edit @backlog, worker) }
 }
 
-// Answers each call that reaches its deadline, until this task is canceled.
+// Answers each call that reaches its deadline, and ends each grace, until this task is canceled.
 pub fn expire_calls() {
   while not tasks.is_canceled() {
     Hub.expire(Clock.monotonic())

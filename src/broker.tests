@@ -4,6 +4,7 @@ import ./matching { Choice, Condition, Label, Name }
 import ./protocol { Answer, Job }
 
 const start = MonotonicTime.distant_past()
+const no_grace_end = MonotonicTime.distant_future()
 
 fn offer(functions: [Str], slots: Int = 1, labels: List<(Name, Name)> = []) -> Offer {
   Offer {
@@ -165,7 +166,7 @@ test "a retiring worker doesn't count toward how rare an ability is" {
   broker.call(client, "a", "f")
   expect broker.work(p) == ["a"]
 
-  for worker in [q, r] { broker.retire(worker) }
+  for worker in [q, r] { broker.retire(worker, no_grace_end) }
   broker.call(client, "b", "f")
   expect broker.work(s) == ["b"]
 }
@@ -181,8 +182,24 @@ test "a retiring worker doesn't count toward how many workers suit a waiting cal
 
   expect broker.next_for_worker(y, start) is some(:run(_))
   retires = each(true, false)
-  if retires { broker.retire(y) }
+  if retires { broker.retire(y, no_grace_end) }
   expect broker.work(x) == if retires { ["x", "p", "q"] } else { ["x", "q", "p"] }
+}
+
+test "a grace is watched until it ends or its worker leaves, and not after" {
+  var broker = Broker.new()
+  worker = broker.add_worker(offer(["add"]))
+  for grace in [3s, 1s, 2s] { broker.retire(worker, start + grace) }
+  expect broker.first_deadline() == start + 1s
+
+  if each(true, false) {
+    broker.remove_worker(worker)
+  } else {
+    broker.expire(start + 1s)
+    broker.retire(worker, start + 1s)
+  }
+
+  expect broker.first_deadline() is none
 }
 
 // These two sets of workers have the same size, and the same XOR of their ids' hashes.

@@ -44,7 +44,8 @@ fn answer_if_lost(call: Call) -> Status? {
   if call.is_canceled { :canceled } else { none }
 }
 
-// What a worker has yet to be told. It's skipped if the job has ended by then.
+// What a worker has yet to be told. It's skipped if the job has ended by then, and so is a second
+// cancel.
 pub type Order = run(CallId) | cancel(CallId)
 
 // A worker is `serving` until it has `asked` to retire. The last two are what it has been told.
@@ -56,7 +57,10 @@ pub type Worker {
   pub readonly reserved: Set<CallId> = Set(),
   // A job stays here until the worker answers, even if its call ends.
   pub readonly running: Set<CallId> = Set(),
+  // the running jobs that it has been sent a cancel for
+  pub readonly stopping: Set<CallId> = Set(),
   pub readonly outbox: Deque<Order> = Deque(),
+  pub readonly grace_end: MonotonicTime = MonotonicTime.distant_future(),
 }
   // A call that has a slot is on its way to the worker.
   claim every id in @reserved { @outbox.items().has(:run(id)) }
@@ -88,6 +92,11 @@ fn Worker.next_notice(edit self) -> ToWorker {
   }
 }
 
+fn Worker.release(edit self, job: CallId) {
+  @running.swap_remove(job)
+  @stopping.swap_remove(job)
+}
+
 fn Worker.order(edit self, id: WorkerId, order: Order) {
   @outbox.push_back(order)
   output_added.derive(Int(id)).wake_all()
@@ -98,6 +107,7 @@ pub type Ledger {
   pub readonly workers: Map<WorkerId, Worker> = Map(),
   pub readonly calls: Map<CallId, Call> = Map(),
   deadlines: SortedMap<(MonotonicTime, CallId), ()> = SortedMap.new(),
+  graces: SortedMap<(MonotonicTime, WorkerId), ()> = SortedMap.new(),  // those that have yet to end
   next_id: Int = 1,
 
   // A call's id is added here each time that it's sent to a worker.
@@ -137,6 +147,10 @@ pub type Ledger {
   claim @deadlines.is_valid()
   claim every id, call in @calls { @deadlines.has((call.deadline, id)) }
   claim every entry in @deadlines.entries() { @calls.get(entry.key.1)?.deadline == entry.key.0 }
+
+  // A grace is only watched for a worker that's there.
+  claim @graces.is_valid()
+  claim every entry in @graces.entries() { @workers.get(entry.key.1)?.grace_end == entry.key.0 }
 
   // No id is used twice.
   claim every id in @dispatched { Int(id) < @next_id }
@@ -336,6 +350,27 @@ pub fn Ledger.retire(edit self, id: WorkerId) -> List<CallId> {
   unsent
 }
 
+// Does nothing if the worker's grace already ends by then.
+pub fn Ledger.shorten_grace(edit self, id: WorkerId, end: MonotonicTime) {
+  proved require @workers.has(id)
+
+  edit worker = @workers[id]
+  if worker.grace_end <= end { return }
+  _ = @graces.remove((worker.grace_end, id))
+  worker.grace_end = end
+  _ = @graces.put((end, id), ())
+  first_deadline_changed.wake_all()
+}
+
+// Asks each worker whose grace has just ended to stop its jobs. Their calls stay as they are.
+pub fn Ledger.end_graces(edit self, now: MonotonicTime) {
+  while @graces.first()?.key is some((end, id)) and end <= now {
+    _ = @graces.remove((end, id))
+    edit worker = @workers[id]
+    for job in worker.running.keys().sorted() { worker.order(id, :cancel(job)) }
+  }
+}
+
 // Returns the calls that the worker held and that are now waiting again.
 pub fn Ledger.remove_worker(edit self, id: WorkerId) -> List<CallId> {
   proved require @workers.has(id)
@@ -416,6 +451,7 @@ pub fn Ledger.remove_worker(edit self, id: WorkerId) -> List<CallId> {
     if @calls.has(job) and @recover(job) { waiting.push(job) }
   }
 
+  _ = @graces.remove((@workers[id].grace_end, id))
   @workers.swap_remove(id)
   prove every other: WorkerId {
     other == id or (old self).has_room(other) or not @has_room(other)
@@ -466,7 +502,7 @@ fn Ledger.take_back(edit self, id: CallId) {
     :waiting => {}
     :reserved(worker_id) => @workers[worker_id].reserved.swap_remove(id)
     :running(worker_id) => {
-      @workers[worker_id].running.swap_remove(id)
+      @workers[worker_id].release(id)
       @clients[call.client].tell_retrying(call.tag)
       output_added.derive(Int(call.client)).wake_all()
     }
@@ -519,7 +555,12 @@ pub fn Ledger.reject(edit self, client: ClientId, tag: Tag, reason: Str) {
   output_added.derive(Int(client)).wake_all()
 }
 
-pub fn Ledger.first_deadline(self) -> MonotonicTime? { (try @deadlines.first()).key.0 }
+// The end of a grace counts as a deadline here.
+pub fn Ledger.first_deadline(self) -> MonotonicTime? {
+  of_call = @deadlines.first().map(entry => entry.key.0)
+  of_grace = (@graces.first() else return of_call).key.0
+  min(of_call else of_grace, of_grace)
+}
 
 pub fn Ledger.overdue_call(self, now: MonotonicTime) -> CallId? {
   claim if result is some(id) { @calls.get(id) is some(call) and call.deadline <= now }
@@ -593,7 +634,9 @@ pub fn Ledger.next_for_worker(edit self, worker_id: WorkerId, now: MonotonicTime
   if worker.is_owed_notice() { return worker.next_notice() }
   while worker.outbox.pop_front() is some(order) {
     match order {
-      :cancel(id) => if worker.running.has(id) { return :cancel(JobRef { job: id }) }
+      :cancel(id) => if worker.running.has(id) and worker.stopping.add(id) {
+        return :cancel(JobRef { job: id })
+      }
       :run(id) => if worker.reserved.swap_remove(id) {
         worker.running.add(id)
         edit call = @calls[id]
@@ -685,7 +728,7 @@ pub fn Ledger.finish(edit self, worker_id: WorkerId, id: CallId, take ending: En
     }
   }
 
-  @workers[worker_id].running.swap_remove(id)
+  @workers[worker_id].release(id)
 }
 
 // Gives a call its final answer. If a worker is still running it, that worker is told to stop.

@@ -756,10 +756,17 @@ const retired: Text = `{"type":"retired"}`
 
 fn retire(worker: Str) -> List<Text> { send(worker, `{"type":"retire"}`) }
 
+fn retire_within(worker: Str, grace_ms: Int) -> List<Text> {
+  send(worker, message("retire", "'grace_ms':{grace_ms}"))
+}
+
+fn cancel_of(job: Int) -> Text { message("cancel", "'job':{job}") }
+
 // Worker w has the safe call a and the unsafe call b, whose jobs this returns, and a slot to spare.
-fn hold_two_jobs() -> (Int, Int) {
+fn hold_two_jobs(timeout_of_a: Int = 60_000) -> (Int, Int) {
   register("w", "'functions':['add'],'slots':3")
-  expect send("c", call("a", ",'safe':true") + "\n" + call("b")) == []
+  calls = [call("a", ",'safe':true", timeout_of_a), call("b")]
+  expect write_bytes("c", calls.join("\n") + "\n", 10ms).bytes().is_empty()
   [a, b] = job_numbers(receive("w")) else panic("expected two jobs")
   (a, b)
 }
@@ -806,7 +813,7 @@ test "a retiring worker holds the job of a client that has left, until it ends i
     (a, b) = hold_two_jobs()
     expect retire("w") == [retiring]
     close("c")
-    expect receive("w") == [a, b].map(job => message("cancel", "'job':{job}"))
+    expect receive("w") == [cancel_of(a), cancel_of(b)]
     expect send("w", message("canceled", "'job':{a}")) == []
     expect send("w", message("done", "'job':{b},'value':NaN")) == [retired]
   })
@@ -838,5 +845,74 @@ test "a call that hadn't left the broker moves on when its worker retires" with 
     var job = register_for_job("v", attempt: 1)
     for _ in 0..2 { job = only_job(send("v", message("done", "'job':{job}"))) }
     expect receive("c") == ["big", "unsafe", "safe"].map(tag => answer(tag, "done", 1))
+  })
+}
+
+test "the end of a grace cancels each job, and ends no call" with scenarios {
+  with_broker(() => {
+    (a, b) = hold_two_jobs()
+    expect retire_within("w", 2000) == [retiring]
+    expect retire("w") == []
+    wait(1600ms)
+    expect receive("w") == []
+    wait(200ms)
+    expect receive("w") == [cancel_of(a), cancel_of(b)]
+    expect receive("c") == []
+
+    // The cancels weren't the client's, so its safe call is still wanted.
+    close("w")
+    expect_worker_was_lost()
+  })
+}
+
+test "a grace that isn't given, or is as long as can be, never ends" with scenarios {
+  with_broker(() => {
+    register("w", "'functions':['add'],'slots':1,'max_silence_ms':{Int.max_value()}")
+    _ = send("c", call("a", timeout_ms: Int.max_value()))
+    job = receive_job("w")
+    lines = if each(true, false) { retire("w") } else { retire_within("w", Int.max_value()) }
+    expect lines == [retiring]
+    wait(24h)
+    expect receive("w") == []
+    expect retire_within("w", 0) == [cancel_of(job)]
+  })
+}
+
+test "a grace can only be shortened, and no job is canceled twice" with scenarios {
+  with_broker(() => {
+    (a, b) = hold_two_jobs()
+    expect send("c", message("cancel", "'id':'b'")) == []
+    expect receive("w") == [cancel_of(b)]
+    expect retire_within("w", 60_000) == [retiring]
+    expect retire_within("w", 0) == [cancel_of(a)]
+    expect retire_within("w", 60_000) == []
+    expect send("c", message("cancel", "'id':'a'")) == []
+    expect receive("w") == []
+
+    expect send("w", message("canceled", "'job':{a}")) == []
+    expect send("w", message("canceled", "'job':{b}")) == [retired]
+    expect receive("c") == [answer("a", "canceled", 1), answer("b", "canceled", 1)]
+  })
+}
+
+test "after its grace a worker still decides, and still holds a job that expires" with scenarios {
+  with_broker(() => {
+    (a, b) = hold_two_jobs(timeout_of_a: 300)
+    expect retire_within("w", 0) == [retiring, cancel_of(a), cancel_of(b)]
+    expect send("w", message("done", "'job':{b},'value':5")) == []
+    expect receive("c") == [answer("b", "done", 1, ",'value':5"), answer("a", "expired", 1)]
+    expect receive("w") == []
+    expect send("w", message("canceled", "'job':{a}")) == [retired]
+    expect receive("c") == []
+  })
+}
+
+test "a malformed retire ends the connection" with scenarios {
+  with_broker(() => {
+    (a, _) = hold_two_jobs()
+    grace = each("-1", "1.5", "null", "'5'", "9223372036854775808", "5,'job':{a}")
+    expect send("w", message("retire", "'grace_ms':{grace}")) is [error, "closed"]
+      and error.starts_with(`{"type":"error"`)
+    expect_worker_was_lost()
   })
 }

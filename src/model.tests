@@ -21,7 +21,7 @@ type Step =
   | reconnect_bob
   | join(Skills)
   | vanish(worker: Few)
-  | retire(worker: Few)
+  | retire(worker: Few, grace_seconds: Few?)
   | write_to(worker: Few)
   | write_to_all
   | progress(worker: Few, job: Few)
@@ -44,7 +44,9 @@ data PlainWorker {
   skills: Skills,
   jobs: List<Int> = [],             // the calls that it has been sent and hasn't answered
   to_send: List<(Text, Int)> = [],  // "run" or "cancel", and a call's number
+  asked_to_stop: Set<Int> = Set(),
   is_retiring: Bool = false,
+  grace_ends: List<Int> = [],  // one for each time that it retired with a grace
   notices: Set<Text> = Set(),  // what it has been told about its retiring
 }
 
@@ -121,14 +123,16 @@ fn Model.tell(edit self, call: PlainCall, news: Str) {
   told.push("{call.number} {news}")
 }
 
+fn PlainWorker.ask_to_stop(edit self, job: Int) {
+  if @asked_to_stop.add(job) { @to_send.push(("cancel", job)) }
+}
+
 fn Model.end(edit self, call: PlainCall, status: Status) {
   @calls.retain(other => other.number != call.number)
   @tell(call, "{status.name} after {call.attempts}")
   edit worker = @worker(call.holder else return)
   worker.to_send.retain(order => order != ("run", call.number))
-  if worker.jobs.has(call.number) and not call.is_canceled {
-    worker.to_send.push(("cancel", call.number))
-  }
+  if worker.jobs.has(call.number) { worker.ask_to_stop(call.number) }
 }
 
 fn Model.expire(edit self) {
@@ -136,11 +140,17 @@ fn Model.expire(edit self) {
     @end(copy @call(call.number), :expired)
     @settle()
   }
+
+  for edit worker in @workers {
+    if worker.grace_ends.any(end => end <= @now) {
+      for job in worker.jobs.sorted() { worker.ask_to_stop(job) }
+    }
+  }
 }
 
 fn Model.cancel(edit self, call: PlainCall) {
   if call.holder is some(id) and @worker(id).jobs.has(call.number) {
-    if not call.is_canceled { @worker(id).to_send.push(("cancel", call.number)) }
+    @worker(id).ask_to_stop(call.number)
     @call(call.number).is_canceled = true
   } else {
     @end(call, :canceled)
@@ -163,7 +173,8 @@ fn Model.vanish(edit self, worker: PlainWorker) {
   @workers.retain(other => other.id != worker.id)
 }
 
-fn Model.retire(edit self, worker: PlainWorker) {
+fn Model.retire(edit self, worker: PlainWorker, grace_seconds: Few?) {
+  if grace_seconds is some(it) { @worker(worker.id).grace_ends.push(@now + it) }
   @worker(worker.id).is_retiring = true
   @worker(worker.id).to_send.retain(order => order.0 != "run")
   for edit call in @calls {
@@ -313,10 +324,11 @@ fn Pair.take_step(edit self, step: Step) {
       @real.remove_worker(worker.id)
       @model.vanish(worker)
     }
-    :retire(position) => {
+    :retire(position, grace_seconds) => {
       worker = pick(@model.workers, position) else return
-      @real.retire(worker.id)
-      @model.retire(worker)
+      grace_end = grace_seconds.map(it => @now() + 1s * it) else MonotonicTime.distant_future()
+      @real.retire(worker.id, grace_end)
+      @model.retire(worker, grace_seconds)
     }
     :write_to(position) => @write_to((pick(@model.workers, position) else return).id)
     :write_to_all => for id in @model.workers.map(worker => worker.id) { @write_to(id) }

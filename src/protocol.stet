@@ -69,7 +69,7 @@ pub type FromWorker =
   | done(Report)
   | failed(Report)
   | canceled(Report)
-  | retire
+  | retire(Retirement)
   | ping
 
 pub FromWorker is Json { tag = :member("type") }
@@ -92,6 +92,10 @@ pub data Registration {
 pub fn Registration.offer(self) -> Offer {
   Offer { functions: @functions, labels: @labels, slots: @slots }
 }
+
+// After the grace, the worker is asked to stop the jobs that it still holds. By default that
+// time never comes.
+pub data Retirement { grace_ms: Int where it >= 0 = Int.max_value() }
 
 // What the broker says about a connection itself. An error is the connection's last line.
 pub type Notice = registered | pong | error(Fault)
@@ -125,7 +129,7 @@ pub fn report_start(line: [u8]) -> ReportStart? {
   match message {
     :progress(report) => :progress(report.job)
     :done(report) | :failed(report) | :canceled(report) => :ending(report.job)
-    :register(_) | :retire | :ping => none
+    :register(_) | :retire(_) | :ping => none
   }
 }
 

@@ -96,6 +96,7 @@ test report_start {
   `{"type":"done","value":NaN,"job":12}`     => none
   `{"value":{"type":"done","job":12}}`       => none
   `{"type":"ping","job":12}`                 => none
+  `{"type":"retire","job":12}`               => none
   `{"job":12,"type":"done\"x"}`              => none
   `{"job":12,"type":"done`                   => none
   `x{"type":"done","job":12}`                => none

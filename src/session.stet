@@ -153,7 +153,7 @@ fn handle_worker_line(edit link: Link, worker: WorkerId, line: [u8]) {
     :done(report) => Hub.finish(worker, report.job, :reported(:done, report.value))
     :failed(report) => Hub.finish(worker, report.job, :reported(:failed, report.value))
     :canceled(report) => Hub.finish(worker, report.job, :reported(:canceled, report.value))
-    :retire => Hub.retire(worker)
+    :retire(it) => Hub.retire(worker, Clock.monotonic() + Duration.from_ms(it.grace_ms))
     :ping => link.owe_pong()
     :register(_) => fail Fault { reason: "this worker has already registered" }
   }
