@@ -317,6 +317,11 @@ pub fn Broker.finish(edit self, worker: WorkerId, job: CallId, take ending: Endi
 
   @check_is_registered(worker)
   if not @ledger.workers[worker].running.has(job) { return }
+  if @ledger.is_handed_back(worker, job, ending) {
+    @ledger.take_back(job)
+    return place(edit @ledger, edit @backlog, edit @ranking, [job])
+  }
+
   client = @ledger.calls.get(job)?.client
   @ledger.finish(worker, job, ending)
   fill(edit @ledger, edit @backlog, worker)

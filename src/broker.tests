@@ -202,6 +202,23 @@ test "a grace is watched until it ends or its worker leaves, and not after" {
   expect broker.first_deadline() is none
 }
 
+test "a call that's handed back outlives its client's lag, as a lost worker's does" {
+  var broker = Broker.new(Quotas { unread_bytes: 100 })
+  client = broker.add_client()
+  worker = broker.add_worker(offer(["add"]))
+  broker.submit(
+    client,
+    Request { id: "a", function: "add", safe: true, timeout_ms: 1000 },
+    1,
+    start,
+  )
+  some(:run(job)) = broker.next_for_worker(worker, start) else panic("no job")
+  broker.retire(worker, no_grace_end)
+  broker.finish(worker, job.job, :reported(:canceled, none))
+  expect broker.next_for_client(client) is some(:retrying(_))
+  expect broker.ledger.calls.has(job.job)
+}
+
 // These two sets of workers have the same size, and the same XOR of their ids' hashes.
 test "a call doesn't wait behind one that's for other workers" {
   var broker = Broker.new()

@@ -99,7 +99,8 @@ fn Group.add(edit self, audience: Audience, call: CallId) {
     @audiences.get(id) == if id == call { some(audience) } else { (old @audiences).get(id) }
   }
 
-  // A seat only has to start over when workers come or go, since other calls join at the back.
+  // A seat only has to start over when workers come or go, or hand calls back, since other calls
+  // join at the back.
   if @passers.has_any(audience.seats) {
     @passed.retain((seat, last) => last < call or not audience.has(seat))
   }

@@ -44,6 +44,13 @@ fn answer_if_lost(call: Call) -> Status? {
   if call.is_canceled { :canceled } else { none }
 }
 
+// Whether a retiring worker is giving up a job that its client still wants.
+pub fn is_given_up(call: Call, worker: Worker, ending: Ending) -> Bool {
+  ending is :reported(:canceled, _) and not worker.is_serving() and not call.is_canceled
+}
+
+pub const given_up_reason: Text = "its worker was retiring"
+
 // What a worker has yet to be told. It's skipped if the job has ended by then, and so is a second
 // cancel.
 pub type Order = run(CallId) | cancel(CallId)
@@ -166,7 +173,7 @@ pub type Ledger {
   }
 
   // A job that was sent holds its slot until the worker answers it or is lost.
-  claim every pub method except [finish, remove_worker] {
+  claim every pub method except [finish, take_back, remove_worker] {
     every id, was in old @workers {
       @workers.get(id) is some(worker) and every job in was.running { worker.running.has(job) }
     }
@@ -176,12 +183,14 @@ pub type Ledger {
   claim every pub method except [add_worker, retire, remove_worker] {
     has_same_offers(self, old self)
   }
-  claim every pub method except [open, assign, close, retire, remove_worker] {
+  claim every pub method except [open, assign, take_back, close, retire, remove_worker] {
     every id: CallId { @waiting_need(id) == (old self).waiting_need(id) }
   }
 
   // Only a new worker or the end of a job makes room.
-  claim every pub method except [add_worker, finish, close] { gains_no_room(self, old self, none) }
+  claim every pub method except [add_worker, finish, take_back, close] {
+    gains_no_room(self, old self, none)
+  }
 
 pub spec fn Ledger.has_room(self, id: WorkerId) -> Bool {
   @workers.get(id) is some(worker)
@@ -487,7 +496,7 @@ fn Ledger.recover(edit self, id: CallId) -> Bool {
 }
 
 // Makes a call wait again. If it was running, its client is told that progress will start over.
-fn Ledger.take_back(edit self, id: CallId) {
+pub fn Ledger.take_back(edit self, id: CallId) {
   proved require @calls.get(id) is some(lost) and (lost.is_safe or lost.attempts == 0)
   claim has_same_offers(self, old self)
     and gains_no_room(self, old self, worker_of((old @calls)[id]))
@@ -691,6 +700,14 @@ pub fn Ledger.ask_to_stop(edit self, id: CallId) {
   @workers[worker_id].order(worker_id, :cancel(id))
 }
 
+// Whether a worker's ending sends its job's call back to wait, in place of an answer.
+pub fn Ledger.is_handed_back(self, worker_id: WorkerId, id: CallId, ending: Ending) -> Bool {
+  call = @calls.get(id) else return false
+  call.stage == :running(worker_id)
+    and call.is_safe
+    and is_given_up(call, @workers[worker_id], ending)
+}
+
 // Takes a worker's answer to a job, which frees the slot. Does nothing unless it's running the job.
 pub fn Ledger.finish(edit self, worker_id: WorkerId, id: CallId, take ending: Ending) {
   proved require @workers.has(worker_id)
@@ -721,9 +738,10 @@ pub fn Ledger.finish(edit self, worker_id: WorkerId, id: CallId, take ending: En
   }
 
   if not @workers[worker_id].running.has(id) { return }
-  if @calls.has(id) {
+  if @calls.get(id) is some(call) {
+    why: Text? = if is_given_up(call, @workers[worker_id], ending) { given_up_reason } else { none }
     match take ending {
-      :reported(status, value) => @close(id, status, value)
+      :reported(status, value) => @close(id, status, value, why)
       :spoiled(reason) => @close(id, :uncertain, reason: reason)
     }
   }

@@ -916,3 +916,92 @@ test "a malformed retire ends the connection" with scenarios {
     expect_worker_was_lost()
   })
 }
+
+test "a retiring worker hands back a safe call, and gives up an unsafe one" with scenarios {
+  with_broker(() => {
+    (a, b) = hold_two_jobs()
+    _ = send("c", call("c", ",'args':'c','conditions':[\{'test':'present','label':'new'}]"))
+    if each(true, false) {
+      expect retire_within("w", 200) == [retiring]
+      wait(50ms)
+      expect receive("w") == [cancel_of(a), cancel_of(b)]
+    } else {
+      expect retire("w") == [retiring]
+    }
+
+    expect receive("c") == []
+    expect send("w", message("canceled", "'job':{a},'value':7")) == []
+    expect receive("c") == [message("retrying", "'id':'a'")]
+    expect send("w", message("canceled", "'job':{b},'value':8")) == [retired]
+    expect receive("c")
+      == [answer("b", "canceled", 1, ",'value':8,'reason':'its worker was retiring'")]
+
+    expect register_for_job("v", attempt: 2, fields: ",'labels':\{'new':'yes'}") == a
+    for kind in ["progress", "canceled", "done"] {
+      expect send("w", message(kind, "'job':{a}")) == []
+    }
+
+    lines = send("v", message("done", "'job':{a},'value':9"))
+    expect is_job_for_c(lines)
+    expect receive("c") == [answer("a", "done", 2, ",'value':9")]
+    expect send("v", message("done", "'job':{only_job(lines)}")) == []
+  })
+}
+
+test "a call that's handed back keeps its deadline, and its next worker is told" with scenarios {
+  with_broker(() => {
+    (a, _) = hold_two_jobs(timeout_of_a: 2000)
+    register("v")
+    _ = retire_within("w", 0)
+    _ = send("w", message("canceled", "'job':{a}"))
+    expect receive_job("v") == a
+    wait(1200ms)
+    expect receive("c") == [message("retrying", "'id':'a'")]
+    wait(200ms)
+    expect receive("c") == [answer("a", "expired", 2)]
+    expect receive("v") == [cancel_of(a)]
+  })
+}
+
+test "a spoiled ending is never a handing back" with scenarios {
+  with_broker(() => {
+    (a, _) = hold_two_jobs()
+    register("spare")
+    expect retire("w") == [retiring]
+    expect send("w", message("canceled", "'job':{a},'value':NaN")) == []
+    expect receive_spoiled_answer().contains("JSON")
+    close("w")
+    expect receive("c") == [answer("b", "uncertain", 1)]
+    expect receive("spare") == []
+  })
+}
+
+test "a worker that isn't retiring gives up even a safe call for good" with scenarios {
+  with_broker(() => {
+    (a, b) = hold_two_jobs()
+    for job in [a, b] {
+      expect send("w", message("canceled", "'job':{job},'value':7")) == []
+    }
+
+    expect receive("c") == ["a", "b"].map(tag => answer(tag, "canceled", 1, ",'value':7"))
+  })
+}
+
+test "a call is retried once or canceled, when its client and its worker cancel at once"
+    with scenarios {
+  with_broker(() => {
+    (a, _) = hold_two_jobs()
+    expect retire("w") == [retiring]
+    (lines, _) = simulate(
+      only: [],
+      () => tasks.all(
+        () => send("c", message("cancel", "'id':'a'")),
+        () => send("w", message("canceled", "'job':{a}")),
+      ),
+    )
+
+    last: List<Text> = [answer("a", "canceled", 1)]
+    expect [last, [message("retrying", "'id':'a'")] + last].has(lines + receive("c"))
+    register("spare")
+  })
+}

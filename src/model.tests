@@ -26,6 +26,7 @@ type Step =
   | write_to_all
   | progress(worker: Few, job: Few)
   | answer(worker: Few, job: Few, status: Outcome)
+  | give_up_all(worker: Few)
   | spoil(worker: Few, job: Few)  // The job needn't be one that the worker holds.
   | tick
 
@@ -127,9 +128,9 @@ fn PlainWorker.ask_to_stop(edit self, job: Int) {
   if @asked_to_stop.add(job) { @to_send.push(("cancel", job)) }
 }
 
-fn Model.end(edit self, call: PlainCall, status: Status) {
+fn Model.end(edit self, call: PlainCall, status: Status, remark: Str = "") {
   @calls.retain(other => other.number != call.number)
-  @tell(call, "{status.name} after {call.attempts}")
+  @tell(call, "{status.name} after {call.attempts}{remark}")
   edit worker = @worker(call.holder else return)
   worker.to_send.retain(order => order != ("run", call.number))
   if worker.jobs.has(call.number) { worker.ask_to_stop(call.number) }
@@ -204,7 +205,16 @@ fn Model.write_to(edit self, id: WorkerId) -> List<Text> {
 fn Model.answer(edit self, id: WorkerId, job: Int, status: Status) {
   @worker(id).jobs.retain(other => other != job)
   @worker(id).to_send.retain(order => order.1 != job)
-  if @is_open(job) { @end(copy @call(job), status) }
+  if not @is_open(job) { return }
+  call = copy @call(job)
+  if status is not :canceled or not @worker(id).is_retiring or call.is_canceled {
+    @end(call, status)
+  } else if call.ask.is_safe {
+    @tell(call, "retrying")
+    @call(job).holder = none
+  } else {
+    @end(call, :canceled, ", given up")
+  }
 }
 
 // The real broker beside the model. A call's tag and argument are both its number in the model.
@@ -288,7 +298,10 @@ fn Pair.read(edit self, client: ClientId) -> List<Text> {
     lines.push(match message {
       :progress(it) => "{it.id} progress"
       :retrying(it) => "{it.id} retrying"
-      :answer(it) => "{it.id} {it.status.name} after {it.attempts}"
+      :answer(it) => {
+        remark = if it.status is :canceled and it.reason is not none { ", given up" } else { "" }
+        "{it.id} {it.status.name} after {it.attempts}{remark}"
+      }
     })
   }
 
@@ -343,6 +356,14 @@ fn Pair.take_step(edit self, step: Step) {
       job = pick(worker.jobs, job_position) else return
       @real.finish(worker.id, @job_ids[job], :reported(status, none))
       @model.answer(worker.id, job, status)
+    }
+    :give_up_all(position) => {
+      worker = pick(@model.workers, position) else return
+      for job in worker.jobs {
+        @real.finish(worker.id, @job_ids[job], :reported(:canceled, none))
+        @model.answer(worker.id, job, :canceled)
+        @model.settle()
+      }
     }
     :spoil(position, job_position) => {
       worker = pick(@model.workers, position) else return

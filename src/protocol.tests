@@ -1,3 +1,5 @@
+import ./ledger { given_up_reason }
+
 // Single quotes stand for double ones.
 fn accepts_call(fields: Str) -> Bool {
   line = "\{'type':'call','timeout_ms':1,{fields}}".replace("'", `"`)
@@ -71,10 +73,12 @@ test "a line from the broker is at most 2 KiB longer than the longest that it ac
   value = json.encode_raw("x".repeat(1 << 20))
   most = Int.max_value()
   job = Job { job: CallId(most), function: escaped, args: value, timeout_ms: most, attempt: most }
+  answer = Answer { id: escaped, status: :canceled, attempts: 1 << 56, value }
   for line in [
     encode(ToWorker.run(job)),
     encode(ToClient.progress(Progress { id: escaped, value })),
-    encode(ToClient.answer(Answer { id: escaped, status: :canceled, attempts: 1 << 56, value })),
+    encode(ToClient.answer(answer)),
+    encode(ToClient.answer(Answer { ..answer, reason: given_up_reason })),
   ] {
     expect line.size <= (1 << 20) + 2048
   }
