@@ -4,6 +4,7 @@
 PROGRAM is the broker's path, and PORT is a free port.
 """
 import collections
+import concurrent.futures
 import contextlib
 import json
 import os
@@ -178,6 +179,93 @@ def big_worker_lost():
         assert client.receive()["status"] == "done"
         for each in [owner, *crowd]:
             each.close()
+
+
+def big_worker_retires():
+    """Deadlines are kept to about a second while a worker in a crowd hands back the most jobs."""
+    with broker():
+        big = worker(["f"], slots=MAX_OPEN_CALLS)
+        owner = Peer()
+        owner.send(*(call(n, "f", safe=True) for n in range(MAX_OPEN_CALLS)))
+        jobs = [big.receive()["job"] for _ in range(MAX_OPEN_CALLS)]
+        crowd = [worker(["g"], slots=1) for _ in range(6000)]
+
+        def retire():
+            big.send({"type": "retire", "grace_ms": 100})
+            assert big.receive() == {"type": "retiring"}
+            for job in jobs:
+                assert big.receive() == {"type": "cancel", "job": job}
+            big.send(*({"type": "canceled", "job": job} for job in jobs))
+            assert big.receive() == {"type": "retired"}
+
+        client = Peer()
+        with concurrent.futures.ThreadPoolExecutor() as pool:
+            retirement = pool.submit(retire)
+            while not retirement.done():
+                deadline = time.monotonic() + 0.02
+                client.send(call("a", "nobody", timeout_ms=20))
+                assert client.receive()["status"] == "expired"
+                lateness = time.monotonic() - deadline
+                assert lateness < 1, lateness
+            retirement.result()
+
+        for n in range(MAX_OPEN_CALLS):
+            assert owner.receive() == {"type": "retrying", "id": str(n)}
+        owner.sync()
+        for each in [owner, *crowd]:
+            each.close()
+
+
+def rolling_restarts():
+    """Four workers keep retiring under load. They hand back safe jobs, and finish the others."""
+    count, received, is_over = 3000, [], threading.Event()
+
+    def serve_until_retired(jobs_to_do):
+        peer, held = worker(["f"], slots=8), []
+        peer.send({"type": "ping"})
+        for message in iter(peer.receive, {"type": "retiring"}):
+            if message["type"] == "pong":
+                peer.send({"type": "retire" if jobs_to_do == 0 or is_over.is_set() else "ping"})
+                continue
+            received.append(message["args"])
+            if jobs_to_do > 0:
+                jobs_to_do -= 1
+                peer.send({"type": "done", "job": message["job"]})
+            else:
+                held.append(message)
+        for job in held:
+            peer.sync()  # It isn't retired yet, and has no new job.
+            peer.send({"type": "canceled" if job["args"] % 2 == 0 else "done", "job": job["job"]})
+        assert peer.receive() == {"type": "retired"}
+        peer.close()
+
+    def keep_restarting(rng):
+        while not is_over.is_set():
+            serve_until_retired(rng.randrange(40))
+
+    with broker(), concurrent.futures.ThreadPoolExecutor(4) as pool:
+        client = Peer()
+        client.send(*(call(n, "f", args=n, safe=n % 2 == 0) for n in range(count)))
+        workers = [pool.submit(keep_restarting, random.Random(seed)) for seed in range(4)]
+        answers, retries = {}, collections.Counter()
+        try:
+            while len(answers) < count:
+                message = client.receive()
+                assert message["id"] not in answers, message
+                if message["type"] == "answer":
+                    answers[message["id"]] = message
+                else:
+                    retries[message["id"]] += 1
+        finally:
+            is_over.set()
+        for each in workers:
+            each.result()
+
+    times = collections.Counter(received)
+    for tag, answer in answers.items():
+        assert answer["status"] == "done", answer
+        assert answer["attempts"] == times[int(tag)] == retries[tag] + 1, answer
+    assert retries and all(int(tag) % 2 == 0 for tag in retries)
 
 
 def dying_workers():
@@ -485,6 +573,8 @@ for check in [
     many_audiences,
     many_workers,
     big_worker_lost,
+    big_worker_retires,
+    rolling_restarts,
     dying_workers,
     answers_during_a_burst,
     answer_behind_large_jobs,
