@@ -21,6 +21,24 @@ The call prints:
     {"type":"progress","id":"1","value":2}
     {"type":"answer","id":"1","status":"done","attempts":1,"value":2}
 
+### A rolling restart
+
+On SIGTERM the demo's worker [retires](#retiring): it gets no new calls, has 5 s to finish its jobs,
+and then stops any that are left and exits. So replace your workers one at a time:
+
+    demo/worker.py 7400 region=eu & old=$!
+    demo/call.py 7400 '{"function": "count", "args": 20, "timeout_ms": 60000, "safe": true}' &
+    sleep 1
+
+    demo/worker.py 7400 region=eu &    # Start the new worker,
+    kill -TERM $old                    # tell the old one to retire,
+    wait $old                          # and let it exit before you go on to the next.
+
+With no other worker running, this call outlasts the old one's grace, so it prints `retrying` and is
+`done` on the new one. A call that isn't safe would be `canceled`, so give a worker more grace than
+its longest such job. Have whatever stops the worker wait longer still, since one that's killed while
+it holds jobs is lost.
+
 ## The protocol
 
 Each message is one line of JSON. Yours may have up to 1 MiB, and the broker's may be 2 KiB longer.
@@ -41,14 +59,14 @@ sending side, which counts as leaving.
 - A worker has to meet all of the `conditions`. The tests `one_of` and `none_of` take a `label` and
   `values`, and `present` and `absent` take just a `label`. A missing label passes `none_of`.
 
-A call may get `progress` messages, and `{"type":"retrying","id":"a"}` if its worker is lost and its
-progress will start over. Then it gets one `answer`, whose `attempts` is the number of workers that
-it was sent to. **If that's 0, the call didn't run. Otherwise it may have, whatever the status.**
+A call may get `progress` messages, and `{"type":"retrying","id":"a"}` if its worker is lost or hands
+it back, and its progress will start over. Then it gets one `answer`, whose `attempts` is the number
+of workers that it was sent to. **If that's 0, the call didn't run. Otherwise it may have, whatever the status.**
 
 | `status` | Meaning |
 |-|-|
 | `done`, `failed` | The worker said so, with its `value` |
-| `canceled` | You canceled it, or the worker gave up. Once a job has been sent, its worker decides, so a cancel may still end in `done` |
+| `canceled` | You canceled it, or the worker gave up, with a `reason` if it was retiring. Once a job has been sent, its worker decides, so a cancel may still end in `done` |
 | `expired` | The deadline passed. If a worker had it, that worker has been told to stop |
 | `uncertain` | It was sent to a worker, and how it ended isn't known: the worker was lost, or see the `reason` |
 | `rejected` | The broker didn't run it, for the `reason` given: it's malformed or over a quota, or the connection is ending |
@@ -81,12 +99,35 @@ ends the connection.
   retried even if it's safe.
 - Like any line, it only takes effect at its newline.
 
+### Retiring
+
+To stop without losing calls, a worker sends this, and carries on until it's sent `{"type":"retired"}`:
+
+    {"type":"retire","grace_ms":20000}
+
+- The broker replies `{"type":"retiring"}`. **A `run` may still come before that,** and is an ordinary
+  job. None comes after it, and the calls that hadn't left the broker go to other workers or wait.
+- Its jobs go on as usual. `retired` comes once it has ended them all, even those whose calls have
+  expired or whose clients have left. The connection stays open, for the worker to close.
+- When the grace ends, it's sent a `cancel` for each job that it still holds and hasn't had one for.
+  It may still end them with `done` or `failed`. Without `grace_ms`, the grace never ends.
+- Retiring can't be undone. A further `retire` gets no reply, and can only end the grace sooner.
+
+A retiring worker may end a job with `canceled`, before or after its grace ends:
+
+| The call | What happens |
+|-|-|
+| Its client has canceled it | It's `canceled` |
+| Otherwise, safe | It's handed back: `retrying`, on another worker. The value is dropped |
+| Otherwise, not safe | It's `canceled`, with the value and the `reason` "its worker was retiring" |
+
 ### Which worker gets a call
 
 A call goes to the free, suitable worker that's easiest to spare: the one whose rarest function or
 label value is shared by the most workers, and then its next rarest. Between equals, it goes to the
 one with the most free slots. If none is free or connected, the call waits until its deadline. A
-slot that comes free goes to the waiting call that the fewest workers suit, and then to the oldest.
+slot that comes free goes to the waiting call that the fewest workers suit, and then to the oldest. A
+retiring worker counts in none of this.
 
 Every label counts, even one that no call asks for. A worker that alone has a `host` label looks
 rarer than two that share a GPU label, so give a label such as `host` to every worker or to none.

@@ -2,8 +2,11 @@
 """A worker that offers `count`, which counts up to its argument, a number every half second.
 
     demo/worker.py PORT [LABEL=VALUE ...]
+
+On SIGTERM it retires, with 5 s for its jobs to end, and exits once it holds none.
 """
 import json
+import signal
 import socket
 import sys
 import threading
@@ -41,8 +44,16 @@ def keep_alive():
         send("ping")
 
 
+def retire_on_sigterm():
+    signal.sigwait([signal.SIGTERM])
+    send("retire", grace_ms=5000)
+
+
+# A thread waits for the signal, since a handler could interrupt a send and wait for its lock.
+signal.pthread_sigmask(signal.SIG_BLOCK, [signal.SIGTERM])
 send("register", functions=["count"], slots=2, labels=dict(a.split("=", 1) for a in sys.argv[2:]))
 threading.Thread(target=keep_alive, daemon=True).start()
+threading.Thread(target=retire_on_sigterm, daemon=True).start()
 for line in broker.makefile("rb"):
     message = json.loads(line)
     if message["type"] == "run":
@@ -50,5 +61,7 @@ for line in broker.makefile("rb"):
         threading.Thread(target=run, args=(message["job"], message.get("args")), daemon=True).start()
     elif message["type"] == "cancel" and (cancel := cancels.get(message["job"])):
         cancel.set()
+    elif message["type"] == "retired":
+        sys.exit()
     elif message["type"] == "error":
         sys.exit(message["reason"])

@@ -14,6 +14,7 @@ import select
 import signal
 import socket
 import subprocess
+import sys
 import threading
 import time
 
@@ -266,6 +267,38 @@ def rolling_restarts():
         assert answer["status"] == "done", answer
         assert answer["attempts"] == times[int(tag)] == retries[tag] + 1, answer
     assert retries and all(int(tag) % 2 == 0 for tag in retries)
+
+
+@contextlib.contextmanager
+def demo_worker():
+    script = os.path.join(os.path.dirname(os.path.abspath(__file__)), "..", "demo", "worker.py")
+    process = subprocess.Popen([sys.executable, script, str(PORT)])
+    try:
+        yield process
+    finally:
+        process.kill()
+
+
+def demo_retires():
+    """On SIGTERM the demo's worker finishes a short job, and hands back a long one after 5 s."""
+    with broker(), demo_worker() as old:
+        client = Peer()
+        client.send(call("short", "count", args=3), call("long", "count", args=100, safe=True))
+        news = (each for each in iter(client.receive, None) if each["type"] != "progress")
+        assert client.receive()["type"] == "progress"
+        start = time.monotonic()
+        old.terminate()
+        assert next(news)["status"] == "done"
+        assert next(news) == {"type": "retrying", "id": "long"}
+        assert old.wait(10) == 0
+        assert 5 <= time.monotonic() - start < 8
+
+        with demo_worker() as new:
+            assert client.receive() == {"type": "progress", "id": "long", "value": 1}
+            client.send({"type": "cancel", "id": "long"})
+            assert next(news)["attempts"] == 2
+            new.terminate()
+            assert new.wait(4) == 0
 
 
 def dying_workers():
@@ -575,6 +608,7 @@ for check in [
     big_worker_lost,
     big_worker_retires,
     rolling_restarts,
+    demo_retires,
     dying_workers,
     answers_during_a_burst,
     answer_behind_large_jobs,
