@@ -161,16 +161,22 @@ every order of events:
   within a millisecond, and is never 0.
 - When a worker ends an open call's job, the client is given that status and value, or for a spoiled
   ending, `uncertain` with the reason and no value. It's given the values of progress too, unless it's
-  lagging. It's only dropped instead if the answer would take it past a limit on unread bytes.
+  lagging. It's only dropped instead if the answer would take it past a limit on unread bytes. The
+  one exception is a handing back, as below.
 - A worker's ending, spoiled or not, ends no other call, unless that client is dropped with its calls.
   If the worker doesn't hold the job, it ends none.
+- A worker that has asked to retire is handed no more jobs. It's handed `retiring` once, and then
+  `retired` once, as soon as it holds no job and never sooner. No other worker is handed either.
+- Neither a `retire` nor the end of a grace ends a call. If a retiring worker says `canceled` for an
+  open call that its client hasn't canceled, a safe call stays open and gets `retrying`, and an unsafe
+  one's answer has the `reason`.
 - A call's deadline is the one that was asked for, and never moves. A check of the deadlines ends
   every overdue call, and no other.
-- No call waits while a worker that suits it has a free slot, and a call that has a slot has been
-  handed to that worker or is queued for it.
+- No call waits while a worker that suits it, and isn't retiring, has a free slot. A call that has a
+  slot has been handed to that worker or is queued for it.
 - The backlog has exactly the ledger's waiting calls, and it and the ranking have exactly the
-  registered workers. No lookup or sum in src/ can panic, unless a running count overflows 64 bits,
-  or a total of bytes overflows 128.
+  registered workers that aren't retiring. No lookup or sum in src/ can panic, unless a running count
+  overflows 64 bits, or a total of bytes overflows 128.
 
 **The proofs stop** at the methods of `Broker`. They don't show that a session calls the right one
 with the right time, is woken when it has something to send, or writes what it's handed. Nor do they
@@ -183,12 +189,15 @@ These are **only tested**:
 - Noticing a lost or stalled peer, answering a client's calls before its connection is ended, the
   timer that checks the deadlines, and shutdown.
 - Counting the bytes of open calls, and refusing or dropping a client that's past a quota.
-- Cancellation, the `retrying` message, and an answer's status where the list above doesn't give it.
+- Cancellation, including when a grace ends and that no job is canceled twice.
+- The `retrying` message and an answer's status, where the list above doesn't give them.
 - Which worker a call gets, which call a free slot gets, and that neither a long backlog nor the
   loss of a big worker slows that.
+- That deadlines are kept while a big worker retires.
 
 The tests compare the broker with a plain model, run it on a simulated network, and run the built
-program with 100,000 open calls, with 6,000 workers, with little memory, and with workers that keep dying.
+program with 100,000 open calls, with 6,000 workers, with little memory, and with workers that keep
+dying or retiring.
 
 One thing is **checked as it runs**: that a worker's id isn't used after its session has ended. If it
 were, the process would stop, and so close every connection.
@@ -198,7 +207,7 @@ were, the process would stop, and so close every connection.
 | In src/ | |
 |-|-|
 | protocol, matching | The messages, and whether a worker suits a call |
-| ledger, client | Every open call and how far it has got, with the proved rules |
+| ledger, client | Every open call and worker, and how far each has got, with the proved rules |
 | rarity, backlog | Which worker a call should get, and which call a slot should get |
 | roster, audience | Which workers suit a need, as a set of bits |
 | line, fronts | The backlog's sets of calls, and its search for a slot's next call |

@@ -5,8 +5,9 @@ import server/config
 import ./backlog { Backlog }
 import ./client { is_next_message }
 import ./ledger {
-  ClientId, Ledger, WorkerId, answer_size, asks_the_same, first_deadline_changed, has_progress,
-  has_same_calls, has_same_offers, is_as_requested, is_job_for, is_told_ending, is_told_uncertain,
+  ClientId, Ledger, Phase, WorkerId, answer_size, asks_the_same, first_deadline_changed,
+  has_progress, has_same_calls, has_same_workers, is_as_requested, is_job_for, is_told_ending,
+  is_told_uncertain, has_same_workers_but, is_in_turn, is_told_retrying, quits,
 }
 import ./matching { Offer, satisfies }
 import ./placement { agree, fill, is_ranked, is_settled, place, withdraw }
@@ -53,6 +54,11 @@ pub type Broker {
 }
   claim agree(@ledger, @backlog, []) and is_ranked(@ledger, @ranking)
   claim is_settled(@ledger, @backlog, none)
+
+  // A worker's retiring only moves on when it asks, or is handed a notice.
+  claim every pub method except [add_worker, retire, next_for_worker, remove_worker] {
+    has_same_workers(@ledger, old @ledger)
+  }
 
   // A client is only dropped when a reply or an answer finds it too far behind.
   claim every pub method except [remove_client, submit, reject, finish] {
@@ -169,7 +175,7 @@ fn Broker.check_can_call(edit self, id: ClientId, tag: Tag) fails Fault {
   }
 
   claim every call, _ in @ledger.calls { (old @ledger).calls.has(call) }
-  claim keeps_readers(@ledger, old @ledger, @quotas)
+  claim keeps_readers(@ledger, old @ledger, @quotas) and has_same_workers(@ledger, old @ledger)
 
   @remove_if_too_far_behind(id)
   client = @ledger.clients.get(id) else fail fell_behind
@@ -181,7 +187,7 @@ fn Broker.check_can_call(edit self, id: ClientId, tag: Tag) fails Fault {
 // Its connection learns of that the next time that it reads or writes a message.
 fn Broker.remove_if_too_far_behind(edit self, id: ClientId) {
   claim identical(self, old self) or not @ledger.clients.has(id)
-  claim spares_all_but(@ledger, old @ledger, id)
+  claim spares_all_but(@ledger, old @ledger, id) and has_same_workers(@ledger, old @ledger)
   claim identical(self, old self)
     or ((old @ledger).clients.get(id) is some(was)
       and (was.outbox.bytes > @quotas.unread_bytes
@@ -237,6 +243,7 @@ pub fn Broker.next_for_client(edit self, id: ClientId) -> ToClient? fails Fault 
 
 pub fn Broker.add_worker(edit self, offer: Offer) -> WorkerId {
   claim identical(@ledger.offer_of(result), some(offer))
+  claim has_same_workers_but(@ledger, old @ledger, result)
 
   id = @ledger.add_worker(offer)
   @ranking.add(id, offer)
@@ -248,6 +255,14 @@ pub fn Broker.add_worker(edit self, offer: Offer) -> WorkerId {
 // Gives a worker no more calls, and finds others for those that it hasn't been sent. If it's
 // already retiring, this can only bring the end of its grace sooner.
 pub fn Broker.retire(edit self, id: WorkerId, grace_end: MonotonicTime) {
+  // No call ends, and no client hears of it.
+  claim has_same_calls(@ledger, old @ledger) and identical(@ledger.clients, (old @ledger).clients)
+
+  // Asking again changes nothing.
+  spec was = (old @ledger).phase_of(id)
+  claim @ledger.phase_of(id) == if was == :serving { some(Phase.asked) } else { was }
+  claim has_same_workers_but(@ledger, old @ledger, id)
+
   @check_is_registered(id)
   @ledger.shorten_grace(id, grace_end)
   if not @ledger.workers[id].is_serving() { return }
@@ -270,7 +285,7 @@ pub fn Broker.remove_worker(edit self, id: WorkerId) {
   }
 
   // No call is left with a worker that has gone.
-  claim not @ledger.workers.has(id)
+  claim not @ledger.workers.has(id) and has_same_workers_but(@ledger, old @ledger, id)
 
   if not @ledger.workers.has(id) { return }
   if @ledger.workers[id].is_serving() { withdraw(@ledger, edit @backlog, edit @ranking, id) }
@@ -292,11 +307,15 @@ pub fn Broker.pass_progress(edit self, worker: WorkerId, take report: Report) {
 }
 
 pub fn Broker.finish(edit self, worker: WorkerId, job: CallId, take ending: Ending) {
-  // The call's client is told how the job ended, unless that would leave it too much unread.
+  // A safe call outlives a worker that quits it. Otherwise the call's client is told how the job
+  // ended, unless that would leave it too much unread.
   claim if (old @ledger).calls.get(job) is some(call) and call.stage == :running(worker) {
-    unread = (old @ledger).clients[call.client].outbox.bytes + answer_size(call, old ending)
-    if @ledger.clients.get(call.client) is some(caller) {
-      is_told_ending(caller, call, old ending)
+    holder = (old @ledger).workers[worker]
+    unread = (old @ledger).clients[call.client].outbox.bytes + answer_size(call, holder, old ending)
+    if call.is_safe and quits(holder, call, old ending) {
+      has_same_calls(@ledger, old @ledger) and is_told_retrying(@ledger.clients[call.client], call)
+    } else if @ledger.clients.get(call.client) is some(caller) {
+      is_told_ending(caller, call, holder, old ending)
     } else {
       unread > @quotas.unread_bytes
         or (unread > @quotas.lagging_bytes and config.has_memory_for_growth returned false)
@@ -337,6 +356,7 @@ pub fn Broker.finish(edit self, worker: WorkerId, job: CallId, take ending: Endi
 
 pub fn Broker.has_for_worker(self, id: WorkerId) -> Bool {
   claim result or every _, call in @ledger.calls { call.stage != :reserved(id) }
+  claim result or is_in_turn(none, @ledger.workers[id], @ledger.phase_of(id))
 
   @check_is_registered(id)
   worker = @ledger.workers[id]
@@ -355,6 +375,10 @@ pub fn Broker.next_for_worker(edit self, id: WorkerId, now: MonotonicTime) -> To
       and satisfies(worker.offer, (old @ledger).calls[job.job].need)
       and worker.running.has(job.job)
   }
+
+  // A worker that has asked to retire gets no job, and gets each notice once, when it's due.
+  claim is_in_turn(result, @ledger.workers[id], (old @ledger).phase_of(id))
+  claim has_same_workers_but(@ledger, old @ledger, id)
 
   // The jobs that are counted as sent are exactly those that a session is handed.
   claim @ledger.dispatched
@@ -406,6 +430,7 @@ fn Broker.close(edit self, call: CallId, status: Status, take reason: Text? = no
 
   claim every id, it in @ledger.calls { asks_the_same(it, (old @ledger).calls[id]) }
   claim every id: ClientId { @ledger.clients.has(id) == (old @ledger).clients.has(id) }
+  claim has_same_workers(@ledger, old @ledger)
 
   stage = @ledger.calls[call].stage
   if stage is :waiting { @backlog.remove(@ledger.calls[call].need, call) }

@@ -45,7 +45,7 @@ fn answer_if_lost(call: Call) -> Status? {
 }
 
 // Whether a retiring worker is giving up a job that its client still wants.
-pub fn is_given_up(call: Call, worker: Worker, ending: Ending) -> Bool {
+fn is_given_up(call: Call, worker: Worker, ending: Ending) -> Bool {
   ending is :reported(:canceled, _) and not worker.is_serving() and not call.is_canceled
 }
 
@@ -172,16 +172,16 @@ pub type Ledger {
     }
   }
 
-  // A job that was sent holds its slot until the worker answers it or is lost.
+  // A job that was sent holds its slot until the worker answers it, hands it back or is lost.
   claim every pub method except [finish, take_back, remove_worker] {
     every id, was in old @workers {
       @workers.get(id) is some(worker) and every job in was.running { worker.running.has(job) }
     }
   }
 
-  // No other method changes the workers' offers, or which calls are waiting.
-  claim every pub method except [add_worker, retire, remove_worker] {
-    has_same_offers(self, old self)
+  // No other method changes the workers' offers or phases, or which calls are waiting.
+  claim every pub method except [add_worker, retire, next_for_worker, remove_worker] {
+    has_same_workers(self, old self)
   }
   claim every pub method except [open, assign, take_back, close, retire, remove_worker] {
     every id: CallId { @waiting_need(id) == (old self).waiting_need(id) }
@@ -204,9 +204,33 @@ pub spec fn gains_no_room(ledger: Ledger, was: Ledger, apart_from: WorkerId?) ->
   }
 }
 
+// No other job gives up its slot.
+spec fn keeps_other_jobs(ledger: Ledger, was: Ledger, worker: WorkerId?, id: CallId) -> Bool {
+  every holder, it in was.workers {
+    every job in it.running {
+      (holder == worker and job == id)
+        or (ledger.workers.get(holder) is some(now) and now.running.has(job))
+    }
+  }
+}
+
 // What a call needs, if it's waiting for a slot.
 pub spec fn Ledger.waiting_need(self, id: CallId) -> Need? {
   if @calls.get(id) is some(call) and call.stage is :waiting { call.need } else { none }
+}
+
+// The list has each call that has begun to wait, once and oldest first. No other has stopped.
+spec fn lists_new_waiters(calls: [CallId], ledger: Ledger, was: Ledger) -> Bool {
+  (every j in 0..calls.size {
+    every i in 0..j { calls[i] < calls[j] }
+  })
+    and every id: CallId {
+      if calls.has(id) {
+        ledger.waiting_need(id) is not none and was.waiting_need(id) is none
+      } else {
+        ledger.waiting_need(id) == was.waiting_need(id)
+      }
+    }
 }
 
 // A worker that's retiring offers nothing.
@@ -214,8 +238,32 @@ pub spec fn Ledger.offer_of(self, id: WorkerId) -> Offer? {
   if @workers.get(id) is some(worker) and worker.phase is :serving { worker.offer } else { none }
 }
 
-pub spec fn has_same_offers(ledger: Ledger, was: Ledger) -> Bool {
-  every id: WorkerId { identical(ledger.offer_of(id), was.offer_of(id)) }
+pub spec fn Ledger.phase_of(self, id: WorkerId) -> Phase? { @workers.get(id)?.phase }
+
+spec fn is_same_worker(ledger: Ledger, was: Ledger, id: WorkerId) -> Bool {
+  identical(ledger.offer_of(id), was.offer_of(id)) and ledger.phase_of(id) == was.phase_of(id)
+}
+
+pub spec fn has_same_workers(ledger: Ledger, was: Ledger) -> Bool {
+  every id: WorkerId { is_same_worker(ledger, was, id) }
+}
+
+pub spec fn has_same_workers_but(ledger: Ledger, was: Ledger, changed: WorkerId) -> Bool {
+  every id: WorkerId { id == changed or is_same_worker(ledger, was, id) }
+}
+
+// The message is one that a worker may be handed next, if its phase was `was`. It's told that it's
+// retiring, and then that it's retired as soon as it holds no job. It gets no job after either.
+pub spec fn is_in_turn(message: ToWorker?, worker: Worker, was: Phase?) -> Bool {
+  if was == :asked {
+    message is some(:retiring) and worker.phase is :retiring
+  } else if was == :retiring and worker.running.is_empty() {
+    message is some(:retired) and worker.phase is :retired
+  } else {
+    was == worker.phase
+      and message is not some(:retiring | :retired)
+      and (was == :serving or message is not some(:run(_)))
+  }
 }
 
 pub spec fn has_same_calls(ledger: Ledger, was: Ledger) -> Bool {
@@ -269,12 +317,26 @@ spec fn is_answered(
     and answer.reason == reason
 }
 
+// A worker that has asked to retire says `canceled`, though the call's client never did.
+pub spec fn quits(worker: Worker, call: Call, ending: Ending) -> Bool {
+  worker.phase != :serving
+    and ending is :reported(status, _)
+    and status == :canceled
+    and not call.is_canceled
+}
+
 // The client's latest message has just what the call's worker said, or else why that's not known.
-pub spec fn is_told_ending(client: Client, call: Call, ending: Ending) -> Bool {
+// If the worker quit, it says why.
+pub spec fn is_told_ending(client: Client, call: Call, worker: Worker, ending: Ending) -> Bool {
+  why: Text? = if quits(worker, call, ending) { given_up_reason } else { none }
   match ending {
-    :reported(status, value) => is_answered(client, call, status, value, none)
+    :reported(status, value) => is_answered(client, call, status, value, why)
     :spoiled(reason) => is_answered(client, call, :uncertain, none, reason)
   }
+}
+
+pub spec fn is_told_retrying(client: Client, call: Call) -> Bool {
+  client.latest() is some(:retrying(it)) and it.id == call.tag
 }
 
 spec fn Ledger.times_uncertain(self, client: ClientId, tag: Tag) -> Int {
@@ -296,8 +358,9 @@ spec fn keeps_uncertain_answers(ledger: Ledger, was: Ledger) -> Bool {
 }
 
 // The bytes that the answer to a call counts for, until its client reads it.
-pub spec fn answer_size(call: Call, ending: Ending) -> Int {
-  128 + call.tag.size + match ending {
+pub spec fn answer_size(call: Call, worker: Worker, ending: Ending) -> Int {
+  why = if quits(worker, call, ending) { given_up_reason.size } else { 0 }
+  128 + call.tag.size + why + match ending {
     :reported(_, value) => if value is some(it) { it.text().size } else { 0 }
     :spoiled(reason) => reason.size
   }
@@ -351,10 +414,40 @@ pub fn Ledger.add_worker(edit self, take offer: Offer) -> WorkerId {
 // Gives a worker no more calls. Returns those that had its slots but hadn't been sent, which are
 // now waiting again.
 pub fn Ledger.retire(edit self, id: WorkerId) -> List<CallId> {
-  proved require @offer_of(id) is not none
+  proved require @workers.get(id) is some(worker) and worker.phase is :serving
+  claim @phase_of(id) == :asked and has_same_workers_but(self, old self, id)
+  claim has_same_calls(self, old self) and identical(@clients, old @clients)
+  claim lists_new_waiters(result, self, old self)
 
   unsent = @workers[id].reserved.keys().sorted()
-  for call in unsent { @take_back(call) }
+  prove every j in 0..unsent.size {
+    every i in 0..j { unsent[i] < unsent[j] }
+  }
+
+  prove every call: CallId {
+    unsent.has(call) == (@calls.get(call)?.stage == :reserved(id))
+  }
+
+  for at, call in unsent {
+    invariant has_same_workers(self, old self) and gains_no_room(self, old self, id)
+    invariant identical(@clients, old @clients)
+    invariant every holder, was in old @workers {
+      @workers.get(holder) is some(worker) and every job in was.running { worker.running.has(job) }
+    }
+
+    invariant every other: CallId {
+      if unsent[..at].has(other) {
+        identical(@calls.get(other), some(Call { ..(old @calls)[other], stage: :waiting }))
+      } else {
+        identical(@calls.get(other), (old @calls).get(other))
+      }
+    }
+
+    prove not unsent[..at].has(call)
+    @take_back(call)
+  }
+
+  prove every _ in @workers[id].reserved { false }  // None is left.
   @workers[id].phase = :asked
   unsent
 }
@@ -362,6 +455,7 @@ pub fn Ledger.retire(edit self, id: WorkerId) -> List<CallId> {
 // Does nothing if the worker's grace already ends by then.
 pub fn Ledger.shorten_grace(edit self, id: WorkerId, end: MonotonicTime) {
   proved require @workers.has(id)
+  claim identical(@calls, old @calls) and identical(@clients, old @clients) and @workers.has(id)
 
   edit worker = @workers[id]
   if worker.grace_end <= end { return }
@@ -373,6 +467,8 @@ pub fn Ledger.shorten_grace(edit self, id: WorkerId, end: MonotonicTime) {
 
 // Asks each worker whose grace has just ended to stop its jobs. Their calls stay as they are.
 pub fn Ledger.end_graces(edit self, now: MonotonicTime) {
+  claim identical(@calls, old @calls) and identical(@clients, old @clients)
+
   while @graces.first()?.key is some((end, id)) and end <= now {
     _ = @graces.remove((end, id))
     edit worker = @workers[id]
@@ -394,23 +490,9 @@ pub fn Ledger.remove_worker(edit self, id: WorkerId) -> List<CallId> {
     if was.stage == :running(id) and not was.is_safe { is_told_uncertain(self, old self, was) }
   }
 
-  // The result has each call that has begun to wait, once and oldest first.
-  claim every j in 0..result.size {
-    every i in 0..j { result[i] < result[j] }
-  }
-
-  claim every job: CallId {
-    if result.has(job) {
-      @waiting_need(job) is not none and (old self).waiting_need(job) is none
-    } else {
-      @waiting_need(job) == (old self).waiting_need(job)
-    }
-  }
-
+  claim lists_new_waiters(result, self, old self)
   claim not @workers.has(id)
-  claim every other: WorkerId {
-    other == id or identical(@offer_of(other), (old self).offer_of(other))
-  }
+  claim has_same_workers_but(self, old self, id)
 
   worker = @workers[id]
   jobs = (worker.reserved.keys() + worker.running.keys()).sorted()
@@ -436,7 +518,7 @@ pub fn Ledger.remove_worker(edit self, id: WorkerId) -> List<CallId> {
       }
     }
 
-    invariant has_same_offers(self, old self) and gains_no_room(self, old self, id)
+    invariant has_same_workers(self, old self) and gains_no_room(self, old self, id)
     invariant every j in 0..waiting.size {
       every i in 0..j { waiting[i] < waiting[j] }
     }
@@ -473,7 +555,7 @@ pub fn Ledger.remove_worker(edit self, id: WorkerId) -> List<CallId> {
 fn Ledger.recover(edit self, id: CallId) -> Bool {
   proved require @calls.has(id)
   spec was = (old @calls)[id]
-  claim has_same_offers(self, old self) and gains_no_room(self, old self, worker_of(was))
+  claim has_same_workers(self, old self) and gains_no_room(self, old self, worker_of(was))
   claim if result {
     identical(@calls.get(id), some(Call { ..was, stage: :waiting }))
   } else {
@@ -498,10 +580,19 @@ fn Ledger.recover(edit self, id: CallId) -> Bool {
 // Makes a call wait again. If it was running, its client is told that progress will start over.
 pub fn Ledger.take_back(edit self, id: CallId) {
   proved require @calls.get(id) is some(lost) and (lost.is_safe or lost.attempts == 0)
-  claim has_same_offers(self, old self)
+  claim has_same_workers(self, old self)
     and gains_no_room(self, old self, worker_of((old @calls)[id]))
   claim keeps_uncertain_answers(self, old self)
   claim @calls.has(id) and identical(@calls[id], Call { ..(old @calls)[id], stage: :waiting })
+  spec was = (old @calls)[id]
+  claim if was.stage is :running(_) {
+    is_told_retrying(@clients[was.client], was)
+  } else {
+    identical(@clients, old @clients)
+  }
+
+  claim keeps_other_jobs(self, old self, if was.stage is :running(it) { it } else { none }, id)
+  claim every client, _ in old @clients { @clients.has(client) }
   claim every other: CallId {
     other == id or identical(@calls.get(other), (old @calls).get(other))
   }
@@ -627,6 +718,12 @@ pub fn Ledger.next_for_worker(edit self, worker_id: WorkerId, now: MonotonicTime
     is_job_for(job, (old @calls)[job.job], now) and job.attempt == @dispatched.count_of(job.job)
   }
 
+  // It moves this worker's retiring on, and changes nothing else about who is serving.
+  claim @workers.has(worker_id)
+    and is_in_turn(result, @workers[worker_id], (old self).phase_of(worker_id))
+  claim has_same_workers_but(self, old self, worker_id)
+    and identical(@offer_of(worker_id), (old self).offer_of(worker_id))
+
   // It only runs out once every call that has one of this worker's slots has been sent.
   claim if result is none {
     every _, call in @calls { call.stage != :reserved(worker_id) }
@@ -720,19 +817,15 @@ pub fn Ledger.finish(edit self, worker_id: WorkerId, id: CallId, take ending: En
 
   claim every client, _ in old @clients { @clients.has(client) }
 
-  // No other job gives up its slot.
-  claim every holder, was in old @workers {
-    every job in was.running {
-      (holder == worker_id and job == id) or @workers[holder].running.has(job)
-    }
-  }
+  claim keeps_other_jobs(self, old self, worker_id, id)
 
   // If the call is open and this worker has it, its client is told how it ended.
   // Otherwise no client hears of it.
   claim if (old @calls).get(id) is some(call) and call.stage == :running(worker_id) {
-    is_told_ending(@clients[call.client], call, old ending)
+    is_told_ending(@clients[call.client], call, (old @workers)[worker_id], old ending)
       and @clients[call.client].outbox.bytes
-        == (old @clients)[call.client].outbox.bytes + answer_size(call, old ending)
+        == (old @clients)[call.client].outbox.bytes
+          + answer_size(call, (old @workers)[worker_id], old ending)
   } else {
     identical(@clients, old @clients)
   }

@@ -1,7 +1,7 @@
 // Moves calls into free slots. These are steps of a broker's change, so they take its parts.
 import bitset { BitSet }
 import ./backlog { Backlog }
-import ./ledger { Ledger, WorkerId, has_same_calls, has_same_offers }
+import ./ledger { Ledger, WorkerId, has_same_calls, has_same_workers }
 import ./matching { Need, satisfies }
 import ./protocol { CallId }
 import ./rarity { Ranking }
@@ -42,7 +42,7 @@ pub fn place(edit ledger: Ledger, edit backlog: Backlog, edit ranking: Ranking, 
 
   claim agree(ledger, backlog, []) and is_ranked(ledger, ranking)
   claim is_settled(ledger, backlog, none)
-  claim has_same_calls(ledger, old ledger) and has_same_offers(ledger, old ledger)
+  claim has_same_calls(ledger, old ledger) and has_same_workers(ledger, old ledger)
   claim identical(ledger.clients, (old ledger).clients)
 
   if calls.is_empty() { return }
@@ -50,7 +50,7 @@ pub fn place(edit ledger: Ledger, edit backlog: Backlog, edit ranking: Ranking, 
 
   var search = Search { tiers: ranking.tiers(), wanted }
   for at, call in ordered {
-    invariant has_same_calls(ledger, old ledger) and has_same_offers(ledger, old ledger)
+    invariant has_same_calls(ledger, old ledger) and has_same_workers(ledger, old ledger)
     invariant agree(ledger, backlog, ordered[at..]) and is_settled(ledger, backlog, none)
     invariant every later in ordered[at..] { ledger.waiting_need(later) is not none }
     invariant search.is_current(ledger, backlog.roster)
@@ -78,7 +78,7 @@ fn place_one(edit ledger: Ledger, edit backlog: Backlog, edit search: Search, ca
         and ledger.waiting_need(other) == (old ledger).waiting_need(other))
   }
 
-  claim has_same_calls(ledger, old ledger) and has_same_offers(ledger, old ledger)
+  claim has_same_calls(ledger, old ledger) and has_same_workers(ledger, old ledger)
   claim identical(ledger.clients, (old ledger).clients)
 
   audience = backlog.roster.audience_of(ledger.calls[call].need)
@@ -138,7 +138,7 @@ pub fn fill(edit ledger: Ledger, edit backlog: Backlog, worker: WorkerId) {
   proved require agree(ledger, backlog, []) and ledger.workers.has(worker)
   proved require is_settled(ledger, backlog, worker)
   claim agree(ledger, backlog, []) and is_settled(ledger, backlog, none)
-  claim has_same_calls(ledger, old ledger) and has_same_offers(ledger, old ledger)
+  claim has_same_calls(ledger, old ledger) and has_same_workers(ledger, old ledger)
   claim identical(ledger.clients, (old ledger).clients)
 
   while ledger.workers[worker].free_slots() > 0 {
