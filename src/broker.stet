@@ -6,8 +6,8 @@ import ./backlog { Backlog }
 import ./client { is_next_message }
 import ./ledger {
   ClientId, Ledger, Phase, WorkerId, answer_size, asks_the_same, first_deadline_changed,
-  has_progress, has_same_calls, has_same_workers, is_as_requested, is_job_for, is_told_ending,
-  is_told_uncertain, has_same_workers_but, is_in_turn, is_told_retrying, quits,
+  has_progress, has_same_calls, has_same_workers, has_same_workers_but, is_as_requested, is_in_turn,
+  is_job_for, is_told_ending, is_told_retrying, is_told_uncertain, quits,
 }
 import ./matching { Offer, satisfies }
 import ./placement { agree, fill, is_ranked, is_settled, place, withdraw }
@@ -258,7 +258,7 @@ pub fn Broker.retire(edit self, id: WorkerId, grace_end: MonotonicTime) {
   // No call ends, and no client hears of it.
   claim has_same_calls(@ledger, old @ledger) and identical(@ledger.clients, (old @ledger).clients)
 
-  // Asking again changes nothing.
+  // Asking again doesn't start its retiring over.
   spec was = (old @ledger).phase_of(id)
   claim @ledger.phase_of(id) == if was == :serving { some(Phase.asked) } else { was }
   claim has_same_workers_but(@ledger, old @ledger, id)

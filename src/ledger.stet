@@ -64,8 +64,7 @@ pub type Worker {
   pub readonly reserved: Set<CallId> = Set(),
   // A job stays here until the worker answers, even if its call ends.
   pub readonly running: Set<CallId> = Set(),
-  // the running jobs that it has been sent a cancel for
-  pub readonly stopping: Set<CallId> = Set(),
+  pub readonly stopping: Set<CallId> = Set(),  // the running jobs that it has had a cancel for
   pub readonly outbox: Deque<Order> = Deque(),
   pub readonly grace_end: MonotonicTime = MonotonicTime.distant_future(),
 }
