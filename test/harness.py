@@ -1,0 +1,85 @@
+"""Starts the built broker and talks to it, for the scripts beside this file.
+
+PROGRAM is the broker's path, and PORT is a free port.
+"""
+import contextlib
+import json
+import os
+import resource
+import socket
+import subprocess
+import threading
+import time
+
+PORT = int(os.environ["PORT"])
+MAX_LINE = 1 << 20
+MAX_OPEN_CALLS = 100_000
+
+_, most_files = resource.getrlimit(resource.RLIMIT_NOFILE)
+resource.setrlimit(resource.RLIMIT_NOFILE, (most_files, most_files))
+
+
+class Peer:
+    def __init__(self):
+        self.socket = socket.create_connection(("127.0.0.1", PORT), timeout=60)
+        self.socket.setsockopt(socket.IPPROTO_TCP, socket.TCP_NODELAY, 1)
+        self.lines = self.socket.makefile("rb")
+
+    def send(self, *messages):
+        self.socket.sendall("".join(json.dumps(each) + "\n" for each in messages).encode())
+
+    def receive(self):
+        line = self.lines.readline()
+        return json.loads(line) if line else None
+
+    def sync(self):
+        """Returns once the broker has handled all that this peer has sent."""
+        self.send({"type": "ping"})
+        assert self.receive() == {"type": "pong"}
+
+    def close(self):
+        self.lines.close()
+        self.socket.close()
+
+
+def worker(functions, slots, labels={}):
+    peer = Peer()
+    peer.send({"type": "register", "functions": functions, "slots": slots, "labels": labels})
+    assert peer.receive() == {"type": "registered"}
+    return peer
+
+
+def call(tag, function, **fields):
+    return {"type": "call", "id": str(tag), "function": function, "timeout_ms": 120_000, **fields}
+
+
+def echo(peer, count):
+    for _ in range(count):
+        job = peer.receive()
+        peer.send({"type": "done", "job": job["job"], "value": job.get("args")})
+
+
+def in_background(work, *args):
+    threading.Thread(target=work, args=args, daemon=True).start()
+
+
+@contextlib.contextmanager
+def broker(memory="2G"):
+    command = [os.environ["PROGRAM"], "--listen", f"127.0.0.1:{PORT}"]
+    process = subprocess.Popen(
+        command, stdout=subprocess.PIPE, env={**os.environ, "STET_MEMORY": memory}
+    )
+    try:
+        assert process.stdout.readline().startswith(b"listening")
+        yield process
+        process.terminate()
+        assert process.wait(10) == 0
+    finally:
+        process.kill()
+
+
+def run(checks):
+    for check in checks:
+        start = time.monotonic()
+        check()
+        print(f"{check.__name__}: {time.monotonic() - start:.1f} s", flush=True)
