@@ -1,7 +1,9 @@
 # Notes
 
 ## Open questions
-None.
+- Should `max_retries` above 0 let a call that isn't safe be retried? The ticket lets any call give it,
+  but a retry would break rule 2, so for now the rule wins. Such a call is accepted and never retried.
+  If its worker is lost, it's `uncertain` with no `reason`, as if it had given none.
 
 ## Rules that must always hold
 1. Every call from a connected client gets exactly one final answer, and nothing after it. There's no
@@ -19,6 +21,8 @@ None.
    and never sooner.
 10. A worker's retiring never by itself makes my call `uncertain`, or ends a safe call that I still want.
 11. A worker is never sent two cancels for one job, whatever their causes.
+12. My call is never retried after more lost workers than its `max_retries`.
+13. A safe call is never ended for want of retries while it has one left.
 
 ## Other rules
 - There's no sign-in. Anyone who reaches the port may call any function, or register as a worker and
@@ -27,8 +31,13 @@ None.
   may then wait for a slot.
 - Every label counts as an ability, even one that no call asks for.
 - A worker that ignores a cancel keeps that slot taken, for as long as it stays connected.
-- For now, retries have no limit. A safe call is retried until its deadline, even if it's what crashes
-  each worker.
+- `max_retries` is 0 to 100, and 2 for a safe call that doesn't give it. Anything else, even `null`, is
+  malformed.
+- Each lost worker that a safe call was sent to uses one retry, however it was lost, whether or not it
+  was retiring, and whichever call crashed it. Being handed back uses none, and works with none left,
+  as does moving a call that hadn't left the broker.
+- A call with no retries left is `uncertain` as soon as its worker is lost, with a `reason` that says
+  so. That includes an unsafe call that gave 0, but a safe one that its client canceled is `canceled`.
 - A retiring worker doesn't count toward how rare an ability is, or how many workers suit a call.
 - A call that had a retiring worker's slot, but hadn't left the broker, keeps its place in line. It
   gets no `retrying`, and isn't charged an attempt.
