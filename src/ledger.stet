@@ -6,7 +6,8 @@ import tasks
 import ./client { Client, is_next_message }
 import ./matching { Need, Offer, satisfies }
 import ./protocol {
-  Answer, CallId, Ending, Job, JobRef, Progress, Request, Status, Tag, ToClient, ToWorker,
+  Answer, CallId, Ending, Job, JobRef, Progress, Request, RetryLimit, Status, Tag, ToClient,
+  ToWorker,
 }
 
 pub type ClientId = distinct Int
@@ -26,9 +27,11 @@ pub data Call {
   args: RawJson?,
   request_size: Size,
   is_safe: Bool,
+  max_retries: RetryLimit?,
   deadline: MonotonicTime,
   stage: Stage = :waiting,
   attempts: Size = 0,
+  retries_used: Size = 0,     // one for each lost worker that it was sent to
   is_canceled: Bool = false,  // The client has asked for it to stop, and its worker has been told.
 }
 
@@ -37,11 +40,14 @@ spec fn worker_of(call: Call) -> WorkerId? {
   if call.stage is :reserved(worker) | :running(worker) { worker } else { none }
 }
 
+pub const no_retries_reason: Text = "its worker was lost, and it had no retries left"
+
 // Decides what becomes of a call whose worker is lost. With no answer, it's tried elsewhere.
-fn answer_if_lost(call: Call) -> Status? {
+fn answer_if_lost(call: Call) -> (Status, Text?)? {
   if call.stage is not :running(_) { return none }
-  if not call.is_safe { return :uncertain }
-  if call.is_canceled { :canceled } else { none }
+  if call.is_safe and call.is_canceled { return (:canceled, none) }
+  if call.max_retries == call.retries_used { return (:uncertain, no_retries_reason) }
+  if call.is_safe { none } else { (:uncertain, none) }  // However many retries it was allowed.
 }
 
 // Whether a retiring worker is giving up a job that its client still wants.
@@ -571,9 +577,15 @@ fn Ledger.recover(edit self, id: CallId) -> Bool {
     other == id or identical(@calls.get(other), (old @calls).get(other))
   }
 
-  status = answer_if_lost(@calls[id])
-  if status is some(it) { @close(id, it) } else { @take_back(id) }
-  status is none
+  if answer_if_lost(@calls[id]) is some((status, reason)) {
+    @close(id, status, reason: reason)
+    return false
+  }
+
+  was_sent = @calls[id].stage is :running(_)
+  @take_back(id)
+  if was_sent { @calls[id].retries_used += 1 }
+  true
 }
 
 // Makes a call wait again. If it was running, its client is told that progress will start over.
@@ -637,6 +649,7 @@ pub fn Ledger.open(
     args: request.args,
     request_size: size,
     is_safe: request.safe,
+    max_retries: request.max_retries,
     deadline,
   }
 

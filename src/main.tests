@@ -1005,3 +1005,135 @@ test "a call is retried once or canceled, when its client and its worker cancel 
     register("spare")
   })
 }
+
+fn safe_call(tag: Str, max_retries: Int) -> Text {
+  call(tag, ",'safe':true,'max_retries':{max_retries}")
+}
+
+fn retrying(tag: Str) -> Text { message("retrying", "'id':'{tag}'") }
+
+fn out_of_retries(tag: Str, attempts: Int) -> Text {
+  answer(tag, "uncertain", attempts, ",'reason':'its worker was lost, and it had no retries left'")
+}
+
+test "a call with no retries is uncertain when its worker is lost" with scenarios {
+  with_broker(() => {
+    register("w")
+    _ = send("c", call("a", ",'safe':{each(true, false)},'max_retries':0"))
+    _ = receive_job("w")
+    register("v")
+    close("w")
+    expect receive("c") == [out_of_retries("a", 1)]
+    expect receive("v") == []
+  })
+}
+
+test "a call that isn't safe is never retried, whatever its max_retries" with scenarios {
+  with_broker(() => {
+    register("w")
+    _ = send("c", call("a", ",'max_retries':{each(1, 100)}"))
+    _ = receive_job("w")
+    register("v")
+    close("w")
+    expect receive("c") == [answer("a", "uncertain", 1)]
+    expect receive("v") == []
+  })
+}
+
+test "a call's last retry keeps its place in line, and ends it either way" with scenarios {
+  with_broker(() => {
+    register("w")
+    _ = send("c", safe_call("a", max_retries: 1))
+    _ = send("c", call("b", ",'safe':true"))
+    job = receive_job("w")
+    close("w")
+    expect receive("c") == [retrying("a")]
+    expect register_for_job("v", attempt: 2, fields: ",'max_silence_ms':300") == job
+
+    if each(true, false) {
+      _ = send("v", message("done", "'job':{job},'value':9"))
+      expect receive("c") == [answer("a", "done", 2, ",'value':9")]
+    } else {
+      wait(300ms)
+      expect receive("c") == [out_of_retries("a", 2)]
+      expect register_for_job("x", attempt: 1) != job
+    }
+  })
+}
+
+test "being handed back uses no retry, but losing a retiring worker does" with scenarios {
+  with_broker(() => {
+    _ = send("c", safe_call("a", max_retries: 1))
+    for before, worker in ["w", "v", "x"] {
+      job = register_for_job(worker, attempt: before + 1)
+      if worker == "v" {
+        close(worker)
+      } else {
+        expect retire(worker) == [retiring]
+        expect send(worker, message("canceled", "'job':{job}")) == [retired]
+      }
+
+      expect receive("c") == [retrying("a")]
+    }
+
+    job = register_for_job("y", attempt: 4)
+    if each(true, false) {
+      _ = send("y", message("done", "'job':{job}"))
+      expect receive("c") == [answer("a", "done", 4)]
+    } else {
+      expect retire("y") == [retiring]
+      close("y")
+      expect receive("c") == [out_of_retries("a", 4)]
+    }
+  })
+}
+
+test "each of a lost worker's calls goes by its own retries" with scenarios {
+  with_broker(() => {
+    register("w", "'functions':['add'],'slots':4")
+    _ = send("c", [safe_call("a", 0), safe_call("b", 0), safe_call("c", 5), call("d")].join("\n"))
+    [_, b, _, _] = job_numbers(receive("w")) else panic("expected four jobs")
+    _ = send("c", message("cancel", "'id':'b'"))
+    expect receive("w") == [cancel_of(b)]
+    expect send("w", "goodbye") is [_, "closed"]
+    expect receive("c") == [
+      out_of_retries("a", 1),
+      answer("b", "canceled", 1),
+      retrying("c"),
+      answer("d", "uncertain", 1),
+    ]
+  })
+}
+
+test "moving a call that hadn't left the broker uses no retry, and needs none" with scenarios {
+  with_broker(() => {
+    register("w", "'functions':['add'],'slots':3")
+
+    // The first job doesn't fit in the socket, so the next two never leave the broker.
+    _ = send("c", call("big", ",'safe':true,'max_retries':0,'args':'{"x".repeat(200_000)}'"))
+    for (tag, retries) in [("a", 0), ("b", 1)] { _ = send("c", safe_call(tag, retries)) }
+    register("v", "'functions':['add'],'slots':3")
+    close("w")
+    expect receive("c") == [out_of_retries("big", 1)]
+    expect receive("v").map(line => json.parse(line).at("attempt").int()) == [1, 1]
+
+    close("v")
+    expect receive("c") == [out_of_retries("a", 1), retrying("b")]
+  })
+}
+
+test "a max_retries that isn't a whole number from 0 to 100 is rejected" with scenarios {
+  with_broker(() => {
+    register("w")
+    for value in ["-1", "101", "1.5", "'2'", "null", "true", "18446744073709551617"] {
+      [reply] = send("c", call("a", ",'safe':true,'max_retries':{value}"))
+        else panic("{value} didn't get one reply")
+      expect reply.starts_with(answer("a", "rejected", 0).trim_suffix("}"))
+      expect json.parse(reply).at("reason").text().contains("max_retries")
+    }
+
+    expect receive("w") == []
+    expect send("c", safe_call("a", max_retries: 100)) == []
+    _ = receive_job("w")
+  })
+}

@@ -2,7 +2,7 @@
 // After each step, both have to send the same messages to the same peers.
 import json
 import ./broker { Broker }
-import ./ledger { ClientId, WorkerId }
+import ./ledger { ClientId, WorkerId, no_retries_reason }
 import ./matching { Choice, Condition, Label, Name, Offer }
 import ./protocol { CallId, Outcome, Report, Request, Status, ToClient, ToWorker }
 
@@ -10,7 +10,14 @@ type Few = Int where 0 <= it <= 3
 type Word = x | y
 type Wish = any_worker | zone_is(Word) | zone_is_not(Word) | some_zone | no_zone
 
-data Ask { function: Word, wish: Wish, is_safe: Bool, seconds: Int where 0 <= it <= 20 }
+data Ask {
+  function: Word,
+  wish: Wish,
+  is_safe: Bool,
+  max_retries: Few?,
+  seconds: Int where 0 <= it <= 20,
+}
+
 data Skills { function: Word, other_function: Word, zone: Word?, slots: Int where 1 <= it <= 3 }
 
 // A worker, a job or an open call is picked by its position, counting around.
@@ -37,6 +44,7 @@ data PlainCall {
   deadline: Int,
   holder: WorkerId? = none,
   attempts: Int = 0,
+  lost_workers: Int = 0,  // of those that it was sent to
   is_canceled: Bool = false,
 }
 
@@ -161,13 +169,18 @@ fn Model.cancel(edit self, call: PlainCall) {
 fn Model.vanish(edit self, worker: PlainWorker) {
   for call in @calls.filter(call => call.holder == worker.id) {
     has_arrived = worker.jobs.has(call.number)
-    if has_arrived and not call.ask.is_safe {
-      @end(call, :uncertain)
-    } else if call.is_canceled {
-      @end(call, :canceled)
-    } else {
-      if has_arrived { @tell(call, "retrying") }
+    if has_arrived { @call(call.number).lost_workers += 1 }
+    if not has_arrived {
       @call(call.number).holder = none
+    } else if call.ask.is_safe and call.is_canceled {
+      @end(call, :canceled)
+    } else if call.ask.max_retries is some(most) and @call(call.number).lost_workers > most {
+      @end(call, :uncertain, ", out of retries")
+    } else if call.ask.is_safe {
+      @tell(call, "retrying")
+      @call(call.number).holder = none
+    } else {
+      @end(call, :uncertain)
     }
   }
 
@@ -248,6 +261,7 @@ fn Pair.call(edit self, is_ann: Bool, ask: Ask) {
     timeout_ms: ask.seconds * 1000,
     args: json.encode_raw(@call_count),
     conditions: conditions(ask.wish),
+    max_retries: ask.max_retries,
   }
 
   @real.submit(if is_ann { @ann } else { @bob }, request, 100, @now())
@@ -299,7 +313,14 @@ fn Pair.read(edit self, client: ClientId) -> List<Text> {
       :progress(it) => "{it.id} progress"
       :retrying(it) => "{it.id} retrying"
       :answer(it) => {
-        remark = if it.status is :canceled and it.reason is not none { ", given up" } else { "" }
+        remark = if it.reason == no_retries_reason {
+          ", out of retries"
+        } else if it.status is :canceled and it.reason is not none {
+          ", given up"
+        } else {
+          ""
+        }
+
         "{it.id} {it.status.name} after {it.attempts}{remark}"
       }
     })

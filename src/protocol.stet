@@ -11,6 +11,9 @@ pub type Tag = Text where 1 <= it.size <= 256
 // The broker's number for a call, by which a worker knows its job. Later calls have higher ones.
 pub type CallId = distinct Int
 
+// How many times a call may be tried again, after a worker that it was sent to is lost.
+pub type RetryLimit = Int where 0 <= it <= 100
+
 pub type FromClient = call(Request) | cancel(CallRef) | ping
 pub FromClient is Json { tag = :member("type") }
 
@@ -21,7 +24,10 @@ pub data Request {
   timeout_ms: Int where it >= 0,  // The deadline is this long after the broker reads the request.
   args: RawJson? = none,
   conditions: List<Condition> where it.size <= 100 = [],
+  max_retries: RetryLimit? = none,
 }
+
+pub Request is Json { null_is_none = false }
 
 pub fn Request.need(self) -> Need { Need { function: @function, conditions: @conditions } }
 

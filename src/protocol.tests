@@ -37,6 +37,7 @@ test "a call is accepted up to each of its limits, and not past it" {
   expect_range(1, 256, n => accepts_call("'id':'a','function':{name(n)}"))
   expect_range(1, 256, n => accepts_conditions(one_of(name(n), "'eu'")))
   expect_range(1, 256, n => accepts_conditions(one_of("'region'", name(n))))
+  expect_range(0, 100, n => accepts_call("'id':'a','function':'add','max_retries':{n}"))
   expect_range(0, 100, n => accepts_conditions(items(n, _ => one_of("'region'", "'eu'"))))
   expect_range(1, 100, n => accepts_conditions(one_of("'region'", items(n, i => "'{i}'"))))
 }
