@@ -49,13 +49,16 @@ sending side, which counts as leaving.
 
 ### Clients
 
-    {"type":"call","id":"a","function":"count","args":2,"timeout_ms":5000,"safe":true,"conditions":[{"test":"one_of","label":"region","values":["eu"]}]}
+    {"type":"call","id":"a","function":"count","args":2,"timeout_ms":5000,"safe":true,"max_retries":1,"conditions":[{"test":"one_of","label":"region","values":["eu"]}]}
     {"type":"cancel","id":"a"}
 
 - `id` is a string of your choosing, which none of this connection's open calls may have.
 - `timeout_ms` sets the deadline, and covers waiting, running and any retries.
 - `args` is optional, and may be any JSON in which no object repeats a name. So may a `value`.
 - `safe` means that it does no harm to run the call more than once. It's false unless you say so.
+- `max_retries` is how many times a safe call may be tried again after [losing its worker](#when-a-worker-is-lost).
+  It's a whole number from 0 to 100, and **2 unless you say so.** A call that isn't safe may give it
+  too, but is never retried.
 - A worker has to meet all of the `conditions`. The tests `one_of` and `none_of` take a `label` and
   `values`, and `present` and `absent` take just a `label`. A missing label passes `none_of`.
 
@@ -137,8 +140,18 @@ rarer than two that share a GPU label, so give a label such as `host` to every w
 | How far the call had got | Safe | Not safe |
 |-|-|-|
 | It had a slot, but hadn't left the broker | goes to another worker | goes to another worker |
-| It had been sent | `retrying`, on another worker | `uncertain` |
+| It had been sent, and has a retry left | `retrying`, on another worker | `uncertain` |
+| It had been sent, and has none left | `uncertain` | `uncertain` |
 | It had been sent, and its client had canceled | `canceled` | `uncertain` |
+
+Each `retrying` here uses one of the call's `max_retries`, so by default a call that crashes its
+workers costs three of them. If it's `uncertain` once they're used up, or with a `max_retries` of 0,
+its `reason` is "its worker was lost, and it had no retries left".
+
+- Every way of losing a worker counts, even if it was retiring. The broker can't tell which call was
+  to blame, so each call that the worker had been sent uses a retry.
+- Being handed back uses none, and works with none left. So does moving a call that hadn't left the
+  broker. `attempts` counts the workers that handed it back too, so it may be over `max_retries` + 1.
 
 ## What's proved, and what's tested
 

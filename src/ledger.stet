@@ -27,7 +27,7 @@ pub data Call {
   args: RawJson?,
   request_size: Size,
   is_safe: Bool,
-  max_retries: RetryLimit?,
+  max_retries: RetryLimit?,  // Only an unsafe call may have none.
   deadline: MonotonicTime,
   stage: Stage = :waiting,
   attempts: Size = 0,
@@ -649,7 +649,7 @@ pub fn Ledger.open(
     args: request.args,
     request_size: size,
     is_safe: request.safe,
-    max_retries: request.max_retries,
+    max_retries: request.retry_limit(),
     deadline,
   }
 

@@ -1137,3 +1137,28 @@ test "a max_retries that isn't a whole number from 0 to 100 is rejected" with sc
     _ = receive_job("w")
   })
 }
+
+test "by default, a safe call that crashes each worker costs three of them" with scenarios {
+  with_broker(() => {
+    var pool = List<Text>()
+    for newcomers in [5, 3] {
+      for n in 0..newcomers {
+        worker = "{n} of {newcomers}"
+        register(worker)
+        pool.push(worker)
+      }
+
+      expect send("c", call("a", ",'safe':true")) == []
+      for attempt in 1..=3 {
+        [(worker, line)] =
+          pool.flat_map(it => receive(it).map(line => (it, line))) else panic("expected one job")
+        expect json.parse(line).at("attempt").int() == attempt
+        pool.retain(other => other != worker)
+        close(worker)
+      }
+
+      expect receive("c") == [retrying("a"), retrying("a"), out_of_retries("a", 3)]
+      for worker in pool { expect receive(worker) == [] }
+    }
+  })
+}

@@ -170,11 +170,12 @@ fn Model.vanish(edit self, worker: PlainWorker) {
   for call in @calls.filter(call => call.holder == worker.id) {
     has_arrived = worker.jobs.has(call.number)
     if has_arrived { @call(call.number).lost_workers += 1 }
+    losses = @call(call.number).lost_workers
     if not has_arrived {
       @call(call.number).holder = none
     } else if call.ask.is_safe and call.is_canceled {
       @end(call, :canceled)
-    } else if call.ask.max_retries is some(most) and @call(call.number).lost_workers > most {
+    } else if losses > (call.ask.max_retries else 2) {
       @end(call, :uncertain, ", out of retries")
     } else if call.ask.is_safe {
       @tell(call, "retrying")

@@ -14,6 +14,8 @@ pub type CallId = distinct Int
 // How many times a call may be tried again, after a worker that it was sent to is lost.
 pub type RetryLimit = Int where 0 <= it <= 100
 
+const default_max_retries: RetryLimit = 2  // for a safe call
+
 pub type FromClient = call(Request) | cancel(CallRef) | ping
 pub FromClient is Json { tag = :member("type") }
 
@@ -28,6 +30,10 @@ pub data Request {
 }
 
 pub Request is Json { null_is_none = false }
+
+pub fn Request.retry_limit(self) -> RetryLimit? {
+  if @safe { @max_retries else default_max_retries } else { @max_retries }
+}
 
 pub fn Request.need(self) -> Need { Need { function: @function, conditions: @conditions } }
 

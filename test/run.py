@@ -143,7 +143,8 @@ def dying_workers():
                 tag, zone = f"{c}-{n}", "ab"[n // 2 % 2]
                 condition = {"test": "one_of", "label": "zone", "values": [zone]}
                 args = {"tag": tag, "zone": zone}
-                client.send(call(tag, "f", args=args, safe=n % 2 == 0, conditions=[condition]))
+                retries = {"safe": True, "max_retries": 100} if n % 2 == 0 else {}
+                client.send(call(tag, "f", args=args, conditions=[condition], **retries))
         for seed, zone in enumerate("aabb"):
             in_background(live_and_die, zone, random.Random(seed))
 
