@@ -171,11 +171,17 @@ fn Model.vanish(edit self, worker: PlainWorker) {
     has_arrived = worker.jobs.has(call.number)
     if has_arrived { @call(call.number).lost_workers += 1 }
     losses = @call(call.number).lost_workers
+    limit: Few? = if call.ask.is_safe and call.ask.max_retries is none {
+      2
+    } else {
+      call.ask.max_retries
+    }
+
     if not has_arrived {
       @call(call.number).holder = none
     } else if call.ask.is_safe and call.is_canceled {
       @end(call, :canceled)
-    } else if losses > (call.ask.max_retries else 2) {
+    } else if limit is some(most) and losses > most {
       @end(call, :uncertain, ", out of retries")
     } else if call.ask.is_safe {
       @tell(call, "retrying")
