@@ -32,7 +32,7 @@
 - Every label counts as an ability, even one that no call asks for.
 - A worker that ignores a cancel keeps that slot taken, for as long as it stays connected.
 - `max_retries` is 0 to 100, and 2 for a safe call that doesn't give it. Anything else, even `null`, is
-  malformed.
+  malformed. So are `2.0` and `1e1`, as they are for `timeout_ms`.
 - Each lost worker that a safe call was sent to uses one retry, however it was lost, whether or not it
   was retiring, and whichever call crashed it. Being handed back uses none, and works with none left,
   as does moving a call that hadn't left the broker.

@@ -163,9 +163,13 @@ every order of events:
   are handed over in order, and none is lost or changed.
 - Until its session ends, a client is kept if it's within both of the limits on unread bytes.
 - A call is opened if its id is free, its client is within its quotas, and memory isn't short.
-- A call that isn't marked safe is handed to a worker at most once. If that worker is lost while the
-  call is open, it's `uncertain`, even if it had been canceled. A lost worker never ends a safe call
-  that's still wanted, or one that it wasn't handed.
+- A call that isn't marked safe is handed to a worker at most once, whatever its `max_retries`. If
+  that worker is lost while the call is open, it's `uncertain`, even if it had been canceled.
+- A call never outlives the loss of more workers that were running it than its `max_retries`, which is
+  2 for a safe call that gave none. Each such loss uses one retry, and nothing else uses any.
+- A lost worker never ends a call that it wasn't running, or a safe call that's still wanted and has a
+  retry left. One with none left is `uncertain` at once, and has been handed to more workers than its
+  `max_retries`.
 - A worker is only handed a job if it offers the function, meets the conditions, and has fewer
   unanswered jobs than slots.
 - When an open call is answered, `attempts` is the number of times that it was handed to a worker,
@@ -181,8 +185,8 @@ every order of events:
 - A worker that has asked to retire is handed no more jobs. It's handed `retiring` once, and then
   `retired` once, as soon as it holds no job and never sooner. No other worker is handed either.
 - Neither a `retire` nor the end of a grace ends a call. If a retiring worker says `canceled` for an
-  open call that its client hasn't canceled, a safe call stays open and gets `retrying`, and an unsafe
-  one's answer has the `reason`.
+  open call that its client hasn't canceled, a safe call stays open and gets `retrying`, even with no
+  retries left, and an unsafe one's answer has the `reason`.
 - A call's deadline is the one that was asked for, and never moves. A check of the deadlines ends
   every overdue call, and no other.
 - No call waits while a worker that suits it, and isn't retiring, has a free slot. A call that has a
@@ -203,10 +207,10 @@ These are **only tested**:
   timer that checks the deadlines, and shutdown.
 - Counting the bytes of open calls, and refusing or dropping a client that's past a quota.
 - Cancellation, including when a grace ends and that no job is canceled twice.
-- The `retrying` message and an answer's status, where the list above doesn't give them.
+- The `retrying` message and an answer's status and `reason`, where the list above doesn't give them.
 - Which worker a call gets, which call a free slot gets, and that neither a long backlog nor the
   loss of a big worker slows that.
-- That deadlines are kept while a big worker retires.
+- That deadlines are kept while a big worker retires, or its calls all run out of retries.
 
 The tests compare the broker with a plain model, run it on a simulated network, and run the built
 program with 100,000 open calls, with 6,000 workers, with little memory, and with workers that keep

@@ -7,7 +7,8 @@ import ./client { is_next_message }
 import ./ledger {
   ClientId, Ledger, Phase, WorkerId, answer_size, asks_the_same, first_deadline_changed,
   has_progress, has_same_calls, has_same_workers, has_same_workers_but, is_as_requested, is_in_turn,
-  is_job_for, is_told_ending, is_told_retrying, is_told_uncertain, quits,
+  is_job_for, is_told_ending, is_told_retrying, is_told_uncertain, is_uncertain_if_lost,
+  may_be_retried, quits, uses_no_retries, uses_retries_for,
 }
 import ./matching { Offer, satisfies }
 import ./placement { agree, fill, is_ranked, is_settled, place, withdraw }
@@ -59,6 +60,9 @@ pub type Broker {
   claim every pub method except [add_worker, retire, next_for_worker, remove_worker] {
     has_same_workers(@ledger, old @ledger)
   }
+
+  // Only the loss of a worker uses a retry, so a handing back doesn't.
+  claim every pub method except [remove_worker] { uses_no_retries(@ledger, old @ledger) }
 
   // A client is only dropped when a reply or an answer finds it too far behind.
   claim every pub method except [remove_client, submit, reject, finish] {
@@ -112,6 +116,7 @@ pub fn Broker.abandon_calls(edit self, id: ClientId) {
 
   for at, call in calls {
     invariant @ledger.clients.has(id) and spares_all_but(@ledger, old @ledger, id)
+    invariant uses_no_retries(@ledger, old @ledger)
     invariant every later in calls[at..] { @ledger.calls.has(later) }
     invariant every other, it in @ledger.calls {
       (old @ledger).calls.has(other) and (it.client != id or calls[at..].has(other))
@@ -176,6 +181,7 @@ fn Broker.check_can_call(edit self, id: ClientId, tag: Tag) fails Fault {
 
   claim every call, _ in @ledger.calls { (old @ledger).calls.has(call) }
   claim keeps_readers(@ledger, old @ledger, @quotas) and has_same_workers(@ledger, old @ledger)
+  claim uses_no_retries(@ledger, old @ledger)
 
   @remove_if_too_far_behind(id)
   client = @ledger.clients.get(id) else fail fell_behind
@@ -194,6 +200,7 @@ fn Broker.remove_if_too_far_behind(edit self, id: ClientId) {
         or (was.outbox.bytes > @quotas.lagging_bytes
           and config.has_memory_for_growth returned false)))
   claim every call, _ in @ledger.calls { (old @ledger).calls.has(call) }
+  claim uses_no_retries(@ledger, old @ledger)
 
   unread = (@ledger.clients.get(id) else return).outbox.bytes
   if unread > @quotas.unread_bytes
@@ -272,14 +279,23 @@ pub fn Broker.retire(edit self, id: WorkerId, grace_end: MonotonicTime) {
 }
 
 pub fn Broker.remove_worker(edit self, id: WorkerId) {
-  // A call that's still wanted survives, unless this worker was sent it and it's unsafe to repeat.
+  // A call survives unless this worker was sent it and it can't be retried. A retry uses one up.
   claim every call, was in (old @ledger).calls {
-    @ledger.calls.has(call) or (was.stage == :running(id) and (not was.is_safe or was.is_canceled))
+    @ledger.calls.has(call) == (was.stage != :running(id) or may_be_retried(was))
   }
 
-  // If it's unsafe and this worker was sent it, it's uncertain, even if it had been canceled.
+  claim uses_retries_for(@ledger, old @ledger, id)
+
+  // However retries are counted, a safe call that's still wanted gets every try that it asked for.
+  claim every call, was in (old @ledger).calls {
+    if was.is_safe and not was.is_canceled and not @ledger.calls.has(call) {
+      was.max_retries is some(most) and (old @ledger).dispatched.count_of(call) > most
+    }
+  }
+
+  // A call that doesn't survive is uncertain, unless it's safe and had been canceled.
   claim every _, was in (old @ledger).calls {
-    if was.stage == :running(id) and not was.is_safe {
+    if was.stage == :running(id) and is_uncertain_if_lost(was) {
       is_told_uncertain(@ledger, old @ledger, was)
     }
   }
@@ -408,6 +424,7 @@ pub fn Broker.expire(edit self, now: MonotonicTime) {
   claim every id, was in (old @ledger).calls { was.deadline <= now or @ledger.calls.has(id) }
 
   while @ledger.overdue_call(now) is some(call) {
+    invariant uses_no_retries(@ledger, old @ledger)
     invariant every id, was in (old @ledger).calls { was.deadline <= now or @ledger.calls.has(id) }
     invariant every id, it in @ledger.calls {
       (old @ledger).calls.get(id) is some(was) and asks_the_same(it, was)
@@ -430,7 +447,7 @@ fn Broker.close(edit self, call: CallId, status: Status, take reason: Text? = no
 
   claim every id, it in @ledger.calls { asks_the_same(it, (old @ledger).calls[id]) }
   claim every id: ClientId { @ledger.clients.has(id) == (old @ledger).clients.has(id) }
-  claim has_same_workers(@ledger, old @ledger)
+  claim has_same_workers(@ledger, old @ledger) and uses_no_retries(@ledger, old @ledger)
 
   stage = @ledger.calls[call].stage
   if stage is :waiting { @backlog.remove(@ledger.calls[call].need, call) }

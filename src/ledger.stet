@@ -47,7 +47,9 @@ fn answer_if_lost(call: Call) -> (Status, Text?)? {
   if call.stage is not :running(_) { return none }
   if call.is_safe and call.is_canceled { return (:canceled, none) }
   if call.max_retries == call.retries_used { return (:uncertain, no_retries_reason) }
-  if call.is_safe { none } else { (:uncertain, none) }  // However many retries it was allowed.
+
+  // An unsafe call never reaches a second worker, whatever its max_retries.
+  if call.is_safe { none } else { (:uncertain, none) }
 }
 
 // Whether a retiring worker is giving up a job that its client still wants.
@@ -155,6 +157,13 @@ pub type Ledger {
     call.is_safe or call.attempts == 0 or call.stage is :running(_)
   }
 
+  // No call is retried more than it may be, or charged for a worker that wasn't sent it.
+  claim every _, call in @calls { call.retries_used <= (call.max_retries else 0) }
+  claim every _, call in @calls { not call.is_safe or call.max_retries is not none }
+  claim every _, call in @calls {
+    call.retries_used + (if call.stage is :running(_) { 1 } else { 0 }) <= call.attempts
+  }
+
   // Every open call's deadline is watched.
   claim @deadlines.is_valid()
   claim every id, call in @calls { @deadlines.has((call.deadline, id)) }
@@ -176,6 +185,9 @@ pub type Ledger {
       if @calls.get(id) is some(call) { asks_the_same(call, was) }
     }
   }
+
+  // Only the loss of a worker uses a retry.
+  claim every pub method except [remove_worker] { uses_no_retries(self, old self) }
 
   // A job that was sent holds its slot until the worker answers it, hands it back or is lost.
   claim every pub method except [finish, take_back, remove_worker] {
@@ -273,7 +285,47 @@ pub spec fn is_in_turn(message: ToWorker?, worker: Worker, was: Phase?) -> Bool 
 
 pub spec fn has_same_calls(ledger: Ledger, was: Ledger) -> Bool {
   (every id, _ in was.calls { ledger.calls.has(id) })
-    and every id, call in ledger.calls { was.calls.has(id) and asks_the_same(call, was.calls[id]) }
+    and (every id, call in ledger.calls {
+      was.calls.has(id) and asks_the_same(call, was.calls[id])
+    })
+    and uses_no_retries(ledger, was)
+}
+
+// Each call has used as many retries as it had, and a new one has used none.
+pub spec fn uses_no_retries(ledger: Ledger, was: Ledger) -> Bool {
+  every id, call in ledger.calls {
+    call.retries_used == (was.calls.get(id)?.retries_used else 0)
+  }
+}
+
+// Each call that the lost worker was sent, and that's still open, has used one more retry. No other
+// has.
+pub spec fn uses_retries_for(ledger: Ledger, was: Ledger, lost: WorkerId) -> Bool {
+  every id, call in ledger.calls {
+    was.calls.get(id) is some(before)
+      and call.retries_used
+        == before.retries_used + if before.stage == :running(lost) { 1 } else { 0 }
+  }
+}
+
+// The call is safe to repeat, is still wanted, and has a retry left.
+pub spec fn may_be_retried(call: Call) -> Bool {
+  call.is_safe and not call.is_canceled and call.retries_used < (call.max_retries else 0)
+}
+
+// If the worker that was sent the call is lost, nobody will know how it ended.
+pub spec fn is_uncertain_if_lost(call: Call) -> Bool {
+  not call.is_safe or (not call.is_canceled and not may_be_retried(call))
+}
+
+// The call as it waits again, once its worker is lost.
+spec fn is_recovered(call: Call, was: Call) -> Bool {
+  identical(call, Call { ..was, stage: :waiting, retries_used: call.retries_used })
+    and if was.stage is :running(_) {
+      may_be_retried(was) and call.retries_used == was.retries_used + 1
+    } else {
+      call.retries_used == was.retries_used
+    }
 }
 
 pub spec fn asks_the_same(call: Call, was: Call) -> Bool {
@@ -282,6 +334,7 @@ pub spec fn asks_the_same(call: Call, was: Call) -> Bool {
     and call.need == was.need
     and identical(call.args, was.args)
     and call.is_safe == was.is_safe
+    and call.max_retries == was.max_retries
     and call.deadline == was.deadline
 }
 
@@ -292,6 +345,11 @@ pub spec fn is_as_requested(call: Call, request: Request, now: MonotonicTime) ->
     and call.need.conditions == request.conditions
     and identical(call.args, request.args)
     and call.is_safe == request.safe
+    and (if request.safe and request.max_retries is none {
+      call.max_retries == 2
+    } else {
+      call.max_retries == request.max_retries
+    })
     and call.deadline == now + Duration.from_ms(request.timeout_ms)
 }
 
@@ -485,14 +543,18 @@ pub fn Ledger.end_graces(edit self, now: MonotonicTime) {
 pub fn Ledger.remove_worker(edit self, id: WorkerId) -> List<CallId> {
   proved require @workers.has(id)
 
-  // A call only ends here if this worker was sent it, and it's unsafe to repeat or isn't wanted.
+  // The calls that end here are those that this worker was sent, and that can't be retried.
   claim every other, was in old @calls {
-    @calls.has(other) or (was.stage == :running(id) and (not was.is_safe or was.is_canceled))
+    @calls.has(other) == (was.stage != :running(id) or may_be_retried(was))
   }
 
-  // Nobody knows how an unsafe call ended, even if its client had canceled it.
+  claim uses_retries_for(self, old self, id)
+
+  // Each of those is uncertain, unless it's safe and its client had canceled it.
   claim every _, was in old @calls {
-    if was.stage == :running(id) and not was.is_safe { is_told_uncertain(self, old self, was) }
+    if was.stage == :running(id) and is_uncertain_if_lost(was) {
+      is_told_uncertain(self, old self, was)
+    }
   }
 
   claim lists_new_waiters(result, self, old self)
@@ -509,16 +571,17 @@ pub fn Ledger.remove_worker(edit self, id: WorkerId) -> List<CallId> {
   for at, job in jobs {
     invariant every other, was in old @calls {
       if @calls.get(other) is some(call) {
-        identical(call, was) or identical(call, Call { ..was, stage: :waiting })
+        identical(call, was) or (worker_of(was) == id and is_recovered(call, was))
       } else {
-        was.stage == :running(id) and (not was.is_safe or was.is_canceled)
+        was.stage == :running(id) and not may_be_retried(was)
       }
     }
 
+    invariant every other, _ in @calls { (old @calls).has(other) }
     invariant every other, call in @calls { (worker_of(call) == id) == jobs[at..].has(other) }
     invariant keeps_uncertain_answers(self, old self)
     invariant every other, was in old @calls {
-      if was.stage == :running(id) and not was.is_safe {
+      if was.stage == :running(id) and is_uncertain_if_lost(was) {
         identical(@calls.get(other), some(was)) or is_told_uncertain(self, old self, was)
       }
     }
@@ -562,14 +625,15 @@ fn Ledger.recover(edit self, id: CallId) -> Bool {
   spec was = (old @calls)[id]
   claim has_same_workers(self, old self) and gains_no_room(self, old self, worker_of(was))
   claim if result {
-    identical(@calls.get(id), some(Call { ..was, stage: :waiting }))
+    @calls.get(id) is some(call) and is_recovered(call, was)
   } else {
-    not @calls.has(id) and was.stage is :running(_) and (not was.is_safe or was.is_canceled)
+    not @calls.has(id) and was.stage is :running(_) and not may_be_retried(was)
   }
 
   claim keeps_uncertain_answers(self, old self)
-  claim if was.stage is :running(_) and not was.is_safe {
-    is_answered(@clients[was.client], was, :uncertain, none, none)
+  spec why = if was.max_retries == was.retries_used { some(no_retries_reason) } else { none }
+  claim if was.stage is :running(_) and is_uncertain_if_lost(was) {
+    is_answered(@clients[was.client], was, :uncertain, none, why)
       and is_told_uncertain(self, old self, was)
   }
 
@@ -751,6 +815,8 @@ pub fn Ledger.next_for_worker(edit self, worker_id: WorkerId, now: MonotonicTime
   edit worker = @workers[worker_id]
   if worker.is_owed_notice() { return worker.next_notice() }
   while worker.outbox.pop_front() is some(order) {
+    invariant identical(@calls, old @calls) and gains_no_room(self, old self, none)
+
     match order {
       :cancel(id) => if worker.running.has(id) and worker.stopping.add(id) {
         return :cancel(JobRef { job: id })
