@@ -156,48 +156,62 @@ its `reason` is "its worker was lost, and it had no retries left".
 ## What's proved, and what's tested
 
 These are **proved** of the broker's state and the messages that it hands to each connection, for
-every order of events:
+every order of events.
 
-- A call that a client has made is either open with no answer, or has exactly one. Progress is only
-  added for an open call. Until a client leaves or is dropped, the messages that are queued for it
-  are handed over in order, and none is lost or changed.
-- Until its session ends, a client is kept if it's within both of the limits on unread bytes.
-- A call is opened if its id is free, its client is within its quotas, and memory isn't short.
-- A call that isn't marked safe is handed to a worker at most once, whatever its `max_retries`. If
-  that worker is lost while the call is open, it's `uncertain`, even if it had been canceled.
-- A call never outlives the loss of more workers that were running it than its `max_retries`, which is
-  2 for a safe call that gave none. Each such loss uses one retry, and nothing else uses any.
-- A lost worker never ends a call that it wasn't running, or a safe call that's still wanted and has a
-  retry left. One with none left is `uncertain` at once, and has been handed to more workers than its
-  `max_retries`.
-- A worker is only handed a job if it offers the function, meets the conditions, and has fewer
-  unanswered jobs than slots.
-- When an open call is answered, `attempts` is the number of times that it was handed to a worker,
-  and it's only `rejected` if that's 0.
+Calls and their answers:
+
+- Each call is either open with no answer, or has exactly one. Only an open call gets progress.
+- Until a client leaves or is dropped, its messages stay in order, and none is lost or changed.
+- A call is accepted if its id is free, its client is within its quotas, and memory isn't short.
+- A client that's within the limits on unread bytes is never dropped for falling behind.
+- When a worker ends a job, the open call's client gets that status and value, unless the job is
+  handed back or the answer takes the client past a limit on unread bytes. For a spoiled ending, it
+  gets `uncertain`, with the reason and no value.
+- Ending a job ends no other call, unless that client is dropped. Ending one that the worker doesn't
+  hold ends none.
+- A client gets each value of progress, unless it has fallen behind.
+- An accepted call's `attempts` is the number of times that it was handed to a worker. It's only
+  `rejected` if that's 0.
+- A call's deadline is the one that was asked for, and never moves. Whenever the deadlines are
+  checked, every overdue call ends, and no other.
+
+Jobs and slots:
+
+- A worker is only handed a job if it offers the function, meets the conditions, and holds fewer jobs
+  than it has slots.
 - A job has its own call's function and arguments. Its `timeout_ms` is the time that's left, to
   within a millisecond, and is never 0.
-- When a worker ends an open call's job, the client is given that status and value, or for a spoiled
-  ending, `uncertain` with the reason and no value. It's given the values of progress too, unless it's
-  lagging. It's only dropped instead if the answer would take it past a limit on unread bytes. The
-  one exception is a handing back, as below.
-- A worker's ending, spoiled or not, ends no other call, unless that client is dropped with its calls.
-  If the worker doesn't hold the job, it ends none.
-- A worker that has asked to retire is handed no more jobs. It's handed `retiring` once, and then
-  `retired` once, as soon as it holds no job and never sooner. No other worker is handed either.
-- Neither a `retire` nor the end of a grace ends a call. If a retiring worker says `canceled` for an
-  open call that its client hasn't canceled, a safe call stays open and gets `retrying`, even with no
-  retries left, and an unsafe one's answer has the `reason`.
-- A call's deadline is the one that was asked for, and never moves. A check of the deadlines ends
-  every overdue call, and no other.
 - No call waits while a worker that suits it, and isn't retiring, has a free slot. A call that has a
   slot has been handed to that worker or is queued for it.
-- The backlog has exactly the ledger's waiting calls, and it and the ranking have exactly the
-  registered workers that aren't retiring. No lookup or sum in src/ can panic, unless a running count
-  overflows 64 bits, or a total of bytes overflows 128.
 
-**The proofs stop** at the methods of `Broker`. They don't show that a session calls the right one
+Lost workers:
+
+- A call that isn't safe is handed to a worker at most once, whatever its `max_retries`. If that
+  worker is lost while the call is open, it's `uncertain`, even if it had been canceled.
+- A call is never retried after more lost workers than its `max_retries`, which is 2 for a safe call
+  that gave none. Losing the worker that's running it uses one retry, and nothing else uses any.
+- A safe call that hasn't been canceled stays open when its worker is lost, if it has a retry left.
+  With none left, it's `uncertain` at once.
+- Losing a worker ends no call that it wasn't running.
+
+Retiring:
+
+- A worker that has asked to retire is handed no more jobs. It's handed `retiring` once, and then
+  `retired` once, as soon as it holds no job and never sooner. No other worker is handed either.
+- Neither a `retire` nor the end of a grace ends a call.
+- If a retiring worker says `canceled` for an open call that its client hasn't canceled, a safe call
+  stays open and gets `retrying`, even with no retries left. An unsafe one's answer has the `reason`.
+
+No lookup or sum in src/ can panic, unless a running count overflows 64 bits, or a total of bytes
+overflows 128.
+
+**These rules go by the broker's own records** of which jobs a worker holds, and which calls have been
+canceled. It's only tested that ending a job frees its slot, that a cancel or a deadline doesn't free
+it sooner, and that a call counts as canceled just when its client has asked.
+
+**The proofs stop** at the methods of `Broker`. They don't show that a connection calls the right one
 with the right time, is woken when it has something to send, or writes what it's handed. Nor do they
-show that a loop ends, that memory lasts, or that a library never panics.
+show that anything happens on time, that a loop ends, that memory lasts, or that a library never panics.
 
 These are **only tested**:
 
@@ -208,13 +222,17 @@ These are **only tested**:
 - Counting the bytes of open calls, and refusing or dropping a client that's past a quota.
 - Cancellation, including when a grace ends and that no job is canceled twice.
 - The `retrying` message and an answer's status and `reason`, where the list above doesn't give them.
-- Which worker a call gets, which call a free slot gets, and that neither a long backlog nor the
-  loss of a big worker slows that.
+- Which worker a call gets, and which call a free slot gets. So is the speed of those choices, with a
+  long backlog or after one big worker is lost.
 - That deadlines are kept while a big worker retires, or its calls all run out of retries.
 
 The tests compare the broker with a plain model, run it on a simulated network, and run the built
 program with 100,000 open calls, with 6,000 workers, with little memory, and with workers that keep
 dying or retiring.
+
+They miss three **known bugs**, which [REVIEWS.md](REVIEWS.md) describes. Two can stall the broker
+for minutes when thousands of workers come or go at once, so that deadlines are late and finished
+calls expire. The third keeps a silent worker for up to twice its `max_silence_ms`.
 
 One thing is **checked as it runs**: that a worker's id isn't used after its session has ended. If it
 were, the process would stop, and so close every connection.
