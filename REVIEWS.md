@@ -74,3 +74,81 @@ free slot, and that `retired` comes as soon as a worker holds no job. Those are 
 broker's own count of jobs. In a scratch copy, `stet prove` still passed when `Ledger.finish` never
 freed the slot, and when `Broker.cancel` freed it without waiting for the worker. The program as it's
 committed does neither.
+
+## 2027-01-07, a second review, at 503547c
+
+The code is the same as above, so those three bugs are still open. I read src/ and demo/, and ran the
+built broker on real sockets, looking where that review didn't. It found four more bugs.
+
+These went as documented:
+
+- Arguments that look like messages or like HTTP, or have a carriage return between their tokens, and
+  names that grow when they're escaped.
+- A silent worker that's sent a steady stream of jobs, and one with the longest `max_silence_ms` that
+  stops partway through a line while its socket is full.
+- Up to 1,000 workers that send 2 GB of answers to one client that reads at full speed.
+- A worker that empties a backlog which has filled the memory, and one that joins beside 7,000,000
+  waiting calls (4 s), or beside 16,800 that each have the longest conditions (7 s).
+- A client that leaves with 100,000 open calls, beside 14,000 workers (1 s).
+- A shutdown with 5,000 clients, with 1,000,000 open calls, or with a client that's partway through a
+  line or keeps sending.
+
+### Bugs, worst first
+
+They're numbered on from the first review's. Bugs 5 and 6 need the same kind of backlog as bug 1, so
+try them again when that's fixed.
+
+**4. Idle clients fill the memory, and then each large call gets its worker disconnected.**
+- Input: the broker has `STET_MEMORY=2G`, as in the tests. W has 11 slots, and holds ten long calls
+  that aren't safe. Clients connect one at a time. Each makes one call with 1 MB of `args`, reads its
+  `done`, and stays connected without sending anything more.
+- Right answer: every call is `done`, since no more than 1 MB of calls is ever open, and nothing is
+  unread. A broker that's short of memory should also say `rejected` (NOTES.md), and keep its workers.
+- What it did: it grew by 1 MB for each idle client, to 1.4 GB. At the 1,426th call it reset W's
+  connection, so that call and the ten others were `uncertain`. Three new workers were each reset in
+  turn by the next such call. The memory came back when the idle clients disconnected.
+- With 200M it happened at the 120th client, and with 512M and 100 kB of `args`, at the 3,455th. When
+  each client sent a `ping` after its answer, all 2,500 calls were `done`, and the broker had 42 MB.
+
+**5. SIGTERM loses nearly all of a client's answers, if 100 workers have a varied backlog.**
+- Input: 100 workers register for `f`, each with 1 slot and its own `host` label. A client makes
+  100,000 calls to `f`, each with a `none_of` on three random hosts and an hour's deadline. The broker
+  gets SIGTERM, and the client reads as fast as it can.
+- Right answer: 100 `uncertain`, 99,900 `rejected`, and then the `error`. NOTES.md says that open calls
+  are answered before a shutdown ends a connection, and that clients get 5 to 10 s to read them.
+- What it did: it sent 706 answers, reset the connection after 5.6 s, and exited with 0. The client
+  can't tell that the other 99,294 calls never ran.
+- With 200 workers it sent 742 answers. With 500 it sent 849, and took 27 s to exit. With 1,000 workers
+  and 20,000 calls, it sent 1,027. All the answers came with 50 workers, and with 200 when the calls
+  all had the same condition (0.6 s).
+
+**6. Finished calls expire beside another function's varied backlog, though no worker comes or goes.**
+- Input: 2,000 workers register for `g`, and one for `f`, each with 1 slot. A client makes 100,000
+  calls to `f`, each with a `none_of` on a different `shard` and an hour's deadline. A second client
+  then makes 2,000 calls to `g`, with no conditions and `timeout_ms` 5000. Each worker for `g` is sent
+  one, and they all send `done` within 0.1 s.
+- Right answer: 2,000 `done` at once, since each reached the broker about 5 s before its deadline.
+- What it did: 1,669 were `expired`, and their values were lost. The last answer came after 27 s.
+- With no worker for `f`, 1,285 expired, and the broker was busy for 14 s. With 6,000 workers for `g`
+  and none for `f`, 5,413 expired, and it was busy for 38 s. A second round of calls to the same
+  workers took 0.1 s, as did the first when the waiting calls all had the same condition.
+
+**7. A client that reads slowly but steadily is disconnected after 60 s, and loses its answers.**
+- Input: a client makes 100,000 calls. Their worker ends all but one at once, each with a value of ten
+  letters, which makes about 8 MB of answers. The client reads ten answers a second through Python's
+  `makefile`, and pings every 5 s.
+- Right answer: it gets every answer. README.md says that a slow client is disconnected at 256 MiB
+  unread, and NOTES.md adds only one that "reads nothing that it's sent for 60 s".
+- What it did: at 60 s, when the client had read 597 answers, it reset the connection and canceled the
+  job that was still running. The client got 1,441 of the 99,999 answers, and no `error`.
+- A client that read one answer of 1 kB each second was reset too. Those that read 20 small answers a
+  second, or five of 1 kB, were still connected after 150 s. If a broker can't see such slow reading
+  through TCP, then README.md has to give the slowest pace that's allowed.
+
+### For the owner to decide
+
+- **Should the demo's worker survive any `args` that the broker accepts?** A number of 5,000 digits, or
+  a list nested 2,000 deep, ends it with a Python error. One such safe call killed three of four. People
+  may copy it for their own workers.
+- **Should one byte that isn't UTF-8 in a call's `args` end the client's connection?** It did, with no
+  answer to that call, though its `id` came first. This is like the question on `NaN` above.
