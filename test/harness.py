@@ -42,9 +42,13 @@ class Peer:
         self.socket.close()
 
 
-def worker(functions, slots, labels={}):
+def registration(functions, slots, labels={}, **fields):
+    return {"type": "register", "functions": functions, "slots": slots, "labels": labels, **fields}
+
+
+def worker(functions, slots, labels={}, **fields):
     peer = Peer()
-    peer.send({"type": "register", "functions": functions, "slots": slots, "labels": labels})
+    peer.send(registration(functions, slots, labels, **fields))
     assert peer.receive() == {"type": "registered"}
     return peer
 

@@ -1,6 +1,10 @@
 #!/usr/bin/env python3
 """Checks that a connection to the built broker costs little memory once it's idle."""
-from harness import Peer, broker, call, run, worker
+import itertools
+import json
+import time
+
+from harness import Peer, broker, call, registration, run, worker
 
 LARGE = "x" * 1_000_000
 
@@ -44,4 +48,65 @@ def idle_workers():
             each.sync()
 
 
-run([idle_clients, idle_workers])
+def talk(function, padding, count, fate):
+    """Makes a client and a worker that exchange every kind of line, and then fall idle.
+
+    Each line that they send has `padding` blanks. They get through `count` calls at once, and
+    leave one more open.
+    """
+    def send(peer, *messages):
+        peer.socket.sendall(b"".join(
+            json.dumps(each).encode() + b" " * padding + b"\n" for each in messages
+        ))
+
+    client, busy = Peer(), Peer()
+    load = "x" * (1_000_000 - padding) if count == 1 else None
+    send(client, *(call(n, function, args=load) for n in range(count)))
+    send(client, call("open", function), {"type": "ping"})
+    assert client.receive() == {"type": "pong"}
+    send(busy, registration([function], count + 1, max_silence_ms=600_000))
+    assert busy.receive() == {"type": "registered"}
+    jobs = [busy.receive()["job"] for _ in range(count + 1)][:count]
+    if fate == "canceled":
+        send(client, *({"type": "cancel", "id": str(n)} for n in range(count)))
+        for job in jobs:
+            assert busy.receive() == {"type": "cancel", "job": job}
+    else:
+        send(busy, {"type": "progress", "job": jobs[0], "value": load})
+        assert client.receive()["type"] == "progress"
+
+    spoiler = {"unknown": 1} if fate == "uncertain" else {}
+    kind = "done" if spoiler else fate
+    send(busy, *({"type": kind, "job": job, "value": load, **spoiler} for job in jobs))
+    for _ in jobs:
+        assert client.receive()["status"] == fate
+    if count == 1:
+        send(client, call("last", function, args=load, timeout_ms=-1 if spoiler else 0))
+        assert client.receive()["status"] == ("rejected" if spoiler else "expired")
+    return client, busy
+
+
+def memory(process):
+    with open(f"/proc/{process.pid}/status") as status:
+        return next(int(line.split()[1]) << 10 for line in status if line.startswith("VmRSS"))
+
+
+def any_history():
+    """Whatever has passed over it, an idle connection costs under 40 KiB."""
+    pairs, excesses = 40, []
+    sizes = [(0, 1), (60_000, 1), (1_000_000, 1), (0, 2000)]
+    for (padding, count), fate in itertools.product(sizes, ["done", "canceled", "uncertain"]):
+        with broker() as process:
+            peers = [talk(f"warm{n}", padding, count, fate) for n in range(5)]
+            before = memory(process)
+            peers += [talk(f"f{n}", padding, count, fate) for n in range(pairs)]
+            give_up_at = time.monotonic() + 5  # A buffer is only freed after a second's quiet.
+            while (cost := (memory(process) - before) // (2 * pairs)) >= 40 << 10:
+                if time.monotonic() > give_up_at:
+                    excesses.append(f"{cost >> 10} KiB, after {padding=} {count=} {fate=}")
+                    break
+                time.sleep(0.1)
+    assert not excesses, "\n".join(excesses)
+
+
+run([idle_clients, idle_workers, any_history])
