@@ -23,6 +23,7 @@
 11. A worker is never sent two cancels for one job, whatever their causes.
 12. My call is never retried after more lost workers than its `max_retries`.
 13. A safe call is never ended for want of retries while it has one left.
+14. A connection that's idle costs little memory, whatever it sent or was sent before.
 
 ## Other rules
 - There's no sign-in. Anyone who reaches the port may call any function, or register as a worker and
@@ -64,6 +65,8 @@
 - When memory is short, a client that's partway through a line may be ended in the same way, and such
   a worker may be lost. At the memory limit itself, a connection may be reset with no answers, so its
   calls may have run.
+- A connection that has been idle for a second costs under 40 KiB, besides its open calls and the
+  functions and labels that it offers.
 - SIGTERM doesn't wait for running jobs. Clients get 5 to 10 s to read their answers.
 - A cancel for a call that isn't open is ignored, as is a report on a job that the worker doesn't hold.
 - A retried call keeps its job number, its deadline and its place in line.

@@ -402,7 +402,9 @@ pub fn Broker.next_for_worker(edit self, id: WorkerId, now: MonotonicTime) -> To
 
   @expire(now)  // The timer may be late, and an overdue call mustn't start.
   @check_is_registered(id)
-  @ledger.next_for_worker(id, now)
+  message = @ledger.next_for_worker(id, now)
+  if message is none { @ledger.trim_worker(id) }  // Its connection may now be idle for long.
+  message
 }
 
 // Only a worker's own session has its id, and it's only removed when that session ends.

@@ -1,4 +1,5 @@
 // One client's open calls, and the messages that it has yet to be sent.
+import ./high_water { HighWater }
 import ./protocol { Answer, CallId, CallRef, Progress, Tag, ToClient }
 
 // Messages in the order that they're to be sent.
@@ -16,11 +17,14 @@ fn Outbox.pop(edit self) -> ToClient? {
   message
 }
 
+fn Outbox.shrink_to_fit(edit self) { @messages.shrink_to_fit() }
+
 pub type Client {
   pub readonly open: Map<Tag, CallId> = Map(),
   pub readonly open_bytes: i128 = 0,  // the total size of the open calls' requests
   pub readonly outbox: Outbox = Outbox {},
-  pub readonly made: ProofOnly<List<Tag>> = proof_only([]),       // every call that it has made
+  high_water: HighWater = HighWater.new(),  // of its open calls and its messages
+  pub readonly made: ProofOnly<List<Tag>> = proof_only([]),  // every call that it has made
   pub readonly sent: ProofOnly<List<ToClient>> = proof_only([]),  // all that has left the outbox
 }
   // Each call has exactly one answer, sent or in the outbox, unless it's still open and has none.
@@ -113,9 +117,20 @@ pub fn Client.answer(edit self, take answer: Answer, request_size: Size) {
 pub fn Client.next_message(edit self) -> ToClient? {
   claim is_next_message(result, self, old self)
 
+  @trim()
   message = try @outbox.pop()
   @sent = proof_only(@sent + [message])
   message
+}
+
+// Gives back the room that a burst took. A call that ends leaves a message, so the total only falls
+// when one is sent.
+fn Client.trim(edit self) {
+  items = @open.size + @outbox.messages.size
+  @high_water.note(items)
+  if not @high_water.should_shrink(items) { return }
+  @open.shrink_to_fit()
+  @outbox.shrink_to_fit()
 }
 
 test "answers leave in the order that they came, and free their tags" {

@@ -4,6 +4,7 @@ import json { RawJson }
 import sorted { SortedMap }
 import tasks
 import ./client { Client, is_next_message }
+import ./high_water { HighWater }
 import ./matching { Need, Offer, satisfies }
 import ./protocol {
   Answer, CallId, Ending, Job, JobRef, Progress, Request, RetryLimit, Status, Tag, ToClient,
@@ -75,6 +76,7 @@ pub type Worker {
   pub readonly stopping: Set<CallId> = Set(),  // the running jobs that it has had a cancel for
   pub readonly outbox: Deque<Order> = Deque(),
   pub readonly grace_end: MonotonicTime = MonotonicTime.distant_future(),
+  high_water: HighWater = HighWater.new(),  // of its jobs and its orders
 }
   // A call that has a slot is on its way to the worker.
   claim every id in @reserved { @outbox.items().has(:run(id)) }
@@ -113,7 +115,16 @@ fn Worker.release(edit self, job: CallId) {
 
 fn Worker.order(edit self, id: WorkerId, order: Order) {
   @outbox.push_back(order)
+  @high_water.note(@running.size + @outbox.size)
   output_added.derive(Int(id)).wake_all()
+}
+
+fn Worker.trim(edit self) {
+  if not @high_water.should_shrink(@running.size + @outbox.size) { return }
+  @reserved.shrink_to_fit()
+  @running.shrink_to_fit()
+  @stopping.shrink_to_fit()
+  @outbox.shrink_to_fit()
 }
 
 pub type Ledger {
@@ -840,6 +851,13 @@ pub fn Ledger.next_for_worker(edit self, worker_id: WorkerId, now: MonotonicTime
   }
 
   none
+}
+
+// Gives back the room that a burst of jobs took.
+pub fn Ledger.trim_worker(edit self, id: WorkerId) {
+  proved require @workers.has(id)
+
+  @workers[id].trim()
 }
 
 pub fn Ledger.next_for_client(edit self, id: ClientId) -> ToClient? {

@@ -25,7 +25,8 @@ pub fn handle_connection(edit connection: Connection) {
   connection.mark_idle()
   line = connection.read_line(max_line_size)
   {
-    if protocol.is_registration(line) and protocol.decode<FromWorker>(line) is :register(it) {
+    if protocol.is_registration(line) and take protocol.decode<FromWorker>(line) is :register(it) {
+      drop(line)
       serve_worker(edit connection, it)
     } else {
       serve_client(edit connection, line)
@@ -74,7 +75,8 @@ fn talk_to_client(
   }
 }
 
-fn handle_client_line(edit link: Link, client: ClientId, line: [u8]) {
+// This takes the line, so that it isn't kept while the client is idle.
+fn handle_client_line(edit link: Link, client: ClientId, take line: List<u8>) {
   // One bad call needn't cost a client its other calls, so long as it can be answered.
   message = protocol.decode<FromClient>(line) catch fault {
     return Hub.reject(client, protocol.tag_of_call(line) else fail fault, fault.reason)
@@ -87,12 +89,13 @@ fn handle_client_line(edit link: Link, client: ClientId, line: [u8]) {
   }
 }
 
-fn serve_worker(edit connection: Connection, registration: Registration) {
+fn serve_worker(edit connection: Connection, take registration: Registration) {
   max_silence = Duration.from_ms(registration.max_silence_ms)
   connection.idle_timeout = max_silence
   connection.read_timeout = max_silence
   connection.write_timeout = max_silence
   session = WorkerSession { id: Hub.add_worker(registration.offer()) }
+  drop(registration)
   send_notice(edit connection, :registered)
   var link = Link.new(max_silence)
   talk_to_worker(edit connection, edit link, session.id) catch end {
