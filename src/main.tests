@@ -491,6 +491,37 @@ test "a silent worker is lost after 30 s by default, however many jobs it's sent
   })
 }
 
+type Happening = pings | sends_a_blank | reads | gets_small_call | gets_large_call | nothing
+type Tenths = Int where 0 <= it <= 9
+
+// This worker reads whenever it writes, so the limit on not reading never comes first.
+test "a worker is lost just when its silence ends, whatever came before and whatever it's sent" (
+  history: [(Happening, Tenths); 6],
+) with scenarios {
+  with_broker(() => {
+    var heard_at = checkpoint().at
+    register("w", "'functions':['add'],'slots':9,'max_silence_ms':10000")
+    _ = send("witness", call("a"))
+    for n, (happening, tenths) in history {
+      wait(100ms * tenths)
+      if happening is :pings | :sends_a_blank { heard_at = checkpoint().at }
+      _ = match happening {
+        :pings => send("w", `{"type":"ping"}`)
+        :sends_a_blank => exchange("w", " ")
+        :reads => receive("w")
+        :gets_small_call => send("c", call("{n}"))
+        :gets_large_call => send("c", call("{n}", ",'args':'{"x".repeat(200_000)}'"))
+        :nothing => []
+      }
+    }
+
+    wait(Duration.from_ms(heard_at + 9800 - checkpoint().at))
+    expect receive("witness") == []
+    wait(100ms)
+    expect receive("witness") == [answer("a", "uncertain", 1)]
+  })
+}
+
 test "a client may be silent between lines, but has 60 s to begin its first" with scenarios {
   with_broker(() => {
     expect receive("mute") == []

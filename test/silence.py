@@ -1,6 +1,9 @@
 #!/usr/bin/env python3
 """Checks that the built broker loses a silent worker on time, since real sockets can hide that."""
 import collections
+import concurrent.futures
+import contextlib
+import itertools
 import time
 
 from harness import Peer, broker, call, echo, in_background, run, worker
@@ -25,4 +28,43 @@ def large_calls_just_before_the_end():
         silent.close()
 
 
-run([large_calls_just_before_the_end])
+def silence_until_lost(name, last_words, args_size, calls_from, read_size):
+    """Returns how long a worker with a limit of 3 s lasts after its last byte.
+
+    From `calls_from` seconds on it's sent a call each 50 ms, and reads up to `read_size` as often.
+    """
+    silent, witness, client = worker([name], slots=1000, max_silence_ms=3000), Peer(), Peer()
+    witness.send(call("a", name))
+    assert silent.receive()["type"] == "run"
+    time.sleep(0.5)
+    start = time.monotonic()
+    silent.socket.sendall(last_words)
+
+    def keep_busy():
+        with contextlib.suppress(OSError):
+            time.sleep(calls_from)
+            for n in range(30):
+                client.send(call(n, name, args="x" * args_size))
+                time.sleep(0.05)
+
+    def keep_reading():
+        with contextlib.suppress(OSError):
+            while read_size and silent.socket.recv(read_size):
+                time.sleep(0.05)
+
+    in_background(keep_busy)
+    in_background(keep_reading)
+    assert witness.receive()["status"] == "uncertain"
+    return time.monotonic() - start
+
+
+def whatever_it_is_sent():
+    last_words = [b'{"type":"ping"}\n', b'{"type":']
+    cases = list(itertools.product(last_words, [10, 60_000, 500_000], [0, 1.8], [0, 30_000, 1 << 20]))
+    with broker(), concurrent.futures.ThreadPoolExecutor(len(cases)) as pool:
+        times = pool.map(lambda case: silence_until_lost(str(case), *case), cases)
+        wrong = [f"{took:.1f} s for {case}" for case, took in zip(cases, times) if not 3 <= took < 4]
+    assert not wrong, "\n".join(wrong)
+
+
+run([large_calls_just_before_the_end, whatever_it_is_sent])
