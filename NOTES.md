@@ -24,6 +24,7 @@
 12. My call is never retried after more lost workers than its `max_retries`.
 13. A safe call is never ended for want of retries while it has one left.
 14. A connection that's idle costs little memory, whatever it sent or was sent before.
+15. A worker that sends nothing for its `max_silence_ms` is lost then, whatever the broker is sending it.
 
 ## Other rules
 - There's no sign-in. Anyone who reaches the port may call any function, or register as a worker and

@@ -8,6 +8,7 @@ import ./protocol { Fault, Notice, max_line_size }
 
 const batch_size = 64 << 10
 const max_read_ahead = 16 * max_line_size
+const silence_check_interval = 50ms
 
 pub type Link {
   patience: Duration,  // how long the peer may go without reading what it's sent
@@ -37,6 +38,7 @@ pub fn Link.send_until_next_line<T: Json + Owned>(
   has_message: concurrent nonblocking fn() -> Bool,
   next_message: fn() -> T? fails Fault,
 ) -> List<u8> {
+  silent_at = Clock.monotonic() + connection.idle_timeout
   loop {
     @send_what_fits(connection.socket, next_message)
     connection.mark_idle()
@@ -44,7 +46,7 @@ pub fn Link.send_until_next_line<T: Json + Owned>(
       :clear => connection.read_line_or(max_line_size, wake, has_message)
       :broken => some(connection.read_line(max_line_size))
       :blocked(give_up_at) => {
-        wait_for_room_or_input(connection, give_up_at)
+        wait_for_room_or_input(connection, give_up_at, silent_at)
         connection.read_line_or(max_line_size, wake, () => true)
       }
     }
@@ -53,10 +55,18 @@ pub fn Link.send_until_next_line<T: Json + Owned>(
   }
 }
 
-fn wait_for_room_or_input(connection: Connection, give_up_at: MonotonicTime) {
-  time_left = give_up_at - Clock.monotonic()
-  if time_left <= 0s { fail EndReason.aborted }
+// Only a read notices that the peer has been silent for too long, so this also ends at `silent_at`.
+// If part of a line has put that off, only the connection knows until when, so it's asked often.
+fn wait_for_room_or_input(
+  connection: Connection,
+  give_up_at: MonotonicTime,
+  silent_at: MonotonicTime,
+) {
+  now = Clock.monotonic()
+  if give_up_at <= now { fail EndReason.aborted }
   if connection.buffered().has('\n') { return }
+  read_at = if now < silent_at { silent_at } else { now + silence_check_interval }
+  time_left = min(give_up_at, read_at) - now
   _ = tasks.limit_waits(time_left, () => Net.wait_for_any([connection.socket], [connection.socket]))
 }
 
