@@ -2,6 +2,7 @@
 
 PROGRAM is the broker's path, and PORT is a free port.
 """
+import concurrent.futures
 import contextlib
 import json
 import os
@@ -80,6 +81,41 @@ def broker(memory="2G"):
         assert process.wait(10) == 0
     finally:
         process.kill()
+
+
+@contextlib.contextmanager
+def deadlines_kept():
+    """Meanwhile a client keeps calling a function that nobody offers. No answer may be 2 s late."""
+    client, is_over = Peer(), threading.Event()
+
+    def worst_lateness():
+        worst = 0
+        while not is_over.is_set():
+            deadline = time.monotonic() + 0.5
+            client.send(call("a", "nobody", timeout_ms=500))
+            assert client.receive()["status"] == "expired"
+            worst = max(worst, time.monotonic() - deadline)
+        return worst
+
+    with concurrent.futures.ThreadPoolExecutor() as threads:
+        lateness = threads.submit(worst_lateness)
+        try:
+            yield
+        finally:
+            is_over.set()
+    assert lateness.result() < 2, f"a deadline was {lateness.result():.1f} s late"
+    client.close()
+
+
+def pool(offers, slots=1):
+    """Registers a worker for each list of functions, all at once, each with its own host label."""
+    workers = []
+    for n, functions in enumerate(offers):
+        workers.append(Peer())
+        workers[n].send(registration(functions, slots, {"host": str(n)}, max_silence_ms=600_000))
+    for each in workers:
+        assert each.receive() == {"type": "registered"}
+    return workers
 
 
 def run(checks):
