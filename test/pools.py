@@ -1,8 +1,9 @@
 #!/usr/bin/env python3
 """Has thousands of workers come and go at once on the built broker, which has to keep time."""
+import random
 import time
 
-from harness import Peer, broker, call, deadlines_kept, echo, pool, run, worker
+from harness import Peer, broker, call, deadlines_kept, echo, pool, registration, run, worker
 
 FUNCTIONS = [f"f{n}" for n in range(1000)]
 
@@ -32,4 +33,50 @@ def pool_with_safe_calls_lost():
             assert (answer["status"], answer["attempts"]) == ("done", 2), answer
 
 
-run([pool_with_safe_calls_lost])
+def come_and_go(offers):
+    """Calls are placed between the workers' comings and goings, and have free slots to choose from."""
+    with broker(), deadlines_kept():
+        client, workers = Peer(), [Peer() for _ in offers]
+        start = time.monotonic()
+        for n, (each, functions) in enumerate(zip(workers, offers)):
+            each.send(registration(functions, 2, {"host": str(n), "rack": str(n // 20)}))
+            assert each.receive() == {"type": "registered"}
+            client.send(call(n, functions[0], safe=True, max_retries=100))
+            assert time.monotonic() - start < 15, f"only {n} workers had joined after 15 s"
+        client.sync()
+
+        start = time.monotonic()
+        for lost, retiring in zip(workers[::2], workers[1::2]):
+            lost.close()
+            retiring.send({"type": "retire"})
+        for each in workers[1::2]:
+            assert {"type": "retiring"} in iter(each.receive, None)
+            each.close()
+        took = time.monotonic() - start
+        assert took < 5, f"the pool took {took:.1f} s to go"
+
+
+def alike_workers():
+    come_and_go([FUNCTIONS] * 2000)
+
+
+def workers_with_a_function_of_their_own():
+    come_and_go([FUNCTIONS[1:] + [f"own{n}"] for n in range(2000)])
+
+
+def workers_that_all_differ():
+    rng = random.Random(1)
+    come_and_go([rng.sample(FUNCTIONS, 500) for _ in range(2000)])
+
+
+def many_small_workers():
+    come_and_go([FUNCTIONS[:20]] * 10_000)
+
+
+run([
+    pool_with_safe_calls_lost,
+    alike_workers,
+    workers_with_a_function_of_their_own,
+    workers_that_all_differ,
+    many_small_workers,
+])
