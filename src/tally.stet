@@ -1,0 +1,75 @@
+// A count for each member of a large set, stored so that a whole subset's counts can be changed or
+// compared at once, 64 members to an instruction. A member's count starts at 0.
+import bitset { BitSet }
+
+// Plane k has the members whose count has bit k.
+pub type Tally { planes: List<BitSet> = [] }
+
+pub fn Tally.new() -> Tally { Tally {} }
+
+pub fn Tally.is_all_zero(self) -> Bool { @planes.all(plane => plane.is_empty()) }
+
+pub fn Tally.set(edit self, member: Size, count: Int) {
+  var bits = count
+  for edit plane in @planes {
+    if bits % 2 == 1 { plane.add(member) } else { plane.remove(member) }
+    bits /= 2
+  }
+
+  while bits > 0 {
+    @planes.push(if bits % 2 == 1 { BitSet.of([member]) } else { BitSet.new() })
+    bits /= 2
+  }
+}
+
+// Adds to the count of each of the members. A negative amount mustn't take one below 0.
+pub fn Tally.add(edit self, members: BitSet, amount: Int) {
+  var bits = amount, lowest = 0
+  while bits != 0 {
+    if bits % 2 == 1 { @carry(members, lowest) }
+    if bits % 2 == -1 { @borrow(members, lowest) }
+    bits /= 2
+    lowest += 1
+  }
+}
+
+fn Tally.carry(edit self, take members: BitSet, lowest: Size) {
+  @planes.grow_to(lowest, BitSet.new())
+  for edit plane in @planes[lowest..] {
+    if members.is_empty() { return }
+    plane.toggle_all(members)
+    members.remove_all(plane)
+  }
+
+  if not members.is_empty() { @planes.push(members) }
+}
+
+fn Tally.borrow(edit self, take members: BitSet, lowest: Size) {
+  @planes.grow_to(lowest, BitSet.new())
+  for edit plane in @planes[lowest..] {
+    if members.is_empty() { return }
+    plane.toggle_all(members)
+    members.retain_all(plane)
+  }
+}
+
+// Some of the members are left, if there were any.
+pub spec fn is_narrowed(members: BitSet, was: BitSet) -> Bool {
+  (every it: Size { was.has(it) or not members.has(it) }) and members.is_empty() == was.is_empty()
+}
+
+pub fn Tally.keep_lowest(self, edit members: BitSet) {
+  claim is_narrowed(members, old members)
+
+  for plane in reverse @planes {
+    if not plane.has_all(members) { members.remove_all(plane) }
+  }
+}
+
+pub fn Tally.keep_highest(self, edit members: BitSet) {
+  claim is_narrowed(members, old members)
+
+  for plane in reverse @planes {
+    if plane.has_any(members) { members.retain_all(plane) }
+  }
+}
