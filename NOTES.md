@@ -51,8 +51,7 @@
 - A `grace_ms` of `null`, or of 2^63 or more, is malformed, as such a `max_silence_ms` is.
 - A worker that has retired still has to ping, or it's disconnected for its silence.
 - Retiring a worker that holds 100,000 jobs, ending its grace and taking them all back make other
-  deadlines about a second late at most. Each call that's handed back takes as long to place as a new
-  one, so beside 6,000 workers that suit them, all 100,000 take up to about 30 s.
+  deadlines about a second late at most.
 - Losing a worker makes deadlines about a second late at most, even if it held 100,000 jobs. Very long
   conditions add to that, by about 2 s if each of those jobs lists 100 values.
 - The broker's lines may be 2 KiB over 1 MiB. JSON that repeats a name is refused.

@@ -163,6 +163,12 @@ pub fn Backlog.remove_worker(edit self, worker: WorkerId, offer: Offer) {
   }
 }
 
+pub fn Backlog.set_free_slots(edit self, worker: WorkerId, free_slots: Int) {
+  proved require @roster.offers.has(worker)
+
+  @roster.set_free_slots(worker, free_slots)
+}
+
 // Of the calls that a worker suits, finds the one that the fewest workers suit, and then the
 // oldest.
 pub fn Backlog.next(edit self, worker: WorkerId) -> CallId? {

@@ -11,9 +11,8 @@ import ./ledger {
   may_be_retried, quits, uses_no_retries, uses_retries_for,
 }
 import ./matching { Offer, satisfies }
-import ./placement { agree, fill, is_ranked, is_settled, place, withdraw }
+import ./placement { agree, fill, is_settled, place }
 import ./protocol { CallId, Ending, Fault, Report, Request, Status, Tag, ToClient, ToWorker }
-import ./rarity { Ranking }
 
 pub shared port Hub = Broker {
   add_client,
@@ -47,13 +46,8 @@ pub data Quotas {
 
 const fell_behind: Fault = Fault { reason: "this client fell too far behind" }
 
-pub type Broker {
-  quotas: Quotas,
-  ledger: Ledger = Ledger.new(),
-  backlog: Backlog = Backlog.new(),
-  ranking: Ranking = Ranking.new(),
-}
-  claim agree(@ledger, @backlog, []) and is_ranked(@ledger, @ranking)
+pub type Broker { quotas: Quotas, ledger: Ledger = Ledger.new(), backlog: Backlog = Backlog.new() }
+  claim agree(@ledger, @backlog, [])
   claim is_settled(@ledger, @backlog, none)
 
   // A worker's retiring only moves on when it asks, or is handed a notice.
@@ -162,7 +156,7 @@ pub fn Broker.submit(edit self, client: ClientId, request: Request, size: Size, 
   if @refusal(client, size) is some(reason) { return @ledger.reject(client, request.id, reason) }
   call = @ledger.open(client, request, size, now)
   prove @ledger.clients[client].open.has(request.id)
-  place(edit @ledger, edit @backlog, edit @ranking, [call])
+  place(edit @ledger, edit @backlog, [call])
 }
 
 pub fn Broker.reject(edit self, client: ClientId, tag: Tag, reason: Str) fails Fault {
@@ -253,7 +247,6 @@ pub fn Broker.add_worker(edit self, offer: Offer) -> WorkerId {
   claim has_same_workers_but(@ledger, old @ledger, result)
 
   id = @ledger.add_worker(offer)
-  @ranking.add(id, offer)
   @backlog.add_worker(id, offer)
   fill(edit @ledger, edit @backlog, id)
   id
@@ -273,9 +266,9 @@ pub fn Broker.retire(edit self, id: WorkerId, grace_end: MonotonicTime) {
   @check_is_registered(id)
   @ledger.shorten_grace(id, grace_end)
   if not @ledger.workers[id].is_serving() { return }
-  withdraw(@ledger, edit @backlog, edit @ranking, id)
+  @backlog.remove_worker(id, @ledger.workers[id].offer)
   unsent = @ledger.retire(id)
-  place(edit @ledger, edit @backlog, edit @ranking, unsent)
+  place(edit @ledger, edit @backlog, unsent)
 }
 
 pub fn Broker.remove_worker(edit self, id: WorkerId) {
@@ -304,9 +297,9 @@ pub fn Broker.remove_worker(edit self, id: WorkerId) {
   claim not @ledger.workers.has(id) and has_same_workers_but(@ledger, old @ledger, id)
 
   if not @ledger.workers.has(id) { return }
-  if @ledger.workers[id].is_serving() { withdraw(@ledger, edit @backlog, edit @ranking, id) }
+  if @ledger.workers[id].is_serving() { @backlog.remove_worker(id, @ledger.workers[id].offer) }
   lost = @ledger.remove_worker(id)
-  place(edit @ledger, edit @backlog, edit @ranking, lost)
+  place(edit @ledger, edit @backlog, lost)
 }
 
 pub fn Broker.pass_progress(edit self, worker: WorkerId, take report: Report) {
@@ -354,7 +347,7 @@ pub fn Broker.finish(edit self, worker: WorkerId, job: CallId, take ending: Endi
   if not @ledger.workers[worker].running.has(job) { return }
   if @ledger.is_handed_back(worker, job, ending) {
     @ledger.take_back(job)
-    return place(edit @ledger, edit @backlog, edit @ranking, [job])
+    return place(edit @ledger, edit @backlog, [job])
   }
 
   client = @ledger.calls.get(job)?.client

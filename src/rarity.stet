@@ -1,113 +1,53 @@
 // Ranks workers by how rare their abilities are, so that a call goes to the one that's easiest to
 // spare. An ability is a function, or a label with its value.
-import ./ledger { WorkerId }
-import ./matching { Name, Offer }
+//
+// Workers compare by their rarest abilities, then by their next rarest, and one that has no more is
+// the commoner. That's the same as comparing how many abilities each has to itself, then how many
+// it shares with one other, and so on, which takes no sorting when a worker comes or goes.
+import bitset { BitSet }
+import sorted { SortedMap }
+import ./tally { Tally, is_narrowed }
 
-type Ability = function(Name) | label(Name, Name)
+// Level n counts, for each seat, its abilities that just n workers have.
+pub type Ranking { levels: SortedMap<Int, Tally> = SortedMap.new() }
 
-pub type Tiers = Frozen<List<List<WorkerId>>>
+// Some abilities that the same seats have.
+pub data Kinship { holders: BitSet, abilities: Int }
 
-pub type Ranking {
-  abilities: Map<WorkerId, List<Ability>> = Map(),
-  holders: Map<Ability, Int> = Map(),
+pub fn Ranking.new() -> Ranking { Ranking {} }
 
-  // This is none after a worker joins or leaves, so that a burst of those costs one ranking.
-  cached_tiers: Tiers? = none,
-}
-  // The counts and the cache are never out of date.
-  claim every ability: Ability {
-    (@holders.get(ability) else 0) == times_listed(ability, @abilities)
-  }
-  claim if @cached_tiers is some(tiers) { lists_each(tiers, @abilities) }
-
-spec fn times_listed(ability: Ability, abilities: Map<WorkerId, List<Ability>>) -> Int {
-  abilities.values().sum(list => list.count_of(ability))
-}
-
-spec fn lists_each(tiers: [List<WorkerId>], abilities: Map<WorkerId, List<Ability>>) -> Bool {
-  every worker: WorkerId {
-    abilities.has(worker) == any tier in tiers { tier.has(worker) }
-  }
+// The seat is one of the holders, and has just joined them.
+pub fn Ranking.add(edit self, seat: Size, take kinship: Kinship) {
+  @count(kinship.holders, kinship.abilities)
+  kinship.holders.remove(seat)
+  @count(kinship.holders, -kinship.abilities)
 }
 
-pub spec fn Ranking.has(self, worker: WorkerId) -> Bool { @abilities.has(worker) }
-
-pub fn Ranking.new() -> Ranking {
-  claim every worker: WorkerId { not result.has(worker) }
-
-  Ranking {}
+// The seat is one of the holders, and is about to leave them.
+pub fn Ranking.remove(edit self, seat: Size, take kinship: Kinship) {
+  @count(kinship.holders, -kinship.abilities)
+  kinship.holders.remove(seat)
+  @count(kinship.holders, kinship.abilities)
 }
 
-pub fn Ranking.add(edit self, worker: WorkerId, offer: Offer) {
-  proved require not @has(worker)
-  claim every other: WorkerId { @has(other) == (other == worker or (old self).has(other)) }
-
-  abilities = offer.functions.map(name => Ability.function(name))
-    + offer.labels.map((name, value) => Ability.label(name, value))
-  for at, ability in abilities {
-    invariant every it: Ability {
-      (@holders.get(it) else 0) == times_listed(it, @abilities) + abilities[..at].count_of(it)
-    }
-
-    @holders.get_or_insert(ability, 0) += 1
-  }
-
-  @abilities[worker] = abilities
-  @cached_tiers = none
+fn Ranking.count(edit self, holders: BitSet, abilities: Int) {
+  size = holders.count()
+  edit level = @levels.get_or_insert(size, Tally.new())
+  level.add(holders, abilities)
+  if level.is_all_zero() { _ = @levels.remove(size) }
 }
 
-pub fn Ranking.remove(edit self, worker: WorkerId) {
-  proved require @has(worker)
-  claim every other: WorkerId { @has(other) == (other != worker and (old self).has(other)) }
+pub fn Ranking.keep_commonest(self, edit seats: BitSet) {
+  claim is_narrowed(seats, old seats)
 
-  abilities = @abilities.swap_remove(worker) else never
-  for at, ability in abilities {
-    invariant every it: Ability {
-      (@holders.get(it) else 0) == times_listed(it, @abilities) + abilities[at..].count_of(it)
-    }
-
-    edit count = @holders[ability]
-    count -= 1
-    if count == 0 { @holders.swap_remove(ability) }
-  }
-
-  @cached_tiers = none
+  for level in @levels.iter() { level.value.keep_lowest(edit seats) }
 }
 
-// Groups the workers that are equally rare, commonest first.
-pub fn Ranking.tiers(edit self) -> Tiers {
-  claim every worker: WorkerId {
-    @has(worker) == (old self).has(worker)
-      and @has(worker) == any tier in result { tier.has(worker) }
-  }
-
-  if @cached_tiers is none { @cached_tiers = Frozen.of(@rank()) }
-  @cached_tiers else never
-}
-
-fn Ranking.rank(self) -> List<List<WorkerId>> {
-  claim lists_each(result, @abilities)
-
-  var tiers = Map<List<Int>, List<WorkerId>>()
-  for worker, abilities in @abilities {
-    invariant every done, its in @abilities {
-      _rest.has(done) or (tiers.get(@rarity(its)) is some(tier) and tier.has(done))
-    }
-
-    invariant every _, tier in tiers {
-      every it in tier { @abilities.has(it) }
-    }
-
-    tiers.get_or_insert(@rarity(abilities), []).push(worker)
-  }
-
-  tiers.into_list().sorted_by(tier => tier.0).map(tier => tier.1)
-}
-
-// Lists how rare each ability is, rarest first, where a higher number is rarer. So workers compare
-// by their rarest abilities, then by their next rarest, and one that has no more is the commoner.
-fn Ranking.rarity(self, abilities: [Ability]) -> List<Int> {
-  proved require every ability in abilities { (@holders.get(ability) else 0) > 0 }
-
-  abilities.map(ability => -@holders[ability]).sorted().reversed()
+test "workers that leave take their levels with them" {
+  var ranking = Ranking.new()
+  ranking.add(0, Kinship { holders: BitSet.of([0]), abilities: 3 })
+  ranking.add(1, Kinship { holders: BitSet.of([0, 1]), abilities: 3 })
+  ranking.remove(0, Kinship { holders: BitSet.of([0, 1]), abilities: 3 })
+  ranking.remove(1, Kinship { holders: BitSet.of([1]), abilities: 3 })
+  expect ranking.levels.is_empty()
 }

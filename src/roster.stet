@@ -1,9 +1,11 @@
 // Gives each worker a seat, and lists the seats by what their workers offer. So a need's audience
-// takes a few operations on sets of bits, and not a question to each worker.
+// and its best worker take a few operations on sets of bits, and not a question to each worker.
 import bitset { BitSet }
 import ./audience { Audience }
 import ./ledger { Ledger, WorkerId }
 import ./matching { Choice, Condition, Name, Need, Offer, meets, satisfies }
+import ./rarity { Kinship, Ranking }
+import ./vacancies { Vacancies }
 
 // Something about a worker that a need can ask for, or rule out.
 type Feature = function(Name) | label(Name) | value(label: Name, value: Name)
@@ -69,6 +71,25 @@ fn Holders.of_feature(self, feature: Feature) -> BitSet {
   @seats.get(feature) else BitSet.new()
 }
 
+// Finds who has each ability among these features. A pool tends to share many, so neighbors that
+// have the same holders are listed together.
+fn Holders.kinships(self, features: [Feature]) -> List<Kinship> {
+  proved require every feature in features { @seats.has(feature) }
+
+  var kinships = List<Kinship>()
+  for feature in features {
+    if feature is :label(_) { continue }
+    holders = @seats[feature]
+    if edit kinships.last() is some(last) and last.holders.key() == holders.key() {
+      last.abilities += 1
+    } else {
+      kinships.push(Kinship { holders, abilities: 1 })
+    }
+  }
+
+  kinships
+}
+
 fn Holders.of_any(self, choice: Choice) -> BitSet {
   claim every seat: Size {
     result.has(seat) == any value in choice.values { @has(:value(choice.label, value), seat) }
@@ -87,6 +108,8 @@ pub type Roster {
   pub readonly seats: Map<WorkerId, Size> = Map(),
   pub readonly seated: List<WorkerId?> = [],
   holders: Holders = Holders {},
+  ranking: Ranking = Ranking.new(),
+  vacancies: Vacancies = Vacancies.new(),
   pub readonly offers: ProofOnly<SpecMap<WorkerId, Offer>> = proof_only(SpecMap()),
 }
   // Each worker has a seat of its own.
@@ -105,6 +128,11 @@ pub type Roster {
           and @offers.get(worker) is some(offer)
           and has_feature(offer, feature))
     }
+  }
+
+  // An empty seat has no free slot.
+  claim every seat: Size {
+    if @vacancies.seats.has(seat) { seat < @seated.size and @seated[seat] is not none }
   }
 
 spec fn Roster.offer_at(self, seat: Size) -> Offer? {
@@ -129,16 +157,21 @@ pub spec fn Roster.knows(self, ledger: Ledger) -> Bool {
   every id: WorkerId { identical(@offers.get(id), ledger.offer_of(id)) }
 }
 
+pub spec fn Roster.has_room(self, worker: WorkerId) -> Bool {
+  @seats.get(worker) is some(seat) and @vacancies.seats.has(seat)
+}
+
 pub fn Roster.new() -> Roster {
   claim result.offers.is_empty()
 
   Roster {}
 }
 
-// Returns the worker's seat.
+// Returns the worker's seat. It has no free slots until it's told of them.
 pub fn Roster.add(edit self, worker: WorkerId, offer: Offer) -> Size {
   proved require not @offers.has(worker)
   claim identical(@offers, (old @offers).with_entry(worker, offer))
+  claim every it: WorkerId { @has_room(it) == (old self).has_room(it) }
   claim every need: Need {
     every it: Size {
       @suits(it, need) == ((it == result and satisfies(offer, need)) or (old self).suits(it, need))
@@ -150,7 +183,9 @@ pub fn Roster.add(edit self, worker: WorkerId, offer: Offer) -> Size {
   @seated[seat] = worker
   @seats[worker] = seat
   @offers = proof_only(@offers.with_entry(worker, offer))
-  @holders.add(features_of(offer), seat)
+  features = features_of(offer)
+  @holders.add(features, seat)
+  for kinship in take @holders.kinships(features) { @ranking.add(seat, kinship) }
   seat
 }
 
@@ -158,6 +193,7 @@ pub fn Roster.add(edit self, worker: WorkerId, offer: Offer) -> Size {
 pub fn Roster.remove(edit self, worker: WorkerId, offer: Offer) -> Size {
   proved require identical(@offers.get(worker), some(offer))
   claim identical(@offers, (old @offers).without(worker))
+  claim every it: WorkerId { @has_room(it) == (it != worker and (old self).has_room(it)) }
   claim every need: Need {
     every it: Size {
       @suits(it, need) == (it != result and (old self).suits(it, need))
@@ -167,8 +203,30 @@ pub fn Roster.remove(edit self, worker: WorkerId, offer: Offer) -> Size {
   seat = @seats.swap_remove(worker) else never
   @seated[seat] = none
   @offers = proof_only(@offers.without(worker))
-  @holders.remove(features_of(offer), seat)
+  @vacancies.set(seat, worker, 0)
+  features = features_of(offer)
+  for kinship in take @holders.kinships(features) { @ranking.remove(seat, kinship) }
+  @holders.remove(features, seat)
   seat
+}
+
+pub fn Roster.set_free_slots(edit self, worker: WorkerId, free_slots: Int) {
+  proved require @offers.has(worker)
+  claim every it: WorkerId {
+    @has_room(it) == if it == worker { free_slots > 0 } else { (old self).has_room(it) }
+  }
+
+  @vacancies.set(@seats[worker], worker, free_slots)
+}
+
+// Of the workers in the audience that have room, chooses the one that's easiest to spare.
+pub fn Roster.best_for(self, audience: Audience) -> WorkerId? {
+  claim if result is some(worker) { @has_room(worker) and audience.has(@seats[worker]) }
+  claim if result is none {
+    every worker, seat in @seats { not (@has_room(worker) and audience.has(seat)) }
+  }
+
+  @seated[try @vacancies.best_of(copy audience.seats, @ranking)] else never
 }
 
 pub fn Roster.audience_of(self, need: Need) -> Audience {

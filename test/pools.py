@@ -36,7 +36,8 @@ def pool_with_safe_calls_lost():
 def come_and_go(offers):
     """Calls are placed between the workers' comings and goings, and have free slots to choose from."""
     with broker(), deadlines_kept():
-        client, workers = Peer(), [Peer() for _ in offers]
+        workers, client = [Peer() for _ in offers], Peer()
+        client.sync()  # The listener accepts about a connection a millisecond, which isn't timed.
         start = time.monotonic()
         for n, (each, functions) in enumerate(zip(workers, offers)):
             each.send(registration(functions, 2, {"host": str(n), "rack": str(n // 20)}))
@@ -54,6 +55,7 @@ def come_and_go(offers):
             each.close()
         took = time.monotonic() - start
         assert took < 5, f"the pool took {took:.1f} s to go"
+        client.close()
 
 
 def alike_workers():
