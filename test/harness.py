@@ -109,9 +109,9 @@ def deadlines_kept():
 
 def pool(offers, slots=1):
     """Registers a worker for each list of functions, all at once, each with its own host label."""
-    workers = []
+    workers = [Peer() for _ in offers]
+    Peer().sync()  # Otherwise the pace at which they're accepted would spread them out.
     for n, functions in enumerate(offers):
-        workers.append(Peer())
         workers[n].send(registration(functions, slots, {"host": str(n)}, max_silence_ms=600_000))
     for each in workers:
         assert each.receive() == {"type": "registered"}
