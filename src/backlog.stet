@@ -1,100 +1,104 @@
-// The calls that are waiting for a slot. Calls with the same need share a lane, whose audience is
-// the workers that suit it. A free slot only has to choose among the lanes' oldest calls.
-import ./audience { Audience }
-import ./fronts { Fronts }
+// The calls that are waiting for a slot. Calls with the same need share a lane, so a free slot only
+// has to choose among the lanes' oldest calls. There may be as many lanes as calls, so nothing here
+// goes through them one at a time.
+import bitset { BitSet }
 import ./ledger { WorkerId }
 import ./line { Line }
 import ./matching { Need, Offer, satisfies }
 import ./protocol { CallId }
-import ./roster { Roster }
+import ./sieve { Sieve }
+import ./tally { Tally }
 
 pub type Backlog {
-  lanes: Map<Need, Lane> = Map(),
-  fronts: Fronts = Fronts.new(),
-  pub readonly roster: Roster = Roster.new(),
+  lanes: List<Line> = [],
+  numbers: Map<Need, Size> = Map(),    // the lane of each need
+  empty_lanes: BitSet = BitSet.new(),  // They're used again, to keep the numbers low.
+  sieve: Sieve = Sieve.new(),
+  takers: Tally = Tally.new(),  // how many workers suit each lane, whether they're busy or free
+  fronts: Tally = Tally.new(),  // the id of each lane's oldest call
+  shortlists: Map<WorkerId, Shortlist> = Map(),
 
-  // The calls that it has been told of.
+  // The calls and the workers that it has been told of.
   pub readonly waiting: ProofOnly<SpecMap<CallId, Need>> = proof_only(SpecMap()),
+  pub readonly offers: ProofOnly<SpecMap<WorkerId, Offer>> = proof_only(SpecMap()),
 }
-  // The lanes hold exactly the waiting calls.
-  claim every call, need in @waiting { @lanes.get(need) is some(lane) and lane.calls.has(call) }
-  claim every need, lane in @lanes {
-    every call: CallId {
-      if lane.calls.has(call) { @waiting.get(call) == need }
-    }
+  // The sieve has exactly the needs that have a lane.
+  claim every need, number in @numbers { @sieve.needs.get(number) == need }
+  claim every number, need in @sieve.needs { @numbers.get(need) == number }
+
+  // The lanes hold exactly the waiting calls, and each need's lane has some.
+  claim every call, need in @waiting {
+    @numbers.get(need) is some(number) and number < @lanes.size and @lanes[number].has(call)
   }
-
-  // The fronts are exactly the lanes' oldest calls.
-  claim lists_all(@fronts, @lanes) and lists_only(@fronts, @lanes, @waiting)
-
-  // A lane's audience is exactly the workers that suit it.
-  claim every need, lane in @lanes { @roster.is_audience(lane.audience, need) }
-
-data Lane { audience: Audience, calls: Line = Line.new() }
-
-spec fn lists_all(fronts: Fronts, lanes: Map<Need, Lane>) -> Bool {
-  every _, lane in lanes {
-    lane.calls.front() is some(call) and fronts.has(lane.audience, call)
-  }
-}
-
-spec fn lists_only(fronts: Fronts, lanes: Map<Need, Lane>, waiting: SpecMap<CallId, Need>) -> Bool {
-  every audience: Audience {
+  claim every number, lane in @lanes {
     every call: CallId {
-      if fronts.has(audience, call) {
-        waiting.get(call) is some(need)
-          and lanes.get(need) is some(lane)
-          and lane.is_led_by(audience, call)
+      if lane.has(call) {
+        @waiting.has(call) and @waiting.get(call) == @sieve.needs.get(number)
       }
     }
   }
-}
-
-spec fn Lane.is_led_by(self, audience: Audience, call: CallId) -> Bool {
-  @audience == audience and @calls.front() == call
-}
-
-fn add_front(edit fronts: Fronts, lane: Lane) {
-  proved require if lane.calls.front() is some(call) {
-    every audience: Audience { not fronts.has(audience, call) }
+  claim every number, _ in @sieve.needs {
+    number < @lanes.size and @lanes[number].front() is not none
+  }
+  claim every number: Size {
+    if @empty_lanes.has(number) { number < @lanes.size and not @sieve.needs.has(number) }
   }
 
-  claim every audience: Audience {
-    every call: CallId {
-      fronts.has(audience, call)
-        == (lane.is_led_by(audience, call) or (old fronts).has(audience, call))
-    }
+  claim every worker, shortlist in @shortlists {
+    @offers.get(worker) is some(offer) and shortlist.is_for(offer, @sieve.needs, @lanes.size)
   }
 
-  if lane.calls.front() is some(front) { fronts.add(lane.audience, front) }
+const shortlist_size = 64
+
+// The lanes that a worker's next few calls come from, which saves a search for each. No other lane
+// has a call that goes before those of these lanes up to `last`. That stays true as calls leave.
+data Shortlist { lanes: List<Size>, last: CallId }
+
+// The worker suits each of its lanes that's still in use, and it only has none if that's all.
+spec fn Shortlist.is_for(self, offer: Offer, needs: SpecMap<Size, Need>, lane_count: Int) -> Bool {
+  (every number in @lanes {
+    number < lane_count and (needs.get(number) is not some(need) or satisfies(offer, need))
+  }) and (not @lanes.is_empty() or every _, need in needs { not satisfies(offer, need) })
 }
 
-fn remove_front(edit fronts: Fronts, lane: Lane) {
-  proved require if lane.calls.front() is some(call) { fronts.has(lane.audience, call) }
-  claim every audience: Audience {
-    every call: CallId {
-      fronts.has(audience, call)
-        == (not lane.is_led_by(audience, call) and (old fronts).has(audience, call))
-    }
+fn Shortlist.oldest(self, lanes: [Line]) -> CallId? {
+  proved require every number in @lanes { number < lanes.size }
+  claim if result is some(call) {
+    any number in @lanes { lanes[number].has(call) }
   }
 
-  if lane.calls.front() is some(front) { fronts.remove(lane.audience, front) }
+  claim if result is none {
+    every number in @lanes { lanes[number].front() is none }
+  }
+
+  @lanes.filter_map(number => lanes[number].front()).min()
 }
 
 pub fn Backlog.new() -> Backlog {
-  claim result.waiting.is_empty() and result.roster.offers.is_empty()
+  claim result.waiting.is_empty() and result.offers.is_empty()
 
   Backlog {}
 }
 
-pub fn Backlog.add(edit self, need: Need, call: CallId, take audience: Audience) {
-  proved require not @waiting.has(call) and @roster.is_audience(audience, need)
+// `takers` is the number of workers that suit the need.
+pub fn Backlog.add(edit self, need: Need, call: CallId, takers: Size) {
+  proved require not @waiting.has(call)
   claim identical(@waiting, (old @waiting).with_entry(call, need))
 
-  edit lane = @lanes.get_or_insert(need, Lane { audience })
-  remove_front(edit @fronts, lane)
-  lane.calls.add(call)
-  add_front(edit @fronts, lane)
+  number = @numbers.get_or_insert(need, @empty_lanes.first_from(0) else @lanes.size)
+  @lanes.grow_to(number + 1, Line.new())
+  if @lanes[number].front() is none {
+    @empty_lanes.remove(number)
+    @sieve.add(number, need)
+    @takers.set(number, takers)
+  }
+
+  @lanes[number].add(call)
+  if @lanes[number].front() == call {
+    @fronts.set(number, Int(call))
+    @shortlists.clear()
+  }
+
   @waiting = proof_only(@waiting.with_entry(call, need))
 }
 
@@ -102,82 +106,71 @@ pub fn Backlog.remove(edit self, need: Need, call: CallId) {
   proved require @waiting.get(call) == need
   claim identical(@waiting, (old @waiting).without(call))
 
-  edit lane = @lanes[need]
-  remove_front(edit @fronts, lane)
-  lane.calls.remove(call)
-  add_front(edit @fronts, lane)
-  if lane.calls.front() is none { @lanes.swap_remove(need) }
+  number = @numbers[need]
+  @lanes[number].remove(call)
+  if @lanes[number].front() is some(front) {
+    @fronts.set(number, Int(front))
+  } else {
+    @lanes[number] = Line.new()
+    @numbers.swap_remove(need)
+    @empty_lanes.add(number)
+    @sieve.remove(number, need)
+  }
+
   @waiting = proof_only(@waiting.without(call))
 }
 
 pub fn Backlog.add_worker(edit self, worker: WorkerId, offer: Offer) {
-  proved require not @roster.offers.has(worker)
-  claim identical(@roster.offers, (old @roster.offers).with_entry(worker, offer))
+  proved require not @offers.has(worker)
+  claim identical(@offers, (old @offers).with_entry(worker, offer))
 
-  seat = @roster.add(worker, offer)
-  for need, edit lane in @lanes {
-    invariant lists_all(@fronts, @lanes) and lists_only(@fronts, @lanes, @waiting)
-    invariant every key: Need {
-      identical(@lanes.get(key)?.calls, (old @lanes).get(key)?.calls)
-    }
-
-    invariant every key, it in @lanes {
-      if _rest.has(key) {
-        identical(it.audience, (old @lanes)[key].audience)
-      } else {
-        @roster.is_audience(it.audience, key)
-      }
-    }
-
-    prove (old @roster).is_audience(lane.audience, need)
-    if not offer.suits(need) { continue }
-    remove_front(edit @fronts, lane)
-    lane.audience.add(seat)
-    add_front(edit @fronts, lane)
-  }
+  @takers.add(@sieve.suited_by(offer), 1)
+  @shortlists.clear()
+  @offers = proof_only(@offers.with_entry(worker, offer))
 }
 
 pub fn Backlog.remove_worker(edit self, worker: WorkerId, offer: Offer) {
-  proved require identical(@roster.offers.get(worker), some(offer))
-  claim identical(@roster.offers, (old @roster.offers).without(worker))
+  proved require identical(@offers.get(worker), some(offer))
+  claim identical(@offers, (old @offers).without(worker))
 
-  seat = @roster.remove(worker, offer)
-  for _, edit lane in @lanes {
-    invariant lists_all(@fronts, @lanes) and lists_only(@fronts, @lanes, @waiting)
-    invariant every key: Need {
-      identical(@lanes.get(key)?.calls, (old @lanes).get(key)?.calls)
-    }
-
-    invariant every key, it in @lanes {
-      if _rest.has(key) {
-        identical(it.audience, (old @lanes)[key].audience)
-      } else {
-        @roster.is_audience(it.audience, key)
-      }
-    }
-
-    if not lane.audience.has(seat) { continue }
-    remove_front(edit @fronts, lane)
-    lane.audience.remove(seat)
-    add_front(edit @fronts, lane)
-  }
-}
-
-pub fn Backlog.set_free_slots(edit self, worker: WorkerId, free_slots: Int) {
-  proved require @roster.offers.has(worker)
-
-  @roster.set_free_slots(worker, free_slots)
+  @takers.add(@sieve.suited_by(offer), -1)
+  @shortlists.clear()
+  @offers = proof_only(@offers.without(worker))
 }
 
 // Of the calls that a worker suits, finds the one that the fewest workers suit, and then the
 // oldest.
-pub fn Backlog.next(edit self, worker: WorkerId) -> CallId? {
-  proved require @roster.offers.has(worker)
-  spec offer = (old @roster.offers).get(worker) else never
+pub fn Backlog.next(edit self, worker: WorkerId, offer: Offer) -> CallId? {
+  proved require identical(@offers.get(worker), some(offer))
   claim if result is some(call) { @waiting.get(call) is some(need) and satisfies(offer, need) }
   claim if result is none {
     every _, need in @waiting { not satisfies(offer, need) }
   }
 
-  @fronts.first_for(@roster.seats[worker])
+  if @shortlists.get(worker) is some(shortlist) {
+    if shortlist.lanes.is_empty() { return none }
+    if shortlist.oldest(@lanes) is some(call) and call <= shortlist.last { return call }
+  }
+
+  shortlist = @draw_up_shortlist(offer)
+  call = shortlist.oldest(@lanes)
+  @shortlists[worker] = shortlist
+  call
+}
+
+// Of the lanes that the offer suits and that have the fewest takers, lists the oldest.
+fn Backlog.draw_up_shortlist(self, offer: Offer) -> Shortlist {
+  claim result.is_for(offer, @sieve.needs, @lanes.size)
+  claim every number in result.lanes { @sieve.needs.has(number) }
+
+  var lanes = @sieve.suited_by(offer)
+  @takers.keep_lowest(edit lanes)
+  if lanes.count() <= shortlist_size {
+    return Shortlist { lanes: lanes.list(), last: CallId(Int.max_value()) }
+  }
+
+  @fronts.keep_first(edit lanes, shortlist_size)
+  oldest = lanes.list()
+  last = oldest.filter_map(number => @lanes[number].front()).max() else CallId(0)
+  Shortlist { lanes: oldest, last }
 }

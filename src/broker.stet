@@ -11,8 +11,9 @@ import ./ledger {
   may_be_retried, quits, uses_no_retries, uses_retries_for,
 }
 import ./matching { Offer, satisfies }
-import ./placement { agree, fill, is_settled, place }
+import ./placement { agree, fill, is_settled, place, withdraw }
 import ./protocol { CallId, Ending, Fault, Report, Request, Status, Tag, ToClient, ToWorker }
+import ./roster { Roster }
 
 pub shared port Hub = Broker {
   add_client,
@@ -46,8 +47,13 @@ pub data Quotas {
 
 const fell_behind: Fault = Fault { reason: "this client fell too far behind" }
 
-pub type Broker { quotas: Quotas, ledger: Ledger = Ledger.new(), backlog: Backlog = Backlog.new() }
-  claim agree(@ledger, @backlog, [])
+pub type Broker {
+  quotas: Quotas,
+  ledger: Ledger = Ledger.new(),
+  roster: Roster = Roster.new(),
+  backlog: Backlog = Backlog.new(),
+}
+  claim agree(@ledger, @roster, @backlog, [])
   claim is_settled(@ledger, @backlog, none)
 
   // A worker's retiring only moves on when it asks, or is handed a notice.
@@ -156,7 +162,7 @@ pub fn Broker.submit(edit self, client: ClientId, request: Request, size: Size, 
   if @refusal(client, size) is some(reason) { return @ledger.reject(client, request.id, reason) }
   call = @ledger.open(client, request, size, now)
   prove @ledger.clients[client].open.has(request.id)
-  place(edit @ledger, edit @backlog, [call])
+  place(edit @ledger, edit @roster, edit @backlog, [call])
 }
 
 pub fn Broker.reject(edit self, client: ClientId, tag: Tag, reason: Str) fails Fault {
@@ -247,8 +253,9 @@ pub fn Broker.add_worker(edit self, offer: Offer) -> WorkerId {
   claim has_same_workers_but(@ledger, old @ledger, result)
 
   id = @ledger.add_worker(offer)
+  @roster.add(id, offer)
   @backlog.add_worker(id, offer)
-  fill(edit @ledger, edit @backlog, id)
+  fill(edit @ledger, edit @roster, edit @backlog, id)
   id
 }
 
@@ -266,9 +273,9 @@ pub fn Broker.retire(edit self, id: WorkerId, grace_end: MonotonicTime) {
   @check_is_registered(id)
   @ledger.shorten_grace(id, grace_end)
   if not @ledger.workers[id].is_serving() { return }
-  @backlog.remove_worker(id, @ledger.workers[id].offer)
+  withdraw(@ledger, edit @roster, edit @backlog, id)
   unsent = @ledger.retire(id)
-  place(edit @ledger, edit @backlog, unsent)
+  place(edit @ledger, edit @roster, edit @backlog, unsent)
 }
 
 pub fn Broker.remove_worker(edit self, id: WorkerId) {
@@ -297,9 +304,9 @@ pub fn Broker.remove_worker(edit self, id: WorkerId) {
   claim not @ledger.workers.has(id) and has_same_workers_but(@ledger, old @ledger, id)
 
   if not @ledger.workers.has(id) { return }
-  if @ledger.workers[id].is_serving() { @backlog.remove_worker(id, @ledger.workers[id].offer) }
+  if @ledger.workers[id].is_serving() { withdraw(@ledger, edit @roster, edit @backlog, id) }
   lost = @ledger.remove_worker(id)
-  place(edit @ledger, edit @backlog, lost)
+  place(edit @ledger, edit @roster, edit @backlog, lost)
 }
 
 pub fn Broker.pass_progress(edit self, worker: WorkerId, take report: Report) {
@@ -347,12 +354,12 @@ pub fn Broker.finish(edit self, worker: WorkerId, job: CallId, take ending: Endi
   if not @ledger.workers[worker].running.has(job) { return }
   if @ledger.is_handed_back(worker, job, ending) {
     @ledger.take_back(job)
-    return place(edit @ledger, edit @backlog, [job])
+    return place(edit @ledger, edit @roster, edit @backlog, [job])
   }
 
   client = @ledger.calls.get(job)?.client
   @ledger.finish(worker, job, ending)
-  fill(edit @ledger, edit @backlog, worker)
+  fill(edit @ledger, edit @roster, edit @backlog, worker)
 
   // So far, only the job's own call has ended.
   prove own is none or own?.stage == :running(worker)
@@ -447,7 +454,7 @@ fn Broker.close(edit self, call: CallId, status: Status, take reason: Text? = no
   stage = @ledger.calls[call].stage
   if stage is :waiting { @backlog.remove(@ledger.calls[call].need, call) }
   @ledger.close(call, status, reason: reason)
-  if stage is :reserved(worker) { fill(edit @ledger, edit @backlog, worker) }
+  if stage is :reserved(worker) { fill(edit @ledger, edit @roster, edit @backlog, worker) }
 }
 
 // Answers each call that reaches its deadline, and ends each grace, until this task is canceled.

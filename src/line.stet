@@ -26,20 +26,6 @@ pub fn Line.front(self) -> CallId? {
   (try @calls.first()).key
 }
 
-// After none, that's the front.
-pub fn Line.first_after(self, last: CallId?) -> CallId? {
-  claim if result is some(next) { @has(next) }
-  claim every call: CallId {
-    if @has(call) {
-      (last is some(it) and call <= it) or (result is some(next) and next <= call)
-    }
-  }
-
-  after = last else return @front()
-  for entry in @calls.iter().greater_than(after) { return entry.key }
-  none
-}
-
 pub fn Line.add(edit self, call: CallId) {
   claim every other: CallId { @has(other) == (other == call or (old self).has(other)) }
 

@@ -7,8 +7,8 @@ import ./roster { Roster }
 
 // The backlog has the workers that are serving, and the waiting calls apart from those yet to be
 // placed.
-pub spec fn agree(ledger: Ledger, backlog: Backlog, unplaced: [CallId]) -> Bool {
-  backlog.roster.knows(ledger) and every id: CallId {
+pub spec fn agree(ledger: Ledger, roster: Roster, backlog: Backlog, unplaced: [CallId]) -> Bool {
+  roster.knows(ledger) and every id: CallId {
     backlog.waiting.get(id) == if unplaced.has(id) { none } else { ledger.waiting_need(id) }
   }
 }
@@ -24,35 +24,35 @@ pub spec fn is_settled(ledger: Ledger, backlog: Backlog, apart_from: WorkerId?) 
 
 // Gives each of these waiting calls a slot, or else puts it in the backlog. Those that the fewest
 // workers suit go first, and then the oldest.
-pub fn place(edit ledger: Ledger, edit backlog: Backlog, calls: [CallId]) {
-  proved require agree(ledger, backlog, calls)
+pub fn place(edit ledger: Ledger, edit roster: Roster, edit backlog: Backlog, calls: [CallId]) {
+  proved require agree(ledger, roster, backlog, calls)
   proved require is_settled(ledger, backlog, none)
   proved require every call in calls { ledger.waiting_need(call) is not none }
   proved require every j in 0..calls.size {
     every i in 0..j { calls[i] < calls[j] }
   }
 
-  claim agree(ledger, backlog, [])
+  claim agree(ledger, roster, backlog, [])
   claim is_settled(ledger, backlog, none)
   claim has_same_calls(ledger, old ledger) and has_same_workers(ledger, old ledger)
   claim identical(ledger.clients, (old ledger).clients)
 
-  ordered = in_order(ledger, backlog.roster, calls)
+  ordered = in_order(ledger, roster, calls)
   for at, call in ordered {
     invariant has_same_calls(ledger, old ledger) and has_same_workers(ledger, old ledger)
-    invariant agree(ledger, backlog, ordered[at..]) and is_settled(ledger, backlog, none)
+    invariant agree(ledger, roster, backlog, ordered[at..]) and is_settled(ledger, backlog, none)
     invariant every later in ordered[at..] { ledger.waiting_need(later) is not none }
 
     prove not ordered[at + 1..].has(call)
-    place_one(edit ledger, edit backlog, call)
+    place_one(edit ledger, edit roster, edit backlog, call)
   }
 }
 
-fn place_one(edit ledger: Ledger, edit backlog: Backlog, call: CallId) {
-  proved require backlog.roster.knows(ledger) and is_settled(ledger, backlog, none)
+fn place_one(edit ledger: Ledger, edit roster: Roster, edit backlog: Backlog, call: CallId) {
+  proved require roster.knows(ledger) and is_settled(ledger, backlog, none)
   proved require ledger.waiting_need(call) is not none and not backlog.waiting.has(call)
   claim is_settled(ledger, backlog, none)
-  claim backlog.roster.knows(ledger) and backlog.waiting.get(call) == ledger.waiting_need(call)
+  claim roster.knows(ledger) and backlog.waiting.get(call) == ledger.waiting_need(call)
   claim every other: CallId {
     other == call
       or (backlog.waiting.get(other) == (old backlog).waiting.get(other)
@@ -62,22 +62,22 @@ fn place_one(edit ledger: Ledger, edit backlog: Backlog, call: CallId) {
   claim has_same_calls(ledger, old ledger) and has_same_workers(ledger, old ledger)
   claim identical(ledger.clients, (old ledger).clients)
 
-  audience = backlog.roster.audience_of(ledger.calls[call].need)
-  match backlog.roster.best_for(audience) {
+  audience = roster.audience_of(ledger.calls[call].need)
+  takers = audience.count()
+  match roster.best_for(audience) {
     some(worker) => {
-      prove backlog.roster.suits(backlog.roster.seats[worker], ledger.calls[call].need)
+      prove roster.suits(roster.seats[worker], ledger.calls[call].need)
       ledger.assign(call, worker)
-      backlog.set_free_slots(worker, ledger.workers[worker].free_slots())
+      roster.set_free_slots(worker, ledger.workers[worker].free_slots())
     }
     none => {
       prove every id, worker in ledger.workers {
         if worker.phase is :serving and satisfies(worker.offer, ledger.calls[call].need) {
-          backlog.roster.suits(backlog.roster.seats[id], ledger.calls[call].need)
-            and not ledger.has_room(id)
+          roster.suits(roster.seats[id], ledger.calls[call].need) and not ledger.has_room(id)
         }
       }
 
-      backlog.add(ledger.calls[call].need, call, audience)
+      backlog.add(ledger.calls[call].need, call, takers)
     }
   }
 }
@@ -92,28 +92,36 @@ fn in_order(ledger: Ledger, roster: Roster, calls: [CallId]) -> List<CallId> {
   for at, call in calls {
     invariant choices.map(((_, it)) => it) == calls[..at]
 
-    choices.push((roster.audience_of(ledger.calls[call].need).size, call))
+    choices.push((roster.audience_of(ledger.calls[call].need).count(), call))
   }
 
   choices.sorted().map(((_, call)) => call)
 }
 
+// Stops counting a worker among those that calls may go to.
+pub fn withdraw(ledger: Ledger, edit roster: Roster, edit backlog: Backlog, worker: WorkerId) {
+  proved require agree(ledger, roster, backlog, []) and ledger.offer_of(worker) is not none
+
+  roster.remove(worker, ledger.workers[worker].offer)
+  backlog.remove_worker(worker, ledger.workers[worker].offer)
+}
+
 // Fills a worker's free slots from the backlog.
-pub fn fill(edit ledger: Ledger, edit backlog: Backlog, worker: WorkerId) {
-  proved require agree(ledger, backlog, []) and ledger.workers.has(worker)
+pub fn fill(edit ledger: Ledger, edit roster: Roster, edit backlog: Backlog, worker: WorkerId) {
+  proved require agree(ledger, roster, backlog, []) and ledger.workers.has(worker)
   proved require is_settled(ledger, backlog, worker)
-  claim agree(ledger, backlog, []) and is_settled(ledger, backlog, none)
+  claim agree(ledger, roster, backlog, []) and is_settled(ledger, backlog, none)
   claim has_same_calls(ledger, old ledger) and has_same_workers(ledger, old ledger)
   claim identical(ledger.clients, (old ledger).clients)
 
   if not ledger.workers[worker].is_serving() { return }
   while ledger.workers[worker].free_slots() > 0 {
-    invariant agree(ledger, backlog, []) and is_settled(ledger, backlog, worker)
+    invariant agree(ledger, roster, backlog, []) and is_settled(ledger, backlog, worker)
 
-    call = backlog.next(worker) else break
+    call = backlog.next(worker, ledger.workers[worker].offer) else break
     backlog.remove(ledger.calls[call].need, call)
     ledger.assign(call, worker)
   }
 
-  backlog.set_free_slots(worker, ledger.workers[worker].free_slots())
+  roster.set_free_slots(worker, ledger.workers[worker].free_slots())
 }

@@ -1,7 +1,6 @@
 // Gives each worker a seat, and lists the seats by what their workers offer. So a need's audience
 // and its best worker take a few operations on sets of bits, and not a question to each worker.
 import bitset { BitSet }
-import ./audience { Audience }
 import ./ledger { Ledger, WorkerId }
 import ./matching { Choice, Condition, Name, Need, Offer, meets, satisfies }
 import ./rarity { Kinship, Ranking }
@@ -148,7 +147,7 @@ pub spec fn Roster.suits(self, seat: Size, need: Need) -> Bool {
 }
 
 // The audience is exactly the workers that suit the need.
-pub spec fn Roster.is_audience(self, audience: Audience, need: Need) -> Bool {
+pub spec fn Roster.is_audience(self, audience: BitSet, need: Need) -> Bool {
   every seat: Size { audience.has(seat) == @suits(seat, need) }
 }
 
@@ -167,16 +166,11 @@ pub fn Roster.new() -> Roster {
   Roster {}
 }
 
-// Returns the worker's seat. It has no free slots until it's told of them.
-pub fn Roster.add(edit self, worker: WorkerId, offer: Offer) -> Size {
+// The worker has no room until its free slots are set.
+pub fn Roster.add(edit self, worker: WorkerId, offer: Offer) {
   proved require not @offers.has(worker)
   claim identical(@offers, (old @offers).with_entry(worker, offer))
   claim every it: WorkerId { @has_room(it) == (old self).has_room(it) }
-  claim every need: Need {
-    every it: Size {
-      @suits(it, need) == ((it == result and satisfies(offer, need)) or (old self).suits(it, need))
-    }
-  }
 
   seat = @seated.find(none) else @seated.size
   @seated.grow_to(seat + 1, none)
@@ -186,19 +180,12 @@ pub fn Roster.add(edit self, worker: WorkerId, offer: Offer) -> Size {
   features = features_of(offer)
   @holders.add(features, seat)
   for kinship in take @holders.kinships(features) { @ranking.add(seat, kinship) }
-  seat
 }
 
-// Returns the seat that the worker had.
-pub fn Roster.remove(edit self, worker: WorkerId, offer: Offer) -> Size {
+pub fn Roster.remove(edit self, worker: WorkerId, offer: Offer) {
   proved require identical(@offers.get(worker), some(offer))
   claim identical(@offers, (old @offers).without(worker))
   claim every it: WorkerId { @has_room(it) == (it != worker and (old self).has_room(it)) }
-  claim every need: Need {
-    every it: Size {
-      @suits(it, need) == (it != result and (old self).suits(it, need))
-    }
-  }
 
   seat = @seats.swap_remove(worker) else never
   @seated[seat] = none
@@ -207,7 +194,6 @@ pub fn Roster.remove(edit self, worker: WorkerId, offer: Offer) -> Size {
   features = features_of(offer)
   for kinship in take @holders.kinships(features) { @ranking.remove(seat, kinship) }
   @holders.remove(features, seat)
-  seat
 }
 
 pub fn Roster.set_free_slots(edit self, worker: WorkerId, free_slots: Int) {
@@ -220,16 +206,17 @@ pub fn Roster.set_free_slots(edit self, worker: WorkerId, free_slots: Int) {
 }
 
 // Of the workers in the audience that have room, chooses the one that's easiest to spare.
-pub fn Roster.best_for(self, audience: Audience) -> WorkerId? {
-  claim if result is some(worker) { @has_room(worker) and audience.has(@seats[worker]) }
+pub fn Roster.best_for(self, take audience: BitSet) -> WorkerId? {
+  claim if result is some(worker) { @has_room(worker) and (old audience).has(@seats[worker]) }
   claim if result is none {
-    every worker, seat in @seats { not (@has_room(worker) and audience.has(seat)) }
+    every worker, seat in @seats { not (@has_room(worker) and (old audience).has(seat)) }
   }
 
-  @seated[try @vacancies.best_of(copy audience.seats, @ranking)] else never
+  @seated[try @vacancies.best_of(audience, @ranking)] else never
 }
 
-pub fn Roster.audience_of(self, need: Need) -> Audience {
+// The seats of the workers that suit a need, whether they're busy or free.
+pub fn Roster.audience_of(self, need: Need) -> BitSet {
   claim @is_audience(result, need)
 
   var seats = @holders.of_feature(:function(need.function))
@@ -244,7 +231,7 @@ pub fn Roster.audience_of(self, need: Need) -> Audience {
     @narrow(edit seats, condition)
   }
 
-  Audience.of(seats)
+  seats
 }
 
 // Keeps the seats whose workers meet a condition.
@@ -268,7 +255,7 @@ fn Roster.narrow(self, edit seats: BitSet, condition: Condition) {
 test "a worker that leaves takes its features with it" {
   offer = Offer { functions: Set.of(["add"]), labels: Map.of_pairs([("gpu", "yes")]), slots: 1 }
   var roster = Roster.new()
-  for n in 0..2 { _ = roster.add(WorkerId(n), offer) }
-  for n in 0..2 { _ = roster.remove(WorkerId(n), offer) }
+  for n in 0..2 { roster.add(WorkerId(n), offer) }
+  for n in 0..2 { roster.remove(WorkerId(n), offer) }
   expect roster.holders.seats.is_empty()
 }

@@ -21,13 +21,13 @@ test "the best worker is the one that a look at every worker finds" (seed: u32) 
   var rng = random.new(seed), roster = Roster.new(), workers = List<PlainWorker>()
   for n in 0..200 {
     workers.push(PlainWorker { id: WorkerId(n), offer: some_offer(edit rng), free_slots: 0 })
-    _ = roster.add(WorkerId(n), workers[workers.size - 1].offer)
+    roster.add(WorkerId(n), workers[workers.size - 1].offer)
     edit changed = workers[rng.below(workers.size)]
     changed.free_slots = rng.below(4)
     roster.set_free_slots(changed.id, changed.free_slots)
     if rng.below(3) == 0 {
       leaver = workers.swap_remove(rng.below(workers.size))
-      _ = roster.remove(leaver.id, leaver.offer)
+      roster.remove(leaver.id, leaver.offer)
     }
 
     if n % 10 != 9 { continue }

@@ -2,14 +2,34 @@
 // operations on sets of bits, and not a question to each need.
 import bitset { BitSet }
 import ./index { Index, Marks }
-import ./matching { Condition, Name, Need, Offer, meets, satisfies }
+import ./matching { Choice, Condition, Name, Need, Offer, meets, satisfies }
+
+const page_size = 1024
+
+// The values that a run of needs name, for each label. A lost worker's calls may bring millions at
+// once, and they're listed several times faster in tables that fit in the processor's cache.
+type Page { values: Map<Name, Index> = Map() }
+
+spec fn Page.has(self, label: Name, value: Name, number: Size) -> Bool {
+  @values.get(label) is some(index) and index.has(value, number)
+}
+
+fn Page.add(edit self, number: Size, choice: Choice) {
+  @values.get_or_insert(choice.label, Index.new()).add_all(choice.values, number)
+}
+
+fn Page.remove(edit self, number: Size, choice: Choice) {
+  edit index = @values.get(choice.label) else return
+  index.remove_all(choice.values, number)
+  if index.is_empty() { @values.swap_remove(choice.label) }
+}
 
 // At most one condition of each need. A worker meets `one_of` or `present` if it has something that
 // the condition names, and meets the other two if it doesn't.
 type Column {
   demanding: BitSet = BitSet.new(),  // the needs whose condition is one of the first two
   labels: Index = Index.new(),       // what `present` and `absent` name
-  values: Map<Name, Index> = Map(),  // what `one_of` and `none_of` name, for each label
+  pages: List<Page> = [],            // what `one_of` and `none_of` name
   conditions: ProofOnly<SpecMap<Size, Condition>> = proof_only(SpecMap()),
 }
   claim every number: Size {
@@ -24,17 +44,13 @@ type Column {
   claim every label: Name {
     every value: Name {
       every number: Size {
-        has_value(@values, label, value, number)
+        (number / page_size < @pages.size and @pages[number / page_size].has(label, value, number))
           == (@conditions.get(number) is some(:one_of(it) | :none_of(it))
             and it.label == label
             and it.values.has(value))
       }
     }
   }
-
-spec fn has_value(values: Map<Name, Index>, label: Name, value: Name, number: Size) -> Bool {
-  values.get(label) is some(index) and index.has(value, number)
-}
 
 spec fn label_of(condition: Condition) -> Name {
   match condition {
@@ -58,7 +74,8 @@ fn Column.add(edit self, number: Size, condition: Condition) {
   match condition {
     :present(it) | :absent(it) => @labels.add(it.label, number)
     :one_of(it) | :none_of(it) => {
-      @values.get_or_insert(it.label, Index.new()).add_all(it.values, number)
+      @pages.grow_to(number / page_size + 1, Page {})
+      @pages[number / page_size].add(number, it)
     }
   }
 
@@ -72,10 +89,7 @@ fn Column.remove(edit self, number: Size, condition: Condition) {
   @demanding.remove(number)
   match condition {
     :present(it) | :absent(it) => @labels.remove(it.label, number)
-    :one_of(it) | :none_of(it) => if edit @values.get(it.label) is some(index) {
-      index.remove_all(it.values, number)
-      if index.is_empty() { @values.swap_remove(it.label) }
-    }
+    :one_of(it) | :none_of(it) => @pages[number / page_size].remove(number, it)
   }
 
   @conditions = proof_only(@conditions.without(number))
@@ -96,7 +110,9 @@ fn Column.failed_by(self, labels: Map<Name, Name>) -> BitSet {
     }
 
     @labels.mark(label, edit named)
-    if @values.get(label) is some(index) { index.mark(value, edit named) }
+    for page in @pages {
+      if page.values.get(label) is some(index) { index.mark(value, edit named) }
+    }
   }
 
   var failed = named.into_set()

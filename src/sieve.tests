@@ -1,6 +1,6 @@
 // The proofs don't cover what keeps the sieve small.
 import random
-import ./matching { Choice, Label }
+import ./matching { Label }
 
 fn some_name(edit rng: random.Rng) -> Name { "{rng.below(4)}" }
 
@@ -28,7 +28,7 @@ pub fn some_offer(edit rng: random.Rng) -> Offer {
 test "a sieve finds the needs that an offer suits, and keeps nothing of those that go" (seed: u32) {
   var rng = random.new(seed), sieve = Sieve.new(), plain = Map<Size, Need>()
   for _ in 0..300 {
-    number = rng.below(200)
+    number = rng.below(100) + 1000 * rng.below(3)
     if plain.swap_remove(number) is some(need) {
       sieve.remove(number, need)
     } else {
@@ -43,5 +43,7 @@ test "a sieve finds the needs that an offer suits, and keeps nothing of those th
 
   for number, need in plain { sieve.remove(number, need) }
   expect sieve.functions.is_empty()
-  expect sieve.columns.all(it => it.labels.is_empty() and it.values.is_empty())
+  expect sieve.columns.all(
+    it => it.labels.is_empty() and it.pages.all(page => page.values.is_empty())
+  )
 }

@@ -66,6 +66,32 @@ pub fn Tally.keep_lowest(self, edit members: BitSet) {
   }
 }
 
+// Keeps this many of the members, those with the lowest counts, and any that tie with the last.
+pub fn Tally.keep_first(self, edit members: BitSet, how_many: Size) {
+  claim is_narrowed(members, old members)
+
+  // `members` has those that are still tied for the last places.
+  var ahead = BitSet.new(), tied: Int = members.count(), places: Int = how_many
+  for plane in reverse @planes {
+    if tied <= places { break }
+    if plane.has_all(members) { continue }
+    lower = tied - members.count_shared(plane)
+    if lower >= places {
+      if lower < tied { members.remove_all(plane) }
+      tied = lower
+    } else {
+      var passed = copy members
+      passed.remove_all(plane)
+      ahead.add_all(passed)
+      members.retain_all(plane)
+      places -= lower
+      tied -= lower
+    }
+  }
+
+  members.add_all(ahead)
+}
+
 pub fn Tally.keep_highest(self, edit members: BitSet) {
   claim is_narrowed(members, old members)
 

@@ -25,6 +25,11 @@ test "a tally compares its members as their plain counts do" (seed: u32) {
     tally.keep_highest(edit highest)
     expect lowest.list() == members.filter(it => plain[it] == counts.min())
     expect highest.list() == members.filter(it => plain[it] == counts.max())
+
+    how_many = 1 + rng.below(80)
+    var first = BitSet.of(members)
+    tally.keep_first(edit first, how_many)
+    expect first.list() == members.filter(it => counts.count(other => other < plain[it]) < how_many)
   }
 
   for member, count in plain { tally.add(BitSet.of([member]), -count) }
