@@ -9,6 +9,7 @@ import tasks
 import server/listener
 import ./broker { Broker, Hub }
 import ./session
+import ./turnstile { Stint, Turnstile }
 
 data Options is cli.Cli {
   listen: net.Address,  // where clients and workers connect
@@ -17,7 +18,7 @@ data Options is cli.Cli {
 // The exit code is 2 for a bad option, and 1 for any other failure.
 fn main() {
   Options { listen: address } = cli.read<Options>("broker")
-  with Hub = Broker.new() {
+  with Hub = Broker.new(), Turnstile = Stint.new() {
     has_listened = listener.serve(
       address.host,
       address.port,
@@ -25,7 +26,7 @@ fn main() {
       port => Console.line("listening on {address.line_with_port(port)}"),
       connection => session.handle_connection(edit connection),
       session.send_goodbye,
-      background: broker.expire_calls,
+      background: () => { _ = tasks.all(broker.expire_calls, turnstile.keep_turning) },
     )
     if not has_listened { tasks.quit(1) }
   }

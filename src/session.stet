@@ -6,8 +6,9 @@ import ./broker { Hub }
 import ./ledger { ClientId, WorkerId, output_added }
 import ./link { Link }
 import ./protocol {
-  Fault, FromClient, FromWorker, Notice, Registration, ReportStart, max_line_size, too_long_reason,
+  Fault, FromClient, FromWorker, Notice, ReportStart, max_line_size, too_long_reason,
 }
+import ./turnstile { in_turn }
 
 pub const options: listener.Options = listener.Options {
   read_timeout: 60s,
@@ -25,9 +26,10 @@ pub fn handle_connection(edit connection: Connection) {
   connection.mark_idle()
   line = connection.read_line(max_line_size)
   {
-    if protocol.is_registration(line) and take protocol.decode<FromWorker>(line) is :register(it) {
+    if protocol.is_registration(line)
+        and take in_turn(() => register(line)) is some((session, max_silence)) {
       drop(line)
-      serve_worker(edit connection, it)
+      serve_worker(edit connection, session, max_silence)
     } else {
       serve_client(edit connection, line)
     }
@@ -89,16 +91,23 @@ fn handle_client_line(edit link: Link, client: ClientId, take line: List<u8>) {
   }
 }
 
-fn serve_worker(edit connection: Connection, take registration: Registration) {
-  max_silence = Duration.from_ms(registration.max_silence_ms)
+// Also returns how long the worker may be silent.
+fn register(line: [u8]) -> (WorkerSession, Duration)? {
+  :register(it) = protocol.decode<FromWorker>(line) else return none
+  (WorkerSession { id: Hub.add_worker(it.offer()) }, Duration.from_ms(it.max_silence_ms))
+}
+
+fn serve_worker(edit connection: Connection, take session: WorkerSession, max_silence: Duration) {
   connection.idle_timeout = max_silence
   connection.read_timeout = max_silence
   connection.write_timeout = max_silence
-  session = WorkerSession { id: Hub.add_worker(registration.offer()) }
-  drop(registration)
-  send_notice(edit connection, :registered)
   var link = Link.new(max_silence)
-  talk_to_worker(edit connection, edit link, session.id) catch end {
+  {
+    send_notice(edit connection, :registered)
+    talk_to_worker(edit connection, edit link, session.id)
+  } catch end {
+    in_turn(() => Hub.remove_worker(session.id))  // Its cleanup couldn't wait for a turn.
+
     // An error can't follow part of a line, and the rest of that job is no longer wanted.
     if link.has_unsent() { fail listener.EndReason.aborted }
     fail end
@@ -156,7 +165,10 @@ fn handle_worker_line(edit link: Link, worker: WorkerId, line: [u8]) {
     :done(report) => Hub.finish(worker, report.job, :reported(:done, report.value))
     :failed(report) => Hub.finish(worker, report.job, :reported(:failed, report.value))
     :canceled(report) => Hub.finish(worker, report.job, :reported(:canceled, report.value))
-    :retire(it) => Hub.retire(worker, Clock.monotonic() + Duration.from_ms(it.grace_ms))
+    :retire(it) => {
+      grace_end = Clock.monotonic() + Duration.from_ms(it.grace_ms)
+      in_turn(() => Hub.retire(worker, grace_end))
+    }
     :ping => link.owe_pong()
     :register(_) => fail Fault { reason: "this worker has already registered" }
   }
