@@ -54,7 +54,7 @@ pub type Broker {
   backlog: Backlog = Backlog.new(),
 }
   claim agree(@ledger, @roster, @backlog, [])
-  claim is_settled(@ledger, @backlog, none)
+  claim is_settled(@ledger, @roster, @backlog, none)
 
   // A worker's retiring only moves on when it asks, or is handed a notice.
   claim every pub method except [add_worker, retire, next_for_worker, remove_worker] {

@@ -108,6 +108,38 @@ fn Worker.next_notice(edit self) -> ToWorker {
   }
 }
 
+// Takes the next order that still stands. If that's to run a job, the job is now running.
+fn Worker.next_order(edit self) -> Order? {
+  claim identical(@offer, old @offer) and @phase == old @phase and @grace_end == old @grace_end
+  claim result is not none or @reserved.is_empty()
+  claim if result is some(:run(id)) {
+    (old @reserved).has(id)
+      and @reserved.size == (old @reserved).size - 1
+      and @running.size == (old @running).size + if (old @running).has(id) { 0 } else { 1 }
+      and every job: CallId {
+        @reserved.has(job) == (job != id and (old @reserved).has(job))
+          and @running.has(job) == (job == id or (old @running).has(job))
+      }
+  } else {
+    identical(@reserved, old @reserved) and identical(@running, old @running)
+  }
+
+  while @outbox.pop_front() is some(order) {
+    invariant identical(@reserved, old @reserved) and identical(@running, old @running)
+
+    match order {
+      :cancel(id) => if @running.has(id) and @stopping.add(id) { return order }
+      :run(id) => if @reserved.has(id) {
+        @reserved.swap_remove(id)
+        @running.add(id)
+        return order
+      }
+    }
+  }
+
+  none
+}
+
 fn Worker.release(edit self, job: CallId) {
   @running.swap_remove(job)
   @stopping.swap_remove(job)
@@ -215,10 +247,16 @@ pub type Ledger {
     every id: CallId { @waiting_need(id) == (old self).waiting_need(id) }
   }
 
-  // Only a new worker or the end of a job makes room.
-  claim every pub method except [add_worker, finish, take_back, close] {
-    gains_no_room(self, old self, none)
-  }
+  // A worker's room only changes when it comes or goes, or a call takes or leaves its slot.
+  claim every pub method except [
+    add_worker,
+    retire,
+    remove_worker,
+    assign,
+    finish,
+    take_back,
+    close,
+  ] { has_same_room(self, old self, none) }
 
 pub spec fn Ledger.has_room(self, id: WorkerId) -> Bool {
   @workers.get(id) is some(worker)
@@ -226,10 +264,8 @@ pub spec fn Ledger.has_room(self, id: WorkerId) -> Bool {
     and worker.reserved.size + worker.running.size < worker.offer.slots
 }
 
-pub spec fn gains_no_room(ledger: Ledger, was: Ledger, apart_from: WorkerId?) -> Bool {
-  every id: WorkerId {
-    id == apart_from or was.has_room(id) or not ledger.has_room(id)
-  }
+pub spec fn has_same_room(ledger: Ledger, was: Ledger, apart_from: WorkerId?) -> Bool {
+  every id: WorkerId { id == apart_from or ledger.has_room(id) == was.has_room(id) }
 }
 
 // No other job gives up its slot.
@@ -491,7 +527,7 @@ pub fn Ledger.retire(edit self, id: WorkerId) -> List<CallId> {
   proved require @workers.get(id) is some(worker) and worker.phase is :serving
   claim @phase_of(id) == :asked and has_same_workers_but(self, old self, id)
   claim has_same_calls(self, old self) and identical(@clients, old @clients)
-  claim lists_new_waiters(result, self, old self)
+  claim lists_new_waiters(result, self, old self) and has_same_room(self, old self, id)
 
   unsent = @workers[id].reserved.keys().sorted()
   prove every j in 0..unsent.size {
@@ -503,7 +539,7 @@ pub fn Ledger.retire(edit self, id: WorkerId) -> List<CallId> {
   }
 
   for at, call in unsent {
-    invariant has_same_workers(self, old self) and gains_no_room(self, old self, id)
+    invariant has_same_workers(self, old self) and has_same_room(self, old self, id)
     invariant identical(@clients, old @clients)
     invariant every holder, was in old @workers {
       @workers.get(holder) is some(worker) and every job in was.running { worker.running.has(job) }
@@ -570,7 +606,7 @@ pub fn Ledger.remove_worker(edit self, id: WorkerId) -> List<CallId> {
 
   claim lists_new_waiters(result, self, old self)
   claim not @workers.has(id)
-  claim has_same_workers_but(self, old self, id)
+  claim has_same_workers_but(self, old self, id) and has_same_room(self, old self, id)
 
   worker = @workers[id]
   jobs = (worker.reserved.keys() + worker.running.keys()).sorted()
@@ -597,7 +633,7 @@ pub fn Ledger.remove_worker(edit self, id: WorkerId) -> List<CallId> {
       }
     }
 
-    invariant has_same_workers(self, old self) and gains_no_room(self, old self, id)
+    invariant has_same_workers(self, old self) and has_same_room(self, old self, id)
     invariant every j in 0..waiting.size {
       every i in 0..j { waiting[i] < waiting[j] }
     }
@@ -624,7 +660,7 @@ pub fn Ledger.remove_worker(edit self, id: WorkerId) -> List<CallId> {
   _ = @graces.remove((@workers[id].grace_end, id))
   @workers.swap_remove(id)
   prove every other: WorkerId {
-    other == id or (old self).has_room(other) or not @has_room(other)
+    other == id or @has_room(other) == (old self).has_room(other)
   }
 
   waiting
@@ -634,7 +670,7 @@ pub fn Ledger.remove_worker(edit self, id: WorkerId) -> List<CallId> {
 fn Ledger.recover(edit self, id: CallId) -> Bool {
   proved require @calls.has(id)
   spec was = (old @calls)[id]
-  claim has_same_workers(self, old self) and gains_no_room(self, old self, worker_of(was))
+  claim has_same_workers(self, old self) and has_same_room(self, old self, worker_of(was))
   claim if result {
     @calls.get(id) is some(call) and is_recovered(call, was)
   } else {
@@ -667,7 +703,7 @@ fn Ledger.recover(edit self, id: CallId) -> Bool {
 pub fn Ledger.take_back(edit self, id: CallId) {
   proved require @calls.get(id) is some(lost) and (lost.is_safe or lost.attempts == 0)
   claim has_same_workers(self, old self)
-    and gains_no_room(self, old self, worker_of((old @calls)[id]))
+    and has_same_room(self, old self, worker_of((old @calls)[id]))
   claim keeps_uncertain_answers(self, old self)
   claim @calls.has(id) and identical(@calls[id], Call { ..(old @calls)[id], stage: :waiting })
   spec was = (old @calls)[id]
@@ -768,10 +804,7 @@ pub fn Ledger.can_assign(self, id: CallId, worker_id: WorkerId) -> Bool {
 pub fn Ledger.assign(edit self, id: CallId, worker_id: WorkerId) {
   proved require @can_assign(id, worker_id)
   claim @calls.get(id)?.stage == :reserved(worker_id)
-  claim every other: WorkerId {
-    other == worker_id or @has_room(other) == (old self).has_room(other)
-  }
-
+  claim has_same_room(self, old self, worker_id)
   claim every other: CallId {
     other == id or identical(@calls.get(other), (old @calls).get(other))
   }
@@ -825,37 +858,30 @@ pub fn Ledger.next_for_worker(edit self, worker_id: WorkerId, now: MonotonicTime
 
   edit worker = @workers[worker_id]
   if worker.is_owed_notice() { return worker.next_notice() }
-  while worker.outbox.pop_front() is some(order) {
-    invariant identical(@calls, old @calls) and gains_no_room(self, old self, none)
-
-    match order {
-      :cancel(id) => if worker.running.has(id) and worker.stopping.add(id) {
-        return :cancel(JobRef { job: id })
-      }
-      :run(id) => if worker.reserved.swap_remove(id) {
-        worker.running.add(id)
-        edit call = @calls[id]
-        call.stage = :running(worker_id)
-        call.attempts += 1
-        @dispatched = proof_only(@dispatched + [id])
-        timeout_ms = max((call.deadline - now).ms(), 1)  // A worker might take 0 for no limit.
-        return :run(Job {
-          job: id,
-          function: call.need.function,
-          args: call.args,
-          timeout_ms,
-          attempt: call.attempts,
-        })
-      }
+  match try worker.next_order() {
+    :cancel(id) => :cancel(JobRef { job: id })
+    :run(id) => {
+      edit call = @calls[id]
+      call.stage = :running(worker_id)
+      call.attempts += 1
+      @dispatched = proof_only(@dispatched + [id])
+      timeout_ms = max((call.deadline - now).ms(), 1)  // A worker might take 0 for no limit.
+      :run(Job {
+        job: id,
+        function: call.need.function,
+        args: call.args,
+        timeout_ms,
+        attempt: call.attempts,
+      })
     }
   }
-
-  none
 }
 
 // Gives back the room that a burst of jobs took.
 pub fn Ledger.trim_worker(edit self, id: WorkerId) {
   proved require @workers.has(id)
+  claim identical(@calls, old @calls) and identical(@clients, old @clients)
+  claim @workers.has(id) and @workers[id].running.size == (old @workers)[id].running.size
 
   @workers[id].trim()
 }
@@ -904,7 +930,7 @@ pub fn Ledger.is_handed_back(self, worker_id: WorkerId, id: CallId, ending: Endi
 // Takes a worker's answer to a job, which frees the slot. Does nothing unless it's running the job.
 pub fn Ledger.finish(edit self, worker_id: WorkerId, id: CallId, take ending: Ending) {
   proved require @workers.has(worker_id)
-  claim gains_no_room(self, old self, worker_id)
+  claim has_same_room(self, old self, worker_id)
 
   // No other call changes, and no client is dropped.
   claim every other: CallId {
@@ -951,7 +977,7 @@ pub fn Ledger.close(
   // Nobody is told that a call didn't run once it has been sent, even if it's waiting again.
   proved require status is not :rejected or not @dispatched.has(id)
   claim not @calls.has(id)
-  claim gains_no_room(
+  claim has_same_room(
     self,
     old self,
     if (old @calls)[id].stage is :reserved(worker) { worker } else { none },

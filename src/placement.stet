@@ -5,42 +5,52 @@ import ./matching { satisfies }
 import ./protocol { CallId }
 import ./roster { Roster }
 
-// The backlog has the workers that are serving, and the waiting calls apart from those yet to be
-// placed.
+// The roster and the backlog have the workers that are serving, and the backlog has the waiting
+// calls apart from those yet to be placed.
 pub spec fn agree(ledger: Ledger, roster: Roster, backlog: Backlog, unplaced: [CallId]) -> Bool {
-  roster.knows(ledger) and every id: CallId {
+  roster.knows(ledger) and identical(backlog.offers, roster.offers) and every id: CallId {
     backlog.waiting.get(id) == if unplaced.has(id) { none } else { ledger.waiting_need(id) }
   }
 }
 
-// No worker that has room, apart from one that's about to be filled, suits a call in the backlog.
-pub spec fn is_settled(ledger: Ledger, backlog: Backlog, apart_from: WorkerId?) -> Bool {
-  every id, worker in ledger.workers {
-    every _, need in backlog.waiting {
-      id == apart_from or not ledger.has_room(id) or not satisfies(worker.offer, need)
+// Apart from a worker that's about to be filled, the roster knows which have room, and none of
+// those suits a call in the backlog.
+pub spec fn is_settled(
+  ledger: Ledger,
+  roster: Roster,
+  backlog: Backlog,
+  apart_from: WorkerId?,
+) -> Bool {
+  (every id: WorkerId {
+    id == apart_from or roster.has_room(id) == ledger.has_room(id)
+  })
+    and every id, worker in ledger.workers {
+      every _, need in backlog.waiting {
+        id == apart_from or not ledger.has_room(id) or not satisfies(worker.offer, need)
+      }
     }
-  }
 }
 
 // Gives each of these waiting calls a slot, or else puts it in the backlog. Those that the fewest
 // workers suit go first, and then the oldest.
 pub fn place(edit ledger: Ledger, edit roster: Roster, edit backlog: Backlog, calls: [CallId]) {
   proved require agree(ledger, roster, backlog, calls)
-  proved require is_settled(ledger, backlog, none)
+  proved require is_settled(ledger, roster, backlog, none)
   proved require every call in calls { ledger.waiting_need(call) is not none }
   proved require every j in 0..calls.size {
     every i in 0..j { calls[i] < calls[j] }
   }
 
   claim agree(ledger, roster, backlog, [])
-  claim is_settled(ledger, backlog, none)
+  claim is_settled(ledger, roster, backlog, none)
   claim has_same_calls(ledger, old ledger) and has_same_workers(ledger, old ledger)
   claim identical(ledger.clients, (old ledger).clients)
 
   ordered = in_order(ledger, roster, calls)
   for at, call in ordered {
     invariant has_same_calls(ledger, old ledger) and has_same_workers(ledger, old ledger)
-    invariant agree(ledger, roster, backlog, ordered[at..]) and is_settled(ledger, backlog, none)
+    invariant agree(ledger, roster, backlog, ordered[at..])
+      and is_settled(ledger, roster, backlog, none)
     invariant every later in ordered[at..] { ledger.waiting_need(later) is not none }
 
     prove not ordered[at + 1..].has(call)
@@ -49,9 +59,10 @@ pub fn place(edit ledger: Ledger, edit roster: Roster, edit backlog: Backlog, ca
 }
 
 fn place_one(edit ledger: Ledger, edit roster: Roster, edit backlog: Backlog, call: CallId) {
-  proved require roster.knows(ledger) and is_settled(ledger, backlog, none)
+  proved require roster.knows(ledger) and is_settled(ledger, roster, backlog, none)
   proved require ledger.waiting_need(call) is not none and not backlog.waiting.has(call)
-  claim is_settled(ledger, backlog, none)
+  claim is_settled(ledger, roster, backlog, none) and identical(roster.offers, (old roster).offers)
+  claim identical(backlog.offers, (old backlog).offers)
   claim roster.knows(ledger) and backlog.waiting.get(call) == ledger.waiting_need(call)
   claim every other: CallId {
     other == call
@@ -109,14 +120,14 @@ pub fn withdraw(ledger: Ledger, edit roster: Roster, edit backlog: Backlog, work
 // Fills a worker's free slots from the backlog.
 pub fn fill(edit ledger: Ledger, edit roster: Roster, edit backlog: Backlog, worker: WorkerId) {
   proved require agree(ledger, roster, backlog, []) and ledger.workers.has(worker)
-  proved require is_settled(ledger, backlog, worker)
-  claim agree(ledger, roster, backlog, []) and is_settled(ledger, backlog, none)
+  proved require is_settled(ledger, roster, backlog, worker)
+  claim agree(ledger, roster, backlog, []) and is_settled(ledger, roster, backlog, none)
   claim has_same_calls(ledger, old ledger) and has_same_workers(ledger, old ledger)
   claim identical(ledger.clients, (old ledger).clients)
 
   if not ledger.workers[worker].is_serving() { return }
   while ledger.workers[worker].free_slots() > 0 {
-    invariant agree(ledger, roster, backlog, []) and is_settled(ledger, backlog, worker)
+    invariant agree(ledger, roster, backlog, []) and is_settled(ledger, roster, backlog, worker)
 
     call = backlog.next(worker, ledger.workers[worker].offer) else break
     backlog.remove(ledger.calls[call].need, call)

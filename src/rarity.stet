@@ -12,7 +12,7 @@ import ./tally { Tally, is_narrowed }
 pub type Ranking { levels: SortedMap<Int, Tally> = SortedMap.new() }
 
 // Some abilities that the same seats have.
-pub data Kinship { holders: BitSet, abilities: Int }
+pub data Kinship { holders: BitSet, abilities: Size }
 
 pub fn Ranking.new() -> Ranking { Ranking {} }
 

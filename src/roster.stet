@@ -157,11 +157,12 @@ pub spec fn Roster.knows(self, ledger: Ledger) -> Bool {
 }
 
 pub spec fn Roster.has_room(self, worker: WorkerId) -> Bool {
+  opaque
   @seats.get(worker) is some(seat) and @vacancies.seats.has(seat)
 }
 
 pub fn Roster.new() -> Roster {
-  claim result.offers.is_empty()
+  claim result.offers.is_empty() and every worker: WorkerId { not result.has_room(worker) }
 
   Roster {}
 }
@@ -207,7 +208,10 @@ pub fn Roster.set_free_slots(edit self, worker: WorkerId, free_slots: Int) {
 
 // Of the workers in the audience that have room, chooses the one that's easiest to spare.
 pub fn Roster.best_for(self, take audience: BitSet) -> WorkerId? {
-  claim if result is some(worker) { @has_room(worker) and (old audience).has(@seats[worker]) }
+  claim if result is some(worker) {
+    @seats.has(worker) and @has_room(worker) and (old audience).has(@seats[worker])
+  }
+
   claim if result is none {
     every worker, seat in @seats { not (@has_room(worker) and (old audience).has(seat)) }
   }

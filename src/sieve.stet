@@ -6,22 +6,72 @@ import ./matching { Choice, Condition, Name, Need, Offer, meets, satisfies }
 
 const page_size = 1024
 
-// The values that a run of needs name, for each label. A lost worker's calls may bring millions at
-// once, and they're listed several times faster in tables that fit in the processor's cache.
-type Page { values: Map<Name, Index> = Map() }
+// The values that needs name, for each label. A lost worker's calls may bring millions at once, and
+// they're listed much faster in tables that fit in the processor's cache, so each run of needs has
+// a page of its own.
+type Values { pages: List<Map<Name, Index>> = [] }
+  claim every at, page in @pages {
+    every _, index in page {
+      every value: Name {
+        every number: Size { number / page_size == at or not index.has(value, number) }
+      }
+    }
+  }
 
-spec fn Page.has(self, label: Name, value: Name, number: Size) -> Bool {
-  @values.get(label) is some(index) and index.has(value, number)
+spec fn Values.has(self, label: Name, value: Name, number: Size) -> Bool {
+  number / page_size < @pages.size
+    and @pages[number / page_size].get(label) is some(index)
+    and index.has(value, number)
 }
 
-fn Page.add(edit self, number: Size, choice: Choice) {
-  @values.get_or_insert(choice.label, Index.new()).add_all(choice.values, number)
+// The choice is that need's, and names the label's value.
+spec fn is_named(choice: Choice, need: Size, label: Name, value: Name, number: Size) -> Bool {
+  number == need and choice.label == label and choice.values.has(value)
 }
 
-fn Page.remove(edit self, number: Size, choice: Choice) {
-  edit index = @values.get(choice.label) else return
-  index.remove_all(choice.values, number)
-  if index.is_empty() { @values.swap_remove(choice.label) }
+fn Values.add(edit self, need: Size, choice: Choice) {
+  claim every label: Name {
+    every value: Name {
+      every number: Size {
+        @has(label, value, number)
+          == (is_named(choice, need, label, value, number) or (old self).has(label, value, number))
+      }
+    }
+  }
+
+  @pages.grow_to(need / page_size + 1, Map())
+  @pages[need / page_size].get_or_insert(choice.label, Index.new()).add_all(choice.values, need)
+}
+
+fn Values.remove(edit self, need: Size, choice: Choice) {
+  claim every label: Name {
+    every value: Name {
+      every number: Size {
+        @has(label, value, number)
+          == (not is_named(choice, need, label, value, number)
+            and (old self).has(label, value, number))
+      }
+    }
+  }
+
+  edit page = @pages.get(need / page_size) else return
+  edit index = page.get(choice.label) else return
+  index.remove_all(choice.values, need)
+  if index.is_empty() { page.swap_remove(choice.label) }
+}
+
+fn Values.mark(self, label: Name, value: Name, edit marks: Marks) {
+  claim every it: Size {
+    marks.has(it) == (@has(label, value, it) or (old marks).has(it))
+  }
+
+  for at, page in @pages {
+    invariant every it: Size {
+      marks.has(it) == ((it / page_size < at and @has(label, value, it)) or (old marks).has(it))
+    }
+
+    if page.get(label) is some(index) { index.mark(value, edit marks) }
+  }
 }
 
 // At most one condition of each need. A worker meets `one_of` or `present` if it has something that
@@ -29,7 +79,7 @@ fn Page.remove(edit self, number: Size, choice: Choice) {
 type Column {
   demanding: BitSet = BitSet.new(),  // the needs whose condition is one of the first two
   labels: Index = Index.new(),       // what `present` and `absent` name
-  pages: List<Page> = [],            // what `one_of` and `none_of` name
+  values: Values = Values {},        // what `one_of` and `none_of` name
   conditions: ProofOnly<SpecMap<Size, Condition>> = proof_only(SpecMap()),
 }
   claim every number: Size {
@@ -44,7 +94,7 @@ type Column {
   claim every label: Name {
     every value: Name {
       every number: Size {
-        (number / page_size < @pages.size and @pages[number / page_size].has(label, value, number))
+        @values.has(label, value, number)
           == (@conditions.get(number) is some(:one_of(it) | :none_of(it))
             and it.label == label
             and it.values.has(value))
@@ -73,10 +123,7 @@ fn Column.add(edit self, number: Size, condition: Condition) {
   if condition is :one_of(_) | :present(_) { @demanding.add(number) }
   match condition {
     :present(it) | :absent(it) => @labels.add(it.label, number)
-    :one_of(it) | :none_of(it) => {
-      @pages.grow_to(number / page_size + 1, Page {})
-      @pages[number / page_size].add(number, it)
-    }
+    :one_of(it) | :none_of(it) => @values.add(number, it)
   }
 
   @conditions = proof_only(@conditions.with_entry(number, condition))
@@ -89,7 +136,7 @@ fn Column.remove(edit self, number: Size, condition: Condition) {
   @demanding.remove(number)
   match condition {
     :present(it) | :absent(it) => @labels.remove(it.label, number)
-    :one_of(it) | :none_of(it) => @pages[number / page_size].remove(number, it)
+    :one_of(it) | :none_of(it) => @values.remove(number, it)
   }
 
   @conditions = proof_only(@conditions.without(number))
@@ -110,9 +157,7 @@ fn Column.failed_by(self, labels: Map<Name, Name>) -> BitSet {
     }
 
     @labels.mark(label, edit named)
-    for page in @pages {
-      if page.values.get(label) is some(index) { index.mark(value, edit named) }
-    }
+    @values.mark(label, value, edit named)
   }
 
   var failed = named.into_set()

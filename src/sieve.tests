@@ -44,6 +44,6 @@ test "a sieve finds the needs that an offer suits, and keeps nothing of those th
   for number, need in plain { sieve.remove(number, need) }
   expect sieve.functions.is_empty()
   expect sieve.columns.all(
-    it => it.labels.is_empty() and it.pages.all(page => page.values.is_empty())
+    it => it.labels.is_empty() and it.values.pages.all(page => page.is_empty())
   )
 }

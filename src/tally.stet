@@ -24,12 +24,12 @@ pub fn Tally.set(edit self, member: Size, count: Int) {
 
 // Adds to the count of each of the members. A negative amount mustn't take one below 0.
 pub fn Tally.add(edit self, members: BitSet, amount: Int) {
-  var bits = amount, lowest = 0
-  while bits != 0 {
+  var bits = amount
+  for lowest in 0..64 {
+    if bits == 0 { break }
     if bits % 2 == 1 { @carry(members, lowest) }
     if bits % 2 == -1 { @borrow(members, lowest) }
     bits /= 2
-    lowest += 1
   }
 }
 
@@ -73,6 +73,12 @@ pub fn Tally.keep_first(self, edit members: BitSet, how_many: Size) {
   // `members` has those that are still tied for the last places.
   var ahead = BitSet.new(), tied: Int = members.count(), places: Int = how_many
   for plane in reverse @planes {
+    invariant every it: Size {
+      (old members).has(it) or not (members.has(it) or ahead.has(it))
+    }
+
+    invariant (old members).is_empty() or not members.is_empty() or not ahead.is_empty()
+
     if tied <= places { break }
     if plane.has_all(members) { continue }
     lower = tied - members.count_shared(plane)
