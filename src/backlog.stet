@@ -11,8 +11,8 @@ import ./tally { Tally }
 
 pub type Backlog {
   lanes: List<Line> = [],
-  numbers: Map<Need, Size> = Map(),    // the lane of each need
-  empty_lanes: BitSet = BitSet.new(),  // They're used again, to keep the numbers low.
+  numbers: Map<Frozen<Need>, Size> = Map(),  // the lane of each need
+  empty_lanes: BitSet = BitSet.new(),        // They're used again, to keep the numbers low.
   sieve: Sieve = Sieve.new(),
   takers: Tally = Tally.new(),  // how many workers suit each lane, whether they're busy or free
   fronts: Tally = Tally.new(),  // the id of each lane's oldest call
@@ -81,7 +81,7 @@ pub fn Backlog.new() -> Backlog {
 }
 
 // `takers` is the number of workers that suit the need.
-pub fn Backlog.add(edit self, need: Need, call: CallId, takers: Size) {
+pub fn Backlog.add(edit self, need: Frozen<Need>, call: CallId, takers: Size) {
   proved require not @waiting.has(call)
   claim identical(@waiting, (old @waiting).with_entry(call, need))
 
@@ -102,7 +102,7 @@ pub fn Backlog.add(edit self, need: Need, call: CallId, takers: Size) {
   @waiting = proof_only(@waiting.with_entry(call, need))
 }
 
-pub fn Backlog.remove(edit self, need: Need, call: CallId) {
+pub fn Backlog.remove(edit self, need: Frozen<Need>, call: CallId) {
   proved require @waiting.get(call) == need
   claim identical(@waiting, (old @waiting).without(call))
 

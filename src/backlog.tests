@@ -7,9 +7,10 @@ import ./sieve { some_need, some_offer }
 test "lanes and workers that come and go leave nothing behind" {
   offer = Offer { functions: Set.of(["add"]), labels: Map.of_pairs([("gpu", "yes")]), slots: 1 }
   var backlog = Backlog.new()
-  backlog.add(Need { function: "add", conditions: [] }, CallId(0), takers: 0)
+  backlog.add(Frozen.of(Need { function: "add", conditions: [] }), CallId(0), takers: 0)
   for n in 1..100 {
-    need = Need { function: "add", conditions: [Condition.present(Label { label: "{n}" })] }
+    conditions: List<Condition> = [:present(Label { label: "{n}" })]
+    need = Frozen.of(Need { function: "add", conditions })
     backlog.add(need, CallId(n), takers: 0)
     backlog.add_worker(WorkerId(n), offer)
     expect backlog.next(WorkerId(n), offer) == CallId(0)
@@ -22,8 +23,8 @@ test "lanes and workers that come and go leave nothing behind" {
 
 test "a slot's call is the one that a look at every call finds" (seed: u32) {
   var rng = random.new(seed), backlog = Backlog.new()
-  var waiting = Map<CallId, Need>(), offers = Map<WorkerId, Offer>()
-  needs = List.filled_by(1 + rng.below(600), _ => some_need(edit rng))
+  var waiting = Map<CallId, Frozen<Need>>(), offers = Map<WorkerId, Offer>()
+  needs = List.filled_by(1 + rng.below(600), _ => Frozen.of(some_need(edit rng)))
   for n in 0..30 {
     // Calls arrive out of order, as those that are retried do.
     for _ in 0..rng.below(2) * rng.below(300) {

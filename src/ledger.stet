@@ -24,7 +24,7 @@ pub type Stage = waiting | reserved(WorkerId) | running(WorkerId)
 pub data Call {
   client: ClientId,
   tag: Tag,
-  need: Need,
+  need: Frozen<Need>,  // The backlog shares it while the call waits.
   args: RawJson?,
   request_size: Size,
   is_safe: Bool,
@@ -756,7 +756,7 @@ pub fn Ledger.open(
   @calls[id] = Call {
     client,
     tag: request.id,
-    need: request.need(),
+    need: Frozen.of(request.need()),
     args: request.args,
     request_size: size,
     is_safe: request.safe,
