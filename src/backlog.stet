@@ -16,7 +16,7 @@ pub type Backlog {
   sieve: Sieve = Sieve.new(),
   takers: Tally = Tally.new(),  // how many workers suit each lane, whether they're busy or free
   fronts: Tally = Tally.new(),  // the id of each lane's oldest call
-  shortlists: Map<WorkerId, Shortlist> = Map(),
+  shortlists: Shortlists = Shortlists {},
 
   // The calls and the workers that it has been told of.
   pub readonly waiting: ProofOnly<SpecMap<CallId, Need>> = proof_only(SpecMap()),
@@ -44,21 +44,42 @@ pub type Backlog {
     if @empty_lanes.has(number) { number < @lanes.size and not @sieve.needs.has(number) }
   }
 
-  claim every worker, shortlist in @shortlists {
-    @offers.get(worker) is some(offer) and shortlist.is_for(offer, @sieve.needs, @lanes.size)
+  claim every worker, shortlist in @shortlists.lists {
+    @offers.get(worker) is some(offer) and shortlist.is_for(offer, @sieve.needs, @lanes)
   }
 
 const shortlist_size = 64
+const any_call = CallId(Int.max_value())
 
-// The lanes that a worker's next few calls come from, which saves a search for each. No other lane
-// has a call that goes before those of these lanes up to `last`. That stays true as calls leave.
+// The lanes that a worker's next few calls come from, which saves a search for each. Of the calls
+// that the worker suits, these lanes' go first, up to `last`. That stays true as calls leave.
 data Shortlist { lanes: List<Size>, last: CallId }
 
-// The worker suits each of its lanes that's still in use, and it only has none if that's all.
-spec fn Shortlist.is_for(self, offer: Offer, needs: SpecMap<Size, Need>, lane_count: Int) -> Bool {
+// The worker suits the calls that it lists, and it only has no lanes if the worker suits none.
+spec fn Shortlist.is_for(self, offer: Offer, needs: SpecMap<Size, Need>, lanes: [Line]) -> Bool {
   (every number in @lanes {
-    number < lane_count and (needs.get(number) is not some(need) or satisfies(offer, need))
-  }) and (not @lanes.is_empty() or every _, need in needs { not satisfies(offer, need) })
+    number < lanes.size and every call: CallId {
+      if lanes[number].has(call) and call <= @last {
+        needs.get(number) is some(need) and satisfies(offer, need)
+      }
+    }
+  })
+    and (not @lanes.is_empty()
+      or (@last == any_call and every _, need in needs { not satisfies(offer, need) }))
+}
+
+// A new call can't belong on any of them if it's later than `last` and has `most_takers` or more.
+type Shortlists {
+  lists: Map<WorkerId, Shortlist> = Map(),
+  last: CallId = CallId(0),
+  most_takers: Int = 0,
+}
+  claim every _, shortlist in @lists { shortlist.last <= @last }
+
+fn Shortlists.put(edit self, worker: WorkerId, take shortlist: Shortlist, takers: Tally) {
+  if shortlist.lanes.first() is some(lane) { @most_takers = max(@most_takers, takers.get(lane)) }
+  @last = max(@last, shortlist.last)
+  @lists[worker] = shortlist
 }
 
 fn Shortlist.oldest(self, lanes: [Line]) -> CallId? {
@@ -96,7 +117,7 @@ pub fn Backlog.add(edit self, need: Frozen<Need>, call: CallId, takers: Size) {
   @lanes[number].add(call)
   if @lanes[number].front() == call {
     @fronts.set(number, Int(call))
-    @shortlists.clear()
+    if call <= @shortlists.last or takers < @shortlists.most_takers { @shortlists = Shortlists {} }
   }
 
   @waiting = proof_only(@waiting.with_entry(call, need))
@@ -125,7 +146,7 @@ pub fn Backlog.add_worker(edit self, worker: WorkerId, offer: Offer) {
   claim identical(@offers, (old @offers).with_entry(worker, offer))
 
   @takers.add(@sieve.suited_by(offer), 1)
-  @shortlists.clear()
+  @shortlists = Shortlists {}
   @offers = proof_only(@offers.with_entry(worker, offer))
 }
 
@@ -134,7 +155,7 @@ pub fn Backlog.remove_worker(edit self, worker: WorkerId, offer: Offer) {
   claim identical(@offers, (old @offers).without(worker))
 
   @takers.add(@sieve.suited_by(offer), -1)
-  @shortlists.clear()
+  @shortlists = Shortlists {}
   @offers = proof_only(@offers.without(worker))
 }
 
@@ -147,30 +168,30 @@ pub fn Backlog.next(edit self, worker: WorkerId, offer: Offer) -> CallId? {
     every _, need in @waiting { not satisfies(offer, need) }
   }
 
-  if @shortlists.get(worker) is some(shortlist) {
+  if @shortlists.lists.get(worker) is some(shortlist) {
     if shortlist.lanes.is_empty() { return none }
     if shortlist.oldest(@lanes) is some(call) and call <= shortlist.last { return call }
   }
 
   shortlist = @draw_up_shortlist(offer)
   call = shortlist.oldest(@lanes)
-  @shortlists[worker] = shortlist
+  @shortlists.put(worker, shortlist, @takers)
   call
 }
 
 // Of the lanes that the offer suits and that have the fewest takers, lists the oldest.
 fn Backlog.draw_up_shortlist(self, offer: Offer) -> Shortlist {
-  claim result.is_for(offer, @sieve.needs, @lanes.size)
-  claim every number in result.lanes { @sieve.needs.has(number) }
+  claim result.is_for(offer, @sieve.needs, @lanes)
+  claim every number in result.lanes {
+    @sieve.needs.get(number) is some(need) and satisfies(offer, need)
+  }
 
   var lanes = @sieve.suited_by(offer)
   @takers.keep_lowest(edit lanes)
-  if lanes.count() <= shortlist_size {
-    return Shortlist { lanes: lanes.list(), last: CallId(Int.max_value()) }
-  }
+  if lanes.count() <= shortlist_size { return Shortlist { lanes: lanes.list(), last: any_call } }
 
   @fronts.keep_first(edit lanes, shortlist_size)
   oldest = lanes.list()
-  last = oldest.filter_map(number => @lanes[number].front()).max() else CallId(0)
+  last = oldest.filter_map(number => @lanes[number].front()).max() else any_call
   Shortlist { lanes: oldest, last }
 }

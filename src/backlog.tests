@@ -17,44 +17,70 @@ test "lanes and workers that come and go leave nothing behind" {
     backlog.remove_worker(WorkerId(n), offer)
     backlog.remove(need, CallId(n))
     expect backlog.lanes.size == 2 and backlog.numbers.size == 1
-    expect backlog.takers.is_all_zero() and backlog.shortlists.is_empty()
+    expect backlog.takers.is_all_zero() and backlog.shortlists.lists.is_empty()
   }
 }
 
+// The backlog, beside a plain list of what it has been told.
+data Pair {
+  backlog: Backlog = Backlog.new(),
+  offers: Map<WorkerId, Offer> = Map(),
+  waiting: Map<CallId, Frozen<Need>> = Map(),
+}
+
+fn Pair.takers(self, need: Need) -> Size { Size(@offers.count((_, offer) => offer.suits(need))) }
+
+fn Pair.add(edit self, call: CallId, need: Frozen<Need>) {
+  if @waiting.has(call) { return }
+  @waiting[call] = need
+  @backlog.add(need, call, @takers(need))
+}
+
+fn Pair.remove(edit self, call: CallId) {
+  @backlog.remove(@waiting[call], call)
+  @waiting.swap_remove(call)
+}
+
+fn Pair.next(edit self, worker: WorkerId) -> CallId? {
+  offer = @offers[worker]
+  suited = @waiting.filter_map((call, need) => {
+    if offer.suits(need) { (@takers(need), call) } else { none }
+  })
+
+  call = @backlog.next(worker, offer)
+  expect call == suited.min().map(((_, it)) => it)
+  call
+}
+
 test "a slot's call is the one that a look at every call finds" (seed: u32) {
-  var rng = random.new(seed), backlog = Backlog.new()
-  var waiting = Map<CallId, Frozen<Need>>(), offers = Map<WorkerId, Offer>()
-  needs = List.filled_by(1 + rng.below(600), _ => Frozen.of(some_need(edit rng)))
-  for n in 0..30 {
-    // Calls arrive out of order, as those that are retried do.
-    for _ in 0..rng.below(2) * rng.below(300) {
-      call = CallId(rng.below(2000))
-      if waiting.has(call) { continue }
-      waiting[call] = needs[rng.below(needs.size)]
-      backlog.add(waiting[call], call, Size(offers.count((_, it) => it.suits(waiting[call]))))
+  var rng = random.new(seed), pair = Pair {}, newest = 0
+  needs = List.filled_by(1 + rng.below(900), _ => Frozen.of(some_need(edit rng)))
+  for n in 0..8 {
+    if pair.offers.size <= rng.below(4) {
+      pair.offers[WorkerId(n)] = some_offer(edit rng)
+      pair.backlog.add_worker(WorkerId(n), pair.offers[WorkerId(n)])
+    } else if pair.offers.size > 1 {
+      leaver = pair.offers.key_at(rng.below(pair.offers.size))
+      pair.backlog.remove_worker(leaver, pair.offers[leaver])
+      pair.offers.swap_remove(leaver)
     }
 
-    if offers.size <= rng.below(4) {
-      offers[WorkerId(n)] = some_offer(edit rng)
-      backlog.add_worker(WorkerId(n), offers[WorkerId(n)])
-    } else if offers.size > 1 and rng.below(2) == 0 {
-      leaver = offers.key_at(rng.below(offers.size))
-      backlog.remove_worker(leaver, offers[leaver])
-      offers.swap_remove(leaver)
-    }
+    pace = 1 + rng.below(2)
+    for round in 0..150 {
+      // Calls come in a burst, and then singly or not at all. Some come out of order, as retried
+      // ones do.
+      for _ in 0..rng.below(if round == 0 { 500 } else { pace }) {
+        newest += 2
+        id = if rng.below(10) == 0 { rng.below(newest) } else { newest }
+        pair.add(CallId(id), needs[rng.below(needs.size)])
+      }
 
-    var in_order =
-      waiting.keys().sorted_by(call => (offers.count((_, it) => it.suits(waiting[call])), call))
-    for _ in 0..rng.below(150) {
-      worker = offers.key_at(rng.below(offers.size))
-      call = backlog.next(worker, offers[worker])
-      expect call == in_order.first_where(it => offers[worker].suits(waiting[it]))
-
-      // Some calls are canceled or expire.
-      gone = (if rng.below(5) == 0 { rng.choice(in_order) } else { call }) else continue
-      backlog.remove(waiting[gone], gone)
-      in_order.retain(it => it != gone)
-      waiting.swap_remove(gone)
+      if pair.next(pair.offers.key_at(rng.below(pair.offers.size))) is some(call) {
+        is_canceled = rng.below(5) == 0
+        pair.remove(
+          if is_canceled { pair.waiting.key_at(rng.below(pair.waiting.size)) } else { call }
+        )
+      }
     }
   }
 }

@@ -9,6 +9,16 @@ pub fn Tally.new() -> Tally { Tally {} }
 
 pub fn Tally.is_all_zero(self) -> Bool { @planes.all(plane => plane.is_empty()) }
 
+pub fn Tally.get(self, member: Size) -> Int {
+  var count = 0
+  for bit in 0..63 {
+    plane = @planes.get(bit) else break
+    if plane.has(member) { count |= 1 << bit }
+  }
+
+  count
+}
+
 pub fn Tally.set(edit self, member: Size, count: Int) {
   var bits = count
   for edit plane in @planes {

@@ -20,6 +20,8 @@ test "a tally compares its members as their plain counts do" (seed: u32) {
 
     members = some_members(edit rng)
     counts = members.map(it => plain[it])
+    expect members.map(it => tally.get(it)) == counts
+
     var lowest = BitSet.of(members), highest = BitSet.of(members)
     tally.keep_lowest(edit lowest)
     tally.keep_highest(edit highest)
