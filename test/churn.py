@@ -1,5 +1,5 @@
 #!/usr/bin/env python3
-"""Puts a pool through its whole life beside each kind of backlog. The built broker has to keep time."""
+"""Puts a pool through its whole life beside each kind of backlog, on the built broker."""
 import random
 import time
 
@@ -18,7 +18,7 @@ def beside(conditions, count=MAX_OPEN_CALLS, functions=["f"]):
     with broker():
         owner, client = Peer(), Peer()
         for n in range(count):
-            owner.send(call(n, rng.choice(functions), conditions=conditions(n), timeout_ms=3_600_000))
+            owner.send(call(n, rng.choice(functions), conditions=conditions(n), timeout_ms=600_000))
         owner.sync()
 
         with deadlines_kept():

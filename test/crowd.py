@@ -1,24 +1,25 @@
 #!/usr/bin/env python3
-"""Has so many workers come and go that it takes the built broker seconds. It still has to keep time."""
+"""Makes workers' comings and goings as slow as can be. The built broker still has to keep time."""
 import json
 import random
 
-from harness import MAX_OPEN_CALLS, Peer, broker, call, deadlines_kept, registration, run
+from harness import MAX_OPEN_CALLS, Peer, broker, call, deadlines_kept, registration, run, worker
 
 FUNCTIONS = [f"f{n}" for n in range(1000)]
+rng = random.Random(1)
 
 
 def slow_comings_and_goings():
-    rng, owner_calls = random.Random(1), []
-    for n in range(MAX_OPEN_CALLS):
-        condition = {"test": "absent", "label": str(n)}
-        owner_calls.append(call(n, rng.choice(FUNCTIONS), conditions=[condition], timeout_ms=600_000))
-    offers = [registration(rng.sample(FUNCTIONS, 500), 1, max_silence_ms=600_000) for _ in range(8000)]
+    offers = (
+        registration(rng.sample(FUNCTIONS, 500), 1, max_silence_ms=600_000) for _ in range(8000)
+    )
     lines = [json.dumps(each).encode() + b"\n" for each in offers]
 
     with broker():
         workers, owner = [Peer() for _ in lines], Peer()
-        owner.send(*owner_calls)
+        for n in range(MAX_OPEN_CALLS):
+            conditions = [{"test": "absent", "label": str(n)}]
+            owner.send(call(n, rng.choice(FUNCTIONS), conditions=conditions, timeout_ms=600_000))
         owner.sync()
         with deadlines_kept():
             for each, line in zip(workers, lines):
@@ -37,4 +38,22 @@ def slow_comings_and_goings():
         owner.close()
 
 
-run([slow_comings_and_goings])
+def big_worker_with_long_conditions():
+    """One worker takes the most calls, each of which lists 100 values, and is then lost."""
+    with broker():
+        owner = Peer()
+        for n in range(MAX_OPEN_CALLS):
+            condition = {"test": "none_of", "label": "host", "values": rng.sample(FUNCTIONS, 100)}
+            owner.send(call(n, "f", safe=True, conditions=[condition]))
+        owner.sync()
+        with deadlines_kept():
+            big = worker(["f"], slots=MAX_OPEN_CALLS)
+            for _ in range(MAX_OPEN_CALLS):
+                assert big.receive()["type"] == "run"
+            big.close()
+            for n in range(MAX_OPEN_CALLS):
+                assert owner.receive() == {"type": "retrying", "id": str(n)}
+        owner.close()
+
+
+run([slow_comings_and_goings, big_worker_with_long_conditions])

@@ -34,7 +34,7 @@ def pool_with_safe_calls_lost():
 
 
 def come_and_go(offers):
-    """Calls are placed between the workers' comings and goings, and have free slots to choose from."""
+    """Calls are placed between the comings and goings, and have free slots to choose from."""
     with broker(), deadlines_kept():
         workers, client = [Peer() for _ in offers], Peer()
         client.sync()  # The listener accepts about a connection a millisecond, which isn't timed.

@@ -60,10 +60,11 @@ def silence_until_lost(name, last_words, args_size, calls_from, read_size):
 
 def whatever_it_is_sent():
     last_words = [b'{"type":"ping"}\n', b'{"type":']
-    cases = list(itertools.product(last_words, [10, 60_000, 500_000], [0, 1.8], [0, 30_000, 1 << 20]))
+    args_sizes, read_sizes = [10, 60_000, 500_000], [0, 30_000, 1 << 20]
+    cases = list(itertools.product(last_words, args_sizes, [0, 1.8], read_sizes))
     with broker(), concurrent.futures.ThreadPoolExecutor(len(cases)) as pool:
         times = pool.map(lambda case: silence_until_lost(str(case), *case), cases)
-        wrong = [f"{took:.1f} s for {case}" for case, took in zip(cases, times) if not 3 <= took < 4]
+        wrong = [f"{took:.1f} s: {case}" for case, took in zip(cases, times) if not 3 <= took < 4]
     assert not wrong, "\n".join(wrong)
 
 
