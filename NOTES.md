@@ -1,9 +1,7 @@
 # Notes
 
 ## Open questions
-- Should `max_retries` above 0 let a call that isn't safe be retried? The ticket lets any call give it,
-  but a retry would break rule 2, so for now the rule wins. Such a call is accepted and never retried.
-  If its worker is lost, it's `uncertain` with no `reason`, as if it had given none.
+None.
 
 ## Rules that must always hold
 1. Every call from a connected client gets exactly one final answer, and nothing after it. There's no
@@ -25,6 +23,8 @@
 13. A safe call is never ended for want of retries while it has one left.
 14. A connection that's idle costs little memory, whatever it sent or was sent before.
 15. A worker that sends nothing for its `max_silence_ms` is lost then, whatever the broker is sending it.
+16. If my worker's answer reaches the broker well before my deadline, I get it. My deadline is 2 s late
+    at most, whatever other calls wait and however many workers come or go.
 
 ## Other rules
 - There's no sign-in. Anyone who reaches the port may call any function, or register as a worker and
@@ -35,6 +35,7 @@
 - A worker that ignores a cancel keeps that slot taken, for as long as it stays connected.
 - `max_retries` is 0 to 100, and 2 for a safe call that doesn't give it. Anything else, even `null`, is
   malformed. So are `2.0` and `1e1`, as they are for `timeout_ms`.
+- An unsafe call that gives a `max_retries` above 0 is `uncertain` with no `reason` if its worker is lost.
 - Each lost worker that a safe call was sent to uses one retry, however it was lost, whether or not it
   was retiring, and whichever call crashed it. Being handed back uses none, and works with none left,
   as does moving a call that hadn't left the broker.
@@ -50,10 +51,9 @@
 - Like any `retrying`, one for a call that's handed back never gets a lagging client disconnected.
 - A `grace_ms` of `null`, or of 2^63 or more, is malformed, as such a `max_silence_ms` is.
 - A worker that has retired still has to ping, or it's disconnected for its silence.
-- Retiring a worker that holds 100,000 jobs, ending its grace and taking them all back make other
-  deadlines about a second late at most.
-- Losing a worker makes deadlines about a second late at most, even if it held 100,000 jobs. Very long
-  conditions add to that, by about 2 s if each of those jobs lists 100 values.
+- When thousands of workers register, retire or are lost at once, they take turns with everyone else.
+  Each takes up to a few milliseconds, and a worker that joins, retires or is lost meanwhile may wait
+  for them all. Until its turn, a lost worker's calls get no `retrying` or answer.
 - The broker's lines may be 2 KiB over 1 MiB. JSON that repeats a name is refused.
 - A client that leaves has its waiting calls dropped, and its running jobs canceled.
 - An unknown field is an error. A malformed call whose id can be read is `rejected`, and a spoiled

@@ -82,7 +82,8 @@ The broker doesn't hold calls back for a client that reads slowly, and disconnec
     {"type":"register","functions":["count"],"labels":{"region":"eu"},"slots":2,"max_silence_ms":30000}
 
 `labels` and `max_silence_ms` are optional. A worker that sends nothing for that long (30 s by
-default) is taken to be lost, so ping more often than that. After `{"type":"registered"}` it's sent:
+default) is taken to be lost, whatever it's being sent, so ping more often than that. After
+`{"type":"registered"}` it's sent:
 
     {"type":"run","job":7,"function":"count","args":2,"timeout_ms":4999,"attempt":1}
     {"type":"cancel","job":7}
@@ -130,7 +131,7 @@ A call goes to the free, suitable worker that's easiest to spare: the one whose 
 label value is shared by the most workers, and then its next rarest. Between equals, it goes to the
 one with the most free slots. If none is free or connected, the call waits until its deadline. A
 slot that comes free goes to the waiting call that the fewest workers suit, and then to the oldest. A
-retiring worker counts in none of this.
+retiring worker counts in none of this. Both choices are exact, however many calls are waiting.
 
 Every label counts, even one that no call asks for. A worker that alone has a `host` label looks
 rarer than two that share a GPU label, so give a label such as `host` to every worker or to none.
@@ -222,20 +223,33 @@ These are **only tested**:
 - Counting the bytes of open calls, and refusing or dropping a client that's past a quota.
 - Cancellation, including when a grace ends and that no job is canceled twice.
 - The `retrying` message and an answer's status and `reason`, where the list above doesn't give them.
-- Which worker a call gets, and which call a free slot gets. So is the speed of those choices, with a
-  long backlog or after one big worker is lost.
-- That deadlines are kept while a big worker retires, or its calls all run out of retries.
+- Which worker a call gets, and which call a free slot gets.
+- That deadlines are kept and answers get through, while a big worker or thousands of workers come or
+  go, beside a long and varied backlog.
+- That a silent worker is lost on time, and that an idle connection costs little memory.
 
 The tests compare the broker with a plain model, run it on a simulated network, and run the built
-program with 100,000 open calls, with 6,000 workers, with little memory, and with workers that keep
+program with 100,000 open calls, with 10,000 workers, with little memory, and with workers that keep
 dying or retiring.
-
-They miss three **known bugs**, which [REVIEWS.md](REVIEWS.md) describes. Two can stall the broker
-for minutes when thousands of workers come or go at once, so that deadlines are late and finished
-calls expire. The third keeps a silent worker for up to twice its `max_silence_ms`.
 
 One thing is **checked as it runs**: that a worker's id isn't used after its session has ended. If it
 were, the process would stop, and so close every connection.
+
+## Known bugs
+
+- **A very slow reader is taken for one that has stopped.** A client with megabytes unread that reads
+  ten small answers a second is disconnected after 60 s, and loses them. Twenty a second is enough.
+  This is bug 7 in [REVIEWS.md](REVIEWS.md).
+- **Deadlines can still be over 2 s late in two extremes,** and a finished call may then expire.
+  - Thousands of workers end a job at the same moment, beside a million different sets of conditions,
+    or beside 100,000 that are spread over 1,000 functions which they all offer. With 2,000 workers
+    deadlines are under 2 s late, and with 12,000 about 6 s.
+  - 100,000 calls that each list hundreds of values move at once, because one worker takes them all or
+    is lost, or their client leaves. With 100 values that takes about 1 s, and with 300 up to 3 s.
+- **A lost worker's calls can exhaust the memory,** if they list very many values that no other call
+  does. Those take about three times as much when they wait as when they run, and nothing is kept in
+  reserve for that. With 200 MB, 16,000 such calls of 100 values each got connections reset, and more
+  can stop the broker.
 
 ## The code
 
@@ -243,11 +257,13 @@ were, the process would stop, and so close every connection.
 |-|-|
 | protocol, matching | The messages, and whether a worker suits a call |
 | ledger, client | Every open call and worker, and how far each has got, with the proved rules |
-| rarity, backlog | Which worker a call should get, and which call a slot should get |
-| roster, audience | Which workers suit a need, as a set of bits |
-| line, fronts | The backlog's sets of calls, and its search for a slot's next call |
-| search, vacancies | Finding the best free worker for each of many calls |
+| high_water | When a client's or a worker's tables should shrink |
+| roster, rarity, vacancies | Which workers suit a need, and which of them a call should get |
+| backlog, line | The waiting calls, and which of them a slot should get |
+| sieve, index | Which of the waiting needs a worker suits |
+| tally | Counts that are changed and compared 64 at a time, for both of those choices |
 | placement | Moving calls into free slots |
 | broker | The shared state, which ties those together, and the quotas |
 | link | Reading and writing at once on a connection |
+| turnstile | Making workers that come or go take turns with everyone else |
 | session, main | Connections and startup |

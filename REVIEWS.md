@@ -1,5 +1,8 @@
 # Reviews
 
+Bugs 1 to 6 have since been fixed, and the owner has settled the questions here as built. README.md
+lists the bugs that are left.
+
 ## 2027-01-07, at 0f6afcf
 
 I read src/, and ran the built broker on real sockets. These went as documented: odd, huge and deeply
