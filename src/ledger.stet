@@ -125,8 +125,6 @@ fn Worker.next_order(edit self) -> Order? {
   }
 
   while @outbox.pop_front() is some(order) {
-    invariant identical(@reserved, old @reserved) and identical(@running, old @running)
-
     match order {
       :cancel(id) => if @running.has(id) and @stopping.add(id) { return order }
       :run(id) => if @reserved.has(id) {
@@ -141,6 +139,8 @@ fn Worker.next_order(edit self) -> Order? {
 }
 
 fn Worker.release(edit self, job: CallId) {
+  claim every it: CallId { @running.has(it) == (it != job and (old @running).has(it)) }
+
   @running.swap_remove(job)
   @stopping.swap_remove(job)
 }
@@ -961,6 +961,7 @@ pub fn Ledger.finish(edit self, worker_id: WorkerId, id: CallId, take ending: En
     }
   }
 
+  prove not @calls.has(id)  // So no call loses its slot.
   @workers[worker_id].release(id)
 }
 

@@ -65,11 +65,7 @@ fn Values.mark(self, label: Name, value: Name, edit marks: Marks) {
     marks.has(it) == (@has(label, value, it) or (old marks).has(it))
   }
 
-  for at, page in @pages {
-    invariant every it: Size {
-      marks.has(it) == ((it / page_size < at and @has(label, value, it)) or (old marks).has(it))
-    }
-
+  for page in @pages {
     if page.get(label) is some(index) { index.mark(value, edit marks) }
   }
 }
