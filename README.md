@@ -3,7 +3,8 @@
 A TCP broker that passes live calls to workers by the functions they offer. Workers dial in and list
 their functions, labels and slots, and clients send calls with deadlines and label conditions. The
 broker picks a worker, and carries progress, cancellations and answers between the two. It keeps
-everything in memory, and has no sign-in, so listen on a private network.
+everything in memory, and has no sign-in, so listen on a private network. Anyone who reaches the port
+may call any function, or register as a worker and so see other people's arguments.
 
 ## Running it
 
@@ -82,8 +83,12 @@ The broker doesn't hold calls back for a client that reads slowly, and disconnec
     {"type":"register","functions":["count"],"labels":{"region":"eu"},"slots":2,"max_silence_ms":30000}
 
 `labels` and `max_silence_ms` are optional. A worker that sends nothing for that long (30 s by
-default) is taken to be lost, whatever it's being sent, so ping more often than that. After
-`{"type":"registered"}` it's sent:
+default) is taken to be lost, whatever it's being sent, so ping more often than that.
+
+**A worker has to read as well as ping.** If its socket is full and it reads nothing for its
+`max_silence_ms`, it's lost however often it pings. So keep reading while your jobs run.
+
+After `{"type":"registered"}`, a worker is sent these:
 
     {"type":"run","job":7,"function":"count","args":2,"timeout_ms":4999,"attempt":1}
     {"type":"cancel","job":7}
@@ -153,6 +158,11 @@ its `reason` is "its worker was lost, and it had no retries left".
   to blame, so each call that the worker had been sent uses a retry.
 - Being handed back uses none, and works with none left. So does moving a call that hadn't left the
   broker. `attempts` counts the workers that handed it back too, so it may be over `max_retries` + 1.
+
+**A pool that disconnects at once can use several of a safe call's retries.** The broker learns of the
+losses one at a time, so it may send the call on to workers that have already gone. When 500 workers
+that each held one safe call disconnected together, 155 of the calls ended `uncertain`.
+[Retiring](#retiring) the workers avoids that.
 
 ## What's proved, and what's tested
 
@@ -239,7 +249,6 @@ were, the process would stop, and so close every connection.
 
 - **A very slow reader is taken for one that has stopped.** A client with megabytes unread that reads
   ten small answers a second is disconnected after 60 s, and loses them. Twenty a second is enough.
-  This is bug 7 in [REVIEWS.md](REVIEWS.md).
 - **Deadlines can still be over 2 s late in two extremes,** and a finished call may then expire.
   - Thousands of workers end a job at the same moment, beside a million different sets of conditions,
     or beside 100,000 that are spread over 1,000 functions which they all offer. With 2,000 workers
