@@ -84,26 +84,37 @@ def broker(memory="2G"):
 
 
 @contextlib.contextmanager
-def deadlines_kept():
-    """Meanwhile a client keeps calling a function that nobody offers. No answer may be 2 s late."""
-    client, is_over = Peer(), threading.Event()
+def deadlines_kept(within=2, timeout_ms=500):
+    """Meanwhile a client keeps calling a function that nobody offers, starting just before.
 
-    def worst_lateness():
+    Each call has to expire less than `within` seconds late. A stall can hide in the time that a call
+    has to wait anyway, so a shorter `timeout_ms` catches shorter ones.
+    """
+    client, is_over = Peer(), threading.Event()
+    client.sync()
+
+    def make_call():
+        deadline = time.monotonic() + timeout_ms / 1000
+        client.send(call("a", "nobody", timeout_ms=timeout_ms))
+        return deadline
+
+    def worst_lateness(deadline):
         worst = 0
-        while not is_over.is_set():
-            deadline = time.monotonic() + 0.5
-            client.send(call("a", "nobody", timeout_ms=500))
-            assert client.receive()["status"] == "expired"
+        while True:
+            answer = client.receive()
+            assert answer == {"type": "answer", "id": "a", "status": "expired", "attempts": 0}, answer
             worst = max(worst, time.monotonic() - deadline)
-        return worst
+            if is_over.is_set():
+                return worst
+            deadline = make_call()
 
     with concurrent.futures.ThreadPoolExecutor() as threads:
-        lateness = threads.submit(worst_lateness)
+        lateness = threads.submit(worst_lateness, make_call())
         try:
             yield
         finally:
             is_over.set()
-    assert lateness.result() < 2, f"a deadline was {lateness.result():.1f} s late"
+    assert lateness.result() < within, f"a deadline was {lateness.result():.1f} s late"
     client.close()
 
 

@@ -10,7 +10,7 @@ import sys
 import threading
 import time
 
-from harness import MAX_OPEN_CALLS, PORT, Peer, broker, call, run, worker
+from harness import MAX_OPEN_CALLS, PORT, Peer, broker, call, deadlines_kept, run, worker
 
 
 def retiring_with_full_socket():
@@ -46,24 +46,13 @@ def big_worker_retires():
         jobs = [big.receive()["job"] for _ in range(MAX_OPEN_CALLS)]
         crowd = [worker(["g"], slots=1) for _ in range(6000)]
 
-        def retire():
+        with deadlines_kept(within=1, timeout_ms=20):
             big.send({"type": "retire", "grace_ms": 100})
             assert big.receive() == {"type": "retiring"}
             for job in jobs:
                 assert big.receive() == {"type": "cancel", "job": job}
             big.send(*({"type": "canceled", "job": job} for job in jobs))
             assert big.receive() == {"type": "retired"}
-
-        client = Peer()
-        with concurrent.futures.ThreadPoolExecutor() as pool:
-            retirement = pool.submit(retire)
-            while not retirement.done():
-                deadline = time.monotonic() + 0.02
-                client.send(call("a", "nobody", timeout_ms=20))
-                assert client.receive()["status"] == "expired"
-                lateness = time.monotonic() - deadline
-                assert lateness < 1, lateness
-            retirement.result()
 
         for n in range(MAX_OPEN_CALLS):
             assert owner.receive() == {"type": "retrying", "id": str(n)}

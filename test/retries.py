@@ -2,9 +2,8 @@
 """Uses up calls' retries on the built broker: with a full socket, at full size, and in a pool."""
 import collections
 import concurrent.futures
-import time
 
-from harness import MAX_OPEN_CALLS, Peer, broker, call, run, worker
+from harness import MAX_OPEN_CALLS, Peer, broker, call, deadlines_kept, run, worker
 
 
 def out_of_retries(tag, attempts):
@@ -44,7 +43,7 @@ def lost_with_full_socket():
 def most_calls_run_out():
     """Deadlines are kept to about a second while the most calls use up their retries together."""
     with broker():
-        owner, client = Peer(), Peer()
+        owner = Peer()
         owner.send(*(call(n, "f", safe=True) for n in range(MAX_OPEN_CALLS)))
         owner.sync()
         for attempt in (1, 2, 3):
@@ -52,16 +51,11 @@ def most_calls_run_out():
             for _ in range(MAX_OPEN_CALLS):
                 assert big.receive()["attempt"] == attempt
 
-            deadline = time.monotonic() + 0.02
-            client.send(call("a", "nobody", timeout_ms=20))
-            big.close()
-            assert client.receive()["status"] == "expired"
-            lateness = time.monotonic() - deadline
-            assert lateness < 1, lateness
-
-            for n in range(MAX_OPEN_CALLS):
-                retrying = {"type": "retrying", "id": str(n)}
-                assert owner.receive() == (retrying if attempt < 3 else out_of_retries(n, 3))
+            with deadlines_kept(within=1, timeout_ms=20):
+                big.close()
+                for n in range(MAX_OPEN_CALLS):
+                    retrying = {"type": "retrying", "id": str(n)}
+                    assert owner.receive() == (retrying if attempt < 3 else out_of_retries(n, 3))
         owner.sync()
 
 

@@ -6,9 +6,10 @@ import json
 import random
 import select
 import signal
-import time
 
-from harness import MAX_LINE, MAX_OPEN_CALLS, Peer, broker, call, echo, in_background, run, worker
+from harness import (
+    MAX_LINE, MAX_OPEN_CALLS, Peer, broker, call, deadlines_kept, echo, in_background, run, worker,
+)
 
 
 def longest_lines():
@@ -88,19 +89,13 @@ def big_worker_lost():
             assert big.receive()["type"] == "run"
         crowd = [worker(["g"], slots=1) for _ in range(6000)]
 
-        client = Peer()
-        deadline = time.monotonic() + 0.5
-        client.send(call("a", "nobody", timeout_ms=500))
-        client.sync()
-        big.close()
-        answer = client.receive()
-        lateness = time.monotonic() - deadline
-        assert answer == {"type": "answer", "id": "a", "status": "expired", "attempts": 0}, answer
-        assert lateness < 1, lateness
-
-        for n in range(MAX_OPEN_CALLS):
-            assert owner.receive() == {"type": "retrying", "id": str(n)}
+        with deadlines_kept(within=1):
+            big.close()
+            for n in range(MAX_OPEN_CALLS):
+                assert owner.receive() == {"type": "retrying", "id": str(n)}
         owner.sync()
+
+        client = Peer()
         client.send(call("b", "g"))
         echo(crowd[0], 1)
         assert client.receive()["status"] == "done"
