@@ -2,28 +2,14 @@
 """Checks that the built broker keeps time beside a backlog in which no two calls are alike."""
 import concurrent.futures
 import contextlib
-import random
 import time
 
-from harness import MAX_OPEN_CALLS, Peer, broker, call, deadlines_kept, pool, run, worker
+from harness import (
+    MAX_OPEN_CALLS, Peer, avoiding_three_of, broker, call, client_with_calls, deadlines_kept, pool,
+    run, worker,
+)
 
-POOL_SIZE = 1000
-
-
-def open_calls(condition):
-    """Returns a client that has the most open calls. Each has its condition as its argument."""
-    client = Peer()
-    client.send(*(
-        call(n, "f", timeout_ms=3_600_000, conditions=[each], args=each)
-        for n, each in enumerate(map(condition, range(MAX_OPEN_CALLS)))
-    ))
-    client.sync()
-    return client
-
-
-def avoiding_hosts():
-    rng, hosts = random.Random(1), [str(n) for n in range(POOL_SIZE)]
-    return lambda _: {"test": "none_of", "label": "host", "values": rng.sample(hosts, 3)}
+HOSTS = [str(n) for n in range(1000)]
 
 
 @contextlib.contextmanager
@@ -47,7 +33,7 @@ def others_served():
 
 def pool_disconnects():
     with broker():
-        workers, owner = pool([["f"]] * POOL_SIZE), open_calls(avoiding_hosts())
+        workers, owner = pool([["f"]] * len(HOSTS)), client_with_calls(avoiding_three_of(HOSTS))
         for each in workers:
             assert each.receive()["type"] == "run"
         with others_served():
@@ -61,7 +47,7 @@ def pool_disconnects():
 
 def pool_retires():
     with broker():
-        workers, owner = pool([["f"]] * POOL_SIZE), open_calls(avoiding_hosts())
+        workers, owner = pool([["f"]] * len(HOSTS)), client_with_calls(avoiding_three_of(HOSTS))
         for each in workers:
             assert each.receive()["type"] == "run"
         with others_served():
@@ -75,9 +61,9 @@ def pool_retires():
 
 def pool_registers():
     with broker():
-        owner = open_calls(avoiding_hosts())
+        owner = client_with_calls(avoiding_three_of(HOSTS))
         with others_served():
-            workers = pool([["f"]] * POOL_SIZE)
+            workers = pool([["f"]] * len(HOSTS))
         for host, each in enumerate(workers):
             assert str(host) not in each.receive()["args"]["values"]
             each.sync()
@@ -85,9 +71,13 @@ def pool_registers():
 
 
 def beside_another_function():
+    def avoiding_a_shard(n):
+        condition = {"test": "none_of", "label": "shard", "values": [str(n)]}
+        return call(n, "f", timeout_ms=3_600_000, conditions=[condition], args=condition)
+
     with broker():
         workers, _ = pool([["g"]] * 2000), worker(["f"], slots=1)
-        owner = open_calls(lambda n: {"test": "none_of", "label": "shard", "values": [str(n)]})
+        owner = client_with_calls(avoiding_a_shard)
         client = Peer()
         client.send(*(call(n, "g", timeout_ms=5000) for n in range(2000)))
         for each, job in [(each, each.receive()["job"]) for each in workers]:
@@ -100,7 +90,7 @@ def beside_another_function():
 
 def shutdown():
     with broker() as process:
-        workers, owner = pool([["f"]] * POOL_SIZE), open_calls(avoiding_hosts())
+        workers, owner = pool([["f"]] * len(HOSTS)), client_with_calls(avoiding_three_of(HOSTS))
         process.terminate()
         *answers, last = iter(owner.receive, None)
         assert len({each["id"] for each in answers}) == len(answers) == MAX_OPEN_CALLS, len(answers)

@@ -3,24 +3,22 @@
 import random
 import time
 
-from harness import MAX_OPEN_CALLS, Peer, broker, call, deadlines_kept, pool, run
+from harness import (
+    MAX_OPEN_CALLS, Peer, broker, call, client_with_calls, deadlines_kept,
+    lose_half_and_retire_the_rest, on_host, pool, run,
+)
 
 HOSTS = [str(n) for n in range(2000)]
 rng = random.Random(1)
 
 
-def on_host(test, values):
-    return {"test": test, "label": "host", "values": values}
-
-
 def beside(conditions, count=MAX_OPEN_CALLS, functions=["f"]):
     """All at once, the pool joins, runs a call each for another client, and retires or is lost."""
-    with broker():
-        owner, client = Peer(), Peer()
-        for n in range(count):
-            owner.send(call(n, rng.choice(functions), conditions=conditions(n), timeout_ms=600_000))
-        owner.sync()
+    def waiting_call(n):
+        return call(n, rng.choice(functions), conditions=conditions(n), timeout_ms=600_000)
 
+    with broker():
+        owner, client = client_with_calls(waiting_call, count), Peer()
         with deadlines_kept():
             workers = pool([["g", *functions]] * len(HOSTS))
             start = time.monotonic()
@@ -37,10 +35,8 @@ def beside(conditions, count=MAX_OPEN_CALLS, functions=["f"]):
                     each.send({"type": "done", "job": job["job"]})
             assert all(client.receive()["status"] == "done" for _ in workers)
 
-            for lost, retiring in zip(workers[::2], workers[1::2]):
-                lost.close()
-                retiring.send({"type": "retire"})
-            for each in workers[1::2]:
+            _, retiring = lose_half_and_retire_the_rest(workers)
+            for each in retiring:
                 assert {"type": "retiring"} in iter(each.receive, None)
         owner.close()
 

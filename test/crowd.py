@@ -3,7 +3,10 @@
 import json
 import random
 
-from harness import MAX_OPEN_CALLS, Peer, broker, call, deadlines_kept, registration, run, worker
+from harness import (
+    MAX_OPEN_CALLS, Peer, broker, call, client_with_calls, deadlines_kept,
+    lose_half_and_retire_the_rest, on_host, registration, run, worker,
+)
 
 FUNCTIONS = [f"f{n}" for n in range(1000)]
 rng = random.Random(1)
@@ -15,12 +18,12 @@ def slow_comings_and_goings():
     )
     lines = [json.dumps(each).encode() + b"\n" for each in offers]
 
+    def waiting_call(n):
+        conditions = [{"test": "absent", "label": str(n)}]
+        return call(n, rng.choice(FUNCTIONS), conditions=conditions, timeout_ms=600_000)
+
     with broker():
-        workers, owner = [Peer() for _ in lines], Peer()
-        for n in range(MAX_OPEN_CALLS):
-            conditions = [{"test": "absent", "label": str(n)}]
-            owner.send(call(n, rng.choice(FUNCTIONS), conditions=conditions, timeout_ms=600_000))
-        owner.sync()
+        workers, owner = [Peer() for _ in lines], client_with_calls(waiting_call)
         with deadlines_kept():
             for each, line in zip(workers, lines):
                 each.socket.sendall(line)
@@ -28,24 +31,21 @@ def slow_comings_and_goings():
                 assert each.receive() == {"type": "registered"}
                 assert each.receive()["type"] == "run"
 
-            for lost, retiring in zip(workers[::2], workers[1::2]):
-                lost.close()
-                retiring.send({"type": "retire"})
-            for each in workers[1::2]:
+            lost, retiring = lose_half_and_retire_the_rest(workers)
+            for each in retiring:
                 assert each.receive() == {"type": "retiring"}
-            for _ in workers[::2]:
+            for _ in lost:
                 assert owner.receive()["status"] == "uncertain"
         owner.close()
 
 
 def big_worker_with_long_conditions():
     """One worker takes the most calls, each of which lists 100 values, and is then lost."""
+    hosts, rng = [f"h{n}" for n in range(1000)], random.Random(1)
     with broker():
-        owner = Peer()
-        for n in range(MAX_OPEN_CALLS):
-            condition = {"test": "none_of", "label": "host", "values": rng.sample(FUNCTIONS, 100)}
-            owner.send(call(n, "f", safe=True, conditions=[condition]))
-        owner.sync()
+        owner = client_with_calls(
+            lambda n: call(n, "f", safe=True, conditions=[on_host("none_of", rng.sample(hosts, 100))])
+        )
         with deadlines_kept():
             big = worker(["f"], slots=MAX_OPEN_CALLS)
             for _ in range(MAX_OPEN_CALLS):

@@ -6,6 +6,7 @@ import concurrent.futures
 import contextlib
 import json
 import os
+import random
 import resource
 import socket
 import subprocess
@@ -58,6 +59,33 @@ def call(tag, function, **fields):
     return {"type": "call", "id": str(tag), "function": function, "timeout_ms": 120_000, **fields}
 
 
+def on_host(test, values):
+    return {"test": test, "label": "host", "values": values}
+
+
+def safe_call(tag):
+    return call(tag, "f", safe=True)
+
+
+def avoiding_three_of(hosts):
+    """Makes calls to f that each avoid other hosts. A call's argument is its condition."""
+    rng = random.Random(1)
+
+    def make_call(tag):
+        condition = on_host("none_of", rng.sample(hosts, 3))
+        return call(tag, "f", timeout_ms=3_600_000, conditions=[condition], args=condition)
+
+    return make_call
+
+
+def client_with_calls(make_call, count=MAX_OPEN_CALLS):
+    """Returns a client that has made `make_call(n)` for each n. None of them has been answered."""
+    client = Peer()
+    client.send(*map(make_call, range(count)))
+    client.sync()
+    return client
+
+
 def echo(peer, count):
     for _ in range(count):
         job = peer.receive()
@@ -69,10 +97,10 @@ def in_background(work, *args):
 
 
 @contextlib.contextmanager
-def broker(memory="2G"):
+def broker(memory_limit="2G"):
     command = [os.environ["PROGRAM"], "--listen", f"127.0.0.1:{PORT}"]
     process = subprocess.Popen(
-        command, stdout=subprocess.PIPE, env={**os.environ, "STET_MEMORY": memory}
+        command, stdout=subprocess.PIPE, env={**os.environ, "STET_MEMORY": memory_limit}
     )
     try:
         assert process.stdout.readline().startswith(b"listening")
@@ -81,6 +109,13 @@ def broker(memory="2G"):
         assert process.wait(10) == 0
     finally:
         process.kill()
+
+
+def memory(process, peak=False):
+    """Returns the bytes that a process has in memory now, or the most that it has ever had."""
+    field = "VmHWM" if peak else "VmRSS"
+    with open(f"/proc/{process.pid}/status") as status:
+        return next(int(line.split()[1]) << 10 for line in status if line.startswith(field))
 
 
 @contextlib.contextmanager
@@ -127,6 +162,15 @@ def pool(offers, slots=1):
     for each in workers:
         assert each.receive() == {"type": "registered"}
     return workers
+
+
+def lose_half_and_retire_the_rest(workers):
+    """Does both at once. Returns those that were lost, and those that have asked to retire."""
+    lost, retiring = workers[::2], workers[1::2]
+    for one, other in zip(lost, retiring):
+        one.close()
+        other.send({"type": "retire"})
+    return lost, retiring
 
 
 def run(checks):

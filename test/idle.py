@@ -4,7 +4,7 @@ import itertools
 import json
 import time
 
-from harness import Peer, broker, call, registration, run, worker
+from harness import Peer, broker, call, memory, registration, run, worker
 
 LARGE = "x" * 1_000_000
 
@@ -17,7 +17,7 @@ def expect_done(client, tag):
 
 def idle_clients():
     """Each client makes one large call and stays, beside a worker that holds ten long ones."""
-    with broker(memory="200M"):
+    with broker(memory_limit="200M"):
         busy, owner = worker(["f"], slots=11), Peer()
         owner.send(*(call(n, "f") for n in range(10)))
         long_jobs = [busy.receive()["job"] for _ in range(10)]
@@ -37,7 +37,7 @@ def idle_clients():
 
 def idle_workers():
     """Each worker sends one large value and stays."""
-    with broker(memory="200M"):
+    with broker(memory_limit="200M"):
         client, workers = Peer(), []
         for n in range(400):
             workers.append(worker([f"f{n}"], slots=1))
@@ -84,11 +84,6 @@ def talk(function, padding, count, fate):
         send(client, call("last", function, args=load, timeout_ms=-1 if spoiler else 0))
         assert client.receive()["status"] == ("rejected" if spoiler else "expired")
     return client, busy
-
-
-def memory(process):
-    with open(f"/proc/{process.pid}/status") as status:
-        return next(int(line.split()[1]) << 10 for line in status if line.startswith("VmRSS"))
 
 
 def any_history():

@@ -3,7 +3,10 @@
 import random
 import time
 
-from harness import Peer, broker, call, deadlines_kept, echo, pool, registration, run, worker
+from harness import (
+    Peer, broker, call, deadlines_kept, echo, lose_half_and_retire_the_rest, pool, registration,
+    run, worker,
+)
 
 FUNCTIONS = [f"f{n}" for n in range(1000)]
 
@@ -47,10 +50,8 @@ def come_and_go(offers):
         client.sync()
 
         start = time.monotonic()
-        for lost, retiring in zip(workers[::2], workers[1::2]):
-            lost.close()
-            retiring.send({"type": "retire"})
-        for each in workers[1::2]:
+        _, retiring = lose_half_and_retire_the_rest(workers)
+        for each in retiring:
             assert {"type": "retiring"} in iter(each.receive, None)
             each.close()
         took = time.monotonic() - start

@@ -10,7 +10,10 @@ import sys
 import threading
 import time
 
-from harness import MAX_OPEN_CALLS, PORT, Peer, broker, call, deadlines_kept, run, worker
+from harness import (
+    MAX_OPEN_CALLS, PORT, Peer, broker, call, client_with_calls, deadlines_kept, run, safe_call,
+    worker,
+)
 
 
 def retiring_with_full_socket():
@@ -41,8 +44,7 @@ def big_worker_retires():
     """Deadlines are kept to about a second while a worker in a crowd hands back the most jobs."""
     with broker():
         big = worker(["f"], slots=MAX_OPEN_CALLS)
-        owner = Peer()
-        owner.send(*(call(n, "f", safe=True) for n in range(MAX_OPEN_CALLS)))
+        owner = client_with_calls(safe_call)
         jobs = [big.receive()["job"] for _ in range(MAX_OPEN_CALLS)]
         crowd = [worker(["g"], slots=1) for _ in range(6000)]
 

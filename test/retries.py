@@ -3,7 +3,9 @@
 import collections
 import concurrent.futures
 
-from harness import MAX_OPEN_CALLS, Peer, broker, call, deadlines_kept, run, worker
+from harness import (
+    MAX_OPEN_CALLS, Peer, broker, call, client_with_calls, deadlines_kept, run, safe_call, worker,
+)
 
 
 def out_of_retries(tag, attempts):
@@ -43,9 +45,7 @@ def lost_with_full_socket():
 def most_calls_run_out():
     """Deadlines are kept to about a second while the most calls use up their retries together."""
     with broker():
-        owner = Peer()
-        owner.send(*(call(n, "f", safe=True) for n in range(MAX_OPEN_CALLS)))
-        owner.sync()
+        owner = client_with_calls(safe_call)
         for attempt in (1, 2, 3):
             big = worker(["f"], slots=MAX_OPEN_CALLS)
             for _ in range(MAX_OPEN_CALLS):

@@ -8,7 +8,8 @@ import select
 import signal
 
 from harness import (
-    MAX_LINE, MAX_OPEN_CALLS, Peer, broker, call, deadlines_kept, echo, in_background, run, worker,
+    MAX_LINE, MAX_OPEN_CALLS, Peer, avoiding_three_of, broker, call, client_with_calls,
+    deadlines_kept, echo, in_background, memory, run, safe_call, worker,
 )
 
 
@@ -25,8 +26,8 @@ def longest_lines():
 
 def fullest_backlog():
     with broker():
-        client = Peer()
-        client.send(*(call(n, "echo", args=n) for n in range(MAX_OPEN_CALLS + 1)))
+        client = client_with_calls(lambda n: call(n, "echo", args=n))
+        client.send(call(MAX_OPEN_CALLS, "echo"))
         last = client.receive()
         assert (last["id"], last["status"]) == (str(MAX_OPEN_CALLS), "rejected"), last
 
@@ -39,12 +40,9 @@ def fullest_backlog():
 def many_needs():
     """No two calls have the same conditions."""
     with broker():
-        client = Peer()
-        client.send(*(
-            call(n, "echo", conditions=[{"test": "absent", "label": str(n)}])
-            for n in range(MAX_OPEN_CALLS)
-        ))
-        client.sync()
+        client = client_with_calls(
+            lambda n: call(n, "echo", conditions=[{"test": "absent", "label": str(n)}])
+        )
         in_background(echo, worker(["echo"], slots=100), MAX_OPEN_CALLS)
         for n in range(MAX_OPEN_CALLS):
             assert client.receive()["id"] == str(n)
@@ -55,11 +53,7 @@ def many_audiences():
     with broker():
         hosts = [str(n) for n in range(100)]
         workers = [worker(["f"], 1, {"host": host}) for host in hosts]
-        client, rng = Peer(), random.Random(1)
-        for n in range(MAX_OPEN_CALLS):
-            condition = {"test": "none_of", "label": "host", "values": rng.sample(hosts, 3)}
-            client.send(call(n, "f", conditions=[condition]))
-        client.sync()
+        client = client_with_calls(avoiding_three_of(hosts))
         large = worker(["f"], slots=MAX_OPEN_CALLS)
         for _ in range(MAX_OPEN_CALLS - len(workers)):
             assert large.receive()["type"] == "run"
@@ -83,8 +77,7 @@ def big_worker_lost():
     """A deadline is kept to about a second while a worker with the most jobs is lost in a crowd."""
     with broker():
         big = worker(["f"], slots=MAX_OPEN_CALLS)
-        owner = Peer()
-        owner.send(*(call(n, "f", safe=True) for n in range(MAX_OPEN_CALLS)))
+        owner = client_with_calls(safe_call)
         for _ in range(MAX_OPEN_CALLS):
             assert big.receive()["type"] == "run"
         crowd = [worker(["g"], slots=1) for _ in range(6000)]
@@ -232,11 +225,6 @@ def lines_from_full_sockets():
             deaf.close()
 
 
-def peak_memory(process):
-    with open(f"/proc/{process.pid}/status") as status:
-        return next(int(line.split()[1]) << 10 for line in status if line.startswith("VmHWM"))
-
-
 def endless_report():
     """A report of 200 MiB costs only its job and a few MiB, even if its worker's socket is full."""
     for is_full in (False, True):
@@ -248,7 +236,7 @@ def endless_report():
                 busy = worker(["f"], slots=2)
                 client.send(call("a", "f", safe=True), call("b", "f"), call("c", "f", args="c"))
                 job, _ = (busy.receive()["job"] for _ in range(2))
-            before = peak_memory(process)
+            before = memory(process, peak=True)
             busy.socket.sendall(b'{"type":"done","job":%d,"value":' % job)
             for _ in range(200):
                 busy.socket.sendall(b" " * MAX_LINE)
@@ -261,7 +249,7 @@ def endless_report():
             assert str(MAX_LINE) in answer["reason"], answer
             client.sync()
             assert is_full or busy.receive()["args"] == "c"
-            growth = peak_memory(process) - before
+            growth = memory(process, peak=True) - before
             assert growth < 8 << 20, growth
             busy.close()
 
@@ -286,7 +274,7 @@ def most_unread_answers():
 
 
 def calls_fill_memory():
-    with broker(memory="200M"):
+    with broker(memory_limit="200M"):
         client = Peer()
         for n in range(200):
             client.send(call(n, "nobody", args="x" * 1_000_000))
@@ -296,7 +284,7 @@ def calls_fill_memory():
 
 def answers_fill_memory():
     """A client that never reads is dropped, and the others are served."""
-    with broker(memory="200M"):
+    with broker(memory_limit="200M"):
         padding = "x" * 1_000_000
         busy = worker(["f"], slots=300)
         deaf = Peer()
@@ -318,10 +306,8 @@ def unfinished_lines_fill_memory():
 
     This fills just over half of the memory. Near the limit, the runtime resets connections instead.
     """
-    with broker(memory="200M"):
-        hog = Peer()
-        hog.send(*(call(n, "nobody", args="x" * 1_000_000) for n in range(85)))
-        hog.sync()
+    with broker(memory_limit="200M"):
+        hog = client_with_calls(lambda n: call(n, "nobody", args="x" * 1_000_000), count=85)
         clients = [Peer() for _ in range(30)]
         for client in clients:
             client.send(call("a", "nobody"))
@@ -342,10 +328,8 @@ def unfinished_lines_fill_memory():
 
 def at_the_memory_limit():
     """Each client is answered or disconnected. One that's left waiting times this out."""
-    with broker(memory="200M"):
-        hog = Peer()
-        hog.send(*(call(n, "nobody", args="x" * 1_000_000) for n in range(85)))
-        hog.sync()
+    with broker(memory_limit="200M"):
+        hog = client_with_calls(lambda n: call(n, "nobody", args="x" * 1_000_000), count=85)
         clients = [Peer() for _ in range(400)]
         for client in clients:
             client.send(call("a", "nobody", timeout_ms=2000))
@@ -367,9 +351,7 @@ def at_the_memory_limit():
 
 def shutdown():
     with broker() as process:
-        client = Peer()
-        client.send(*(call(n, "nobody") for n in range(10_000)))
-        client.sync()
+        client = client_with_calls(lambda n: call(n, "nobody"), count=10_000)
         process.terminate()
         *answers, last = iter(client.receive, None)
         assert [each["id"] for each in answers] == [str(n) for n in range(10_000)]
