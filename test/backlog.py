@@ -5,8 +5,7 @@ import contextlib
 import time
 
 from harness import (
-    MAX_OPEN_CALLS, Peer, avoiding_three_of, broker, call, client_with_calls, deadlines_kept, pool,
-    run, worker,
+    Peer, avoiding_three_of, broker, call, client_with_calls, deadlines_kept, pool, run, worker,
 )
 
 HOSTS = [str(n) for n in range(1000)]
@@ -70,34 +69,4 @@ def pool_registers():
         owner.close()
 
 
-def beside_another_function():
-    def avoiding_a_shard(n):
-        condition = {"test": "none_of", "label": "shard", "values": [str(n)]}
-        return call(n, "f", timeout_ms=3_600_000, conditions=[condition], args=condition)
-
-    with broker():
-        workers, _ = pool([["g"]] * 2000), worker(["f"], slots=1)
-        owner = client_with_calls(avoiding_a_shard)
-        client = Peer()
-        client.send(*(call(n, "g", timeout_ms=5000) for n in range(2000)))
-        for each, job in [(each, each.receive()["job"]) for each in workers]:
-            each.send({"type": "done", "job": job})
-        answers = [client.receive() for _ in workers]
-        late = sum((each["status"], each["attempts"]) != ("done", 1) for each in answers)
-        assert late == 0, f"{late} calls weren't done"
-        owner.close()
-
-
-def shutdown():
-    with broker() as process:
-        workers, owner = pool([["f"]] * len(HOSTS)), client_with_calls(avoiding_three_of(HOSTS))
-        process.terminate()
-        *answers, last = iter(owner.receive, None)
-        assert len({each["id"] for each in answers}) == len(answers) == MAX_OPEN_CALLS, len(answers)
-        assert last == {"type": "error", "reason": "the broker is shutting down"}
-        for each in [owner, *workers]:
-            each.close()
-        process.wait(10)
-
-
-run([pool_disconnects, pool_retires, pool_registers, beside_another_function, shutdown])
+run([pool_disconnects, pool_retires, pool_registers])

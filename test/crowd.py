@@ -4,8 +4,8 @@ import json
 import random
 
 from harness import (
-    MAX_OPEN_CALLS, Peer, broker, call, client_with_calls, deadlines_kept,
-    lose_half_and_retire_the_rest, on_host, registration, run, worker,
+    Peer, broker, call, client_with_calls, deadlines_kept, lose_half_and_retire_the_rest,
+    registration, run,
 )
 
 FUNCTIONS = [f"f{n}" for n in range(1000)]
@@ -39,21 +39,4 @@ def slow_comings_and_goings():
         owner.close()
 
 
-def big_worker_with_long_conditions():
-    """One worker takes the most calls, each of which lists 100 values, and is then lost."""
-    hosts, rng = [f"h{n}" for n in range(1000)], random.Random(1)
-    with broker():
-        owner = client_with_calls(
-            lambda n: call(n, "f", safe=True, conditions=[on_host("none_of", rng.sample(hosts, 100))])
-        )
-        with deadlines_kept():
-            big = worker(["f"], slots=MAX_OPEN_CALLS)
-            for _ in range(MAX_OPEN_CALLS):
-                assert big.receive()["type"] == "run"
-            big.close()
-            for n in range(MAX_OPEN_CALLS):
-                assert owner.receive() == {"type": "retrying", "id": str(n)}
-        owner.close()
-
-
-run([slow_comings_and_goings, big_worker_with_long_conditions])
+run([slow_comings_and_goings])

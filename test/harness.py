@@ -78,6 +78,16 @@ def avoiding_three_of(hosts):
     return make_call
 
 
+def out_of_retries(tag, attempts):
+    return {
+        "type": "answer",
+        "id": str(tag),
+        "status": "uncertain",
+        "attempts": attempts,
+        "reason": "its worker was lost, and it had no retries left",
+    }
+
+
 def client_with_calls(make_call, count=MAX_OPEN_CALLS):
     """Returns a client that has made `make_call(n)` for each n. None of them has been answered."""
     client = Peer()
@@ -125,6 +135,7 @@ def deadlines_kept(within=2, timeout_ms=500):
     Each call has to expire less than `within` seconds late. A stall can hide in the time that a call
     has to wait anyway, so a shorter `timeout_ms` catches shorter ones.
     """
+    expired = {"type": "answer", "id": "a", "status": "expired", "attempts": 0}
     client, is_over = Peer(), threading.Event()
     client.sync()
 
@@ -137,7 +148,7 @@ def deadlines_kept(within=2, timeout_ms=500):
         worst = 0
         while True:
             answer = client.receive()
-            assert answer == {"type": "answer", "id": "a", "status": "expired", "attempts": 0}, answer
+            assert answer == expired, answer
             worst = max(worst, time.monotonic() - deadline)
             if is_over.is_set():
                 return worst

@@ -11,6 +11,19 @@ from harness import (
 FUNCTIONS = [f"f{n}" for n in range(1000)]
 
 
+def pool_with_unsafe_calls_lost():
+    with broker():
+        workers = [worker(FUNCTIONS, 1, {"host": str(n)}) for n in range(500)]
+        client = Peer()
+        client.send(*(call(n, "f0") for n in range(500)))
+        for each in workers:
+            assert each.receive()["type"] == "run"
+        for each in workers:
+            each.close()
+        for _ in workers:
+            assert client.receive()["status"] == "uncertain"
+
+
 def pool_with_safe_calls_lost():
     with broker():
         workers, client = pool([FUNCTIONS] * 2000), Peer()
@@ -77,6 +90,7 @@ def many_small_workers():
 
 
 run([
+    pool_with_unsafe_calls_lost,
     pool_with_safe_calls_lost,
     alike_workers,
     workers_with_a_function_of_their_own,

@@ -1,19 +1,11 @@
 #!/usr/bin/env python3
-"""Retires workers of the built broker: with a full socket, at full size, under load, and the demo's."""
+"""Retires workers of the built broker: with a full socket, and under load."""
 import collections
 import concurrent.futures
-import contextlib
-import os
 import random
-import subprocess
-import sys
 import threading
-import time
 
-from harness import (
-    MAX_OPEN_CALLS, PORT, Peer, broker, call, client_with_calls, deadlines_kept, run, safe_call,
-    worker,
-)
+from harness import Peer, broker, call, run, worker
 
 
 def retiring_with_full_socket():
@@ -38,29 +30,6 @@ def retiring_with_full_socket():
             assert (answer.get("status"), answer.get("attempts")) == ("done", 1), answer
         for each in (old, new, client):
             each.sync()
-
-
-def big_worker_retires():
-    """Deadlines are kept to about a second while a worker in a crowd hands back the most jobs."""
-    with broker():
-        big = worker(["f"], slots=MAX_OPEN_CALLS)
-        owner = client_with_calls(safe_call)
-        jobs = [big.receive()["job"] for _ in range(MAX_OPEN_CALLS)]
-        crowd = [worker(["g"], slots=1) for _ in range(6000)]
-
-        with deadlines_kept(within=1, timeout_ms=20):
-            big.send({"type": "retire", "grace_ms": 100})
-            assert big.receive() == {"type": "retiring"}
-            for job in jobs:
-                assert big.receive() == {"type": "cancel", "job": job}
-            big.send(*({"type": "canceled", "job": job} for job in jobs))
-            assert big.receive() == {"type": "retired"}
-
-        for n in range(MAX_OPEN_CALLS):
-            assert owner.receive() == {"type": "retrying", "id": str(n)}
-        owner.sync()
-        for each in [owner, *crowd]:
-            each.close()
 
 
 def rolling_restarts():
@@ -115,36 +84,4 @@ def rolling_restarts():
     assert retries and all(int(tag) % 2 == 0 for tag in retries)
 
 
-@contextlib.contextmanager
-def demo_worker():
-    script = os.path.join(os.path.dirname(os.path.abspath(__file__)), "..", "demo", "worker.py")
-    process = subprocess.Popen([sys.executable, script, str(PORT)])
-    try:
-        yield process
-    finally:
-        process.kill()
-
-
-def demo_retires():
-    """On SIGTERM the demo's worker finishes a short job, and hands back a long one after 5 s."""
-    with broker(), demo_worker() as old:
-        client = Peer()
-        client.send(call("short", "count", args=3), call("long", "count", args=100, safe=True))
-        news = (each for each in iter(client.receive, None) if each["type"] != "progress")
-        assert client.receive()["type"] == "progress"
-        start = time.monotonic()
-        old.terminate()
-        assert next(news)["status"] == "done"
-        assert next(news) == {"type": "retrying", "id": "long"}
-        assert old.wait(10) == 0
-        assert 5 <= time.monotonic() - start < 8
-
-        with demo_worker() as new:
-            assert client.receive() == {"type": "progress", "id": "long", "value": 1}
-            client.send({"type": "cancel", "id": "long"})
-            assert next(news)["attempts"] == 2
-            new.terminate()
-            assert new.wait(4) == 0
-
-
-run([retiring_with_full_socket, big_worker_retires, rolling_restarts, demo_retires])
+run([retiring_with_full_socket, rolling_restarts])

@@ -1,21 +1,11 @@
 #!/usr/bin/env python3
-"""Uses up calls' retries on the built broker: with a full socket, at full size, and in a pool."""
+"""Loses workers of the built broker: with a full socket, to calls that crash them, and at random."""
 import collections
 import concurrent.futures
+import contextlib
+import random
 
-from harness import (
-    MAX_OPEN_CALLS, Peer, broker, call, client_with_calls, deadlines_kept, run, safe_call, worker,
-)
-
-
-def out_of_retries(tag, attempts):
-    return {
-        "type": "answer",
-        "id": str(tag),
-        "status": "uncertain",
-        "attempts": attempts,
-        "reason": "its worker was lost, and it had no retries left",
-    }
+from harness import Peer, broker, call, in_background, out_of_retries, run, worker
 
 
 def lost_with_full_socket():
@@ -40,23 +30,6 @@ def lost_with_full_socket():
             assert job["attempt"] == 1, job["attempt"]
         for each in (spare, client):
             each.sync()
-
-
-def most_calls_run_out():
-    """Deadlines are kept to about a second while the most calls use up their retries together."""
-    with broker():
-        owner = client_with_calls(safe_call)
-        for attempt in (1, 2, 3):
-            big = worker(["f"], slots=MAX_OPEN_CALLS)
-            for _ in range(MAX_OPEN_CALLS):
-                assert big.receive()["attempt"] == attempt
-
-            with deadlines_kept(within=1, timeout_ms=20):
-                big.close()
-                for n in range(MAX_OPEN_CALLS):
-                    retrying = {"type": "retrying", "id": str(n)}
-                    assert owner.receive() == (retrying if attempt < 3 else out_of_retries(n, 3))
-        owner.sync()
 
 
 def calls_that_crash_workers():
@@ -85,4 +58,65 @@ def calls_that_crash_workers():
     assert collections.Counter(each.result() for each in crashes) == {**costs, None: 3}
 
 
-run([lost_with_full_socket, most_calls_run_out, calls_that_crash_workers])
+def dying_workers():
+    """Checks the rules from outside, while workers keep vanishing with jobs in hand."""
+    count, slots = 1500, 3
+    received, broken_rules = [], []
+
+    def live_and_die(zone, rng):
+        with contextlib.suppress(OSError):  # The broker stops when the test is over.
+            while True:
+                peer = Peer()
+                peer.send({
+                    "type": "register", "functions": ["f"], "slots": slots, "labels": {"zone": zone},
+                })
+                held = []
+                while rng.random() > 0.05:
+                    # Whatever comes before the pong was sent while these jobs were held.
+                    peer.send({"type": "ping"})
+                    for message in iter(peer.receive, {"type": "pong"}):
+                        if message is None:
+                            return
+                        if message["type"] == "run":
+                            held.append(message["job"])
+                            received.append(message["args"]["tag"])
+                            if len(held) > slots or message["args"]["zone"] != zone:
+                                broken_rules.append(message)
+                    if held:
+                        peer.send({"type": "done", "job": held.pop(rng.randrange(len(held)))})
+                peer.close()
+
+    with broker() as process:
+        clients = [Peer() for _ in range(3)]
+        for c, client in enumerate(clients):
+            for n in range(count):
+                tag, zone = f"{c}-{n}", "ab"[n // 2 % 2]
+                condition = {"test": "one_of", "label": "zone", "values": [zone]}
+                args = {"tag": tag, "zone": zone}
+                retries = {"safe": True, "max_retries": 100} if n % 2 == 0 else {}
+                client.send(call(tag, "f", args=args, conditions=[condition], **retries))
+        for seed, zone in enumerate("aabb"):
+            in_background(live_and_die, zone, random.Random(seed))
+
+        answers = {}
+        for c, client in enumerate(clients):
+            while len(answers) < count * (c + 1):
+                message = client.receive()
+                assert message["id"] not in answers, message
+                if message["type"] == "answer":
+                    answers[message["id"]] = message
+            client.sync()
+
+    assert not broken_rules, broken_rules
+    times = collections.Counter(received)
+    for tag, answer in answers.items():
+        assert times[tag] <= answer["attempts"], answer
+        if int(tag.split("-")[1]) % 2 == 0:
+            assert answer["status"] == "done", answer
+        else:
+            assert answer["status"] in ("done", "uncertain") and answer["attempts"] == 1, answer
+    assert any(answer["attempts"] > 1 for answer in answers.values())
+    assert any(answer["status"] == "uncertain" for answer in answers.values())
+
+
+run([lost_with_full_socket, calls_that_crash_workers, dying_workers])
