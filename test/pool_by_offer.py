@@ -1,5 +1,5 @@
 #!/usr/bin/env python3
-"""Has thousands of workers come and go at once on the built broker, which has to keep time."""
+"""Has pools with each mix of functions come and go on the built broker, which has to keep time."""
 import random
 import time
 

@@ -1,5 +1,5 @@
 #!/usr/bin/env python3
-"""Makes workers' comings and goings as slow as can be. The built broker still has to keep time."""
+"""Makes a pool's comings and goings as slow as can be. The built broker still has to keep time."""
 import json
 import random
 

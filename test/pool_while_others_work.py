@@ -1,5 +1,5 @@
 #!/usr/bin/env python3
-"""Checks that the built broker keeps time beside a backlog in which no two calls are alike."""
+"""Checks that other calls get their values while a pool comes or goes beside a varied backlog."""
 import concurrent.futures
 import contextlib
 import time
