@@ -9,14 +9,38 @@ import time
 from harness import PORT, Peer, broker, call, run
 
 
+def demo_command(name, *args):
+    script = os.path.join(os.path.dirname(os.path.abspath(__file__)), "..", "demo", name)
+    return [sys.executable, script, str(PORT), *args]
+
+
 @contextlib.contextmanager
 def demo_worker():
-    script = os.path.join(os.path.dirname(os.path.abspath(__file__)), "..", "demo", "worker.py")
-    process = subprocess.Popen([sys.executable, script, str(PORT)])
+    process = subprocess.Popen(demo_command("worker.py", "region=eu"))
     try:
         yield process
     finally:
         process.kill()
+
+
+def demo_call(request):
+    """Returns the exit code, and the lines that it printed."""
+    ended = subprocess.run(demo_command("call.py", request), capture_output=True, timeout=30)
+    return ended.returncode, ended.stdout.decode().splitlines()
+
+
+def first_call():
+    """This is README.md's first call, and then one that fails."""
+    with broker(), demo_worker():
+        assert demo_call('{"function": "count", "args": 2, "timeout_ms": 5000}') == (0, [
+            '{"type":"progress","id":"1","value":1}',
+            '{"type":"progress","id":"1","value":2}',
+            '{"type":"answer","id":"1","status":"done","attempts":1,"value":2}',
+        ])
+        assert demo_call('{"function": "count", "args": "x", "timeout_ms": 5000}') == (1, [
+            '{"type":"answer","id":"1","status":"failed","attempts":1,'
+            '"value":"the argument has to be a whole number"}',
+        ])
 
 
 def demo_retires():
@@ -41,4 +65,4 @@ def demo_retires():
             assert new.wait(4) == 0
 
 
-run([demo_retires])
+run([first_call, demo_retires])

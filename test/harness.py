@@ -13,7 +13,9 @@ import subprocess
 import threading
 import time
 
+PROGRAM = os.environ["PROGRAM"]
 PORT = int(os.environ["PORT"])
+ADDRESS = f"127.0.0.1:{PORT}"
 MAX_LINE = 1 << 20
 MAX_OPEN_CALLS = 100_000
 
@@ -108,7 +110,7 @@ def in_background(work, *args):
 
 @contextlib.contextmanager
 def broker(memory_limit="2G"):
-    command = [os.environ["PROGRAM"], "--listen", f"127.0.0.1:{PORT}"]
+    command = [PROGRAM, "--listen", ADDRESS]
     process = subprocess.Popen(
         command, stdout=subprocess.PIPE, env={**os.environ, "STET_MEMORY": memory_limit}
     )

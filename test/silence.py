@@ -1,9 +1,10 @@
 #!/usr/bin/env python3
-"""Checks that the built broker loses a silent worker on time, since real sockets can hide that."""
+"""Checks that the built broker notices a peer that stops writing or reading, on real sockets."""
 import collections
 import concurrent.futures
 import contextlib
 import itertools
+import socket
 import time
 
 from harness import Peer, broker, call, echo, in_background, run, worker
@@ -68,4 +69,58 @@ def whatever_it_is_sent():
     assert not wrong, "\n".join(wrong)
 
 
-run([large_calls_just_before_the_end, whatever_it_is_sent])
+def worker_that_pings_but_never_reads():
+    def keep_pinging(peer):
+        with contextlib.suppress(OSError):
+            while True:
+                peer.send({"type": "ping"})
+                time.sleep(0.2)
+
+    with broker():
+        deaf, client = worker(["f"], slots=16, max_silence_ms=2000), Peer()
+        in_background(keep_pinging, deaf)
+        calls = [call(n, "f", args="x" * 1_000_000, timeout_ms=60_000) for n in range(16)]
+        start = time.monotonic()
+        client.send(*calls)
+        answers = [client.receive()]
+        assert 2 <= time.monotonic() - start
+        client.send({"type": "ping"})
+        answers += iter(client.receive, {"type": "pong"})
+        assert time.monotonic() - start < 4
+        assert 0 < len(answers) < 16 and answers == [
+            {"type": "answer", "id": str(n), "status": "uncertain", "attempts": 1}
+            for n in range(len(answers))
+        ], answers
+
+        spare = worker(["f"], slots=16)
+        for n in range(len(answers), 16):
+            job = spare.receive()
+            assert job["attempt"] == 1, job["attempt"]
+            spare.send({"type": "done", "job": job["job"]})
+            answer = client.receive()
+            assert (answer["id"], answer["status"]) == (str(n), "done"), answer
+        spare.sync()
+        deaf.close()
+
+
+def client_that_closes_its_sending_side():
+    with broker():
+        busy, client = worker(["f"], slots=1), Peer()
+        client.send(*(call(tag, "f", args=tag, timeout_ms=60_000) for tag in "ab"))
+        client.sync()
+        job = busy.receive()
+        assert job["args"] == "a", job
+        client.socket.shutdown(socket.SHUT_WR)
+        assert client.receive() is None
+        assert busy.receive() == {"type": "cancel", "job": job["job"]}
+        busy.send({"type": "canceled", "job": job["job"]})
+        busy.sync()
+        busy.sync()  # A job for b could have come just behind the first pong.
+
+
+run([
+    large_calls_just_before_the_end,
+    whatever_it_is_sent,
+    worker_that_pings_but_never_reads,
+    client_that_closes_its_sending_side,
+])

@@ -1,6 +1,21 @@
 #!/usr/bin/env python3
 """Checks how the built broker starts, and how it shuts down."""
-from harness import MAX_OPEN_CALLS, avoiding_three_of, broker, call, client_with_calls, pool, run
+import subprocess
+
+from harness import (
+    ADDRESS, MAX_OPEN_CALLS, PROGRAM, Peer, avoiding_three_of, broker, call, client_with_calls,
+    pool, run,
+)
+
+
+def second_broker():
+    def exit_code(*options):
+        return subprocess.run([PROGRAM, *options], capture_output=True, timeout=30).returncode
+
+    with broker():
+        assert exit_code() == 2
+        assert exit_code("--listen", ADDRESS) == 1
+        Peer().sync()
 
 
 def expect_answers_at_shutdown(process, client, count, others=[]):
@@ -29,4 +44,4 @@ def shutdown_with_a_pool_and_a_varied_backlog():
         expect_answers_at_shutdown(process, owner, MAX_OPEN_CALLS, others=workers)
 
 
-run([shutdown_answers_in_order, shutdown_with_a_pool_and_a_varied_backlog])
+run([second_broker, shutdown_answers_in_order, shutdown_with_a_pool_and_a_varied_backlog])
