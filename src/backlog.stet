@@ -2,12 +2,12 @@
 // has to choose among the lanes' oldest calls. There may be as many lanes as calls, so nothing here
 // goes through them one at a time.
 import bitset { BitSet }
-import ./ledger { WorkerId }
 import ./line { Line }
 import ./matching { Need, Offer, satisfies }
 import ./protocol { CallId }
 import ./sieve { Sieve }
 import ./tally { Tally }
+import ./worker { WorkerId }
 
 pub type Backlog {
   lanes: List<Line> = [],

@@ -5,15 +5,16 @@ import server/config
 import ./backlog { Backlog }
 import ./client { is_next_message }
 import ./ledger {
-  ClientId, Ledger, Phase, WorkerId, answer_size, asks_the_same, first_deadline_changed,
-  has_progress, has_same_calls, has_same_workers, has_same_workers_but, is_as_requested, is_in_turn,
-  is_job_for, is_told_ending, is_told_retrying, is_told_uncertain, is_uncertain_if_lost,
-  may_be_retried, quits, uses_no_retries, uses_retries_for,
+  ClientId, Ledger, answer_size, asks_the_same, first_deadline_changed, has_progress,
+  has_same_calls, has_same_workers, has_same_workers_but, is_as_requested, is_job_for,
+  is_told_ending, is_told_retrying, is_told_uncertain, is_uncertain_if_lost, may_be_retried, quits,
+  uses_no_retries, uses_retries_for,
 }
 import ./matching { Offer, satisfies }
 import ./placement { agree, fill, is_settled, place, withdraw }
 import ./protocol { CallId, Ending, Fault, Report, Request, Status, Tag, ToClient, ToWorker }
 import ./roster { Roster }
+import ./worker { Phase, WorkerId, is_in_turn }
 
 pub shared port Hub = Broker {
   add_client,

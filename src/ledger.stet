@@ -4,17 +4,16 @@ import json { RawJson }
 import sorted { SortedMap }
 import tasks
 import ./client { Client, is_next_message }
-import ./high_water { HighWater }
 import ./matching { Need, Offer, satisfies }
 import ./protocol {
   Answer, CallId, Ending, Job, JobRef, Progress, Request, RetryLimit, Status, Tag, ToClient,
   ToWorker,
 }
+import ./worker { Phase, Worker, WorkerId, is_in_turn }
 
 pub type ClientId = distinct Int
-pub type WorkerId = distinct Int
 
-// Derived by a client's or a worker's id, this wakes the task that writes to it.
+// Derived by a client's id, this wakes the task that writes to it.
 pub const output_added = tasks.Notify.new()
 pub const first_deadline_changed = tasks.Notify.new()
 
@@ -59,105 +58,6 @@ fn is_given_up(call: Call, worker: Worker, ending: Ending) -> Bool {
 }
 
 pub const given_up_reason: Text = "its worker was retiring"
-
-// What a worker has yet to be told. It's skipped if the job has ended by then, and so is a second
-// cancel.
-pub type Order = run(CallId) | cancel(CallId)
-
-// A worker is `serving` until it has `asked` to retire. The last two are what it has been told.
-pub type Phase = serving | asked | retiring | retired
-
-pub type Worker {
-  pub readonly offer: Offer,
-  pub readonly phase: Phase = :serving,
-  pub readonly reserved: Set<CallId> = Set(),
-  // A job stays here until the worker answers, even if its call ends.
-  pub readonly running: Set<CallId> = Set(),
-  pub readonly stopping: Set<CallId> = Set(),  // the running jobs that it has had a cancel for
-  pub readonly outbox: Deque<Order> = Deque(),
-  pub readonly grace_end: MonotonicTime = MonotonicTime.distant_future(),
-  high_water: HighWater = HighWater.new(),  // of its jobs and its orders
-}
-  // A call that has a slot is on its way to the worker.
-  claim every id in @reserved { @outbox.items().has(:run(id)) }
-
-  // A worker that's retiring has no call on its way.
-  claim @phase is :serving or @reserved.is_empty()
-
-pub fn Worker.is_serving(self) -> Bool { @phase is :serving }
-
-pub fn Worker.free_slots(self) -> Int {
-  if @is_serving() { @offer.slots - @reserved.size - @running.size } else { 0 }
-}
-
-// Whether it's time to tell the worker that it's `retiring`, or that it's `retired`. Only its own
-// lines bring that about, so its session is already awake.
-pub fn Worker.is_owed_notice(self) -> Bool {
-  @phase is :asked or (@phase is :retiring and @running.is_empty())
-}
-
-fn Worker.next_notice(edit self) -> ToWorker {
-  proved require @is_owed_notice()
-
-  if @phase is :asked {
-    @phase = :retiring
-    :retiring
-  } else {
-    @phase = :retired
-    :retired
-  }
-}
-
-// Takes the next order that still stands. If that's to run a job, the job is now running.
-fn Worker.next_order(edit self) -> Order? {
-  claim identical(@offer, old @offer) and @phase == old @phase and @grace_end == old @grace_end
-  claim result is not none or @reserved.is_empty()
-  claim if result is some(:run(id)) {
-    (old @reserved).has(id)
-      and @reserved.size == (old @reserved).size - 1
-      and @running.size == (old @running).size + if (old @running).has(id) { 0 } else { 1 }
-      and every job: CallId {
-        @reserved.has(job) == (job != id and (old @reserved).has(job))
-          and @running.has(job) == (job == id or (old @running).has(job))
-      }
-  } else {
-    identical(@reserved, old @reserved) and identical(@running, old @running)
-  }
-
-  while @outbox.pop_front() is some(order) {
-    match order {
-      :cancel(id) => if @running.has(id) and @stopping.add(id) { return order }
-      :run(id) => if @reserved.has(id) {
-        @reserved.swap_remove(id)
-        @running.add(id)
-        return order
-      }
-    }
-  }
-
-  none
-}
-
-fn Worker.release(edit self, job: CallId) {
-  claim every it: CallId { @running.has(it) == (it != job and (old @running).has(it)) }
-
-  @running.swap_remove(job)
-  @stopping.swap_remove(job)
-}
-
-fn Worker.order(edit self, id: WorkerId, order: Order) {
-  @outbox.push_back(order)
-  @high_water.note(@running.size + @outbox.size)
-  output_added.derive(Int(id)).wake_all()
-}
-
-fn Worker.trim(edit self) {
-  if not @high_water.should_shrink(@running.size + @outbox.size) { return }
-  @reserved.shrink_to_fit()
-  @running.shrink_to_fit()
-  @stopping.shrink_to_fit()
-  @outbox.shrink_to_fit()
-}
 
 pub type Ledger {
   pub readonly clients: Map<ClientId, Client> = Map(),
@@ -314,20 +214,6 @@ pub spec fn has_same_workers(ledger: Ledger, was: Ledger) -> Bool {
 
 pub spec fn has_same_workers_but(ledger: Ledger, was: Ledger, changed: WorkerId) -> Bool {
   every id: WorkerId { id == changed or is_same_worker(ledger, was, id) }
-}
-
-// The message is one that a worker may be handed next, if its phase was `was`. It's told that it's
-// retiring, and then that it's retired as soon as it holds no job. It gets no job after either.
-pub spec fn is_in_turn(message: ToWorker?, worker: Worker, was: Phase?) -> Bool {
-  if was == :asked {
-    message is some(:retiring) and worker.phase is :retiring
-  } else if was == :retiring and worker.running.is_empty() {
-    message is some(:retired) and worker.phase is :retired
-  } else {
-    was == worker.phase
-      and message is not some(:retiring | :retired)
-      and (was == :serving or message is not some(:run(_)))
-  }
 }
 
 pub spec fn has_same_calls(ledger: Ledger, was: Ledger) -> Bool {
@@ -517,7 +403,7 @@ pub fn Ledger.add_worker(edit self, take offer: Offer) -> WorkerId {
   }
 
   id = WorkerId(@new_id())
-  @workers[id] = Worker { offer }
+  @workers[id] = Worker.new(offer)
   id
 }
 
@@ -558,7 +444,7 @@ pub fn Ledger.retire(edit self, id: WorkerId) -> List<CallId> {
   }
 
   prove every _ in @workers[id].reserved { false }  // None is left.
-  @workers[id].phase = :asked
+  @workers[id].begin_retiring()
   unsent
 }
 
@@ -570,7 +456,7 @@ pub fn Ledger.shorten_grace(edit self, id: WorkerId, end: MonotonicTime) {
   edit worker = @workers[id]
   if worker.grace_end <= end { return }
   _ = @graces.remove((worker.grace_end, id))
-  worker.grace_end = end
+  worker.set_grace_end(end)
   _ = @graces.put((end, id), ())
   first_deadline_changed.wake_all()
 }
@@ -582,7 +468,7 @@ pub fn Ledger.end_graces(edit self, now: MonotonicTime) {
   while @graces.first()?.key is some((end, id)) and end <= now {
     _ = @graces.remove((end, id))
     edit worker = @workers[id]
-    for job in worker.running.keys().sorted() { worker.order(id, :cancel(job)) }
+    for job in worker.running.keys().sorted() { worker.ask_to_stop(id, job) }
   }
 }
 
@@ -722,7 +608,7 @@ pub fn Ledger.take_back(edit self, id: CallId) {
   edit call = @calls[id]
   match call.stage {
     :waiting => {}
-    :reserved(worker_id) => @workers[worker_id].reserved.swap_remove(id)
+    :reserved(worker_id) => @workers[worker_id].unreserve(id)
     :running(worker_id) => {
       @workers[worker_id].release(id)
       @clients[call.client].tell_retrying(call.tag)
@@ -810,9 +696,7 @@ pub fn Ledger.assign(edit self, id: CallId, worker_id: WorkerId) {
   }
 
   @calls[id].stage = :reserved(worker_id)
-  edit worker = @workers[worker_id]
-  worker.order(worker_id, :run(id))
-  worker.reserved.add(id)
+  @workers[worker_id].reserve(worker_id, id)
 }
 
 // From here on a job counts as having reached the worker, whether or not the write succeeds.
@@ -916,7 +800,7 @@ pub fn Ledger.ask_to_stop(edit self, id: CallId) {
   :running(worker_id) = call.stage else return
   if call.is_canceled { return }
   call.is_canceled = true
-  @workers[worker_id].order(worker_id, :cancel(id))
+  @workers[worker_id].ask_to_stop(worker_id, id)
 }
 
 // Whether a worker's ending sends its job's call back to wait, in place of an answer.
@@ -1001,9 +885,9 @@ pub fn Ledger.close(
   _ = @deadlines.remove((call.deadline, id))
   match call.stage {
     :waiting => {}
-    :reserved(worker_id) => @workers[worker_id].reserved.swap_remove(id)
+    :reserved(worker_id) => @workers[worker_id].unreserve(id)
     :running(worker_id) => if not call.is_canceled {
-      @workers[worker_id].order(worker_id, :cancel(id))
+      @workers[worker_id].ask_to_stop(worker_id, id)
     }
   }
 

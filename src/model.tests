@@ -2,9 +2,10 @@
 // After each step, both have to send the same messages to the same peers.
 import json
 import ./broker { Broker }
-import ./ledger { ClientId, WorkerId, no_retries_reason }
+import ./ledger { ClientId, no_retries_reason }
 import ./matching { Choice, Condition, Label, Name, Offer }
 import ./protocol { CallId, Outcome, Report, Request, Status, ToClient, ToWorker }
+import ./worker { WorkerId }
 
 type Few = Int where 0 <= it <= 3
 type Word = x | y

@@ -1,9 +1,10 @@
 // Moves calls into free slots. These are steps of a broker's change, so they take its parts.
 import ./backlog { Backlog }
-import ./ledger { Ledger, WorkerId, has_same_calls, has_same_workers }
+import ./ledger { Ledger, has_same_calls, has_same_workers }
 import ./matching { satisfies }
 import ./protocol { CallId }
 import ./roster { Roster }
+import ./worker { WorkerId }
 
 // The roster and the backlog have the workers that are serving, and the backlog has the waiting
 // calls apart from those yet to be placed.

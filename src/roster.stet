@@ -1,10 +1,11 @@
 // Gives each worker a seat, and lists the seats by what their workers offer. So a need's audience
 // and its best worker take a few operations on sets of bits, and not a question to each worker.
 import bitset { BitSet }
-import ./ledger { Ledger, WorkerId }
+import ./ledger { Ledger }
 import ./matching { Choice, Condition, Name, Need, Offer, meets, satisfies }
 import ./rarity { Kinship, Ranking }
 import ./vacancies { Vacancies }
+import ./worker { WorkerId }
 
 // Something about a worker that a need can ask for, or rule out.
 type Feature = function(Name) | label(Name) | value(label: Name, value: Name)

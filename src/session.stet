@@ -3,12 +3,13 @@ import net
 import tasks
 import server/listener { Connection }
 import ./broker { Hub }
-import ./ledger { ClientId, WorkerId, output_added }
+import ./ledger { ClientId, output_added }
 import ./link { Link }
 import ./protocol {
   Fault, FromClient, FromWorker, Notice, ReportStart, max_line_size, too_long_reason,
 }
 import ./turnstile { in_turn }
+import ./worker { WorkerId }
 
 pub const options: listener.Options = listener.Options {
   read_timeout: 60s,
@@ -135,7 +136,7 @@ fn talk_to_worker(edit connection: Connection, edit link: Link, worker: WorkerId
 fn next_worker_line(edit connection: Connection, edit link: Link, worker: WorkerId) -> List<u8> {
   link.send_until_next_line(
     edit connection,
-    output_added.derive(Int(worker)),
+    worker.output_added(),
     () => Hub.has_for_worker(worker),
     () => Hub.next_for_worker(worker, Clock.monotonic()),
   )

@@ -1,8 +1,8 @@
 // The seats of workers that have a free slot, and which of them a call should get.
 import bitset { BitSet }
-import ./ledger { WorkerId }
 import ./rarity { Ranking }
 import ./tally { Tally }
+import ./worker { WorkerId }
 
 pub type Vacancies {
   pub readonly seats: BitSet = BitSet.new(),
