@@ -3,11 +3,13 @@
 import tasks
 import server/config
 import ./backlog { Backlog }
+import ./call {
+  asks_the_same, is_as_requested, is_job_for, is_uncertain_if_lost, may_be_retried, quits,
+}
 import ./client { is_next_message }
 import ./ledger {
-  ClientId, Ledger, answer_size, asks_the_same, first_deadline_changed, has_progress,
-  has_same_calls, has_same_workers, has_same_workers_but, is_as_requested, is_job_for,
-  is_told_ending, is_told_retrying, is_told_uncertain, is_uncertain_if_lost, may_be_retried, quits,
+  ClientId, Ledger, answer_size, first_deadline_changed, has_progress, has_same_calls,
+  has_same_workers, has_same_workers_but, is_told_ending, is_told_retrying, is_told_uncertain,
   uses_no_retries, uses_retries_for,
 }
 import ./matching { Offer, satisfies }

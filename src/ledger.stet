@@ -1,13 +1,18 @@
 // The record of every open call: who is owed its answer, and how far it has got. The ledger keeps
 // the broker's promises, and leaves the choice of a worker to its caller.
+part ledger_terms
+
 import json { RawJson }
 import sorted { SortedMap }
 import tasks
+import ./call {
+  Call, answer_if_lost, asks_the_same, given_up_reason, is_as_requested, is_given_up, is_job_for,
+  is_recovered, is_uncertain_if_lost, may_be_retried, no_retries_reason, quits, worker_of,
+}
 import ./client { Client, is_next_message }
 import ./matching { Need, Offer, satisfies }
 import ./protocol {
-  Answer, CallId, Ending, Job, JobRef, Progress, Request, RetryLimit, Status, Tag, ToClient,
-  ToWorker,
+  Answer, CallId, Ending, Job, JobRef, Progress, Request, Status, Tag, ToClient, ToWorker,
 }
 import ./worker { Phase, Worker, WorkerId, is_in_turn }
 
@@ -16,48 +21,6 @@ pub type ClientId = distinct Int
 // Derived by a client's id, this wakes the task that writes to it.
 pub const output_added = tasks.Notify.new()
 pub const first_deadline_changed = tasks.Notify.new()
-
-// A call is `reserved` while it has a slot but hasn't left the broker, so it can't have run yet.
-pub type Stage = waiting | reserved(WorkerId) | running(WorkerId)
-
-pub data Call {
-  client: ClientId,
-  tag: Tag,
-  need: Frozen<Need>,  // The backlog shares it while the call waits.
-  args: RawJson?,
-  request_size: Size,
-  is_safe: Bool,
-  max_retries: RetryLimit?,  // Only an unsafe call may have none.
-  deadline: MonotonicTime,
-  stage: Stage = :waiting,
-  attempts: Size = 0,
-  retries_used: Size = 0,     // one for each lost worker that it was sent to
-  is_canceled: Bool = false,  // The client has asked for it to stop, and its worker has been told.
-}
-
-// The worker whose slot a call has.
-spec fn worker_of(call: Call) -> WorkerId? {
-  if call.stage is :reserved(worker) | :running(worker) { worker } else { none }
-}
-
-pub const no_retries_reason: Text = "its worker was lost, and it had no retries left"
-
-// Decides what becomes of a call whose worker is lost. With no answer, it's tried elsewhere.
-fn answer_if_lost(call: Call) -> (Status, Text?)? {
-  if call.stage is not :running(_) { return none }
-  if call.is_safe and call.is_canceled { return (:canceled, none) }
-  if call.max_retries == call.retries_used { return (:uncertain, no_retries_reason) }
-
-  // An unsafe call never reaches a second worker, whatever its max_retries.
-  if call.is_safe { none } else { (:uncertain, none) }
-}
-
-// Whether a retiring worker is giving up a job that its client still wants.
-fn is_given_up(call: Call, worker: Worker, ending: Ending) -> Bool {
-  ending is :reported(:canceled, _) and not worker.is_serving() and not call.is_canceled
-}
-
-pub const given_up_reason: Text = "its worker was retiring"
 
 pub type Ledger {
   pub readonly clients: Map<ClientId, Client> = Map(),
@@ -157,225 +120,6 @@ pub type Ledger {
     take_back,
     close,
   ] { has_same_room(self, old self, none) }
-
-pub spec fn Ledger.has_room(self, id: WorkerId) -> Bool {
-  @workers.get(id) is some(worker)
-    and worker.phase is :serving
-    and worker.reserved.size + worker.running.size < worker.offer.slots
-}
-
-pub spec fn has_same_room(ledger: Ledger, was: Ledger, apart_from: WorkerId?) -> Bool {
-  every id: WorkerId { id == apart_from or ledger.has_room(id) == was.has_room(id) }
-}
-
-// No other job gives up its slot.
-spec fn keeps_other_jobs(ledger: Ledger, was: Ledger, worker: WorkerId?, id: CallId) -> Bool {
-  every holder, it in was.workers {
-    every job in it.running {
-      (holder == worker and job == id)
-        or (ledger.workers.get(holder) is some(now) and now.running.has(job))
-    }
-  }
-}
-
-// What a call needs, if it's waiting for a slot.
-pub spec fn Ledger.waiting_need(self, id: CallId) -> Need? {
-  if @calls.get(id) is some(call) and call.stage is :waiting { call.need } else { none }
-}
-
-// The list has each call that has begun to wait, once and oldest first. No other has stopped.
-spec fn lists_new_waiters(calls: [CallId], ledger: Ledger, was: Ledger) -> Bool {
-  (every j in 0..calls.size {
-    every i in 0..j { calls[i] < calls[j] }
-  })
-    and every id: CallId {
-      if calls.has(id) {
-        ledger.waiting_need(id) is not none and was.waiting_need(id) is none
-      } else {
-        ledger.waiting_need(id) == was.waiting_need(id)
-      }
-    }
-}
-
-// A worker that's retiring offers nothing.
-pub spec fn Ledger.offer_of(self, id: WorkerId) -> Offer? {
-  if @workers.get(id) is some(worker) and worker.phase is :serving { worker.offer } else { none }
-}
-
-pub spec fn Ledger.phase_of(self, id: WorkerId) -> Phase? { @workers.get(id)?.phase }
-
-spec fn is_same_worker(ledger: Ledger, was: Ledger, id: WorkerId) -> Bool {
-  identical(ledger.offer_of(id), was.offer_of(id)) and ledger.phase_of(id) == was.phase_of(id)
-}
-
-pub spec fn has_same_workers(ledger: Ledger, was: Ledger) -> Bool {
-  every id: WorkerId { is_same_worker(ledger, was, id) }
-}
-
-pub spec fn has_same_workers_but(ledger: Ledger, was: Ledger, changed: WorkerId) -> Bool {
-  every id: WorkerId { id == changed or is_same_worker(ledger, was, id) }
-}
-
-pub spec fn has_same_calls(ledger: Ledger, was: Ledger) -> Bool {
-  (every id, _ in was.calls { ledger.calls.has(id) })
-    and (every id, call in ledger.calls {
-      was.calls.has(id) and asks_the_same(call, was.calls[id])
-    })
-    and uses_no_retries(ledger, was)
-}
-
-// Each call has used as many retries as it had, and a new one has used none.
-pub spec fn uses_no_retries(ledger: Ledger, was: Ledger) -> Bool {
-  every id, call in ledger.calls {
-    call.retries_used == (was.calls.get(id)?.retries_used else 0)
-  }
-}
-
-// Each call that the lost worker was sent, and that's still open, has used one more retry. No other
-// has.
-pub spec fn uses_retries_for(ledger: Ledger, was: Ledger, lost: WorkerId) -> Bool {
-  every id, call in ledger.calls {
-    was.calls.get(id) is some(before)
-      and call.retries_used
-        == before.retries_used + if before.stage == :running(lost) { 1 } else { 0 }
-  }
-}
-
-// The call is safe to repeat, is still wanted, and has a retry left.
-pub spec fn may_be_retried(call: Call) -> Bool {
-  call.is_safe and not call.is_canceled and call.retries_used < (call.max_retries else 0)
-}
-
-// If the worker that was sent the call is lost, nobody will know how it ended.
-pub spec fn is_uncertain_if_lost(call: Call) -> Bool {
-  not call.is_safe or (not call.is_canceled and not may_be_retried(call))
-}
-
-// The call as it waits again, once its worker is lost.
-spec fn is_recovered(call: Call, was: Call) -> Bool {
-  identical(call, Call { ..was, stage: :waiting, retries_used: call.retries_used })
-    and if was.stage is :running(_) {
-      may_be_retried(was) and call.retries_used == was.retries_used + 1
-    } else {
-      call.retries_used == was.retries_used
-    }
-}
-
-pub spec fn asks_the_same(call: Call, was: Call) -> Bool {
-  call.client == was.client
-    and call.tag == was.tag
-    and call.need == was.need
-    and identical(call.args, was.args)
-    and call.is_safe == was.is_safe
-    and call.max_retries == was.max_retries
-    and call.deadline == was.deadline
-}
-
-// The call is the one that a request asked for, at the time `now`.
-pub spec fn is_as_requested(call: Call, request: Request, now: MonotonicTime) -> Bool {
-  call.tag == request.id
-    and call.need.function == request.function
-    and call.need.conditions == request.conditions
-    and identical(call.args, request.args)
-    and call.is_safe == request.safe
-    and (if request.safe and request.max_retries is none {
-      call.max_retries == 2
-    } else {
-      call.max_retries == request.max_retries
-    })
-    and call.deadline == now + Duration.from_ms(request.timeout_ms)
-}
-
-// The job has the call's function and arguments. There's time left, and the job says how much, to
-// within a millisecond.
-pub spec fn is_job_for(job: Job, call: Call, now: MonotonicTime) -> Bool {
-  left = call.deadline - now
-  job.function == call.need.function
-    and identical(job.args, call.args)
-    and left > 0s
-    and job.timeout_ms >= 1
-    and left.ms() <= job.timeout_ms <= left.ms() + 1
-}
-
-// The client's latest message is this answer to the call.
-spec fn is_answered(
-  client: Client,
-  call: Call,
-  status: Status,
-  value: RawJson?,
-  reason: Text?,
-) -> Bool {
-  client.latest() is some(:answer(answer))
-    and answer.id == call.tag
-    and answer.status == status
-    and answer.attempts == call.attempts
-    and identical(answer.value, value)
-    and answer.reason == reason
-}
-
-// A worker that has asked to retire says `canceled`, though the call's client never did.
-pub spec fn quits(worker: Worker, call: Call, ending: Ending) -> Bool {
-  worker.phase != :serving
-    and ending is :reported(status, _)
-    and status == :canceled
-    and not call.is_canceled
-}
-
-// The client's latest message has just what the call's worker said, or else why that's not known.
-// If the worker quit, it says why.
-pub spec fn is_told_ending(client: Client, call: Call, worker: Worker, ending: Ending) -> Bool {
-  why: Text? = if quits(worker, call, ending) { given_up_reason } else { none }
-  match ending {
-    :reported(status, value) => is_answered(client, call, status, value, why)
-    :spoiled(reason) => is_answered(client, call, :uncertain, none, reason)
-  }
-}
-
-pub spec fn is_told_retrying(client: Client, call: Call) -> Bool {
-  client.latest() is some(:retrying(it)) and it.id == call.tag
-}
-
-spec fn Ledger.times_uncertain(self, client: ClientId, tag: Tag) -> Int {
-  if @clients.get(client) is some(it) { it.times_uncertain(tag) } else { 0 }
-}
-
-// Since the ledger was `was`, the call's client has been told that it's uncertain. An earlier call
-// may have had the same tag, so this counts such answers.
-pub spec fn is_told_uncertain(ledger: Ledger, was: Ledger, call: Call) -> Bool {
-  ledger.times_uncertain(call.client, call.tag) > was.times_uncertain(call.client, call.tag)
-}
-
-spec fn keeps_uncertain_answers(ledger: Ledger, was: Ledger) -> Bool {
-  every id: ClientId {
-    every tag: Tag {
-      ledger.times_uncertain(id, tag) >= was.times_uncertain(id, tag)
-    }
-  }
-}
-
-// The bytes that the answer to a call counts for, until its client reads it.
-pub spec fn answer_size(call: Call, worker: Worker, ending: Ending) -> Int {
-  why = if quits(worker, call, ending) { given_up_reason.size } else { 0 }
-  128 + call.tag.size + why + match ending {
-    :reported(_, value) => if value is some(it) { it.text().size } else { 0 }
-    :spoiled(reason) => reason.size
-  }
-}
-
-// The client's latest message is this progress on the call.
-pub spec fn has_progress(client: Client, call: Call, value: RawJson?) -> Bool {
-  client.latest() is some(:progress(sent)) and sent.id == call.tag and identical(sent.value, value)
-}
-
-spec fn holds_its_slot(workers: Map<WorkerId, Worker>, id: CallId, call: Call) -> Bool {
-  match call.stage {
-    :waiting => true
-    :reserved(holder) => workers.get(holder) is some(worker)
-      and worker.reserved.has(id)
-      and satisfies(worker.offer, call.need)
-    :running(holder) => workers.get(holder) is some(worker) and worker.running.has(id)
-  }
-}
 
 pub fn Ledger.new() -> Ledger { Ledger {} }
 

@@ -2,7 +2,8 @@
 // After each step, both have to send the same messages to the same peers.
 import json
 import ./broker { Broker }
-import ./ledger { ClientId, no_retries_reason }
+import ./call { no_retries_reason }
+import ./ledger { ClientId }
 import ./matching { Choice, Condition, Label, Name, Offer }
 import ./protocol { CallId, Outcome, Report, Request, Status, ToClient, ToWorker }
 import ./worker { WorkerId }

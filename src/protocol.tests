@@ -1,4 +1,4 @@
-import ./ledger { given_up_reason }
+import ./call { given_up_reason }
 
 // Single quotes stand for double ones.
 fn accepts_call(fields: Str) -> Bool {
