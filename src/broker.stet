@@ -6,15 +6,17 @@ import ./backlog { Backlog }
 import ./call {
   asks_the_same, is_as_requested, is_job_for, is_uncertain_if_lost, may_be_retried, quits,
 }
-import ./client { is_next_message }
+import ./client { ClientId, is_next_message }
 import ./ledger {
-  ClientId, Ledger, answer_size, first_deadline_changed, has_progress, has_same_calls,
-  has_same_workers, has_same_workers_but, is_told_ending, is_told_retrying, is_told_uncertain,
-  uses_no_retries, uses_retries_for,
+  Ledger, answer_size, first_deadline_changed, has_progress, has_same_calls, has_same_workers,
+  has_same_workers_but, is_told_ending, is_told_retrying, is_told_uncertain, uses_no_retries,
+  uses_retries_for,
 }
 import ./matching { Offer, satisfies }
 import ./placement { agree, fill, is_settled, place, withdraw }
-import ./protocol { CallId, Ending, Fault, Report, Request, Status, Tag, ToClient, ToWorker }
+import ./protocol {
+  CallId, Ending, Fault, Report, Request, Status, Tag, ToClient, ToWorker, is_oldest_first,
+}
 import ./roster { Roster }
 import ./worker { Phase, WorkerId, is_in_turn }
 
@@ -113,9 +115,7 @@ pub fn Broker.abandon_calls(edit self, id: ClientId) {
 
   client = @ledger.clients.get(id) else return
   calls = client.open.values().sorted()
-  prove every j in 0..calls.size {
-    every i in 0..j { calls[i] != calls[j] }
-  }
+  prove is_oldest_first(calls)
 
   for at, call in calls {
     invariant @ledger.clients.has(id) and spares_all_but(@ledger, old @ledger, id)

@@ -1,6 +1,6 @@
 // One open call, and what becomes of it when its worker is lost or gives it up.
 import json { RawJson }
-import ./ledger { ClientId }
+import ./client { ClientId }
 import ./matching { Need }
 import ./protocol { Ending, Job, Request, RetryLimit, Status, Tag }
 import ./worker { Worker, WorkerId }

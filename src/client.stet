@@ -1,6 +1,17 @@
 // One client's open calls, and the messages that it has yet to be sent.
+import tasks
 import ./high_water { HighWater }
 import ./protocol { Answer, CallId, CallRef, Progress, Tag, ToClient }
+
+pub type ClientId = distinct Int
+
+const any_output_added = tasks.Notify.new()
+
+// The task that writes to this client waits on this.
+pub fn ClientId.output_added(self) -> tasks.Notify { any_output_added.derive(Int(self)) }
+
+// Tells that task that the client has a new message.
+pub fn ClientId.wake(self) { @output_added().wake_all() }
 
 // Messages in the order that they're to be sent.
 pub type Outbox { pub readonly messages: Deque<ToClient> = Deque(), pub readonly bytes: i128 = 0 }

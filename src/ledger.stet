@@ -9,17 +9,14 @@ import ./call {
   Call, answer_if_lost, asks_the_same, given_up_reason, is_as_requested, is_given_up, is_job_for,
   is_recovered, is_uncertain_if_lost, may_be_retried, no_retries_reason, quits, worker_of,
 }
-import ./client { Client, is_next_message }
+import ./client { Client, ClientId, is_next_message }
 import ./matching { Need, Offer, satisfies }
 import ./protocol {
   Answer, CallId, Ending, Job, JobRef, Progress, Request, Status, Tag, ToClient, ToWorker,
+  is_oldest_first,
 }
 import ./worker { Phase, Worker, WorkerId, is_in_turn }
 
-pub type ClientId = distinct Int
-
-// Derived by a client's id, this wakes the task that writes to it.
-pub const output_added = tasks.Notify.new()
 pub const first_deadline_changed = tasks.Notify.new()
 
 pub type Ledger {
@@ -160,9 +157,7 @@ pub fn Ledger.retire(edit self, id: WorkerId) -> List<CallId> {
   claim lists_new_waiters(result, self, old self) and has_same_room(self, old self, id)
 
   unsent = @workers[id].reserved.keys().sorted()
-  prove every j in 0..unsent.size {
-    every i in 0..j { unsent[i] < unsent[j] }
-  }
+  prove is_oldest_first(unsent)
 
   prove every call: CallId {
     unsent.has(call) == (@calls.get(call)?.stage == :reserved(id))
@@ -240,9 +235,7 @@ pub fn Ledger.remove_worker(edit self, id: WorkerId) -> List<CallId> {
 
   worker = @workers[id]
   jobs = (worker.reserved.keys() + worker.running.keys()).sorted()
-  prove every j in 0..jobs.size {
-    every i in 0..j { jobs[i] < jobs[j] }
-  }
+  prove is_oldest_first(jobs)
 
   var waiting = List<CallId>()
   for at, job in jobs {
@@ -264,9 +257,7 @@ pub fn Ledger.remove_worker(edit self, id: WorkerId) -> List<CallId> {
     }
 
     invariant has_same_workers(self, old self) and has_same_room(self, old self, id)
-    invariant every j in 0..waiting.size {
-      every i in 0..j { waiting[i] < waiting[j] }
-    }
+    invariant is_oldest_first(waiting)
 
     invariant every done in waiting {
       every later in jobs[at..] { done < later }
@@ -356,7 +347,7 @@ pub fn Ledger.take_back(edit self, id: CallId) {
     :running(worker_id) => {
       @workers[worker_id].release(id)
       @clients[call.client].tell_retrying(call.tag)
-      output_added.derive(Int(call.client)).wake_all()
+      call.client.wake()
     }
   }
 
@@ -405,7 +396,7 @@ pub fn Ledger.reject(edit self, client: ClientId, tag: Tag, reason: Str) {
   claim @clients.has(client) and @clients[client].made == (old @clients)[client].made + [tag]
 
   @clients[client].reject(tag, reason)
-  output_added.derive(Int(client)).wake_all()
+  client.wake()
 }
 
 // The end of a grace counts as a deadline here.
@@ -532,7 +523,7 @@ pub fn Ledger.pass_progress(edit self, worker_id: WorkerId, id: CallId, take val
   call = @calls.get(id) else return
   if call.stage != :running(worker_id) { return }
   @clients[call.client].tell_progress(Progress { id: call.tag, value })
-  output_added.derive(Int(call.client)).wake_all()
+  call.client.wake()
 }
 
 // Asks a running call's worker to stop. The call stays open, since only the worker knows whether
@@ -637,5 +628,5 @@ pub fn Ledger.close(
 
   answer = Answer { id: call.tag, status, attempts: call.attempts, value, reason }
   @clients[call.client].answer(answer, call.request_size)
-  output_added.derive(Int(call.client)).wake_all()
+  call.client.wake()
 }

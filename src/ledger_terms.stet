@@ -28,16 +28,13 @@ pub spec fn Ledger.waiting_need(self, id: CallId) -> Need? {
 
 // The list has each call that has begun to wait, once and oldest first. No other has stopped.
 spec fn lists_new_waiters(calls: [CallId], ledger: Ledger, was: Ledger) -> Bool {
-  (every j in 0..calls.size {
-    every i in 0..j { calls[i] < calls[j] }
-  })
-    and every id: CallId {
-      if calls.has(id) {
-        ledger.waiting_need(id) is not none and was.waiting_need(id) is none
-      } else {
-        ledger.waiting_need(id) == was.waiting_need(id)
-      }
+  is_oldest_first(calls) and every id: CallId {
+    if calls.has(id) {
+      ledger.waiting_need(id) is not none and was.waiting_need(id) is none
+    } else {
+      ledger.waiting_need(id) == was.waiting_need(id)
     }
+  }
 }
 
 // A worker that's retiring offers nothing.

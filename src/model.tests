@@ -3,7 +3,7 @@
 import json
 import ./broker { Broker }
 import ./call { no_retries_reason }
-import ./ledger { ClientId }
+import ./client { ClientId }
 import ./matching { Choice, Condition, Label, Name, Offer }
 import ./protocol { CallId, Outcome, Report, Request, Status, ToClient, ToWorker }
 import ./worker { WorkerId }

@@ -2,7 +2,7 @@
 import ./backlog { Backlog }
 import ./ledger { Ledger, has_same_calls, has_same_workers }
 import ./matching { satisfies }
-import ./protocol { CallId }
+import ./protocol { CallId, is_oldest_first }
 import ./roster { Roster }
 import ./worker { WorkerId }
 
@@ -38,9 +38,7 @@ pub fn place(edit ledger: Ledger, edit roster: Roster, edit backlog: Backlog, ca
   proved require agree(ledger, roster, backlog, calls)
   proved require is_settled(ledger, roster, backlog, none)
   proved require every call in calls { ledger.waiting_need(call) is not none }
-  proved require every j in 0..calls.size {
-    every i in 0..j { calls[i] < calls[j] }
-  }
+  proved require is_oldest_first(calls)
 
   claim agree(ledger, roster, backlog, [])
   claim is_settled(ledger, roster, backlog, none)

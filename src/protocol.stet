@@ -11,6 +11,13 @@ pub type Tag = Text where 1 <= it.size <= 256
 // The broker's number for a call, by which a worker knows its job. Later calls have higher ones.
 pub type CallId = distinct Int
 
+// The ids rise, so none is there twice.
+pub spec fn is_oldest_first(calls: [CallId]) -> Bool {
+  every j in 0..calls.size {
+    every i in 0..j { calls[i] < calls[j] }
+  }
+}
+
 // How many times a call may be tried again, after a worker that it was sent to is lost.
 pub type RetryLimit = Int where 0 <= it <= 100
 

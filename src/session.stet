@@ -3,7 +3,7 @@ import net
 import tasks
 import server/listener { Connection }
 import ./broker { Hub }
-import ./ledger { ClientId, output_added }
+import ./client { ClientId }
 import ./link { Link }
 import ./protocol {
   Fault, FromClient, FromWorker, Notice, ReportStart, max_line_size, too_long_reason,
@@ -71,7 +71,7 @@ fn talk_to_client(
     handle_client_line(edit link, client, line)
     line = link.send_until_next_line(
       edit connection,
-      output_added.derive(Int(client)),
+      client.output_added(),
       () => Hub.has_for_client(client),
       () => Hub.next_for_client(client),
     )
