@@ -4,11 +4,11 @@ import tasks
 import server/config
 import ./backlog { Backlog }
 import ./call {
-  asks_the_same, is_as_requested, is_job_for, is_uncertain_if_lost, may_be_retried, quits,
+  asks_the_same, gives_up, is_as_requested, is_job_for, is_uncertain_if_lost, may_be_retried,
 }
 import ./client { ClientId, is_next_message }
 import ./ledger {
-  Ledger, answer_size, first_deadline_changed, has_progress, has_same_calls, has_same_workers,
+  Ledger, answer_size, timer_changed, has_progress, has_same_calls, has_same_workers,
   has_same_workers_but, is_told_ending, is_told_retrying, is_told_uncertain, uses_no_retries,
   uses_retries_for,
 }
@@ -36,8 +36,8 @@ pub shared port Hub = Broker {
   finish,
   has_for_worker,
   next_for_worker,
-  first_deadline,
-  expire,
+  next_deadline_or_grace_end,
+  end_overdue_calls_and_graces,
 }
 
 // The most that one client may have.
@@ -326,12 +326,12 @@ pub fn Broker.pass_progress(edit self, worker: WorkerId, take report: Report) {
 }
 
 pub fn Broker.finish(edit self, worker: WorkerId, job: CallId, take ending: Ending) {
-  // A safe call outlives a worker that quits it. Otherwise the call's client is told how the job
+  // A safe call outlives a worker that gives it up. Otherwise the call's client is told how the job
   // ended, unless that would leave it too much unread.
   claim if (old @ledger).calls.get(job) is some(call) and call.stage == :running(worker) {
     holder = (old @ledger).workers[worker]
     unread = (old @ledger).clients[call.client].outbox.bytes + answer_size(call, holder, old ending)
-    if call.is_safe and quits(holder, call, old ending) {
+    if call.is_safe and gives_up(holder, call, old ending) {
       has_same_calls(@ledger, old @ledger) and is_told_retrying(@ledger.clients[call.client], call)
     } else if @ledger.clients.get(call.client) is some(caller) {
       is_told_ending(caller, call, holder, old ending)
@@ -403,7 +403,7 @@ pub fn Broker.next_for_worker(edit self, id: WorkerId, now: MonotonicTime) -> To
   claim @ledger.dispatched
     == (old @ledger).dispatched + if result is some(:run(job)) { [job.job] } else { [] }
 
-  @expire(now)  // The timer may be late, and an overdue call mustn't start.
+  @end_overdue_calls_and_graces(now)  // The timer may be late, and an overdue call mustn't start.
   @check_is_registered(id)
   message = @ledger.next_for_worker(id, now)
   if message is none { @ledger.trim_worker(id) }  // Its connection may now be idle for long.
@@ -417,9 +417,11 @@ fn Broker.check_is_registered(self, id: WorkerId) {
   if not @ledger.workers.has(id) { panic("a worker's id is only used while it's registered") }
 }
 
-pub fn Broker.first_deadline(self) -> MonotonicTime? { @ledger.first_deadline() }
+pub fn Broker.next_deadline_or_grace_end(self) -> MonotonicTime? {
+  @ledger.next_deadline_or_grace_end()
+}
 
-pub fn Broker.expire(edit self, now: MonotonicTime) {
+pub fn Broker.end_overdue_calls_and_graces(edit self, now: MonotonicTime) {
   claim every _, call in @ledger.calls { now < call.deadline }
   claim every id, call in @ledger.calls {
     (old @ledger).calls.get(id) is some(was) and asks_the_same(call, was)
@@ -461,11 +463,11 @@ fn Broker.close(edit self, call: CallId, status: Status, take reason: Text? = no
 }
 
 // Answers each call that reaches its deadline, and ends each grace, until this task is canceled.
-pub fn expire_calls() {
+pub fn watch_deadlines_and_graces() {
   while not tasks.is_canceled() {
-    Hub.expire(Clock.monotonic())
-    first = Hub.first_deadline()
-    timeout = if first is some(deadline) { deadline - Clock.monotonic() } else { forever }
-    _ = first_deadline_changed.wait_until(timeout, () => Hub.first_deadline() != first)
+    Hub.end_overdue_calls_and_graces(Clock.monotonic())
+    next = Hub.next_deadline_or_grace_end()
+    timeout = if next is some(time) { time - Clock.monotonic() } else { forever }
+    _ = timer_changed.wait_until(timeout, () => Hub.next_deadline_or_grace_end() != next)
   }
 }

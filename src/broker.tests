@@ -190,16 +190,16 @@ test "a grace is watched until it ends or its worker leaves, and not after" {
   var broker = Broker.new()
   worker = broker.add_worker(offer(["add"]))
   for grace in [3s, 1s, 2s] { broker.retire(worker, start + grace) }
-  expect broker.first_deadline() == start + 1s
+  expect broker.next_deadline_or_grace_end() == start + 1s
 
   if each(true, false) {
     broker.remove_worker(worker)
   } else {
-    broker.expire(start + 1s)
+    broker.end_overdue_calls_and_graces(start + 1s)
     broker.retire(worker, start + 1s)
   }
 
-  expect broker.first_deadline() is none
+  expect broker.next_deadline_or_grace_end() is none
 }
 
 test "a call that's handed back outlives its client's lag, as a lost worker's does" {
@@ -351,10 +351,10 @@ test "the work for each call doesn't grow with the backlog, whichever workers it
     }
     :client_leaves => {
       broker.remove_client(client)
-      expect broker.first_deadline() is none
+      expect broker.next_deadline_or_grace_end() is none
     }
     :calls_expire => {
-      broker.expire(start + 1s)
+      broker.end_overdue_calls_and_graces(start + 1s)
       expect broker.answers(client).size == count
     }
   }

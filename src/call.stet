@@ -40,20 +40,23 @@ pub fn answer_if_lost(call: Call) -> (Status, Text?)? {
   if call.is_safe { none } else { (:uncertain, none) }
 }
 
-// Whether a retiring worker is giving up a job that its client still wants.
-pub fn is_given_up(call: Call, worker: Worker, ending: Ending) -> Bool {
-  ending is :reported(:canceled, _) and not worker.is_serving() and not call.is_canceled
-}
-
-pub const given_up_reason: Text = "its worker was retiring"
-
-// A worker that has asked to retire says `canceled`, though the call's client never did.
-pub spec fn quits(worker: Worker, call: Call, ending: Ending) -> Bool {
+// A worker gives up a job when it has asked to retire and says `canceled`, though the call's client
+// never did. A safe call that's given up is handed back, to wait for another worker. An unsafe one
+// is `canceled`, with `given_up_reason`.
+pub spec fn gives_up(worker: Worker, call: Call, ending: Ending) -> Bool {
   worker.phase != :serving
     and ending is :reported(status, _)
     and status == :canceled
     and not call.is_canceled
 }
+
+pub fn is_given_up(call: Call, worker: Worker, ending: Ending) -> Bool {
+  claim result == gives_up(worker, call, ending)
+
+  ending is :reported(:canceled, _) and not worker.is_serving() and not call.is_canceled
+}
+
+pub const given_up_reason: Text = "its worker was retiring"
 
 // The call is safe to repeat, is still wanted, and has a retry left.
 pub spec fn may_be_retried(call: Call) -> Bool {

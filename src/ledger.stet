@@ -6,8 +6,8 @@ import json { RawJson }
 import sorted { SortedMap }
 import tasks
 import ./call {
-  Call, answer_if_lost, asks_the_same, given_up_reason, is_as_requested, is_given_up, is_job_for,
-  is_recovered, is_uncertain_if_lost, may_be_retried, no_retries_reason, quits, worker_of,
+  Call, answer_if_lost, asks_the_same, given_up_reason, gives_up, is_as_requested, is_given_up,
+  is_job_for, is_recovered, is_uncertain_if_lost, may_be_retried, no_retries_reason, worker_of,
 }
 import ./client { Client, ClientId, is_next_message }
 import ./matching { Need, Offer, satisfies }
@@ -17,7 +17,8 @@ import ./protocol {
 }
 import ./worker { Phase, Worker, WorkerId, is_in_turn }
 
-pub const first_deadline_changed = tasks.Notify.new()
+// This is woken when the next deadline or end of a grace may have come sooner.
+pub const timer_changed = tasks.Notify.new()
 
 pub type Ledger {
   pub readonly clients: Map<ClientId, Client> = Map(),
@@ -197,7 +198,7 @@ pub fn Ledger.shorten_grace(edit self, id: WorkerId, end: MonotonicTime) {
   _ = @graces.remove((worker.grace_end, id))
   worker.set_grace_end(end)
   _ = @graces.put((end, id), ())
-  first_deadline_changed.wake_all()
+  timer_changed.wake_all()
 }
 
 // Asks each worker whose grace has just ended to stop its jobs. Their calls stay as they are.
@@ -387,7 +388,7 @@ pub fn Ledger.open(
 
   @clients[client].open_call(request.id, id, size)
   _ = @deadlines.put((deadline, id), ())
-  if @deadlines.first()?.key == (deadline, id) { first_deadline_changed.wake_all() }
+  if @deadlines.first()?.key == (deadline, id) { timer_changed.wake_all() }
   id
 }
 
@@ -399,8 +400,7 @@ pub fn Ledger.reject(edit self, client: ClientId, tag: Tag, reason: Str) {
   client.wake()
 }
 
-// The end of a grace counts as a deadline here.
-pub fn Ledger.first_deadline(self) -> MonotonicTime? {
+pub fn Ledger.next_deadline_or_grace_end(self) -> MonotonicTime? {
   of_call = @deadlines.first().map(entry => entry.key.0)
   of_grace = (@graces.first() else return of_call).key.0
   min(of_call else of_grace, of_grace)
@@ -538,7 +538,7 @@ pub fn Ledger.ask_to_stop(edit self, id: CallId) {
   @workers[worker_id].ask_to_stop(worker_id, id)
 }
 
-// Whether a worker's ending sends its job's call back to wait, in place of an answer.
+// Whether the worker is giving up a safe call, which then waits again and gets no answer yet.
 pub fn Ledger.is_handed_back(self, worker_id: WorkerId, id: CallId, ending: Ending) -> Bool {
   call = @calls.get(id) else return false
   call.stage == :running(worker_id)

@@ -98,9 +98,9 @@ spec fn is_answered(
 }
 
 // The client's latest message has just what the call's worker said, or else why that's not known.
-// If the worker quit, it says why.
+// If the worker gave the job up, it says why.
 pub spec fn is_told_ending(client: Client, call: Call, worker: Worker, ending: Ending) -> Bool {
-  why: Text? = if quits(worker, call, ending) { given_up_reason } else { none }
+  why: Text? = if gives_up(worker, call, ending) { given_up_reason } else { none }
   match ending {
     :reported(status, value) => is_answered(client, call, status, value, why)
     :spoiled(reason) => is_answered(client, call, :uncertain, none, reason)
@@ -131,7 +131,7 @@ spec fn keeps_uncertain_answers(ledger: Ledger, was: Ledger) -> Bool {
 
 // The bytes that the answer to a call counts for, until its client reads it.
 pub spec fn answer_size(call: Call, worker: Worker, ending: Ending) -> Int {
-  why = if quits(worker, call, ending) { given_up_reason.size } else { 0 }
+  why = if gives_up(worker, call, ending) { given_up_reason.size } else { 0 }
   128 + call.tag.size + why + match ending {
     :reported(_, value) => if value is some(it) { it.text().size } else { 0 }
     :spoiled(reason) => reason.size

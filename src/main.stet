@@ -26,7 +26,9 @@ fn main() {
       port => Console.line("listening on {address.line_with_port(port)}"),
       connection => session.handle_connection(edit connection),
       session.send_goodbye,
-      background: () => { _ = tasks.all(broker.expire_calls, turnstile.keep_turning) },
+      background: () => {
+        _ = tasks.all(broker.watch_deadlines_and_graces, turnstile.keep_turning)
+      },
     )
     if not has_listened { tasks.quit(1) }
   }

@@ -146,7 +146,7 @@ fn Model.end(edit self, call: PlainCall, status: Status, remark: Str = "") {
   if worker.jobs.has(call.number) { worker.ask_to_stop(call.number) }
 }
 
-fn Model.expire(edit self) {
+fn Model.end_overdue_calls_and_graces(edit self) {
   for call in @calls.filter(call => call.deadline <= @now).sorted_by(call => call.deadline) {
     @end(copy @call(call.number), :expired)
     @settle()
@@ -407,8 +407,8 @@ fn Pair.take_step(edit self, step: Step) {
 
 fn Pair.compare(edit self) {
   @model.settle()
-  @real.expire(@now())
-  @model.expire()
+  @real.end_overdue_calls_and_graces(@now())
+  @model.end_overdue_calls_and_graces()
   expect @read(@ann) == replace(edit @model.told_ann, [])
   expect @read(@bob) == replace(edit @model.told_bob, [])
 }
@@ -426,7 +426,7 @@ fn agree(steps: [Step]) {
   // Once every deadline has passed, every call has had its answer.
   pair.model.now += 20
   pair.compare()
-  expect pair.model.calls.is_empty() and pair.real.first_deadline() is none
+  expect pair.model.calls.is_empty() and pair.real.next_deadline_or_grace_end() is none
 }
 
 test "the broker agrees with the model" (steps: List<Step>) { agree(steps) }
