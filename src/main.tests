@@ -20,18 +20,32 @@ fn send(connection: Str, line: Str) -> List<Text> { exchange(connection, "{line}
 
 fn receive(connection: Str) -> List<Text> { exchange(connection, "") }
 
+const ping: Text = `{"type":"ping"}`
+const pong: Text = `{"type":"pong"}`
+const retiring: Text = `{"type":"retiring"}`
+const retired: Text = `{"type":"retired"}`
+
+// A simulated socket holds 64 KB, so the rest of a line with this in it waits until it's read.
+const more_than_a_socket_holds: Text = "x".repeat(200_000)
+
 // Writes a message with single quotes, which are easier to read in a test.
 fn message(type_name: Str, fields: Str) -> Text {
   "\{'type':'{type_name}',{fields}}".replace("'", `"`)
 }
 
-fn register(worker: Str, fields: Str = "'functions':['add'],'slots':1") {
-  expect send(worker, message("register", fields)) == [`{"type":"registered"}`]
-}
-
 fn call(tag: Str, fields: Str = "", timeout_ms: Int = 60_000) -> Text {
   message("call", "'id':'{tag}','function':'add','timeout_ms':{timeout_ms}{fields}")
 }
+
+fn safe_call(tag: Str, max_retries: Int) -> Text {
+  call(tag, ",'safe':true,'max_retries':{max_retries}")
+}
+
+fn cancel_call(tag: Str) -> Text { message("cancel", "'id':'{tag}'") }
+
+fn cancel_of(job: Int) -> Text { message("cancel", "'job':{job}") }
+
+fn retrying(tag: Str) -> Text { message("retrying", "'id':'{tag}'") }
 
 fn answer(tag: Str, status: Str, attempts: Int, fields: Str = "") -> Text {
   message("answer", "'id':'{tag}','status':'{status}','attempts':{attempts}{fields}")
@@ -39,6 +53,10 @@ fn answer(tag: Str, status: Str, attempts: Int, fields: Str = "") -> Text {
 
 fn abandoned(tag: Str, status: Str, attempts: Int) -> Text {
   answer(tag, status, attempts, ",'reason':'the connection is ending'")
+}
+
+fn out_of_retries(tag: Str, attempts: Int) -> Text {
+  answer(tag, "uncertain", attempts, ",'reason':'its worker was lost, and it had no retries left'")
 }
 
 fn goodbye(reason: Str) -> List<Text> { [message("error", "'reason':'{reason}'"), "closed"] }
@@ -52,12 +70,59 @@ fn only_job(lines: [Text]) -> Int {
   json.parse(line).at("job").int()
 }
 
+fn job_numbers(lines: [Text]) -> List<Int> { lines.map(line => only_job([line])) }
+
+// Whether the lines are just one job, with this text as its `args`.
+fn is_job_with_args(args: Str, lines: [Text]) -> Bool {
+  lines is [line] and json.parse(line).at("args").as_text() == args
+}
+
+// Expects the lines to be just this call's answer for a spoiled report, and returns its reason.
+fn spoiled_reason(tag: Str, lines: [Text]) -> Text {
+  reason = json.parse(lines.first() else panic("no answer")).at("reason").text()
+  expect lines
+    == [answer(tag, "uncertain", 1).trim_suffix("}") + `,"reason":` + json.quote(reason) + "}"]
+  reason
+}
+
+fn register(worker: Str, fields: Str = "'functions':['add'],'slots':1") {
+  expect send(worker, message("register", fields)) == [`{"type":"registered"}`]
+}
+
+// Registers a worker with one slot, and returns the job that it's sent at once.
+fn register_for_job(worker: Str, attempt: Int, fields: Str = "") -> Int {
+  lines = send(worker, message("register", "'functions':['add'],'slots':1{fields}"))
+  job = only_job(lines[1..])
+  expect json.parse(lines[1]).at("attempt").int() == attempt
+  job
+}
+
+fn retire(worker: Str) -> List<Text> { send(worker, `{"type":"retire"}`) }
+
+fn retire_within(worker: Str, grace_ms: Int) -> List<Text> {
+  send(worker, message("retire", "'grace_ms':{grace_ms}"))
+}
+
+// Either the worker has a third slot, or a third call waits, whose id and `args` are both "c".
+type BesideTwoJobs = spare_slot | waiting_call
+
+// Has worker "w" hold two calls from "client": a, which is safe, and b, which isn't. Returns their
+// jobs.
+fn hold_two_jobs(beside: BesideTwoJobs, timeout_of_a: Int = 60_000) -> (Int, Int) {
+  register("w", "'functions':['add'],'slots':{if beside is :spare_slot { 3 } else { 2 }}")
+  var calls: List<Text> = [call("a", ",'safe':true", timeout_of_a), call("b")]
+  if beside is :waiting_call { calls.push(call("c", ",'args':'c'")) }
+  expect write_bytes("client", calls.join("\n") + "\n", 10ms).bytes().is_empty()
+  [a, b] = job_numbers(receive("w")) else panic("expected two jobs")
+  (a, b)
+}
+
 test "a worker that pings stays, and a silent one is dropped" with scenarios {
   with_broker(() => {
     register("w", `"functions":["add"],"slots":1,"max_silence_ms":2000`)
     for _ in 0..3 {
       wait(1500ms)
-      expect send("w", `{"type":"ping"}`) == [`{"type":"pong"}`]
+      expect send("w", ping) == [pong]
     }
 
     wait(2s)
@@ -99,22 +164,25 @@ test "a call goes to a worker, and its result or failure comes back" with scenar
     register("w")
 
     // Spaces aren't passed on, which matters because some readers would end a line at a \r.
-    expect send("c", call("a", ",'args':[1,\r 2.50]")) == []
+    expect send("client", call("a", ",'args':[1,\r 2.50]")) == []
     expect receive("w")
       == [message("run", "'job':3,'function':'add','args':[1,2.50],'timeout_ms':60000,'attempt':1")]
     expect send("w", message("done", "'job':3,'value':3.50")) == []
-    expect receive("c") == [answer("a", "done", 1, ",'value':3.50")]
+    expect receive("client") == [answer("a", "done", 1, ",'value':3.50")]
 
-    expect send("c", call("a")) == []
+    expect send("client", call("a")) == []
     expect send("w", message("failed", "'job':{receive_job("w")},'value':null")) == []
-    expect receive("c") == [answer("a", "failed", 1, ",'value':null")]
+    expect receive("client") == [answer("a", "failed", 1, ",'value':null")]
   })
 }
 
 test "a call waits for a worker that meets its conditions" with scenarios {
   with_broker(() => {
     register("us", "'functions':['add'],'labels':\{'region':'us'},'slots':1")
-    _ = send("c", call("a", ",'conditions':[\{'test':'one_of','label':'region','values':['eu']}]"))
+    _ = send(
+      "client",
+      call("a", ",'conditions':[\{'test':'one_of','label':'region','values':['eu']}]"),
+    )
     expect receive("us") == []
 
     lines =
@@ -126,7 +194,10 @@ test "a call waits for a worker that meets its conditions" with scenarios {
 test "clients that call at once share a slot, and each gets its own answer" with scenarios {
   with_broker(() => {
     register("w")
-    _ = simulate(only: [], () => tasks.map_index(3, i => send("c{i}", call("a", ",'args':{i}"))))
+    _ = simulate(
+      only: [],
+      () => tasks.map_index(3, i => send("client {i}", call("a", ",'args':{i}"))),
+    )
     var lines = receive("w")
     for _ in 0..3 {
       job = only_job(lines)
@@ -135,7 +206,7 @@ test "clients that call at once share a slot, and each gets its own answer" with
     }
 
     for i in 0..3 {
-      expect receive("c{i}") == [answer("a", "done", 1, ",'value':{i}")]
+      expect receive("client {i}") == [answer("a", "done", 1, ",'value':{i}")]
     }
   })
 }
@@ -143,11 +214,11 @@ test "clients that call at once share a slot, and each gets its own answer" with
 test "a call is uncertain if its worker vanishes, and no other worker gets it" with scenarios {
   with_broker(() => {
     register("lost")
-    _ = send("c", call("a"))
+    _ = send("client", call("a"))
     _ = receive_job("lost")
     register("spare")
     close("lost")
-    expect receive("c") == [answer("a", "uncertain", 1)]
+    expect receive("client") == [answer("a", "uncertain", 1)]
     expect receive("spare") == []
   })
 }
@@ -155,8 +226,8 @@ test "a call is uncertain if its worker vanishes, and no other worker gets it" w
 test "using an open call's id closes the connection, with one answer for that id" with scenarios {
   with_broker(() => {
     for second in [call("a"), call("a", timeout_ms: -1)] {
-      expect send("c", call("a")) == []
-      expect send("c", second)
+      expect send("client", call("a")) == []
+      expect send("client", second)
         == [abandoned("a", "rejected", 0)] + goodbye("a call with that id is still open")
     }
   })
@@ -164,38 +235,38 @@ test "using an open call's id closes the connection, with one answer for that id
 
 test "each call expires at its own deadline, however near or far that is" with scenarios {
   with_broker(() => {
-    expect send("c", call("never", timeout_ms: Int.max_value())) == []
-    expect send("c", call("later", timeout_ms: 120_000)) == []
-    expect send("c", call("soon", timeout_ms: 1000)) == []
-    expect send("c", call("now", timeout_ms: 0)) == [answer("now", "expired", 0)]
+    expect send("client", call("never", timeout_ms: Int.max_value())) == []
+    expect send("client", call("later", timeout_ms: 120_000)) == []
+    expect send("client", call("soon", timeout_ms: 1000)) == []
+    expect send("client", call("now", timeout_ms: 0)) == [answer("now", "expired", 0)]
     wait(500ms)
-    expect receive("c") == []
+    expect receive("client") == []
     wait(300ms)
-    expect receive("c") == [answer("soon", "expired", 0)]
+    expect receive("client") == [answer("soon", "expired", 0)]
     wait(2m)
-    expect receive("c") == [answer("later", "expired", 0)]
+    expect receive("client") == [answer("later", "expired", 0)]
   })
 }
 
 test "a job that expires is told to stop, and holds its slot until it does" with scenarios {
   with_broker(() => {
     register("w")
-    _ = send("c", call("slow", timeout_ms: 1000))
-    _ = send("c", call("next"))
+    _ = send("client", call("slow", timeout_ms: 1000))
+    _ = send("client", call("next"))
     job = receive_job("w")
     wait(1s)
-    expect receive("c") == [answer("slow", "expired", 1)]
-    expect receive("w") == [message("cancel", "'job':{job}")]
+    expect receive("client") == [answer("slow", "expired", 1)]
+    expect receive("w") == [cancel_of(job)]
 
     expect only_job(send("w", message("done", "'job':{job}"))) != job
-    expect receive("c") == []
+    expect receive("client") == []
   })
 }
 
 test "progress arrives in order, and only from the job's worker while it runs" with scenarios {
   with_broker(() => {
     register("w")
-    _ = send("c", call("a"))
+    _ = send("client", call("a"))
     job = receive_job("w")
     register("stranger")
     expect send("stranger", message("progress", "'job':{job},'value':0")) == []
@@ -205,7 +276,7 @@ test "progress arrives in order, and only from the job's worker while it runs" w
 
     _ = send("w", message("done", "'job':{job}"))
     expect send("w", message("progress", "'job':{job},'value':3")) == []
-    expect receive("c") == [
+    expect receive("client") == [
       message("progress", "'id':'a','value':1"),
       message("progress", "'id':'a','value':2"),
       answer("a", "done", 1),
@@ -215,11 +286,11 @@ test "progress arrives in order, and only from the job's worker while it runs" w
 
 test "a waiting call is canceled at once, and only by its own client" with scenarios {
   with_broker(() => {
-    _ = send("c", call("a"))
-    expect send("stranger", message("cancel", "'id':'a'")) == []
-    expect receive("c") == []
-    expect send("c", message("cancel", "'id':'a'")) == [answer("a", "canceled", 0)]
-    expect send("c", message("cancel", "'id':'a'")) == []
+    _ = send("client", call("a"))
+    expect send("stranger", cancel_call("a")) == []
+    expect receive("client") == []
+    expect send("client", cancel_call("a")) == [answer("a", "canceled", 0)]
+    expect send("client", cancel_call("a")) == []
     register("w")
   })
 }
@@ -228,12 +299,12 @@ test "a running call's worker hears of a cancel once, and decides the answer" wi
   with_broker(() => {
     register("w")
     for status in ["canceled", "done"] {
-      _ = send("c", call("a"))
+      _ = send("client", call("a"))
       job = receive_job("w")
-      for _ in 0..2 { expect send("c", message("cancel", "'id':'a'")) == [] }
-      expect receive("w") == [message("cancel", "'job':{job}")]
+      for _ in 0..2 { expect send("client", cancel_call("a")) == [] }
+      expect receive("w") == [cancel_of(job)]
       _ = send("w", message(status, "'job':{job}"))
-      expect receive("c") == [answer("a", status, 1)]
+      expect receive("client") == [answer("a", status, 1)]
     }
   })
 }
@@ -241,36 +312,36 @@ test "a running call's worker hears of a cancel once, and decides the answer" wi
 test "a client that leaves has its jobs canceled" with scenarios {
   with_broker(() => {
     register("w")
-    _ = send("c", call("a"))
+    _ = send("client", call("a"))
     job = receive_job("w")
-    close("c")
-    expect receive("w") == [message("cancel", "'job':{job}")]
+    close("client")
+    expect receive("w") == [cancel_of(job)]
   })
 }
 
 test "a safe call moves on from a worker that vanishes or falls silent" with scenarios {
   with_broker(() => {
     register("lost")
-    _ = send("c", call("a", ",'safe':true"))
+    _ = send("client", call("a", ",'safe':true"))
     job = receive_job("lost")
     register("silent", "'functions':['add'],'slots':1,'max_silence_ms':2000")
     close("lost")
-    expect receive("c") == [message("retrying", "'id':'a'")]
+    expect receive("client") == [retrying("a")]
     expect receive_job("silent") == job
 
     register("good")
     wait(2s)
-    expect receive("c") == [message("retrying", "'id':'a'")]
+    expect receive("client") == [retrying("a")]
     expect json.parse(receive("good")[0]).at("attempt").int() == 3
     _ = send("good", message("done", "'job':{job}"))
-    expect receive("c") == [answer("a", "done", 3)]
+    expect receive("client") == [answer("a", "done", 3)]
   })
 }
 
 test "a retried job keeps its arguments, and has only the time that's left" with scenarios {
   with_broker(() => {
     register("lost")
-    _ = send("c", call("a", ",'safe':true,'args':[7]", timeout_ms: 10_000))
+    _ = send("client", call("a", ",'safe':true,'args':[7]", timeout_ms: 10_000))
     job = receive_job("lost")
     register("spare")
     wait(3s)
@@ -282,21 +353,21 @@ test "a retried job keeps its arguments, and has only the time that's left" with
       == message("run", "'job':{job},'function':'add','args':[7],'timeout_ms':{left},'attempt':2")
 
     wait(Duration.from_ms(left - 400))
-    expect receive("c") == [message("retrying", "'id':'a'")]
+    expect receive("client") == [retrying("a")]
     wait(400ms)
-    expect receive("c") == [answer("a", "expired", 2)]
+    expect receive("client") == [answer("a", "expired", 2)]
   })
 }
 
 test "a call that was canceled isn't retried, and is uncertain unless it's safe" with scenarios {
   with_broker(() => {
     register("lost", "'functions':['add'],'slots':2")
-    _ = send("c", call("safe", ",'safe':true"))
-    _ = send("c", call("unsafe"))
-    for tag in ["safe", "unsafe"] { _ = send("c", message("cancel", "'id':'{tag}'")) }
+    _ = send("client", call("safe", ",'safe':true"))
+    _ = send("client", call("unsafe"))
+    for tag in ["safe", "unsafe"] { _ = send("client", cancel_call(tag)) }
     register("spare")
     close("lost")
-    expect receive("c") == [answer("safe", "canceled", 1), answer("unsafe", "uncertain", 1)]
+    expect receive("client") == [answer("safe", "canceled", 1), answer("unsafe", "uncertain", 1)]
     expect receive("spare") == []
   })
 }
@@ -304,52 +375,52 @@ test "a call that was canceled isn't retried, and is uncertain unless it's safe"
 test "a canceled unsafe call is uncertain if its worker leaves without ending it" with scenarios {
   with_broker(() => {
     register("w")
-    _ = send("c", call("a"))
+    _ = send("client", call("a"))
     job = receive_job("w")
-    expect send("c", message("cancel", "'id':'a'")) == []
-    expect receive("w") == [message("cancel", "'job':{job}")]
+    expect send("client", cancel_call("a")) == []
+    expect receive("w") == [cancel_of(job)]
     close("w")
-    expect receive("c") == [answer("a", "uncertain", 1)]
+    expect receive("client") == [answer("a", "uncertain", 1)]
   })
 }
 
 test "a client that reads everything gets each answer, and stays connected" with scenarios {
   with_broker(() => {
     register("w", "'functions':['add'],'slots':2")
-    for tag in ["a", "b"] { expect send("c", call(tag)) == [] }
+    for tag in ["a", "b"] { expect send("client", call(tag)) == [] }
     [a, b] = job_numbers(receive("w")) else panic("expected two jobs")
     expect send("w", message("done", "'job':{a},'value':1")) == []
-    expect receive("c") == [answer("a", "done", 1, ",'value':1")]
+    expect receive("client") == [answer("a", "done", 1, ",'value':1")]
     expect send("w", message("failed", "'job':{b},'value':2")) == []
-    expect receive("c") == [answer("b", "failed", 1, ",'value':2")]
-    expect send("c", `{"type":"ping"}`) == [`{"type":"pong"}`]
+    expect receive("client") == [answer("b", "failed", 1, ",'value':2")]
+    expect send("client", ping) == [pong]
   })
 }
 
 test "a worker's last answer counts, though its connection ends straight after" with scenarios {
   with_broker(() => {
     register("w")
-    _ = send("c", call("a"))
+    _ = send("client", call("a"))
     _ = send("w", message("done", "'job':{receive_job("w")}") + "\ngoodbye")
-    expect receive("c") == [answer("a", "done", 1)]
+    expect receive("client") == [answer("a", "done", 1)]
   })
 }
 
 test "a malformed call is rejected, and its client's other calls carry on" with scenarios {
   with_broker(() => {
-    _ = send("c", call("good"))
+    _ = send("client", call("good"))
     for (line, reason) in [
       (call("bad", timeout_ms: -1), "timeout_ms"),
       (call("bad", ",'conditons':[]"), "conditons"),
       (call("bad", ",'safe':'yes'"), "safe"),
       (message("call", "'id':'bad','function':'add'"), "timeout_ms"),
     ] {
-      [reply] = send("c", line) else panic("{line} didn't get one reply")
+      [reply] = send("client", line) else panic("{line} didn't get one reply")
       expect reply.starts_with(answer("bad", "rejected", 0).trim_suffix("}"))
       expect json.parse(reply).at("reason").text().contains(reason)
     }
 
-    expect send("c", message("cancel", "'id':'good'")) == [answer("good", "canceled", 0)]
+    expect send("client", cancel_call("good")) == [answer("good", "canceled", 0)]
   })
 }
 
@@ -357,26 +428,26 @@ test "a client that doesn't read holds up nobody else" with scenarios {
   with_broker(() => {
     register("w")
     _ = send("slow", call("a"))
-    _ = send("w", message("done", "'job':{receive_job("w")},'value':'{"x".repeat(200_000)}'"))
+    _ = send("w", message("done", "'job':{receive_job("w")},'value':'{more_than_a_socket_holds}'"))
     _ = send("quick", call("b"))
     _ = send("w", message("done", "'job':{receive_job("w")}"))
     expect receive("quick") == [answer("b", "done", 1)]
-    expect receive("slow") == [answer("a", "done", 1, ",'value':'{"x".repeat(200_000)}'")]
+    expect receive("slow") == [answer("a", "done", 1, ",'value':'{more_than_a_socket_holds}'")]
   })
 }
 
 test "a shutdown answers every open call, and says which may have run" with scenarios {
   with_broker(() => {
     register("w")
-    _ = send("c", call("running"))
-    _ = send("c", call("waiting"))
+    _ = send("client", call("running"))
+    _ = send("client", call("waiting"))
     since = checkpoint()
     simulate(only: [], send_sigterm)
     expect since.exit_codes() == [0]
     expect checkpoint().at - since.at < 3000
 
     // The first answer has no reason if the worker's connection was the first to end.
-    lines = receive("c")
+    lines = receive("client")
     expect [answer("running", "uncertain", 1), abandoned("running", "uncertain", 1)].has(lines[0])
     expect lines[1..]
       == [abandoned("waiting", "rejected", 0)] + goodbye("the broker is shutting down")
@@ -387,17 +458,20 @@ test "a shutdown waits for a client to read answers that don't fit in its socket
   with_broker(() => {
     register("w")
     tags = List.filled_by(500, n => "{n}".pad_start(200))
-    _ = send("c", (["big"] + tags).map(tag => call(tag)).join("\n"))
+    _ = send("client", (["big"] + tags).map(tag => call(tag)).join("\n"))
 
     // The shutdown comes either partway through a write, or with nothing to write yet.
     is_writing = each(true, false)
     if is_writing {
-      _ = send("w", message("done", "'job':{receive_job("w")},'value':'{"x".repeat(200_000)}'"))
+      _ = send(
+        "w",
+        message("done", "'job':{receive_job("w")},'value':'{more_than_a_socket_holds}'"),
+      )
     }
 
     (_, lines) = tasks.all(send_sigterm, () => {
       _ = tasks.sleep(500ms)
-      receive("c")
+      receive("client")
     })
 
     expect lines[..501].map(line => json.parse(line).at("id").text()) == ["big"] + tags
@@ -408,26 +482,27 @@ test "a shutdown waits for a client to read answers that don't fit in its socket
 test "a client gets its answers, whichever way the broker ends its connection" with scenarios {
   with_broker(() => {
     register("w", "'functions':['add'],'slots':1,'max_silence_ms':600000")
-    _ = send("c", call("running", timeout_ms: 600_000))
-    _ = send("c", call("waiting", timeout_ms: 600_000))
+    _ = send("client", call("running", timeout_ms: 600_000))
+    _ = send("client", call("waiting", timeout_ms: 600_000))
     job = receive_job("w")
 
     (lines, reason) = match each(Misstep.all) {
-      :long_line => (send("c", " ".repeat((1 << 20) + 1)), "a line is longer than 1048576 bytes")
-      :bad_line => (send("c", `{"type":"cancel"}`), `\"id\": is needed`)
+      :long_line =>
+        (send("client", " ".repeat((1 << 20) + 1)), "a line is longer than 1048576 bytes")
+      :bad_line => (send("client", `{"type":"cancel"}`), `\"id\": is needed`)
       :stall => {
-        expect exchange("c", `{"type":`) == []
+        expect exchange("client", `{"type":`) == []
         wait(59s)
-        expect receive("c") == []
+        expect receive("client") == []
         wait(1s)
-        (receive("c"), "the connection was silent for too long")
+        (receive("client"), "the connection was silent for too long")
       }
     }
 
     expect lines
       == [abandoned("running", "uncertain", 1), abandoned("waiting", "rejected", 0)]
         + goodbye(reason)
-    expect receive("w") == [message("cancel", "'job':{job}")]
+    expect receive("w") == [cancel_of(job)]
   })
 }
 
@@ -436,11 +511,11 @@ type Misstep = long_line | bad_line | stall
 test "a call that's waiting to be retried is uncertain when its connection ends" with scenarios {
   with_broker(() => {
     register("lost")
-    _ = send("c", call("a", ",'safe':true"))
+    _ = send("client", call("a", ",'safe':true"))
     _ = receive_job("lost")
     close("lost")
-    expect receive("c") == [message("retrying", "'id':'a'")]
-    expect send("c", call("a"))
+    expect receive("client") == [retrying("a")]
+    expect send("client", call("a"))
       == [abandoned("a", "uncertain", 1)] + goodbye("a call with that id is still open")
   })
 }
@@ -449,12 +524,12 @@ test "a worker that stalls partway through a line is lost after its own silence"
   with_broker(() => {
     max_silence = each(2s, 90s)
     register("w", "'functions':['add'],'slots':1,'max_silence_ms':{max_silence.ms()}")
-    _ = send("c", call("a", timeout_ms: 600_000))
+    _ = send("client", call("a", timeout_ms: 600_000))
     expect exchange("w", `{"type":"done","job":` + "{receive_job("w")}") == []
     wait(max_silence - 500ms)
-    expect receive("c") == []
+    expect receive("client") == []
     wait(500ms)
-    expect receive("c") == [answer("a", "uncertain", 1)]
+    expect receive("client") == [answer("a", "uncertain", 1)]
     expect receive("w") == goodbye("the connection was silent for too long")
   })
 }
@@ -465,15 +540,15 @@ test "a worker that stops reading is lost after its own silence" with scenarios 
     register("w", "'functions':['add'],'slots':2,'max_silence_ms':{max_silence.ms()}")
 
     // The first job doesn't fit in the socket, so the second never leaves the broker.
-    _ = send("c", call("big", ",'args':'{"x".repeat(200_000)}'", timeout_ms: 600_000))
-    _ = send("c", call("behind", timeout_ms: 600_000))
+    _ = send("client", call("big", ",'args':'{more_than_a_socket_holds}'", timeout_ms: 600_000))
+    _ = send("client", call("behind", timeout_ms: 600_000))
     register("spare", "'functions':['add'],'slots':1,'max_silence_ms':600000")
     wait(max_silence - 800ms)
-    expect receive("c") == []
+    expect receive("client") == []
     wait(1s)
-    expect receive("c") == [answer("big", "uncertain", 1)]
+    expect receive("client") == [answer("big", "uncertain", 1)]
     _ = send("spare", message("done", "'job':{receive_job("spare")}"))
-    expect receive("c") == [answer("behind", "done", 1)]
+    expect receive("client") == [answer("behind", "done", 1)]
   })
 }
 
@@ -481,13 +556,13 @@ test "a silent worker is lost after 30 s by default, however many jobs it's sent
   with_broker(() => {
     register("w", "'functions':['add'],'slots':9")
     for tag in ["a", "b", "c"] {
-      expect send("c", call(tag)) == []
+      expect send("client", call(tag)) == []
       wait(9700ms)
     }
 
-    expect receive("c") == []
+    expect receive("client") == []
     wait(1s)
-    expect receive("c") == ["a", "b", "c"].map(tag => answer(tag, "uncertain", 1))
+    expect receive("client") == ["a", "b", "c"].map(tag => answer(tag, "uncertain", 1))
   })
 }
 
@@ -506,11 +581,11 @@ test "a worker is lost just when its silence ends, whatever came before and what
       wait(100ms * tenths)
       if happening is :pings | :sends_a_blank { heard_at = checkpoint().at }
       _ = match happening {
-        :pings => send("w", `{"type":"ping"}`)
+        :pings => send("w", ping)
         :sends_a_blank => exchange("w", " ")
         :reads => receive("w")
-        :gets_small_call => send("c", call("{n}"))
-        :gets_large_call => send("c", call("{n}", ",'args':'{"x".repeat(200_000)}'"))
+        :gets_small_call => send("client", call("{n}"))
+        :gets_large_call => send("client", call("{n}", ",'args':'{more_than_a_socket_holds}'"))
         :nothing => []
       }
     }
@@ -525,26 +600,26 @@ test "a worker is lost just when its silence ends, whatever came before and what
 test "a client may be silent between lines, but has 60 s to begin its first" with scenarios {
   with_broker(() => {
     expect receive("mute") == []
-    expect send("c", `{"type":"ping"}`) == [`{"type":"pong"}`]
+    expect send("client", ping) == [pong]
     wait(59s)
     expect receive("mute") == []
     wait(1s)
     expect receive("mute") == goodbye("the connection was silent for too long")
     wait(1h)
-    expect send("c", `{"type":"ping"}`) == [`{"type":"pong"}`]
+    expect send("client", ping) == [pong]
   })
 }
 
 test "a client that reads nothing for 60 s is dropped, and its jobs are canceled" with scenarios {
   with_broker(() => {
     register("w", "'functions':['add'],'slots':1,'max_silence_ms':600000")
-    _ = send("c", call("a", timeout_ms: 600_000))
+    _ = send("client", call("a", timeout_ms: 600_000))
     job = receive_job("w")
-    _ = send("w", message("progress", "'job':{job},'value':'{"x".repeat(200_000)}'"))
+    _ = send("w", message("progress", "'job':{job},'value':'{more_than_a_socket_holds}'"))
     wait(59s)
     expect receive("w") == []
     wait(2s)
-    expect receive("w") == [message("cancel", "'job':{job}")]
+    expect receive("w") == [cancel_of(job)]
   })
 }
 
@@ -554,8 +629,8 @@ test "a burst of lines gets the replies that its lines get one at a time" (erran
     with scenarios {
   lines = errands.map(errand => match errand {
     :malformed_call => call("a", timeout_ms: -1)
-    :canceled_call => call("b") + "\n" + message("cancel", "'id':'b'")
-    :ping => Text(`{"type":"ping"}`)
+    :canceled_call => call("b") + "\n" + cancel_call("b")
+    :ping => ping
   })
 
   with_broker(() => {
@@ -567,49 +642,21 @@ test "a burst of lines gets the replies that its lines get one at a time" (erran
 
 test "a call whose id isn't valid text isn't answered under another id" with scenarios {
   with_broker(() => {
-    expect send("c", call(`a\ud83d`)) == goodbye(`\"id\": has half of a surrogate pair`)
+    expect send("client", call(`a\ud83d`)) == goodbye(`\"id\": has half of a surrogate pair`)
   })
 }
 
 test "a worker may begin with a byte-order mark, as a client may" with scenarios {
   with_broker(() => {
-    expect send("c", "\u{feff}" + `{"type":"ping"}`) == [`{"type":"pong"}`]
+    expect send("client", "\u{feff}" + ping) == [pong]
     expect send("w", "\u{feff}" + message("register", "'functions':['add'],'slots':1"))
       == [`{"type":"registered"}`]
   })
 }
 
-fn job_numbers(lines: [Text]) -> List<Int> { lines.map(line => only_job([line])) }
-
-// Worker w has the safe call a and the unsafe call b, whose jobs this returns. Call c is waiting.
-fn fill_two_slots(timeout_of_a: Int = 60_000) -> (Int, Int) {
-  register("w", "'functions':['add'],'slots':2")
-  calls = [call("a", ",'safe':true", timeout_of_a), call("b"), call("c", ",'args':'c'")]
-  expect write_bytes("c", calls.join("\n") + "\n", 10ms).bytes().is_empty()
-  [a, b] = job_numbers(receive("w")) else panic("expected two jobs")
-  (a, b)
-}
-
-fn is_job_for_c(lines: [Text]) -> Bool {
-  lines is [line] and json.parse(line).at("args").as_text() == "c"
-}
-
-// Expects call a, and no other, to have been answered for a spoiled report. Returns the reason.
-fn receive_spoiled_answer() -> Text {
-  lines = receive("c")
-  reason = json.parse(lines.first() else panic("no answer")).at("reason").text()
-  expect lines
-    == [answer("a", "uncertain", 1).trim_suffix("}") + `,"reason":` + json.quote(reason) + "}"]
-  reason
-}
-
-fn expect_worker_was_lost() {
-  expect receive("c") == [message("retrying", "'id':'a'"), answer("b", "uncertain", 1)]
-}
-
 test "a spoiled ending costs only its own job" with scenarios {
   with_broker(() => {
-    (a, b) = fill_two_slots()
+    (a, b) = hold_two_jobs(:waiting_call)
     (line, fault) = match each(0..4) {
       0 => (concat([`{"type": "done", "job": `, "{a}", `, "value": NaN}`]), "JSON")
       1 => (concat([`{"job":`, "{a}", `,"type":"failed","value":{"x":1,"x":2}}`]), "duplicate")
@@ -617,35 +664,35 @@ test "a spoiled ending costs only its own job" with scenarios {
       else => (concat([`{"type":"done","job":`, "{a}", `,"value":"`, [0xff], `"}`]), "UTF-8")
     }
 
-    expect is_job_for_c(exchange("w", concat([line, "\n"])))
-    expect receive_spoiled_answer().contains(fault)
+    expect is_job_with_args("c", exchange("w", concat([line, "\n"])))
+    expect spoiled_reason("a", receive("client")).contains(fault)
     expect send("w", message("done", "'job':{b},'value':5")) == []
-    expect receive("c") == [answer("b", "done", 1, ",'value':5")]
+    expect receive("client") == [answer("b", "done", 1, ",'value':5")]
   })
 }
 
-type Sequel = newline | leaves | stalls
+type AfterLongLine = newline | leaves | stalls
 
 test "a report that's too long only takes effect at its newline" with scenarios {
   with_broker(() => {
-    (a, b) = fill_two_slots()
+    (a, b) = hold_two_jobs(:waiting_call)
     start = message("done", "'job':{a},'value':").trim_suffix("}")
     expect exchange("w", start + " ".repeat(3 << 20) + message("done", "'job':{b}")) == []
-    expect receive("c") == []
-    match each(Sequel.all) {
+    expect receive("client") == []
+    match each(AfterLongLine.all) {
       :newline => {
-        expect is_job_for_c(send("w", ""))
-        expect receive_spoiled_answer().contains("1048576 bytes")
+        expect is_job_with_args("c", send("w", ""))
+        expect spoiled_reason("a", receive("client")).contains("1048576 bytes")
       }
       :leaves => {
         close("w")
-        expect_worker_was_lost()
+        expect receive("client") == [retrying("a"), answer("b", "uncertain", 1)]
       }
       :stalls => {
         wait(29s)
-        expect receive("c") == []
+        expect receive("client") == []
         wait(1s)
-        expect_worker_was_lost()
+        expect receive("client") == [retrying("a"), answer("b", "uncertain", 1)]
       }
     }
   })
@@ -653,7 +700,7 @@ test "a report that's too long only takes effect at its newline" with scenarios 
 
 test "spoiled progress is dropped, as is a spoiled report on a job that isn't held" with scenarios {
   with_broker(() => {
-    (a, b) = fill_two_slots()
+    (a, b) = hold_two_jobs(:waiting_call)
     expect send("w", message("progress", "'job':{a},'value':Infinity")) == []
     for job in [b + 1, 999] {
       expect send("w", message("done", "'job':{job},'value':NaN")) == []
@@ -661,35 +708,35 @@ test "spoiled progress is dropped, as is a spoiled report on a job that isn't he
 
     register("stranger", "'functions':['sub'],'slots':1")
     expect send("stranger", message("done", "'job':{a},'value':NaN")) == []
-    expect receive("c") == []
-    expect send("w", `{"type":"ping"}`) == [`{"type":"pong"}`]
+    expect receive("client") == []
+    expect send("w", ping) == [pong]
 
-    expect is_job_for_c(send("w", message("done", "'job':{a},'value':1")))
-    expect receive("c") == [answer("a", "done", 1, ",'value':1")]
+    expect is_job_with_args("c", send("w", message("done", "'job':{a},'value':1")))
+    expect receive("client") == [answer("a", "done", 1, ",'value':1")]
   })
 }
 
 test "a spoiled ending frees the slot of a call that has expired" with scenarios {
   with_broker(() => {
-    (a, _) = fill_two_slots(timeout_of_a: 200)
+    (a, _) = hold_two_jobs(:waiting_call, timeout_of_a: 200)
     wait(200ms)
-    expect receive("c") == [answer("a", "expired", 1)]
-    expect receive("w") == [message("cancel", "'job':{a}")]
-    expect is_job_for_c(send("w", message("done", "'job':{a},'value':NaN")))
-    expect receive("c") == []
+    expect receive("client") == [answer("a", "expired", 1)]
+    expect receive("w") == [cancel_of(a)]
+    expect is_job_with_args("c", send("w", message("done", "'job':{a},'value':NaN")))
+    expect receive("client") == []
   })
 }
 
 test "a bad report that doesn't begin with its type and job ends the connection" with scenarios {
   with_broker(() => {
-    (a, _) = fill_two_slots()
+    (a, _) = hold_two_jobs(:waiting_call)
     value = each("NaN", "1")
     lines = send("w", "\{'value':{value},'type':'done','job':{a}}".replace("'", `"`))
     if value == "1" {
-      expect receive("c") == [answer("a", "done", 1, ",'value':1")]
+      expect receive("client") == [answer("a", "done", 1, ",'value':1")]
     } else {
       expect lines is [error, "closed"] and error.starts_with(`{"type":"error"`)
-      expect_worker_was_lost()
+      expect receive("client") == [retrying("a"), answer("b", "uncertain", 1)]
     }
   })
 }
@@ -731,119 +778,91 @@ test "however a report is spoiled, its worker and the other calls carry on" (
   rest: List<u8>,
 ) with scenarios {
   with_broker(() => {
-    (a, b) = fill_two_slots()
+    (a, b) = hold_two_jobs(:waiting_call)
     line = concat([opening.text(a), flaw.text(b), rest.filter(byte => byte != '\n'), "\n"])
     if opening.kind is :progress {
       expect exchange("w", line) == []
     } else {
-      expect is_job_for_c(exchange("w", line))
-      expect not receive_spoiled_answer().is_empty()
+      expect is_job_with_args("c", exchange("w", line))
+      expect not spoiled_reason("a", receive("client")).is_empty()
     }
 
     _ = send("w", message("done", "'job':{b},'value':5"))
-    expect receive("c") == [answer("b", "done", 1, ",'value':5")]
+    expect receive("client") == [answer("b", "done", 1, ",'value':5")]
   })
 }
 
 test "no part of a long report is taken for a message, and the next line is" with scenarios {
   with_broker(() => {
-    (a, b) = fill_two_slots()
+    (a, b) = hold_two_jobs(:waiting_call)
     start = message("progress", "'job':{a}")
     inner = each(Text(""), message("done", "'job':{b}"))
     line = start.pad_end(each(1 << 20, (2 << 20) - 3) + each(1..=5)) + inner + each("\n", "\r\n")
-    expect is_job_for_c(send("w", line + message("failed", "'job':{b}")))
-    expect receive("c") == [answer("b", "failed", 1)]
+    expect is_job_with_args("c", send("w", line + message("failed", "'job':{b}")))
+    expect receive("client") == [answer("b", "failed", 1)]
   })
 }
 
 test "a report may have exactly 1 MiB" with scenarios {
   with_broker(() => {
-    (a, _) = fill_two_slots()
+    (a, _) = hold_two_jobs(:waiting_call)
     _ = exchange("w", message("done", "'job':{a}").pad_end(1 << 20) + each("\n", "\r\n"))
-    expect receive("c") == [answer("a", "done", 1)]
+    expect receive("client") == [answer("a", "done", 1)]
   })
 }
 
 test "a job number that the size limit cuts short isn't taken for another job's" with scenarios {
   with_broker(() => {
-    (a, _) = fill_two_slots()
+    (a, _) = hold_two_jobs(:waiting_call)
     line = (`{"type":"done","job":` + "{a}").pad_start(1 << 20) + "0}"
     expect send("w", line) == goodbye("a line is longer than 1048576 bytes")
-    expect_worker_was_lost()
+    expect receive("client") == [retrying("a"), answer("b", "uncertain", 1)]
   })
 }
 
 test "a worker is still sent its messages partway through a long report" with scenarios {
   with_broker(() => {
-    (a, b) = fill_two_slots()
+    (a, b) = hold_two_jobs(:waiting_call)
     expect exchange("w", message("done", "'job':{a}").pad_end(3 << 20)) == []
-    _ = send("c", message("cancel", "'id':'b'"))
-    expect receive("w") == [message("cancel", "'job':{b}")]
+    _ = send("client", cancel_call("b"))
+    expect receive("w") == [cancel_of(b)]
   })
-}
-
-const retiring: Text = `{"type":"retiring"}`
-const retired: Text = `{"type":"retired"}`
-
-fn retire(worker: Str) -> List<Text> { send(worker, `{"type":"retire"}`) }
-
-fn retire_within(worker: Str, grace_ms: Int) -> List<Text> {
-  send(worker, message("retire", "'grace_ms':{grace_ms}"))
-}
-
-fn cancel_of(job: Int) -> Text { message("cancel", "'job':{job}") }
-
-// Worker w has the safe call a and the unsafe call b, whose jobs this returns, and a slot to spare.
-fn hold_two_jobs(timeout_of_a: Int = 60_000) -> (Int, Int) {
-  register("w", "'functions':['add'],'slots':3")
-  calls = [call("a", ",'safe':true", timeout_of_a), call("b")]
-  expect write_bytes("c", calls.join("\n") + "\n", 10ms).bytes().is_empty()
-  [a, b] = job_numbers(receive("w")) else panic("expected two jobs")
-  (a, b)
-}
-
-// Registers a worker with one slot, and returns the job that it's sent at once.
-fn register_for_job(worker: Str, attempt: Int, fields: Str = "") -> Int {
-  lines = send(worker, message("register", "'functions':['add'],'slots':1{fields}"))
-  job = only_job(lines[1..])
-  expect json.parse(lines[1]).at("attempt").int() == attempt
-  job
 }
 
 test "a retiring worker gets no new call, and is retired when its jobs have ended" with scenarios {
   with_broker(() => {
-    (a, b) = hold_two_jobs()
+    (a, b) = hold_two_jobs(:spare_slot)
     expect retire("w") == [retiring]
-    expect send("c", call("c")) == []
+    expect send("client", call("c")) == []
     expect send("w", message("progress", "'job':{a}")) == []
-    expect receive("c") == [message("progress", "'id':'a'")]
+    expect receive("client") == [message("progress", "'id':'a'")]
     expect send("w", message("done", "'job':{a},'value':1")) == []
     expect send("w", message("failed", "'job':{b},'value':2")) == [retired]
-    expect receive("c")
+    expect receive("client")
       == [answer("a", "done", 1, ",'value':1"), answer("b", "failed", 1, ",'value':2")]
-    expect send("w", `{"type":"ping"}`) == [`{"type":"pong"}`]
+    expect send("w", ping) == [pong]
     expect retire("w") == []
 
     expect send("v", message("done", "'job':{register_for_job("v", attempt: 1)}")) == []
-    expect receive("c") == [answer("c", "done", 1)]
+    expect receive("client") == [answer("c", "done", 1)]
     expect retire("v") == [retiring, retired]
   })
 }
 
 test "a retiring worker that vanishes or falls silent is lost like any other" with scenarios {
   with_broker(() => {
-    _ = hold_two_jobs()
+    _ = hold_two_jobs(:spare_slot)
     expect retire("w") == [retiring]
     if each(true, false) { close("w") } else { wait(30s) }
-    expect_worker_was_lost()
+    expect receive("client") == [retrying("a"), answer("b", "uncertain", 1)]
   })
 }
 
 test "a retiring worker holds the job of a client that has left, until it ends it" with scenarios {
   with_broker(() => {
-    (a, b) = hold_two_jobs()
+    (a, b) = hold_two_jobs(:spare_slot)
     expect retire("w") == [retiring]
-    close("c")
+    close("client")
     expect receive("w") == [cancel_of(a), cancel_of(b)]
     expect send("w", message("canceled", "'job':{a}")) == []
     expect send("w", message("done", "'job':{b},'value':NaN")) == [retired]
@@ -853,8 +872,8 @@ test "a retiring worker holds the job of a client that has left, until it ends i
 test "a client can't retire" with scenarios {
   with_broker(() => {
     expect retire("new") is [error, "closed"] and error.starts_with(`{"type":"error"`)
-    expect send("c", call("a")) == []
-    [last_answer, _, "closed"] = retire("c") else panic("it was accepted")
+    expect send("client", call("a")) == []
+    [last_answer, _, "closed"] = retire("client") else panic("it was accepted")
     expect last_answer == abandoned("a", "rejected", 0)
   })
 }
@@ -864,9 +883,9 @@ test "a call that hadn't left the broker moves on when its worker retires" with 
     register("w", "'functions':['add'],'slots':3")
 
     // The first job doesn't fit in the socket, so the next two never leave the broker.
-    _ = send("c", call("big", ",'args':'{"x".repeat(200_000)}'"))
+    _ = send("client", call("big", ",'args':'{more_than_a_socket_holds}'"))
     for line in [call("unsafe"), call("safe", ",'safe':true"), call("newer")] {
-      _ = send("c", line)
+      _ = send("client", line)
     }
 
     lines = retire("w")
@@ -875,31 +894,31 @@ test "a call that hadn't left the broker moves on when its worker retires" with 
 
     var job = register_for_job("v", attempt: 1)
     for _ in 0..2 { job = only_job(send("v", message("done", "'job':{job}"))) }
-    expect receive("c") == ["big", "unsafe", "safe"].map(tag => answer(tag, "done", 1))
+    expect receive("client") == ["big", "unsafe", "safe"].map(tag => answer(tag, "done", 1))
   })
 }
 
 test "the end of a grace cancels each job, and ends no call" with scenarios {
   with_broker(() => {
-    (a, b) = hold_two_jobs()
+    (a, b) = hold_two_jobs(:spare_slot)
     expect retire_within("w", 2000) == [retiring]
     expect retire("w") == []
     wait(1600ms)
     expect receive("w") == []
     wait(200ms)
     expect receive("w") == [cancel_of(a), cancel_of(b)]
-    expect receive("c") == []
+    expect receive("client") == []
 
     // The cancels weren't the client's, so its safe call is still wanted.
     close("w")
-    expect_worker_was_lost()
+    expect receive("client") == [retrying("a"), answer("b", "uncertain", 1)]
   })
 }
 
 test "a grace that isn't given, or is as long as can be, never ends" with scenarios {
   with_broker(() => {
     register("w", "'functions':['add'],'slots':1,'max_silence_ms':{Int.max_value()}")
-    _ = send("c", call("a", timeout_ms: Int.max_value()))
+    _ = send("client", call("a", timeout_ms: Int.max_value()))
     job = receive_job("w")
     lines = if each(true, false) { retire("w") } else { retire_within("w", Int.max_value()) }
     expect lines == [retiring]
@@ -911,47 +930,47 @@ test "a grace that isn't given, or is as long as can be, never ends" with scenar
 
 test "a grace can only be shortened, and no job is canceled twice" with scenarios {
   with_broker(() => {
-    (a, b) = hold_two_jobs()
-    expect send("c", message("cancel", "'id':'b'")) == []
+    (a, b) = hold_two_jobs(:spare_slot)
+    expect send("client", cancel_call("b")) == []
     expect receive("w") == [cancel_of(b)]
     expect retire_within("w", 60_000) == [retiring]
     expect retire_within("w", 0) == [cancel_of(a)]
     expect retire_within("w", 60_000) == []
-    expect send("c", message("cancel", "'id':'a'")) == []
+    expect send("client", cancel_call("a")) == []
     expect receive("w") == []
 
     expect send("w", message("canceled", "'job':{a}")) == []
     expect send("w", message("canceled", "'job':{b}")) == [retired]
-    expect receive("c") == [answer("a", "canceled", 1), answer("b", "canceled", 1)]
+    expect receive("client") == [answer("a", "canceled", 1), answer("b", "canceled", 1)]
   })
 }
 
 test "after its grace a worker still decides, and still holds a job that expires" with scenarios {
   with_broker(() => {
-    (a, b) = hold_two_jobs(timeout_of_a: 300)
+    (a, b) = hold_two_jobs(:spare_slot, timeout_of_a: 300)
     expect retire_within("w", 0) == [retiring, cancel_of(a), cancel_of(b)]
     expect send("w", message("done", "'job':{b},'value':5")) == []
-    expect receive("c") == [answer("b", "done", 1, ",'value':5"), answer("a", "expired", 1)]
+    expect receive("client") == [answer("b", "done", 1, ",'value':5"), answer("a", "expired", 1)]
     expect receive("w") == []
     expect send("w", message("canceled", "'job':{a}")) == [retired]
-    expect receive("c") == []
+    expect receive("client") == []
   })
 }
 
 test "a malformed retire ends the connection" with scenarios {
   with_broker(() => {
-    (a, _) = hold_two_jobs()
+    (a, _) = hold_two_jobs(:spare_slot)
     grace = each("-1", "1.5", "null", "'5'", "9223372036854775808", "5,'job':{a}")
     expect send("w", message("retire", "'grace_ms':{grace}")) is [error, "closed"]
       and error.starts_with(`{"type":"error"`)
-    expect_worker_was_lost()
+    expect receive("client") == [retrying("a"), answer("b", "uncertain", 1)]
   })
 }
 
 test "a retiring worker hands back a safe call, and gives up an unsafe one" with scenarios {
   with_broker(() => {
-    (a, b) = hold_two_jobs()
-    _ = send("c", call("c", ",'args':'c','conditions':[\{'test':'present','label':'new'}]"))
+    (a, b) = hold_two_jobs(:spare_slot)
+    _ = send("client", call("c", ",'args':'c','conditions':[\{'test':'present','label':'new'}]"))
     if each(true, false) {
       expect retire_within("w", 200) == [retiring]
       wait(50ms)
@@ -960,11 +979,11 @@ test "a retiring worker hands back a safe call, and gives up an unsafe one" with
       expect retire("w") == [retiring]
     }
 
-    expect receive("c") == []
+    expect receive("client") == []
     expect send("w", message("canceled", "'job':{a},'value':7")) == []
-    expect receive("c") == [message("retrying", "'id':'a'")]
+    expect receive("client") == [retrying("a")]
     expect send("w", message("canceled", "'job':{b},'value':8")) == [retired]
-    expect receive("c")
+    expect receive("client")
       == [answer("b", "canceled", 1, ",'value':8,'reason':'its worker was retiring'")]
 
     expect register_for_job("v", attempt: 2, fields: ",'labels':\{'new':'yes'}") == a
@@ -973,88 +992,78 @@ test "a retiring worker hands back a safe call, and gives up an unsafe one" with
     }
 
     lines = send("v", message("done", "'job':{a},'value':9"))
-    expect is_job_for_c(lines)
-    expect receive("c") == [answer("a", "done", 2, ",'value':9")]
+    expect is_job_with_args("c", lines)
+    expect receive("client") == [answer("a", "done", 2, ",'value':9")]
     expect send("v", message("done", "'job':{only_job(lines)}")) == []
   })
 }
 
 test "a call that's handed back keeps its deadline, and its next worker is told" with scenarios {
   with_broker(() => {
-    (a, _) = hold_two_jobs(timeout_of_a: 2000)
+    (a, _) = hold_two_jobs(:spare_slot, timeout_of_a: 2000)
     register("v")
     _ = retire_within("w", 0)
     _ = send("w", message("canceled", "'job':{a}"))
     expect receive_job("v") == a
     wait(1200ms)
-    expect receive("c") == [message("retrying", "'id':'a'")]
+    expect receive("client") == [retrying("a")]
     wait(200ms)
-    expect receive("c") == [answer("a", "expired", 2)]
+    expect receive("client") == [answer("a", "expired", 2)]
     expect receive("v") == [cancel_of(a)]
   })
 }
 
 test "a spoiled ending is never a handing back" with scenarios {
   with_broker(() => {
-    (a, _) = hold_two_jobs()
+    (a, _) = hold_two_jobs(:spare_slot)
     register("spare")
     expect retire("w") == [retiring]
     expect send("w", message("canceled", "'job':{a},'value':NaN")) == []
-    expect receive_spoiled_answer().contains("JSON")
+    expect spoiled_reason("a", receive("client")).contains("JSON")
     close("w")
-    expect receive("c") == [answer("b", "uncertain", 1)]
+    expect receive("client") == [answer("b", "uncertain", 1)]
     expect receive("spare") == []
   })
 }
 
 test "a worker that isn't retiring gives up even a safe call for good" with scenarios {
   with_broker(() => {
-    (a, b) = hold_two_jobs()
+    (a, b) = hold_two_jobs(:spare_slot)
     for job in [a, b] {
       expect send("w", message("canceled", "'job':{job},'value':7")) == []
     }
 
-    expect receive("c") == ["a", "b"].map(tag => answer(tag, "canceled", 1, ",'value':7"))
+    expect receive("client") == ["a", "b"].map(tag => answer(tag, "canceled", 1, ",'value':7"))
   })
 }
 
 test "a call is retried once or canceled, when its client and its worker cancel at once"
     with scenarios {
   with_broker(() => {
-    (a, _) = hold_two_jobs()
+    (a, _) = hold_two_jobs(:spare_slot)
     expect retire("w") == [retiring]
     (lines, _) = simulate(
       only: [],
       () => tasks.all(
-        () => send("c", message("cancel", "'id':'a'")),
+        () => send("client", cancel_call("a")),
         () => send("w", message("canceled", "'job':{a}")),
       ),
     )
 
     last: List<Text> = [answer("a", "canceled", 1)]
-    expect [last, [message("retrying", "'id':'a'")] + last].has(lines + receive("c"))
+    expect [last, [retrying("a")] + last].has(lines + receive("client"))
     register("spare")
   })
-}
-
-fn safe_call(tag: Str, max_retries: Int) -> Text {
-  call(tag, ",'safe':true,'max_retries':{max_retries}")
-}
-
-fn retrying(tag: Str) -> Text { message("retrying", "'id':'{tag}'") }
-
-fn out_of_retries(tag: Str, attempts: Int) -> Text {
-  answer(tag, "uncertain", attempts, ",'reason':'its worker was lost, and it had no retries left'")
 }
 
 test "a call with no retries is uncertain when its worker is lost" with scenarios {
   with_broker(() => {
     register("w")
-    _ = send("c", call("a", ",'safe':{each(true, false)},'max_retries':0"))
+    _ = send("client", call("a", ",'safe':{each(true, false)},'max_retries':0"))
     _ = receive_job("w")
     register("v")
     close("w")
-    expect receive("c") == [out_of_retries("a", 1)]
+    expect receive("client") == [out_of_retries("a", 1)]
     expect receive("v") == []
   })
 }
@@ -1062,11 +1071,11 @@ test "a call with no retries is uncertain when its worker is lost" with scenario
 test "a call that isn't safe is never retried, whatever its max_retries" with scenarios {
   with_broker(() => {
     register("w")
-    _ = send("c", call("a", ",'max_retries':{each(1, 100)}"))
+    _ = send("client", call("a", ",'max_retries':{each(1, 100)}"))
     _ = receive_job("w")
     register("v")
     close("w")
-    expect receive("c") == [answer("a", "uncertain", 1)]
+    expect receive("client") == [answer("a", "uncertain", 1)]
     expect receive("v") == []
   })
 }
@@ -1074,19 +1083,19 @@ test "a call that isn't safe is never retried, whatever its max_retries" with sc
 test "a call's last retry keeps its place in line, and ends it either way" with scenarios {
   with_broker(() => {
     register("w")
-    _ = send("c", safe_call("a", max_retries: 1))
-    _ = send("c", call("b", ",'safe':true"))
+    _ = send("client", safe_call("a", max_retries: 1))
+    _ = send("client", call("b", ",'safe':true"))
     job = receive_job("w")
     close("w")
-    expect receive("c") == [retrying("a")]
+    expect receive("client") == [retrying("a")]
     expect register_for_job("v", attempt: 2, fields: ",'max_silence_ms':300") == job
 
     if each(true, false) {
       _ = send("v", message("done", "'job':{job},'value':9"))
-      expect receive("c") == [answer("a", "done", 2, ",'value':9")]
+      expect receive("client") == [answer("a", "done", 2, ",'value':9")]
     } else {
       wait(300ms)
-      expect receive("c") == [out_of_retries("a", 2)]
+      expect receive("client") == [out_of_retries("a", 2)]
       expect register_for_job("x", attempt: 1) != job
     }
   })
@@ -1094,7 +1103,7 @@ test "a call's last retry keeps its place in line, and ends it either way" with 
 
 test "being handed back uses no retry, but losing a retiring worker does" with scenarios {
   with_broker(() => {
-    _ = send("c", safe_call("a", max_retries: 1))
+    _ = send("client", safe_call("a", max_retries: 1))
     for before, worker in ["w", "v", "x"] {
       job = register_for_job(worker, attempt: before + 1)
       if worker == "v" {
@@ -1104,17 +1113,17 @@ test "being handed back uses no retry, but losing a retiring worker does" with s
         expect send(worker, message("canceled", "'job':{job}")) == [retired]
       }
 
-      expect receive("c") == [retrying("a")]
+      expect receive("client") == [retrying("a")]
     }
 
     job = register_for_job("y", attempt: 4)
     if each(true, false) {
       _ = send("y", message("done", "'job':{job}"))
-      expect receive("c") == [answer("a", "done", 4)]
+      expect receive("client") == [answer("a", "done", 4)]
     } else {
       expect retire("y") == [retiring]
       close("y")
-      expect receive("c") == [out_of_retries("a", 4)]
+      expect receive("client") == [out_of_retries("a", 4)]
     }
   })
 }
@@ -1122,12 +1131,15 @@ test "being handed back uses no retry, but losing a retiring worker does" with s
 test "each of a lost worker's calls goes by its own retries" with scenarios {
   with_broker(() => {
     register("w", "'functions':['add'],'slots':4")
-    _ = send("c", [safe_call("a", 0), safe_call("b", 0), safe_call("c", 5), call("d")].join("\n"))
+    _ = send(
+      "client",
+      [safe_call("a", 0), safe_call("b", 0), safe_call("c", 5), call("d")].join("\n"),
+    )
     [_, b, _, _] = job_numbers(receive("w")) else panic("expected four jobs")
-    _ = send("c", message("cancel", "'id':'b'"))
+    _ = send("client", cancel_call("b"))
     expect receive("w") == [cancel_of(b)]
     expect send("w", "goodbye") is [_, "closed"]
-    expect receive("c") == [
+    expect receive("client") == [
       out_of_retries("a", 1),
       answer("b", "canceled", 1),
       retrying("c"),
@@ -1141,15 +1153,18 @@ test "moving a call that hadn't left the broker uses no retry, and needs none" w
     register("w", "'functions':['add'],'slots':3")
 
     // The first job doesn't fit in the socket, so the next two never leave the broker.
-    _ = send("c", call("big", ",'safe':true,'max_retries':0,'args':'{"x".repeat(200_000)}'"))
-    for (tag, retries) in [("a", 0), ("b", 1)] { _ = send("c", safe_call(tag, retries)) }
+    _ = send(
+      "client",
+      call("big", ",'safe':true,'max_retries':0,'args':'{more_than_a_socket_holds}'"),
+    )
+    for (tag, retries) in [("a", 0), ("b", 1)] { _ = send("client", safe_call(tag, retries)) }
     register("v", "'functions':['add'],'slots':3")
     close("w")
-    expect receive("c") == [out_of_retries("big", 1)]
+    expect receive("client") == [out_of_retries("big", 1)]
     expect receive("v").map(line => json.parse(line).at("attempt").int()) == [1, 1]
 
     close("v")
-    expect receive("c") == [out_of_retries("a", 1), retrying("b")]
+    expect receive("client") == [out_of_retries("a", 1), retrying("b")]
   })
 }
 
@@ -1157,14 +1172,14 @@ test "a max_retries that isn't a whole number from 0 to 100 is rejected" with sc
   with_broker(() => {
     register("w")
     for value in ["-1", "101", "1.5", "'2'", "null", "true", "18446744073709551617"] {
-      [reply] = send("c", call("a", ",'safe':true,'max_retries':{value}"))
+      [reply] = send("client", call("a", ",'safe':true,'max_retries':{value}"))
         else panic("{value} didn't get one reply")
       expect reply.starts_with(answer("a", "rejected", 0).trim_suffix("}"))
       expect json.parse(reply).at("reason").text().contains("max_retries")
     }
 
     expect receive("w") == []
-    expect send("c", safe_call("a", max_retries: 100)) == []
+    expect send("client", safe_call("a", max_retries: 100)) == []
     _ = receive_job("w")
   })
 }
@@ -1179,7 +1194,7 @@ test "by default, a safe call that crashes each worker costs three of them" with
         pool.push(worker)
       }
 
-      expect send("c", call("a", ",'safe':true")) == []
+      expect send("client", call("a", ",'safe':true")) == []
       for attempt in 1..=3 {
         [(worker, line)] =
           pool.flat_map(it => receive(it).map(line => (it, line))) else panic("expected one job")
@@ -1188,7 +1203,7 @@ test "by default, a safe call that crashes each worker costs three of them" with
         close(worker)
       }
 
-      expect receive("c") == [retrying("a"), retrying("a"), out_of_retries("a", 3)]
+      expect receive("client") == [retrying("a"), retrying("a"), out_of_retries("a", 3)]
       for worker in pool { expect receive(worker) == [] }
     }
   })
