@@ -3,7 +3,8 @@ import json
 import server/scenarios
 import /src/main { with_broker }
 import ./peers {
-  abandoned, answer, call, cancel_call, goodbye, message, ping, pong, register, send,
+  abandoned, answer, call, cancel_call, cancel_of, goodbye, message, ping, pong, receive,
+  receive_job, register, send,
 }
 
 test "a bad first line closes the connection" with scenarios {
@@ -91,5 +92,33 @@ test "a burst of lines gets the replies that its lines get one at a time" (erran
     one_at_a_time = lines.flat_map(line => send("patient", line))
     expect one_at_a_time.size == lines.size
     expect send("hasty", lines.join("\n")) == one_at_a_time
+  })
+}
+
+test "args that repeat a name cost their own call, and NaN costs the connection" with scenarios {
+  with_broker(() => {
+    register("w")
+    for tag in ["a", "b"] { expect send("client", call(tag)) == [] }
+    job = receive_job("w")
+    [reply] = send("client", call("c", ",'args':\{'x':1,'x':2}")) else panic("expected one reply")
+    expect reply.starts_with(answer("c", "rejected", 0).trim_suffix("}"))
+    expect receive("w") == []
+
+    [a, b, error, "closed"] = send("client", call("d", ",'args':NaN")) else panic("it was accepted")
+    expect [a, b] == [abandoned("a", "uncertain", 1), abandoned("b", "rejected", 0)]
+    expect error.starts_with(`{"type":"error","reason":`)
+    expect receive("w") == [cancel_of(job)]
+  })
+}
+
+test "args and a value may be nested 10,000 deep" with scenarios {
+  with_broker(() => {
+    nested = "[".repeat(10_000) + "]".repeat(10_000)
+    register("w")
+    expect send("client", call("a", ",'args':{nested}")) == []
+    expect receive("w")
+      == [message("run", "'job':3,'function':'add','args':{nested},'timeout_ms':60000,'attempt':1")]
+    expect send("w", message("done", "'job':3,'value':{nested}")) == []
+    expect receive("client") == [answer("a", "done", 1, ",'value':{nested}")]
   })
 }

@@ -3,7 +3,7 @@ import server/scenarios { checkpoint, wait }
 import /src/main { with_broker }
 import ./peers {
   answer, call, cancel_of, exchange, goodbye, message, more_than_a_socket_holds, ping, pong,
-  receive, receive_job, register, send,
+  receive, receive_job, register, retire, retired, retiring, send,
 }
 
 test "a worker that pings stays, and a silent one is dropped" with scenarios {
@@ -15,6 +15,17 @@ test "a worker that pings stays, and a silent one is dropped" with scenarios {
     }
 
     wait(2s)
+    expect receive("w") == goodbye("the connection was silent for too long")
+  })
+}
+
+test "a worker that has retired is still dropped for its silence" with scenarios {
+  with_broker(() => {
+    register("w", "'functions':['add'],'slots':1,'max_silence_ms':1000")
+    expect retire("w") == [retiring, retired]
+    wait(700ms)
+    expect receive("w") == []
+    wait(100ms)
     expect receive("w") == goodbye("the connection was silent for too long")
   })
 }
