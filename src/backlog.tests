@@ -2,7 +2,7 @@
 // have too few lanes to overflow a shortlist.
 import random
 import ./matching { Condition, Label }
-import ./sieve { some_need, some_offer }
+import ./samples { some_need, some_offer }
 
 test "lanes and workers that come and go leave nothing behind" {
   offer = Offer { functions: Set.of(["add"]), labels: Map.of_pairs([("gpu", "yes")]), slots: 1 }
@@ -22,26 +22,28 @@ test "lanes and workers that come and go leave nothing behind" {
 }
 
 // The backlog, beside a plain list of what it has been told.
-data Pair {
+data CheckedBacklog {
   backlog: Backlog = Backlog.new(),
   offers: Map<WorkerId, Offer> = Map(),
   waiting: Map<CallId, Frozen<Need>> = Map(),
 }
 
-fn Pair.takers(self, need: Need) -> Size { Size(@offers.count((_, offer) => offer.suits(need))) }
+fn CheckedBacklog.takers(self, need: Need) -> Size {
+  Size(@offers.count((_, offer) => offer.suits(need)))
+}
 
-fn Pair.add(edit self, call: CallId, need: Frozen<Need>) {
+fn CheckedBacklog.add(edit self, call: CallId, need: Frozen<Need>) {
   if @waiting.has(call) { return }
   @waiting[call] = need
   @backlog.add(need, call, @takers(need))
 }
 
-fn Pair.remove(edit self, call: CallId) {
+fn CheckedBacklog.remove(edit self, call: CallId) {
   @backlog.remove(@waiting[call], call)
   @waiting.swap_remove(call)
 }
 
-fn Pair.next(edit self, worker: WorkerId) -> CallId? {
+fn CheckedBacklog.next(edit self, worker: WorkerId) -> CallId? {
   offer = @offers[worker]
   suited = @waiting.filter_map((call, need) => {
     if offer.suits(need) { (@takers(need), call) } else { none }
@@ -53,16 +55,16 @@ fn Pair.next(edit self, worker: WorkerId) -> CallId? {
 }
 
 test "a slot's call is the one that a look at every call finds" (seed: u32) {
-  var rng = random.new(seed), pair = Pair {}, newest = 0
+  var rng = random.new(seed), checked = CheckedBacklog {}, newest = 0
   needs = List.filled_by(1 + rng.below(900), _ => Frozen.of(some_need(edit rng)))
   for n in 0..8 {
-    if pair.offers.size <= rng.below(4) {
-      pair.offers[WorkerId(n)] = some_offer(edit rng)
-      pair.backlog.add_worker(WorkerId(n), pair.offers[WorkerId(n)])
-    } else if pair.offers.size > 1 {
-      leaver = pair.offers.key_at(rng.below(pair.offers.size))
-      pair.backlog.remove_worker(leaver, pair.offers[leaver])
-      pair.offers.swap_remove(leaver)
+    if checked.offers.size <= rng.below(4) {
+      checked.offers[WorkerId(n)] = some_offer(edit rng)
+      checked.backlog.add_worker(WorkerId(n), checked.offers[WorkerId(n)])
+    } else if checked.offers.size > 1 {
+      leaver = checked.offers.key_at(rng.below(checked.offers.size))
+      checked.backlog.remove_worker(leaver, checked.offers[leaver])
+      checked.offers.swap_remove(leaver)
     }
 
     pace = 1 + rng.below(2)
@@ -72,13 +74,13 @@ test "a slot's call is the one that a look at every call finds" (seed: u32) {
       for _ in 0..rng.below(if round == 0 { 500 } else { pace }) {
         newest += 2
         id = if rng.below(10) == 0 { rng.below(newest) } else { newest }
-        pair.add(CallId(id), needs[rng.below(needs.size)])
+        checked.add(CallId(id), needs[rng.below(needs.size)])
       }
 
-      if pair.next(pair.offers.key_at(rng.below(pair.offers.size))) is some(call) {
+      if checked.next(checked.offers.key_at(rng.below(checked.offers.size))) is some(call) {
         is_canceled = rng.below(5) == 0
-        pair.remove(
-          if is_canceled { pair.waiting.key_at(rng.below(pair.waiting.size)) } else { call }
+        checked.remove(
+          if is_canceled { checked.waiting.key_at(rng.below(checked.waiting.size)) } else { call }
         )
       }
     }

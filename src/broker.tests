@@ -14,10 +14,19 @@ fn offer(functions: [Str], slots: Int = 1, labels: List<(Name, Name)> = []) -> O
   }
 }
 
-// The call's argument is its tag, which shows in its job. Its request has 100 bytes.
-fn Broker.call(edit self, client: ClientId, tag: Str, function: Str) {
+// The call's argument is its tag, which shows in its job. `size` is that of its request's line.
+fn Broker.call(
+  edit self,
+  client: ClientId,
+  tag: Str,
+  function: Str,
+  conditions: List<Condition> = [],
+  safe: Bool = false,
+  size: Size = 100,
+) {
   args = json.encode_raw(Text(tag))
-  @submit(client, Request { id: tag, function, timeout_ms: 1000, args }, 100, start)
+  request = Request { id: tag, function, safe, timeout_ms: 1000, args, conditions }
+  @submit(client, request, size, start)
 }
 
 // Empties a client's outbox, and returns the answers that were in it.
@@ -206,12 +215,7 @@ test "a call that's handed back outlives its client's lag, as a lost worker's do
   var broker = Broker.new(Quotas { unread_bytes: 100 })
   client = broker.add_client()
   worker = broker.add_worker(offer(["add"]))
-  broker.submit(
-    client,
-    Request { id: "a", function: "add", safe: true, timeout_ms: 1000 },
-    1,
-    start,
-  )
+  broker.call(client, "a", "add", safe: true, size: 1)
   some(:run(job)) = broker.next_for_worker(worker, start) else panic("no job")
   broker.retire(worker, no_grace_end)
   broker.finish(worker, job.job, :reported(:canceled, none))
@@ -219,7 +223,7 @@ test "a call that's handed back outlives its client's lag, as a lost worker's do
   expect broker.ledger.calls.has(job.job)
 }
 
-// These two sets of workers have the same size, and the same XOR of their ids' hashes.
+// The two calls suit equally many workers, but none of the same ones.
 test "a call doesn't wait behind one that's for other workers" {
   var broker = Broker.new()
   workers =
@@ -231,9 +235,7 @@ test "a call doesn't wait behind one that's for other workers" {
     ("b", [30, 34, 39, 48, 49, 56, 62, 64, 66, 67, 68, 72]),
   ] {
     condition = Condition.one_of(Choice { label: "host", values: hosts.map(host => "{host}") })
-    args = json.encode_raw(Text(id))
-    request = Request { id, function: "add", timeout_ms: 1000, args, conditions: [condition] }
-    broker.submit(client, request, 100, start)
+    broker.call(client, id, "add", [condition])
   }
 
   expect broker.work(workers[71]) == ["busy 72", "b"]
@@ -291,7 +293,7 @@ test "a client's open calls may come to 256 MiB" {
   var broker = Broker.new()
   client = broker.add_client()
   for (id, size) in [("most", (256 << 20) - 1), ("last", 1), ("over", 1)] {
-    broker.submit(client, Request { id, function: "add", timeout_ms: 1000 }, size, start)
+    broker.call(client, id, "add", size: size)
   }
 
   expect broker.answers(client) == ["over rejected"]
@@ -308,7 +310,12 @@ test "a client begins to miss progress at 4 MiB unread" {
   expect broker.ledger.clients[client].outbox.messages.size == 4
 }
 
-type Sequel = workers_answer | large_worker_joins | other_calls_pass | client_leaves | calls_expire
+type AfterBacklog =
+  | workers_answer
+  | large_worker_joins
+  | other_calls_pass
+  | client_leaves
+  | calls_expire
 
 // Each run of a test has 30 s. That's plenty for a few looks at each call, and far too little to
 // look through the backlog for each.
@@ -321,19 +328,10 @@ test "the work for each call doesn't grow with the backlog, whichever workers it
   for n in 0..count {
     hosts = Choice { label: "host", values: List.filled_by(5, _ => "{rng.below(32)}") }
     condition: Condition = if is_one_of { :one_of(hosts) } else { :none_of(hosts) }
-    args = json.encode_raw("{n}")
-    request = Request {
-      id: "{n}",
-      function: "add",
-      timeout_ms: 1000,
-      args,
-      conditions: [condition],
-    }
-
-    broker.submit(client, request, 100, start)
+    broker.call(client, "{n}", "add", [condition])
   }
 
-  match each(Sequel.all) {
+  match each(AfterBacklog.all) {
     :workers_answer => {
       expect workers.sum(worker => broker.work(worker).size) == count
     }
@@ -361,7 +359,7 @@ test "the work for each call doesn't grow with the backlog, whichever workers it
 }
 
 // What each of a lost worker's calls asks for.
-type Wish = nothing | label_of_its_own | one_host | all_but_one_host
+type CallShape = nothing | label_of_its_own | one_host | all_but_one_host
 
 // The workers that are left, and how many of the calls they'd have room for.
 table Crowd      | function: Str | zone: Str | slots: Int | room: Int {
@@ -371,7 +369,7 @@ table Crowd      | function: Str | zone: Str | slots: Int | room: Int {
   room_for_all   | "add"         | "eu"      | 10         | 100_000
 }
 
-fn Wish.conditions(self, n: Int) -> List<Condition> {
+fn CallShape.conditions(self, n: Int) -> List<Condition> {
   hosts = Choice { label: "host", values: ["{n % 10_000}"] }
   in_zone: List<Condition> = [:one_of(Choice { label: "zone", values: ["eu"] })]
   in_zone + match self {
@@ -385,15 +383,13 @@ fn Wish.conditions(self, n: Int) -> List<Condition> {
 // As above, there's far too little time to ask each worker about each call.
 test "a big worker is soon replaced, whatever its calls need and whichever workers are left" {
   count = 100_000
-  wish = each(Wish.all)
+  shape = each(CallShape.all)
   crowd = each(Crowd.all)
   var broker = Broker.new()
   big = broker.add_worker(offer(["add"], slots: count, labels: [("zone", "eu"), ("host", "big")]))
   client = broker.add_client()
   for n in 0..count {
-    conditions = wish.conditions(n)
-    request = Request { id: "{n}", function: "add", safe: true, timeout_ms: 1000, conditions }
-    broker.submit(client, request, 100, start)
+    broker.call(client, "{n}", "add", shape.conditions(n), safe: true)
     expect broker.next_for_worker(big, start) is some(:run(_))
   }
 

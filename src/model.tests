@@ -10,11 +10,11 @@ import ./worker { WorkerId }
 
 type Few = Int where 0 <= it <= 3
 type Word = x | y
-type Wish = any_worker | zone_is(Word) | zone_is_not(Word) | some_zone | no_zone
+type ZoneWish = any_worker | zone_is(Word) | zone_is_not(Word) | some_zone | no_zone
 
 data Ask {
   function: Word,
-  wish: Wish,
+  wish: ZoneWish,
   is_safe: Bool,
   max_retries: Few?,
   seconds: Int where 0 <= it <= 20,
@@ -240,7 +240,7 @@ fn Model.answer(edit self, id: WorkerId, job: Int, status: Status) {
 }
 
 // The real broker beside the model. A call's tag and argument are both its number in the model.
-data Pair {
+data BrokerAndModel {
   real: Broker,
   ann: ClientId,
   bob: ClientId,
@@ -249,9 +249,9 @@ data Pair {
   job_ids: Map<Int, CallId> = Map(),
 }
 
-fn Pair.now(self) -> MonotonicTime { MonotonicTime.distant_past() + 1s * @model.now }
+fn BrokerAndModel.now(self) -> MonotonicTime { MonotonicTime.distant_past() + 1s * @model.now }
 
-fn conditions(wish: Wish) -> List<Condition> {
+fn conditions(wish: ZoneWish) -> List<Condition> {
   match wish {
     :any_worker => []
     :zone_is(zone) => [:one_of(Choice { label: "zone", values: [zone.name] })]
@@ -261,7 +261,7 @@ fn conditions(wish: Wish) -> List<Condition> {
   }
 }
 
-fn Pair.call(edit self, is_ann: Bool, ask: Ask) {
+fn BrokerAndModel.call(edit self, is_ann: Bool, ask: Ask) {
   @call_count += 1
   request = Request {
     id: "{@call_count}",
@@ -284,14 +284,14 @@ fn Pair.call(edit self, is_ann: Bool, ask: Ask) {
   @model.settle()
 }
 
-fn Pair.join(edit self, skills: Skills) {
+fn BrokerAndModel.join(edit self, skills: Skills) {
   var offer = Offer { functions: Set(), labels: Map(), slots: skills.slots }
   for word in [skills.function, skills.other_function] { offer.functions.add(word.name) }
   if skills.zone is some(zone) { offer.labels["zone"] = zone.name }
   @model.workers.push(PlainWorker { id: @real.add_worker(offer), skills })
 }
 
-fn Pair.write_to(edit self, worker: WorkerId) {
+fn BrokerAndModel.write_to(edit self, worker: WorkerId) {
   var lines = List<Text>()
   has_message = @real.has_for_worker(worker)
   while @real.next_for_worker(worker, @now()) is some(message) {
@@ -315,7 +315,7 @@ fn Pair.write_to(edit self, worker: WorkerId) {
   expect has_message or lines.is_empty()
 }
 
-fn Pair.read(edit self, client: ClientId) -> List<Text> {
+fn BrokerAndModel.read(edit self, client: ClientId) -> List<Text> {
   var lines = List<Text>()
   while @real.next_for_client(client) is some(message) {
     lines.push(match message {
@@ -342,7 +342,7 @@ fn pick<T: Copy>(items: [T], position: Int) -> T? {
   if items.is_empty() { none } else { items[position % items.size] }
 }
 
-fn Pair.take_step(edit self, step: Step) {
+fn BrokerAndModel.take_step(edit self, step: Step) {
   match step {
     :call(is_ann, ask) => @call(is_ann, ask)
     :call_twice(is_ann, ask) => for _ in 0..2 { @call(is_ann, ask) }
@@ -405,7 +405,7 @@ fn Pair.take_step(edit self, step: Step) {
   }
 }
 
-fn Pair.compare(edit self) {
+fn BrokerAndModel.compare(edit self) {
   @model.settle()
   @real.end_overdue_calls_and_graces(@now())
   @model.end_overdue_calls_and_graces()
@@ -417,16 +417,16 @@ fn agree(steps: [Step]) {
   var real = Broker.new()
   ann = real.add_client()
   bob = real.add_client()
-  var pair = Pair { real, ann, bob }
+  var both = BrokerAndModel { real, ann, bob }
   for step in steps {
-    pair.take_step(step)
-    pair.compare()
+    both.take_step(step)
+    both.compare()
   }
 
   // Once every deadline has passed, every call has had its answer.
-  pair.model.now += 20
-  pair.compare()
-  expect pair.model.calls.is_empty() and pair.real.next_deadline_or_grace_end() is none
+  both.model.now += 20
+  both.compare()
+  expect both.model.calls.is_empty() and both.real.next_deadline_or_grace_end() is none
 }
 
 test "the broker agrees with the model" (steps: List<Step>) { agree(steps) }

@@ -1,26 +1,25 @@
 // The model's tests have too few workers to fill a word of bits, and too few abilities to a worker.
 import random
+import ./samples { some_offer_with_rare_abilities }
 
-data PlainWorker { id: WorkerId, offer: Offer, free_slots: Int }
-
-fn some_offer(edit rng: random.Rng) -> Offer {
-  functions: List<Name> = List.filled_by(1 + rng.below(6), _ => "f{rng.below(1 + rng.below(9))}")
-  labels: List<(Name, Name)> =
-    List.filled_by(rng.below(3), n => ("l{n}", "{rng.below(4 + 40 * n)}"))
-  Offer { functions: Set.of(functions), labels: Map.of_pairs(labels), slots: 3 }
-}
+data ListedWorker { id: WorkerId, offer: Offer, free_slots: Int }
 
 // How many workers share each of an offer's abilities, fewest first. More is easier to spare.
-fn commonness(offer: Offer, workers: [PlainWorker]) -> List<Int> {
+fn commonness(offer: Offer, workers: [ListedWorker]) -> List<Int> {
   counts = offer.functions.map(name => workers.count(it => it.offer.functions.has(name)))
     + offer.labels.map((label, value) => workers.count(it => it.offer.labels.get(label) == value))
   counts.sorted() + [Int.max_value()]
 }
 
 test "the best worker is the one that a look at every worker finds" (seed: u32) {
-  var rng = random.new(seed), roster = Roster.new(), workers = List<PlainWorker>()
+  var rng = random.new(seed), roster = Roster.new(), workers = List<ListedWorker>()
   for n in 0..200 {
-    workers.push(PlainWorker { id: WorkerId(n), offer: some_offer(edit rng), free_slots: 0 })
+    workers.push(ListedWorker {
+      id: WorkerId(n),
+      offer: some_offer_with_rare_abilities(edit rng),
+      free_slots: 0,
+    })
+
     roster.add(WorkerId(n), workers[workers.size - 1].offer)
     edit changed = workers[rng.below(workers.size)]
     changed.free_slots = rng.below(4)

@@ -1,29 +1,6 @@
 // The proofs don't cover what keeps the sieve small.
 import random
-import ./matching { Label }
-
-fn some_name(edit rng: random.Rng) -> Name { "{rng.below(4)}" }
-
-pub fn some_need(edit rng: random.Rng) -> Need {
-  conditions = List.filled_by(rng.below(4), _ => {
-    label = some_name(edit rng)
-    choice = Choice { label, values: List.filled_by(1 + rng.below(3), _ => some_name(edit rng)) }
-    match rng.below(6) {
-      0 => Condition.present(Label { label })
-      1 => Condition.absent(Label { label })
-      2 => Condition.one_of(choice)
-      else => Condition.none_of(choice)
-    }
-  })
-
-  Need { function: some_name(edit rng), conditions }
-}
-
-pub fn some_offer(edit rng: random.Rng) -> Offer {
-  functions = List.filled_by(1 + rng.below(5), _ => some_name(edit rng))
-  labels = List.filled_by(rng.below(4), _ => (some_name(edit rng), some_name(edit rng)))
-  Offer { functions: Set.of(functions), labels: Map.of_pairs(labels), slots: 1 }
-}
+import ./samples { some_need, some_offer }
 
 test "a sieve finds the needs that an offer suits, and keeps nothing of those that go" (seed: u32) {
   var rng = random.new(seed), sieve = Sieve.new(), plain = Map<Size, Need>()
