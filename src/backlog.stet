@@ -2,7 +2,7 @@
 // has to choose among the lanes' oldest calls. There may be as many lanes as calls, so nothing here
 // goes through them one at a time.
 import bitset { BitSet }
-import ./line { Line }
+import ./lane as line { Lane }
 import ./matching { Need, Offer, satisfies }
 import ./protocol { CallId }
 import ./sieve { Sieve }
@@ -10,11 +10,12 @@ import ./tally { Tally }
 import ./worker { WorkerId }
 
 pub type Backlog {
-  lanes: List<Line> = [],
-  numbers: Map<Frozen<Need>, Size> = Map(),  // the lane of each need
-  empty_lanes: BitSet = BitSet.new(),        // They're used again, to keep the numbers low.
+  lanes: List<Lane> = [],
+  lane_of: Map<Frozen<Need>, Size> = Map(),
+  empty_lanes: BitSet = BitSet.new(),  // They're used again, to keep the numbers low.
   sieve: Sieve = Sieve.new(),
-  takers: Tally = Tally.new(),  // how many workers suit each lane, whether they're busy or free
+  // how many workers suit each lane, whether they're busy or free
+  taker_counts: Tally = Tally.new(),
   fronts: Tally = Tally.new(),  // the id of each lane's oldest call
   shortlists: Shortlists = Shortlists {},
 
@@ -23,25 +24,23 @@ pub type Backlog {
   pub readonly offers: ProofOnly<SpecMap<WorkerId, Offer>> = proof_only(SpecMap()),
 }
   // The sieve has exactly the needs that have a lane.
-  claim every need, number in @numbers { @sieve.needs.get(number) == need }
-  claim every number, need in @sieve.needs { @numbers.get(need) == number }
+  claim every need, lane in @lane_of { @sieve.needs.get(lane) == need }
+  claim every lane, need in @sieve.needs { @lane_of.get(need) == lane }
 
   // The lanes hold exactly the waiting calls, and each need's lane has some.
   claim every call, need in @waiting {
-    @numbers.get(need) is some(number) and number < @lanes.size and @lanes[number].has(call)
+    @lane_of.get(need) is some(lane) and lane < @lanes.size and @lanes[lane].has(call)
   }
-  claim every number, lane in @lanes {
+  claim every lane, calls in @lanes {
     every call: CallId {
-      if lane.has(call) {
-        @waiting.has(call) and @waiting.get(call) == @sieve.needs.get(number)
+      if calls.has(call) {
+        @waiting.has(call) and @waiting.get(call) == @sieve.needs.get(lane)
       }
     }
   }
-  claim every number, _ in @sieve.needs {
-    number < @lanes.size and @lanes[number].front() is not none
-  }
-  claim every number: Size {
-    if @empty_lanes.has(number) { number < @lanes.size and not @sieve.needs.has(number) }
+  claim every lane, _ in @sieve.needs { lane < @lanes.size and @lanes[lane].front() is not none }
+  claim every lane: Size {
+    if @empty_lanes.has(lane) { lane < @lanes.size and not @sieve.needs.has(lane) }
   }
 
   claim every worker, shortlist in @shortlists.lists {
@@ -56,11 +55,11 @@ const any_call = CallId(Int.max_value())
 data Shortlist { lanes: List<Size>, last: CallId }
 
 // The worker suits the calls that it lists, and it only has no lanes if the worker suits none.
-spec fn Shortlist.is_for(self, offer: Offer, needs: SpecMap<Size, Need>, lanes: [Line]) -> Bool {
-  (every number in @lanes {
-    number < lanes.size and every call: CallId {
-      if lanes[number].has(call) and call <= @last {
-        needs.get(number) is some(need) and satisfies(offer, need)
+spec fn Shortlist.is_for(self, offer: Offer, needs: SpecMap<Size, Need>, lanes: [Lane]) -> Bool {
+  (every lane in @lanes {
+    lane < lanes.size and every call: CallId {
+      if lanes[lane].has(call) and call <= @last {
+        needs.get(lane) is some(need) and satisfies(offer, need)
       }
     }
   })
@@ -76,23 +75,26 @@ type Shortlists {
 }
   claim every _, shortlist in @lists { shortlist.last <= @last }
 
-fn Shortlists.put(edit self, worker: WorkerId, take shortlist: Shortlist, takers: Tally) {
-  if shortlist.lanes.first() is some(lane) { @most_takers = max(@most_takers, takers.get(lane)) }
+fn Shortlists.put(edit self, worker: WorkerId, take shortlist: Shortlist, taker_counts: Tally) {
+  if shortlist.lanes.first() is some(lane) {
+    @most_takers = max(@most_takers, taker_counts.get(lane))
+  }
+
   @last = max(@last, shortlist.last)
   @lists[worker] = shortlist
 }
 
-fn Shortlist.oldest(self, lanes: [Line]) -> CallId? {
-  proved require every number in @lanes { number < lanes.size }
+fn Shortlist.oldest(self, lanes: [Lane]) -> CallId? {
+  proved require every lane in @lanes { lane < lanes.size }
   claim if result is some(call) {
-    any number in @lanes { lanes[number].has(call) }
+    any lane in @lanes { lanes[lane].has(call) }
   }
 
   claim if result is none {
-    every number in @lanes { lanes[number].front() is none }
+    every lane in @lanes { lanes[lane].front() is none }
   }
 
-  @lanes.filter_map(number => lanes[number].front()).min()
+  @lanes.filter_map(lane => lanes[lane].front()).min()
 }
 
 pub fn Backlog.new() -> Backlog {
@@ -101,23 +103,25 @@ pub fn Backlog.new() -> Backlog {
   Backlog {}
 }
 
-// `takers` is the number of workers that suit the need.
-pub fn Backlog.add(edit self, need: Frozen<Need>, call: CallId, takers: Size) {
+// `taker_count` is the number of workers that suit the need.
+pub fn Backlog.add(edit self, need: Frozen<Need>, call: CallId, taker_count: Size) {
   proved require not @waiting.has(call)
   claim identical(@waiting, (old @waiting).with_entry(call, need))
 
-  number = @numbers.get_or_insert(need, @empty_lanes.first_from(0) else @lanes.size)
-  @lanes.grow_to(number + 1, Line.new())
-  if @lanes[number].front() is none {
-    @empty_lanes.remove(number)
-    @sieve.add(number, need)
-    @takers.set(number, takers)
+  lane = @lane_of.get_or_insert(need, @empty_lanes.first_from(0) else @lanes.size)
+  @lanes.grow_to(lane + 1, Lane.new())
+  if @lanes[lane].front() is none {
+    @empty_lanes.remove(lane)
+    @sieve.add(lane, need)
+    @taker_counts.set(lane, taker_count)
   }
 
-  @lanes[number].add(call)
-  if @lanes[number].front() == call {
-    @fronts.set(number, Int(call))
-    if call <= @shortlists.last or takers < @shortlists.most_takers { @shortlists = Shortlists {} }
+  @lanes[lane].add(call)
+  if @lanes[lane].front() == call {
+    @fronts.set(lane, Int(call))
+    if call <= @shortlists.last or taker_count < @shortlists.most_takers {
+      @shortlists = Shortlists {}
+    }
   }
 
   @waiting = proof_only(@waiting.with_entry(call, need))
@@ -127,15 +131,15 @@ pub fn Backlog.remove(edit self, need: Frozen<Need>, call: CallId) {
   proved require @waiting.get(call) == need
   claim identical(@waiting, (old @waiting).without(call))
 
-  number = @numbers[need]
-  @lanes[number].remove(call)
-  if @lanes[number].front() is some(front) {
-    @fronts.set(number, Int(front))
+  lane = @lane_of[need]
+  @lanes[lane].remove(call)
+  if @lanes[lane].front() is some(front) {
+    @fronts.set(lane, Int(front))
   } else {
-    @lanes[number] = Line.new()
-    @numbers.swap_remove(need)
-    @empty_lanes.add(number)
-    @sieve.remove(number, need)
+    @lanes[lane] = Lane.new()
+    @lane_of.swap_remove(need)
+    @empty_lanes.add(lane)
+    @sieve.remove(lane, need)
   }
 
   @waiting = proof_only(@waiting.without(call))
@@ -145,7 +149,7 @@ pub fn Backlog.add_worker(edit self, worker: WorkerId, offer: Offer) {
   proved require not @offers.has(worker)
   claim identical(@offers, (old @offers).with_entry(worker, offer))
 
-  @takers.add(@sieve.suited_by(offer), 1)
+  @taker_counts.add(@sieve.suited_by(offer), 1)
   @shortlists = Shortlists {}
   @offers = proof_only(@offers.with_entry(worker, offer))
 }
@@ -154,7 +158,7 @@ pub fn Backlog.remove_worker(edit self, worker: WorkerId, offer: Offer) {
   proved require identical(@offers.get(worker), some(offer))
   claim identical(@offers, (old @offers).without(worker))
 
-  @takers.add(@sieve.suited_by(offer), -1)
+  @taker_counts.add(@sieve.suited_by(offer), -1)
   @shortlists = Shortlists {}
   @offers = proof_only(@offers.without(worker))
 }
@@ -175,23 +179,23 @@ pub fn Backlog.next(edit self, worker: WorkerId, offer: Offer) -> CallId? {
 
   shortlist = @draw_up_shortlist(offer)
   call = shortlist.oldest(@lanes)
-  @shortlists.put(worker, shortlist, @takers)
+  @shortlists.put(worker, shortlist, @taker_counts)
   call
 }
 
 // Of the lanes that the offer suits and that have the fewest takers, lists the oldest.
 fn Backlog.draw_up_shortlist(self, offer: Offer) -> Shortlist {
   claim result.is_for(offer, @sieve.needs, @lanes)
-  claim every number in result.lanes {
-    @sieve.needs.get(number) is some(need) and satisfies(offer, need)
+  claim every lane in result.lanes {
+    @sieve.needs.get(lane) is some(need) and satisfies(offer, need)
   }
 
   var lanes = @sieve.suited_by(offer)
-  @takers.keep_lowest(edit lanes)
+  @taker_counts.keep_lowest(edit lanes)
   if lanes.count() <= shortlist_size { return Shortlist { lanes: lanes.list(), last: any_call } }
 
   @fronts.keep_first(edit lanes, shortlist_size)
   oldest = lanes.list()
-  last = oldest.filter_map(number => @lanes[number].front()).max() else any_call
+  last = oldest.filter_map(lane => @lanes[lane].front()).max() else any_call
   Shortlist { lanes: oldest, last }
 }

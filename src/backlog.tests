@@ -7,17 +7,17 @@ import ./samples { some_need, some_offer }
 test "lanes and workers that come and go leave nothing behind" {
   offer = Offer { functions: Set.of(["add"]), labels: Map.of_pairs([("gpu", "yes")]), slots: 1 }
   var backlog = Backlog.new()
-  backlog.add(Frozen.of(Need { function: "add", conditions: [] }), CallId(0), takers: 0)
+  backlog.add(Frozen.of(Need { function: "add", conditions: [] }), CallId(0), taker_count: 0)
   for n in 1..100 {
     conditions: List<Condition> = [:present(Label { label: "{n}" })]
     need = Frozen.of(Need { function: "add", conditions })
-    backlog.add(need, CallId(n), takers: 0)
+    backlog.add(need, CallId(n), taker_count: 0)
     backlog.add_worker(WorkerId(n), offer)
     expect backlog.next(WorkerId(n), offer) == CallId(0)
     backlog.remove_worker(WorkerId(n), offer)
     backlog.remove(need, CallId(n))
-    expect backlog.lanes.size == 2 and backlog.numbers.size == 1
-    expect backlog.takers.is_all_zero() and backlog.shortlists.lists.is_empty()
+    expect backlog.lanes.size == 2 and backlog.lane_of.size == 1
+    expect backlog.taker_counts.is_all_zero() and backlog.shortlists.lists.is_empty()
   }
 }
 
@@ -28,14 +28,14 @@ data CheckedBacklog {
   waiting: Map<CallId, Frozen<Need>> = Map(),
 }
 
-fn CheckedBacklog.takers(self, need: Need) -> Size {
+fn CheckedBacklog.taker_count(self, need: Need) -> Size {
   Size(@offers.count((_, offer) => offer.suits(need)))
 }
 
 fn CheckedBacklog.add(edit self, call: CallId, need: Frozen<Need>) {
   if @waiting.has(call) { return }
   @waiting[call] = need
-  @backlog.add(need, call, @takers(need))
+  @backlog.add(need, call, @taker_count(need))
 }
 
 fn CheckedBacklog.remove(edit self, call: CallId) {
@@ -46,7 +46,7 @@ fn CheckedBacklog.remove(edit self, call: CallId) {
 fn CheckedBacklog.next(edit self, worker: WorkerId) -> CallId? {
   offer = @offers[worker]
   suited = @waiting.filter_map((call, need) => {
-    if offer.suits(need) { (@takers(need), call) } else { none }
+    if offer.suits(need) { (@taker_count(need), call) } else { none }
   })
 
   call = @backlog.next(worker, offer)

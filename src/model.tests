@@ -102,17 +102,18 @@ fn Model.commonness(self, skills: Skills) -> List<Int> {
   (counts + [in_zone]).sorted()
 }
 
-fn Model.takers(self, ask: Ask) -> List<PlainWorker> {
+fn Model.free_takers(self, ask: Ask) -> List<PlainWorker> {
   @serving().filter(worker => suits(worker.skills, ask) and @free_slots(worker) > 0)
 }
 
 // Hands out waiting calls for as long as any has a taker.
 fn Model.settle(edit self) {
   loop {
-    ready = @calls.filter(call => call.holder is none and not @takers(call.ask).is_empty())
+    ready = @calls.filter(call => call.holder is none and not @free_takers(call.ask).is_empty())
     call = ready.min_by(call => (@serving().count(it => suits(it.skills, call.ask)), call.number))
       else return
-    worker = @takers(call.ask).max_by(it => (@commonness(it.skills), @free_slots(it), -Int(it.id)))
+    worker = @free_takers(call.ask)
+        .max_by(it => (@commonness(it.skills), @free_slots(it), -Int(it.id)))
       else panic("no taker")
     @call(call.number).holder = worker.id
     @worker(worker.id).to_send.push(("run", call.number))

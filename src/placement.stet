@@ -72,9 +72,9 @@ fn place_one(edit ledger: Ledger, edit roster: Roster, edit backlog: Backlog, ca
   claim has_same_calls(ledger, old ledger) and has_same_workers(ledger, old ledger)
   claim identical(ledger.clients, (old ledger).clients)
 
-  audience = roster.audience_of(ledger.calls[call].need)
-  takers = audience.count()
-  match roster.best_for(audience) {
+  takers = roster.takers_of(ledger.calls[call].need)
+  taker_count = takers.count()
+  match roster.best_for(takers) {
     some(worker) => {
       prove roster.suits(roster.seats[worker], ledger.calls[call].need)
       ledger.assign(call, worker)
@@ -87,7 +87,7 @@ fn place_one(edit ledger: Ledger, edit roster: Roster, edit backlog: Backlog, ca
         }
       }
 
-      backlog.add(ledger.calls[call].need, call, takers)
+      backlog.add(ledger.calls[call].need, call, taker_count)
     }
   }
 }
@@ -102,7 +102,7 @@ fn in_order(ledger: Ledger, roster: Roster, calls: [CallId]) -> List<CallId> {
   for at, call in calls {
     invariant choices.map(((_, it)) => it) == calls[..at]
 
-    choices.push((roster.audience_of(ledger.calls[call].need).count(), call))
+    choices.push((roster.takers_of(ledger.calls[call].need).count(), call))
   }
 
   choices.sorted().map(((_, call)) => call)

@@ -1,9 +1,10 @@
-// Gives each worker a seat, and lists the seats by what their workers offer. So a need's audience
-// and its best worker take a few operations on sets of bits, and not a question to each worker.
+// Gives each worker a seat, and lists the seats by what their workers offer. A need's takers are
+// the workers that suit it, whether they're busy or free. Finding them, and the best of them, takes
+// a few operations on sets of bits, and not a question to each worker.
 import bitset { BitSet }
 import ./ledger { Ledger }
 import ./matching { Choice, Condition, Name, Need, Offer, meets, satisfies }
-import ./rarity { Kinship, Ranking }
+import ./ranking { Kinship, Ranking }
 import ./vacancies { Vacancies }
 import ./worker { WorkerId }
 
@@ -104,7 +105,7 @@ fn Holders.of_any(self, choice: Choice) -> BitSet {
 }
 
 pub type Roster {
-  // A worker's seat is its number in an audience. Seats are used again, to stay low.
+  // A worker's seat is its number in a set of bits. Seats are used again, to stay low.
   pub readonly seats: Map<WorkerId, Size> = Map(),
   pub readonly seated: List<WorkerId?> = [],
   holders: Holders = Holders {},
@@ -147,9 +148,9 @@ pub spec fn Roster.suits(self, seat: Size, need: Need) -> Bool {
     and satisfies(offer, need)
 }
 
-// The audience is exactly the workers that suit the need.
-pub spec fn Roster.is_audience(self, audience: BitSet, need: Need) -> Bool {
-  every seat: Size { audience.has(seat) == @suits(seat, need) }
+// These are the seats of exactly the workers that suit the need.
+pub spec fn Roster.are_takers(self, takers: BitSet, need: Need) -> Bool {
+  every seat: Size { takers.has(seat) == @suits(seat, need) }
 }
 
 // It knows of just the workers that are serving, and what each offers.
@@ -207,22 +208,21 @@ pub fn Roster.set_free_slots(edit self, worker: WorkerId, free_slots: Int) {
   @vacancies.set(@seats[worker], worker, free_slots)
 }
 
-// Of the workers in the audience that have room, chooses the one that's easiest to spare.
-pub fn Roster.best_for(self, take audience: BitSet) -> WorkerId? {
+// Of the takers that have room, chooses the one that's easiest to spare.
+pub fn Roster.best_for(self, take takers: BitSet) -> WorkerId? {
   claim if result is some(worker) {
-    @seats.has(worker) and @has_room(worker) and (old audience).has(@seats[worker])
+    @seats.has(worker) and @has_room(worker) and (old takers).has(@seats[worker])
   }
 
   claim if result is none {
-    every worker, seat in @seats { not (@has_room(worker) and (old audience).has(seat)) }
+    every worker, seat in @seats { not (@has_room(worker) and (old takers).has(seat)) }
   }
 
-  @seated[try @vacancies.best_of(audience, @ranking)] else never
+  @seated[try @vacancies.best_of(takers, @ranking)] else never
 }
 
-// The seats of the workers that suit a need, whether they're busy or free.
-pub fn Roster.audience_of(self, need: Need) -> BitSet {
-  claim @is_audience(result, need)
+pub fn Roster.takers_of(self, need: Need) -> BitSet {
+  claim @are_takers(result, need)
 
   var seats = @holders.of_feature(:function(need.function))
   for at, condition in need.conditions {

@@ -32,7 +32,7 @@ test "the best worker is the one that a look at every worker finds" (seed: u32) 
     if n % 10 != 9 { continue }
     need = Need { function: "f{rng.below(9)}", conditions: [] }
     able = workers.filter(it => it.free_slots > 0 and it.offer.suits(need))
-    expect roster.best_for(roster.audience_of(need))
+    expect roster.best_for(roster.takers_of(need))
       == able.max_by(it => (commonness(it.offer, workers), it.free_slots, -Int(it.id)))?.id
   }
 }

@@ -1,5 +1,5 @@
-// Lists numbered needs by what they ask for. So finding those that a worker suits takes a few
-// operations on sets of bits, and not a question to each need.
+// Lists the backlog's lanes by what their needs ask for. So finding those that a worker suits takes
+// a few operations on sets of bits, and not a question to each. A lane is given by its number.
 import bitset { BitSet }
 import ./index { Index, Marks }
 import ./matching { Choice, Condition, Name, Need, Offer, meets, satisfies }
@@ -7,56 +7,54 @@ import ./matching { Choice, Condition, Name, Need, Offer, meets, satisfies }
 const page_size = 1024
 
 // The values that needs name, for each label. A lost worker's calls may bring millions at once, and
-// they're listed much faster in tables that fit in the processor's cache, so each run of needs has
+// they're listed much faster in tables that fit in the processor's cache, so each run of lanes has
 // a page of its own.
 type Values { pages: List<Map<Name, Index>> = [] }
   claim every at, page in @pages {
     every _, index in page {
       every value: Name {
-        every number: Size { number / page_size == at or not index.has(value, number) }
+        every lane: Size { lane / page_size == at or not index.has(value, lane) }
       }
     }
   }
 
-spec fn Values.has(self, label: Name, value: Name, number: Size) -> Bool {
-  number / page_size < @pages.size
-    and @pages[number / page_size].get(label) is some(index)
-    and index.has(value, number)
+spec fn Values.has(self, label: Name, value: Name, lane: Size) -> Bool {
+  lane / page_size < @pages.size
+    and @pages[lane / page_size].get(label) is some(index)
+    and index.has(value, lane)
 }
 
-// The choice is that need's, and names the label's value.
-spec fn is_named(choice: Choice, need: Size, label: Name, value: Name, number: Size) -> Bool {
-  number == need and choice.label == label and choice.values.has(value)
+spec fn names(choice: Choice, label: Name, value: Name) -> Bool {
+  choice.label == label and choice.values.has(value)
 }
 
-fn Values.add(edit self, need: Size, choice: Choice) {
+fn Values.add(edit self, lane: Size, choice: Choice) {
   claim every label: Name {
     every value: Name {
-      every number: Size {
-        @has(label, value, number)
-          == (is_named(choice, need, label, value, number) or (old self).has(label, value, number))
+      every it: Size {
+        @has(label, value, it)
+          == ((it == lane and names(choice, label, value)) or (old self).has(label, value, it))
       }
     }
   }
 
-  @pages.grow_to(need / page_size + 1, Map())
-  @pages[need / page_size].get_or_insert(choice.label, Index.new()).add_all(choice.values, need)
+  @pages.grow_to(lane / page_size + 1, Map())
+  @pages[lane / page_size].get_or_insert(choice.label, Index.new()).add_all(choice.values, lane)
 }
 
-fn Values.remove(edit self, need: Size, choice: Choice) {
+fn Values.remove(edit self, lane: Size, choice: Choice) {
   claim every label: Name {
     every value: Name {
-      every number: Size {
-        @has(label, value, number)
-          == (not is_named(choice, need, label, value, number)
-            and (old self).has(label, value, number))
+      every it: Size {
+        @has(label, value, it)
+          == (not (it == lane and names(choice, label, value)) and (old self).has(label, value, it))
       }
     }
   }
 
-  edit page = @pages.get(need / page_size) else return
+  edit page = @pages.get(lane / page_size) else return
   edit index = page.get(choice.label) else return
-  index.remove_all(choice.values, need)
+  index.remove_all(choice.values, lane)
   if index.is_empty() { page.swap_remove(choice.label) }
 }
 
@@ -73,25 +71,25 @@ fn Values.mark(self, label: Name, value: Name, edit marks: Marks) {
 // At most one condition of each need. A worker meets `one_of` or `present` if it has something that
 // the condition names, and meets the other two if it doesn't.
 type Column {
-  demanding: BitSet = BitSet.new(),  // the needs whose condition is one of the first two
+  demanding: BitSet = BitSet.new(),  // the lanes whose condition is one of the first two
   labels: Index = Index.new(),       // what `present` and `absent` name
   values: Values = Values {},        // what `one_of` and `none_of` name
   conditions: ProofOnly<SpecMap<Size, Condition>> = proof_only(SpecMap()),
 }
-  claim every number: Size {
-    @demanding.has(number) == (@conditions.get(number) is some(:one_of(_) | :present(_)))
+  claim every lane: Size {
+    @demanding.has(lane) == (@conditions.get(lane) is some(:one_of(_) | :present(_)))
   }
   claim every label: Name {
-    every number: Size {
-      @labels.has(label, number)
-        == (@conditions.get(number) is some(:present(it) | :absent(it)) and it.label == label)
+    every lane: Size {
+      @labels.has(label, lane)
+        == (@conditions.get(lane) is some(:present(it) | :absent(it)) and it.label == label)
     }
   }
   claim every label: Name {
     every value: Name {
-      every number: Size {
-        @values.has(label, value, number)
-          == (@conditions.get(number) is some(:one_of(it) | :none_of(it))
+      every lane: Size {
+        @values.has(label, value, lane)
+          == (@conditions.get(lane) is some(:one_of(it) | :none_of(it))
             and it.label == label
             and it.values.has(value))
       }
@@ -112,42 +110,42 @@ spec fn names_one_of(condition: Condition, labels: Map<Name, Name>) -> Bool {
   }
 }
 
-fn Column.add(edit self, number: Size, condition: Condition) {
-  proved require not @conditions.has(number)
-  claim identical(@conditions, (old @conditions).with_entry(number, condition))
+fn Column.add(edit self, lane: Size, condition: Condition) {
+  proved require not @conditions.has(lane)
+  claim identical(@conditions, (old @conditions).with_entry(lane, condition))
 
-  if condition is :one_of(_) | :present(_) { @demanding.add(number) }
+  if condition is :one_of(_) | :present(_) { @demanding.add(lane) }
   match condition {
-    :present(it) | :absent(it) => @labels.add(it.label, number)
-    :one_of(it) | :none_of(it) => @values.add(number, it)
+    :present(it) | :absent(it) => @labels.add(it.label, lane)
+    :one_of(it) | :none_of(it) => @values.add(lane, it)
   }
 
-  @conditions = proof_only(@conditions.with_entry(number, condition))
+  @conditions = proof_only(@conditions.with_entry(lane, condition))
 }
 
-fn Column.remove(edit self, number: Size, condition: Condition) {
-  proved require @conditions.get(number) == condition
-  claim identical(@conditions, (old @conditions).without(number))
+fn Column.remove(edit self, lane: Size, condition: Condition) {
+  proved require @conditions.get(lane) == condition
+  claim identical(@conditions, (old @conditions).without(lane))
 
-  @demanding.remove(number)
+  @demanding.remove(lane)
   match condition {
-    :present(it) | :absent(it) => @labels.remove(it.label, number)
-    :one_of(it) | :none_of(it) => @values.remove(number, it)
+    :present(it) | :absent(it) => @labels.remove(it.label, lane)
+    :one_of(it) | :none_of(it) => @values.remove(lane, it)
   }
 
-  @conditions = proof_only(@conditions.without(number))
+  @conditions = proof_only(@conditions.without(lane))
 }
 
 fn Column.failed_by(self, labels: Map<Name, Name>) -> BitSet {
-  claim every number: Size {
-    result.has(number) == (@conditions.get(number) is some(it) and not meets(labels, it))
+  claim every lane: Size {
+    result.has(lane) == (@conditions.get(lane) is some(it) and not meets(labels, it))
   }
 
   var named = Marks.new()
   for label, value in labels {
-    invariant every number: Size {
-      named.has(number)
-        == (@conditions.get(number) is some(it)
+    invariant every lane: Size {
+      named.has(lane)
+        == (@conditions.get(lane) is some(it)
           and names_one_of(it, labels)
           and not _rest.has(label_of(it)))
     }
@@ -167,19 +165,19 @@ pub type Sieve {
   pub readonly needs: ProofOnly<SpecMap<Size, Need>> = proof_only(SpecMap()),
 }
   claim every name: Name {
-    every number: Size {
-      @functions.has(name, number) == (@needs.get(number)?.function == name)
+    every lane: Size {
+      @functions.has(name, lane) == (@needs.get(lane)?.function == name)
     }
   }
   claim every _, need in @needs { need.conditions.size <= @columns.size }
   claim every at, column in @columns {
-    every number: Size {
-      column.conditions.get(number) == condition_at(@needs, number, at)
+    every lane: Size {
+      column.conditions.get(lane) == condition_at(@needs, lane, at)
     }
   }
 
-spec fn condition_at(needs: SpecMap<Size, Need>, number: Size, at: Int) -> Condition? {
-  if needs.get(number) is some(need) and 0 <= at < need.conditions.size {
+spec fn condition_at(needs: SpecMap<Size, Need>, lane: Size, at: Int) -> Condition? {
+  if needs.get(lane) is some(need) and 0 <= at < need.conditions.size {
     need.conditions[at]
   } else {
     none
@@ -192,35 +190,35 @@ pub fn Sieve.new() -> Sieve {
   Sieve {}
 }
 
-pub fn Sieve.add(edit self, number: Size, need: Need) {
-  proved require not @needs.has(number)
-  claim identical(@needs, (old @needs).with_entry(number, need))
+pub fn Sieve.add(edit self, lane: Size, need: Need) {
+  proved require not @needs.has(lane)
+  claim identical(@needs, (old @needs).with_entry(lane, need))
 
-  @functions.add(need.function, number)
+  @functions.add(need.function, lane)
   @columns.grow_to(need.conditions.size, Column {})
-  for at, condition in need.conditions { @columns[at].add(number, condition) }
-  @needs = proof_only(@needs.with_entry(number, need))
+  for at, condition in need.conditions { @columns[at].add(lane, condition) }
+  @needs = proof_only(@needs.with_entry(lane, need))
 }
 
-pub fn Sieve.remove(edit self, number: Size, need: Need) {
-  proved require @needs.get(number) == need
-  claim identical(@needs, (old @needs).without(number))
+pub fn Sieve.remove(edit self, lane: Size, need: Need) {
+  proved require @needs.get(lane) == need
+  claim identical(@needs, (old @needs).without(lane))
 
-  @functions.remove(need.function, number)
-  for at, condition in need.conditions { @columns[at].remove(number, condition) }
-  @needs = proof_only(@needs.without(number))
+  @functions.remove(need.function, lane)
+  for at, condition in need.conditions { @columns[at].remove(lane, condition) }
+  @needs = proof_only(@needs.without(lane))
 }
 
 pub fn Sieve.suited_by(self, offer: Offer) -> BitSet {
-  claim every number: Size {
-    result.has(number) == (@needs.get(number) is some(need) and satisfies(offer, need))
+  claim every lane: Size {
+    result.has(lane) == (@needs.get(lane) is some(need) and satisfies(offer, need))
   }
 
   var suited = @functions.under_any(offer.functions)
   for at, column in @columns {
-    invariant every number: Size {
-      suited.has(number)
-        == (@needs.get(number) is some(need)
+    invariant every lane: Size {
+      suited.has(lane)
+        == (@needs.get(lane) is some(need)
           and offer.functions.has(need.function)
           and every i, it in need.conditions { i >= at or meets(offer.labels, it) })
     }

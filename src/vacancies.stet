@@ -1,6 +1,6 @@
 // The seats of workers that have a free slot, and which of them a call should get.
 import bitset { BitSet }
-import ./rarity { Ranking }
+import ./ranking as rarity { Ranking }
 import ./tally { Tally }
 import ./worker { WorkerId }
 
