@@ -1,8 +1,21 @@
 // The calls that are waiting for a slot. Calls with the same need share a lane, so a free slot only
 // has to choose among the lanes' oldest calls. There may be as many lanes as calls, so nothing here
-// goes through them one at a time.
+// goes through them one at a time. A lane is known by its position in `lanes`, and its takers are
+// the workers that suit its need, whether they're busy or free.
+//
+// When a worker has a free slot, placement's `fill` asks `Backlog.next` for a call:
+// 1. If the worker has a shortlist whose oldest call isn't past its cutoff, that's the call.
+//    Otherwise the next three steps draw up a new shortlist.
+// 2. The sieve finds the lanes that the worker suits, as a set of bits.
+// 3. The tally `taker_counts` narrows those to the ones that have the fewest takers.
+// 4. If that leaves more than a shortlist holds, the tally `fronts` narrows them to the ones whose
+//    front calls are oldest, and the newest of those calls is the cutoff.
+// 5. The slot gets the oldest call in the shortlist's lanes.
+//
+// A shortlist stays right as calls leave. All are thrown away when a worker comes or goes, which
+// changes the counts of takers, or when a call comes that might go ahead of one of theirs.
 import bitset { BitSet }
-import ./lane as line { Lane }
+import ./lane { Lane }
 import ./matching { Need, Offer, satisfies }
 import ./protocol { CallId }
 import ./sieve { Sieve }
@@ -14,9 +27,8 @@ pub type Backlog {
   lane_of: Map<Frozen<Need>, Size> = Map(),
   empty_lanes: BitSet = BitSet.new(),  // They're used again, to keep the numbers low.
   sieve: Sieve = Sieve.new(),
-  // how many workers suit each lane, whether they're busy or free
-  taker_counts: Tally = Tally.new(),
-  fronts: Tally = Tally.new(),  // the id of each lane's oldest call
+  taker_counts: Tally = Tally.new(),  // how many takers each lane has
+  fronts: Tally = Tally.new(),        // the id of each lane's oldest call
   shortlists: Shortlists = Shortlists {},
 
   // The calls and the workers that it has been told of.
@@ -48,40 +60,48 @@ pub type Backlog {
   }
 
 const shortlist_size = 64
-const any_call = CallId(Int.max_value())
+
+// This is later than any call. It's for a shortlist that has every lane with the fewest takers.
+const no_cutoff = CallId(Int.max_value())
 
 // The lanes that a worker's next few calls come from, which saves a search for each. Of the calls
-// that the worker suits, these lanes' go first, up to `last`. That stays true as calls leave.
-data Shortlist { lanes: List<Size>, last: CallId }
+// that the worker suits, these lanes' go first, up to `cutoff`. After that, a lane that didn't fit
+// on the list may have an older one.
+data Shortlist { lanes: List<Size>, cutoff: CallId }
 
 // The worker suits the calls that it lists, and it only has no lanes if the worker suits none.
 spec fn Shortlist.is_for(self, offer: Offer, needs: SpecMap<Size, Need>, lanes: [Lane]) -> Bool {
   (every lane in @lanes {
     lane < lanes.size and every call: CallId {
-      if lanes[lane].has(call) and call <= @last {
+      if lanes[lane].has(call) and call <= @cutoff {
         needs.get(lane) is some(need) and satisfies(offer, need)
       }
     }
   })
     and (not @lanes.is_empty()
-      or (@last == any_call and every _, need in needs { not satisfies(offer, need) }))
+      or (@cutoff == no_cutoff and every _, need in needs { not satisfies(offer, need) }))
 }
 
-// A new call can't belong on any of them if it's later than `last` and has `most_takers` or more.
 type Shortlists {
   lists: Map<WorkerId, Shortlist> = Map(),
-  last: CallId = CallId(0),
-  most_takers: Int = 0,
+  latest_cutoff: CallId = CallId(0),
+  most_takers: Int = 0,  // of any of their lanes
 }
-  claim every _, shortlist in @lists { shortlist.last <= @last }
+  claim every _, shortlist in @lists { shortlist.cutoff <= @latest_cutoff }
 
 fn Shortlists.put(edit self, worker: WorkerId, take shortlist: Shortlist, taker_counts: Tally) {
   if shortlist.lanes.first() is some(lane) {
     @most_takers = max(@most_takers, taker_counts.get(lane))
   }
 
-  @last = max(@last, shortlist.last)
+  @latest_cutoff = max(@latest_cutoff, shortlist.cutoff)
   @lists[worker] = shortlist
+}
+
+// Whether a call that's new at the front of its lane might go ahead of one that's shortlisted. To
+// do that, it has to be older or have fewer takers.
+fn Shortlists.may_be_overtaken_by(self, call: CallId, taker_count: Size) -> Bool {
+  call <= @latest_cutoff or taker_count < @most_takers
 }
 
 fn Shortlist.oldest(self, lanes: [Lane]) -> CallId? {
@@ -119,9 +139,7 @@ pub fn Backlog.add(edit self, need: Frozen<Need>, call: CallId, taker_count: Siz
   @lanes[lane].add(call)
   if @lanes[lane].front() == call {
     @fronts.set(lane, Int(call))
-    if call <= @shortlists.last or taker_count < @shortlists.most_takers {
-      @shortlists = Shortlists {}
-    }
+    if @shortlists.may_be_overtaken_by(call, taker_count) { @shortlists = Shortlists {} }
   }
 
   @waiting = proof_only(@waiting.with_entry(call, need))
@@ -174,7 +192,7 @@ pub fn Backlog.next(edit self, worker: WorkerId, offer: Offer) -> CallId? {
 
   if @shortlists.lists.get(worker) is some(shortlist) {
     if shortlist.lanes.is_empty() { return none }
-    if shortlist.oldest(@lanes) is some(call) and call <= shortlist.last { return call }
+    if shortlist.oldest(@lanes) is some(call) and call <= shortlist.cutoff { return call }
   }
 
   shortlist = @draw_up_shortlist(offer)
@@ -192,10 +210,10 @@ fn Backlog.draw_up_shortlist(self, offer: Offer) -> Shortlist {
 
   var lanes = @sieve.suited_by(offer)
   @taker_counts.keep_lowest(edit lanes)
-  if lanes.count() <= shortlist_size { return Shortlist { lanes: lanes.list(), last: any_call } }
+  if lanes.count() <= shortlist_size { return Shortlist { lanes: lanes.list(), cutoff: no_cutoff } }
 
   @fronts.keep_first(edit lanes, shortlist_size)
   oldest = lanes.list()
-  last = oldest.filter_map(lane => @lanes[lane].front()).max() else any_call
-  Shortlist { lanes: oldest, last }
+  cutoff = oldest.filter_map(lane => @lanes[lane].front()).max() else no_cutoff
+  Shortlist { lanes: oldest, cutoff }
 }

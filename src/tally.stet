@@ -2,7 +2,11 @@
 // compared at once, 64 members to an instruction. A member's count starts at 0.
 import bitset { BitSet }
 
-// Plane k has the members whose count has bit k.
+// A count is an Int that isn't negative, so it has no more bits than this.
+const count_bits = 63
+
+// Plane k has the members whose count has bit k. So if member 0 has 5 and member 1 has 6, the
+// planes are {0}, {1} and {0, 1}.
 pub type Tally { planes: List<BitSet> = [] }
 
 pub fn Tally.new() -> Tally { Tally {} }
@@ -11,7 +15,7 @@ pub fn Tally.is_all_zero(self) -> Bool { @planes.all(plane => plane.is_empty()) 
 
 pub fn Tally.get(self, member: Size) -> Int {
   var count = 0
-  for bit in 0..63 {
+  for bit in 0..count_bits {
     plane = @planes.get(bit) else break
     if plane.has(member) { count |= 1 << bit }
   }
@@ -34,8 +38,9 @@ pub fn Tally.set(edit self, member: Size, count: Int) {
 
 // Adds to the count of each of the members. A negative amount mustn't take one below 0.
 pub fn Tally.add(edit self, members: BitSet, amount: Int) {
+  // The amount goes in one power of two at a time. The least Int has one bit more than any count.
   var bits = amount
-  for lowest in 0..64 {
+  for lowest in 0..count_bits + 1 {
     if bits == 0 { break }
     if bits % 2 == 1 { @carry(members, lowest) }
     if bits % 2 == -1 { @borrow(members, lowest) }
@@ -43,6 +48,8 @@ pub fn Tally.add(edit self, members: BitSet, amount: Int) {
   }
 }
 
+// Adds 2 to the power `lowest` to each member's count, as in long addition. A plane flips the bit
+// of each member that reaches it. Those whose bit was 1, and is now 0, carry on to the next plane.
 fn Tally.carry(edit self, take members: BitSet, lowest: Size) {
   @planes.grow_to(lowest, BitSet.new())
   for edit plane in @planes[lowest..] {
@@ -54,6 +61,8 @@ fn Tally.carry(edit self, take members: BitSet, lowest: Size) {
   if not members.is_empty() { @planes.push(members) }
 }
 
+// Subtracts that power of two in the same way. Here it's the members whose bit was 0, and is now 1,
+// that go on to borrow from the next plane.
 fn Tally.borrow(edit self, take members: BitSet, lowest: Size) {
   @planes.grow_to(lowest, BitSet.new())
   for edit plane in @planes[lowest..] {
@@ -68,6 +77,8 @@ pub spec fn is_narrowed(members: BitSet, was: BitSet) -> Bool {
   (every it: Size { was.has(it) or not members.has(it) }) and members.is_empty() == was.is_empty()
 }
 
+// Keeps the members that tie for the lowest count. From the highest plane down, those that have the
+// bit drop out, unless they all have it.
 pub fn Tally.keep_lowest(self, edit members: BitSet) {
   claim is_narrowed(members, old members)
 

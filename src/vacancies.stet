@@ -1,6 +1,6 @@
 // The seats of workers that have a free slot, and which of them a call should get.
 import bitset { BitSet }
-import ./ranking as rarity { Ranking }
+import ./ranking { Ranking }
 import ./tally { Tally }
 import ./worker { WorkerId }
 
