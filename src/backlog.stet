@@ -16,7 +16,7 @@
 // changes the counts of takers, or when a call comes that might go ahead of one of theirs.
 import bitset { BitSet }
 import ./lane { Lane }
-import ./matching { Need, Offer, satisfies }
+import ./matching { Need, Offer, count_takers, satisfies }
 import ./protocol { CallId }
 import ./sieve { Sieve }
 import ./tally { Tally }
@@ -53,6 +53,11 @@ pub type Backlog {
   claim every lane, _ in @sieve.needs { lane < @lanes.size and @lanes[lane].front() is not none }
   claim every lane: Size {
     if @empty_lanes.has(lane) { lane < @lanes.size and not @sieve.needs.has(lane) }
+  }
+
+  // Each lane's count is that of the workers that suit it.
+  claim every lane, need in @sieve.needs {
+    @taker_counts.count_of(lane) == count_takers(@offers, need)
   }
 
   claim every worker, shortlist in @shortlists.lists {
@@ -123,9 +128,8 @@ pub fn Backlog.new() -> Backlog {
   Backlog {}
 }
 
-// `taker_count` is the number of workers that suit the need.
 pub fn Backlog.add(edit self, need: Frozen<Need>, call: CallId, taker_count: Size) {
-  proved require not @waiting.has(call)
+  proved require not @waiting.has(call) and taker_count == count_takers(@offers, need)
   claim identical(@waiting, (old @waiting).with_entry(call, need))
 
   lane = @lane_of.get_or_insert(need, @empty_lanes.first_from(0) else @lanes.size)

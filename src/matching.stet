@@ -1,5 +1,6 @@
 // What a worker offers, and whether that's what a call needs.
 import json { Json }
+import ./worker { WorkerId }
 
 // The name of a function or a label, or a label's value.
 pub type Name = Text where 1 <= it.size <= 256
@@ -27,6 +28,11 @@ pub spec fn meets(labels: Map<Name, Name>, condition: Condition) -> Bool {
 pub spec fn satisfies(offer: Offer, need: Need) -> Bool {
   offer.functions.has(need.function)
     and every condition in need.conditions { meets(offer.labels, condition) }
+}
+
+// How many of the workers suit the need.
+pub spec fn count_takers(offers: SpecMap<WorkerId, Offer>, need: Need) -> Int {
+  offers.entry_list().count(entry => satisfies(entry.value, need))
 }
 
 pub fn Offer.suits(self, need: Need) -> Bool {

@@ -1,9 +1,10 @@
 // Moves calls into free slots. These are steps of a broker's change, so they take its parts.
 import ./backlog { Backlog }
+import ./census { count_members }
 import ./ledger { Ledger, has_same_calls, has_same_workers }
 import ./matching { satisfies }
 import ./protocol { CallId, is_oldest_first }
-import ./roster { Roster }
+import ./roster { Roster, counts_takers }
 import ./worker { WorkerId }
 
 // The roster and the backlog have the workers that are serving, and the backlog has the waiting
@@ -60,6 +61,7 @@ pub fn place(edit ledger: Ledger, edit roster: Roster, edit backlog: Backlog, ca
 fn place_one(edit ledger: Ledger, edit roster: Roster, edit backlog: Backlog, call: CallId) {
   proved require roster.knows(ledger) and is_settled(ledger, roster, backlog, none)
   proved require ledger.waiting_need(call) is not none and not backlog.waiting.has(call)
+  proved require identical(backlog.offers, roster.offers)
   claim is_settled(ledger, roster, backlog, none) and identical(roster.offers, (old roster).offers)
   claim identical(backlog.offers, (old backlog).offers)
   claim roster.knows(ledger) and backlog.waiting.get(call) == ledger.waiting_need(call)
@@ -73,7 +75,8 @@ fn place_one(edit ledger: Ledger, edit roster: Roster, edit backlog: Backlog, ca
   claim identical(ledger.clients, (old ledger).clients)
 
   takers = roster.takers_of(ledger.calls[call].need)
-  taker_count = takers.count()
+  taker_count = count_members(takers)
+  proof counts_takers(roster, takers, ledger.calls[call].need)
   match roster.best_for(takers) {
     some(worker) => {
       prove roster.suits(roster.seats[worker], ledger.calls[call].need)
@@ -102,7 +105,7 @@ fn in_order(ledger: Ledger, roster: Roster, calls: [CallId]) -> List<CallId> {
   for at, call in calls {
     invariant choices.map(((_, it)) => it) == calls[..at]
 
-    choices.push((roster.takers_of(ledger.calls[call].need).count(), call))
+    choices.push((count_members(roster.takers_of(ledger.calls[call].need)), call))
   }
 
   choices.sorted().map(((_, call)) => call)

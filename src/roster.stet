@@ -2,8 +2,9 @@
 // the workers that suit it, whether they're busy or free. Finding them, and the best of them, takes
 // a few operations on sets of bits, and not a question to each worker.
 import bitset { BitSet }
+import ./census { members_below, size_counts_members, size_of }
 import ./ledger { Ledger }
-import ./matching { Choice, Condition, Name, Need, Offer, meets, satisfies }
+import ./matching { Choice, Condition, Name, Need, Offer, count_takers, meets, satisfies }
 import ./ranking { Kinship, Ranking }
 import ./vacancies { Vacancies }
 import ./worker { WorkerId }
@@ -131,10 +132,48 @@ pub type Roster {
     }
   }
 
+  // Counting seats is as good as counting workers.
+  claim every need: Need {
+    count_seats(@seated, @offers, need) == count_takers(@offers, need)
+  }
+
   // An empty seat has no free slot.
   claim every seat: Size {
     if @vacancies.seats.has(seat) { seat < @seated.size and @seated[seat] is not none }
   }
+
+spec fn is_taker(holder: WorkerId?, offers: SpecMap<WorkerId, Offer>, need: Need) -> Bool {
+  holder is some(worker) and offers.get(worker) is some(offer) and satisfies(offer, need)
+}
+
+spec fn count_seats(seated: [WorkerId?], offers: SpecMap<WorkerId, Offer>, need: Need) -> Int {
+  seated.count(holder => is_taker(holder, offers, need))
+}
+
+// The offer of a worker that has no seat makes no difference.
+proof fn ignores_unseated(
+  seated: [WorkerId?],
+  offers: SpecMap<WorkerId, Offer>,
+  others: SpecMap<WorkerId, Offer>,
+  need: Need,
+) {
+  require every holder in seated {
+    is_taker(holder, offers, need) == is_taker(holder, others, need)
+  }
+
+  claim count_seats(seated, offers, need) == count_seats(seated, others, need)
+}
+
+// The size of a set of takers is the number of workers that suit the need.
+pub proof fn counts_takers(roster: Roster, takers: BitSet, need: Need) {
+  require roster.are_takers(takers, need)
+  claim size_of(takers) == count_takers(roster.offers, need)
+
+  size_counts_members(takers, roster.seated.size)
+  prove every n in 0..=roster.seated.size {
+    members_below(takers, n) == count_seats(roster.seated[..n], roster.offers, need)
+  }
+}
 
 spec fn Roster.offer_at(self, seat: Size) -> Offer? {
   if @seated.get(seat) is some(some(worker)) { @offers.get(worker) } else { none }
@@ -175,6 +214,13 @@ pub fn Roster.add(edit self, worker: WorkerId, offer: Offer) {
   claim identical(@offers, (old @offers).with_entry(worker, offer))
   claim every it: WorkerId { @has_room(it) == (old self).has_room(it) }
 
+  prove every need: Need {
+    count_seats(@seated, @offers.with_entry(worker, offer), need)
+      == count_seats(@seated, @offers, need)
+  } by {
+    ignores_unseated(@seated, @offers.with_entry(worker, offer), @offers, need)
+  }
+
   seat = @seated.find(none) else @seated.size
   @seated.grow_to(seat + 1, none)
   @seated[seat] = worker
@@ -193,6 +239,12 @@ pub fn Roster.remove(edit self, worker: WorkerId, offer: Offer) {
   seat = @seats.swap_remove(worker) else never
   @seated[seat] = none
   @offers = proof_only(@offers.without(worker))
+  prove every need: Need {
+    count_seats(@seated, @offers, need) == count_seats(@seated, old @offers, need)
+  } by {
+    ignores_unseated(@seated, @offers, old @offers, need)
+  }
+
   @vacancies.set(seat, worker, 0)
   features = features_of(offer)
   for kinship in take @holders.kinships(features) { @ranking.remove(seat, kinship) }

@@ -9,9 +9,78 @@ const count_bits = 63
 // planes are {0}, {1} and {0, 1}.
 pub type Tally { planes: List<BitSet> = [] }
 
-pub fn Tally.new() -> Tally { Tally {} }
+pub spec fn Tally.count_of(self, member: Size) -> Int {
+  opaque
 
-pub fn Tally.is_all_zero(self) -> Bool { @planes.all(plane => plane.is_empty()) }
+  claim result >= 0
+
+  count_in(@planes, member)
+}
+
+spec fn two_to(power: Int) -> Int {
+  claim result >= 1
+
+  if power <= 0 { 1 } else { 2 * two_to(power - 1) }
+}
+
+// What a plane adds to a member's count.
+spec fn worth(plane: BitSet, bit: Int, member: Size) -> Int {
+  if plane.has(member) { two_to(bit) } else { 0 }
+}
+
+spec fn count_in(planes: [BitSet], member: Size) -> Int {
+  claim 0 <= result < two_to(planes.size)
+
+  highest = planes.last() else return 0
+  count_in(planes[..planes.size - 1], member) + worth(highest, planes.size - 1, member)
+}
+
+proof fn changes_by_one_plane(planes: [BitSet], was: [BitSet], bit: Int, member: Size) {
+  require planes.size == was.size and 0 <= bit < planes.size
+  require every k in 0..planes.size { k == bit or planes[k].has(member) == was[k].has(member) }
+  claim count_in(planes, member)
+    == count_in(was, member) + worth(planes[bit], bit, member) - worth(was[bit], bit, member)
+
+  top = planes.size - 1
+  if bit < top {
+    changes_by_one_plane(planes[..top], was[..top], bit, member)
+  } else {
+    goes_by_own_bits(planes[..top], was[..top], member)
+  }
+}
+
+// A member's count is the same if it's in the same planes, however many others there are.
+proof fn goes_by_own_bits(planes: [BitSet], was: [BitSet], member: Size) {
+  require was.size <= planes.size
+  require every k in 0..planes.size {
+    planes[k].has(member) == (k < was.size and was[k].has(member))
+  }
+
+  claim count_in(planes, member) == count_in(was, member)
+
+  if planes.size > 0 {
+    goes_by_own_bits(planes[..planes.size - 1], was[..min(was.size, planes.size - 1)], member)
+  }
+}
+
+pub fn Tally.new() -> Tally {
+  claim every member: Size { result.count_of(member) == 0 }
+
+  Tally {}
+}
+
+pub fn Tally.is_all_zero(self) -> Bool {
+  claim every member: Size { not result or @count_of(member) == 0 }
+
+  is_zero = @planes.all(plane => plane.is_empty())
+  prove every member: Size {
+    if is_zero { count_in(@planes, member) == 0 }
+  } by {
+    if is_zero { goes_by_own_bits(@planes, [], member) }
+  }
+
+  is_zero
+}
 
 pub fn Tally.get(self, member: Size) -> Int {
   var count = 0
@@ -24,38 +93,99 @@ pub fn Tally.get(self, member: Size) -> Int {
 }
 
 pub fn Tally.set(edit self, member: Size, count: Int) {
+  claim count < 0 or @count_of(member) == count
+  claim every other: Size {
+    other == member or @count_of(other) == (old self).count_of(other)
+  }
+
   var bits = count
-  for edit plane in @planes {
+  for at, edit plane in @planes {
+    invariant count < 0
+      or (bits >= 0 and count_in(@planes[..at], member) + bits * two_to(at) == count)
+    invariant has_same_bits_but(@planes, old @planes, member)
+
     if bits % 2 == 1 { plane.add(member) } else { plane.remove(member) }
     bits /= 2
   }
 
   while bits > 0 {
+    invariant count < 0
+      or (bits >= 0 and count_in(@planes, member) + bits * two_to(@planes.size) == count)
+    invariant has_same_bits_but(@planes, old @planes, member)
+
     @planes.push(if bits % 2 == 1 { BitSet.of([member]) } else { BitSet.new() })
     bits /= 2
+  }
+
+  prove every other: Size {
+    other == member or count_in(@planes, other) == count_in(old @planes, other)
+  } by {
+    if other != member { goes_by_own_bits(@planes, old @planes, other) }
+  }
+}
+
+spec fn has_same_bits_but(planes: [BitSet], was: [BitSet], member: Size) -> Bool {
+  was.size <= planes.size and every k in 0..planes.size {
+    every other: Size {
+      other == member or planes[k].has(other) == (k < was.size and was[k].has(other))
+    }
+  }
+}
+
+// Each of the members' counts has gone up by the amount, unless that would take it below 0. No
+// other has changed.
+pub spec fn has_added(tally: Tally, was: Tally, members: BitSet, amount: Int) -> Bool {
+  every member: Size {
+    sum = was.count_of(member) + if members.has(member) { amount } else { 0 }
+    sum < 0 or tally.count_of(member) == sum
   }
 }
 
 // Adds to the count of each of the members. A negative amount mustn't take one below 0.
 pub fn Tally.add(edit self, members: BitSet, amount: Int) {
+  claim has_added(self, old self, members, amount)
+
   // The amount goes in one power of two at a time. The least Int has one bit more than any count.
   var bits = amount
+  spec var added = 0
   for lowest in 0..count_bits + 1 {
+    invariant added + bits * two_to(lowest) == amount
+    invariant if amount >= 0 { added >= 0 and bits >= 0 } else { added <= 0 and bits <= 0 }
+    invariant has_added(self, old self, members, added)
+
     if bits == 0 { break }
     if bits % 2 == 1 { @carry(members, lowest) }
     if bits % 2 == -1 { @borrow(members, lowest) }
+    spec added += (bits % 2) * two_to(lowest)
     bits /= 2
+  }
+}
+
+fn Tally.grow_to(edit self, size: Size) {
+  claim @planes.size >= size
+  claim every member: Size { count_in(@planes, member) == count_in(old @planes, member) }
+
+  @planes.grow_to(size, BitSet.new())
+  prove every member: Size { count_in(@planes, member) == count_in(old @planes, member) } by {
+    goes_by_own_bits(@planes, old @planes, member)
   }
 }
 
 // Adds 2 to the power `lowest` to each member's count, as in long addition. A plane flips the bit
 // of each member that reaches it. Those whose bit was 1, and is now 0, carry on to the next plane.
 fn Tally.carry(edit self, take members: BitSet, lowest: Size) {
-  @planes.grow_to(lowest, BitSet.new())
-  for edit plane in @planes[lowest..] {
+  claim has_added(self, old self, old members, two_to(lowest))
+
+  @grow_to(lowest)
+  for bit in lowest..@planes.size {
+    invariant every it: Size {
+      count_in(@planes, it) + worth(members, bit, it)
+        == count_in(old @planes, it) + worth(old members, lowest, it)
+    }
+
     if members.is_empty() { return }
-    plane.toggle_all(members)
-    members.remove_all(plane)
+    @flip(bit, members)
+    members.remove_all(@planes[bit])
   }
 
   if not members.is_empty() { @planes.push(members) }
@@ -64,11 +194,40 @@ fn Tally.carry(edit self, take members: BitSet, lowest: Size) {
 // Subtracts that power of two in the same way. Here it's the members whose bit was 0, and is now 1,
 // that go on to borrow from the next plane.
 fn Tally.borrow(edit self, take members: BitSet, lowest: Size) {
-  @planes.grow_to(lowest, BitSet.new())
-  for edit plane in @planes[lowest..] {
+  claim has_added(self, old self, old members, -two_to(lowest))
+
+  @grow_to(lowest)
+  for bit in lowest..@planes.size {
+    invariant every it: Size {
+      count_in(@planes, it) - worth(members, bit, it)
+        == count_in(old @planes, it) - worth(old members, lowest, it)
+    }
+
     if members.is_empty() { return }
-    plane.toggle_all(members)
-    members.retain_all(plane)
+    @flip(bit, members)
+    members.retain_all(@planes[bit])
+  }
+}
+
+fn Tally.flip(edit self, bit: Size, members: BitSet) {
+  proved require bit < @planes.size
+  claim @planes.size == (old @planes).size
+  claim every it: Size {
+    @planes[bit].has(it) == ((old @planes)[bit].has(it) != members.has(it))
+      and count_in(@planes, it)
+        == count_in(old @planes, it)
+          + worth(@planes[bit], bit, it)
+          - worth((old @planes)[bit], bit, it)
+  }
+
+  @planes[bit].toggle_all(members)
+  prove every it: Size {
+    count_in(@planes, it)
+      == count_in(old @planes, it)
+        + worth(@planes[bit], bit, it)
+        - worth((old @planes)[bit], bit, it)
+  } by {
+    changes_by_one_plane(@planes, old @planes, bit, it)
   }
 }
 
