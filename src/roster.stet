@@ -3,113 +3,18 @@
 // a few operations on sets of bits, and not a question to each worker.
 import bitset { BitSet }
 import ./census { members_below, size_counts_members, size_of }
+import ./holders { Feature, Holders, features_of, has_feature }
 import ./ledger { Ledger }
-import ./matching { Choice, Condition, Name, Need, Offer, count_takers, meets, satisfies }
-import ./ranking { Kinship, Ranking }
+import ./matching { Condition, Need, Offer, count_takers, meets, satisfies }
+import ./ranking { Ranking }
 import ./vacancies { Vacancies }
 import ./worker { WorkerId }
-
-// Something about a worker that a need can ask for, or rule out.
-type Feature = function(Name) | label(Name) | value(label: Name, value: Name)
-
-spec fn has_feature(offer: Offer, feature: Feature) -> Bool {
-  match feature {
-    :function(name) => offer.functions.has(name)
-    :label(label) => offer.labels.has(label)
-    :value(label, value) => offer.labels.get(label) == value
-  }
-}
-
-fn features_of(offer: Offer) -> List<Feature> {
-  claim every feature: Feature { result.has(feature) == has_feature(offer, feature) }
-
-  offer.functions.map(name => Feature.function(name))
-    + offer.labels.map((label, _) => Feature.label(label))
-    + offer.labels.map((label, value) => Feature.value(label, value))
-}
-
-// The seats that have each feature.
-type Holders { seats: Map<Feature, BitSet> = Map() }
-
-spec fn Holders.has(self, feature: Feature, seat: Size) -> Bool {
-  @seats.get(feature) is some(seats) and seats.has(seat)
-}
-
-fn Holders.add(edit self, features: [Feature], seat: Size) {
-  claim every feature: Feature {
-    every it: Size {
-      @has(feature, it) == ((it == seat and features.has(feature)) or (old self).has(feature, it))
-    }
-  }
-
-  for added in features { @seats.get_or_insert(added, BitSet.new()).add(seat) }
-}
-
-fn Holders.remove(edit self, features: [Feature], seat: Size) {
-  claim every feature: Feature {
-    every it: Size {
-      @has(feature, it)
-        == (not (it == seat and features.has(feature)) and (old self).has(feature, it))
-    }
-  }
-
-  for at, removed in features {
-    invariant every feature: Feature {
-      every it: Size {
-        @has(feature, it)
-          == (not (it == seat and features[..at].has(feature)) and (old self).has(feature, it))
-      }
-    }
-
-    edit seats = @seats.get(removed) else continue
-    seats.remove(seat)
-    if seats.is_empty() { @seats.swap_remove(removed) }
-  }
-}
-
-fn Holders.of_feature(self, feature: Feature) -> BitSet {
-  claim every seat: Size { result.has(seat) == @has(feature, seat) }
-
-  @seats.get(feature) else BitSet.new()
-}
-
-// Finds who has each ability among these features. A pool tends to share many, so neighbors that
-// have the same holders are listed together.
-fn Holders.kinships(self, features: [Feature]) -> List<Kinship> {
-  proved require every feature in features { @seats.has(feature) }
-
-  var kinships = List<Kinship>()
-  for feature in features {
-    if feature is :label(_) { continue }
-    holders = @seats[feature]
-    if edit kinships.last() is some(last) and last.holders.key() == holders.key() {
-      last.abilities += 1
-    } else {
-      kinships.push(Kinship { holders, abilities: 1 })
-    }
-  }
-
-  kinships
-}
-
-fn Holders.of_any(self, choice: Choice) -> BitSet {
-  claim every seat: Size {
-    result.has(seat) == any value in choice.values { @has(:value(choice.label, value), seat) }
-  }
-
-  var seats = BitSet.new()
-  for value in choice.values {
-    if @seats.get(:value(choice.label, value)) is some(it) { seats.add_all(it) }
-  }
-
-  seats
-}
 
 pub type Roster {
   // A worker's seat is its number in a set of bits. Seats are used again, to stay low.
   pub readonly seats: Map<WorkerId, Size> = Map(),
   pub readonly seated: List<WorkerId?> = [],
-  holders: Holders = Holders {},
+  holders: Holders = Holders.new(),
   ranking: Ranking = Ranking.new(),
   vacancies: Vacancies = Vacancies.new(),
   pub readonly offers: ProofOnly<SpecMap<WorkerId, Offer>> = proof_only(SpecMap()),
