@@ -67,17 +67,15 @@ pub proof fn size_counts_members(set: BitSet, limit: Int) {
   }
 }
 
-pub spec fn has_same_members(set: BitSet, other: BitSet) -> Bool {
-  every number: Size { set.has(number) == other.has(number) }
-}
+pub proof fn grows_by_one(set: BitSet, was: BitSet, added: Size) {
+  require not was.has(added) and every it: Size { set.has(it) == (it == added or was.has(it)) }
+  claim size_of(set) == size_of(was) + 1
 
-pub proof fn same_members_have_same_size(set: BitSet, other: BitSet) {
-  require has_same_members(set, other)
-  claim size_of(set) == size_of(other)
-
-  limit = 64 * max(set.key().size, other.key().size)
+  limit = 64 * max(set.key().size, was.key().size)
   size_counts_members(set, limit)
-  size_counts_members(other, limit)
+  size_counts_members(was, limit)
+  prove set.has(added)
+  count_differs_at(range_list(0, limit), added, it => set.has(it), it => was.has(it))
 }
 
 test "a set has as many members as BitSet.count says" (numbers: List<u8>, removed: List<u8>) {

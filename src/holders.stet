@@ -1,7 +1,10 @@
 // Lists the roster's seats by what their workers offer.
+part holders_proofs
+
 import bitset { BitSet }
+import ./census { grows_by_one }
 import ./matching { Choice, Name, Offer }
-import ./ranking { Kinship }
+import ./ranking { Kinship, Ranking, abilities_in, abilities_without, counts_for }
 
 // Something about a worker that a need can ask for, or rule out.
 pub type Feature = function(Name) | label(Name) | value(label: Name, value: Name)
@@ -16,6 +19,7 @@ pub spec fn has_feature(offer: Offer, feature: Feature) -> Bool {
 
 pub fn features_of(offer: Offer) -> List<Feature> {
   claim every feature: Feature { result.has(feature) == has_feature(offer, feature) }
+  claim are_distinct(result)
 
   offer.functions.map(name => Feature.function(name))
     + offer.labels.map((label, _) => Feature.label(label))
@@ -31,17 +35,46 @@ pub spec fn Holders.has(self, feature: Feature, seat: Size) -> Bool {
 
 pub fn Holders.new() -> Holders { Holders {} }
 
-pub fn Holders.add(edit self, features: [Feature], seat: Size) {
+// Gives a seat its features, and brings the ranking up to date.
+pub fn Holders.add(edit self, features: [Feature], seat: Size, edit ranking: Ranking) {
+  proved require is_ranked(self, ranking) and are_distinct(features)
+  proved require every feature: Feature { not @has(feature, seat) }
+  claim is_ranked(self, ranking) and differ_by(self, old self, features, seat)
+
+  @put_seat(features, seat)
+  kinships = @kinships(features)
+  proof moves_levels(self, old self, features, seat, kinships)
+  ranking.add(seat, kinships)
+}
+
+pub fn Holders.remove(edit self, features: [Feature], seat: Size, edit ranking: Ranking) {
+  proved require is_ranked(self, ranking) and are_distinct(features)
+  proved require every feature: Feature { @has(feature, seat) == features.has(feature) }
+  claim is_ranked(self, ranking) and differ_by(old self, self, features, seat)
+
+  kinships = @kinships(features)
+  @take_seat(features, seat)
+  proof moves_levels(old self, self, features, seat, kinships)
+  ranking.remove(seat, kinships)
+}
+
+fn Holders.put_seat(edit self, features: [Feature], seat: Size) {
   claim every feature: Feature {
     every it: Size {
       @has(feature, it) == ((it == seat and features.has(feature)) or (old self).has(feature, it))
     }
   }
 
-  for added in features { @seats.get_or_insert(added, BitSet.new()).add(seat) }
+  claim keeps_others(self, old self, features)
+
+  for added in features {
+    invariant keeps_others(self, old self, features)
+
+    @seats.get_or_insert(added, BitSet.new()).add(seat)
+  }
 }
 
-pub fn Holders.remove(edit self, features: [Feature], seat: Size) {
+fn Holders.take_seat(edit self, features: [Feature], seat: Size) {
   claim every feature: Feature {
     every it: Size {
       @has(feature, it)
@@ -49,7 +82,10 @@ pub fn Holders.remove(edit self, features: [Feature], seat: Size) {
     }
   }
 
+  claim keeps_others(self, old self, features)
+
   for at, removed in features {
+    invariant keeps_others(self, old self, features)
     invariant every feature: Feature {
       every it: Size {
         @has(feature, it)
@@ -71,11 +107,20 @@ pub fn Holders.of_feature(self, feature: Feature) -> BitSet {
 
 // Finds who has each ability among these features. A pool tends to share many, so neighbors that
 // have the same holders are listed together.
-pub fn Holders.kinships(self, features: [Feature]) -> List<Kinship> {
+fn Holders.kinships(self, features: [Feature]) -> List<Kinship> {
   proved require every feature in features { @seats.has(feature) }
+  claim lists_once(result, self, features)
+  claim every kinship in result {
+    any feature in features { identical(kinship.holders, @seats[feature]) }
+  }
 
   var kinships = List<Kinship>()
-  for feature in features {
+  for at, feature in features {
+    invariant lists_once(kinships, self, features[..at])
+    invariant every kinship in kinships {
+      any it in features { identical(kinship.holders, @seats[it]) }
+    }
+
     if feature is :label(_) { continue }
     holders = @seats[feature]
     if edit kinships.last() is some(last) and last.holders.key() == holders.key() {

@@ -3,7 +3,7 @@
 // a few operations on sets of bits, and not a question to each worker.
 import bitset { BitSet }
 import ./census { members_below, size_counts_members, size_of }
-import ./holders { Feature, Holders, features_of, has_feature }
+import ./holders { Feature, Holders, features_of, has_feature, is_ranked }
 import ./ledger { Ledger }
 import ./matching { Condition, Need, Offer, count_takers, meets, satisfies }
 import ./ranking { Ranking }
@@ -36,6 +36,8 @@ pub type Roster {
           and has_feature(offer, feature))
     }
   }
+
+  claim is_ranked(@holders, @ranking)
 
   // Counting seats is as good as counting workers.
   claim every need: Need {
@@ -131,9 +133,7 @@ pub fn Roster.add(edit self, worker: WorkerId, offer: Offer) {
   @seated[seat] = worker
   @seats[worker] = seat
   @offers = proof_only(@offers.with_entry(worker, offer))
-  features = features_of(offer)
-  @holders.add(features, seat)
-  for kinship in take @holders.kinships(features) { @ranking.add(seat, kinship) }
+  @holders.add(features_of(offer), seat, edit @ranking)
 }
 
 pub fn Roster.remove(edit self, worker: WorkerId, offer: Offer) {
@@ -151,9 +151,7 @@ pub fn Roster.remove(edit self, worker: WorkerId, offer: Offer) {
   }
 
   @vacancies.set(seat, worker, 0)
-  features = features_of(offer)
-  for kinship in take @holders.kinships(features) { @ranking.remove(seat, kinship) }
-  @holders.remove(features, seat)
+  @holders.remove(features_of(offer), seat, edit @ranking)
 }
 
 pub fn Roster.set_free_slots(edit self, worker: WorkerId, free_slots: Int) {
