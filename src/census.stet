@@ -20,6 +20,7 @@ pub fn count_members(set: BitSet) -> Size {
 
 spec fn has_bit(word: u64, bit: Int) -> Bool { 0 <= bit < 64 and ((word >> bit) & 1) == 1 }
 
+// The next four lemmas count a set's bits, then its words, and then the numbers past its end.
 proof fn counts_bits(word: u64) {
   claim word.count_ones() == range_list(0, 64).count(bit => has_bit(word, bit))
 }
@@ -74,7 +75,6 @@ pub proof fn grows_by_one(set: BitSet, was: BitSet, added: Size) {
   limit = 64 * max(set.key().size, was.key().size)
   size_counts_members(set, limit)
   size_counts_members(was, limit)
-  prove set.has(added)
   count_differs_at(range_list(0, limit), added, it => set.has(it), it => was.has(it))
 }
 

@@ -91,10 +91,10 @@ proof fn moves_levels(
         and fewer.abilities(level, it) == others + abilities_without(kinships, seat, level, it)
     }
   } by {
+    // On both sides the count splits in two, and only the part for these features differs.
     splits(more, features, level, it)
     splits(fewer, features, level, it)
     moves_up(more, fewer, features, seat, level, it)
-    prove abilities_in(kinships, level + 1, it) == more.abilities_among(features, level + 1, it)
   }
 }
 
@@ -107,7 +107,6 @@ proof fn splits(holders: Holders, features: [Feature], level: Int, seat: Size) {
   last = features.last() else return
   rest = features[..features.size - 1]
   splits(holders, rest, level, seat)
-  prove not rest.has(last)
   prove every feature: Feature {
     features.has(feature) == (feature == last or rest.has(feature))
   }
@@ -139,13 +138,7 @@ proof fn moves_up(
     is_counted(feature, fewer.seats.get(feature), level, it)
       == (it != seat and is_counted(feature, more.seats.get(feature), level + 1, it))
   } by {
-    prove more.has(feature, seat)
-      and more.has(feature, it) == (it == seat or fewer.has(feature, it))
     if more.seats.get(feature) is some(set) and fewer.seats.get(feature) is some(was) {
-      prove every other: Size {
-        more.has(feature, other) == (other == seat or fewer.has(feature, other))
-      }
-
       grows_by_one(set, was, seat)
     }
   }

@@ -79,7 +79,6 @@ fn place_one(edit ledger: Ledger, edit roster: Roster, edit backlog: Backlog, ca
   proof counts_takers(roster, takers, ledger.calls[call].need)
   match roster.best_for(takers) {
     some(worker) => {
-      prove roster.suits(roster.seats[worker], ledger.calls[call].need)
       ledger.assign(call, worker)
       roster.set_free_slots(worker, ledger.workers[worker].free_slots())
     }

@@ -57,31 +57,6 @@ spec fn count_seats(seated: [WorkerId?], offers: SpecMap<WorkerId, Offer>, need:
   seated.count(holder => is_taker(holder, offers, need))
 }
 
-// The offer of a worker that has no seat makes no difference.
-proof fn ignores_unseated(
-  seated: [WorkerId?],
-  offers: SpecMap<WorkerId, Offer>,
-  others: SpecMap<WorkerId, Offer>,
-  need: Need,
-) {
-  require every holder in seated {
-    is_taker(holder, offers, need) == is_taker(holder, others, need)
-  }
-
-  claim count_seats(seated, offers, need) == count_seats(seated, others, need)
-}
-
-// The size of a set of takers is the number of workers that suit the need.
-pub proof fn counts_takers(roster: Roster, takers: BitSet, need: Need) {
-  require roster.are_takers(takers, need)
-  claim size_of(takers) == count_takers(roster.offers, need)
-
-  size_counts_members(takers, roster.seated.size)
-  prove every n in 0..=roster.seated.size {
-    members_below(takers, n) == count_seats(roster.seated[..n], roster.offers, need)
-  }
-}
-
 spec fn Roster.offer_at(self, seat: Size) -> Offer? {
   if @seated.get(seat) is some(some(worker)) { @offers.get(worker) } else { none }
 }
@@ -209,6 +184,31 @@ fn Roster.narrow(self, edit seats: BitSet, condition: Condition) {
     :none_of(choice) => seats.remove_all(@holders.of_any(choice))
     :present(it) => seats.retain_all(@holders.of_feature(:label(it.label)))
     :absent(it) => seats.remove_all(@holders.of_feature(:label(it.label)))
+  }
+}
+
+// The offer of a worker that has no seat makes no difference.
+proof fn ignores_unseated(
+  seated: [WorkerId?],
+  offers: SpecMap<WorkerId, Offer>,
+  others: SpecMap<WorkerId, Offer>,
+  need: Need,
+) {
+  require every holder in seated {
+    is_taker(holder, offers, need) == is_taker(holder, others, need)
+  }
+
+  claim count_seats(seated, offers, need) == count_seats(seated, others, need)
+}
+
+// The size of a set of takers is the number of workers that suit the need.
+pub proof fn counts_takers(roster: Roster, takers: BitSet, need: Need) {
+  require roster.are_takers(takers, need)
+  claim size_of(takers) == count_takers(roster.offers, need)
+
+  size_counts_members(takers, roster.seated.size)
+  prove every n in 0..=roster.seated.size {
+    members_below(takers, n) == count_seats(roster.seated[..n], roster.offers, need)
   }
 }
 

@@ -1,5 +1,7 @@
 // A count for each member of a large set, stored so that a whole subset's counts can be changed or
 // compared at once, 64 members to an instruction. A member's count starts at 0.
+part tally_proofs
+
 import bitset { BitSet }
 
 // A count is an Int that isn't negative, so it has no more bits than this.
@@ -8,60 +10,6 @@ const count_bits = 63
 // Plane k has the members whose count has bit k. So if member 0 has 5 and member 1 has 6, the
 // planes are {0}, {1} and {0, 1}.
 pub type Tally { planes: List<BitSet> = [] }
-
-pub spec fn Tally.count_of(self, member: Size) -> Int {
-  opaque
-
-  claim result >= 0
-
-  count_in(@planes, member)
-}
-
-spec fn two_to(power: Int) -> Int {
-  claim result >= 1
-
-  if power <= 0 { 1 } else { 2 * two_to(power - 1) }
-}
-
-// What a plane adds to a member's count.
-spec fn worth(plane: BitSet, bit: Int, member: Size) -> Int {
-  if plane.has(member) { two_to(bit) } else { 0 }
-}
-
-spec fn count_in(planes: [BitSet], member: Size) -> Int {
-  claim 0 <= result < two_to(planes.size)
-
-  highest = planes.last() else return 0
-  count_in(planes[..planes.size - 1], member) + worth(highest, planes.size - 1, member)
-}
-
-proof fn changes_by_one_plane(planes: [BitSet], was: [BitSet], bit: Int, member: Size) {
-  require planes.size == was.size and 0 <= bit < planes.size
-  require every k in 0..planes.size { k == bit or planes[k].has(member) == was[k].has(member) }
-  claim count_in(planes, member)
-    == count_in(was, member) + worth(planes[bit], bit, member) - worth(was[bit], bit, member)
-
-  top = planes.size - 1
-  if bit < top {
-    changes_by_one_plane(planes[..top], was[..top], bit, member)
-  } else {
-    goes_by_own_bits(planes[..top], was[..top], member)
-  }
-}
-
-// A member's count is the same if it's in the same planes, however many others there are.
-proof fn goes_by_own_bits(planes: [BitSet], was: [BitSet], member: Size) {
-  require was.size <= planes.size
-  require every k in 0..planes.size {
-    planes[k].has(member) == (k < was.size and was[k].has(member))
-  }
-
-  claim count_in(planes, member) == count_in(was, member)
-
-  if planes.size > 0 {
-    goes_by_own_bits(planes[..planes.size - 1], was[..min(was.size, planes.size - 1)], member)
-  }
-}
 
 pub fn Tally.new() -> Tally {
   claim every member: Size { result.count_of(member) == 0 }
@@ -72,14 +20,7 @@ pub fn Tally.new() -> Tally {
 pub fn Tally.is_all_zero(self) -> Bool {
   claim every member: Size { not result or @count_of(member) == 0 }
 
-  is_zero = @planes.all(plane => plane.is_empty())
-  prove every member: Size {
-    if is_zero { count_in(@planes, member) == 0 }
-  } by {
-    if is_zero { goes_by_own_bits(@planes, [], member) }
-  }
-
-  is_zero
+  @planes.all(plane => plane.is_empty())
 }
 
 pub fn Tally.get(self, member: Size) -> Int {
@@ -111,33 +52,9 @@ pub fn Tally.set(edit self, member: Size, count: Int) {
   while bits > 0 {
     invariant count < 0
       or (bits >= 0 and count_in(@planes, member) + bits * two_to(@planes.size) == count)
-    invariant has_same_bits_but(@planes, old @planes, member)
 
     @planes.push(if bits % 2 == 1 { BitSet.of([member]) } else { BitSet.new() })
     bits /= 2
-  }
-
-  prove every other: Size {
-    other == member or count_in(@planes, other) == count_in(old @planes, other)
-  } by {
-    if other != member { goes_by_own_bits(@planes, old @planes, other) }
-  }
-}
-
-spec fn has_same_bits_but(planes: [BitSet], was: [BitSet], member: Size) -> Bool {
-  was.size <= planes.size and every k in 0..planes.size {
-    every other: Size {
-      other == member or planes[k].has(other) == (k < was.size and was[k].has(other))
-    }
-  }
-}
-
-// Each of the members' counts has gone up by the amount, unless that would take it below 0. No
-// other has changed.
-pub spec fn has_added(tally: Tally, was: Tally, members: BitSet, amount: Int) -> Bool {
-  every member: Size {
-    sum = was.count_of(member) + if members.has(member) { amount } else { 0 }
-    sum < 0 or tally.count_of(member) == sum
   }
 }
 
@@ -221,19 +138,6 @@ fn Tally.flip(edit self, bit: Size, members: BitSet) {
   }
 
   @planes[bit].toggle_all(members)
-  prove every it: Size {
-    count_in(@planes, it)
-      == count_in(old @planes, it)
-        + worth(@planes[bit], bit, it)
-        - worth((old @planes)[bit], bit, it)
-  } by {
-    changes_by_one_plane(@planes, old @planes, bit, it)
-  }
-}
-
-// Some of the members are left, if there were any.
-pub spec fn is_narrowed(members: BitSet, was: BitSet) -> Bool {
-  (every it: Size { was.has(it) or not members.has(it) }) and members.is_empty() == was.is_empty()
 }
 
 // Keeps the members that tie for the lowest count. From the highest plane down, those that have the
