@@ -1,31 +1,51 @@
 # Calls to registered workers
 
-A TCP broker that passes live calls to workers by the functions they offer. Workers dial in and list
-their functions, labels and slots, and clients send calls with deadlines and label conditions. The
-broker picks a worker, and carries progress, cancellations and answers between the two. It keeps
-everything in memory, and has no sign-in, so listen on a private network. Anyone who reaches the port
-may call any function, or register as a worker and so see other people's arguments.
+This broker lets a team call its internal functions without knowing which machines run them.
 
-## Running it
+A *worker* connects to the broker over TCP, and says which functions it offers, which *labels* describe
+it, such as its region, and how many jobs it can run at once, which are its *slots*. A *client* connects
+and makes a *call*, which names a function and a deadline, and may set conditions on the labels. The
+broker picks a suitable worker, and sends it the call as a *job*. It then carries progress,
+cancellations and the answer between the two. If the worker vanishes, a call that's marked safe to
+repeat is tried on another, and any other call is reported as uncertain.
+
+The broker keeps everything in memory. It has no sign-in, so have it listen on a private network.
+Anyone who reaches the port may call any function, or register as a worker and so see other people's
+arguments.
+
+## Making a call
+
+You need Stet to build the broker, and Python 3 for the demo. Run each command from the project's top
+folder. First build the broker and start it:
 
     stet build
     tmp/main --listen 127.0.0.1:7400
 
-In two more terminals, start the demo's worker and call it:
+In a second terminal, start the demo's worker. It offers one function, `count`, which counts up to its
+argument.
 
     demo/worker.py 7400 region=eu
+
+In a third terminal, call that function:
+
     demo/call.py 7400 '{"function": "count", "args": 2, "timeout_ms": 5000}'
 
-The call prints:
+The call prints these three lines, and exits with 0 because its status is `done`:
 
     {"type":"progress","id":"1","value":1}
     {"type":"progress","id":"1","value":2}
     {"type":"answer","id":"1","status":"done","attempts":1,"value":2}
 
+Your own program can do just what demo/call.py does. It connects, sends this line, and reads lines until
+one is an `answer`:
+
+    {"type":"call","id":"1","function":"count","args":2,"timeout_ms":5000}
+
 ### A rolling restart
 
 On SIGTERM the demo's worker [retires](#retiring): it gets no new calls, has 5 s to finish its jobs,
-and then stops any that are left and exits. So replace your workers one at a time:
+and then stops any that are left and exits. So replace your workers one at a time. To try that, stop
+the worker that you started above, and run this:
 
     demo/worker.py 7400 region=eu & old=$!
     demo/call.py 7400 '{"function": "count", "args": 20, "timeout_ms": 60000, "safe": true}' &
@@ -35,7 +55,7 @@ and then stops any that are left and exits. So replace your workers one at a tim
     kill -TERM $old                    # tell the old one to retire,
     wait $old                          # and let it exit before you go on to the next.
 
-With no other worker running, this call outlasts the old one's grace, so it prints `retrying` and is
+This call outlasts the old one's grace, so it prints `retrying` and is
 `done` on the new one. A call that isn't safe would be `canceled`, so give a worker more grace than
 its longest such job. Have whatever stops the worker wait longer still, since one that's killed while
 it holds jobs is lost.
@@ -166,8 +186,8 @@ that each held one safe call disconnected together, 155 of the calls ended `unce
 
 ## What's proved, and what's tested
 
-These are **proved** of the broker's state and the messages that it hands to each connection, for
-every order of events.
+The compiler has **proved** the rules in the next five lists, for every order of events. They're about
+the broker's state, and the messages that it hands to each connection.
 
 Calls and their answers:
 
@@ -213,6 +233,13 @@ Retiring:
 - If a retiring worker says `canceled` for an open call that its client hasn't canceled, a safe call
   stays open and gets `retrying`, even with no retries left. An unsafe one's answer has the `reason`.
 
+The counts behind the broker's choices:
+
+- The broker knows exactly which workers suit a call. For each waiting call, the count that it keeps of
+  them is right, however workers come, retire or are lost.
+- For each worker that isn't retiring, the broker's count of how many workers share each of its
+  functions and label values is right too.
+
 No lookup or sum in src/ can panic, unless a running count overflows 64 bits, or a total of bytes
 overflows 128.
 
@@ -224,19 +251,22 @@ it sooner, and that a call counts as canceled just when its client has asked.
 with the right time, is woken when it has something to send, or writes what it's handed. Nor do they
 show that anything happens on time, that a loop ends, that memory lasts, or that a library never panics.
 
-These are **only tested**:
+The rest is **only tested**. The tests check these things:
 
-- Reading and writing the messages, their size limits, and that neither direction holds up the other.
-- Recognizing a spoiled report, and that no part of a long one is kept or taken for a message.
-- Noticing a lost or stalled peer, answering a client's calls before its connection is ended, the
-  timer that checks the deadlines, and shutdown.
-- Counting the bytes of open calls, and refusing or dropping a client that's past a quota.
-- Cancellation, including when a grace ends and that no job is canceled twice.
-- The `retrying` message and an answer's status and `reason`, where the list above doesn't give them.
-- Which worker a call gets, and which call a free slot gets.
-- That deadlines are kept and answers get through, while a big worker or thousands of workers come or
-  go, beside a long and varied backlog.
-- That a silent worker is lost on time, and that an idle connection costs little memory.
+- Messages are read and written correctly, up to their size limits, and neither direction of a
+  connection holds up the other.
+- A spoiled report is recognized, and no part of a long one is kept or taken for a message.
+- A lost or stalled peer is noticed, and the timer for deadlines goes off on time.
+- A client's calls are answered before the broker ends its connection or shuts down.
+- The bytes of open calls are counted, and a client that's past a quota is refused or dropped.
+- Cancels reach the worker, including when a grace ends, and no job is canceled twice.
+- The `retrying` message and an answer's status and `reason` are right, where the lists above don't
+  give them.
+- A call gets the worker that's easiest to spare, and a free slot gets the call that should go first.
+  The counts are proved, but comparing them to make the choice is only tested.
+- Deadlines are kept and answers get through, while a big worker or thousands of workers come or go,
+  beside a long and varied backlog.
+- A silent worker is lost on time, and an idle connection costs little memory.
 
 The tests compare the broker with a plain model, run it on a simulated network, and run the built
 program with 100,000 open calls, with 10,000 workers, with little memory, and with workers that keep
@@ -262,17 +292,46 @@ were, the process would stop, and so close every connection.
 
 ## The code
 
-| In src/ | |
+A line comes in through session.stet, which calls a method of the broker. The broker records it in the
+ledger, and has placement.stet move calls into free slots. The top of backlog.stet explains how a free
+slot finds its call.
+
+| In src/ | What it has |
 |-|-|
-| protocol, matching | The messages, and whether a worker suits a call |
-| ledger, client | Every open call and worker, and how far each has got, with the proved rules |
-| high_water | When a client's or a worker's tables should shrink |
-| roster, rarity, vacancies | Which workers suit a need, and which of them a call should get |
-| backlog, line | The waiting calls, and which of them a slot should get |
-| sieve, index | Which of the waiting needs a worker suits |
-| tally | Counts that are changed and compared 64 at a time, for both of those choices |
-| placement | Moving calls into free slots |
-| broker | The shared state, which ties those together, and the quotas |
+| main, session | Startup, and each connection's loop |
 | link | Reading and writing at once on a connection |
 | turnstile | Making workers that come or go take turns with everyone else |
-| session, main | Connections and startup |
+| protocol, matching | The messages, and whether a worker suits a call |
+| broker | The shared state, which ties the rest together, and the quotas |
+| ledger | Every open call, client and worker, and how far each has got, with the proved rules |
+| call, client, worker | One of each, as the ledger records it |
+| high_water | When a client's or a worker's tables should shrink |
+| placement | Moving calls into free slots |
+| roster, holders | Which workers suit a call's function and conditions |
+| ranking, vacancies | Which of those workers a call should get |
+| backlog, lane | The waiting calls, and which of them a slot should get |
+| sieve, index | Which of the backlog's lanes a worker suits |
+| tally, census | Counts that are changed and compared 64 at a time, and the size of a set of bits |
+| ledger_terms, holders_proofs, tally_proofs | The terms and lemmas that those three modules' claims use |
+
+`stet prove` proves the claims. `stet test` runs the tests in src/, and with `--scripts` it also runs
+those in test/. A module's own tests are at its end, or in the .tests file beside it.
+
+| Other tests in src/ | What they have |
+|-|-|
+| scenes/ | The real main on a simulated network, with a file for each subject |
+| scenes/peers.tests, main.tests | The helpers that play clients and workers, and that start the broker |
+| model.tests | A plain model of the broker, which the real one has to agree with |
+| samples.tests | Random needs and offers |
+
+The scripts in test/ run the built broker on real sockets, with the helpers in harness.py.
+
+| In test/ | What it checks |
+|-|-|
+| start_and_stop, demo | Exit codes, shutdown, and the programs in demo/ |
+| full_sockets, silence | Peers whose sockets are full, or that stop writing or reading |
+| retries, retiring | Workers that die or retire |
+| big_backlog, big_worker | 100,000 calls that wait, or that one worker holds |
+| pool_by_offer, pool_by_backlog | Thousands of workers that come and go, with each mix of functions, or beside each kind of backlog |
+| pool_while_others_work, pool_at_its_slowest | The same while other calls finish, or with each coming and going as slow as can be |
+| memory_limits, idle | Quotas, running short of memory, and what an idle connection costs |
